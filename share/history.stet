@@ -1,0 +1,42 @@
+// A record that changes over time, such as a promotion's advert. Versions are only ever added, so
+// it's always possible to say what was in force on a day, and who said so.
+import time { Date }
+
+// `since` is the first day on which it's in force, or none if that's from the beginning.
+pub data Version<T: Owned> { since: Date?, value: T, author_id: Text, recorded_at: Moment }
+
+// The versions are in the order that they were recorded. Each lasts until a later `since` comes.
+// If two have the same `since`, the second is a correction, and takes the place of the first.
+pub data History<T: Owned> { versions: List<Version<T>> }
+  where versions.size > 0 and versions[0].since is none
+
+pub fn History.new<T: Owned>(take value: T, author_id: Str, recorded_at: Moment) -> History<T> {
+  History { versions: [Version { since: none, value, author_id, recorded_at }] }
+}
+
+// The number of the version's first day. The beginning is before every date.
+pub fn Version.first_day<T: Owned>(self) -> Int {
+  if @since is some(day) { day.day_number() } else { Int.min_value() }
+}
+
+// The position of the version that's in force on `day`.
+pub fn History.position_on<T: Owned>(self, day: Date) -> Size {
+  claim result < @versions.size and @versions[result].first_day() <= day.day_number()
+
+  // No version that has begun by that day began later, or is a correction of this one.
+  claim every i, other in @versions {
+    if other.first_day() <= day.day_number() {
+      other.first_day() < @versions[result].first_day()
+        or (other.first_day() == @versions[result].first_day() and i <= result)
+    }
+  }
+
+  var found: Size = 0
+  for i, version in @versions {
+    if @versions[found].first_day() <= version.first_day() <= day.day_number() { found = i }
+  }
+
+  found
+}
+
+pub fn History.on<T: Owned + Copy>(self, day: Date) -> T { @versions[@position_on(day)].value }

@@ -1,0 +1,21 @@
+fn march(day: Int) -> Date { Date.of(2027, 3, day) else panic("March has that day") }
+
+fn history_of(first: Text, later: [(Date?, Text)]) -> History<Text> {
+  var history = History(first, "lee", Moment.epoch())
+  for (since, value) in later {
+    history.versions.push(Version { since, value, author_id: "lee", recorded_at: Moment.epoch() })
+  }
+
+  history
+}
+
+test "a version is in force from its own first day until the next one's" {
+  history = history_of("first", [(march(20), "third"), (march(10), "second")])
+  in_force = [9, 10, 19, 20, 31].map(day => history.on(march(day)))
+  expect in_force == ["first", "second", "second", "third", "third"]
+}
+
+test "a correction replaces one period, and leaves the others alone" {
+  history = history_of("typo", [(march(10), "second"), (none, "first")])
+  expect history.on(march(9)) == "first" and history.on(march(10)) == "second"
+}
