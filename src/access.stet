@@ -2,6 +2,10 @@
 // test the user themselves.
 import calls
 import server/backend { User }
+import server/private_rows
+import server/private_rows { Private }
+import ../share/history { History }
+import ../share/terms { Terms }
 import ./roles { Role }
 import ./state { Promotion, State }
 
@@ -22,7 +26,31 @@ pub fn team(user: User) -> Team {
   Team { id: user.id, is_lead: is_lead(user) }
 }
 
+pub fn Team.check_is_lead(self) {
+  if not @is_lead { fail calls.forbidden("Only a lead can do that.") }
+}
+
+// The team may read every private row.
+fn read_for_team<T>(_team: Team, stored: Private<T>) -> read T {
+  from stored
+
+  stored.read(private_rows.read_as(stored.owner)) else panic("its owner can read it")
+}
+
+// ## Promotions
+
 // A shopper has to know a code to learn about it, since some are only sent to a few people.
-pub fn all_promotions(db: State, _team: Team) -> List<(Text, Promotion)> {
-  db.promotions.all().to_list()
+pub fn all_codes(db: State, _team: Team) -> List<Text> { db.promotions.all().keys() }
+
+pub fn promotion(db: State, _team: Team, code: Str) -> Promotion {
+  db.promotions.get(code) else fail no_such_promotion()
+}
+
+pub fn settings(db: State, team: Team, code: Str) -> History<Terms> {
+  stored = db.settings.get(code) else fail no_such_promotion()
+  read_for_team(team, stored)
+}
+
+fn no_such_promotion() -> calls.CallError {
+  calls.not_found("There's no promotion with that code.")
 }

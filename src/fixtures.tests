@@ -1,7 +1,10 @@
 // The promotion that most tests use. A scene starts on 2027-03-01, in the middle of it.
 import time { Date }
+import server/scenarios { TestClient }
 import ../share/advert { Advert }
 import ../share/terms { Terms }
+import ./people { invited }
+import ./promotions { NewPromotion }
 
 pub fn day(text: Str) -> Date { Date.parse(text) else panic("that isn't a date") }
 
@@ -14,4 +17,25 @@ pub fn spring_advert() -> Advert {
   }
 
   Advert { offer: :percent_off(20), terms }
+}
+
+// The minimum is too high, and shoes are excluded by mistake.
+pub fn spring_settings() -> Terms {
+  Terms { ..spring_advert().terms, minimum: 50, excluded: [:shoes, :gift_cards] }
+}
+
+pub fn spring_sale() -> NewPromotion {
+  NewPromotion {
+    code: "SPRING20",
+    title: "Spring sale",
+    advert: spring_advert(),
+    settings: spring_settings(),
+  }
+}
+
+// Returns Lee, who is a lead and has recorded the spring sale.
+pub fn lead_with_sale() -> TestClient {
+  (lee, _) = invited("lee", :lead)
+  _ = lee.send(Server.promotions.add(spring_sale()))
+  lee
 }

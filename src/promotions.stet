@@ -1,18 +1,63 @@
-// The team's records of its promotions.
-import server/backend { Now, ServerZone, User }
+// The team's two records of each promotion: as it was advertised, and as it was set up.
+import calls
+import time { Date }
+import server/backend { Now, ServerZone, Tx, User }
 import ../share/advert { Advert }
+import ../share/codes
+import ../share/codes { TypedCode }
+import ../share/history { History }
+import ../share/terms { Terms }
 import ./access
-import ./state { State }
+import ./access { Team }
+import ./state { Promotion, State }
 import ./today
 
-// `advert` is the one that's in force today.
-pub data ListedPromotion { key code: Text, title: Text, advert: Advert }
+pub type Title = state.Title
 
-export query list(user: User, now: Now, zone: ServerZone, db: State) -> List<ListedPromotion> {
-  day = today.in_shop(now, zone)
-  access.all_promotions(db, access.team(user)).map(((code, promotion)) => ListedPromotion {
+pub data NewPromotion { code: TypedCode, title: Title, advert: Advert, settings: Terms }
+
+// A promotion as it stands today.
+pub data Summary { key code: Text, title: Title, advert: Advert, settings: Terms, phase: Phase }
+
+// Where today falls among the advertised dates.
+pub type Phase = running | upcoming | ended
+
+fn phase_on(day: Date, terms: Terms) -> Phase {
+  if day < terms.starts { return :upcoming }
+  if day > (terms.ends else day) { :ended } else { :running }
+}
+
+pub fn summary(db: State, team: Team, code: Str, day: Date) -> Summary {
+  promotion = access.promotion(db, team, code)
+  advert = promotion.adverts.on(day)
+  Summary {
     code,
     title: promotion.title,
-    advert: promotion.adverts.on(day),
-  })
+    advert,
+    settings: access.settings(db, team, code).on(day),
+    phase: phase_on(day, advert.terms),
+  }
+}
+
+export query list(user: User, now: Now, zone: ServerZone, db: State) -> List<Summary> {
+  team = access.team(user)
+  access.all_codes(db, team).map(code => summary(db, team, code, today.in_shop(now, zone)))
+}
+
+export query one(user: User, now: Now, zone: ServerZone, db: State, code: Text) -> Summary {
+  summary(db, access.team(user), codes.normalized(code), today.in_shop(now, zone))
+}
+
+// Returns the code as it was saved.
+export mutation add(user: User, edit db: State, edit tx: Tx, new: NewPromotion) -> Text {
+  access.team(user).check_is_lead()
+  code = codes.normalized(new.code)
+  if db.promotions.has(code) {
+    fail calls.invalid("{code} has already been recorded.", field: "code")
+  }
+
+  adverts = History(new.advert, tx.user_id, tx.now)
+  db.promotions.insert(code, Promotion { title: new.title, adverts })
+  db.settings.insert(code, state.for_team(History(new.settings, tx.user_id, tx.now)))
+  code
 }

@@ -3,10 +3,12 @@
 part rules
 
 import server/members
+import server/private_rows { Private }
 import server/saved_state
 import server/store
 import ../share/advert { Advert }
 import ../share/history { History }
+import ../share/terms { Terms }
 import ./roles { Role }
 
 // A form shows the message that follows each `where`.
@@ -18,10 +20,17 @@ pub type Title = Text
 
 pub data Promotion { title: Title, adverts: History<Advert> }
 
+// The owner of the rows that no shopper may read. No account has this id.
+pub const team_owner = "the checkout team"
+
+pub fn for_team<T>(take row: T) -> Private<T> { Private(team_owner, row) }
+
+// Only access.stet can look inside a private row.
 pub type State {
   // By user id. Show these to others, and not email addresses.
   pub names: store.Table<Text, UserName> = store.Table(),
-  pub promotions: store.Table<Text, Promotion> = store.Table(),  // by code, in capitals
+  pub promotions: store.Table<Text, Promotion> = store.Table(),              // by code, in capitals
+  pub settings: store.Table<Text, Private<History<Terms>>> = store.Table(),  // by code
 }
 
 pub State is store.Tables

@@ -1,6 +1,6 @@
 // These tests break each rule in rules.stet on purpose. The mutations never do, so nothing else
 // would notice if a rule were weakened or removed.
-import ./fixtures { spring_advert }
+import ./fixtures { spring_advert, spring_settings }
 
 // Returns the name of the rule that stops `user_id` from making this edit, or none if none does.
 fn broken_rule(user_id: Str, role: Role, make_edit: fn(edit State)) -> Text? {
@@ -13,12 +13,14 @@ fn broken_rule(user_id: Str, role: Role, make_edit: fn(edit State)) -> Text? {
 
 fn sample_state() -> State {
   var sample = State {}
-  sample.promotions.insert("SPRING20", spring_sale())
+  add_promotion(edit sample, "SPRING20")
   sample
 }
 
-fn spring_sale() -> Promotion {
-  Promotion { title: "Spring sale", adverts: History(spring_advert(), "lee", Moment.epoch()) }
+fn add_promotion(edit db: State, code: Str) {
+  adverts = History(spring_advert(), "lee", Moment.epoch())
+  db.promotions.put(code, Promotion { title: "Spring sale", adverts })
+  db.settings.put(code, for_team(History(spring_settings(), "lee", Moment.epoch())))
 }
 
 test "only the team can set someone else's name" {
@@ -29,7 +31,19 @@ test "only the team can set someone else's name" {
 }
 
 test "only a lead records promotions" {
-  expect broken_rule("lee", :lead, db => db.promotions.put("NEW", spring_sale())) is none
-  expect broken_rule("gus", :agent, db => db.promotions.put("NEW", spring_sale()))
+  expect broken_rule("lee", :lead, db => add_promotion(edit db, "NEW")) is none
+  expect broken_rule("gus", :agent, db => add_promotion(edit db, "NEW"))
     == "only a lead records promotions"
+}
+
+test "a promotion is recorded both as advertised and as set up" {
+  rule = "a promotion is recorded both as advertised and as set up"
+  expect broken_rule("lee", :lead, db => db.settings.remove("SPRING20")) == rule
+  expect broken_rule("lee", :lead, db => db.promotions.remove("SPRING20")) == rule
+}
+
+test "no shopper owns a record of the settings" {
+  anns = Private("ann", History(spring_settings(), "lee", Moment.epoch()))
+  expect broken_rule("lee", :lead, db => db.settings.put("SPRING20", anns))
+    == "no shopper owns a record of the settings"
 }
