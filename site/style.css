@@ -29,3 +29,16 @@
 .sign-in-again > .row { order: -1 }
 .sign-in-again::backdrop { background: var(--background) }
 fieldset[name=code] { display: contents }
+
+/* Forms */
+.field-row { display: grid; grid-template-columns: repeat(auto-fit, minmax(8.5rem, 1fr)); gap: .75rem; align-items: start }
+.code-field { font-family: ui-monospace, monospace; text-transform: uppercase }
+.chips { display: flex; flex-flow: row wrap; gap: .4rem; margin: 0; padding: 0; border: 0 }
+.chips legend { margin-block-end: .4rem; padding: 0; font-size: inherit; font-weight: 500 }
+.chips label { display: flex; align-items: center; gap: .4rem; margin: 0; padding: .35rem .7rem; border: 1px solid var(--border); border-radius: 999px; font-weight: 400; cursor: pointer }
+.chips label:has(:checked) { border-color: var(--primary-text); background: var(--selected) }
+.chips .field-error { flex-basis: 100% }
+
+/* A code is drawn as a coupon. */
+.code { padding: .1em .45em; border: 1px dashed var(--primary-text); border-radius: 6px; background: var(--selected); color: var(--primary-text); font-family: ui-monospace, monospace; font-size: .92em; font-weight: 600; white-space: nowrap; text-decoration: none }
+.comparison tr:has(.badge.danger) { --row-background: var(--destructive-soft) }

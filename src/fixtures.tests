@@ -1,4 +1,5 @@
 // The promotion that most tests use. A scene starts on 2027-03-01, in the middle of it.
+import test_tabs { BrowserTab, css }
 import time { Date }
 import server/scenarios { TestClient }
 import ../share/advert { Advert }
@@ -38,4 +39,10 @@ pub fn lead_with_sale() -> TestClient {
   (lee, _) = invited("lee", :lead)
   _ = lee.send(Server.promotions.add(spring_sale()))
   lee
+}
+
+// The cells of the table on the screen, with a text for each row.
+pub fn table_rows(tab: BrowserTab) -> List<Text> {
+  width = tab.count(css("thead th"))
+  tab.texts(css("tbody td, tbody th")).chunks(width).map(cells => cells.join(" | "))
 }

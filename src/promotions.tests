@@ -1,6 +1,7 @@
+import test_tabs { css }
 import server/scenarios { anonymous, wait }
 import ./account { joined }
-import ./fixtures { lead_with_sale, spring_advert, spring_sale, spring_settings }
+import ./fixtures { lead_with_sale, spring_advert, spring_sale, spring_settings, table_rows }
 import ./main { play }
 import ./people { invited }
 
@@ -39,4 +40,42 @@ test "a promotion is running from its first day through its last" {
     text => phase_on(fixtures.day(text), spring_advert().terms)
   )
   expect phases == [Phase.upcoming, :running, :running, :ended]
+}
+
+// ## Through the page
+
+test "a lead records a promotion, and sees where its two records differ" with scenarios, test_tabs {
+  play(() => {
+    tab = invited("lee", :lead).0.open_tab("/promotions")
+    expect tab.is_visible("No promotions have been recorded yet.")
+    tab.click("Record a promotion")
+    tab.type("Code", "ten")
+    tab.type("Name that shoppers see", "Ten off")
+    tab.type("Kind of discount", "amount_off")
+    tab.type("Amount off ($)", "10")
+    tab.type("Advertised first day", "2027-03-05")
+    tab.type("Advertised last day", "2027-03-04")
+    tab.type("Advertised minimum spend", "25")
+    tab.click("Advertised to exclude Alcohol")
+    tab.type("Set up first day", "2027-03-05")
+    tab.click("Record promotion")
+    expect tab.has_text(css("form"), "The last day can't be before the first.")
+
+    tab.type("Advertised last day", "2027-03-31")
+    tab.click("Copy from the advert")
+    tab.type("Set up last day", "2027-03-30")
+    tab.click("Set up to exclude Alcohol")
+    tab.click("Record promotion")
+    expect tab.address() == "/promotions/TEN"
+    expect table_rows(tab) == [
+      "First day | Mar 5, 2027 | Mar 5, 2027 | Matches",
+      "Last day | Mar 31, 2027 | Mar 30, 2027 | Stricter than advertised",
+      "Minimum spend | $25.00 | $25.00 | Matches",
+      "Alcohol | Excluded | Allowed | Looser than advertised",
+    ]
+
+    tab.click("Promotions")
+    expect table_rows(tab)
+      == ["TEN | Ten off | $10.00 off | Mar 5, 2027 to Mar 31, 2027 | Upcoming | 2 mismatches"]
+  })
 }

@@ -5,7 +5,9 @@ import site
 import ./layout { Layout, Solo }
 import ./account_screen
 import ./home_screen
+import ./new_promotion_screen
 import ./people_screen
+import ./promotion_screen
 import ./promotions_screen
 import ./reset_screens
 import ./welcome { Welcome }

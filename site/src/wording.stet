@@ -1,0 +1,44 @@
+// How terms, offers and baskets are put into words, so that every screen says them the same way.
+import locale
+import ../../share/advert { Offer }
+import ../../share/checking { Condition }
+import ../../share/terms { currency, Goods, Money, Terms }
+
+pub fn money(amount: Money) -> Text { locale.money(amount, currency) }
+
+pub fn offer(offered: Offer) -> Text {
+  match offered {
+    :percent_off(percent) => "{percent}% off"
+    :amount_off(saving) => "{money(saving)} off"
+  }
+}
+
+// Lists them once each, and in the usual order.
+pub fn goods(kinds: [Goods]) -> Text {
+  if kinds.is_empty() { return "None" }
+  Goods.all.filter(kind => kinds.has(kind)).map(kind => Text(kind.label)).join(", ")
+}
+
+pub fn dates(terms: Terms) -> Text {
+  last = terms.ends else return "From {locale.date(terms.starts)}"
+  "{locale.date(terms.starts)} to {locale.date(last)}"
+}
+
+pub fn condition(named: Condition) -> Text {
+  match named {
+    :first_day => "First day"
+    :last_day => "Last day"
+    :minimum => "Minimum spend"
+    :goods(kind) => kind.label
+  }
+}
+
+// What the terms say about one condition.
+pub fn term(terms: Terms, named: Condition) -> Text {
+  match named {
+    :first_day => locale.date(terms.starts)
+    :last_day => terms.ends.map(last => locale.date(last)) else "No end"
+    :minimum => if terms.minimum == 0 { "No minimum" } else { money(terms.minimum) }
+    :goods(kind) => if terms.excluded.has(kind) { "Excluded" } else { "Allowed" }
+  }
+}
