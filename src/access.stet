@@ -4,10 +4,13 @@ import calls
 import server/backend { User }
 import server/private_rows
 import server/private_rows { Private }
+import ../share/basket { Basket }
 import ../share/history { History }
 import ../share/terms { Terms }
+import ./complaint { Complaint }
+import ./finding
 import ./roles { Role }
-import ./state { Promotion, State }
+import ./state { Promotion, SettingsFound, State }
 
 pub fn is_team(user: User) -> Bool { user.role >= Role.agent.rank() }
 pub fn is_lead(user: User) -> Bool { user.role >= Role.lead.rank() }
@@ -54,3 +57,30 @@ pub fn settings(db: State, team: Team, code: Str) -> History<Terms> {
 fn no_such_promotion() -> calls.CallError {
   calls.not_found("There's no promotion with that code.")
 }
+
+// A new complaint needs a copy of the settings, but it's a shopper who makes it. So the copy comes
+// back in a row that only the team can open.
+pub fn sealed_settings(db: State, code: Str, basket: Basket) -> Private<SettingsFound> {
+  claim result.owner == state.team_owner
+
+  stored = db.settings.get(code) else panic("every promotion has settings")
+  history = stored.read(private_rows.read_as(stored.owner)) else panic("its owner can read it")
+  state.for_team(SettingsFound { terms: finding.settings_at_checkout(history, basket) })
+}
+
+// ## A shopper's own complaints
+
+// The oldest comes first.
+pub fn own_numbers(db: State, user: User) -> List<Int> {
+  db.complaints.all_with_key(it => it.shopper, user.id).keys()
+}
+
+// Someone else's complaint gets the same answer as one that doesn't exist.
+pub fn own_complaint(db: State, user: User, number: Int) -> Complaint {
+  claim succeeds == (db.complaints.row(number) is some(row) and row.owner == user.id)
+
+  stored = db.complaints.get(number) else fail no_such_report()
+  stored.read(private_rows.read_as(user.id)) else fail no_such_report()
+}
+
+fn no_such_report() -> calls.CallError { calls.not_found("You have no report with that number.") }

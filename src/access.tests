@@ -2,10 +2,11 @@ import server/access_test { Customer }
 import server/scenarios { anonymous }
 import server/two_worlds
 import ./account { joined, signed_in }
-import ./fixtures { spring_sale }
+import ./fixtures { lead_with_sale, report_of, spring_advert, spring_sale, toys }
 import ./main { play }
 import ./people { invited }
 import ./promotions { NewPromotion }
+import ./reports { NewReport }
 
 // This fails if a user can see or change what's another's, or use what's only for staff. It finds
 // each export by itself. What the app is meant to share is listed here.
@@ -33,6 +34,21 @@ test "only staff can tell what a member's email address is" with scenarios {
   })
 }
 
+test "a shopper can't tell what the settings are, even from their own complaint" with scenarios {
+  set_time_limit(5m)
+  two_worlds.run(play, worlds => {
+    (admin, ann) = (signed_in("admin"), joined("ann"))
+    set_up_right = NewPromotion { ..spring_sale(), settings: spring_advert().terms }
+    _ = worlds.secretly_either(
+      owner: admin,
+      outsiders: [copy ann, anonymous()],
+      () => admin.post_call(Server.promotions.add(spring_sale())),
+      () => admin.post_call(Server.promotions.add(set_up_right)),
+    )
+    _ = ann.send(Server.reports.add(report_of(toys(45))))
+  })
+}
+
 // List what a lower role may use after `except`, so that a route that's added later is refused too.
 const not_for_agents = """
   /_calls/people/* /_calls/promotions/* except /_calls/people/list /_calls/people/invite
@@ -47,6 +63,8 @@ fn set_up_users(name: Str) -> Customer {
   ((clerk, _), (leaver, leaver_id)) =
     (invited("clerk-{name}", :agent), invited("left-{name}", :agent))
   _ = admin.send(Server.promotions.add(NewPromotion { ..spring_sale(), code: "CODE-{name}" }))
+  report = NewReport { ..report_of(toys(45), code: "CODE-{name}"), comment: "Said by {name}" }
+  _ = user.send(Server.reports.add(report))
   Customer {
     people: [user],
     staff: [copy admin, copy clerk],  // They may see every user's data.

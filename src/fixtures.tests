@@ -3,9 +3,11 @@ import test_tabs { BrowserTab, css }
 import time { Date }
 import server/scenarios { TestClient }
 import ../share/advert { Advert }
+import ../share/basket { Basket, Total }
 import ../share/terms { Terms }
 import ./people { invited }
 import ./promotions { NewPromotion }
+import ./reports { NewReport }
 
 pub fn day(text: Str) -> Date { Date.parse(text) else panic("that isn't a date") }
 
@@ -32,6 +34,15 @@ pub fn spring_sale() -> NewPromotion {
     advert: spring_advert(),
     settings: spring_settings(),
   }
+}
+
+// Neither the advert nor the settings exclude toys.
+pub fn toys(total: Total, on: Str = "2027-02-25") -> Basket {
+  Basket { date: day(on), total, goods: [:toys] }
+}
+
+pub fn report_of(basket: Basket, code: Str = "SPRING20") -> NewReport {
+  NewReport { code, date: basket.date, total: basket.total, goods: basket.goods, comment: "" }
 }
 
 // Returns Lee, who is a lead and has recorded the spring sale.

@@ -9,7 +9,7 @@ pub State is saved_state.Stored {
 
   fn rules(before: State, after: State, edit tx: saved_state.Tx) {
     // A new table won't compile until it's listed here.
-    State { names, promotions, settings } = after
+    State { names, promotions, settings, complaints, settings_found } = after
     is_team = tx.role >= Role.agent.rank()
     is_lead = tx.role >= Role.lead.rank()
 
@@ -19,19 +19,75 @@ pub State is saved_state.Stored {
     same_promotions = promotions.all_changes(before.promotions, (_, _, _) => false)
       and settings.all_changes(before.settings, (_, _, _) => false)
     tx.guard_rule("only a lead records promotions", same_promotions or is_lead)
+
+    is_own = complaints.all_new_values(before.complaints, row => row.owner, id => id == tx.user_id)
+    tx.guard_rule("nobody reports in someone else's name", is_own)
+
+    same_reports = complaints.all_changes(before.complaints, (_, old_row, new_row) => {
+      was = old_row else return true
+      new_row is some(now) and now.owner == was.owner and opened(now).report == opened(was).report
+    })
+
+    tx.guard_rule("what a shopper reported is never changed or deleted", same_reports)
+
+    // A finding is a complaint's copies of an advert and of the settings.
+    same_findings = settings_found.all_old_rows(before.settings_found, _ => false)
+      and complaints.all_changes(before.complaints, (_, old_row, new_row) => {
+        (some(was), some(now)) = (old_row, new_row) else return true
+        code = opened(was).report.code
+        opened(now).advert == opened(was).advert
+          or promotions.get(code)?.adverts != before.promotions.get(code)?.adverts
+      })
+
+    tx.guard_rule("fixing the settings never changes an earlier finding", same_findings)
+
+    stays_owed = complaints.all_changes(before.complaints, (_, old_row, new_row) => {
+      (some(was), some(now)) = (old_row, new_row) else return true
+      opened(now).is_owed() or not opened(was).is_owed()
+    })
+
+    tx.guard_rule("a complaint that's owed stays owed", stays_owed)
   }
 
   // These are about all the rows, so a new release tests them on what it finds too.
   fn invariants(before: State, after: State, edit checks: saved_state.Checks) {
-    State { promotions, settings, .. } = after
+    State { promotions, settings, complaints, settings_found, .. } = after
 
     is_paired = promotions.all_changes(before.promotions, (code, _, _) => after.is_paired(code))
       and settings.all_changes(before.settings, (code, _, _) => after.is_paired(code))
     checks.guard_rule("a promotion is recorded both as advertised and as set up", is_paired)
 
     is_hidden = settings.all_new_values(before.settings, row => row.owner, id => id == team_owner)
+      and settings_found.all_new_values(
+        before.settings_found,
+        row => row.owner,
+        id => id == team_owner,
+      )
     checks.guard_rule("no shopper owns a record of the settings", is_hidden)
+
+    // This can be broken by saving a complaint, or by changing the advert that it's about.
+    is_fair = complaints.all_changes(before.complaints, (number, _, _) => after.is_fair(number))
+      and promotions.all_changes(before.promotions, (code, _, _) => {
+        complaints.all_with_key(it => it.code, code).keys().all(number => after.is_fair(number))
+      })
+
+    checks.guard_rule("a basket that meets the advert in force on its date is owed", is_fair)
   }
 }
 
 fn State.is_paired(self, code: Str) -> Bool { @promotions.has(code) == @settings.has(code) }
+
+// Whether the complaint's promotion exists, and the complaint is owed if its advert says so.
+fn State.is_fair(self, number: Int) -> Bool {
+  row = @complaints.get(number) else return true
+  Report { code, basket, .. } = opened(row).report
+  promotion = @promotions.get(code) else return false
+  opened(row).is_owed() or not checking.meets(basket, promotion.adverts.on(basket.date).terms)
+}
+
+// The rules have to see every row. main.stet stops any other code from calling this.
+fn opened<T>(row: Private<T>) -> read T {
+  from row
+
+  row.read(private_rows.read_as(row.owner)) else panic("its owner can read it")
+}

@@ -3,12 +3,15 @@
 part rules
 
 import server/members
+import server/private_rows
 import server/private_rows { Private }
 import server/saved_state
 import server/store
 import ../share/advert { Advert }
+import ../share/checking
 import ../share/history { History }
 import ../share/terms { Terms }
+import ./complaint { Complaint, Report }
 import ./roles { Role }
 
 // A form shows the message that follows each `where`.
@@ -19,6 +22,20 @@ pub type Title = Text
   where not it.is_blank() and it.char_count() <= 80, "Enter a name of up to 80 characters."
 
 pub data Promotion { title: Title, adverts: History<Advert> }
+
+// A copy of the settings that a complaint's basket was checked against.
+pub data SettingsFound { terms: Terms }
+
+pub const first_number = 1001
+
+pub data ComplaintIndexes { shopper: store.Index<Text>, code: store.Index<Text> }
+
+pub ComplaintIndexes is store.Indexes<Int, Private<Complaint>> {
+  fn add_keys(edit self, _number: Int, stored: Private<Complaint>) {
+    @shopper.add(stored.owner)
+    @code.add(stored.read_for_index(@code).report.code)
+  }
+}
 
 // The owner of the rows that no shopper may read. No account has this id.
 pub const team_owner = "the checkout team"
@@ -31,6 +48,13 @@ pub type State {
   pub names: store.Table<Text, UserName> = store.Table(),
   pub promotions: store.Table<Text, Promotion> = store.Table(),              // by code, in capitals
   pub settings: store.Table<Text, Private<History<Terms>>> = store.Table(),  // by code
+
+  // By number. Each is owned by its shopper.
+  pub complaints: store.Table<Int, Private<Complaint>, store.InMemory, ComplaintIndexes> =
+    store.Table(),
+
+  // By the complaint's number.
+  pub settings_found: store.Table<Int, Private<SettingsFound>> = store.Table(),
 }
 
 pub State is store.Tables

@@ -1,6 +1,9 @@
 // These tests break each rule in rules.stet on purpose. The mutations never do, so nothing else
 // would notice if a rule were weakened or removed.
-import ./fixtures { spring_advert, spring_settings }
+import ../share/basket { Basket }
+import ../share/history { Version }
+import ../share/terms { Amount }
+import ./fixtures { spring_advert, spring_settings, toys }
 
 // Returns the name of the rule that stops `user_id` from making this edit, or none if none does.
 fn broken_rule(user_id: Str, role: Role, make_edit: fn(edit State)) -> Text? {
@@ -11,10 +14,38 @@ fn broken_rule(user_id: Str, role: Role, make_edit: fn(edit State)) -> Text? {
   tx.broken_rule.map(rule => "{rule.text()}")
 }
 
+// Ann's complaint, number 1, is owed. Bo's, number 2, is under the minimum.
 fn sample_state() -> State {
   var sample = State {}
   add_promotion(edit sample, "SPRING20")
+  add_complaint(edit sample, 1, "ann", complaint_about(toys(45)))
+  add_complaint(edit sample, 2, "bo", complaint_about(toys(30)))
   sample
+}
+
+fn complaint_about(basket: Basket) -> Complaint {
+  report = Report { code: "SPRING20", basket, comment: "", at: Moment.epoch() }
+  Complaint { report, advert: spring_advert() }
+}
+
+fn add_complaint(edit db: State, number: Int, shopper_id: Str, complaint: Complaint) {
+  db.complaints.put(number, Private(shopper_id, complaint))
+  db.settings_found.put(number, for_team(SettingsFound { terms: spring_settings() }))
+}
+
+fn edit_complaint(edit db: State, number: Int, make_edit: fn(edit Complaint)) {
+  row = db.complaints.get(number) else panic("the sample has it")
+  var complaint = copy opened(row)
+  make_edit(edit complaint)
+  db.complaints.put(number, Private(row.owner, complaint))
+}
+
+// Corrects the advert, and leaves its complaints alone.
+fn advertise_minimum(edit db: State, minimum: Amount) {
+  var advert = spring_advert()
+  advert.terms.minimum = minimum
+  version = Version { since: none, value: advert, author_id: "lee", recorded_at: Moment.epoch() }
+  _ = db.promotions.update("SPRING20", promotion => promotion.adverts.versions.push(version))
 }
 
 fn add_promotion(edit db: State, code: Str) {
@@ -46,4 +77,49 @@ test "no shopper owns a record of the settings" {
   anns = Private("ann", History(spring_settings(), "lee", Moment.epoch()))
   expect broken_rule("lee", :lead, db => db.settings.put("SPRING20", anns))
     == "no shopper owns a record of the settings"
+}
+
+test "nobody reports in someone else's name" {
+  complaint = complaint_about(toys(60))
+  expect broken_rule("cy", :shopper, db => add_complaint(edit db, 3, "cy", complaint)) is none
+  expect broken_rule("lee", :lead, db => add_complaint(edit db, 3, "cy", complaint))
+    == "nobody reports in someone else's name"
+}
+
+test "what a shopper reported is never changed or deleted" {
+  rule = "what a shopper reported is never changed or deleted"
+  expect broken_rule("bo", :admin, db => db.complaints.remove(2)) == rule
+  expect broken_rule("bo", :admin, db => {
+    edit_complaint(edit db, 2, complaint => complaint.report.basket.total = 45)
+  }) == rule
+}
+
+test "fixing the settings never changes an earlier finding" {
+  rule = "fixing the settings never changes an earlier finding"
+  fixed = for_team(SettingsFound { terms: spring_advert().terms })
+  expect broken_rule("lee", :lead, db => db.settings_found.put(1, fixed)) == rule
+  expect broken_rule("lee", :lead, db => db.settings_found.remove(1)) == rule
+  expect broken_rule("lee", :lead, db => {
+    edit_complaint(edit db, 2, complaint => complaint.advert.terms.minimum = 0)
+  }) == rule
+}
+
+test "a complaint that's owed stays owed" {
+  expect broken_rule("lee", :lead, db => {
+    advertise_minimum(edit db, 50)
+    edit_complaint(edit db, 1, complaint => complaint.advert.terms.minimum = 50)
+  }) == "a complaint that's owed stays owed"
+}
+
+test "a basket that meets the advert in force on its date is owed" {
+  rule = "a basket that meets the advert in force on its date is owed"
+  var judged_by_settings = complaint_about(toys(45))
+  judged_by_settings.advert.terms = spring_settings()
+  expect broken_rule("cy", :shopper, db => add_complaint(edit db, 3, "cy", judged_by_settings))
+    == rule
+  expect broken_rule("lee", :lead, db => advertise_minimum(edit db, 30)) == rule
+  expect broken_rule("lee", :lead, db => {
+    advertise_minimum(edit db, 30)
+    edit_complaint(edit db, 2, complaint => complaint.advert.terms.minimum = 30)
+  }) is none
 }

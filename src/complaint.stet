@@ -1,0 +1,24 @@
+// A shopper's complaint, as it's saved. The shopper may read all of it, so it has nothing from the
+// settings.
+import ../share/advert { Advert }
+import ../share/basket { Basket }
+import ../share/checking
+import ../share/terms { Amount }
+
+pub type Comment = Text where it.char_count() <= 1_000, "Keep this to 1,000 characters."
+
+// What the shopper told us.
+pub data Report { code: Text, basket: Basket, comment: Comment, at: Moment }
+
+pub fn Report.is_about_same_basket(self, other: Report) -> Bool {
+  @code == other.code and @basket.date == other.basket.date and @basket.total == other.basket.total
+}
+
+// `advert` is a copy of the one that the basket was checked against.
+pub data Complaint { report: Report, advert: Advert }
+
+// The settings have no say in this.
+pub fn Complaint.is_owed(self) -> Bool { checking.meets(@report.basket, @advert.terms) }
+
+// What the code would have taken off the basket.
+pub fn Complaint.discount(self) -> Amount { @advert.offer.discount_on(@report.basket.total) }

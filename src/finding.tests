@@ -1,0 +1,26 @@
+import ../share/history { Version }
+import ./fixtures { day, spring_settings, toys }
+
+// The minimum of 50 became `minimum` on February 20.
+fn changed_to(minimum: terms.Amount) -> History<Terms> {
+  var settings = History(spring_settings(), "lee", Moment.epoch())
+  settings.versions.push(Version {
+    since: day("2027-02-20"),
+    value: Terms { ..spring_settings(), minimum },
+    author_id: "lee",
+    recorded_at: Moment.epoch(),
+  })
+
+  settings
+}
+
+test "a basket that was refused on the day of a fix ran into the old settings" {
+  minimums = ["2027-02-19", "2027-02-20", "2027-02-21"].map(
+    date => settings_at_checkout(changed_to(40), toys(45, on: date)).minimum
+  )
+  expect minimums == [50, 50, 40]
+}
+
+test "a basket that was refused on the day that the settings got stricter ran into the new ones" {
+  expect settings_at_checkout(changed_to(60), toys(each(45, 55), on: "2027-02-20")).minimum == 60
+}

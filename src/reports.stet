@@ -1,0 +1,92 @@
+// The shopper's side: reporting a refused code, and reading why it failed.
+import calls
+import time { Date }
+import server/backend { Now, ServerZone, Tx, User }
+import server/private_rows { Private }
+import ../share/advert { Advert }
+import ../share/basket { Basket, Contents, Total }
+import ../share/codes
+import ../share/codes { TypedCode }
+import ../share/terms { Amount }
+import ./access
+import ./complaint { Comment, Complaint, Report }
+import ./state { State }
+import ./today
+
+pub data NewReport { code: TypedCode, date: Date, total: Total, goods: Contents, comment: Comment }
+
+// A complaint as its shopper sees it.
+pub data Explanation {
+  key number: Int,
+  title: Text,
+  report: Report,
+  advert: Advert,
+  is_owed: Bool,
+  discount: Amount,
+}
+
+fn explain(db: State, number: Int, saved: Complaint) -> Explanation {
+  claim result.is_owed == saved.is_owed()
+
+  Explanation {
+    number,
+    title: db.promotions.get(saved.report.code)?.title else "",
+    report: saved.report,
+    advert: saved.advert,
+    is_owed: saved.is_owed(),
+    discount: saved.discount(),
+  }
+}
+
+// The newest comes first.
+export query mine(user: User, db: State) -> List<Explanation> {
+  access.own_numbers(db, user)
+    .reversed()
+    .map(number => { explain(db, number, access.own_complaint(db, user, number)) })
+}
+
+export query one(user: User, db: State, number: Int) -> Explanation {
+  explain(db, number, access.own_complaint(db, user, number))
+}
+
+export query latest_date(_user: User, now: Now, zone: ServerZone) -> Date {
+  today.in_shop(now, zone)
+}
+
+// Returns the complaint's number.
+export mutation add(
+  user: User,
+  zone: ServerZone,
+  edit db: State,
+  edit tx: Tx,
+  new: NewReport,
+) -> Int {
+  code = codes.normalized(new.code)
+  promotion = db.promotions.get(code) else fail calls.invalid(
+    "We have no promotion with the code {code}. Check its spelling, such as O for 0 or I for 1.",
+    field: "code",
+  )
+  if new.date > today.in_shop(tx.now, zone) {
+    fail calls.invalid("That date hasn't come yet.", field: "date")
+  }
+
+  basket = Basket { date: new.date, total: new.total, goods: new.goods }
+  report = Report { code, basket, comment: new.comment, at: tx.now }
+  check_is_new(db, user, report)
+
+  number = state.first_number + db.complaints.size()
+  complaint = Complaint { report, advert: promotion.adverts.on(basket.date) }
+  db.complaints.insert(number, Private(tx.user_id, complaint))
+  db.settings_found.insert(number, access.sealed_settings(db, code, basket))
+  number
+}
+
+// Two complaints about one basket could each be granted.
+fn check_is_new(db: State, user: User, report: Report) {
+  for number in access.own_numbers(db, user) {
+    earlier = access.own_complaint(db, user, number)
+    if earlier.report.is_about_same_basket(report) {
+      fail calls.invalid("You've already reported this basket. It's number {number}.")
+    }
+  }
+}
