@@ -42,3 +42,30 @@ fieldset[name=code] { display: contents }
 /* A code is drawn as a coupon. */
 .code { padding: .1em .45em; border: 1px dashed var(--primary-text); border-radius: 6px; background: var(--selected); color: var(--primary-text); font-family: ui-monospace, monospace; font-size: .92em; font-weight: 600; white-space: nowrap; text-decoration: none }
 .comparison tr:has(.badge.danger) { --row-background: var(--destructive-soft) }
+
+/* A shopper's screens */
+.shopper > main { max-width: 48rem }
+.back { display: inline-flex; align-items: center; gap: .35rem; justify-self: start; color: var(--muted-foreground); text-decoration: none }
+.reports li { position: relative }
+.reports a { color: inherit; font-weight: 500; text-decoration: none }
+.reports a::after { content: ""; position: absolute; inset: 0 }
+.reports li:hover a { text-decoration: underline }
+.reports small { margin-block-start: .25rem }
+
+/* A finding */
+.verdict { --tone: var(--warning); display: flex; gap: .9rem; padding: 1.1rem 1.25rem; border-radius: var(--radius); background: var(--warning-soft) }
+.verdict.owed { --tone: var(--success); background: var(--success-soft) }
+.verdict > svg { flex: none; width: 1.75rem; height: 1.75rem; color: var(--tone) }
+.verdict h2 { margin: 0 0 .2rem; color: var(--tone); font-size: 1.25rem }
+.verdict p { margin: 0 }
+.facts { display: flex; flex-wrap: wrap; gap: .75rem 2.5rem; margin-block-end: 0 }
+.facts dt { color: var(--muted-foreground); font-size: .875em }
+.facts dd { margin: 0; font-weight: 600 }
+.said { margin-inline: 0; padding: .1rem .9rem; border-inline-start: 3px solid var(--border); white-space: pre-wrap; overflow-wrap: anywhere }
+.checklist { display: grid; gap: .85rem; margin-block-end: 0; padding: 0; list-style: none }
+.checklist li { display: flex; gap: .75rem }
+.checklist p { margin: 0; color: var(--muted-foreground) }
+.checklist li.failed p { color: var(--destructive) }
+.mark { display: inline-grid; flex: none; place-items: center; width: 1.4rem; height: 1.4rem; border-radius: 50%; background: var(--success-soft); color: var(--success) }
+.mark.failed { background: var(--destructive-fill); color: var(--destructive-foreground) }
+.mark svg { width: .9rem; height: .9rem; stroke-width: 3 }

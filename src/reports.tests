@@ -1,5 +1,6 @@
-import server/scenarios { anonymous, kill, start }
-import ./account { joined }
+import test_tabs { BrowserTab, css }
+import server/scenarios { anonymous, becomes_true, kill, start, wait }
+import ./account { joined, signed_in }
 import ./fixtures { lead_with_sale, report_of, spring_advert, toys }
 import ./main { play }
 
@@ -64,5 +65,76 @@ test "a report is saved once, even if it's sent again after the server is killed
     start([])
     expect same_call.send(Server.reports.add(report_of(toys(45)))) == 1001
     expect ann.send(Server.reports.mine()).map(shown => shown.is_owed) == [true]
+  })
+}
+
+// ## Through the page
+
+fn report_by_form(tab: BrowserTab, date: Str, total: Str, goods: [Str]) {
+  tab.type("Discount code", "spring20")
+  tab.type("Date you tried it", date)
+  tab.type("Basket total ($)", total)
+  for kind in goods { tab.click(kind) }
+  tab.click("Check my basket")
+}
+
+test "a shopper who is owed sees the advertised terms and no settings" with scenarios, test_tabs {
+  play(() => {
+    (_, tab) = (lead_with_sale(), joined("ann").open_tab("/"))
+    expect tab.value("Date you tried it") == "2027-03-01"
+    report_by_form(tab, "2027-02-25", "47.50", [])
+    expect tab.is_visible("Tick at least one kind of goods.")
+    report_by_form(tab, "2027-02-25", "47.50", ["Shoes", "Books"])
+    expect tab.is_visible("Owed the discount: $9.50")
+    expect tab.texts(css(".facts dd")) == ["Feb 25, 2027", "$47.50", "Shoes, Books"]
+    expect tab.texts(css(".checklist strong")) == [
+      "Starts on Feb 10, 2027",
+      "Ends on Mar 20, 2027",
+      "Spend at least $40.00",
+      "Excludes gift cards",
+    ]
+    expect tab.count(css(".checklist .failed")) == 0 and not tab.screen().contains("$50")
+
+    tab.click("Your reports")
+    expect tab.texts(css(".reports small")) == ["$47.50 basket on Feb 25, 2027"]
+    expect tab.is_visible("Owed $9.50") and tab.value("Discount code") == ""
+  })
+}
+
+test "a shopper who isn't owed is told every condition that they missed" with scenarios, test_tabs {
+  play(() => {
+    (_, tab) = (lead_with_sale(), joined("ann").open_tab("/"))
+    report_by_form(tab, "2027-02-07", "32.25", ["Shoes", "Gift cards"])
+    expect tab.is_visible("Your basket missed 3 conditions")
+    expect tab.texts(css(".checklist li.failed p")) == [
+      "You tried the code on Feb 7, 2027, 3 days too early.",
+      "Your basket came to $32.25, which is $7.75 short.",
+      "Your basket included gift cards.",
+    ]
+  })
+}
+
+test "a code is owed on its last day, and not on the next" with scenarios, test_tabs {
+  play(() => {
+    (_, _) = (lead_with_sale(), joined("ann"))
+    wait(20 * 24h)
+    tab = signed_in("ann").open_tab("/")
+    report_by_form(tab, "2027-03-21", "60", ["Toys"])
+    expect tab.texts(css(".checklist li.failed p"))
+      == ["You tried the code on Mar 21, 2027, 1 day too late."]
+    tab.click("Your reports")
+    report_by_form(tab, "2027-03-20", "60", ["Toys"])
+    expect tab.is_visible("Owed the discount: $12.00")
+  })
+}
+
+test "a report whose reply is lost is saved once" with scenarios, test_tabs {
+  play(() => {
+    (_, ann) = (lead_with_sale(), joined("ann"))
+    tab = ann.open_tab("/")
+    tab.set_network(:lost_reply(1))
+    report_by_form(tab, "2027-02-25", "45", ["Toys"])
+    expect becomes_true(1m, () => tab.address() == "/reports/1001")
+    expect ann.send(Server.reports.mine()).size == 1
   })
 }

@@ -9,6 +9,7 @@ import ./new_promotion_screen
 import ./people_screen
 import ./promotion_screen
 import ./promotions_screen
+import ./report_screen
 import ./reset_screens
 import ./welcome { Welcome }
 
