@@ -69,3 +69,11 @@ fieldset[name=code] { display: contents }
 .mark { display: inline-grid; flex: none; place-items: center; width: 1.4rem; height: 1.4rem; border-radius: 50%; background: var(--success-soft); color: var(--success) }
 .mark.failed { background: var(--destructive-fill); color: var(--destructive-foreground) }
 .mark svg { width: .9rem; height: .9rem; stroke-width: 3 }
+.checked { display: inline-flex; align-items: center; gap: .5rem; vertical-align: middle }
+.checked.cause { color: var(--destructive); font-weight: 600 }
+.comparison tr:has(.cause) { --row-background: var(--destructive-soft) }
+
+/* A complaint */
+.case { display: grid; grid-template-columns: minmax(0, 1fr) 21rem; gap: 2rem; align-items: start }
+.case > .stack { --gap: 1.25rem }
+@media (width < 70rem) { .case { grid-template-columns: minmax(0, 1fr) } }

@@ -9,6 +9,7 @@ import ../share/history { History }
 import ../share/terms { Terms }
 import ./complaint { Complaint }
 import ./finding
+import ./finding { Finding }
 import ./roles { Role }
 import ./state { Promotion, SettingsFound, State }
 
@@ -84,3 +85,24 @@ pub fn own_complaint(db: State, user: User, number: Int) -> Complaint {
 }
 
 fn no_such_report() -> calls.CallError { calls.not_found("You have no report with that number.") }
+
+// ## The team's view of complaints
+
+// Everything that's saved about one complaint.
+pub data CaseFile { number: Int, shopper_id: Text, complaint: Complaint, settings: Terms }
+
+pub fn CaseFile.finding(self) -> Finding {
+  finding.of(@complaint.report.basket, @complaint.advert.terms, @settings)
+}
+
+pub fn case_file(db: State, team: Team, number: Int) -> CaseFile {
+  stored =
+    db.complaints.get(number) else fail calls.not_found("There's no complaint with that number.")
+  found = db.settings_found.get(number) else panic("it's saved along with the complaint")
+  CaseFile {
+    number,
+    shopper_id: stored.owner,
+    complaint: read_for_team(team, stored),
+    settings: read_for_team(team, found).terms,
+  }
+}

@@ -1,8 +1,48 @@
 // What the settings have to do with a complaint. Only the team sees any of this.
 import ../share/basket { Basket }
 import ../share/checking
+import ../share/checking { Condition }
 import ../share/history { History }
 import ../share/terms { Terms }
+
+pub type Verdict =
+  | wrong_settings  // It's owed, and the settings would have refused it.
+  | unexplained     // It's owed, and the settings would have accepted it too.
+  | terms_not_met
+
+pub data Finding {
+  verdict: Verdict,
+  advertised: Terms,
+  settings: Terms,
+  failed_as_advertised: List<Condition>,
+  failed_as_set_up: List<Condition>,
+  causes: List<Condition>,
+}
+
+pub fn of(basket: Basket, advertised: Terms, settings: Terms) -> Finding {
+  // Whatever the settings are, they can't stop a basket from being owed.
+  claim (result.verdict is :terms_not_met) == not checking.meets(basket, advertised)
+  claim if result.verdict is :wrong_settings { not result.causes.is_empty() }
+  claim every condition: Condition {
+    result.failed_as_advertised.has(condition) != checking.passes(basket, advertised, condition)
+      and result.failed_as_set_up.has(condition) != checking.passes(basket, settings, condition)
+  }
+
+  Finding {
+    verdict: verdict(checking.meets(basket, advertised), checking.meets(basket, settings)),
+    advertised,
+    settings,
+    failed_as_advertised: checking.failed_conditions(basket, advertised),
+    failed_as_set_up: checking.failed_conditions(basket, settings),
+    causes: checking.causes(basket, advertised, settings),
+  }
+}
+
+table verdict(meets_advert: Bool, meets_settings: Bool) -> Verdict {
+  true  | false => :wrong_settings
+  true  | true  => :unexplained
+  false | _     => :terms_not_met
+}
 
 // The settings that the basket ran into. On the day of a change the checkout had two, and a report
 // doesn't give the time. The shopper was refused, so if only the older ones would have done that,

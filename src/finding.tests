@@ -1,5 +1,5 @@
 import ../share/history { Version }
-import ./fixtures { day, spring_settings, toys }
+import ./fixtures { day, spring_advert, spring_settings, toys }
 
 // The minimum of 50 became `minimum` on February 20.
 fn changed_to(minimum: terms.Amount) -> History<Terms> {
@@ -23,4 +23,14 @@ test "a basket that was refused on the day of a fix ran into the old settings" {
 
 test "a basket that was refused on the day that the settings got stricter ran into the new ones" {
   expect settings_at_checkout(changed_to(60), toys(each(45, 55), on: "2027-02-20")).minimum == 60
+}
+
+test "a basket that both records accept is owed, with no setting to blame" {
+  found = of(toys(60), spring_advert().terms, spring_settings())
+  expect found.verdict is :unexplained and found.causes.is_empty()
+}
+
+test "settings that would accept a basket don't make it owed" {
+  lax = Terms { ..spring_settings(), minimum: 0 }
+  expect of(toys(30), spring_advert().terms, lax).verdict is :terms_not_met
 }

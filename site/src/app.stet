@@ -4,6 +4,7 @@ import calls { CallError }
 import site
 import ./layout { Layout, Solo }
 import ./account_screen
+import ./case_screen
 import ./home_screen
 import ./new_promotion_screen
 import ./people_screen
