@@ -7,7 +7,7 @@ import server/private_rows { Private }
 import ../share/basket { Basket }
 import ../share/history { History }
 import ../share/terms { Terms }
-import ./complaint { Complaint }
+import ./complaint { Complaint, Status }
 import ./finding
 import ./finding { Finding }
 import ./roles { Role }
@@ -105,4 +105,40 @@ pub fn case_file(db: State, team: Team, number: Int) -> CaseFile {
     complaint: read_for_team(team, stored),
     settings: read_for_team(team, found).terms,
   }
+}
+
+// ## Decisions
+
+pub type Decision = grant | refuse | reopen
+
+// Returns why they may not make this decision, or none if they may. The page is told this too, so
+// it offers only what the server would allow.
+pub fn obstacle(team: Team, file: CaseFile, decision: Decision) -> Str? {
+  // The rules would all hold if nothing could be granted.
+  claim if decision is :grant {
+    (result is none) == (file.complaint.status is :waiting and file.shopper_id != team.id)
+  }
+
+  if file.shopper_id == team.id {
+    return "This is your own complaint, so someone else has to decide it."
+  }
+
+  obstacles(
+    decision,
+    file.complaint.status,
+    is_owed: file.complaint.is_owed(),
+    is_lead: team.is_lead,
+  )
+}
+
+// The first row that matches wins.
+table obstacles(decision: Decision, status: Status, is_owed: Bool, is_lead: Bool) -> Str? {
+  _       | :granted   | _    | _     => "This has been granted, which is final."
+  _       | :withdrawn | _    | _     => "The shopper has withdrawn this."
+  :reopen | :refused   | _    | true  => none
+  :reopen | :refused   | _    | false => "Only a lead can reopen a refusal."
+  :reopen | :waiting   | _    | _     => "This is already waiting for a decision."
+  _       | :refused   | _    | _     => "This has been refused. A lead can reopen it."
+  :refuse | :waiting   | true | false => "Only a lead can refuse a discount that's owed."
+  _       | :waiting   | _    | _     => none
 }

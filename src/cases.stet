@@ -4,7 +4,9 @@ import ../share/advert { Offer }
 import ../share/terms { Amount }
 import ./access
 import ./account
-import ./complaint { Report }
+import ./complaint { Report, Step }
+import ./decisions
+import ./decisions { Decision, Standing }
 import ./finding { Finding }
 import ./state { database, State }
 
@@ -14,9 +16,17 @@ pub data Case {
   title: Text,
   report: Report,
   offer: Offer,
-  discount: Amount,
   finding: Finding,
+  standing: Standing,
+  amount_granted: Amount,
+  choices: List<Choice>,
+  events: List<CaseEvent>,
 }
+
+// A decision, and why this person can't make it, if they can't.
+pub data Choice { key decision: Decision, obstacle: Text? }
+
+pub data CaseEvent { step: Step, author: Text, message: Text, at: Moment }
 
 export query one(user: User, db: State, number: Int) -> Case {
   team = access.team(user)
@@ -28,8 +38,19 @@ export query one(user: User, db: State, number: Int) -> Case {
     title: access.promotion(db, team, saved.report.code).title,
     report: saved.report,
     offer: saved.advert.offer,
-    discount: saved.discount(),
     finding: file.finding(),
+    standing: decisions.standing(number, saved),
+    amount_granted: saved.amount_granted,
+    choices: Decision.all.map(decision => Choice {
+      decision,
+      obstacle: access.obstacle(team, file, decision).map(reason => Text(reason)),
+    }),
+    events: saved.events.map(event => CaseEvent {
+      step: event.step,
+      author: account.name_of(db, event.author_id),
+      message: event.message,
+      at: event.at,
+    }),
   }
 }
 

@@ -14,11 +14,41 @@ pub fn Report.is_about_same_basket(self, other: Report) -> Bool {
   @code == other.code and @basket.date == other.basket.date and @basket.total == other.basket.total
 }
 
+pub table Status | label: Str {
+  waiting        | "Waiting"
+  granted        | "Granted"
+  refused        | "Refused"
+  withdrawn      | "Withdrawn"
+}
+
+pub type Step = granted | refused | reopened | withdrawn
+
+// Something that has happened to a complaint since it was reported. `message` is for the shopper.
+pub data Event { step: Step, author_id: Text, message: Comment = "", at: Moment }
+
 // `advert` is a copy of the one that the basket was checked against.
-pub data Complaint { report: Report, advert: Advert }
+pub data Complaint {
+  report: Report,
+  advert: Advert,
+  status: Status = :waiting,
+  amount_granted: Amount = 0,
+  events: List<Event> = [],
+} where amount_granted <= report.basket.total
 
 // The settings have no say in this.
 pub fn Complaint.is_owed(self) -> Bool { checking.meets(@report.basket, @advert.terms) }
 
 // What the code would have taken off the basket.
 pub fn Complaint.discount(self) -> Amount { @advert.offer.discount_on(@report.basket.total) }
+
+pub fn Complaint.record(edit self, event: Event) {
+  if event.step is :granted { @amount_granted = @discount() }
+  @status = match event.step {
+    :granted => :granted
+    :refused => :refused
+    :reopened => :waiting
+    :withdrawn => :withdrawn
+  }
+
+  @events.push(event)
+}

@@ -1,13 +1,16 @@
 // The promotion that most tests use. A scene starts on 2027-03-01, in the middle of it.
+import calls { Seen }
 import test_tabs { BrowserTab, css }
 import time { Date }
 import server/scenarios { TestClient }
 import ../share/advert { Advert }
 import ../share/basket { Basket, Total }
 import ../share/terms { Terms }
+import ./decisions { Decision }
 import ./people { invited }
 import ./promotions { NewPromotion }
 import ./reports { NewReport }
+import ./cases
 
 pub fn day(text: Str) -> Date { Date.parse(text) else panic("that isn't a date") }
 
@@ -50,6 +53,11 @@ pub fn lead_with_sale() -> TestClient {
   (lee, _) = invited("lee", :lead)
   _ = lee.send(Server.promotions.add(spring_sale()))
   lee
+}
+
+pub fn decide(agent: TestClient, number: Int, decision: Decision, message: Str = "") {
+  seen = Seen.of(agent.send(Server.cases.one(number)).standing)
+  agent.send(Server.decisions.decide(seen, decision, message))
 }
 
 // The cells of the table on the screen, with a text for each row.

@@ -9,7 +9,7 @@ import ../share/codes
 import ../share/codes { TypedCode }
 import ../share/terms { Amount }
 import ./access
-import ./complaint { Comment, Complaint, Report }
+import ./complaint { Comment, Complaint, Event, Report, Status, Step }
 import ./state { State }
 import ./today
 
@@ -23,7 +23,13 @@ pub data Explanation {
   advert: Advert,
   is_owed: Bool,
   discount: Amount,
+  status: Status,
+  amount_granted: Amount,
+  updates: List<Update>,
 }
+
+// A shopper isn't told who on the team did what.
+pub data Update { step: Step, message: Text, at: Moment }
 
 fn explain(db: State, number: Int, saved: Complaint) -> Explanation {
   claim result.is_owed == saved.is_owed()
@@ -35,6 +41,13 @@ fn explain(db: State, number: Int, saved: Complaint) -> Explanation {
     advert: saved.advert,
     is_owed: saved.is_owed(),
     discount: saved.discount(),
+    status: saved.status,
+    amount_granted: saved.amount_granted,
+    updates: saved.events.map(event => Update {
+      step: event.step,
+      message: event.message,
+      at: event.at,
+    }),
   }
 }
 
@@ -81,11 +94,22 @@ export mutation add(
   number
 }
 
+// This takes no Seen, since it's refused if the team has decided meanwhile.
+export mutation withdraw(user: User, edit db: State, edit tx: Tx, number: Int) {
+  var saved = access.own_complaint(db, user, number)
+  if saved.status is not :waiting {
+    fail calls.invalid("This report has already been {saved.status.name}.")
+  }
+
+  saved.record(Event { step: :withdrawn, author_id: tx.user_id, at: tx.now })
+  db.complaints.put(number, Private(tx.user_id, saved))
+}
+
 // Two complaints about one basket could each be granted.
 fn check_is_new(db: State, user: User, report: Report) {
   for number in access.own_numbers(db, user) {
     earlier = access.own_complaint(db, user, number)
-    if earlier.report.is_about_same_basket(report) {
+    if earlier.status is not :withdrawn and earlier.report.is_about_same_basket(report) {
       fail calls.invalid("You've already reported this basket. It's number {number}.")
     }
   }

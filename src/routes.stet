@@ -4,6 +4,7 @@ import server/http
 import ./account
 import ./account_mail
 import ./cases
+import ./decisions
 import ./people
 import ./promotions
 import ./reports
@@ -21,6 +22,7 @@ pub fn config() -> http.Config {
 pub fn add(edit router: backend.Router) {
   account.add_routes(edit router)
   cases.add_routes(edit router)
+  decisions.add_routes(edit router)
   people.add_routes(edit router)
   promotions.add_routes(edit router)
   reports.add_routes(edit router)

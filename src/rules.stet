@@ -47,6 +47,38 @@ pub State is saved_state.Stored {
     })
 
     tx.guard_rule("a complaint that's owed stays owed", stays_owed)
+
+    by_right_person = complaints.all_changes(before.complaints, (_, old_row, new_row) => {
+      now = new_row else return true
+      was = status_of(old_row)
+      is_theirs = now.owner == tx.user_id
+      was == opened(now).status or match opened(now).status {
+        :granted | :refused => was is :waiting and is_team and not is_theirs
+        :withdrawn => was is :waiting and is_theirs
+        :waiting => was is :refused and is_lead
+      }
+    })
+
+    tx.guard_rule(
+      "only the right person decides, withdraws or reopens a complaint",
+      by_right_person,
+    )
+
+    refuses_none_owed = complaints.all_changes(before.complaints, (_, old_row, new_row) => {
+      now = opened(new_row else return true)
+      status_of(old_row) is :refused or now.status is not :refused or not now.is_owed()
+    })
+
+    tx.guard_rule("only a lead can refuse a discount that's owed", refuses_none_owed or is_lead)
+
+    pays_once = complaints.all_changes(before.complaints, (_, old_row, new_row) => {
+      now = opened(new_row else return true)
+      paid_before: Amount = if old_row is some(was) { opened(was).amount_granted } else { 0 }
+      is_new_grant = status_of(old_row) is not :granted and now.status is :granted
+      now.amount_granted == if is_new_grant { now.discount() } else { paid_before }
+    })
+
+    tx.guard_rule("a grant is for the advertised discount, and its amount is final", pays_once)
   }
 
   // These are about all the rows, so a new release tests them on what it finds too.
@@ -83,6 +115,11 @@ fn State.is_fair(self, number: Int) -> Bool {
   Report { code, basket, .. } = opened(row).report
   promotion = @promotions.get(code) else return false
   opened(row).is_owed() or not checking.meets(basket, promotion.adverts.on(basket.date).terms)
+}
+
+// A new complaint counts as having been waiting, so it can't begin with a decision.
+fn status_of(row: Private<Complaint>?) -> Status {
+  if row is some(saved) { opened(saved).status } else { :waiting }
 }
 
 // The rules have to see every row. main.stet stops any other code from calling this.

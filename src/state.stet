@@ -10,8 +10,8 @@ import server/store
 import ../share/advert { Advert }
 import ../share/checking
 import ../share/history { History }
-import ../share/terms { Terms }
-import ./complaint { Complaint, Report }
+import ../share/terms { Amount, Terms }
+import ./complaint { Complaint, Report, Status }
 import ./roles { Role }
 
 // A form shows the message that follows each `where`.

@@ -2,12 +2,15 @@
 // would notice if a rule were weakened or removed.
 import ../share/basket { Basket }
 import ../share/history { Version }
-import ../share/terms { Amount }
+import ./complaint { Event, Step }
 import ./fixtures { spring_advert, spring_settings, toys }
 
 // Returns the name of the rule that stops `user_id` from making this edit, or none if none does.
 fn broken_rule(user_id: Str, role: Role, make_edit: fn(edit State)) -> Text? {
-  before = sample_state()
+  broken_from(sample_state(), user_id, role, make_edit)
+}
+
+fn broken_from(before: State, user_id: Str, role: Role, make_edit: fn(edit State)) -> Text? {
   var after = copy before, tx = saved_state.fake_tx(user_id, Moment.epoch(), role.rank())
   make_edit(edit after)
   saved_state.run_rules(before, after, edit tx)
@@ -38,6 +41,17 @@ fn edit_complaint(edit db: State, number: Int, make_edit: fn(edit Complaint)) {
   var complaint = copy opened(row)
   make_edit(edit complaint)
   db.complaints.put(number, Private(row.owner, complaint))
+}
+
+fn take_step(edit db: State, number: Int, step: Step) {
+  event = Event { step, author_id: "someone", at: Moment.epoch() }
+  edit_complaint(edit db, number, complaint => complaint.record(event))
+}
+
+fn state_after(number: Int, step: Step) -> State {
+  var db = sample_state()
+  take_step(edit db, number, step)
+  db
 }
 
 // Corrects the advert, and leaves its complaints alone.
@@ -122,4 +136,44 @@ test "a basket that meets the advert in force on its date is owed" {
     advertise_minimum(edit db, 30)
     edit_complaint(edit db, 2, complaint => complaint.advert.terms.minimum = 30)
   }) is none
+}
+
+const right_person = "only the right person decides, withdraws or reopens a complaint"
+
+test "only the team decides, and nobody decides their own complaint" {
+  step = each(Step.granted, Step.refused)
+  expect broken_rule("gus", :agent, db => take_step(edit db, 2, step)) is none
+  expect broken_rule("ann", :shopper, db => take_step(edit db, 2, step)) == right_person
+  expect broken_rule("bo", :admin, db => take_step(edit db, 2, step)) == right_person
+}
+
+test "only its shopper withdraws a complaint, and only a lead reopens one" {
+  expect broken_rule("bo", :shopper, db => take_step(edit db, 2, :withdrawn)) is none
+  expect broken_rule("lee", :lead, db => take_step(edit db, 2, :withdrawn)) == right_person
+  refused = state_after(2, :refused)
+  expect broken_from(refused, "lee", :lead, db => take_step(edit db, 2, :reopened)) is none
+  expect broken_from(refused, "gus", :agent, db => take_step(edit db, 2, :reopened)) == right_person
+}
+
+test "only a lead can refuse a discount that's owed" {
+  expect broken_rule("lee", :lead, db => take_step(edit db, 1, :refused)) is none
+  expect broken_rule("gus", :agent, db => take_step(edit db, 1, :refused))
+    == "only a lead can refuse a discount that's owed"
+}
+
+test "a grant is final, and is for the advertised discount" {
+  granted = state_after(1, :granted)
+  step = each(Step.reopened, Step.refused, Step.withdrawn)
+  expect broken_from(granted, each("lee", "ann"), :admin, db => take_step(edit db, 1, step))
+    == right_person
+
+  rule = "a grant is for the advertised discount, and its amount is final"
+  expect broken_from(granted, "lee", :lead, db => {
+    edit_complaint(edit db, 1, complaint => complaint.amount_granted = 18)
+  }) == rule
+
+  expect broken_rule("lee", :lead, db => {
+    take_step(edit db, 1, :granted)
+    edit_complaint(edit db, 1, complaint => complaint.amount_granted = 8)
+  }) == rule
 }

@@ -20,7 +20,7 @@ view CaseScreen(number: Int) at "/complaints/{number}" in Shell {
   </header>
   <div class="case">
     <div class="stack">
-      <VerdictBanner finding={@case.finding} discount={wording.money(@case.discount)}/>
+      <VerdictBanner finding={@case.finding} discount={wording.money(@case.standing.discount)}/>
       <p>
         <a class="code" href="/promotions/{@report.code}">{@report.code}</a>
         " {@case.title}, {wording.offer(@case.offer)}"

@@ -1,0 +1,71 @@
+// Granting, refusing and reopening. access.stet says who may.
+import calls
+import calls { Seen }
+import server/backend { Tx, User }
+import server/private_rows { Private }
+import ../share/terms { Amount }
+import ./access
+import ./complaint { Comment, Complaint, Event, Status, Step }
+import ./state { State }
+
+pub type Decision = access.Decision
+
+// All that a decision depends on. The page passes it back, so nobody decides on a screen that's out
+// of date. `revision` tells a complaint that has been reopened from one that was never decided.
+pub data Standing {
+  key number: Int,
+  status: Status,
+  is_owed: Bool,
+  discount: Amount,
+  revision: Int,
+}
+
+pub fn standing(number: Int, saved: Complaint) -> Standing {
+  Standing {
+    number,
+    status: saved.status,
+    is_owed: saved.is_owed(),
+    discount: saved.discount(),
+    revision: saved.events.size,
+  }
+}
+
+// The shopper reads `message`.
+export mutation decide(
+  user: User,
+  edit db: State,
+  edit tx: Tx,
+  seen: Seen<Standing>,
+  decision: Decision,
+  message: Comment,
+) {
+  (team, number) = (access.team(user), seen.value.number)
+  file = access.case_file(db, team, number)
+  var saved = copy file.complaint
+  seen.check_unchanged(standing(number, saved), message: changed_to(saved.status))
+  if access.obstacle(team, file, decision) is some(reason) { fail calls.forbidden(reason) }
+
+  // Any other refusal is explained by the conditions that the basket missed.
+  if decision is :refuse and saved.is_owed() and message.is_blank() {
+    fail calls.invalid(
+      "Tell the shopper why a discount that they're owed is refused.",
+      field: "message",
+    )
+  }
+
+  saved.record(Event { step: step_for(decision), author_id: tx.user_id, message, at: tx.now })
+  db.complaints.put(number, Private(file.shopper_id, saved))
+}
+
+table step_for(decision: Decision) -> Step {
+  :grant  => :granted
+  :refuse => :refused
+  :reopen => :reopened
+}
+
+table changed_to(status: Status) -> Str {
+  :waiting   => "This complaint has changed since you saw it. Look at it again before you decide."
+  :granted   => "Someone else has just granted this."
+  :refused   => "Someone else has just refused this."
+  :withdrawn => "The shopper has just withdrawn this."
+}

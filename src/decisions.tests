@@ -1,0 +1,109 @@
+import tasks
+import server/scenarios { TestClient, kill, start }
+import ./account { joined }
+import ./cases
+import ./fixtures { decide, lead_with_sale, report_of, toys }
+import ./main { play }
+import ./people { invited }
+import ./reports
+
+const owed = 1001
+const not_owed = 1002
+
+// Returns Ann, who has made those two complaints, Gus the agent and Lee the lead.
+fn open_desk() -> (TestClient, TestClient, TestClient) {
+  (lee, ann, (gus, _)) = (lead_with_sale(), joined("ann"), invited("gus", :agent))
+  for basket in [toys(45), toys(30)] { _ = ann.send(Server.reports.add(report_of(basket))) }
+  (ann, gus, lee)
+}
+
+test "a grant reaches the shopper, lasts through a restart and is final" with scenarios {
+  play(() => {
+    (ann, gus, lee) = open_desk()
+    decide(gus, owed, :grant, message: "Sorry about that.")
+    kill()
+    start([])
+    shown = ann.send(Server.reports.one(owed))
+    expect shown.status is :granted and shown.amount_granted == 9
+    expect shown.updates.map(update => update.message) == ["Sorry about that."]
+    for decision in Decision.all {
+      expect decide(lee, owed, decision) fails e
+        and e.message == "This has been granted, which is final."
+    }
+
+    expect ann.send(Server.reports.withdraw(owed)) fails e
+      and e.message == "This report has already been granted."
+  })
+}
+
+test "refusing what's owed takes a lead and a reason, and it stays marked as owed" with scenarios {
+  play(() => {
+    (ann, gus, lee) = open_desk()
+    expect decide(gus, owed, :refuse, message: "No.") fails e
+      and e.message == "Only a lead can refuse a discount that's owed."
+    expect decide(lee, owed, :refuse, message: " ") fails e
+      and e.message.starts_with("Tell the shopper why")
+    decide(lee, owed, :refuse, message: "This was refunded by phone.")
+    shown = ann.send(Server.reports.one(owed))
+    expect shown.status is :refused and shown.is_owed and shown.amount_granted == 0
+  })
+}
+
+test "a lead reopens a refusal, which can then be granted as goodwill" with scenarios {
+  play(() => {
+    (ann, gus, lee) = open_desk()
+    before_refusal = Seen.of(gus.send(Server.cases.one(not_owed)).standing)
+    decide(gus, not_owed, :refuse)
+    expect decide(gus, not_owed, :reopen) fails e
+      and e.message == "Only a lead can reopen a refusal."
+    decide(lee, not_owed, :reopen)
+    expect gus.send(Server.decisions.decide(before_refusal, :refuse, "")) fails e
+      and e.message.starts_with("This complaint has changed")
+
+    decide(gus, not_owed, :grant)
+    shown = ann.send(Server.reports.one(not_owed))
+    expect shown.amount_granted == 6 and not shown.is_owed
+  })
+}
+
+test "nobody decides their own complaint, and a shopper decides none" with scenarios {
+  play(() => {
+    (ann, gus, lee) = open_desk()
+    own = lee.send(Server.reports.add(report_of(toys(45))))
+    expect decide(lee, own, :grant) fails e and e.message.starts_with("This is your own complaint")
+    seen = Seen.of(gus.send(Server.cases.one(own)).standing)
+    expect ann.send(Server.decisions.decide(seen, :grant, "")) fails e and e.kind is :forbidden
+    decide(gus, own, :grant)
+  })
+}
+
+test "a withdrawn complaint can't be granted, and its basket can be reported again" with scenarios {
+  play(() => {
+    (ann, gus, _) = open_desk()
+    seen = Seen.of(gus.send(Server.cases.one(owed)).standing)
+    expect gus.send(Server.reports.withdraw(owed)) fails e and e.kind is :not_found
+    ann.send(Server.reports.withdraw(owed))
+    expect gus.send(Server.decisions.decide(seen, :grant, "")) fails e
+      and e.message == "The shopper has just withdrawn this."
+    expect ann.send(Server.reports.add(report_of(toys(45)))) == 1003
+  })
+}
+
+test "of a grant, a refusal and a withdrawal at once, just one happens" with scenarios {
+  set_time_limit(5m)
+  play(() => {
+    (ann, gus, lee) = open_desk()
+    seen = Seen.of(gus.send(Server.cases.one(not_owed)).standing)
+    simulate(only: [], () => {
+      (granting, refusing, withdrawing) = tasks.all(
+        () => gus.post_call(Server.decisions.decide(seen, :grant, "")),
+        () => lee.post_call(Server.decisions.decide(seen, :refuse, "")),
+        () => ann.post_call(Server.reports.withdraw(not_owed)),
+      )
+      has_worked = [granting, refusing, withdrawing].map(reply => reply.status() < 300)
+      shown = ann.send(Server.reports.one(not_owed))
+      expect has_worked == [Status.granted, :refused, :withdrawn].map(it => it == shown.status)
+      expect shown.updates.size == 1
+    })
+  })
+}
