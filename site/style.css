@@ -77,3 +77,13 @@ fieldset[name=code] { display: contents }
 .case { display: grid; grid-template-columns: minmax(0, 1fr) 21rem; gap: 2rem; align-items: start }
 .case > .stack { --gap: 1.25rem }
 @media (width < 70rem) { .case { grid-template-columns: minmax(0, 1fr) } }
+.decision h2, .case aside h2 { margin: 0; font-size: 1.05rem }
+.decision form button { flex: 1 }
+.timeline { display: grid; margin-block-end: 0; padding: 0; list-style: none }
+.timeline li { position: relative; padding-block-end: 1rem; padding-inline-start: 1.4rem }
+.timeline li:last-child { padding-block-end: 0 }
+.timeline li::before { content: ""; position: absolute; inset-block-start: .4em; inset-inline-start: 0; width: .65rem; height: .65rem; border-radius: 50%; background: var(--chart-1) }
+.timeline li:not(:last-child)::after { content: ""; position: absolute; inset-block: 1.3em -.2em; inset-inline-start: calc(.325rem - 1px); width: 2px; background: var(--border) }
+.timeline strong { margin-inline-end: .5rem; font-weight: 600 }
+.timeline small { color: var(--muted-foreground); white-space: nowrap }
+.timeline p { margin: .15rem 0 0; white-space: pre-wrap; overflow-wrap: anywhere }

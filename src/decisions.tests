@@ -1,5 +1,6 @@
 import tasks
-import server/scenarios { TestClient, kill, start }
+import test_tabs { css }
+import server/scenarios { TestClient, becomes_true, kill, start, wait }
 import ./account { joined }
 import ./cases
 import ./fixtures { decide, lead_with_sale, report_of, toys }
@@ -105,5 +106,71 @@ test "of a grant, a refusal and a withdrawal at once, just one happens" with sce
       expect has_worked == [Status.granted, :refused, :withdrawn].map(it => it == shown.status)
       expect shown.updates.size == 1
     })
+  })
+}
+
+// ## Through the page
+
+test "an agent grants in one press, and the shopper's open page follows" with scenarios, test_tabs {
+  play(() => {
+    (ann, gus, _) = open_desk()
+    (report, desk) = (ann.open_tab("/reports/1001"), gus.open_tab("/complaints/1001"))
+    expect desk.texts(css(".decision button")) == ["Grant $9.00"]
+    expect desk.is_visible("Only a lead can refuse a discount that's owed.")
+    desk.type("Message to the shopper", "It's on its way.")
+    desk.click("Grant $9.00")
+    expect desk.texts(css(".timeline strong")) == ["ann reported it", "gus granted it"]
+    expect desk.count(css(".decision button")) == 0
+
+    expect becomes_true(10s, () => report.is_visible("We granted you $9.00"))
+    expect report.is_visible("It's on its way.") and not report.screen().contains("gus")
+    expect not report.is_visible("Withdraw report")
+    report.click("Your reports")
+    expect report.texts(css(".reports .status")) == ["Waiting", "Granted $9.00"]
+  })
+}
+
+test "a decision against the finding is asked about first" with scenarios, test_tabs {
+  play(() => {
+    (ann, _, lee) = open_desk()
+    desk = lee.open_tab("/complaints/1002")
+    desk.click("Grant $6.00")
+    desk.click("Cancel")
+    expect ann.send(Server.reports.one(not_owed)).status is :waiting
+
+    desk.visit("/complaints/1001")
+    desk.click("Refuse")
+    desk.click("Yes, refuse")
+    expect desk.is_visible("Tell the shopper why a discount that they're owed is refused.")
+    desk.type("Message to the shopper", "We can't find this order.")
+    desk.click("Refuse")
+    desk.click("Yes, refuse")
+    expect desk.is_visible("Owed the discount: $9.00")
+      and desk.value("Message to the shopper") == ""
+    desk.click("Reopen")
+    expect desk.texts(css(".decision .status")) == ["Waiting"]
+  })
+}
+
+test "an agent whose screen is out of date is told what happened" with scenarios, test_tabs {
+  play(() => {
+    (ann, gus, lee) = open_desk()
+    desk = gus.open_tab("/complaints/1002")
+    desk.set_network(:late_request(5s))
+    desk.click("Refuse")
+    decide(lee, not_owed, :grant)
+    desk.set_network(:ok)
+    expect becomes_true(20s, () => desk.screen().contains("Someone else has just granted this."))
+    wait(10s)  // The late refusal has arrived by now.
+    expect ann.send(Server.reports.one(not_owed)).status is :granted
+  })
+}
+
+test "a shopper withdraws a report" with scenarios, test_tabs {
+  play(() => {
+    tab = open_desk().0.open_tab("/reports/1002")
+    tab.click("Withdraw report")
+    tab.click("Yes, withdraw")
+    expect tab.texts(css(".timeline strong")) == ["You reported it", "You withdrew it"]
   })
 }

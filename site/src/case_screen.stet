@@ -1,9 +1,11 @@
 // One complaint, as an agent works on it.
 import locale
-import ../../src/cases
+import ../../src/cases { Case, CaseEvent }
 import ./basket_facts { BasketFacts }
+import ./decision_panel { DecisionPanel }
 import ./finding_views { FindingTable, VerdictBanner }
 import ./shell { Shell }
+import ./timeline { TimelineEntry }
 import ./wording
 
 view CaseScreen(number: Int) at "/complaints/{number}" in Shell {
@@ -31,5 +33,28 @@ view CaseScreen(number: Int) at "/complaints/{number}" in Shell {
         "These are the terms and settings of {locale.date(@report.basket.date)}. Fixing the settings won't change this finding."
       </small>
     </div>
+    <aside class="stack">
+      <DecisionPanel case={@case}/>
+      <CaseHistory case={@case}/>
+    </aside>
   </div>
+}
+
+view CaseHistory(case: Case) {
+  <h2>"History"</h2>
+  <ol class="timeline">
+    <TimelineEntry heading="{case.shopper} reported it" at={case.report.at}/>
+    for i, event in case.events key i {
+      <TimelineEntry heading={heading_for(event)} at={event.at} message={event.message}/>
+    }
+  </ol>
+}
+
+fn heading_for(event: CaseEvent) -> Text {
+  match event.step {
+    :granted => "{event.author} granted it"
+    :refused => "{event.author} refused it"
+    :reopened => "{event.author} reopened it"
+    :withdrawn => "{event.author} withdrew it"
+  }
 }

@@ -76,7 +76,7 @@ pub view FindingTable(basket: Basket, finding: Finding) {
   ]
   live table = data_table.table(@rows, row => row.condition, @columns)
 
-  <data_table.Table table={@table} label="Conditions" class="comparison in-pane">
+  <data_table.Table table={@table} label="Conditions" class="comparison">
     view cell(row, field) {
       match field {
         "advertised" => <span class="checked">

@@ -3,6 +3,7 @@ import locale
 import ../../src/reports { Explanation }
 import ./report_form { ReportForm }
 import ./shell { Shell }
+import ./status_badge { StatusBadge }
 import ./wording
 
 view HomeScreen() at "/" in Shell {
@@ -40,5 +41,6 @@ view ReportRow(explanation: Explanation) {
     } else {
       <span class="badge">"Terms not met"</span>
     }
+    <StatusBadge status={explanation.status} amount={explanation.amount_granted}/>
   </li>
 }

@@ -1,11 +1,15 @@
 // One of a shopper's reports, and why their code failed.
 import icons { Icon }
 import locale
+import widgets/dialog
 import ../../share/checking
+import ../../src/complaint { Step }
 import ../../src/reports { Explanation }
 import ./basket_facts { BasketFacts }
 import ./checklist { Checklist }
 import ./shell { Shell }
+import ./status_badge { StatusBadge }
+import ./timeline { TimelineEntry }
 import ./wording
 
 view ReportScreen(number: Int) at "/reports/{number}" in Shell {
@@ -13,16 +17,20 @@ view ReportScreen(number: Int) at "/reports/{number}" in Shell {
 
   <title>"Report {number}"</title>
   <a class="back" href="/"><Icon name={icons.arrow_left}/>"Your reports"</a>
-  <hgroup>
-    <h1 class="row"><span class="code">{@shown.report.code}</span>{@shown.title}</h1>
-    <p>"{wording.offer(@shown.advert.offer)} · Report {number}"</p>
-  </hgroup>
+  <header>
+    <hgroup>
+      <h1 class="row"><span class="code">{@shown.report.code}</span>{@shown.title}</h1>
+      <p>"{wording.offer(@shown.advert.offer)} · Report {number}"</p>
+    </hgroup>
+    <StatusBadge status={@shown.status} amount={@shown.amount_granted}/>
+  </header>
   <Verdict shown={@shown}/>
   <BasketFacts report={@shown.report}/>
   <section>
     <h2>"The advertised terms on {locale.date(@shown.report.basket.date)}"</h2>
     <Checklist basket={@shown.report.basket} advertised={@shown.advert.terms}/>
   </section>
+  <Progress shown={@shown}/>
 }
 
 view Verdict(shown: Explanation) {
@@ -40,4 +48,49 @@ view Verdict(shown: Explanation) {
       }
     </div>
   </div>
+}
+
+view Progress(shown: Explanation) {
+  <section>
+    <h2>"Where your report stands"</h2>
+    <ol class="timeline">
+      <TimelineEntry heading="You reported it" at={shown.report.at}/>
+      for i, update in shown.updates key i {
+        <TimelineEntry
+          heading={heading_for(update.step, shown)}
+          at={update.at}
+          message={update.message}
+        />
+      }
+    </ol>
+    if shown.status is :waiting {
+      <div class="row">
+        <p class="muted">"Someone on the checkout team will look at it next."</p>
+        <button
+          class="end"
+          on.click={
+            detail = "If you got a detail wrong, you can then report it again."
+            if await dialog.confirm(
+              "Withdraw this report?",
+              detail: detail,
+              accept: "Yes, withdraw",
+            ) {
+              await Server.reports.withdraw(shown.number)
+            }
+          }
+        >
+          "Withdraw report"
+        </button>
+      </div>
+    }
+  </section>
+}
+
+fn heading_for(step: Step, shown: Explanation) -> Text {
+  match step {
+    :granted => "We granted you {wording.money(shown.amount_granted)}"
+    :refused => "We refused the discount"
+    :reopened => "We're taking another look"
+    :withdrawn => "You withdrew it"
+  }
 }
