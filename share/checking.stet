@@ -5,6 +5,16 @@ import ./terms { Goods, Terms }
 // Each kind of goods is a condition of its own, so that the team can tell which exclusion is wrong.
 pub type Condition = first_day | last_day | minimum | goods(Goods)
 
+// How it's written in an address.
+pub fn Condition.id(self) -> Text {
+  match self {
+    :first_day => "first_day"
+    :last_day => "last_day"
+    :minimum => "minimum"
+    :goods(kind) => kind.name
+  }
+}
+
 // In the order that they're shown.
 pub fn all_conditions() -> List<Condition> {
   claim every condition: Condition { result.has(condition) }

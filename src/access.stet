@@ -107,6 +107,11 @@ pub fn case_file(db: State, team: Team, number: Int) -> CaseFile {
   }
 }
 
+// The oldest comes first.
+pub fn all_case_files(db: State, team: Team) -> List<CaseFile> {
+  db.complaints.all().keys().map(number => case_file(db, team, number))
+}
+
 // ## Decisions
 
 pub type Decision = grant | refuse | reopen

@@ -5,10 +5,12 @@ import ../share/checking { Condition }
 import ../share/history { History }
 import ../share/terms { Terms }
 
-pub type Verdict =
-  | wrong_settings  // It's owed, and the settings would have refused it.
-  | unexplained     // It's owed, and the settings would have accepted it too.
-  | terms_not_met
+// A basket that's `unexplained` met the settings too, so something else must have refused it.
+pub table Verdict | label: Str {
+  wrong_settings  | "Owed: wrong settings"
+  unexplained     | "Owed: cause unknown"
+  terms_not_met   | "Not owed"
+}
 
 pub data Finding {
   verdict: Verdict,

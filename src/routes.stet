@@ -7,6 +7,7 @@ import ./cases
 import ./decisions
 import ./people
 import ./promotions
+import ./queue
 import ./reports
 import ./reset
 import ./state { database }
@@ -25,6 +26,7 @@ pub fn add(edit router: backend.Router) {
   decisions.add_routes(edit router)
   people.add_routes(edit router)
   promotions.add_routes(edit router)
+  queue.add_routes(edit router)
   reports.add_routes(edit router)
   reset.add_routes(edit router)
   backend.add_sign_out(edit router, database)

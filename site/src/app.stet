@@ -10,7 +10,9 @@ import ./new_promotion_screen
 import ./people_screen
 import ./promotion_screen
 import ./promotions_screen
+import ./queue_screen
 import ./report_screen
+import ./reports_screen
 import ./reset_screens
 import ./welcome { Welcome }
 

@@ -10,7 +10,7 @@ import ./wording
 
 pub view Checklist(basket: Basket, advertised: Terms) {
   <ul class="checklist">
-    for condition in checking.all_conditions() key wording.condition(condition) {
+    for condition in checking.all_conditions() key condition.id() {
       rule = rule_for(advertised, condition) else continue
       is_met = checking.passes(basket, advertised, condition)
       <li class.failed={not is_met}>

@@ -16,7 +16,7 @@ view ReportScreen(number: Int) at "/reports/{number}" in Shell {
   live shown = await Server.reports.one(number)
 
   <title>"Report {number}"</title>
-  <a class="back" href="/"><Icon name={icons.arrow_left}/>"Your reports"</a>
+  <a class="back" href="/reports"><Icon name={icons.arrow_left}/>"Your reports"</a>
   <header>
     <hgroup>
       <h1 class="row"><span class="code">{@shown.report.code}</span>{@shown.title}</h1>

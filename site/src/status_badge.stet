@@ -1,5 +1,6 @@
 import ../../share/terms { Amount }
 import ../../src/complaint { Status }
+import ../../src/finding { Verdict }
 import ./wording
 
 pub view StatusBadge(status: Status, amount: Amount) {
@@ -9,4 +10,8 @@ pub view StatusBadge(status: Status, amount: Amount) {
     :refused => <span class="status danger">"Refused"</span>
     :withdrawn => <span class="status">"Withdrawn"</span>
   }
+}
+
+pub view VerdictBadge(verdict: Verdict) {
+  <span class="badge" class.success={verdict is not :terms_not_met}>{verdict.label}</span>
 }

@@ -1,0 +1,122 @@
+// The desk: every complaint, with those that are waiting first.
+import extra/data_table { Column, DataTable, FilterOption, Query }
+import widgets/relative_time { RelativeTime }
+import widgets/tabs
+import ../../share/checking
+import ../../src/complaint { Status }
+import ../../src/finding { Verdict }
+import ../../src/queue { QueueRow, Totals }
+import ./shell { Shell }
+import ./status_badge { StatusBadge, VerdictBadge }
+import ./wording
+
+pub table Tab | label: Str | status: Status? {
+  waiting     | "Waiting"  | :waiting
+  granted     | "Granted"  | :granted
+  refused     | "Refused"  | :refused
+  everything  | "All"      | none
+}
+
+view QueueScreen(
+  edit tab: Tab = :waiting,
+  edit search: Text = "",
+  edit filter: Text = "",
+  edit sort: Text = "",
+  edit page: Int = 1,
+  edit page_size: Int = 25,
+) at "/complaints" in Shell {
+  live query = Query {
+    search: @search,
+    filter: @filter,
+    sort: @sort,
+    page: @page,
+    page_size: @page_size,
+  }
+
+  live found = await Server.queue.list(@tab.status, Query {
+    search: @search,
+    filter: @filter,
+    sort: @sort,
+    page: @page,
+    page_size: @page_size,
+  })
+
+  live columns = columns_for(@found.codes)
+  live table = data_table.table(
+    @found.page.rows,
+    row => "{row.number}",
+    @columns,
+    @query,
+    default_sort: if @tab is :waiting { "number" } else { "-number" },
+    server_total: @found.page.total,
+    is_loading: @found.page.query != @query,
+    on.query: (@search, @filter, @sort, @page, @page_size) = value.parts(),
+  )
+
+  <title>"Complaints"</title>
+  <h1>"Complaints"</h1>
+  <QueueTotals totals={@found.totals}/>
+  <tabs.Tabs
+    id="queue"
+    aria-label="Status"
+    items={Tab.all}
+    selected={@tab}
+    on.select={(@tab, @page) = (value, 1)}
+  >
+    view label(item) { "{item.label}" }
+  </tabs.Tabs>
+  <tabs.Panel id="queue">
+    <DataTable table={@table} label="Complaints" empty={empty_text(@tab)} cell={QueueCell}/>
+  </tabs.Panel>
+}
+
+fn empty_text(tab: Tab) -> Str {
+  if tab is :waiting { "Nobody is waiting for a decision." } else { "There are none yet." }
+}
+
+fn columns_for(codes: [Text]) -> List<Column> {
+  verdicts = Verdict.all.map(it => FilterOption { value: it.name, label: it.label })
+  reasons = checking.all_conditions()
+    .map(it => FilterOption { value: it.id(), label: wording.condition(it) })
+  [
+    data_table.column("number", "Number", cell_class: "complaint-number"),
+    data_table.column("shopper", "Shopper", cell_class: "wrap"),
+    data_table.column("code", "Code", options: codes.map(code => FilterOption {
+      value: code,
+      label: code,
+    })),
+    data_table.column("total", "Basket"),
+    data_table.column("verdict", "Finding", options: verdicts),
+    data_table.column(
+      "reasons",
+      "Failed on",
+      sortable: false,
+      options: reasons,
+      cell_class: "wrap",
+    ),
+    data_table.column("status", "Status"),
+    data_table.column("reported_at", "Reported"),
+  ]
+}
+
+view QueueCell(row: QueueRow, field: Text) {
+  match field {
+    "number" => <a class="row-link" href="/complaints/{row.number}">"#{row.number}"</a>
+    "shopper" => "{row.shopper}"
+    "code" => <span class="code">{row.code}</span>
+    "total" => "{wording.money(row.total)}"
+    "verdict" => <VerdictBadge verdict={row.verdict}/>
+    "reasons" => "{row.reasons.map(wording.condition).join(", ")}"
+    "status" => <StatusBadge status={row.status} amount={row.amount_granted}/>
+    else => <RelativeTime class="muted" at={row.reported_at} is_past={true}/>
+  }
+}
+
+view QueueTotals(totals: Totals) {
+  <dl class="stats">
+    <div><dt>"Waiting"</dt><dd>{totals.waiting.with_commas()}</dd></div>
+    <div><dt>"Waiting and owed"</dt><dd>{totals.waiting_owed.with_commas()}</dd></div>
+    <div><dt>"Owed, not yet decided"</dt><dd>{wording.money(totals.still_owed)}</dd></div>
+    <div><dt>"Granted so far"</dt><dd>{wording.money(totals.granted)}</dd></div>
+  </dl>
+}

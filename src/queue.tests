@@ -1,0 +1,80 @@
+import test_tabs { BrowserTab, css }
+import server/scenarios { TestClient, becomes_true }
+import ../share/basket { Basket }
+import ./account { joined }
+import ./fixtures { decide, lead_with_sale, report_of, table_rows, toys }
+import ./main { play }
+import ./reports
+
+// Returns Lee. Of seven complaints, 1001 to 1004 are waiting, and 1003 alone of those isn't owed.
+fn busy_desk() -> TestClient {
+  (lee, ann, bo) = (lead_with_sale(), joined("ann"), joined("bo"))
+  for basket in [toys(45), Basket { ..toys(80), goods: [:shoes] }, toys(30)] {
+    _ = ann.send(Server.reports.add(report_of(basket)))
+  }
+
+  for basket in [toys(60), toys(41), toys(20), toys(49)] {
+    _ = bo.send(Server.reports.add(report_of(basket)))
+  }
+
+  decide(lee, 1005, :grant)
+  decide(lee, 1006, :refuse)
+  bo.send(Server.reports.withdraw(1007))
+  lee
+}
+
+fn numbers(agent: TestClient, status: Status?, query: Query) -> List<Int> {
+  agent.send(Server.queue.list(status, query)).page.rows.map(row => row.number)
+}
+
+fn listed(tab: BrowserTab) -> List<Text> { tab.texts(css("tbody .row-link")) }
+
+test "the list is searched, filtered, sorted and paged" with scenarios {
+  play(() => {
+    lee = busy_desk()
+    expect numbers(lee, none, Query { search: "BO spring" }) == [1007, 1006, 1005, 1004]
+    expect numbers(lee, none, Query { search: "#1003" }) == [1003]
+    expect numbers(lee, none, Query { filter: "code:OTHER" }).is_empty()
+    expect numbers(lee, :waiting, Query { filter: "reasons:minimum" }) == [1001, 1003]
+    expect numbers(lee, :waiting, Query { filter: "reasons:minimum,verdict:wrong_settings" })
+      == [1001]
+    expect numbers(lee, :waiting, Query { sort: "-total" }) == [1002, 1004, 1001, 1003]
+    expect numbers(lee, none, Query { sort: "number", page: 2, page_size: 5 }) == [1006, 1007]
+  })
+}
+
+test "the desk shows who is waiting, why, and what they're owed" with scenarios, test_tabs {
+  play(() => {
+    tab = busy_desk().open_tab("/")
+    expect tab.address() == "/complaints"
+    expect tab.texts(css(".stats dd")) == ["4", "3", "$37.00", "$8.20"]
+    expect table_rows(tab) == [
+      "#1001 | ann | SPRING20 | $45.00 | Owed: wrong settings | Minimum spend | Waiting | now",
+      "#1002 | ann | SPRING20 | $80.00 | Owed: wrong settings | Shoes | Waiting | now",
+      "#1003 | ann | SPRING20 | $30.00 | Not owed | Minimum spend | Waiting | now",
+      "#1004 | bo | SPRING20 | $60.00 | Owed: cause unknown |  | Waiting | now",
+    ]
+
+    tab.click(css("[role=tab]", text: "Granted"))
+    expect listed(tab) == ["#1005"] and tab.is_visible("Granted $8.20")
+    tab.click(css("[role=tab]", text: "Refused"))
+    expect listed(tab) == ["#1006"]
+    tab.click(css("[role=tab]", text: "All"))
+    expect listed(tab) == ["#1007", "#1006", "#1005", "#1004", "#1003", "#1002", "#1001"]
+  })
+}
+
+test "a new complaint appears on an open desk" with scenarios, test_tabs {
+  play(() => {
+    tab = lead_with_sale().open_tab("/complaints")
+    expect tab.is_visible("Nobody is waiting for a decision.")
+    _ = joined("ann").send(Server.reports.add(report_of(toys(45))))
+    expect becomes_true(10s, () => listed(tab) == ["#1001"])
+  })
+}
+
+test "a shopper who opens the desk is told that it isn't for them" with scenarios, test_tabs {
+  play(() => {
+    expect joined("ann").open_tab("/complaints").is_visible("That's only for the checkout team.")
+  })
+}
