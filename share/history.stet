@@ -40,3 +40,16 @@ pub fn History.position_on<T: Owned>(self, day: Date) -> Size {
 }
 
 pub fn History.on<T: Owned + Copy>(self, day: Date) -> T { @versions[@position_on(day)].value }
+
+// The version that begins last, even if its day hasn't come.
+pub fn History.latest<T: Owned + Copy>(self) -> T {
+  @on(Date.of(9999, 12, 31) else panic("that's the last date"))
+}
+
+pub fn History.beginning_on<T: Owned + Copy>(self, since: Date?) -> T? {
+  @versions.last_where(version => version.since == since)?.value
+}
+
+pub fn History.has_grown_from<T: Owned + Equal>(self, earlier: History<T>) -> Bool {
+  earlier.versions.size <= @versions.size and @versions[..earlier.versions.size] == earlier.versions
+}

@@ -112,6 +112,10 @@ pub fn all_case_files(db: State, team: Team) -> List<CaseFile> {
   db.complaints.all().keys().map(number => case_file(db, team, number))
 }
 
+pub fn numbers_about(db: State, _team: Team, code: Str) -> List<Int> {
+  db.complaints.all_with_key(it => it.code, code).keys()
+}
+
 // ## Decisions
 
 pub type Decision = grant | refuse | reopen

@@ -51,7 +51,7 @@ test "a shopper can't tell what the settings are, even from their own complaint"
 
 // List what a lower role may use after `except`, so that a route that's added later is refused too.
 const not_for_agents = """
-  /_calls/people/* /_calls/promotions/* except /_calls/people/list /_calls/people/invite
+  /_calls/people/* /_calls/promotions/* /_calls/revisions/* except /_calls/people/list /_calls/people/invite
   /_calls/people/withdraw /_calls/people/set_disabled /_calls/promotions/list /_calls/promotions/one
   """
 
@@ -70,7 +70,7 @@ fn set_up_users(name: Str) -> Customer {
     staff: [copy admin, copy clerk],  // They may see every user's data.
     staff_only: [
       "/_calls/people/*", "/_calls/promotions/*", "/_calls/cases/*", "/_calls/decisions/*",
-      "/_calls/queue/*",
+      "/_calls/queue/*", "/_calls/revisions/*",
     ],
     refused: [(signed_out, "/_calls/account/me"), (clerk, not_for_agents)],
     leavers: [(leaver, admin.new_call(Server.people.set_disabled(leaver_id, true)))],

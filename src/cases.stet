@@ -17,6 +17,7 @@ pub data Case {
   report: Report,
   offer: Offer,
   finding: Finding,
+  is_advert_outdated: Bool,  // It's only owed by an advert that has since been corrected.
   standing: Standing,
   amount_granted: Amount,
   choices: List<Choice>,
@@ -32,13 +33,15 @@ export query one(user: User, db: State, number: Int) -> Case {
   team = access.team(user)
   file = access.case_file(db, team, number)
   saved = file.complaint
+  promotion = access.promotion(db, team, saved.report.code)
   Case {
     number,
     shopper: account.name_of(db, file.shopper_id),
-    title: access.promotion(db, team, saved.report.code).title,
+    title: promotion.title,
     report: saved.report,
     offer: saved.advert.offer,
     finding: file.finding(),
+    is_advert_outdated: saved.advert != promotion.adverts.on(saved.report.basket.date),
     standing: decisions.standing(number, saved),
     amount_granted: saved.amount_granted,
     choices: Decision.all.map(decision => Choice {

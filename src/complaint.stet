@@ -21,7 +21,7 @@ pub table Status | label: Str {
   withdrawn      | "Withdrawn"
 }
 
-pub type Step = granted | refused | reopened | withdrawn
+pub type Step = granted | refused | reopened | withdrawn | rechecked
 
 // Something that has happened to a complaint since it was reported. `message` is for the shopper.
 pub data Event { step: Step, author_id: Text, message: Comment = "", at: Moment }
@@ -48,7 +48,24 @@ pub fn Complaint.record(edit self, event: Event) {
     :refused => :refused
     :reopened => :waiting
     :withdrawn => :withdrawn
+    :rechecked => @status
   }
 
   @events.push(event)
+}
+
+// Checks the basket again, against what's now known to have been advertised on its date. A shopper
+// who has been told that they're owed doesn't lose that.
+pub fn Complaint.recheck(edit self, advert: Advert, author_id: Str, at: Moment) {
+  claim @is_owed() == (old @is_owed() or checking.meets(@report.basket, advert.terms))
+
+  (was_owed, is_owed) = (@is_owed(), checking.meets(@report.basket, advert.terms))
+  if advert == @advert or (was_owed and not is_owed) { return }
+  @advert = advert
+  @record(Event { step: :rechecked, author_id, at })
+
+  // The refusal rested on the old finding.
+  if is_owed and not was_owed and @status is :refused {
+    @record(Event { step: :reopened, author_id, at })
+  }
 }

@@ -1,5 +1,5 @@
 // The promotion that most tests use. A scene starts on 2027-03-01, in the middle of it.
-import calls { Seen }
+import calls { Edit, Seen }
 import test_tabs { BrowserTab, css }
 import time { Date }
 import server/scenarios { TestClient }
@@ -10,6 +10,7 @@ import ./decisions { Decision }
 import ./people { invited }
 import ./promotions { NewPromotion }
 import ./reports { NewReport }
+import ./revisions { Revision }
 import ./cases
 
 pub fn day(text: Str) -> Date { Date.parse(text) else panic("that isn't a date") }
@@ -58,6 +59,12 @@ pub fn lead_with_sale() -> TestClient {
 pub fn decide(agent: TestClient, number: Int, decision: Decision, message: Str = "") {
   seen = Seen.of(agent.send(Server.cases.one(number)).standing)
   agent.send(Server.decisions.decide(seen, decision, message))
+}
+
+// Makes the spring sale's settings match its advert.
+pub fn fix_settings(lead: TestClient, revision: Revision) {
+  fix = Edit.of(spring_settings(), spring_advert().terms)
+  _ = lead.send(Server.revisions.revise_settings("SPRING20", revision, fix))
 }
 
 // The cells of the table on the screen, with a text for each row.

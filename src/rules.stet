@@ -20,6 +20,17 @@ pub State is saved_state.Stored {
       and settings.all_changes(before.settings, (_, _, _) => false)
     tx.guard_rule("only a lead records promotions", same_promotions or is_lead)
 
+    only_grows = promotions.all_changes(before.promotions, (_, old_row, new_row) => {
+      (some(was), some(now)) = (old_row, new_row) else return true
+      now.adverts.has_grown_from(was.adverts)
+    })
+      and settings.all_changes(before.settings, (_, old_row, new_row) => {
+        (some(was), some(now)) = (old_row, new_row) else return true
+        opened(now).has_grown_from(opened(was))
+      })
+
+    tx.guard_rule("no version of an advert or of the settings is rewritten", only_grows)
+
     is_own = complaints.all_new_values(before.complaints, row => row.owner, id => id == tx.user_id)
     tx.guard_rule("nobody reports in someone else's name", is_own)
 

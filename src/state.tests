@@ -177,3 +177,14 @@ test "a grant is final, and is for the advertised discount" {
     edit_complaint(edit db, 1, complaint => complaint.amount_granted = 8)
   }) == rule
 }
+
+test "no version of an advert or of the settings is rewritten" {
+  rule = "no version of an advert or of the settings is rewritten"
+  rewritten = for_team(History(spring_advert().terms, "lee", Moment.epoch()))
+  expect broken_rule("lee", :lead, db => db.settings.put("SPRING20", rewritten)) == rule
+  expect broken_rule("lee", :lead, db => {
+    _ = db.promotions.update("SPRING20", it => it.adverts.versions[0].value.terms.minimum = 41)
+  }) == rule
+
+  expect broken_rule("lee", :lead, db => advertise_minimum(edit db, 41)) is none
+}

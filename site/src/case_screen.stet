@@ -23,6 +23,11 @@ view CaseScreen(number: Int) at "/complaints/{number}" in Shell {
   <div class="case">
     <div class="stack">
       <VerdictBanner finding={@case.finding} discount={wording.money(@case.standing.discount)}/>
+      if @case.is_advert_outdated {
+        <p class="alert warning">
+          "The advert has been revised since, and this basket would miss it. It stays owed, because the shopper has been told so."
+        </p>
+      }
       <p>
         <a class="code" href="/promotions/{@report.code}">{@report.code}</a>
         " {@case.title}, {wording.offer(@case.offer)}"
@@ -56,5 +61,6 @@ fn heading_for(event: CaseEvent) -> Text {
     :refused => "{event.author} refused it"
     :reopened => "{event.author} reopened it"
     :withdrawn => "{event.author} withdrew it"
+    :rechecked => "{event.author} revised the advert, so it was checked again"
   }
 }

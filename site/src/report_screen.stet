@@ -92,5 +92,6 @@ fn heading_for(step: Step, shown: Explanation) -> Text {
     :refused => "We refused the discount"
     :reopened => "We're taking another look"
     :withdrawn => "You withdrew it"
+    :rechecked => "We updated our record of the advert, and checked your basket again"
   }
 }

@@ -1,0 +1,93 @@
+// Changing or correcting a promotion's two records. Each adds a version, and rewrites none.
+import calls
+import calls { Edit }
+import time { Date }
+import server/backend { ServerZone, Tx, User }
+import server/private_rows { Private }
+import ../share/advert { Advert }
+import ../share/history { History, Version }
+import ../share/terms { Terms }
+import ./access
+import ./access { Team }
+import ./state { State }
+import ./today
+
+// A change is something that happened, and it begins from the latest version. A correction mends
+// our record of one period, which it names by its `since`.
+pub type Revision = change_from(Date) | correction_of(Date?)
+
+export mutation revise_settings(
+  user: User,
+  zone: ServerZone,
+  edit db: State,
+  edit tx: Tx,
+  code: Text,
+  revision: Revision,
+  change: Edit<Terms>,
+) -> Terms {
+  // A finding is worked out from these two tables alone.
+  claim identical(db.complaints, old db.complaints)
+  claim identical(db.settings_found, old db.settings_found)
+
+  team = access.team(user)
+  team.check_is_lead()
+  if revision is :change_from(day) and day > today.in_shop(tx.now, zone) {
+    fail calls.invalid("That date hasn't come yet. Record a change once it's live at the checkout.")
+  }
+
+  var settings = access.settings(db, team, code)
+  version = next_version(settings, revision, change, tx)
+  settings.versions.push(version)
+  db.settings.put(code, state.for_team(settings))
+  version.value
+}
+
+export mutation revise_advert(
+  user: User,
+  edit db: State,
+  edit tx: Tx,
+  code: Text,
+  revision: Revision,
+  change: Edit<Advert>,
+) -> Advert {
+  team = access.team(user)
+  team.check_is_lead()
+  var promotion = access.promotion(db, team, code)
+  version = next_version(promotion.adverts, revision, change, tx)
+  promotion.adverts.versions.push(version)
+  db.promotions.put(code, promotion)
+  recheck_complaints(edit db, team, code, promotion.adverts, tx)
+  version.value
+}
+
+fn next_version<T: Owned + Copy + Equal>(
+  history: History<T>,
+  revision: Revision,
+  change: Edit<T>,
+  tx: Tx,
+) -> Version<T> {
+  (since, value, replaced) = match revision {
+    :change_from(day) => (some(day), change.over(history.latest()), history.on(day))
+    :correction_of(start) => {
+      recorded =
+        history.beginning_on(start) else fail calls.not_found("No version begins on that date.")
+      (start, change.over(recorded), recorded)
+    }
+  }
+
+  if value == replaced {
+    fail calls.invalid("That's the same as what's already recorded.")
+  }
+
+  Version { since, value, author_id: tx.user_id, recorded_at: tx.now }
+}
+
+// The new version may cover days that shoppers have already complained about.
+fn recheck_complaints(edit db: State, team: Team, code: Str, adverts: History<Advert>, tx: Tx) {
+  for number in access.numbers_about(db, team, code) {
+    file = access.case_file(db, team, number)
+    var saved = copy file.complaint
+    saved.recheck(adverts.on(saved.report.basket.date), tx.user_id, tx.now)
+    if saved != file.complaint { db.complaints.put(number, Private(file.shopper_id, saved)) }
+  }
+}

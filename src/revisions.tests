@@ -1,0 +1,124 @@
+import tasks
+import server/scenarios { TestClient, kill, start }
+import ../share/basket { Total }
+import ../share/terms { Amount }
+import ./account { joined }
+import ./cases
+import ./fixtures {
+  day, decide, fix_settings, lead_with_sale, report_of, spring_advert, spring_settings, toys,
+}
+import ./main { play }
+import ./people { invited }
+import ./promotions
+import ./reports
+
+fn advertise_minimum(lead: TestClient, revision: Revision, was: Amount, now: Amount) {
+  var before = spring_advert(), after = spring_advert()
+  (before.terms.minimum, after.terms.minimum) = (was, now)
+  _ = lead.send(Server.revisions.revise_advert("SPRING20", revision, Edit.of(before, after)))
+}
+
+fn is_owed(shopper: TestClient, total: Total, date: Str) -> Bool {
+  number = shopper.send(Server.reports.add(report_of(toys(total, on: date))))
+  shopper.send(Server.reports.one(number)).is_owed
+}
+
+test "fixing the settings leaves an earlier finding alone, even if it's backdated" with scenarios {
+  revision = each(Revision.change_from(day("2027-02-11")), Revision.correction_of(none))
+  play(() => {
+    (lee, ann) = (lead_with_sale(), joined("ann"))
+    number = ann.send(Server.reports.add(report_of(toys(45))))
+    (case, explanation) = (lee.send(Server.cases.one(number)), ann.send(Server.reports.one(number)))
+    fix_settings(lee, revision)
+    kill()
+    start([])
+    expect case.finding.verdict is :wrong_settings
+    expect lee.send(Server.cases.one(number)) == case
+    expect ann.send(Server.reports.one(number)) == explanation
+  })
+}
+
+test "a complaint that comes after a fix is checked against the settings of its date"
+    with scenarios {
+  play(() => {
+    (lee, ann) = (lead_with_sale(), joined("ann"))
+    fix_settings(lee, :change_from(day("2027-02-26")))
+    verdicts = ["2027-02-25", "2027-02-26", "2027-02-27"].map(date => {
+      number = ann.send(Server.reports.add(report_of(toys(45, on: date))))
+      lee.send(Server.cases.one(number)).finding.verdict.name
+    })
+
+    expect verdicts == ["wrong_settings", "wrong_settings", "unexplained"]
+  })
+}
+
+test "a basket is judged by the advert that was in force on its date" with scenarios {
+  play(() => {
+    (lee, ann) = (lead_with_sale(), joined("ann"))
+    advertise_minimum(lee, :change_from(day("2027-02-20")), 40, 60)
+    advertise_minimum(lee, :change_from(day("2027-03-10")), 60, 10)
+    expect is_owed(ann, 45, "2027-02-19")
+    expect not is_owed(ann, 45, "2027-02-20") and not is_owed(ann, 45, "2027-03-01")
+    expect lee.send(Server.promotions.one("SPRING20")).advert.terms.minimum == 60
+  })
+}
+
+test "correcting the advert makes a complaint owed, and reopens its refusal" with scenarios {
+  play(() => {
+    (lee, ann) = (lead_with_sale(), joined("ann"))
+    expect not is_owed(ann, 35, "2027-02-25") and not is_owed(ann, 20, "2027-02-25")
+    for number in [1001, 1002] { decide(lee, number, :refuse) }
+    advertise_minimum(lee, :correction_of(none), 40, 30)
+    shown = ann.send(Server.reports.mine())
+    expect shown.map(it => (it.number, it.is_owed, it.status.name))
+      == [(1002, false, "refused"), (1001, true, "waiting")]
+    expect shown.all(it => it.advert.terms.minimum == 30)
+  })
+}
+
+test "correcting the advert doesn't take back what's owed, or undo a lead's refusal"
+    with scenarios {
+  play(() => {
+    (lee, ann) = (lead_with_sale(), joined("ann"))
+    expect is_owed(ann, 45, "2027-02-25") and is_owed(ann, 90, "2027-02-25")
+    decide(lee, 1002, :refuse, message: "We can't find this order.")
+    advertise_minimum(lee, :correction_of(none), 40, 60)
+    expect ann.send(Server.reports.mine()).map(it => (it.is_owed, it.status.name))
+      == [(true, "refused"), (true, "waiting")]
+    expect [1001, 1002].map(it => lee.send(Server.cases.one(it)).is_advert_outdated)
+      == [true, false]
+  })
+}
+
+test "a revision that makes no sense, or isn't a lead's, is refused in words" with scenarios {
+  play(() => {
+    (lee, (gus, _)) = (lead_with_sale(), invited("gus", :agent))
+    expect fix_settings(gus, :correction_of(none)) fails e
+      and e.message == "Only a lead can do that."
+    expect advertise_minimum(gus, :correction_of(none), 40, 1) fails e and e.kind is :forbidden
+    expect fix_settings(lee, :change_from(day("2027-03-02"))) fails e
+      and e.message.starts_with("That date hasn't come yet.")
+    expect fix_settings(lee, :correction_of(day("2027-02-20"))) fails e
+      and e.message == "No version begins on that date."
+    expect advertise_minimum(lee, :correction_of(none), 40, 40) fails e
+      and e.message == "That's the same as what's already recorded."
+
+    advertise_minimum(lee, :correction_of(none), 40, 30)
+    expect advertise_minimum(lee, :correction_of(none), 40, 20) fails _
+    expect lee.send(Server.promotions.one("SPRING20")).advert.terms.minimum == 30
+  })
+}
+
+test "a report that races a correction of the advert ends up owed" with scenarios {
+  set_time_limit(5m)
+  play(() => {
+    (lee, ann) = (lead_with_sale(), joined("ann"))
+    simulate(only: [], () => {
+      (number, _) = tasks.all(
+        () => ann.send(Server.reports.add(report_of(toys(35)))),
+        () => advertise_minimum(lee, :correction_of(none), 40, 30),
+      )
+      expect ann.send(Server.reports.one(number)).is_owed
+    })
+  })
+}
