@@ -87,3 +87,10 @@ fieldset[name=code] { display: contents }
 .timeline strong { margin-inline-end: .5rem; font-weight: 600 }
 .timeline small { color: var(--muted-foreground); white-space: nowrap }
 .timeline p { margin: .15rem 0 0; white-space: pre-wrap; overflow-wrap: anywhere }
+
+/* A promotion's records */
+.versions li { flex-wrap: nowrap; align-items: start }
+.versions p { margin: .2rem 0 }
+.versions .corrected p { color: var(--muted-foreground); text-decoration: line-through }
+.revision { width: min(40rem, 100vw - 2rem); max-width: none }
+.revision .field-row:has(> :only-child) { max-width: 12rem }

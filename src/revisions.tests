@@ -1,11 +1,13 @@
 import tasks
+import test_tabs { css }
 import server/scenarios { TestClient, kill, start }
 import ../share/basket { Total }
 import ../share/terms { Amount }
 import ./account { joined }
 import ./cases
 import ./fixtures {
-  day, decide, fix_settings, lead_with_sale, report_of, spring_advert, spring_settings, toys,
+  day, decide, fix_settings, lead_with_sale, report_of, table_rows, spring_advert, spring_settings,
+  toys,
 }
 import ./main { play }
 import ./people { invited }
@@ -120,5 +122,53 @@ test "a report that races a correction of the advert ends up owed" with scenario
       )
       expect ann.send(Server.reports.one(number)).is_owed
     })
+  })
+}
+
+// ## Through the page
+
+test "a lead fixes the settings, and the old ones stay on record" with scenarios, test_tabs {
+  play(() => {
+    tab = lead_with_sale().open_tab("/promotions/spring20")
+    expect tab.count(css(".comparison .badge")) == 2
+    tab.click("Record new settings")
+    tab.type("In force from", "2027-03-02")
+    tab.click("Copy from the advert")
+    tab.click("Save settings")
+    expect tab.has_text(css("dialog.revision"), "That date hasn't come yet.")
+    tab.type("In force from", "2027-02-28")
+    tab.click("Save settings")
+    expect tab.count(css("dialog.revision")) == 0 and tab.count(css(".comparison .badge")) == 0
+    expect tab.texts(css(".settings-record :is(strong, .badge, p)")) == [
+      "From Feb 28, 2027",
+      "In force",
+      "Feb 10, 2027 to Mar 20, 2027 · Spend $40.00 · Excludes gift cards",
+      "From the beginning",
+      "Feb 10, 2027 to Mar 20, 2027 · Spend $50.00 · Excludes shoes, gift cards",
+    ]
+  })
+}
+
+test "a lead schedules a new advert, and then corrects the first" with scenarios, test_tabs {
+  play(() => {
+    tab = lead_with_sale().open_tab("/promotions/SPRING20")
+    tab.click("Record a new advert")
+    tab.type("In force from", "2027-03-10")
+    tab.type("Percent off", "25")
+    tab.click("Save advert")
+    tab.click("Correct advert: From the beginning")
+    expect tab.value("Percent off") == "20"
+    tab.type("Advertised minimum spend", "35")
+    tab.click("Save advert")
+    expect tab.texts(css(".advert-record .badge")) == ["Scheduled", "In force", "Corrected"]
+    expect table_rows(tab)[2] == "Minimum spend | $35.00 | $50.00 | Stricter than advertised"
+  })
+}
+
+test "an agent sees both records, and no way to revise them" with scenarios, test_tabs {
+  play(() => {
+    _ = lead_with_sale()
+    tab = invited("gus", :agent).0.open_tab("/promotions/SPRING20")
+    expect tab.count(css(".versions li")) == 2 and tab.count(css("main section button")) == 0
   })
 }

@@ -1,12 +1,17 @@
 // One promotion, with its advert beside its settings.
+import ../../src/account
 import ../../src/promotions
+import ../../src/versions
 import ./comparison { Comparison }
+import ./promotion_records { AdvertRecord, SettingsRecord }
 import ./promotions_screen { PhaseBadge }
 import ./shell { Shell }
 import ./wording
 
 view PromotionScreen(code: Text) at "/promotions/{code}" in Shell {
   live promotion = await Server.promotions.one(code)
+  live history = await Server.versions.of(code)
+  live me = await Server.account.me()
 
   <title>{@promotion.code}</title>
   <header>
@@ -19,4 +24,13 @@ view PromotionScreen(code: Text) at "/promotions/{code}" in Shell {
     </hgroup>
   </header>
   <Comparison advertised={@promotion.advert.terms} settings={@promotion.settings}/>
+  <div class="columns">
+    <AdvertRecord code={@promotion.code} versions={@history} is_lead={@me.is_lead}/>
+    <SettingsRecord
+      code={@promotion.code}
+      versions={@history}
+      advertised={@promotion.advert.terms}
+      is_lead={@me.is_lead}
+    />
+  </div>
 }

@@ -24,6 +24,13 @@ pub fn dates(terms: Terms) -> Text {
   "{locale.date(terms.starts)} to {locale.date(last)}"
 }
 
+pub fn summary(terms: Terms) -> Text {
+  var parts: List<Text> = [dates(terms)]
+  if terms.minimum > 0 { parts.push("Spend {money(terms.minimum)}") }
+  if not terms.excluded.is_empty() { parts.push("Excludes {goods(terms.excluded).lower_ascii()}") }
+  parts.join(" · ")
+}
+
 pub fn condition(named: Condition) -> Text {
   match named {
     :first_day => "First day"

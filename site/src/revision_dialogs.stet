@@ -1,0 +1,100 @@
+// The dialogs in which a lead changes or corrects an advert or the settings.
+import editing { Draft }
+import widgets/dialog
+import widgets/toasts
+import ../../share/advert { Advert }
+import ../../share/terms { Terms }
+import ../../src/revisions { Revision }
+import ../../src/versions { ListedVersion }
+import ./layout { Field }
+import ./terms_fields { OfferFields, TermsFields }
+import ./version_list { since_text }
+
+// What a revision's form begins from. A correction comes before its original in `versions`.
+pub fn starting_point<T: Owned + Copy>(versions: [ListedVersion<T>], revision: Revision) -> T? {
+  match revision {
+    :change_from(_) => versions.first()?.value
+    :correction_of(since) => versions.first_where(version => version.since == since)?.value
+  }
+}
+
+pub view AdvertDialog(code: Text, opened_as: Revision, saved: Advert, on.close) {
+  var draft = Draft.of(saved)
+  var revision = opened_as
+
+  <dialog.AlertDialog class="revision" aria-label="Revise the advert" on.close={on.close()}>
+    <form
+      edits={edit @draft}
+      key={code}
+      on.submit={
+        await Server.revisions.revise_advert(code, @revision, form)
+        toasts.show("The advert has been updated.", kind: :success)
+        await on.close()
+      }
+    >
+      <Heading what="advert" revision={edit @revision}>
+        "Complaints about these dates are checked again. One that becomes owed stays owed."
+      </Heading>
+      <OfferFields offer={edit @draft.offer}/>
+      <TermsFields side="Advertised" terms={edit @draft.terms}/>
+      <footer>
+        <button type="button" on.click={on.close()}>"Cancel"</button>
+        <button class="primary">"Save advert"</button>
+      </footer>
+    </form>
+  </dialog.AlertDialog>
+}
+
+pub view SettingsDialog(
+  code: Text,
+  opened_as: Revision,
+  saved: Terms,
+  advertised: Terms,
+  on.close,
+) {
+  var draft = Draft.of(saved)
+  var revision = opened_as
+
+  <dialog.AlertDialog class="revision" aria-label="Revise the settings" on.close={on.close()}>
+    <form
+      edits={edit @draft}
+      key={code}
+      on.submit={
+        await Server.revisions.revise_settings(code, @revision, form)
+        toasts.show("The settings have been updated.", kind: :success)
+        await on.close()
+      }
+    >
+      <Heading what="settings" revision={edit @revision}>
+        "This doesn't change the checkout itself. Earlier complaints keep their findings."
+      </Heading>
+      <TermsFields side="Set up" terms={edit @draft}/>
+      <footer>
+        <button type="button" on.click={@draft.set(advertised)}>"Copy from the advert"</button>
+        <button type="button" class="end" on.click={on.close()}>"Cancel"</button>
+        <button class="primary">"Save settings"</button>
+      </footer>
+    </form>
+  </dialog.AlertDialog>
+}
+
+// A change also asks for its date.
+view Heading(what: Str, edit revision: Revision, children: view()) {
+  match @revision {
+    :change_from(day) => {
+      <hgroup><h2>"Record a change to the {what}"</h2><p>children()</p></hgroup>
+      <div class="field-row">
+        <label>
+          "In force from"
+          <input type="date" required value={day} on.change={@revision = :change_from(value)}/>
+        </label>
+      </div>
+    }
+    :correction_of(since) => {
+      <hgroup>
+        <h2>"Correct our record of the {what}"</h2>
+        <p>"{since_text(since)}. " children()</p>
+      </hgroup>
+    }
+  }
+}

@@ -1,0 +1,48 @@
+// The versions of an advert or of the settings, with the latest first.
+import locale
+import time { Date }
+import ../../src/versions { ListedVersion, Validity }
+
+pub view VersionList<T: Owned + Copy>(
+  what: Str,
+  versions: [ListedVersion<T>],
+  describe: view(T),
+  may_correct: Bool,
+  on.correct: Date?,
+) {
+  <ul class="list versions">
+    for version in versions {
+      <li class.corrected={version.validity is :corrected}>
+        <div>
+          <div class="row">
+            <strong>{since_text(version.since)}</strong><ValidityBadge validity={version.validity}/>
+          </div>
+          <p>describe(version.value)</p>
+          <small>"Recorded by {version.author}, {locale.date_time(version.recorded_at)}"</small>
+        </div>
+        if may_correct and version.validity is not :corrected {
+          <button
+            class="ghost small"
+            aria-label="Correct {what}: {since_text(version.since)}"
+            on.click={on.correct(version.since)}
+          >
+            "Correct"
+          </button>
+        }
+      </li>
+    }
+  </ul>
+}
+
+pub fn since_text(since: Date?) -> Text {
+  since.map(day => "From {locale.date(day)}") else "From the beginning"
+}
+
+view ValidityBadge(validity: Validity) {
+  match validity {
+    :scheduled => <span class="badge">"Scheduled"</span>
+    :current => <span class="badge primary">"In force"</span>
+    :past => {}
+    :corrected => <span class="badge">"Corrected"</span>
+  }
+}
