@@ -28,3 +28,5 @@ pub type Kinds = List<Goods> where it.size <= Goods.all.size, "Choose each kind 
 // Both dates are days on which the code works. With no `ends`, it never runs out.
 pub data Terms { starts: Date, ends: Date? = none, minimum: Amount = 0, excluded: Kinds = [] }
   where (ends else starts) >= starts, "The last day can't be before the first."
+
+pub fn Terms.has_ended(self, day: Date) -> Bool { @ends is some(last) and day > last }

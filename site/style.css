@@ -94,3 +94,10 @@ fieldset[name=code] { display: contents }
 .versions .corrected p { color: var(--muted-foreground); text-decoration: line-through }
 .revision { width: min(40rem, 100vw - 2rem); max-width: none }
 .revision .field-row:has(> :only-child) { max-width: 12rem }
+
+/* Mismatches */
+.setting { color: inherit; text-decoration: none }
+.setting:hover { text-decoration: underline }
+.bar { display: inline-grid; grid-template-columns: 7rem minmax(2ch, auto); gap: .6rem; align-items: center; font-weight: 600 }
+.bar > span { height: .6rem; border-radius: 999px; background: var(--secondary) }
+.bar > span > span { display: block; min-width: .6rem; height: 100%; border-radius: inherit; background: var(--chart-1) }

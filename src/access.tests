@@ -70,7 +70,7 @@ fn set_up_users(name: Str) -> Customer {
     staff: [copy admin, copy clerk],  // They may see every user's data.
     staff_only: [
       "/_calls/people/*", "/_calls/promotions/*", "/_calls/cases/*", "/_calls/decisions/*",
-      "/_calls/queue/*", "/_calls/revisions/*", "/_calls/versions/*",
+      "/_calls/mismatches/*", "/_calls/queue/*", "/_calls/revisions/*", "/_calls/versions/*",
     ],
     refused: [(signed_out, "/_calls/account/me"), (clerk, not_for_agents)],
     leavers: [(leaver, admin.new_call(Server.people.set_disabled(leaver_id, true)))],

@@ -67,8 +67,8 @@ pub fn fix_settings(lead: TestClient, revision: Revision) {
   _ = lead.send(Server.revisions.revise_settings("SPRING20", revision, fix))
 }
 
-// The cells of the table on the screen, with a text for each row.
-pub fn table_rows(tab: BrowserTab) -> List<Text> {
-  width = tab.count(css("thead th"))
-  tab.texts(css("tbody td, tbody th")).chunks(width).map(cells => cells.join(" | "))
+// The cells of a table, with a text for each row.
+pub fn table_rows(tab: BrowserTab, within: Str = "main") -> List<Text> {
+  width = tab.count(css("{within} thead th"))
+  tab.texts(css("{within} tbody :is(td, th)")).chunks(width).map(cells => cells.join(" | "))
 }

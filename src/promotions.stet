@@ -24,7 +24,7 @@ pub type Phase = running | upcoming | ended
 
 fn phase_on(day: Date, terms: Terms) -> Phase {
   if day < terms.starts { return :upcoming }
-  if day > (terms.ends else day) { :ended } else { :running }
+  if terms.has_ended(day) { :ended } else { :running }
 }
 
 pub fn summary(db: State, team: Team, code: Str, day: Date) -> Summary {

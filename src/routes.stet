@@ -5,6 +5,7 @@ import ./account
 import ./account_mail
 import ./cases
 import ./decisions
+import ./mismatches
 import ./people
 import ./promotions
 import ./queue
@@ -26,6 +27,7 @@ pub fn add(edit router: backend.Router) {
   account.add_routes(edit router)
   cases.add_routes(edit router)
   decisions.add_routes(edit router)
+  mismatches.add_routes(edit router)
   people.add_routes(edit router)
   promotions.add_routes(edit router)
   queue.add_routes(edit router)

@@ -6,6 +6,7 @@ import ./layout { Layout, Solo }
 import ./account_screen
 import ./case_screen
 import ./home_screen
+import ./mismatches_screen
 import ./new_promotion_screen
 import ./people_screen
 import ./promotion_screen

@@ -31,6 +31,7 @@ pub view Shell(children: view()) in Layout {
 view TeamNav() {
   <nav>
     <NavLink section="complaints"><Icon name={icons.inbox}/>"Complaints"</NavLink>
+    <NavLink section="mismatches"><Icon name={icons.equal_not}/>"Mismatches"</NavLink>
     <NavLink section="promotions"><Icon name={icons.tags}/>"Promotions"</NavLink>
     <NavLink section="people"><Icon name={icons.users}/>"People"</NavLink>
     <NavLink section="reports"><Icon name={icons.shopping_basket}/>"My reports"</NavLink>

@@ -1,0 +1,90 @@
+import test_tabs { css }
+import server/scenarios { TestClient, wait }
+import ../share/basket { Basket, Total }
+import ./account { joined, signed_in }
+import ./fixtures {
+  day, fix_settings, lead_with_sale, report_of, spring_advert, spring_sale, table_rows, toys,
+}
+import ./main { play }
+import ./promotions { NewPromotion }
+import ./reports
+
+fn shoes(total: Total) -> Basket { Basket { ..toys(total), goods: [:shoes] } }
+
+// Shoes cause three complaints and the minimum two, since the basket of 45 counts against both.
+fn complain(ann: TestClient) {
+  for basket in [toys(42), shoes(45), shoes(70), shoes(100)] {
+    _ = ann.send(Server.reports.add(report_of(basket)))
+  }
+
+  // None of these counts: one missed the advert, one met the settings, and one is withdrawn.
+  for basket in [shoes(30), toys(60), toys(48)] {
+    _ = ann.send(Server.reports.add(report_of(basket)))
+  }
+
+  ann.send(Server.reports.withdraw(1007))
+}
+
+test "a mismatch only has an effect while its dates last" {
+  advertised = spring_advert().terms
+  late_start = Terms { ..advertised, starts: day("2027-02-12") }
+  expect effect_on(day("2027-02-11"), advertised, late_start, :first_day) is :refusing
+  expect effect_on(day("2027-02-12"), advertised, late_start, :first_day) is :over
+
+  early_end = Terms { ..advertised, ends: day("2027-03-15") }
+  expect effect_on(day("2027-03-20"), advertised, early_end, :last_day) is :refusing
+  expect effect_on(day("2027-03-21"), advertised, early_end, :last_day) is :over
+  expect effect_on(day("2030-01-01"), advertised, Terms { ..advertised, ends: none }, :last_day)
+    is :giving_away
+}
+
+test "settings are ranked by their complaints, and each links to them" with scenarios, test_tabs {
+  play(() => {
+    lee = lead_with_sale()
+    lax = Terms { ..spring_advert().terms, ends: day("2027-03-19"), minimum: 0 }
+    _ = lee.send(Server.promotions.add(NewPromotion {
+      ..spring_sale(),
+      code: "LAX",
+      settings: lax,
+    }))
+
+    complain(joined("ann"))
+    tab = lee.open_tab("/mismatches")
+    expect table_rows(tab, within: ".ranked") == [
+      "SPRING20 Shoes | Allowed | Excluded | 3 | 3 | $43.00 | Refusing shoppers",
+      "SPRING20 Minimum spend | $40.00 | $50.00 | 2 | 2 | $17.40 | Refusing shoppers",
+    ]
+    expect tab.attribute(css(".ranked tbody tr:nth-child(2) .bar span span"), "style")
+        ?.contains("66%")
+      == true
+    expect table_rows(tab, within: ".unreported") == [
+      "LAX Last day | Mar 20, 2027 | Mar 19, 2027 | Refusing shoppers",
+      "LAX Minimum spend | $40.00 | No minimum | Too generous",
+    ]
+
+    tab.click("Complaints about SPRING20 Shoes: 3")
+    expect tab.texts(css("tbody .row-link")) == ["#1004", "#1003", "#1002"]
+  })
+}
+
+test "a fixed setting keeps its count, and shows what it used to be" with scenarios, test_tabs {
+  play(() => {
+    lee = lead_with_sale()
+    complain(joined("ann"))
+    fix_settings(lee, :change_from(day("2027-03-01")))
+    wait(8 * 24h)
+    _ = joined("bo").send(Server.reports.add(report_of(toys(40))))
+    expect table_rows(signed_in("lee").open_tab("/mismatches"), within: ".ranked") == [
+      "SPRING20 Shoes | Allowed | Excluded | 3 | 0 | $43.00 | Fixed",
+      "SPRING20 Minimum spend | $40.00 | $50.00 | 3 | 1 | $25.40 | Fixed",
+    ]
+  })
+}
+
+test "with no mismatches, the screen says so" with scenarios, test_tabs {
+  play(() => {
+    tab = signed_in("admin").open_tab("/mismatches")
+    expect tab.is_visible("No setting has caused a complaint.")
+      and tab.is_visible("There are no others.")
+  })
+}
