@@ -3,17 +3,16 @@
 /* Plum leaves green, amber and red free to say how a check came out. */
 @palette { color: #8a2f7a; gray: warm }
 
-:root { --radius: 10px }
+:root { --radius: 10px; --font-size: 15px }
 
 /* The frame */
-.brand { display: inline-flex; align-items: center; gap: .5rem; font-weight: 700; color: var(--foreground); text-decoration: none }
-.brand svg { color: var(--primary-text) }
+main .brand { display: inline-flex; align-items: center; gap: .5rem; font-weight: 700; color: var(--foreground); text-decoration: none }
+main .brand svg { width: 1.5rem; height: 1.5rem; color: var(--primary-text) }
 .who { justify-content: space-between; flex-wrap: nowrap }
 .who > a { display: flex; align-items: center; gap: .5rem; min-width: 0; color: inherit; text-decoration: none; line-height: 1.25 }
 .who > a > span.wide-only { overflow: hidden; text-overflow: ellipsis; white-space: nowrap }
 .who small { display: block; color: var(--muted-foreground) }
 .who > button { flex: none }
-.short-form { max-width: 30rem }
 
 /* Signing in */
 .welcome { display: grid; grid-template-columns: repeat(auto-fit, minmax(min(20rem, 100%), 1fr)); gap: 2rem 4rem; align-content: center; align-items: center; min-height: 100dvh; max-width: 62rem; margin-inline: auto; padding: 1.5rem }
@@ -23,6 +22,7 @@
 .steps li::before { content: counter(step); position: absolute; inset-inline-start: 0; display: grid; place-items: center; width: 2rem; height: 2rem; border-radius: 50%; background: var(--primary); color: var(--primary-foreground); font-weight: 700 }
 .steps strong { display: block; color: var(--foreground) }
 .sign-in { width: 100%; max-width: 24rem; margin-inline: auto }
+.sign-in button { width: 100% }
 .signed-out { visibility: hidden }
 .sign-in-again { width: 26rem; border: 0; background: none; box-shadow: none }
 .sign-in-again[open] { display: grid; gap: 1rem }
@@ -31,6 +31,7 @@
 fieldset[name=code] { display: contents }
 
 /* Forms */
+.full-width { max-width: none }
 .field-row { display: grid; grid-template-columns: repeat(auto-fit, minmax(8.5rem, 1fr)); gap: .75rem; align-items: start }
 .code-field { font-family: ui-monospace, monospace; text-transform: uppercase }
 .chips { display: flex; flex-flow: row wrap; gap: .4rem; margin: 0; padding: 0; border: 0 }
@@ -40,7 +41,7 @@ fieldset[name=code] { display: contents }
 .chips .field-error { flex-basis: 100% }
 
 /* A code is drawn as a coupon. */
-.code { padding: .1em .45em; border: 1px dashed var(--primary-text); border-radius: 6px; background: var(--selected); color: var(--primary-text); font-family: ui-monospace, monospace; font-size: .92em; font-weight: 600; white-space: nowrap; text-decoration: none }
+.code { margin-inline-end: .2em; padding: .1em .45em; border: 1px dashed var(--primary-text); border-radius: 6px; background: var(--selected); color: var(--primary-text); font-family: ui-monospace, monospace; font-size: .92em; font-weight: 600; white-space: nowrap; text-decoration: none }
 .comparison tr:has(.badge.danger) { --row-background: var(--destructive-soft) }
 
 /* A shopper's screens */
@@ -62,7 +63,7 @@ fieldset[name=code] { display: contents }
 .facts dt { color: var(--muted-foreground); font-size: .875em }
 .facts dd { margin: 0; font-weight: 600 }
 .said { margin-inline: 0; padding: .1rem .9rem; border-inline-start: 3px solid var(--border); white-space: pre-wrap; overflow-wrap: anywhere }
-.checklist { display: grid; gap: .85rem; margin-block-end: 0; padding: 0; list-style: none }
+.checklist { display: grid; gap: .85rem; margin-block: 1rem 0; padding: 0; list-style: none }
 .checklist li { display: flex; gap: .75rem }
 .checklist p { margin: 0; color: var(--muted-foreground) }
 .checklist li.failed p { color: var(--destructive) }
@@ -79,7 +80,8 @@ fieldset[name=code] { display: contents }
 @media (width < 70rem) { .case { grid-template-columns: minmax(0, 1fr) } }
 .decision h2, .case aside h2 { margin: 0; font-size: 1.05rem }
 .decision form button { flex: 1 }
-.timeline { display: grid; margin-block-end: 0; padding: 0; list-style: none }
+section > .timeline { margin-block: 1rem }
+.timeline { display: grid; margin-block: 0; padding: 0; list-style: none }
 .timeline li { position: relative; padding-block-end: 1rem; padding-inline-start: 1.4rem }
 .timeline li:last-child { padding-block-end: 0 }
 .timeline li::before { content: ""; position: absolute; inset-block-start: .4em; inset-inline-start: 0; width: .65rem; height: .65rem; border-radius: 50%; background: var(--chart-1) }

@@ -12,7 +12,7 @@ import ./state { State }
 import ./today
 
 // What a mismatch is doing today. One that's `over` was never fixed, but its dates have passed.
-pub type Effect = refusing | giving_away | fixed | over
+pub type Effect = too_strict | too_generous | fixed | over
 
 // The terms are today's, or once it has been fixed, those of its latest complaint.
 pub data Mismatch {
@@ -42,7 +42,7 @@ export query ranking(user: User, now: Now, zone: ServerZone, db: State) -> Ranki
       current = as_it_stands(promotion, condition, day)
       if blamed.get(condition.id()) is some(caused) {
         found.ranked.push(with_complaints(current, caused, now))
-      } else if current.effect is :refusing | :giving_away {
+      } else if current.effect is :too_strict | :too_generous {
         found.unreported.push(current)
       }
     }
@@ -81,8 +81,8 @@ fn effect_on(day: Date, advertised: Terms, settings: Terms, condition: Condition
     condition is :first_day and day >= advertised.starts and day >= settings.starts
   match checking.gap(advertised, settings, condition) {
     :same => :fixed
-    :stricter => if both_have_started or advertised.has_ended(day) { :over } else { :refusing }
-    :looser => if both_have_started or settings.has_ended(day) { :over } else { :giving_away }
+    :stricter => if both_have_started or advertised.has_ended(day) { :over } else { :too_strict }
+    :looser => if both_have_started or settings.has_ended(day) { :over } else { :too_generous }
   }
 }
 

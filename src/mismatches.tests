@@ -28,14 +28,14 @@ fn complain(ann: TestClient) {
 test "a mismatch only has an effect while its dates last" {
   advertised = spring_advert().terms
   late_start = Terms { ..advertised, starts: day("2027-02-12") }
-  expect effect_on(day("2027-02-11"), advertised, late_start, :first_day) is :refusing
+  expect effect_on(day("2027-02-11"), advertised, late_start, :first_day) is :too_strict
   expect effect_on(day("2027-02-12"), advertised, late_start, :first_day) is :over
 
   early_end = Terms { ..advertised, ends: day("2027-03-15") }
-  expect effect_on(day("2027-03-20"), advertised, early_end, :last_day) is :refusing
+  expect effect_on(day("2027-03-20"), advertised, early_end, :last_day) is :too_strict
   expect effect_on(day("2027-03-21"), advertised, early_end, :last_day) is :over
   expect effect_on(day("2030-01-01"), advertised, Terms { ..advertised, ends: none }, :last_day)
-    is :giving_away
+    is :too_generous
 }
 
 test "settings are ranked by their complaints, and each links to them" with scenarios, test_tabs {
@@ -51,14 +51,14 @@ test "settings are ranked by their complaints, and each links to them" with scen
     complain(joined("ann"))
     tab = lee.open_tab("/mismatches")
     expect table_rows(tab, within: ".ranked") == [
-      "SPRING20 Shoes | Allowed | Excluded | 3 | 3 | $43.00 | Refusing shoppers",
-      "SPRING20 Minimum spend | $40.00 | $50.00 | 2 | 2 | $17.40 | Refusing shoppers",
+      "SPRING20 Shoes | Allowed | Excluded | 3 | 3 | $43.00 | Too strict",
+      "SPRING20 Minimum spend | $40.00 | $50.00 | 2 | 2 | $17.40 | Too strict",
     ]
     expect tab.attribute(css(".ranked tbody tr:nth-child(2) .bar span span"), "style")
         ?.contains("66%")
       == true
     expect table_rows(tab, within: ".unreported") == [
-      "LAX Last day | Mar 20, 2027 | Mar 19, 2027 | Refusing shoppers",
+      "LAX Last day | Mar 20, 2027 | Mar 19, 2027 | Too strict",
       "LAX Minimum spend | $40.00 | No minimum | Too generous",
     ]
 

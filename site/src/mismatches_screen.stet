@@ -119,8 +119,8 @@ view ComplaintBar(row: MismatchRow, most: Int) {
 
 view EffectBadge(effect: Effect) {
   match effect {
-    :refusing => <span class="badge danger">"Refusing shoppers"</span>
-    :giving_away => <span class="badge warning">"Too generous"</span>
+    :too_strict => <span class="badge danger">"Too strict"</span>
+    :too_generous => <span class="badge warning">"Too generous"</span>
     :fixed => <span class="badge success">"Fixed"</span>
     :over => <span class="badge">"Dates have passed"</span>
   }

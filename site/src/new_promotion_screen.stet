@@ -21,6 +21,7 @@ view NewPromotionForm() {
   live advertised = @draft.advert.terms.value()
 
   <form
+    class="full-width"
     edits={edit @draft}
     key={1}
     on.submit={

@@ -79,7 +79,7 @@ fn columns_for(codes: [Text]) -> List<Column> {
   reasons = checking.all_conditions()
     .map(it => FilterOption { value: it.id(), label: wording.condition(it) })
   [
-    data_table.column("number", "Number", cell_class: "complaint-number"),
+    data_table.column("number", "Number"),
     data_table.column("shopper", "Shopper", cell_class: "wrap"),
     data_table.column("code", "Code", options: codes.map(code => FilterOption {
       value: code,

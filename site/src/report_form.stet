@@ -7,7 +7,7 @@ import ./layout { Field }
 
 pub view ReportForm(today: Date) {
   <form
-    class="card"
+    class="card full-width"
     on.submit={
       number = await Server.reports.add(form)
       form.reset()

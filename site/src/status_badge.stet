@@ -13,5 +13,11 @@ pub view StatusBadge(status: Status, amount: Amount) {
 }
 
 pub view VerdictBadge(verdict: Verdict) {
-  <span class="badge" class.success={verdict is not :terms_not_met}>{verdict.label}</span>
+  <span
+    class="badge"
+    class.success={verdict is :wrong_settings}
+    class.primary={verdict is :unexplained}
+  >
+    {verdict.label}
+  </span>
 }

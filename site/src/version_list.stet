@@ -1,4 +1,5 @@
 // The versions of an advert or of the settings, with the latest first.
+import icons { Icon }
 import locale
 import time { Date }
 import ../../src/versions { ListedVersion, Validity }
@@ -22,10 +23,11 @@ pub view VersionList<T: Owned + Copy>(
         </div>
         if may_correct and version.validity is not :corrected {
           <button
-            class="ghost small"
+            class="small"
             aria-label="Correct {what}: {since_text(version.since)}"
             on.click={on.correct(version.since)}
           >
+            <Icon name={icons.pencil}/>
             "Correct"
           </button>
         }
