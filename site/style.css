@@ -89,6 +89,10 @@ section > .timeline { margin-block: 1rem }
 .timeline strong { margin-inline-end: .5rem; font-weight: 600 }
 .timeline small { color: var(--muted-foreground); white-space: nowrap }
 .timeline p { margin: .15rem 0 0; white-space: pre-wrap; overflow-wrap: anywhere }
+.timeline .note::before { background: var(--warning-mark) }
+.timeline .note p { padding: .4rem .6rem; border-radius: 6px; background: var(--warning-soft) }
+.note-form { display: grid; grid-template-columns: 1fr auto; gap: .5rem; align-items: start }
+.case aside > h2 { margin-block-start: .5rem }
 
 /* A promotion's records */
 .versions li { flex-wrap: nowrap; align-items: start }

@@ -11,7 +11,7 @@ import ./complaint { Complaint, Status }
 import ./finding
 import ./finding { Finding }
 import ./roles { Role }
-import ./state { Promotion, SettingsFound, State }
+import ./state { Note, Promotion, SettingsFound, State }
 
 pub fn is_team(user: User) -> Bool { user.role >= Role.agent.rank() }
 pub fn is_lead(user: User) -> Bool { user.role >= Role.lead.rank() }
@@ -114,6 +114,18 @@ pub fn all_case_files(db: State, team: Team) -> List<CaseFile> {
 
 pub fn numbers_about(db: State, _team: Team, code: Str) -> List<Int> {
   db.complaints.all_with_key(it => it.code, code).keys()
+}
+
+pub fn numbers_by(db: State, _team: Team, shopper_id: Str) -> List<Int> {
+  db.complaints.all_with_key(it => it.shopper, shopper_id).keys()
+}
+
+pub fn waiting_numbers(db: State, _team: Team) -> List<Int> {
+  db.complaints.all_with_key(it => it.status, Status.waiting.name).keys()
+}
+
+pub fn notes(db: State, team: Team, number: Int) -> List<Note> {
+  db.notes.all().under(number).values().map(stored => copy read_for_team(team, stored))
 }
 
 // ## Decisions

@@ -7,6 +7,7 @@ import ./main { play }
 import ./people { invited }
 import ./promotions { NewPromotion }
 import ./reports { NewReport }
+import ./notes
 
 // This fails if a user can see or change what's another's, or use what's only for staff. It finds
 // each export by itself. What the app is meant to share is listed here.
@@ -49,6 +50,19 @@ test "a shopper can't tell what the settings are, even from their own complaint"
   })
 }
 
+test "a shopper can't tell what the team has noted about their complaint" with scenarios {
+  set_time_limit(5m)
+  two_worlds.run(play, worlds => {
+    (lee, ann) = (lead_with_sale(), joined("ann"))
+    number = ann.send(Server.reports.add(report_of(toys(45))))
+    _ = worlds.secretly(
+      owner: lee,
+      outsiders: [ann, anonymous()],
+      () => lee.post_call(Server.notes.add(number, "This looks invented.")),
+    )
+  })
+}
+
 // List what a lower role may use after `except`, so that a route that's added later is refused too.
 const not_for_agents = """
   /_calls/people/* /_calls/promotions/* /_calls/revisions/* except /_calls/people/list /_calls/people/invite
@@ -70,7 +84,8 @@ fn set_up_users(name: Str) -> Customer {
     staff: [copy admin, copy clerk],  // They may see every user's data.
     staff_only: [
       "/_calls/people/*", "/_calls/promotions/*", "/_calls/cases/*", "/_calls/decisions/*",
-      "/_calls/mismatches/*", "/_calls/queue/*", "/_calls/revisions/*", "/_calls/versions/*",
+      "/_calls/mismatches/*", "/_calls/notes/*", "/_calls/queue/*", "/_calls/revisions/*",
+      "/_calls/versions/*",
     ],
     refused: [(signed_out, "/_calls/account/me"), (clerk, not_for_agents)],
     leavers: [(leaver, admin.new_call(Server.people.set_disabled(leaver_id, true)))],

@@ -1,10 +1,12 @@
 // A complaint as the team sees it, checked against both the advert and the settings.
 import server/backend { User }
 import ../share/advert { Offer }
+import ../share/basket { Basket }
 import ../share/terms { Amount }
 import ./access
+import ./access { CaseFile, Team }
 import ./account
-import ./complaint { Report, Step }
+import ./complaint { Complaint, Report, Status, Step }
 import ./decisions
 import ./decisions { Decision, Standing }
 import ./finding { Finding }
@@ -22,12 +24,26 @@ pub data Case {
   amount_granted: Amount,
   choices: List<Choice>,
   events: List<CaseEvent>,
+  notes: List<CaseNote>,
+  others: List<OtherComplaint>,
+  next_waiting: Int?,
 }
 
 // A decision, and why this person can't make it, if they can't.
 pub data Choice { key decision: Decision, obstacle: Text? }
 
 pub data CaseEvent { step: Step, author: Text, message: Text, at: Moment }
+
+pub data CaseNote { author: Text, text: Text, at: Moment }
+
+// Another complaint by the same shopper.
+pub data OtherComplaint {
+  key number: Int,
+  code: Text,
+  basket: Basket,
+  status: Status,
+  amount_granted: Amount,
+}
 
 export query one(user: User, db: State, number: Int) -> Case {
   team = access.team(user)
@@ -54,7 +70,29 @@ export query one(user: User, db: State, number: Int) -> Case {
       message: event.message,
       at: event.at,
     }),
+    notes: access.notes(db, team, number).map(note => CaseNote {
+      author: account.name_of(db, note.author_id),
+      text: note.text,
+      at: note.at,
+    }),
+    others: others_by_same_shopper(db, team, file),
+    next_waiting: next_waiting(db, team, number),
   }
+}
+
+// The newest comes first.
+fn others_by_same_shopper(db: State, team: Team, file: CaseFile) -> List<OtherComplaint> {
+  numbers = access.numbers_by(db, team, file.shopper_id).filter(number => number != file.number)
+  numbers.reversed().map(number => {
+    Complaint { report, status, amount_granted, .. } = access.case_file(db, team, number).complaint
+    OtherComplaint { number, code: report.code, basket: report.basket, status, amount_granted }
+  })
+}
+
+// After the newest, this goes round to the oldest.
+fn next_waiting(db: State, team: Team, current: Int) -> Int? {
+  waiting = access.waiting_numbers(db, team).filter(number => number != current)
+  waiting.min_by(number => (number < current, number))
 }
 
 // An agent looks up the order by this. It's with the accounts, which `one` can't reach.

@@ -2,10 +2,11 @@ import test_tabs { css }
 import server/scenarios
 import ../share/basket { Basket }
 import ./account { joined }
-import ./fixtures { lead_with_sale, report_of, table_rows, toys }
+import ./fixtures { decide, lead_with_sale, report_of, table_rows, toys }
 import ./main { play }
 import ./people { invited }
 import ./reports
+import ./notes
 
 test "a shopper can't open the team's view, even of their own complaint" with scenarios {
   play(() => {
@@ -46,5 +47,43 @@ test "a basket that missed the advert doesn't blame a setting for that" with sce
       == ["Not owed the discount", "The basket missed the advert on: minimum spend."]
     expect tab.texts(css(".checked:has(.failed)")) == ["$40.00", "$50.00"]
     expect tab.count(css(".cause")) == 0
+  })
+}
+
+test "notes and decisions are listed in the order that they happened" with scenarios, test_tabs {
+  play(() => {
+    (lee, ann) = (lead_with_sale(), joined("ann"))
+    for basket in [toys(45), toys(46)] { _ = ann.send(Server.reports.add(report_of(basket))) }
+    lee.send(Server.notes.add(1002, "This is about another complaint."))
+    tab = invited("gus", :agent).0.open_tab("/complaints/1001")
+    tab.click("Add note")
+    expect tab.is_visible("Enter a note of up to 1,000 characters.")
+    tab.type("Note for the team", "I found the order.")
+    tab.click("Add note")
+    tab.click("Grant $9.00")
+    expect tab.texts(css(".timeline :is(strong, p)"))
+      == ["ann reported it", "gus left a team note", "I found the order.", "gus granted it"]
+  })
+}
+
+test "an agent goes on to the next complaint, and is warned of a second claim"
+    with scenarios, test_tabs {
+  play(() => {
+    (lee, ann, bo) = (lead_with_sale(), joined("ann"), joined("bo"))
+    for basket in [toys(45), toys(46)] { _ = ann.send(Server.reports.add(report_of(basket))) }
+    _ = bo.send(Server.reports.add(report_of(toys(47))))
+    decide(lee, 1001, :grant)
+
+    warning = "ann has already been granted a discount for this code."
+    tab = lee.open_tab("/complaints/1001")
+    expect not tab.is_visible(warning)
+    tab.click("Next waiting")
+    expect tab.address() == "/complaints/1002" and tab.is_visible(warning)
+    expect tab.texts(css(".others :is(a, small, .status)"))
+      == ["#1001 SPRING20", "$45.00 on Feb 25, 2027", "Granted $9.00"]
+    tab.click("Next waiting")
+    expect tab.address() == "/complaints/1003" and tab.count(css(".others")) == 0
+    tab.click("Next waiting")
+    expect tab.address() == "/complaints/1002"
   })
 }

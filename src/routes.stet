@@ -6,6 +6,7 @@ import ./account_mail
 import ./cases
 import ./decisions
 import ./mismatches
+import ./notes
 import ./people
 import ./promotions
 import ./queue
@@ -28,6 +29,7 @@ pub fn add(edit router: backend.Router) {
   cases.add_routes(edit router)
   decisions.add_routes(edit router)
   mismatches.add_routes(edit router)
+  notes.add_routes(edit router)
   people.add_routes(edit router)
   promotions.add_routes(edit router)
   queue.add_routes(edit router)

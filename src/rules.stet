@@ -9,7 +9,7 @@ pub State is saved_state.Stored {
 
   fn rules(before: State, after: State, edit tx: saved_state.Tx) {
     // A new table won't compile until it's listed here.
-    State { names, promotions, settings, complaints, settings_found } = after
+    State { names, promotions, settings, complaints, settings_found, notes } = after
     is_team = tx.role >= Role.agent.rank()
     is_lead = tx.role >= Role.lead.rank()
 
@@ -90,6 +90,15 @@ pub State is saved_state.Stored {
     })
 
     tx.guard_rule("a grant is for the advertised discount, and its amount is final", pays_once)
+
+    only_team_notes = notes.all_changes(before.notes, (_, old_row, new_row) => {
+      is_team and old_row is none and new_row?.owner == team_owner
+    })
+
+    tx.guard_rule(
+      "only the team adds notes, which are private and are never changed",
+      only_team_notes,
+    )
   }
 
   // These are about all the rows, so a new release tests them on what it finds too.

@@ -26,14 +26,24 @@ pub data Promotion { title: Title, adverts: History<Advert> }
 // A copy of the settings that a complaint's basket was checked against.
 pub data SettingsFound { terms: Terms }
 
+pub type NoteText = Text
+  where not it.is_blank() and it.char_count() <= 1_000, "Enter a note of up to 1,000 characters."
+
+pub data Note { text: NoteText, author_id: Text, at: Moment }
+
 pub const first_number = 1001
 
-pub data ComplaintIndexes { shopper: store.Index<Text>, code: store.Index<Text> }
+pub data ComplaintIndexes {
+  shopper: store.Index<Text>,
+  code: store.Index<Text>,
+  status: store.Index<Text>,
+}
 
 pub ComplaintIndexes is store.Indexes<Int, Private<Complaint>> {
   fn add_keys(edit self, _number: Int, stored: Private<Complaint>) {
     @shopper.add(stored.owner)
     @code.add(stored.read_for_index(@code).report.code)
+    @status.add(stored.read_for_index(@status).status.name)
   }
 }
 
@@ -55,6 +65,9 @@ pub type State {
 
   // By the complaint's number.
   pub settings_found: store.Table<Int, Private<SettingsFound>> = store.Table(),
+
+  // By the complaint's number, and then the note's id.
+  pub notes: store.Table<(Int, Text), Private<Note>> = store.Table(),
 }
 
 pub State is store.Tables

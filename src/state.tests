@@ -188,3 +188,15 @@ test "no version of an advert or of the settings is rewritten" {
 
   expect broken_rule("lee", :lead, db => advertise_minimum(edit db, 41)) is none
 }
+
+test "only the team adds notes, which are private and are never changed" {
+  rule = "only the team adds notes, which are private and are never changed"
+  note = Note { text: "No such order.", author_id: "gus", at: Moment.epoch() }
+  expect broken_rule("gus", :agent, db => db.notes.put((1, "a"), for_team(note))) is none
+  expect broken_rule("ann", :shopper, db => db.notes.put((1, "a"), for_team(note))) == rule
+  expect broken_rule("gus", :agent, db => db.notes.put((1, "a"), Private("ann", note))) == rule
+
+  var noted = sample_state()
+  noted.notes.put((1, "a"), for_team(note))
+  expect broken_from(noted, "gus", :admin, db => db.notes.remove((1, "a"))) == rule
+}

@@ -1,11 +1,13 @@
 // One complaint, as an agent works on it.
+import icons { Icon }
 import locale
-import ../../src/cases { Case, CaseEvent }
+import ../../src/cases { Case }
 import ./basket_facts { BasketFacts }
+import ./case_history { CaseHistory }
 import ./decision_panel { DecisionPanel }
 import ./finding_views { FindingTable, VerdictBanner }
 import ./shell { Shell }
-import ./timeline { TimelineEntry }
+import ./status_badge { StatusBadge }
 import ./wording
 
 view CaseScreen(number: Int) at "/complaints/{number}" in Shell {
@@ -19,6 +21,16 @@ view CaseScreen(number: Int) at "/complaints/{number}" in Shell {
       <h1>"{@case.shopper} · #{number}"</h1>
       <p>"{@email} · Reported {locale.date_time(@report.at)}"</p>
     </hgroup>
+    if @case.next_waiting is some(next) {
+      <a
+        class="button"
+        class.primary={@case.standing.status is not :waiting}
+        href="/complaints/{next}"
+      >
+        "Next waiting"
+        <Icon name={icons.arrow_right}/>
+      </a>
+    }
   </header>
   <div class="case">
     <div class="stack">
@@ -39,28 +51,35 @@ view CaseScreen(number: Int) at "/complaints/{number}" in Shell {
       </small>
     </div>
     <aside class="stack">
+      if is_granted_already(@case) {
+        <p class="alert warning">
+          "{@case.shopper} has already been granted a discount for this code."
+        </p>
+      }
       <DecisionPanel case={@case}/>
       <CaseHistory case={@case}/>
+      if not @case.others.is_empty() { <OtherComplaints case={@case}/> }
     </aside>
   </div>
 }
 
-view CaseHistory(case: Case) {
-  <h2>"History"</h2>
-  <ol class="timeline">
-    <TimelineEntry heading="{case.shopper} reported it" at={case.report.at}/>
-    for i, event in case.events key i {
-      <TimelineEntry heading={heading_for(event)} at={event.at} message={event.message}/>
+// A shopper who claims twice, or tries again with other details, shows up here.
+view OtherComplaints(case: Case) {
+  <h2>"{case.shopper}'s other complaints"</h2>
+  <ul class="list others">
+    for other in case.others {
+      <li>
+        <div>
+          <a href="/complaints/{other.number}">"#{other.number} {other.code}"</a>
+          <small>"{wording.money(other.basket.total)} on {locale.date(other.basket.date)}"</small>
+        </div>
+        <StatusBadge status={other.status} amount={other.amount_granted}/>
+      </li>
     }
-  </ol>
+  </ul>
 }
 
-fn heading_for(event: CaseEvent) -> Text {
-  match event.step {
-    :granted => "{event.author} granted it"
-    :refused => "{event.author} refused it"
-    :reopened => "{event.author} reopened it"
-    :withdrawn => "{event.author} withdrew it"
-    :rechecked => "{event.author} revised the advert, so it was checked again"
-  }
+fn is_granted_already(case: Case) -> Bool {
+  case.standing.status is :waiting
+    and case.others.any(other => other.code == case.report.code and other.status is :granted)
 }
