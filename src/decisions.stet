@@ -6,6 +6,7 @@ import server/private_rows { Private }
 import ../share/terms { Amount }
 import ./access
 import ./complaint { Comment, Complaint, Event, Status, Step }
+import ./decision_mail
 import ./state { State }
 
 pub type Decision = access.Decision
@@ -54,6 +55,7 @@ export mutation decide(
   }
 
   saved.record(Event { step: step_for(decision), author_id: tx.user_id, message, at: tx.now })
+  decision_mail.announce(edit tx, file.shopper_id, number, saved)
   db.complaints.put(number, Private(file.shopper_id, saved))
 }
 

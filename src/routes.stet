@@ -4,6 +4,7 @@ import server/http
 import ./account
 import ./account_mail
 import ./cases
+import ./decision_mail
 import ./decisions
 import ./mismatches
 import ./notes
@@ -40,6 +41,7 @@ pub fn add(edit router: backend.Router) {
   backend.add_sign_out(edit router, database)
   router.background(() => account_mail.send_codes(database))
   router.background(() => account_mail.send_links(database))
+  router.background(() => decision_mail.send_notices())
 }
 
 // Says who sent each request.

@@ -65,7 +65,7 @@ view Progress(shown: Explanation) {
     </ol>
     if shown.status is :waiting {
       <div class="row">
-        <p class="muted">"Someone on the checkout team will look at it next."</p>
+        <p class="muted">"We'll email you when the checkout team has decided."</p>
         <button
           class="end"
           on.click={

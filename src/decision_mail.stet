@@ -1,0 +1,55 @@
+// Tells a shopper by email when their complaint is decided.
+import error
+import json { Json }
+import smtp
+import server/backend { Tx }
+import server/jobs
+import server/mail
+import ./complaint { Complaint }
+import ./mail_settings { Mailer }
+import ./state { database }
+
+// The mail only announces the decision. The explanation stays behind the sign-in.
+data Notice { shopper_id: Text, number: Int, subject: Text }
+Notice is Json { is_saved = true }
+
+data Notices {}
+
+Notices is jobs.Queue {
+  name = "decision_notices"
+  Value = Notice
+}
+
+// Call this in the change that saves the decision, so that a crash can't come between the two.
+pub fn announce(edit tx: Tx, shopper_id: Str, number: Int, decided: Complaint) {
+  code = decided.report.code
+  subject = match decided.status {
+    :granted => "We've granted your {code} discount"
+    :refused => "We've refused your {code} discount"
+    else => "We're taking another look at your {code} discount"
+  }
+
+  Notices {}.add(edit tx, shopper_id, Notice { shopper_id, number, subject })
+}
+
+// Sends them until the server stops. account_mail.stet logs what's wrong with the settings.
+pub fn send_notices() {
+  (mailer, site_url) = (mail_settings.mailer(), mail_settings.site_url()) catch _ { return }
+  Notices {}.run_calls(database, :one_peer, job => send(mailer, site_url, job))
+}
+
+fn send(mailer: Mailer, site_url: Href, job: jobs.Job<Notice>) {
+  Notice { shopper_id, number, subject } = job.value
+  shopper = database.members().get(shopper_id) else return
+  address = smtp.Address.parse_international(shopper.name)
+    else fail jobs.give_up(error.other("a shopper's address can't be mailed"))
+  link: Href = "{site_url}/reports/{number}"
+  message = smtp.Mail {
+    sender: smtp.Mailbox { name: "The checkout team", address: mailer.sender },
+    to: [smtp.Mailbox { name: "", address }],
+    subject,
+    text: "{subject}.\n\nThe details are in report {number}:\n{link}\n",
+  }
+
+  jobs.require_sent(mail.try_send_smtp(mailer.relay, job.idempotency_key, message))
+}

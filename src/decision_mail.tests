@@ -1,0 +1,39 @@
+import server/scenarios { checkpoint, kill, last_as_reply, start, wait }
+import ./account { joined }
+import ./decisions { Decision }
+import ./fixtures { decide, lead_with_sale, report_of, toys }
+import ./main { play }
+import ./reports
+
+test "a shopper is mailed about each decision, with a link to their report" with scenarios {
+  play(() => {
+    (lee, ann) = (lead_with_sale(), joined("ann"))
+    number = ann.send(Server.reports.add(report_of(toys(30))))
+    since = checkpoint()
+    for decision in [Decision.refuse, :reopen, :grant] {
+      decide(lee, number, decision)
+      wait(10s)
+    }
+
+    sent = since.outgoing_calls("MAIL ann@example.com")
+    expect sent.map(it => Text(it.body.lines()[0])) == [
+      "We've refused your SPRING20 discount.",
+      "We're taking another look at your SPRING20 discount.",
+      "We've granted your SPRING20 discount.",
+    ]
+    expect last_as_reply(sent).contains("https://app.example/reports/1001")
+  })
+}
+
+test "the mail is still sent if the server is killed just after the decision" with scenarios {
+  play(() => {
+    (lee, ann) = (lead_with_sale(), joined("ann"))
+    number = ann.send(Server.reports.add(report_of(toys(45))))
+    since = checkpoint()
+    decide(lee, number, :grant)
+    kill()
+    start([])
+    wait(1m)
+    expect last_as_reply(since.outgoing_calls("MAIL ann@example.com")).contains("We've granted")
+  })
+}
