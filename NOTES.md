@@ -16,7 +16,7 @@ Each role can do all that the ones above it can.
 | Visitor | Join or sign in. |
 | Shopper | Report a refused code, read their own reports, and withdraw one that's waiting. |
 | Agent | Read every complaint, both records of every promotion and the ranking of mismatches. Grant or refuse a discount, and leave notes for the team. Invite and disable shoppers. |
-| Lead | Record a promotion, and change or correct its advert and its settings. Refuse a discount that's owed, and reopen a refusal. |
+| Lead | Record, rename or delete a promotion, and change or correct its advert and its settings. Refuse a discount that's owed, and reopen a refusal. |
 | Admin | Give out roles. The first one comes from the server's settings. |
 
 ## Rules that always hold
@@ -29,4 +29,4 @@ Each role can do all that the ones above it can.
 7. Only the team grants or refuses, and nobody decides their own complaint.
 8. Only a lead can refuse a discount that's owed, or reopen a refusal.
 9. A grant is final, so no complaint is paid twice. It's never for more than the basket's total.
-10. Only a lead records promotions, and no version of an advert or of the settings is ever rewritten or lost.
+10. Only a lead records promotions, and no version of an advert or of the settings is ever rewritten. A promotion can only be deleted while nobody has complained about it.

@@ -1,5 +1,6 @@
 // The team's two records of each promotion: as it was advertised, and as it was set up.
 import calls
+import calls { Edit, Seen }
 import time { Date }
 import server/backend { Now, ServerZone, Tx, User }
 import ../share/advert { Advert }
@@ -60,4 +61,32 @@ export mutation add(user: User, edit db: State, edit tx: Tx, new: NewPromotion) 
   db.promotions.insert(code, Promotion { title: new.title, adverts })
   db.settings.insert(code, state.for_team(History(new.settings, tx.user_id, tx.now)))
   code
+}
+
+export mutation rename(user: User, edit db: State, code: Text, change: Edit<Title>) -> Title {
+  team = access.team(user)
+  team.check_is_lead()
+  promotion = access.promotion(db, team, code)
+  title = change.over(promotion.title)
+  db.promotions.put(code, Promotion { ..promotion, title })
+  title
+}
+
+// This is for one that was recorded by mistake, as with a misspelled code.
+export mutation delete(
+  user: User,
+  zone: ServerZone,
+  edit db: State,
+  edit tx: Tx,
+  seen: Seen<Summary>,
+) {
+  (team, code) = (access.team(user), seen.value.code)
+  team.check_is_lead()
+  seen.check_unchanged(summary(db, team, code, today.in_shop(tx.now, zone)))
+  if not access.numbers_about(db, team, code).is_empty() {
+    fail calls.invalid("Shoppers have complained about {code}, so it has to stay on record.")
+  }
+
+  db.promotions.remove(code)
+  db.settings.remove(code)
 }

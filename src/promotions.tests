@@ -4,6 +4,7 @@ import ./account { joined }
 import ./fixtures { lead_with_sale, spring_advert, spring_sale, spring_settings, table_rows }
 import ./main { play }
 import ./people { invited }
+import ./reports
 
 test "only the team can list the promotions" with scenarios {
   play(() => {
@@ -42,6 +43,20 @@ test "a promotion is running from its first day through its last" {
   expect phases == [Phase.upcoming, :running, :running, :ended]
 }
 
+test "only a lead renames or deletes, and a promotion with a complaint stays" with scenarios {
+  play(() => {
+    (lee, (gus, _)) = (lead_with_sale(), invited("gus", :agent))
+    deleting = Server.promotions.delete(Seen.of(lee.send(Server.promotions.one("SPRING20"))))
+    renaming = Server.promotions.rename("SPRING20", Edit.of("Spring sale", "Sale"))
+    expect gus.send(deleting) fails e and e.kind is :forbidden
+    expect gus.send(renaming) fails e and e.kind is :forbidden
+
+    _ = joined("ann").send(Server.reports.add(fixtures.report_of(fixtures.toys(45))))
+    expect lee.send(deleting) fails e
+      and e.message == "Shoppers have complained about SPRING20, so it has to stay on record."
+  })
+}
+
 // ## Through the page
 
 test "a lead records a promotion, and sees where its two records differ" with scenarios, test_tabs {
@@ -77,5 +92,20 @@ test "a lead records a promotion, and sees where its two records differ" with sc
     tab.click("Promotions")
     expect table_rows(tab)
       == ["TEN | Ten off | $10.00 off | Mar 5, 2027 to Mar 31, 2027 | Upcoming | 2 mismatches"]
+  })
+}
+
+test "a lead renames a promotion, and then deletes it" with scenarios, test_tabs {
+  play(() => {
+    tab = lead_with_sale().open_tab("/promotions/SPRING20")
+    tab.click("More")
+    tab.click("Rename")
+    tab.type("Name that shoppers see", "Spring days")
+    tab.click("Save name")
+    expect tab.has_text(css("h1"), "Spring days")
+    tab.click("More")
+    tab.click("Delete")
+    tab.click("Yes, delete")
+    expect tab.is_visible("No promotions have been recorded yet.")
   })
 }

@@ -87,6 +87,13 @@ test "a promotion is recorded both as advertised and as set up" {
   expect broken_rule("lee", :lead, db => db.promotions.remove("SPRING20")) == rule
 }
 
+test "a promotion that has complaints isn't deleted" {
+  expect broken_rule("lee", :lead, db => {
+    db.promotions.remove("SPRING20")
+    db.settings.remove("SPRING20")
+  }) == "a basket that meets the advert in force on its date is owed"
+}
+
 test "no shopper owns a record of the settings" {
   anns = Private("ann", History(spring_settings(), "lee", Moment.epoch()))
   expect broken_rule("lee", :lead, db => db.settings.put("SPRING20", anns))

@@ -3,6 +3,7 @@ import ../../src/account
 import ../../src/promotions
 import ../../src/versions
 import ./comparison { Comparison }
+import ./promotion_menu { PromotionMenu }
 import ./promotion_records { AdvertRecord, SettingsRecord }
 import ./promotions_screen { PhaseBadge }
 import ./shell { Shell }
@@ -22,6 +23,7 @@ view PromotionScreen(code: Text) at "/promotions/{code}" in Shell {
         <PhaseBadge phase={@promotion.phase}/>
       </p>
     </hgroup>
+    if @me.is_lead { <PromotionMenu promotion={@promotion}/> }
   </header>
   <Comparison advertised={@promotion.advert.terms} settings={@promotion.settings}/>
   <div class="columns">
