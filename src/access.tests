@@ -67,6 +67,7 @@ test "a shopper can't tell what the team has noted about their complaint" with s
 const not_for_agents = """
   /_calls/people/* /_calls/promotions/* /_calls/revisions/* except /_calls/people/list /_calls/people/invite
   /_calls/people/withdraw /_calls/people/set_disabled /_calls/promotions/list /_calls/promotions/one
+  /_calls/promotions/try_basket
   """
 
 // This is called for each of two users, on one server. If the test can't make an export work, it

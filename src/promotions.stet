@@ -4,12 +4,15 @@ import calls { Edit, Seen }
 import time { Date }
 import server/backend { Now, ServerZone, Tx, User }
 import ../share/advert { Advert }
+import ../share/basket { Basket }
 import ../share/codes
 import ../share/codes { TypedCode }
 import ../share/history { History }
 import ../share/terms { Terms }
 import ./access
 import ./access { Team }
+import ./finding
+import ./finding { Finding }
 import ./state { Promotion, State }
 import ./today
 
@@ -47,6 +50,13 @@ export query list(user: User, now: Now, zone: ServerZone, db: State) -> List<Sum
 
 export query one(user: User, now: Now, zone: ServerZone, db: State, code: Text) -> Summary {
   summary(db, access.team(user), codes.normalized(code), today.in_shop(now, zone))
+}
+
+// What both records say about a basket, on its date.
+export query try_basket(user: User, db: State, code: Text, basket: Basket) -> Finding {
+  team = access.team(user)
+  advert = access.promotion(db, team, code).adverts.on(basket.date)
+  finding.of(basket, advert.terms, access.settings(db, team, code).on(basket.date))
 }
 
 // Returns the code as it was saved.

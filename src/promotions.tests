@@ -109,3 +109,24 @@ test "a lead renames a promotion, and then deletes it" with scenarios, test_tabs
     expect tab.is_visible("No promotions have been recorded yet.")
   })
 }
+
+test "an agent tries a basket without making a complaint" with scenarios, test_tabs {
+  play(() => {
+    _ = lead_with_sale()
+    tab = invited("gus", :agent).0.open_tab("/promotions/SPRING20")
+    tab.click("Books")
+    outcomes = ["39.99", "49.99", "50"].map(total => {
+      tab.type("Basket total ($)", total)
+      tab.click("Try it")
+      tab.texts(css(".trial .alert")).join("")
+    })
+
+    expect outcomes == [
+      "The advert and the checkout both refuse it.",
+      "The advert promises the discount, but the checkout refuses it.",
+      "The advert and the checkout both accept it.",
+    ]
+    tab.click("Complaints")
+    expect tab.is_visible("Nobody is waiting for a decision.")
+  })
+}

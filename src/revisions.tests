@@ -169,6 +169,7 @@ test "an agent sees both records, and no way to revise them" with scenarios, tes
   play(() => {
     _ = lead_with_sale()
     tab = invited("gus", :agent).0.open_tab("/promotions/SPRING20")
-    expect tab.count(css(".versions li")) == 2 and tab.count(css("main section button")) == 0
+    expect tab.count(css(".versions li")) == 2
+      and tab.count(css(".advert-record button, .settings-record button")) == 0
   })
 }

@@ -2,6 +2,7 @@
 import ../../src/account
 import ../../src/promotions
 import ../../src/versions
+import ./basket_trial { BasketTrial }
 import ./comparison { Comparison }
 import ./promotion_menu { PromotionMenu }
 import ./promotion_records { AdvertRecord, SettingsRecord }
@@ -35,4 +36,5 @@ view PromotionScreen(code: Text) at "/promotions/{code}" in Shell {
       is_lead={@me.is_lead}
     />
   </div>
+  <BasketTrial code={@promotion.code} today={@history.today}/>
 }

@@ -1,8 +1,8 @@
 // Where a shopper reports a refused code.
 import router
 import time { Date }
-import ../../share/terms { Goods }
 import ../../src/reports
+import ./basket_fields { BasketFields }
 import ./layout { Field }
 
 pub view ReportForm(today: Date) {
@@ -14,17 +14,9 @@ pub view ReportForm(today: Date) {
       router.push("/reports/{number}")
     }
   >
-    <div class="field-row">
+    <BasketFields date_label="Date you tried it" today={today} latest={today}>
       <Field label="Discount code" name="code" class="code-field" required autocomplete="off"/>
-      <Field label="Date you tried it" name="date" type="date" value={today} max={today} required/>
-      <Field label="Basket total ($)" name="total" inputmode="decimal" required autocomplete="off"/>
-    </div>
-    <fieldset class="chips" name="goods">
-      <legend>"What was in the basket? Tick all that apply."</legend>
-      for kind in Goods.all {
-        <label><input type="checkbox" name="goods" value={kind}/>{kind.label}</label>
-      }
-    </fieldset>
+    </BasketFields>
     <label>
       "Anything else? (optional)"
       <textarea
