@@ -1,6 +1,7 @@
 import test_tabs { open_tab }
 import server/scenarios { TestClient, anonymous, checkpoint }
 import ./account { mailed_code, signed_in }
+import ./fixtures { table_rows }
 import ./main { play }
 import ./people
 import ./reset
@@ -24,6 +25,7 @@ test "an admin invites someone as an agent, demotes them, and disables them"
   play(() => {
     (office, since) = (signed_in("admin").open_tab("/promotions"), checkpoint())
     office.click("People")
+    office.click("Invite someone")
     office.type("Their name", "ann")
     office.type("Their email", "ann@example.com")
     office.type("Their role", "agent")
@@ -32,9 +34,13 @@ test "an admin invites someone as an agent, demotes them, and disables them"
 
     ann = signed_in("ann")
     expect ann.send(Server.people.list()).size == 2
-    office.click("Make ann@example.com shopper")
+    office.click("Change ann@example.com")
+    office.click("Make shopper")
     expect ann.send(Server.people.list()) fails e and e.kind is :forbidden
-    office.click("Disable ann@example.com")
+    office.click("Change ann@example.com")
+    office.click("Disable")
+    expect table_rows(office)
+      == ["Admin | admin@example.com | Admin | ", "ann Disabled | ann@example.com | Shopper | "]
     expect ann.send(Server.people.list()) fails e and e.kind is :signed_out
   })
 }
