@@ -35,7 +35,7 @@ pub fn Team.check_is_lead(self) {
 }
 
 // The team may read every private row.
-fn read_for_team<T>(_team: Team, stored: Private<T>) -> read T {
+pub fn read_for_team<T>(_team: Team, stored: Private<T>) -> read T {
   from stored
 
   stored.read(private_rows.read_as(stored.owner)) else panic("its owner can read it")

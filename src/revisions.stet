@@ -3,12 +3,12 @@ import calls
 import calls { Edit }
 import time { Date }
 import server/backend { ServerZone, Tx, User }
-import server/private_rows { Private }
 import ../share/advert { Advert }
 import ../share/history { History, Version }
 import ../share/terms { Terms }
 import ./access
 import ./access { Team }
+import ./rechecks
 import ./state { State }
 import ./today
 
@@ -56,7 +56,7 @@ export mutation revise_advert(
   version = next_version(promotion.adverts, revision, change, tx)
   promotion.adverts.versions.push(version)
   db.promotions.put(code, promotion)
-  recheck_complaints(edit db, team, code, promotion.adverts, tx)
+  rechecks.recheck_all(edit db, team, code, promotion.adverts, tx)
   version.value
 }
 
@@ -80,14 +80,4 @@ fn next_version<T: Owned + Copy + Equal>(
   }
 
   Version { since, value, author_id: tx.user_id, recorded_at: tx.now }
-}
-
-// The new version may cover days that shoppers have already complained about.
-fn recheck_complaints(edit db: State, team: Team, code: Str, adverts: History<Advert>, tx: Tx) {
-  for number in access.numbers_about(db, team, code) {
-    file = access.case_file(db, team, number)
-    var saved = copy file.complaint
-    saved.recheck(adverts.on(saved.report.basket.date), tx.user_id, tx.now)
-    if saved != file.complaint { db.complaints.put(number, Private(file.shopper_id, saved)) }
-  }
 }

@@ -81,8 +81,8 @@ test "only a lead records promotions" {
     == "only a lead records promotions"
 }
 
-test "a promotion is recorded both as advertised and as set up" {
-  rule = "a promotion is recorded both as advertised and as set up"
+test "a promotion has both an advert and settings" {
+  rule = "a promotion has both an advert and settings"
   expect broken_rule("lee", :lead, db => db.settings.remove("SPRING20")) == rule
   expect broken_rule("lee", :lead, db => db.promotions.remove("SPRING20")) == rule
 }
@@ -145,7 +145,7 @@ test "a basket that meets the advert in force on its date is owed" {
   }) is none
 }
 
-const right_person = "only the right person decides, withdraws or reopens a complaint"
+const right_person = "only the right person decides, withdraws or reopens"
 
 test "only the team decides, and nobody decides their own complaint" {
   step = each(Step.granted, Step.refused)
@@ -174,7 +174,7 @@ test "a grant is final, and is for the advertised discount" {
   expect broken_from(granted, each("lee", "ann"), :admin, db => take_step(edit db, 1, step))
     == right_person
 
-  rule = "a grant is for the advertised discount, and its amount is final"
+  rule = "a grant is for the advertised discount, and is final"
   expect broken_from(granted, "lee", :lead, db => {
     edit_complaint(edit db, 1, complaint => complaint.amount_granted = 18)
   }) == rule
@@ -196,8 +196,8 @@ test "no version of an advert or of the settings is rewritten" {
   expect broken_rule("lee", :lead, db => advertise_minimum(edit db, 41)) is none
 }
 
-test "only the team adds notes, which are private and are never changed" {
-  rule = "only the team adds notes, which are private and are never changed"
+test "only the team adds notes, and they stay as they are" {
+  rule = "only the team adds notes, and they stay as they are"
   note = Note { text: "No such order.", author_id: "gus", at: Moment.epoch() }
   expect broken_rule("gus", :agent, db => db.notes.put((1, "a"), for_team(note))) is none
   expect broken_rule("ann", :shopper, db => db.notes.put((1, "a"), for_team(note))) == rule

@@ -6,6 +6,7 @@ import ./basket_fields { BasketFields }
 import ./layout { Field }
 
 pub view ReportForm(today: Date) {
+  // allow(unchecked-edit): This only adds a report, and suggests today's date for it.
   <form
     class="card full-width"
     on.submit={

@@ -1,0 +1,74 @@
+// A revised advert may cover days that shoppers have already complained about, so their baskets are
+// checked again.
+import server/backend { Tx }
+import server/private_rows
+import server/private_rows { Private }
+import ../share/advert { Advert }
+import ../share/checking
+import ../share/history { History }
+import ./access
+import ./access { Team }
+import ./complaint { Complaint }
+import ./state { State }
+
+type Row = Private<Complaint>
+
+pub fn recheck_all(edit db: State, team: Team, code: Str, adverts: History<Advert>, tx: Tx) {
+  // Every complaint about this code is checked again, and nothing else changes.
+  claim identical(db, State { ..old db, complaints: db.complaints })
+  claim every number: Int {
+    spec was = (old db).complaints.row(number)
+    if is_about(was, code) {
+      is_rechecked(was, db.complaints.row(number), adverts)
+    } else {
+      identical(db.complaints.row(number), was)
+    }
+  }
+
+  numbers = access.numbers_about(db, team, code)
+  prove every number: Int {
+    numbers.has(number) == is_about(db.complaints.row(number), code)
+  }
+
+  spec start = db
+  for done, number in numbers {
+    invariant identical(db, State { ..start, complaints: db.complaints })
+    invariant every other: Int {
+      if numbers[..done].has(other) {
+        is_rechecked(start.complaints.row(other), db.complaints.row(other), adverts)
+      } else {
+        identical(db.complaints.row(other), start.complaints.row(other))
+      }
+    }
+
+    stored = db.complaints.get(number) else panic("the index has just found it")
+    checked = rechecked(team, stored, adverts, tx)
+    if checked != stored { db.complaints.put(number, checked) }
+  }
+}
+
+fn rechecked(team: Team, stored: Row, adverts: History<Advert>, tx: Tx) -> Row {
+  claim is_rechecked(stored, result, adverts)
+
+  var complaint = copy access.read_for_team(team, stored)
+  complaint.recheck(adverts.on(complaint.report.basket.date), tx.user_id, tx.now)
+  Private(stored.owner, complaint)
+}
+
+spec fn contents(row: Row?) -> Complaint? {
+  stored = try row
+  stored.read(private_rows.read_as(stored.owner))
+}
+
+spec fn is_about(row: Row?, code: Str) -> Bool { contents(row)?.report.code == code }
+
+// It's owed if it was before, or if the advert now says so. At most, a refusal is reopened.
+spec fn is_rechecked(old_row: Row?, new_row: Row?, adverts: History<Advert>) -> Bool {
+  (some(was), some(now)) = (contents(old_row), contents(new_row)) else return false
+  basket = now.report.basket
+  new_row?.owner == old_row?.owner
+    and identical(now.report, was.report)
+    and now.amount_granted == was.amount_granted
+    and (now.status == was.status or (was.status is :refused and now.status is :waiting))
+    and now.is_owed() == (was.is_owed() or checking.meets(basket, adverts.on(basket.date).terms))
+}

@@ -1,0 +1,101 @@
+// What each rule in rules.stet asks of one row. A row is none before it's added, and after it's
+// removed.
+part of state
+
+type SettingsRow = Private<History<Terms>>
+type ComplaintRow = Private<Complaint>
+
+// The rules have to see every row. main.stet stops any other code from calling this.
+fn opened<T>(row: Private<T>) -> read T {
+  from row
+
+  row.read(private_rows.read_as(row.owner)) else panic("its owner can read it")
+}
+
+// ## Promotions
+
+fn keeps_adverts(old_row: Promotion?, new_row: Promotion?) -> Bool {
+  (some(was), some(now)) = (old_row, new_row) else return true
+  now.adverts.has_grown_from(was.adverts)
+}
+
+fn keeps_settings(old_row: SettingsRow?, new_row: SettingsRow?) -> Bool {
+  (some(was), some(now)) = (old_row, new_row) else return true
+  opened(now).has_grown_from(opened(was))
+}
+
+fn stays_paired(before: State, after: State, code: Str) -> Bool {
+  after.is_paired(code) or not before.is_paired(code)
+}
+
+fn State.is_paired(self, code: Str) -> Bool { @promotions.has(code) == @settings.has(code) }
+
+// ## Findings
+
+fn keeps_report(old_row: ComplaintRow?, new_row: ComplaintRow?) -> Bool {
+  was = old_row else return true
+  new_row is some(now) and now.owner == was.owner and opened(now).report == opened(was).report
+}
+
+// A complaint's copy of the advert only changes along with its promotion's adverts.
+fn keeps_advert(
+  before: State,
+  after: State,
+  old_row: ComplaintRow?,
+  new_row: ComplaintRow?,
+) -> Bool {
+  (some(was), some(now)) = (old_row, new_row) else return true
+  code = opened(was).report.code
+  opened(now).advert == opened(was).advert or after.advert_count(code) > before.advert_count(code)
+}
+
+fn State.advert_count(self, code: Str) -> Int {
+  @promotions.get(code)?.adverts.versions.size else 0
+}
+
+fn stays_owed(old_row: ComplaintRow?, new_row: ComplaintRow?) -> Bool {
+  (some(was), some(now)) = (old_row, new_row) else return true
+  opened(now).is_owed() or not opened(was).is_owed()
+}
+
+fn stays_fair(before: State, after: State, number: Int) -> Bool {
+  after.is_fair(number) or not before.is_fair(number)
+}
+
+// Whether the complaint's promotion exists, and the complaint is owed if its advert says so.
+fn State.is_fair(self, number: Int) -> Bool {
+  row = @complaints.get(number) else return true
+  Report { code, basket, .. } = opened(row).report
+  promotion = @promotions.get(code) else return false
+  opened(row).is_owed() or not checking.meets(basket, promotion.adverts.on(basket.date).terms)
+}
+
+// ## Decisions
+
+// A new complaint counts as having been waiting, so it can't begin with a decision.
+fn status_of(row: ComplaintRow?) -> Status {
+  if row is some(saved) { opened(saved).status } else { :waiting }
+}
+
+fn may_move(old_row: ComplaintRow?, new_row: ComplaintRow?, user_id: Str, rank: Int) -> Bool {
+  now = new_row else return true
+  (was, is_theirs) = (status_of(old_row), now.owner == user_id)
+  if opened(now).status == was { return true }
+  match opened(now).status {
+    :granted | :refused => was is :waiting and rank >= Role.agent.rank() and not is_theirs
+    :withdrawn => was is :waiting and is_theirs
+    :waiting => was is :refused and rank >= Role.lead.rank()
+  }
+}
+
+fn refuses_owed(old_row: ComplaintRow?, new_row: ComplaintRow?) -> Bool {
+  now = opened(new_row else return false)
+  status_of(old_row) is not :refused and now.status is :refused and now.is_owed()
+}
+
+fn pays_once(old_row: ComplaintRow?, new_row: ComplaintRow?) -> Bool {
+  now = opened(new_row else return true)
+  paid_before: Amount = if old_row is some(was) { opened(was).amount_granted } else { 0 }
+  is_new_grant = status_of(old_row) is not :granted and now.status is :granted
+  now.amount_granted == if is_new_grant { now.discount() } else { paid_before }
+}
