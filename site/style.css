@@ -52,6 +52,7 @@ fieldset[name=code] { display: contents }
 .reports a::after { content: ""; position: absolute; inset: 0 }
 .reports li:hover a { text-decoration: underline }
 .reports small { margin-block-start: .25rem }
+@media (width < 40rem) { .reports li { flex-wrap: wrap } .reports li > div { flex-basis: 100% } }
 
 /* A finding */
 .verdict { --tone: var(--warning); display: flex; gap: .9rem; padding: 1.1rem 1.25rem; border-radius: var(--radius); background: var(--warning-soft) }
@@ -62,6 +63,7 @@ fieldset[name=code] { display: contents }
 .facts { display: flex; flex-wrap: wrap; gap: .75rem 2.5rem; margin-block-end: 0 }
 .facts dt { color: var(--muted-foreground); font-size: .875em }
 .facts dd { margin: 0; font-weight: 600 }
+section > .said { margin-block-start: 1rem }
 .said { margin-inline: 0; padding: .1rem .9rem; border-inline-start: 3px solid var(--border); white-space: pre-wrap; overflow-wrap: anywhere }
 .checklist { display: grid; gap: .85rem; margin-block: 1rem 0; padding: 0; list-style: none }
 .checklist li { display: flex; gap: .75rem }
@@ -75,9 +77,13 @@ fieldset[name=code] { display: contents }
 .comparison tr:has(.cause) { --row-background: var(--destructive-soft) }
 
 /* A complaint */
+.complaint-link { padding-block: .1rem; overflow-wrap: anywhere }
+.complaint-link strong { font-weight: 600 }
+.complaint-link small { display: block; color: var(--muted-foreground); font-weight: 400; white-space: nowrap }
+.complaint-link a { color: inherit; font-weight: inherit }
 .case { display: grid; grid-template-columns: minmax(0, 1fr) 21rem; gap: 2rem; align-items: start }
 .case > .stack { --gap: 1.25rem }
-@media (width < 70rem) { .case { grid-template-columns: minmax(0, 1fr) } }
+@media (width < 78rem) { .case { grid-template-columns: minmax(0, 1fr) } }
 .decision h2, .case aside h2 { margin: 0; font-size: 1.05rem }
 .decision form button { flex: 1 }
 section > .timeline { margin-block: 1rem }
@@ -98,12 +104,15 @@ section > .timeline { margin-block: 1rem }
 .versions li { flex-wrap: nowrap; align-items: start }
 .versions p { margin: .2rem 0 }
 .versions .corrected p { color: var(--muted-foreground); text-decoration: line-through }
+.trial .columns { --gap: 2rem }
+.trial form { flex-basis: 22rem }
+.trial .result { flex-basis: 34rem }
 .revision { width: min(40rem, 100vw - 2rem); max-width: none }
 .revision .field-row:has(> :only-child) { max-width: 12rem }
 
 /* Mismatches */
 .setting { color: inherit; text-decoration: none }
 .setting:hover { text-decoration: underline }
-.bar { display: inline-grid; grid-template-columns: 7rem minmax(2ch, auto); gap: .6rem; align-items: center; font-weight: 600 }
+.bar { display: inline-grid; grid-template-columns: 6rem minmax(3ch, auto); gap: .6rem; align-items: center; font-weight: 600 }
 .bar > span { height: .6rem; border-radius: 999px; background: var(--secondary) }
 .bar > span > span { display: block; min-width: .6rem; height: 100%; border-radius: inherit; background: var(--chart-1) }

@@ -3,7 +3,6 @@ import fields
 import text_search
 import extra/data_table
 import extra/data_table { Query }
-import extra/text_order
 import server/backend { User }
 import ../share/checking { Condition }
 import ../share/terms { Amount, Money }
@@ -47,7 +46,7 @@ export query list(user: User, db: State, status: Status?, query: Query) -> Queue
 
 // Whoever has waited longest comes first.
 fn default_sort(status: Status?) -> Str {
-  if status == :waiting { "number" } else { "-number" }
+  if status == :waiting { "complaint" } else { "-complaint" }
 }
 
 fn row_for(db: State, file: CaseFile) -> QueueRow {
@@ -85,7 +84,6 @@ fn passes_filter(query: Query, field: Str, values: [Text]) -> Bool {
 // The rows come in the order of their numbers, which is also the order that they were reported in.
 fn sort(edit rows: List<QueueRow>, order: data_table.Sort) {
   match order.field {
-    "shopper" => text_order.sort_by(edit rows, row => row.shopper)
     "code" => rows.sort_by(row => row.code)
     "total" => rows.sort_by(row => row.total)
     "verdict" => rows.sort_by(row => Int(row.verdict))

@@ -39,7 +39,7 @@ test "the list is searched, filtered, sorted and paged" with scenarios {
     expect numbers(lee, :waiting, Query { filter: "reasons:minimum,verdict:wrong_settings" })
       == [1001]
     expect numbers(lee, :waiting, Query { sort: "-total" }) == [1002, 1004, 1001, 1003]
-    expect numbers(lee, none, Query { sort: "number", page: 2, page_size: 5 }) == [1006, 1007]
+    expect numbers(lee, none, Query { sort: "complaint", page: 2, page_size: 5 }) == [1006, 1007]
   })
 }
 
@@ -49,10 +49,10 @@ test "the desk shows who is waiting, why, and what they're owed" with scenarios,
     expect tab.address() == "/complaints"
     expect tab.texts(css(".stats dd")) == ["4", "3", "$37.00", "$8.20"]
     expect table_rows(tab) == [
-      "#1001 | ann | SPRING20 | $45.00 | Owed: wrong settings | Minimum spend | Waiting | now",
-      "#1002 | ann | SPRING20 | $80.00 | Owed: wrong settings | Shoes | Waiting | now",
-      "#1003 | ann | SPRING20 | $30.00 | Not owed | Minimum spend | Waiting | now",
-      "#1004 | bo | SPRING20 | $60.00 | Owed: cause unknown |  | Waiting | now",
+      "ann #1001 · now | SPRING20 | $45.00 | Owed: wrong settings | Minimum spend | Waiting",
+      "ann #1002 · now | SPRING20 | $80.00 | Owed: wrong settings | Shoes | Waiting",
+      "ann #1003 · now | SPRING20 | $30.00 | Not owed | Minimum spend | Waiting",
+      "bo #1004 · now | SPRING20 | $60.00 | Owed: cause unknown |  | Waiting",
     ]
 
     tab.click(css("[role=tab]", text: "Granted"))

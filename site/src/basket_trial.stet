@@ -20,7 +20,7 @@ pub view BasketTrial(code: Text, today: Date) {
         <BasketFields date_label="Date" today={today}/>
         <div><button>"Try it"</button></div>
       </form>
-      <div class="stack">
+      <div class="stack result">
         if @tried is some(basket) {
           <TrialResult code={code} basket={basket}/>
         } else {

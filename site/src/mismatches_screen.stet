@@ -72,7 +72,7 @@ fn row_for(mismatch: Mismatch) -> MismatchRow {
 
 fn columns_for(has_complaints: Bool) -> List<data_table.Column> {
   [
-    data_table.column("setting", "Setting"),
+    data_table.column("setting", "Setting", cell_class: "wrap"),
     data_table.column("advertised", "Advertised", sortable: false),
     data_table.column("set_up", "Set up", sortable: false),
     data_table.column("complaints", "Complaints", hidden: not has_complaints),
@@ -122,6 +122,6 @@ view EffectBadge(effect: Effect) {
     :too_strict => <span class="badge danger">"Too strict"</span>
     :too_generous => <span class="badge warning">"Too generous"</span>
     :fixed => <span class="badge success">"Fixed"</span>
-    :over => <span class="badge">"Dates have passed"</span>
+    :over => <span class="badge">"Expired"</span>
   }
 }

@@ -47,7 +47,7 @@ view QueueScreen(
     row => "{row.number}",
     @columns,
     @query,
-    default_sort: if @tab is :waiting { "number" } else { "-number" },
+    default_sort: if @tab is :waiting { "complaint" } else { "-complaint" },
     server_total: @found.page.total,
     is_loading: @found.page.query != @query,
     on.query: (@search, @filter, @sort, @page, @page_size) = value.parts(),
@@ -79,8 +79,7 @@ fn columns_for(codes: [Text]) -> List<Column> {
   reasons = checking.all_conditions()
     .map(it => FilterOption { value: it.id(), label: wording.condition(it) })
   [
-    data_table.column("number", "Number"),
-    data_table.column("shopper", "Shopper", cell_class: "wrap"),
+    data_table.column("complaint", "Complaint", cell_class: "wrap"),
     data_table.column("code", "Code", options: codes.map(code => FilterOption {
       value: code,
       label: code,
@@ -95,21 +94,29 @@ fn columns_for(codes: [Text]) -> List<Column> {
       cell_class: "wrap",
     ),
     data_table.column("status", "Status"),
-    data_table.column("reported_at", "Reported"),
   ]
 }
 
 view QueueCell(row: QueueRow, field: Text) {
   match field {
-    "number" => <a class="row-link" href="/complaints/{row.number}">"#{row.number}"</a>
-    "shopper" => "{row.shopper}"
+    "complaint" => <ComplaintLink row={row}/>
     "code" => <span class="code">{row.code}</span>
     "total" => "{wording.money(row.total)}"
     "verdict" => <VerdictBadge verdict={row.verdict}/>
     "reasons" => "{row.reasons.map(wording.condition).join(", ")}"
-    "status" => <StatusBadge status={row.status} amount={row.amount_granted}/>
-    else => <RelativeTime class="muted" at={row.reported_at} is_past={true}/>
+    else => <StatusBadge status={row.status} amount={row.amount_granted}/>
   }
+}
+
+view ComplaintLink(row: QueueRow) {
+  <div class="complaint-link">
+    <strong>{row.shopper}</strong>
+    <small>
+      <a class="row-link" href="/complaints/{row.number}">"#{row.number}"</a>
+      " · "
+      <RelativeTime at={row.reported_at} is_past={true}/>
+    </small>
+  </div>
 }
 
 view QueueTotals(totals: Totals) {

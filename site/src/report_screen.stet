@@ -25,12 +25,18 @@ view ReportScreen(number: Int) at "/reports/{number}" in Shell {
     <StatusBadge status={@shown.status} amount={@shown.amount_granted}/>
   </header>
   <Verdict shown={@shown}/>
-  <BasketFacts report={@shown.report}/>
+
+  // Once the team has answered, that's what they've come to read.
+  if @shown.status is not :waiting { <Progress shown={@shown}/> }
+  <section>
+    <h2>"Your basket"</h2>
+    <BasketFacts report={@shown.report}/>
+  </section>
   <section>
     <h2>"The advertised terms on {locale.date(@shown.report.basket.date)}"</h2>
     <Checklist basket={@shown.report.basket} advertised={@shown.advert.terms}/>
   </section>
-  <Progress shown={@shown}/>
+  if @shown.status is :waiting { <Progress shown={@shown}/> }
 }
 
 view Verdict(shown: Explanation) {
