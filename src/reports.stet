@@ -85,7 +85,7 @@ export mutation add(
 
   basket = Basket { date: new.date, total: new.total, goods: new.goods }
   report = Report { code, basket, comment: new.comment, at: tx.now }
-  check_is_new(db, user, report)
+  check_against_earlier(mine(user, db), report)
 
   number = state.first_number + db.complaints.size()
   complaint = Complaint { report, advert: promotion.adverts.on(basket.date) }
@@ -105,12 +105,21 @@ export mutation withdraw(user: User, edit db: State, edit tx: Tx, number: Int) {
   db.complaints.put(number, Private(tx.user_id, saved))
 }
 
-// Two complaints about one basket could each be granted.
-fn check_is_new(db: State, user: User, report: Report) {
-  for number in access.own_numbers(db, user) {
-    earlier = access.own_complaint(db, user, number)
-    if earlier.status is not :withdrawn and earlier.report.is_about_same_basket(report) {
-      fail calls.invalid("You've already reported this basket. It's number {number}.")
-    }
+// Anyone can join, so this keeps one account from burying the desk.
+const most_per_day = 20
+
+fn check_against_earlier(earlier: [Explanation], report: Report) {
+  // Two complaints about one basket could each be granted.
+  repeated = earlier.first_where(
+    it => it.status is not :withdrawn and it.report.is_about_same_basket(report)
+  )
+  if repeated is some(first) {
+    fail calls.invalid("You've already reported this basket. It's number {first.number}.")
+  }
+
+  if earlier.count(it => report.at - it.report.at < 24h) >= most_per_day {
+    fail calls.invalid(
+      "You've made {most_per_day} reports in the last day. Please try again tomorrow."
+    )
   }
 }

@@ -46,6 +46,17 @@ test "an unknown code, a date to come and a repeat are each refused in words" wi
   })
 }
 
+test "one account makes at most twenty reports in a day" with scenarios {
+  play(() => {
+    (_, ann) = (lead_with_sale(), joined("ann"))
+    reporting = Server.reports.add(report_of(toys(45)))
+    for _ in 0..20 { ann.send(Server.reports.withdraw(ann.send(reporting))) }
+    expect ann.send(reporting) fails e and e.message.starts_with("You've made 20 reports")
+    wait(24h)
+    expect signed_in("ann").send(reporting) == 1021
+  })
+}
+
 test "nobody else can read a shopper's report" with scenarios {
   play(() => {
     (_, ann, bo) = (lead_with_sale(), joined("ann"), joined("bo"))
