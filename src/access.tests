@@ -1,13 +1,19 @@
+import calls { Edit }
 import server/access_test { Customer }
-import server/scenarios { anonymous }
+import server/scenarios { TestClient, anonymous }
 import server/two_worlds
+import ../share/advert { Advert }
+import ../share/terms { Terms }
 import ./account { joined, signed_in }
-import ./fixtures { lead_with_sale, report_of, spring_advert, spring_sale, toys }
+import ./fixtures {
+  day, decide, lead_with_sale, report_of, spring_advert, spring_sale, spring_settings, toys,
+}
 import ./main { play }
+import ./notes
 import ./people { invited }
 import ./promotions { NewPromotion }
 import ./reports { NewReport }
-import ./notes
+import ./revisions { Revision }
 
 // This fails if a user can see or change what's another's, or use what's only for staff. It finds
 // each export by itself. What the app is meant to share is listed here.
@@ -16,12 +22,12 @@ test "each route keeps users apart" with scenarios {
   access_test.run(play, set_up_users, [
     :shared("/_calls/account/join"),
     :shared("/_calls/reset/*"),
+    :shared_input("/_calls/reports/add", "code"),  // Any shopper may report any code.
   ])
 }
 
 // The test above lets a `:shared` route send anything. This one plays a scene twice, changing only
-// a secret, and fails if any route then sends an outsider something different. Copy it for each
-// thing that your app hides, such as a private title or a bid.
+// a secret, and fails if any route then sends an outsider something different.
 test "only staff can tell what a member's email address is" with scenarios {
   set_time_limit(5m)
   two_worlds.run(play, worlds => {
@@ -65,9 +71,9 @@ test "a shopper can't tell what the team has noted about their complaint" with s
 
 // List what a lower role may use after `except`, so that a route that's added later is refused too.
 const not_for_agents = """
-  /_calls/people/* /_calls/promotions/* /_calls/revisions/* except /_calls/people/list /_calls/people/invite
-  /_calls/people/withdraw /_calls/people/set_disabled /_calls/promotions/list /_calls/promotions/one
-  /_calls/promotions/try_basket
+  /_calls/people/* /_calls/promotions/* /_calls/revisions/* except
+  /_calls/people/list /_calls/people/invite /_calls/people/withdraw /_calls/people/set_disabled
+  /_calls/promotions/list /_calls/promotions/one /_calls/promotions/try_basket
   """
 
 // This is called for each of two users, on one server. If the test can't make an export work, it
@@ -77,9 +83,7 @@ fn set_up_users(name: Str) -> Customer {
   expect signed_out.post("/_calls/sign_out", "").status() == 204
   ((clerk, _), (leaver, leaver_id)) =
     (invited("clerk-{name}", :agent), invited("left-{name}", :agent))
-  _ = admin.send(Server.promotions.add(NewPromotion { ..spring_sale(), code: "CODE-{name}" }))
-  report = NewReport { ..report_of(toys(45), code: "CODE-{name}"), comment: "Said by {name}" }
-  _ = user.send(Server.reports.add(report))
+  work_on_complaint(name, user, admin)
   Customer {
     people: [user],
     staff: [copy admin, copy clerk],  // They may see every user's data.
@@ -90,5 +94,27 @@ fn set_up_users(name: Str) -> Customer {
     ],
     refused: [(signed_out, "/_calls/account/me"), (clerk, not_for_agents)],
     leavers: [(leaver, admin.new_call(Server.people.set_disabled(leaver_id, true)))],
+  }
+}
+
+// These are the test's examples of the calls that it couldn't make up by itself.
+fn work_on_complaint(name: Str, shopper: TestClient, admin: TestClient) {
+  code = admin.send(Server.promotions.add(NewPromotion { ..spring_sale(), code: "CODE-{name}" }))
+  report = NewReport { ..report_of(toys(30), code: code), comment: "Said by {name}" }
+  number = shopper.send(Server.reports.add(report))
+  decide(admin, number, :refuse)
+  decide(admin, number, :reopen)
+
+  var advert = spring_advert(), settings = spring_settings()
+  for revision in [Revision.correction_of(none), Revision.change_from(day("2027-02-27"))] {
+    new_advert = Advert {
+      offer: :amount_off(5),
+      terms: Terms { ..advert.terms, minimum: advert.terms.minimum + 1 },
+    }
+
+    advert = admin.send(Server.revisions.revise_advert(code, revision, Edit.of(advert, new_advert)))
+    new_settings = Terms { ..settings, minimum: settings.minimum + 1 }
+    settings =
+      admin.send(Server.revisions.revise_settings(code, revision, Edit.of(settings, new_settings)))
   }
 }

@@ -1,6 +1,9 @@
 // Scenes run the real main on a simulated network, disk and clock.
 import server/scenarios
-import ./account { joined }  // so that stet eval has it
+import ./account { joined, signed_in }  // `joined` is here so that stet eval has it.
+import ./fixtures { day, report_of, spring_sale, toys }
+import ./promotions
+import ./reports
 
 // Starts the server and runs a scene. Put any settings that the server needs here, as in "LIMIT=5".
 pub fn play(scene: fn()) {
@@ -13,4 +16,16 @@ pub fn play(scene: fn()) {
   ]
 
   scenarios.run(main, settings: settings, scene)
+}
+
+// A scene starts at 09:00 UTC on March 1, when it's still February in Hawaii.
+test "today is the shop's date, and not the one in UTC" with scenarios {
+  settings: [Str] = ["ADMIN_EMAIL=admin@example.com", "ADMIN_PASSWORD=a-password", "TZ=HST10"]
+  scenarios.run(main, settings: settings, () => {
+    admin = signed_in("admin")
+    _ = admin.send(Server.promotions.add(spring_sale()))
+    expect admin.send(Server.reports.latest_date()) == day("2027-02-28")
+    expect admin.send(Server.reports.add(report_of(toys(45, on: "2027-03-01")))) fails e
+      and e.message == "That date hasn't come yet."
+  })
 }

@@ -1,8 +1,8 @@
 import tasks
 import test_tabs { css }
-import server/scenarios { TestClient, kill, start }
+import server/scenarios { TestClient, kill, start, wait }
 import ../share/basket { Total }
-import ../share/terms { Amount }
+import ../share/terms { Amount, Terms }
 import ./account { joined }
 import ./cases
 import ./fixtures {
@@ -171,5 +171,20 @@ test "an agent sees both records, and no way to revise them" with scenarios, tes
     tab = invited("gus", :agent).0.open_tab("/promotions/SPRING20")
     expect tab.count(css(".versions li")) == 2
       and tab.count(css(".advert-record button, .settings-record button")) == 0
+  })
+}
+
+test "a lead's open form doesn't undo another lead's fix" with scenarios, test_tabs {
+  play(() => {
+    (lee, (mo, _)) = (lead_with_sale(), invited("mo", :lead))
+    tab = mo.open_tab("/promotions/SPRING20")
+    tab.click("Record new settings")
+    tab.type("Set up last day", "2027-03-25")
+    fix_settings(lee, :change_from(day("2027-03-01")))
+    wait(5s)
+    tab.click("Save settings")  // This press is stopped, to show Lee's change.
+    tab.click("Save settings")
+    expect lee.send(Server.promotions.one("SPRING20")).settings
+      == Terms { ..spring_advert().terms, ends: day("2027-03-25") }
   })
 }
