@@ -22,6 +22,7 @@ pub fn Version.first_day<T: Owned>(self) -> Int {
 // The position of the version that's in force on `day`.
 pub fn History.position_on<T: Owned>(self, day: Date) -> Size {
   claim result < @versions.size and @versions[result].first_day() <= day.day_number()
+  claim if @versions[result].since is some(first) { first <= day }
 
   // No version that has begun by that day began later, or is a correction of this one.
   claim every i, other in @versions {
