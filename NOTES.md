@@ -15,7 +15,7 @@ Each role can do all that the ones above it can.
 |-|-|
 | Visitor | Join or sign in. |
 | Shopper | Report a refused code, read their own reports, and withdraw one that's waiting. |
-| Agent | Read every complaint, both records of every promotion and the ranking of mismatches. Grant or refuse a discount, and leave notes for the team. Invite and disable shoppers. |
+| Agent | Read every complaint, both records of every promotion and the ranking of mismatches. Grant or refuse a discount, and leave notes for the team. Invite shoppers, and disable anyone of a lower role. |
 | Lead | Record, rename or delete a promotion, and change or correct its advert and its settings. Refuse a discount that's owed, and reopen a refusal. |
 | Admin | Give out roles. The first one comes from the server's settings. |
 
@@ -30,3 +30,16 @@ Each role can do all that the ones above it can.
 8. Only a lead can refuse a discount that's owed, or reopen a refusal.
 9. A grant is final, so no complaint is paid twice. It's never for more than the basket's total.
 10. Only a lead records promotions, and no version of an advert or of the settings is ever rewritten. A promotion can only be deleted while nobody has complained about it.
+
+## Other rules
+- Dates are on the shop's calendar. A promotion's first and last days both count, and so does a total of exactly the minimum.
+- Amounts are in US dollars, up to 1,000,000. A percentage is rounded to the nearest cent, with half a cent going to the shopper. A fixed discount stops at the basket's total.
+- Codes ignore capitals, and spaces at either end. Shoppers can't list them, but reporting one shows its advertised terms.
+- A version of an advert or of the settings is in force from its own date until the next one's. The first covers all earlier dates. An advert can be scheduled, but settings can't.
+- On the day that the settings changed, a basket that only the older ones would refuse is checked against those.
+- If a revised advert makes a refused complaint owed, it's reopened. A revised offer changes the discount that's shown, but not an amount that has been granted.
+- A basket that met both the advert and the settings is still owed, and its cause is shown as unknown.
+- An agent may grant a discount that isn't owed, as goodwill. Its finding stays as it was.
+- A report can't be for a date to come. A shopper can't repeat a code, date and total unless they've withdrawn the earlier report, and can make 20 reports in 24 hours.
+- The ranking counts an owed complaint against each setting that refused it, unless it has been withdrawn. A setting keeps its count after it's fixed.
+- A shopper is emailed each time that someone grants, refuses or reopens their complaint by hand. They aren't told who did it.
