@@ -2,7 +2,9 @@ import test_tabs { css }
 import server/scenarios
 import ../share/basket { Basket }
 import ./account { joined }
-import ./fixtures { decide, lead_with_sale, report_of, table_rows, toys }
+import ./fixtures {
+  add_promotion, decide, lead_with_sale, report_of, spring_settings, table_rows, toys,
+}
 import ./main { play }
 import ./people { invited }
 import ./reports
@@ -85,5 +87,19 @@ test "an agent goes on to the next complaint, and is warned of a second claim"
     expect tab.address() == "/complaints/1003" and tab.count(css(".others")) == 0
     tab.click("Next waiting")
     expect tab.address() == "/complaints/1002"
+  })
+}
+
+test "a grant for another code brings no warning" with scenarios, test_tabs {
+  play(() => {
+    (lee, ann) = (lead_with_sale(), joined("ann"))
+    add_promotion(lee, "AUTUMN", spring_settings())
+    for code in ["AUTUMN", "SPRING20"] {
+      _ = ann.send(Server.reports.add(report_of(toys(45), code: code)))
+    }
+
+    decide(lee, 1001, :grant)
+    tab = lee.open_tab("/complaints/1002")
+    expect tab.is_visible("#1001 AUTUMN") and tab.count(css(".case .alert")) == 0
   })
 }

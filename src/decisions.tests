@@ -127,6 +127,7 @@ test "an agent grants in one press, and the shopper's open page follows" with sc
     expect not report.is_visible("Withdraw report")
     report.click("Your reports")
     expect report.texts(css(".reports .status")) == ["Waiting", "Granted $9.00"]
+    expect report.texts(css(".reports .badge")) == ["Terms not met", "Owed $9.00"]
   })
 }
 

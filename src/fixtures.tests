@@ -56,6 +56,11 @@ pub fn lead_with_sale() -> TestClient {
   lee
 }
 
+// Records a promotion like the spring sale, but with its own code and settings.
+pub fn add_promotion(lead: TestClient, code: Str, settings: Terms) {
+  _ = lead.send(Server.promotions.add(NewPromotion { ..spring_sale(), code, settings }))
+}
+
 pub fn decide(agent: TestClient, number: Int, decision: Decision, message: Str = "") {
   seen = Seen.of(agent.send(Server.cases.one(number)).standing)
   agent.send(Server.decisions.decide(seen, decision, message))

@@ -1,13 +1,16 @@
+import calls { Edit }
 import test_tabs { css }
 import server/scenarios { TestClient, wait }
 import ../share/basket { Basket, Total }
 import ./account { joined, signed_in }
 import ./fixtures {
-  day, fix_settings, lead_with_sale, report_of, spring_advert, spring_sale, table_rows, toys,
+  day, fix_settings, lead_with_sale, report_of, spring_advert, spring_sale, spring_settings,
+  table_rows, toys,
 }
 import ./main { play }
 import ./promotions { NewPromotion }
 import ./reports
+import ./revisions
 
 fn shoes(total: Total) -> Basket { Basket { ..toys(total), goods: [:shoes] } }
 
@@ -78,6 +81,24 @@ test "a fixed setting keeps its count, and shows what it used to be" with scenar
       "SPRING20 Shoes | Allowed | Excluded | 3 | 0 | $43.00 | Fixed",
       "SPRING20 Minimum spend | $40.00 | $50.00 | 3 | 1 | $25.40 | Fixed",
     ]
+  })
+}
+
+test "many small complaints outrank a large one, and a part fix shows today's setting"
+    with scenarios {
+  play(() => {
+    (lee, ann) = (lead_with_sale(), joined("ann"))
+    for basket in [toys(41), toys(42), shoes(900)] {
+      _ = ann.send(Server.reports.add(report_of(basket)))
+    }
+
+    part_fix = Edit.of(spring_settings(), Terms { ..spring_settings(), minimum: 45 })
+    _ = lee.send(
+      Server.revisions.revise_settings("SPRING20", :change_from(day("2027-03-01")), part_fix)
+    )
+    ranked = lee.send(Server.mismatches.ranking()).ranked
+    expect ranked.map(it => it.condition.id()) == ["minimum", "shoes"]
+    expect ranked[0].settings.minimum == 45 and ranked[0].effect is :too_strict
   })
 }
 

@@ -130,3 +130,13 @@ test "an agent tries a basket without making a complaint" with scenarios, test_t
     expect tab.is_visible("Nobody is waiting for a decision.")
   })
 }
+
+test "the list counts each promotion's mismatches" with scenarios, test_tabs {
+  play(() => {
+    lee = lead_with_sale()
+    fixtures.add_promotion(lee, "NEARLY", Terms { ..spring_advert().terms, minimum: 41 })
+    fixtures.add_promotion(lee, "RIGHT", spring_advert().terms)
+    expect lee.open_tab("/promotions").texts(css("tbody :is(.code, .badge)"))
+      == ["NEARLY", "1 mismatch", "RIGHT", "Match the advert", "SPRING20", "2 mismatches"]
+  })
+}

@@ -2,7 +2,9 @@ import test_tabs { BrowserTab, css }
 import server/scenarios { TestClient, becomes_true }
 import ../share/basket { Basket }
 import ./account { joined }
-import ./fixtures { decide, lead_with_sale, report_of, table_rows, toys }
+import ./fixtures {
+  add_promotion, decide, lead_with_sale, report_of, spring_settings, table_rows, toys,
+}
 import ./main { play }
 import ./reports
 
@@ -40,6 +42,18 @@ test "the list is searched, filtered, sorted and paged" with scenarios {
       == [1001]
     expect numbers(lee, :waiting, Query { sort: "-total" }) == [1002, 1004, 1001, 1003]
     expect numbers(lee, none, Query { sort: "complaint", page: 2, page_size: 5 }) == [1006, 1007]
+  })
+}
+
+test "the list is sorted by code, finding or status, and narrowed to one code" with scenarios {
+  play(() => {
+    lee = busy_desk()
+    add_promotion(lee, "AUTUMN", spring_settings())
+    _ = joined("cy").send(Server.reports.add(report_of(toys(45), code: "AUTUMN")))
+    expect numbers(lee, :waiting, Query { sort: "code" }) == [1008, 1001, 1002, 1003, 1004]
+    expect numbers(lee, :waiting, Query { sort: "verdict" }) == [1001, 1002, 1008, 1004, 1003]
+    expect numbers(lee, none, Query { sort: "-status", page_size: 4 }) == [1007, 1006, 1005, 1008]
+    expect numbers(lee, none, Query { filter: "code:AUTUMN" }) == [1008]
   })
 }
 

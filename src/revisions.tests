@@ -65,6 +65,19 @@ test "a basket is judged by the advert that was in force on its date" with scena
   })
 }
 
+test "an earlier basket keeps the offer and the settings of its date" with scenarios {
+  play(() => {
+    (lee, ann, since) = (lead_with_sale(), joined("ann"), day("2027-02-27"))
+    number = ann.send(Server.reports.add(report_of(toys(45))))
+    better = Edit.of(spring_advert(), Advert { ..spring_advert(), offer: :percent_off(50) })
+    _ = lee.send(Server.revisions.revise_advert("SPRING20", :change_from(since), better))
+    fix_settings(lee, :change_from(since))
+    case = lee.send(Server.cases.one(number))
+    expect case.offer == :percent_off(20) and case.standing.discount == 9 and case.events.is_empty()
+    expect lee.send(Server.promotions.try_basket("SPRING20", toys(45))).settings.minimum == 50
+  })
+}
+
 test "correcting the advert makes a complaint owed, and reopens its refusal" with scenarios {
   play(() => {
     (lee, ann) = (lead_with_sale(), joined("ann"))
@@ -162,6 +175,8 @@ test "a lead schedules a new advert, and then corrects the first" with scenarios
     tab.click("Save advert")
     expect tab.texts(css(".advert-record .badge")) == ["Scheduled", "In force", "Corrected"]
     expect table_rows(tab)[2] == "Minimum spend | $35.00 | $50.00 | Stricter than advertised"
+    tab.click("Correct advert: From the beginning")
+    expect tab.value("Advertised minimum spend") == "35.00"
   })
 }
 
