@@ -13,6 +13,7 @@ main .brand svg { width: 1.5rem; height: 1.5rem; color: var(--primary-text) }
 .who > a > span.wide-only { overflow: hidden; text-overflow: ellipsis; white-space: nowrap }
 .who small { display: block; color: var(--muted-foreground) }
 .who > button { flex: none }
+.problem { justify-items: center; padding: 4rem 1.5rem; text-align: center }
 
 /* Signing in */
 .welcome { display: grid; grid-template-columns: repeat(auto-fit, minmax(min(20rem, 100%), 1fr)); gap: 2rem 4rem; align-content: center; align-items: center; min-height: 100dvh; max-width: 62rem; margin-inline: auto; padding: 1.5rem }

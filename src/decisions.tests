@@ -124,7 +124,7 @@ test "an agent grants in one press, and the shopper's open page follows" with sc
 
     expect becomes_true(10s, () => report.is_visible("We granted you $9.00"))
     expect report.is_visible("It's on its way.") and not report.screen().contains("gus")
-    expect not report.is_visible("Withdraw report")
+    expect report.is_visible("We've granted $9.00.") and not report.is_visible("Withdraw report")
     report.click("Your reports")
     expect report.texts(css(".reports .status")) == ["Waiting", "Granted $9.00"]
     expect report.texts(css(".reports .badge")) == ["Terms not met", "Owed $9.00"]

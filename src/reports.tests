@@ -1,6 +1,6 @@
-import test_tabs { BrowserTab, css }
+import test_tabs { BrowserTab, css, open_tab }
 import server/scenarios { anonymous, becomes_true, kill, start, wait }
-import ./account { joined, signed_in }
+import ./account { join_by_form, joined, signed_in }
 import ./fixtures { lead_with_sale, report_of, spring_advert, toys }
 import ./main { play }
 
@@ -87,6 +87,15 @@ fn report_by_form(tab: BrowserTab, date: Str, total: Str, goods: [Str]) {
   tab.type("Basket total ($)", total)
   for kind in goods { tab.click(kind) }
   tab.click("Check my basket")
+}
+
+test "a visitor joins, and arrives at the form for a report" with scenarios, test_tabs {
+  play(() => {
+    tab = open_tab("/")
+    join_by_form(tab, "ann")
+    expect tab.is_visible("Which code was refused?") and not tab.is_visible("Complaints")
+    expect tab.is_visible("Your reports and our answers will be listed here.")
+  })
 }
 
 test "a shopper who is owed sees the advertised terms and no settings" with scenarios, test_tabs {

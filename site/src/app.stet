@@ -2,7 +2,7 @@
 // import that file here.
 import calls { CallError }
 import site
-import ./layout { Layout, Solo }
+import ./layout { Layout }
 import ./account_screen
 import ./case_screen
 import ./home_screen
@@ -27,9 +27,9 @@ view ErrorPage(error: CallError) at else in Layout {
   if error.kind is :signed_out and not Server.session_ended {
     <Welcome/>
   } else {
-    <Solo>
+    <div class="stack problem">
       <h1>{error.message}</h1>
-      <a href="/">"Go to the first page"</a>
-    </Solo>
+      <a href="/">"Back to the start"</a>
+    </div>
   }
 }

@@ -23,14 +23,12 @@ pub view Brand() {
 }
 
 // A narrow page with no navigation, for someone who may not be signed in.
-pub view Solo(children: view()) {
-  <main class="flow narrow solo">
+pub view SoloLayout(children: view()) in Layout {
+  <main class="flow narrow">
     <Brand/>
     children()
   </main>
 }
-
-pub view SoloLayout(children: view()) in Layout { <Solo>children()</Solo> }
 
 // An input and its label. If what's typed is refused, Stet puts the reason after the label, inside
 // the div.

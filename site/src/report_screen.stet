@@ -48,6 +48,9 @@ view Verdict(shown: Explanation) {
       if shown.is_owed {
         <h2>"Owed the discount: {wording.money(shown.discount)}"</h2>
         <p>"Your basket met every advertised condition, so the code should have worked."</p>
+        if shown.status is :granted {
+          <p>"We've granted {wording.money(shown.amount_granted)}."</p>
+        }
       } else {
         <h2>"Your basket missed {@missed.with_noun("condition", "conditions")}"</h2>
         <p>"As it was advertised, the code didn't cover this basket."</p>
