@@ -19,7 +19,7 @@ For every mutation, and checked again as each change is saved (src/rules.stet):
 - A complaint's copy of the settings never changes, and its copy of the advert only changes when that promotion gets a new version of its advert.
 - A report is never changed, deleted or made in someone else's name.
 - Only the team grants or refuses, and never their own complaint. Only a lead or an admin refuses what's owed, reopens a refusal or records a promotion.
-- A grant is for the discount in the complaint's advert, and is final.
+- A grant is for the discount that the complaint shows, and is final.
 
 For every input:
 - A finding lists just the conditions that the basket failed, as advertised and as set up, and the settings have no say in whether it's owed (share/checking.stet, src/finding.stet).
@@ -30,6 +30,7 @@ The proofs take Stet's store and sign-in on trust.
 
 ## What's only tested
 - That a new complaint copies the right day's settings, and isn't marked as owed if it missed the advert.
+- That a discount is worked out from the complaint's own offer and total.
 - That no other route shows a shopper the settings, a note or someone else's report. Those rows are private, and src/access.tests tries the routes as an outsider. Nothing stops an agent from typing the settings into a message.
 - The ranking of mismatches, the desk's totals and filters, the mail, and all that the page shows.
 

@@ -40,7 +40,12 @@ pub fn History.position_on<T: Owned>(self, day: Date) -> Size {
   found
 }
 
-pub fn History.on<T: Owned + Copy>(self, day: Date) -> T { @versions[@position_on(day)].value }
+pub fn History.on<T: Owned + Copy>(self, day: Date) -> T {
+  // The rules and the code both call this, so only this claim would notice a mistake in it.
+  claim identical(result, @versions[@position_on(day)].value)
+
+  @versions[@position_on(day)].value
+}
 
 // The version that begins last, even if its day hasn't come.
 pub fn History.latest<T: Owned + Copy>(self) -> T {
