@@ -32,6 +32,16 @@ pub fn History.position_on<T: Owned>(self, day: Date) -> Size {
     }
   }
 
+  // The same in plain dates, in case `first_day` is wrong.
+  claim every i, other in @versions {
+    match (other.since, @versions[result].since) {
+      (some(began), some(first)) => began > day or began < first or (began == first and i <= result)
+      (some(began), none) => began > day
+      (none, some(_)) => true
+      (none, none) => i <= result
+    }
+  }
+
   var found: Size = 0
   for i, version in @versions {
     if @versions[found].first_day() <= version.first_day() <= day.day_number() { found = i }
@@ -57,5 +67,10 @@ pub fn History.beginning_on<T: Owned + Copy>(self, since: Date?) -> T? {
 }
 
 pub fn History.has_grown_from<T: Owned + Equal>(self, earlier: History<T>) -> Bool {
+  // The rule that no version is rewritten is only as strong as this.
+  claim result
+    == (earlier.versions.size <= @versions.size
+      and every i, version in earlier.versions { @versions[i] == version })
+
   earlier.versions.size <= @versions.size and @versions[..earlier.versions.size] == earlier.versions
 }

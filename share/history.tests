@@ -20,3 +20,11 @@ test "a correction replaces one period, and leaves the others alone" {
   expect history.on(march(9)) == "first" and history.on(march(10)) == "second"
   expect history.beginning_on(none) == "first" and history.latest() == "second"
 }
+
+test "a history has grown if it still begins with all of its earlier versions" {
+  earlier = history_of("first", [(march(10), "second")])
+  expect earlier.has_grown_from(earlier)
+  expect history_of("first", [(march(10), "second"), (none, "third")]).has_grown_from(earlier)
+  expect not history_of("first", []).has_grown_from(earlier)
+  expect not history_of("first", [(march(11), "second"), (none, "third")]).has_grown_from(earlier)
+}

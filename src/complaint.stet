@@ -36,10 +36,31 @@ pub data Complaint {
 } where amount_granted <= report.basket.total
 
 // The settings have no say in this.
-pub fn Complaint.is_owed(self) -> Bool { checking.meets(@report.basket, @advert.terms) }
+pub fn Complaint.is_owed(self) -> Bool {
+  // The rules and the code both call this, so only this claim would notice a mistake in it.
+  spec basket = @report.basket
+  spec advertised = @advert.terms
+  claim result
+    == (advertised.starts <= basket.date
+      and (if advertised.ends is some(last) { basket.date <= last })
+      and basket.total >= advertised.minimum
+      and every kind in basket.goods { not advertised.excluded.has(kind) })
+
+  checking.meets(@report.basket, @advert.terms)
+}
 
 // What the code would have taken off the basket.
-pub fn Complaint.discount(self) -> Amount { @advert.offer.discount_on(@report.basket.total) }
+pub fn Complaint.discount(self) -> Amount {
+  // The rule about grants calls this too, so the claims work the amount out for themselves.
+  spec total = @report.basket.total
+  claim result <= total
+  claim match @advert.offer {
+    :percent_off(percent) => -50 < result.units * 100 - total.units * percent <= 50
+    :amount_off(saving) => result == if saving < total { saving } else { total }
+  }
+
+  @advert.offer.discount_on(@report.basket.total)
+}
 
 pub fn Complaint.record(edit self, event: Event) {
   if event.step is :granted { @amount_granted = @discount() }

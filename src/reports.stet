@@ -32,7 +32,9 @@ pub data Explanation {
 pub data Update { step: Step, message: Text, at: Moment }
 
 fn explain(db: State, number: Int, saved: Complaint) -> Explanation {
-  claim result.is_owed == saved.is_owed()
+  claim result.is_owed == saved.is_owed() and result.discount == saved.discount()
+  claim identical(result.report, saved.report) and identical(result.advert, saved.advert)
+  claim result.status == saved.status and result.amount_granted == saved.amount_granted
 
   Explanation {
     number,
