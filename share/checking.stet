@@ -17,7 +17,7 @@ pub fn Condition.id(self) -> Text {
 
 // In the order that they're shown.
 pub fn all_conditions() -> List<Condition> {
-  claim every condition: Condition { result.has(condition) }
+  claim every condition: Condition { result.count(it => it == condition) == 1 }
 
   var conditions: List<Condition> = [:first_day, :last_day, :minimum]
   for kind in Goods.all { conditions.push(:goods(kind)) }

@@ -92,6 +92,10 @@ fn no_such_report() -> calls.CallError { calls.not_found("You have no report wit
 pub data CaseFile { number: Int, shopper_id: Text, complaint: Complaint, settings: Terms }
 
 pub fn CaseFile.finding(self) -> Finding {
+  // The team and the shopper are never told different things.
+  claim (result.verdict is not :terms_not_met) == @complaint.is_owed()
+  claim identical(result, finding.of(@complaint.report.basket, @complaint.advert.terms, @settings))
+
   finding.of(@complaint.report.basket, @complaint.advert.terms, @settings)
 }
 

@@ -24,11 +24,26 @@ pub data Finding {
 pub fn of(basket: Basket, advertised: Terms, settings: Terms) -> Finding {
   // Whatever the settings are, they can't stop a basket from being owed.
   claim (result.verdict is :terms_not_met) == not checking.meets(basket, advertised)
+
+  // The cause is only unknown if the settings would have let the basket through.
+  claim (result.verdict is :unexplained)
+    == (checking.meets(basket, advertised) and checking.meets(basket, settings))
   claim if result.verdict is :wrong_settings { not result.causes.is_empty() }
+  claim identical(result.advertised, advertised) and identical(result.settings, settings)
   claim every condition: Condition {
     result.failed_as_advertised.has(condition) != checking.passes(basket, advertised, condition)
       and result.failed_as_set_up.has(condition) != checking.passes(basket, settings, condition)
   }
+
+  // The ranking counts these, so none may be there twice.
+  claim every condition: Condition {
+    spec is_cause = checking.passes(basket, advertised, condition)
+      and not checking.passes(basket, settings, condition)
+    result.causes.count(it => it == condition) == if is_cause { 1 } else { 0 }
+  }
+
+  // A setting that's just as it was advertised, or looser, is never blamed.
+  claim every cause in result.causes { checking.gap(advertised, settings, cause) is :stricter }
 
   Finding {
     verdict: verdict(checking.meets(basket, advertised), checking.meets(basket, settings)),
@@ -50,6 +65,20 @@ table verdict(meets_advert: Bool, meets_settings: Bool) -> Verdict {
 // doesn't give the time. The shopper was refused, so if only the older ones would have done that,
 // it was those.
 pub fn settings_at_checkout(settings: History<Terms>, basket: Basket) -> Terms {
+  spec current = settings.on(basket.date)
+
+  // Settings that refuse the basket on its own date are never passed over.
+  claim if not checking.meets(basket, current) { identical(result, current) }
+  claim match basket.date.plus_days(-1) {
+    some(eve) if checking.meets(basket, current) and not checking.meets(basket, settings.on(eve)) =>
+      identical(result, settings.on(eve))
+    else => identical(result, current)
+  }
+
+  // Settings that had been replaced before that day are never blamed.
+  claim identical(result, current)
+    or any version in settings.versions { version.since == basket.date }
+
   that_day = settings.on(basket.date)
   day_before = settings.on(basket.date.plus_days(-1) else basket.date)
   if checking.meets(basket, that_day) and not checking.meets(basket, day_before) {
