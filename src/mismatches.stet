@@ -32,6 +32,12 @@ pub data Ranking { ranked: List<Mismatch>, unreported: List<Mismatch> }
 const recent_time = 7 * 24h
 
 export query ranking(user: User, now: Now, zone: ServerZone, db: State) -> Ranking {
+  claim if succeeds {
+    every i in 1..result.ranked.size {
+      result.ranked[i - 1].complaints >= result.ranked[i].complaints
+    }
+  }
+
   (team, day) = (access.team(user), today.in_shop(now, zone))
   var found = Ranking { ranked: [], unreported: [] }
   for code in access.all_codes(db, team) {
@@ -56,14 +62,51 @@ export query ranking(user: User, now: Now, zone: ServerZone, db: State) -> Ranki
 // The complaints that each condition caused, by its id. A basket that missed the advert would have
 // been refused anyway, so it blames none.
 fn blamed_settings(files: [CaseFile]) -> Map<Text, List<CaseFile>> {
+  claim every condition: Condition { lists_caused(result, files, condition) }
+
   var blamed = Map<Text, List<CaseFile>>()
-  for file in files {
+  for done, file in files {
+    invariant every condition: Condition { lists_caused(blamed, files[..done], condition) }
+
     found = file.finding()
     if found.verdict is not :wrong_settings or file.complaint.status is :withdrawn { continue }
-    for condition in found.causes { blamed.get_or_insert(condition.id(), []).push(file) }
+    prove every condition: Condition {
+      found.causes.count(it => it == condition)
+        == if counts_against(file, condition) { 1 } else { 0 }
+    }
+
+    for at, cause in found.causes {
+      invariant every condition: Condition {
+        if found.causes[..at].has(condition) {
+          lists_caused(blamed, files[..done + 1], condition)
+        } else {
+          lists_caused(blamed, files[..done], condition)
+        }
+      }
+
+      blamed.get_or_insert(cause.id(), []).push(file)
+    }
   }
 
   blamed
+}
+
+// A condition that caused no complaints has no entry.
+spec fn lists_caused(
+  blamed: Map<Text, List<CaseFile>>,
+  files: [CaseFile],
+  condition: Condition,
+) -> Bool {
+  caused = files.filter(file => counts_against(file, condition))
+  listed = blamed.get(condition.id()) else return caused.is_empty()
+  listed == caused and not caused.is_empty()
+}
+
+// An owed complaint counts against each setting that refused it, unless it has been withdrawn.
+spec fn counts_against(file: CaseFile, condition: Condition) -> Bool {
+  file.complaint.is_owed()
+    and file.complaint.status is not :withdrawn
+    and not checking.passes(file.complaint.report.basket, file.settings, condition)
 }
 
 fn as_it_stands(promotion: Summary, condition: Condition, day: Date) -> Mismatch {
@@ -87,6 +130,9 @@ fn effect_on(day: Date, advertised: Terms, settings: Terms, condition: Condition
 }
 
 fn with_complaints(take current: Mismatch, caused: [CaseFile], now: Moment) -> Mismatch {
+  claim result.code == current.code and result.condition == current.condition
+  claim result.complaints == caused.size
+
   var mismatch = current
   if mismatch.effect is :fixed and caused.last() is some(latest) {
     (mismatch.advertised, mismatch.settings) = (latest.complaint.advert.terms, latest.settings)
