@@ -63,10 +63,18 @@ fn no_such_promotion() -> calls.CallError {
 // back in a row that only the team can open.
 pub fn sealed_settings(db: State, code: Str, basket: Basket) -> Private<SettingsFound> {
   claim result.owner == state.team_owner
+  claim if state.contents(db.settings.row(code)) is some(recorded) {
+    state.contents(some(result))?.terms == finding.settings_at_checkout(recorded, basket)
+  }
 
   stored = db.settings.get(code) else panic("every promotion has settings")
   history = stored.read(private_rows.read_as(stored.owner)) else panic("its owner can read it")
-  state.for_team(SettingsFound { terms: finding.settings_at_checkout(history, basket) })
+  terms = finding.settings_at_checkout(history, basket)
+  prove if state.contents(db.settings.row(code)) is some(recorded) {
+    identical(terms, finding.settings_at_checkout(recorded, basket))
+  }
+
+  state.for_team(SettingsFound { terms })
 }
 
 // ## A shopper's own complaints

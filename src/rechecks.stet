@@ -1,7 +1,6 @@
 // A revised advert may cover days that shoppers have already complained about, so their baskets are
 // checked again.
 import server/backend { Tx }
-import server/private_rows
 import server/private_rows { Private }
 import ../share/advert { Advert }
 import ../share/checking
@@ -9,7 +8,7 @@ import ../share/history { History }
 import ./access
 import ./access { Team }
 import ./complaint { Complaint }
-import ./state { State }
+import ./state { contents, State }
 
 type Row = Private<Complaint>
 
@@ -53,11 +52,6 @@ fn rechecked(team: Team, stored: Row, adverts: History<Advert>, tx: Tx) -> Row {
   var complaint = copy access.read_for_team(team, stored)
   complaint.recheck(adverts.on(complaint.report.basket.date), tx.user_id, tx.now)
   Private(stored.owner, complaint)
-}
-
-spec fn contents(row: Row?) -> Complaint? {
-  stored = try row
-  stored.read(private_rows.read_as(stored.owner))
 }
 
 spec fn is_about(row: Row?, code: Str) -> Bool { contents(row)?.report.code == code }

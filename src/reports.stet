@@ -76,6 +76,22 @@ export mutation add(
   edit tx: Tx,
   new: NewReport,
 ) -> Int {
+  // What's saved is what the shopper sent, with the advert of its date.
+  claim if succeeds {
+    spec sent = Report {
+      code: codes.normalized(new.code),
+      basket: Basket { date: new.date, total: new.total, goods: new.goods },
+      comment: new.comment,
+      at: tx.now,
+    }
+
+    db.promotions.row(sent.code) is some(recorded)
+      and identical(
+        state.contents(db.complaints.row(result)),
+        some(Complaint { report: sent, advert: recorded.adverts.on(new.date) }),
+      )
+  }
+
   code = codes.normalized(new.code)
   promotion = db.promotions.get(code) else fail calls.invalid(
     "We have no promotion with the code {code}. Check its spelling, such as O for 0 or I for 1.",

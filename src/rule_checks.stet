@@ -37,6 +37,23 @@ fn keeps_report(old_row: ComplaintRow?, new_row: ComplaintRow?) -> Bool {
   new_row is some(now) and now.owner == was.owner and opened(now).report == opened(was).report
 }
 
+fn keeps_copy(before: State, after: State, number: Int) -> Bool {
+  after.has_both_rows(number) or not before.has_both_rows(number)
+}
+
+// A copy with no complaint is as bad, since the next report would find its number taken.
+fn State.has_both_rows(self, number: Int) -> Bool {
+  @complaints.has(number) == @settings_found.has(number)
+}
+
+fn State.has_settings_of_its_date(self, number: Int) -> Bool {
+  (some(row), some(found)) =
+    (@complaints.get(number), @settings_found.get(number)) else return false
+  Report { code, basket, .. } = opened(row).report
+  settings = @settings.get(code) else return false
+  opened(found).terms == finding.settings_at_checkout(opened(settings), basket)
+}
+
 // A complaint's copy of the advert only changes along with its promotion's adverts.
 fn keeps_advert(
   before: State,

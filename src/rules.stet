@@ -37,6 +37,14 @@ pub State is saved_state.Stored {
     kept_reports = tx.keeps_rule("what a shopper reported is never changed or deleted", reports)
     proved require kept_reports
 
+    copies_settings = settings_found.all_changes(
+      before.settings_found,
+      (number, was, _) => was is not none or after.has_settings_of_its_date(number),
+    )
+    kept_copies_settings =
+      tx.keeps_rule("a new complaint copies the settings that its basket ran into", copies_settings)
+    proved require kept_copies_settings
+
     // A finding comes from a complaint's copies of the settings and of an advert.
     findings = settings_found.all_old_rows(before.settings_found, _ => false)
       and complaints.all_changes(
@@ -85,6 +93,18 @@ pub State is saved_state.Stored {
     ) and settings.all_changes(before.settings, (code, _, _) => stays_paired(before, after, code))
     kept_paired = checks.keeps_rule("a promotion has both an advert and settings", paired)
     proved require kept_paired
+
+    // The desk reads every complaint's copy, so one that's missing would stop it for everyone.
+    copied = complaints.all_changes(
+      before.complaints,
+      (number, _, _) => keeps_copy(before, after, number),
+    )
+      and settings_found.all_changes(
+        before.settings_found,
+        (number, _, _) => keeps_copy(before, after, number),
+      )
+    kept_copied = checks.keeps_rule("each complaint has its own copy of the settings", copied)
+    proved require kept_copied
 
     hidden = settings.all_new_values(before.settings, row => row.owner, id => id == team_owner)
       and settings_found.all_new_values(

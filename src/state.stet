@@ -13,6 +13,7 @@ import ../share/checking
 import ../share/history { History }
 import ../share/terms { Amount, Terms }
 import ./complaint { Complaint, Report, Status }
+import ./finding
 import ./roles { Role }
 
 // A form shows the message that follows each `where`.
@@ -52,6 +53,12 @@ pub ComplaintIndexes is store.Indexes<Int, Private<Complaint>> {
 pub const team_owner = "the checkout team"
 
 pub fn for_team<T>(take row: T) -> Private<T> { Private(team_owner, row) }
+
+// What's in a private row. Only a claim can call this.
+pub spec fn contents<T: Copy>(row: Private<T>?) -> T? {
+  stored = try row
+  stored.read(private_rows.read_as(stored.owner))
+}
 
 // Only access.stet can look inside a private row.
 pub type State {

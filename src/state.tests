@@ -107,6 +107,30 @@ test "nobody reports in someone else's name" {
     == "nobody reports in someone else's name"
 }
 
+test "each complaint has its own copy of the settings" {
+  expect broken_rule("cy", :shopper, db => {
+    db.complaints.put(3, Private("cy", complaint_about(toys(45))))
+  }) == "each complaint has its own copy of the settings"
+}
+
+test "a new complaint copies the settings that its basket ran into" {
+  rule = "a new complaint copies the settings that its basket ran into"
+  as_advertised = for_team(SettingsFound { terms: spring_advert().terms })
+  expect broken_rule("cy", :shopper, db => {
+    add_complaint(edit db, 3, "cy", complaint_about(toys(45)))
+    db.settings_found.put(3, as_advertised)
+  }) == rule
+
+  expect broken_rule("cy", :shopper, db => db.settings_found.put(3, as_advertised)) == rule
+}
+
+test "no shopper owns a complaint's copy of the settings" {
+  expect broken_rule("cy", :shopper, db => {
+    add_complaint(edit db, 3, "cy", complaint_about(toys(45)))
+    db.settings_found.put(3, Private("cy", SettingsFound { terms: spring_settings() }))
+  }) == "no shopper owns a record of the settings"
+}
+
 test "what a shopper reported is never changed or deleted" {
   rule = "what a shopper reported is never changed or deleted"
   expect broken_rule("bo", :admin, db => db.complaints.remove(2)) == rule
