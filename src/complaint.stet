@@ -79,6 +79,13 @@ pub fn Complaint.record(edit self, event: Event) {
 // who has been told that they're owed doesn't lose that.
 pub fn Complaint.recheck(edit self, advert: Advert, author_id: Str, at: Moment) {
   claim @is_owed() == (old @is_owed() or checking.meets(@report.basket, advert.terms))
+  claim @advert
+    == if old @is_owed() and not checking.meets(@report.basket, advert.terms) {
+      old @advert
+    } else {
+      advert
+    }
+
   claim identical(@report, old @report) and @amount_granted == old @amount_granted
   claim @status == old @status or (old @status is :refused and @status is :waiting)
 

@@ -70,6 +70,46 @@ fn State.advert_count(self, code: Str) -> Int {
   @promotions.get(code)?.adverts.versions.size else 0
 }
 
+// This is about a new complaint, and one whose copy has changed.
+fn copies_advert_in_force(after: State, old_row: ComplaintRow?, new_row: ComplaintRow?) -> Bool {
+  now = opened(new_row else return true)
+  if old_row is some(was) and opened(was).advert == now.advert { return true }
+  after.advert_in_force(now.report) == now.advert
+}
+
+// An invariant keeps every copy up to date, but a proof starts from any rows at all.
+fn ignores_other_dates(
+  before: State,
+  after: State,
+  number: Int,
+  old_row: ComplaintRow?,
+  new_row: ComplaintRow?,
+) -> Bool {
+  (some(was), some(now)) = (old_row, new_row) else return true
+  report = opened(was).report
+  opened(now).advert == opened(was).advert
+    or after.advert_in_force(report) != before.advert_in_force(report)
+    or not before.is_up_to_date(number)
+}
+
+fn stays_up_to_date(before: State, after: State, number: Int) -> Bool {
+  after.is_up_to_date(number) or not before.is_up_to_date(number)
+}
+
+// A complaint only keeps an older advert if the one in force would take back what's owed.
+fn State.is_up_to_date(self, number: Int) -> Bool {
+  row = @complaints.get(number) else return true
+  saved = opened(row)
+  in_force = @advert_in_force(saved.report) else return false
+  saved.advert == in_force
+    or (saved.is_owed() and not checking.meets(saved.report.basket, in_force.terms))
+}
+
+fn State.advert_in_force(self, report: Report) -> Advert? {
+  promotion = try @promotions.get(report.code)
+  promotion.adverts.on(report.basket.date)
+}
+
 fn stays_owed(old_row: ComplaintRow?, new_row: ComplaintRow?) -> Bool {
   (some(was), some(now)) = (old_row, new_row) else return true
   opened(now).is_owed() or not opened(was).is_owed()

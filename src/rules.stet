@@ -58,6 +58,22 @@ pub State is saved_state.Stored {
     kept_owed = tx.keeps_rule("a complaint that's owed stays owed", owed)
     proved require kept_owed
 
+    undisturbed = complaints.all_changes(
+      before.complaints,
+      (number, was, now) => ignores_other_dates(before, after, number, was, now),
+    )
+    kept_undisturbed =
+      tx.keeps_rule("an advert for other dates leaves a complaint's copy alone", undisturbed)
+    proved require kept_undisturbed
+
+    copies_advert = complaints.all_changes(
+      before.complaints,
+      (_, was, now) => copies_advert_in_force(after, was, now),
+    )
+    kept_copies_advert =
+      tx.keeps_rule("a complaint only copies the advert in force on its date", copies_advert)
+    proved require kept_copies_advert
+
     moves = complaints.all_changes(
       before.complaints,
       (_, was, now) => may_move(was, now, tx.user_id, tx.role),
@@ -130,5 +146,20 @@ pub State is saved_state.Stored {
     kept_fair =
       checks.keeps_rule("a basket that meets the advert in force on its date is owed", fair)
     proved require kept_fair
+
+    // The offer in a complaint's copy sets the amount that's granted.
+    current = complaints.all_changes(
+      before.complaints,
+      (number, _, _) => stays_up_to_date(before, after, number),
+    )
+      and promotions.all_changes(before.promotions, (code, _, _) => {
+        complaints
+          .all_with_key(it => it.code, code)
+          .keys()
+          .all(number => stays_up_to_date(before, after, number))
+      })
+
+    kept_current = checks.keeps_rule("a complaint's copy of the advert is up to date", current)
+    proved require kept_current
   }
 }

@@ -1,9 +1,10 @@
 // These tests break each rule in rules.stet on purpose. The mutations never do, so nothing else
 // would notice if a rule were weakened or removed.
+import time { Date }
 import ../share/basket { Basket }
 import ../share/history { Version }
 import ./complaint { Event, Step }
-import ./fixtures { spring_advert, spring_settings, toys }
+import ./fixtures { day, spring_advert, spring_settings, toys }
 
 // Returns the name of the rule that stops `user_id` from making this edit, or none if none does.
 fn broken_rule(user_id: Str, role: Role, make_edit: fn(edit State)) -> Text? {
@@ -54,12 +55,32 @@ fn state_after(number: Int, step: Step) -> State {
   db
 }
 
-// Corrects the advert, and leaves its complaints alone.
+// Adds a version of the advert, and leaves its complaints alone.
+fn advertise(edit db: State, since: Date?, advert: Advert) {
+  version = Version { since, value: advert, author_id: "lee", recorded_at: Moment.epoch() }
+  _ = db.promotions.update("SPRING20", promotion => promotion.adverts.versions.push(version))
+}
+
 fn advertise_minimum(edit db: State, minimum: Amount) {
   var advert = spring_advert()
   advert.terms.minimum = minimum
-  version = Version { since: none, value: advert, author_id: "lee", recorded_at: Moment.epoch() }
-  _ = db.promotions.update("SPRING20", promotion => promotion.adverts.versions.push(version))
+  advertise(edit db, none, advert)
+}
+
+// Corrects the advert, along with both complaints' copies.
+fn correct_minimum(edit db: State, minimum: Amount) {
+  advertise_minimum(edit db, minimum)
+  for number in [1, 2] {
+    edit_complaint(edit db, number, complaint => complaint.advert.terms.minimum = minimum)
+  }
+}
+
+fn half_price() -> Advert { Advert { ..spring_advert(), offer: :percent_off(50) } }
+
+fn copy_advert(edit db: State, numbers: [Int], advert: Advert) {
+  for number in numbers {
+    edit_complaint(edit db, number, complaint => complaint.advert = copy advert)
+  }
 }
 
 fn add_promotion(edit db: State, code: Str) {
@@ -161,12 +182,52 @@ test "a basket that meets the advert in force on its date is owed" {
   var judged_by_settings = complaint_about(toys(45))
   judged_by_settings.advert.terms = spring_settings()
   expect broken_rule("cy", :shopper, db => add_complaint(edit db, 3, "cy", judged_by_settings))
-    == rule
+    == only_in_force
+
+  // A change is stopped by that rule first, but a start would still have to find such a row.
+  var unfair = sample_state()
+  add_complaint(edit unfair, 3, "cy", judged_by_settings)
+  expect unfair.is_fair(1) and unfair.is_fair(2) and not unfair.is_fair(3)
+
   expect broken_rule("lee", :lead, db => advertise_minimum(edit db, 30)) == rule
+  expect broken_rule("lee", :lead, db => correct_minimum(edit db, 30)) is none
+}
+
+const only_in_force = "a complaint only copies the advert in force on its date"
+
+test "a new complaint can't have another offer, or be owed when it missed the advert" {
+  var lax = spring_advert()
+  lax.terms.minimum = 0
+  complaint = Complaint { ..complaint_about(toys(30)), advert: each(half_price(), lax) }
+  expect broken_rule("cy", :shopper, db => add_complaint(edit db, 3, "cy", complaint))
+    == only_in_force
+}
+
+test "a new version of the advert only reaches the complaints for its dates" {
+  (their_date, day_after) = (day("2027-02-25"), day("2027-02-26"))
+  expect broken_rule("lee", :lead, db => advertise(edit db, day_after, half_price())) is none
   expect broken_rule("lee", :lead, db => {
-    advertise_minimum(edit db, 30)
-    edit_complaint(edit db, 2, complaint => complaint.advert.terms.minimum = 30)
+    advertise(edit db, day_after, half_price())
+    copy_advert(edit db, [1], half_price())
+  }) == "an advert for other dates leaves a complaint's copy alone"
+
+  expect broken_rule("lee", :lead, db => {
+    advertise(edit db, their_date, half_price())
+    copy_advert(edit db, [1, 2], half_price())
   }) is none
+
+  expect broken_rule("lee", :lead, db => {
+    advertise(edit db, their_date, half_price())
+    copy_advert(edit db, [1, 2], Advert { ..spring_advert(), offer: :percent_off(99) })
+  }) == only_in_force
+}
+
+test "a complaint's copy of the advert is up to date" {
+  left_behind = each(1, 2)
+  expect broken_rule("lee", :lead, db => {
+    advertise(edit db, none, half_price())
+    copy_advert(edit db, [3 - left_behind], half_price())
+  }) == "a complaint's copy of the advert is up to date"
 }
 
 const right_person = "only the right person decides, withdraws or reopens"
@@ -217,7 +278,7 @@ test "no version of an advert or of the settings is rewritten" {
     _ = db.promotions.update("SPRING20", it => it.adverts.versions[0].value.terms.minimum = 41)
   }) == rule
 
-  expect broken_rule("lee", :lead, db => advertise_minimum(edit db, 41)) is none
+  expect broken_rule("lee", :lead, db => correct_minimum(edit db, 41)) is none
 }
 
 test "only the team adds notes, and they stay as they are" {
