@@ -5,6 +5,7 @@ The brief is silent on these. Each says what the app does today.
 
 - **Can a discount that's owed be refused?** Shoppers describe their own baskets, so an invented one can be owed. A lead may refuse it, with a reason, and an agent may not. It stays marked as owed.
 - **What if the advert was recorded wrongly?** A lead corrects it, and the complaints for those dates are checked again. That can make a complaint owed, but never takes "owed" away, since the shopper has been told.
+- **May a lead's correction reopen their own complaint?** Yes, if it makes that complaint owed, as it would anyone's. Someone else still has to decide it, and its history says who revised the advert. A correction can change its offer too.
 - **Does one excluded item spoil the whole basket?** Yes. A report has a total and kinds of goods, but no prices for them, so the rest can't be counted alone.
 - **What about a code that the team hasn't recorded?** The report is turned away, and the shopper is asked to check the spelling.
 
@@ -27,7 +28,7 @@ Each role can do all that the ones above it can.
 5. Once a complaint is marked as owed, it stays owed.
 6. What a shopper reported is never changed or deleted, and nobody reports in someone else's name.
 7. Only the team grants or refuses, and nobody decides their own complaint.
-8. Only a lead can refuse a discount that's owed, or reopen a refusal.
+8. Only a lead can refuse a discount that's owed, or reopen a refusal. A lead's own refusal is only reopened by another lead, or by a revised advert that makes it owed.
 9. A grant is final, so no complaint is paid twice. It's never for more than the basket's total.
 10. Only a lead records promotions, and no version of an advert or of the settings is ever rewritten. A promotion can only be deleted while nobody has complained about it.
 

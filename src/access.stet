@@ -147,10 +147,14 @@ pub type Decision = grant | refuse | reopen
 // Returns why they may not make this decision, or none if they may. The page is told this too, so
 // it offers only what the server would allow.
 pub fn obstacle(team: Team, file: CaseFile, decision: Decision) -> Str? {
-  // The rules would all hold if nothing could be granted.
-  claim if decision is :grant {
-    (result is none) == (file.complaint.status is :waiting and file.shopper_id != team.id)
-  }
+  // The rules would all hold if nothing could be decided, so this says what's allowed too.
+  spec status = file.complaint.status
+  claim (result is none)
+    == (file.shopper_id != team.id and match decision {
+      :grant => status is :waiting
+      :refuse => status is :waiting and (team.is_lead or not file.complaint.is_owed())
+      :reopen => status is :refused and team.is_lead
+    })
 
   if file.shopper_id == team.id {
     return "This is your own complaint, so someone else has to decide it."

@@ -87,7 +87,12 @@ pub fn Complaint.recheck(edit self, advert: Advert, author_id: Str, at: Moment) 
     }
 
   claim identical(@report, old @report) and @amount_granted == old @amount_granted
-  claim @status == old @status or (old @status is :refused and @status is :waiting)
+  claim @status
+    == if old @status is :refused and @is_owed() and not old @is_owed() {
+      :waiting
+    } else {
+      old @status
+    }
 
   (was_owed, is_owed) = (@is_owed(), checking.meets(@report.basket, advert.terms))
   if advert == @advert or (was_owed and not is_owed) { return }

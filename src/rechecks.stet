@@ -57,15 +57,16 @@ fn rechecked(team: Team, stored: Row, adverts: History<Advert>, tx: Tx) -> Row {
 spec fn is_about(row: Row?, code: Str) -> Bool { contents(row)?.report.code == code }
 
 // It's owed if it was before, or if the advert now says so. It takes that advert, unless that would
-// take back what's owed. At most, a refusal is reopened.
+// take back what's owed. A refusal is reopened if it has become owed, and no other status changes.
 spec fn is_rechecked(old_row: Row?, new_row: Row?, adverts: History<Advert>) -> Bool {
   (some(was), some(now)) = (contents(old_row), contents(new_row)) else return false
   in_force = adverts.on(was.report.basket.date)
   is_met = checking.meets(was.report.basket, in_force.terms)
+  is_reopened = was.status is :refused and is_met and not was.is_owed()
   new_row?.owner == old_row?.owner
     and identical(now.report, was.report)
     and now.amount_granted == was.amount_granted
-    and (now.status == was.status or (was.status is :refused and now.status is :waiting))
+    and now.status == (if is_reopened { :waiting } else { was.status })
     and now.is_owed() == (was.is_owed() or is_met)
     and now.advert == if was.is_owed() and not is_met { was.advert } else { in_force }
 }

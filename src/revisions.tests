@@ -91,6 +91,24 @@ test "correcting the advert makes a complaint owed, and reopens its refusal" wit
   })
 }
 
+test "a lead's correction reopens their own refusal, but someone else has to decide it"
+    with scenarios {
+  play(() => {
+    (lee, (gus, _)) = (lead_with_sale(), invited("gus", :agent))
+    expect not is_owed(lee, 35, "2027-02-25")
+    decide(gus, 1001, :refuse)
+    expect decide(lee, 1001, :reopen) fails e
+      and e.message.starts_with("This is your own complaint")
+    advertise_minimum(lee, :correction_of(none), 40, 38)
+    expect lee.send(Server.reports.one(1001)).status is :refused
+
+    advertise_minimum(lee, :correction_of(none), 38, 30)
+    expect lee.send(Server.reports.one(1001)).status is :waiting
+    expect decide(lee, 1001, :grant) fails e and e.message.starts_with("This is your own complaint")
+    decide(gus, 1001, :grant)
+  })
+}
+
 test "correcting the advert doesn't take back what's owed, or undo a lead's refusal"
     with scenarios {
   play(() => {

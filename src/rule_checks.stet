@@ -141,8 +141,20 @@ fn may_move(old_row: ComplaintRow?, new_row: ComplaintRow?, user_id: Str, rank: 
   match opened(now).status {
     :granted | :refused => was is :waiting and rank >= Role.agent.rank() and not is_theirs
     :withdrawn => was is :waiting and is_theirs
-    :waiting => was is :refused and rank >= Role.lead.rank()
+    :waiting => was is :refused
+      and rank >= Role.lead.rank()
+      and (not is_theirs or becomes_owed(old_row, new_row))
   }
+}
+
+// The other rules only let a new version of the advert do this.
+fn becomes_owed(old_row: ComplaintRow?, new_row: ComplaintRow?) -> Bool {
+  (some(was), some(now)) = (old_row, new_row) else return false
+  opened(now).is_owed() and not opened(was).is_owed()
+}
+
+fn drops_outdated_refusal(old_row: ComplaintRow?, new_row: ComplaintRow?) -> Bool {
+  not (becomes_owed(old_row, new_row) and status_of(new_row) is :refused)
 }
 
 fn refuses_owed(old_row: ComplaintRow?, new_row: ComplaintRow?) -> Bool {

@@ -86,6 +86,11 @@ pub State is saved_state.Stored {
     kept_refusals = tx.keeps_rule("only a lead can refuse a discount that's owed", refusals)
     proved require kept_refusals
 
+    reopened =
+      complaints.all_changes(before.complaints, (_, was, now) => drops_outdated_refusal(was, now))
+    kept_reopened = tx.keeps_rule("a refusal is reopened when its complaint becomes owed", reopened)
+    proved require kept_reopened
+
     grants = complaints.all_changes(before.complaints, (_, was, now) => pays_once(was, now))
     kept_grants = tx.keeps_rule("a grant is for the advertised discount, and is final", grants)
     proved require kept_grants

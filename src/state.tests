@@ -247,6 +247,31 @@ test "only its shopper withdraws a complaint, and only a lead reopens one" {
   expect broken_from(refused, "gus", :agent, db => take_step(edit db, 2, :reopened)) == right_person
 }
 
+test "a lead's own refusal is only reopened by an advert that makes it owed" {
+  refused = state_after(2, :refused)
+  expect broken_from(refused, "bo", :admin, db => take_step(edit db, 2, :reopened)) == right_person
+  expect broken_from(refused, "bo", :lead, db => {
+    correct_minimum(edit db, 35)
+    take_step(edit db, 2, :reopened)
+  }) == right_person
+
+  expect broken_from(refused, "bo", :lead, db => {
+    correct_minimum(edit db, 30)
+    take_step(edit db, 2, :reopened)
+  }) is none
+
+  // Ann's was owed all along.
+  expect broken_from(state_after(1, :refused), "ann", :lead, db => {
+    correct_minimum(edit db, 35)
+    take_step(edit db, 1, :reopened)
+  }) == right_person
+}
+
+test "a refusal is reopened when its complaint becomes owed" {
+  expect broken_from(state_after(2, :refused), "lee", :lead, db => correct_minimum(edit db, 30))
+    == "a refusal is reopened when its complaint becomes owed"
+}
+
 test "only a lead can refuse a discount that's owed" {
   expect broken_rule("lee", :lead, db => take_step(edit db, 1, :refused)) is none
   expect broken_rule("gus", :agent, db => take_step(edit db, 1, :refused))
