@@ -87,6 +87,9 @@ pub fn own_numbers(db: State, user: User) -> List<Int> {
 // Someone else's complaint gets the same answer as one that doesn't exist.
 pub fn own_complaint(db: State, user: User, number: Int) -> Complaint {
   claim succeeds == (db.complaints.row(number) is some(row) and row.owner == user.id)
+  claim if succeeds {
+    identical(some(result), state.contents(db.complaints.row(number)))
+  }
 
   stored = db.complaints.get(number) else fail no_such_report()
   stored.read(private_rows.read_as(user.id)) else fail no_such_report()

@@ -5,12 +5,13 @@ import smtp
 import server/backend { Tx }
 import server/jobs
 import server/mail
+import server/private_rows
 import ./complaint { Complaint }
 import ./mail_settings { Mailer }
 import ./state { database }
 
 // The mail only announces the decision. The explanation stays behind the sign-in.
-data Notice { shopper_id: Text, number: Int, subject: Text }
+pub data Notice { shopper_id: Text, number: Int, subject: Text }
 Notice is Json { is_saved = true }
 
 data Notices {}
@@ -20,8 +21,9 @@ Notices is jobs.Queue {
   Value = Notice
 }
 
-// Call this in the change that saves the decision, so that a crash can't come between the two.
-pub fn announce(edit tx: Tx, shopper_id: Str, number: Int, decided: Complaint) {
+pub fn notice_of(shopper_id: Str, number: Int, decided: Complaint) -> Notice {
+  claim result.shopper_id == shopper_id and result.number == number
+
   code = decided.report.code
   subject = match decided.status {
     :granted => "We've granted your {code} discount"
@@ -29,8 +31,11 @@ pub fn announce(edit tx: Tx, shopper_id: Str, number: Int, decided: Complaint) {
     else => "We're taking another look at your {code} discount"
   }
 
-  Notices {}.add(edit tx, shopper_id, Notice { shopper_id, number, subject })
+  Notice { shopper_id, number, subject }
 }
+
+// Call this in the change that saves the decision, so that a crash can't come between the two.
+pub fn announce(edit tx: Tx, notice: Notice) { Notices {}.add(edit tx, notice.shopper_id, notice) }
 
 // Sends them until the server stops. account_mail.stet logs what's wrong with the settings.
 pub fn send_notices() {
@@ -39,6 +44,9 @@ pub fn send_notices() {
 }
 
 fn send(mailer: Mailer, site_url: Href, job: jobs.Job<Notice>) {
+  // So it can't add anything from the settings, a note or another complaint.
+  claim never uses private_rows.read_as
+
   Notice { shopper_id, number, subject } = job.value
   shopper = database.members().get(shopper_id) else return
   address = smtp.Address.parse_international(shopper.name)

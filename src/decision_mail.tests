@@ -1,8 +1,12 @@
 import server/scenarios { checkpoint, kill, last_as_reply, start, wait }
 import ./account { joined }
 import ./decisions { Decision }
-import ./fixtures { decide, lead_with_sale, report_of, toys }
+import ./fixtures {
+  add_promotion, decide, lead_with_sale, report_of, spring_advert, spring_settings, toys,
+}
 import ./main { play }
+import ./notes
+import ./people { invited }
 import ./reports
 
 test "a shopper is mailed about each decision, with a link to their report" with scenarios {
@@ -22,6 +26,22 @@ test "a shopper is mailed about each decision, with a link to their report" with
       "We've granted your SPRING20 discount.",
     ]
     expect last_as_reply(sent).contains("https://app.example/reports/1001")
+  })
+}
+
+test "the whole mail is the same whatever the settings and the notes are" with scenarios {
+  settings = each(spring_settings(), spring_advert().terms)
+  play(() => {
+    ((lee, _), ann) = (invited("lee", :lead), joined("ann"))
+    add_promotion(lee, "SPRING20", settings)
+    number = ann.send(Server.reports.add(report_of(toys(45))))
+    lee.send(Server.notes.add(number, "The minimum is {settings.minimum}."))
+    since = checkpoint()
+    decide(lee, number, :grant)
+    wait(10s)
+    expect since.outgoing_calls("MAIL ann@example.com").map(it => it.body.lines().join("|")) == [
+      "We've granted your SPRING20 discount.||The details are in report 1001:|https://app.example/reports/1001",
+    ]
   })
 }
 

@@ -7,6 +7,7 @@ import ../share/terms { Amount }
 import ./access
 import ./complaint { Comment, Complaint, Event, Status, Step }
 import ./decision_mail
+import ./decision_mail { Notice }
 import ./state { State }
 
 pub type Decision = access.Decision
@@ -40,6 +41,13 @@ export mutation decide(
   decision: Decision,
   message: Comment,
 ) {
+  // One mail goes to the complaint's own shopper, and is made from the row that they may read.
+  claim if succeeds {
+    decision_mail.announce.calls.size == 1 and every decision_mail.announce(_, notice) returned _ {
+      is_notice_of(db, seen.value.number, notice)
+    }
+  }
+
   (team, number) = (access.team(user), seen.value.number)
   file = access.case_file(db, team, number)
   var saved = copy file.complaint
@@ -55,8 +63,14 @@ export mutation decide(
   }
 
   saved.record(Event { step: step_for(decision), author_id: tx.user_id, message, at: tx.now })
-  decision_mail.announce(edit tx, file.shopper_id, number, saved)
+  decision_mail.announce(edit tx, decision_mail.notice_of(file.shopper_id, number, saved))
   db.complaints.put(number, Private(file.shopper_id, saved))
+}
+
+spec fn is_notice_of(db: State, number: Int, notice: Notice) -> Bool {
+  row = db.complaints.row(number) else return false
+  saved = state.contents(some(row)) else return false
+  notice == decision_mail.notice_of(row.owner, number, saved)
 }
 
 table step_for(decision: Decision) -> Step {

@@ -7,9 +7,9 @@ import ./reports
 import ./state { State }
 
 // A refusal could give a secret away too, so it's compared as well.
-type Outcome<T, E> = replied(T) | refused(E)
+pub type Outcome<T, E> = replied(T) | refused(E)
 
-fn outcome<T, E>(ask: fn() -> T fails E) -> Outcome<T, E> {
+pub fn outcome<T, E>(ask: fn() -> T fails E) -> Outcome<T, E> {
   :replied(ask() catch failure { return :refused(failure) })
 }
 

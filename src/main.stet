@@ -13,7 +13,10 @@ import server/http
 import server/private_rows
 import server/saved_state
 import ./access
-import ./independence  // so that its claims are proved
+import ./decision_mail
+import ./decisions
+import ./independence        // so that its claims are proved
+import ./independent_writes  // so that its claims are proved
 import ./people
 import ./routes
 import ./state { database }
@@ -26,6 +29,9 @@ claim never uses private_rows.read_as except [
   state.State.rules,
   state.State.invariants,
 ]
+
+// `decide` claims what its mail is made from.
+claim never uses decision_mail.announce except [decisions.decide]
 
 fn main() {
   system.private_file_modes()  // so that this machine's other users can't read what it saves

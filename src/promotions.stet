@@ -61,6 +61,15 @@ export query try_basket(user: User, db: State, code: Text, basket: Basket) -> Fi
 
 // Returns the code as it was saved.
 export mutation add(user: User, edit db: State, edit tx: Tx, new: NewPromotion) -> Text {
+  // Shoppers are shown the title and the advert, so the two records mustn't be mixed up.
+  claim identical(db, State { ..old db, promotions: db.promotions, settings: db.settings })
+  claim if succeeds {
+    db.promotions.differs_only_at(old db.promotions, result)
+      and db.promotions.row(result)
+        == Promotion { title: new.title, adverts: History(new.advert, tx.user_id, tx.now) }
+      and state.contents(db.settings.row(result)) == History(new.settings, tx.user_id, tx.now)
+  }
+
   access.team(user).check_is_lead()
   code = codes.normalized(new.code)
   if db.promotions.has(code) {

@@ -24,6 +24,13 @@ pub fn recheck_all(edit db: State, team: Team, code: Str, adverts: History<Adver
     }
   }
 
+  // The new row is made without the store, so the settings can't reach a shopper this way.
+  claim every number: Int {
+    if (old db).complaints.row(number) is some(was) and is_about(was, code) {
+      identical(db.complaints.row(number), some(rechecked(team, was, adverts, tx)))
+    }
+  }
+
   numbers = access.numbers_about(db, team, code)
   prove every number: Int {
     numbers.has(number) == is_about(db.complaints.row(number), code)
@@ -37,6 +44,12 @@ pub fn recheck_all(edit db: State, team: Team, code: Str, adverts: History<Adver
         is_rechecked(start.complaints.row(other), db.complaints.row(other), adverts)
       } else {
         identical(db.complaints.row(other), start.complaints.row(other))
+      }
+    }
+
+    invariant every other: Int {
+      if numbers[..done].has(other) and start.complaints.row(other) is some(was) {
+        identical(db.complaints.row(other), some(rechecked(team, was, adverts, tx)))
       }
     }
 

@@ -29,6 +29,9 @@ export mutation revise_settings(
   claim identical(db.complaints, old db.complaints)
   claim identical(db.settings_found, old db.settings_found)
 
+  // Nor do the settings go anywhere that a shopper can read.
+  claim identical(db, State { ..old db, settings: db.settings })
+
   team = access.team(user)
   team.check_is_lead()
   if revision is :change_from(day) and day > today.in_shop(tx.now, zone) {
