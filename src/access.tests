@@ -1,10 +1,11 @@
-import calls { Edit }
+import calls { Edit, Seen }
 import server/access_test { Customer }
-import server/scenarios { TestClient, anonymous }
+import server/scenarios { Reply, TestClient, anonymous }
 import server/two_worlds
-import ../share/advert { Advert }
-import ../share/terms { Terms }
+import ../share/advert { Advert, Offer }
+import ../share/terms { Amount, Terms }
 import ./account { joined, signed_in }
+import ./decisions { Standing }
 import ./fixtures {
   day, decide, lead_with_sale, report_of, spring_advert, spring_sale, spring_settings, toys,
 }
@@ -32,12 +33,15 @@ test "only staff can tell what a member's email address is" with scenarios {
   set_time_limit(5m)
   two_worlds.run(play, worlds => {
     (admin, (bo, _)) = (signed_in("admin"), invited("bo"))
+    _ = admin.send(Server.promotions.add(spring_sale()))
+    number = bo.send(Server.reports.add(report_of(toys(45))))
     _ = worlds.secretly_either(
       owner: admin,
-      outsiders: [bo, anonymous()],
+      outsiders: [copy bo, anonymous()],
       () => admin.post_call(Server.people.invite("Ann", "ann@example.com", :shopper)),
       () => admin.post_call(Server.people.invite("Ann", "amy@example.com", :shopper)),
     )
+    expect try_to_grant(bo, number) == 403 and try_to_grant(anonymous(), number) == 401
   })
 }
 
@@ -52,7 +56,39 @@ test "a shopper can't tell what the settings are, even from their own complaint"
       () => admin.post_call(Server.promotions.add(spring_sale())),
       () => admin.post_call(Server.promotions.add(set_up_right)),
     )
-    _ = ann.send(Server.reports.add(report_of(toys(45))))
+    number = ann.send(Server.reports.add(report_of(toys(45))))
+    expect try_to_grant(ann, number) == 403 and try_to_grant(anonymous(), number) == 401
+
+    // This has a visitor set a password, by a link that works.
+    _ = invited("bo")
+  })
+}
+
+test "a shopper can't tell what the settings became, from a recheck or a decision" with scenarios {
+  set_time_limit(5m)
+  two_worlds.run(play, worlds => {
+    (lee, ann) = (lead_with_sale(), joined("ann"))
+    _ = ann.send(Server.reports.add(report_of(toys(30))))
+    _ = worlds.secretly_either(
+      owner: lee,
+      outsiders: [copy ann],
+      () => set_up_minimum(lee, 10),
+      () => set_up_minimum(lee, 90),
+    )
+    number = ann.send(Server.reports.add(report_of(toys(45))))
+    decide(lee, 1001, :refuse)
+    lower = Advert { offer: :amount_off(5), terms: Terms { ..spring_advert().terms, minimum: 25 } }
+    _ = lee.send(
+      Server.revisions.revise_advert(
+        "SPRING20",
+        :correction_of(none),
+        Edit.of(spring_advert(), lower),
+      )
+    )
+    decide(lee, 1001, :grant)
+    expect try_to_grant(ann, number) == 403
+    ann.send(Server.reports.withdraw(number))
+    _ = ann.post_call(Server.reports.withdraw(number))
   })
 }
 
@@ -66,6 +102,43 @@ test "a shopper can't tell what the team has noted about their complaint" with s
       outsiders: [ann, anonymous()],
       () => lee.post_call(Server.notes.add(number, "This looks invented.")),
     )
+  })
+}
+
+fn set_up_minimum(lead: TestClient, minimum: Amount) -> Reply {
+  change = Edit.of(spring_settings(), Terms { ..spring_settings(), minimum })
+  lead.post_call(Server.revisions.revise_settings("SPRING20", :correction_of(none), change))
+}
+
+// two_worlds can't make up a Seen. This one is right for a new complaint about 45 dollars of toys.
+fn try_to_grant(outsider: TestClient, number: Int) -> Int {
+  standing = Standing { number, status: :waiting, is_owed: true, discount: 9, revision: 0 }
+  outsider.post_call(Server.decisions.decide(Seen.of(standing), :grant, "")).status()
+}
+
+test "only a lead revises either record, by a change or by a correction" with scenarios {
+  play(() => {
+    (lee, ann, (gus, _)) = (lead_with_sale(), joined("ann"), invited("gus", :agent))
+    (since, outsiders) = (day("2027-02-27"), [anonymous(), ann, gus])
+    var advert = spring_advert(), settings = spring_settings()
+    for revision in [Revision.correction_of(none), :change_from(since), :correction_of(since)] {
+      for offer in [Offer.amount_off(5), :percent_off(25)] {
+        terms = Terms { ..settings, minimum: settings.minimum + 1 }
+        revising_advert = Server.revisions.revise_advert(
+          "SPRING20",
+          revision,
+          Edit.of(advert, Advert { offer, terms }),
+        )
+        revising_settings =
+          Server.revisions.revise_settings("SPRING20", revision, Edit.of(settings, terms))
+        expect outsiders.map(it => it.post_call(revising_advert).status()) == [401, 403, 403]
+        expect outsiders.map(it => it.post_call(revising_settings).status()) == [401, 403, 403]
+        (advert, settings) = (lee.send(revising_advert), lee.send(revising_settings))
+      }
+    }
+
+    shown = gus.send(Server.promotions.one("SPRING20"))
+    expect shown.advert == advert and shown.settings.minimum == 56
   })
 }
 
@@ -97,24 +170,12 @@ fn set_up_users(name: Str) -> Customer {
   }
 }
 
-// These are the test's examples of the calls that it couldn't make up by itself.
+// These are the test's examples of the calls that it couldn't make up by itself. Don't add a
+// revision, since the test would copy its Edit, and then couldn't try the other cases.
 fn work_on_complaint(name: Str, shopper: TestClient, admin: TestClient) {
   code = admin.send(Server.promotions.add(NewPromotion { ..spring_sale(), code: "CODE-{name}" }))
   report = NewReport { ..report_of(toys(30), code: code), comment: "Said by {name}" }
   number = shopper.send(Server.reports.add(report))
   decide(admin, number, :refuse)
   decide(admin, number, :reopen)
-
-  var advert = spring_advert(), settings = spring_settings()
-  for revision in [Revision.correction_of(none), Revision.change_from(day("2027-02-27"))] {
-    new_advert = Advert {
-      offer: :amount_off(5),
-      terms: Terms { ..advert.terms, minimum: advert.terms.minimum + 1 },
-    }
-
-    advert = admin.send(Server.revisions.revise_advert(code, revision, Edit.of(advert, new_advert)))
-    new_settings = Terms { ..settings, minimum: settings.minimum + 1 }
-    settings =
-      admin.send(Server.revisions.revise_settings(code, revision, Edit.of(settings, new_settings)))
-  }
 }

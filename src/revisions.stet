@@ -12,9 +12,10 @@ import ./rechecks
 import ./state { State }
 import ./today
 
-// A change is something that happened, and it begins from the latest version. A correction mends
-// our record of one period, which it names by its `since`.
-pub type Revision = change_from(Date) | correction_of(Date?)
+// A correction mends our record of one period, which it names by its `since`. A change is something
+// that happened, and it begins from the latest version. The access test only finds a request for
+// both cases if they're in this order.
+pub type Revision = correction_of(Date?) | change_from(Date)
 
 export mutation revise_settings(
   user: User,
