@@ -1,0 +1,325 @@
+// Plays generated histories on the real server and on a plain model, and compares what shoppers and
+// the team are shown. The model is written from NOTES.md, and calls none of the app's own checks.
+import calls { Edit }
+import time
+import extra/data_table { Query }
+import server/scenarios { TestClient }
+import ../share/advert { Advert, Offer }
+import ../share/terms { Amount, Goods, Money, Terms }
+import ./account { joined }
+import ./cases
+import ./complaint { Status }
+import ./decisions { Decision }
+import ./fixtures { day, decide }
+import ./main { play }
+import ./mismatches
+import ./people { invited }
+import ./promotions { NewPromotion }
+import ./queue
+import ./reports { NewReport }
+import ./revisions { Revision }
+
+// Everything has only a few values, so that ties and limits come up often.
+type Day = Int where 21 <= it <= 24  // of February
+type Level = Int where 1 <= it <= 4  // in tens of dollars
+type Code = spring | summer
+type Person = ann | gus | lee  // a shopper, an agent and a lead
+
+data Cart { date: Day, total: Level, has_shoes: Bool }
+
+data Limits { starts_late: Bool, ends_early: Bool, minimum: Level, excludes_shoes: Bool }
+
+data Record { limits: Limits, is_half_price: Bool }
+
+type Action =
+  | report(Person, Code, Cart)
+  | withdraw(Person, which: u8)
+  | decide(Person, which: u8, Decision)
+  | advertise(Code, since: Day?, Record)
+  | set_up(Code, since: Day?, Limits)
+
+// ## The model
+
+data Filed {
+  by: Person,
+  code: Code,
+  cart: Cart,
+  advert: Record,
+  settings: Limits,
+  status: Status = :waiting,
+  dollars_granted: Int = 0,
+}
+
+// Each record has a value for every day from the 20th, and the days on which a version began.
+data Calendar<T: Owned> { on: Map<Int, T>, first_days: List<Int> = [20] }
+
+fn calendar<T: Owned + Copy>(value: T) -> Calendar<T> {
+  var on = Map<Int, T>()
+  for date in 20..=24 { on[date] = copy value }
+  Calendar { on }
+}
+
+fn Calendar.set_from<T: Owned + Copy>(edit self, first: Int, value: T) {
+  for date in first..=24 {
+    if date > first and @first_days.has(date) { break }
+    @on[date] = copy value
+  }
+
+  @first_days.push(first)
+}
+
+data Model {
+  adverts: List<Calendar<Record>>,
+  settings: List<Calendar<Limits>>,
+  filed: List<Filed> = [],
+}
+
+fn missed(cart: Cart, limits: Limits) -> List<Text> {
+  var names = List<Text>()
+  if limits.starts_late and cart.date == 21 { names.push("first_day") }
+  if limits.ends_early and cart.date == 24 { names.push("last_day") }
+  if cart.total < limits.minimum { names.push("minimum") }
+  if cart.has_shoes and limits.excludes_shoes { names.push("shoes") }
+  names
+}
+
+fn Filed.is_owed(self) -> Bool { missed(@cart, @advert.limits).is_empty() }
+
+// The other offer is 15 dollars off.
+fn Filed.dollars_off(self) -> Int {
+  if @advert.is_half_price { @cart.total * 5 } else { min(15, @cart.total * 10) }
+}
+
+// Returns false if the action should be refused.
+fn Model.apply(edit self, action: Action) -> Bool {
+  match action {
+    :report(by, code, cart) => @report(by, code, cart)
+    :withdraw(by, which) => {
+      edit filed = @filed[which % @filed.size]
+      if filed.by != by or filed.status is not :waiting { return false }
+      filed.status = :withdrawn
+      true
+    }
+    :decide(by, which, decision) => @filed[which % @filed.size].decide(by, decision)
+    :advertise(code, since, record) => @advertise(code, since else 20, record)
+    :set_up(code, since, limits) => {
+      if @settings[Int(code)].on[since else 20] == limits { return false }
+      @settings[Int(code)].set_from(since else 20, limits)
+      true
+    }
+  }
+}
+
+fn Model.report(edit self, by: Person, code: Code, cart: Cart) -> Bool {
+  if @filed.count(it => it.by == by) >= 20 { return false }
+  for it in @filed {
+    is_same = (it.by, it.code, it.cart.date, it.cart.total) == (by, code, cart.date, cart.total)
+    if is_same and it.status is not :withdrawn { return false }
+  }
+
+  set_up = @settings[Int(code)].on
+  (new, older) = (set_up[cart.date], set_up[cart.date - 1])
+  only_older_refuses = missed(cart, new).is_empty() and not missed(cart, older).is_empty()
+  settings = if only_older_refuses { older } else { new }
+  @filed.push(Filed { by, code, cart, advert: @adverts[Int(code)].on[cart.date], settings })
+  true
+}
+
+fn Filed.decide(edit self, by: Person, decision: Decision) -> Bool {
+  if by is :ann or by == @by { return false }
+  match (decision, @status) {
+    (:grant, :waiting) => (@status, @dollars_granted) = (:granted, @dollars_off())
+    (:refuse, :waiting) if by is :lee or not @is_owed() => @status = :refused
+    (:reopen, :refused) if by is :lee => @status = :waiting
+    else => return false
+  }
+
+  true
+}
+
+fn Model.advertise(edit self, code: Code, first: Int, record: Record) -> Bool {
+  if @adverts[Int(code)].on[first] == record { return false }
+  @adverts[Int(code)].set_from(first, record)
+  for edit filed in @filed {
+    if filed.code != code { continue }
+    revised = Filed { ..filed, advert: @adverts[Int(code)].on[filed.cart.date] }
+    if filed.is_owed() and not revised.is_owed() { continue }
+    if revised.is_owed() and not filed.is_owed() and filed.status is :refused {
+      filed.status = :waiting
+    }
+
+    filed.advert = revised.advert
+  }
+
+  true
+}
+
+// ## The server
+
+fn february(date: Int) -> time.Date { day("2027-02-{date}") }
+
+fn dollars(count: Int) -> Amount { Money.units(count * 100) }
+
+fn Code.text(self) -> Text { @name.upper_ascii() }
+
+fn Limits.terms(self) -> Terms {
+  Terms {
+    starts: february(if @starts_late { 22 } else { 21 }),
+    ends: february(if @ends_early { 23 } else { 24 }),
+    minimum: dollars(@minimum * 10),
+    excluded: if @excludes_shoes { [:shoes] } else { [] },
+  }
+}
+
+fn Record.advert(self) -> Advert {
+  offer: Offer = if @is_half_price { :percent_off(50) } else { :amount_off(15) }
+  Advert { offer, terms: @limits.terms() }
+}
+
+// Returns the revision that sets a record from that day, and the value that its form begins from.
+fn Calendar.revising<T: Owned + Copy>(self, since: Day?) -> (Revision, T) {
+  first = since else return (:correction_of(none), @on[20])
+  if @first_days.has(first) { return (:correction_of(february(first)), @on[first]) }
+  (:change_from(february(first)), @on[24])
+}
+
+// `model` is from before the action.
+fn send(clients: [TestClient], model: Model, action: Action) {
+  lee = clients[Int(Person.lee)]
+  match action {
+    :report(by, code, cart) => {
+      _ = clients[Int(by)].send(Server.reports.add(NewReport {
+        code: code.text(),
+        date: february(cart.date),
+        total: dollars(cart.total * 10),
+        goods: if cart.has_shoes { [:shoes, :toys, :shoes] } else { [:toys] },
+        comment: "",
+      }))
+    }
+    :withdraw(by, which) =>
+      clients[Int(by)].send(Server.reports.withdraw(1001 + Int(which) % model.filed.size))
+    :decide(by, which, decision) =>
+      decide(clients[Int(by)], 1001 + Int(which) % model.filed.size, decision, message: "Because.")
+    :advertise(code, since, record) => {
+      (revision, shown) = model.adverts[Int(code)].revising(since)
+      change = Edit.of(shown.advert(), record.advert())
+      _ = lee.send(Server.revisions.revise_advert(code.text(), revision, change))
+    }
+    :set_up(code, since, limits) => {
+      (revision, shown) = model.settings[Int(code)].revising(since)
+      change = Edit.of(shown.terms(), limits.terms())
+      _ = lee.send(Server.revisions.revise_settings(code.text(), revision, change))
+    }
+  }
+}
+
+// A failure of the server's own isn't a refusal.
+fn is_accepted(clients: [TestClient], model: Model, action: Action) -> Bool {
+  send(clients, model, action) catch e {
+    expect e.kind is :invalid | :forbidden | :not_found
+    return false
+  }
+
+  true
+}
+
+// ## Comparing them
+
+fn compare_reports(client: TestClient, person: Person, model: Model) {
+  shown = client.send(Server.reports.mine()).reversed()
+  own = model.filed.filter(it => it.by == person)
+  expect shown.map(it => (copy it.advert, it.is_owed, it.discount, it.status, it.amount_granted))
+    == own.map(
+      it => (
+        it.advert.advert(),
+        it.is_owed(),
+        dollars(it.dollars_off()),
+        it.status,
+        dollars(it.dollars_granted),
+      )
+    )
+}
+
+fn compare_findings(agent: TestClient, model: Model) {
+  for i, filed in model.filed {
+    found = agent.send(Server.cases.one(1001 + i)).finding
+    refused_on = missed(filed.cart, filed.settings)
+    expect found.settings == filed.settings.terms()
+    expect found.failed_as_advertised.map(it => it.id()) == missed(filed.cart, filed.advert.limits)
+    expect found.failed_as_set_up.map(it => it.id()) == refused_on
+    expect found.verdict.name == match (filed.is_owed(), refused_on.is_empty()) {
+      (false, _) => "terms_not_met"
+      (true, false) => "wrong_settings"
+      (true, true) => "unexplained"
+    }
+  }
+}
+
+fn compare_ranking(agent: TestClient, model: Model) {
+  var expected = List<(Int, Int, Text, Text)>()
+  for code in Code.all {
+    counted =
+      model.filed.filter(it => it.code == code and it.is_owed() and it.status is not :withdrawn)
+    for name in ["first_day", "last_day", "minimum", "shoes"] {
+      caused = counted.filter(it => missed(it.cart, it.settings).has(name))
+      cents = caused.sum(it => it.dollars_off() * 100)
+      if not caused.is_empty() { expected.push((caused.size, cents, code.text(), name)) }
+    }
+  }
+
+  ranked = agent.send(Server.mismatches.ranking()).ranked
+  expect ranked.map(it => (it.complaints, it.discounts.units, copy it.code, it.condition.id()))
+    == expected.sorted_by(it => (-it.0, -it.1))
+}
+
+fn compare_totals(agent: TestClient, model: Model) {
+  totals = agent.send(Server.queue.list(none, Query {})).totals
+  waiting = model.filed.filter(it => it.status is :waiting)
+  owed = waiting.filter(it => it.is_owed())
+  expect totals.waiting == waiting.size and totals.waiting_owed == owed.size
+  expect totals.still_owed == dollars(owed.sum(it => it.dollars_off()))
+  expect totals.granted == dollars(model.filed.sum(it => it.dollars_granted))
+}
+
+fn play_both(advert: Record, settings: Limits, actions: [Action]) {
+  play(() => {
+    clients = [joined("ann"), invited("gus", :agent).0, invited("lee", :lead).0]
+    var model = Model { adverts: [], settings: [] }
+    for code in Code.all {
+      new = NewPromotion {
+        code: code.text(),
+        title: "Sale",
+        advert: advert.advert(),
+        settings: settings.terms(),
+      }
+
+      _ = clients[Int(Person.lee)].send(Server.promotions.add(new))
+      model.adverts.push(calendar(advert))
+      model.settings.push(calendar(settings))
+    }
+
+    for action in actions {
+      if action is :withdraw(_, _) | :decide(_, _, _) and model.filed.is_empty() { continue }
+      was_accepted = is_accepted(clients, model, action)
+      expect was_accepted == model.apply(action)
+      for person in Person.all { compare_reports(clients[Int(person)], person, model) }
+      compare_ranking(clients[Int(Person.gus)], model)
+    }
+
+    compare_findings(clients[Int(Person.gus)], model)
+    compare_totals(clients[Int(Person.gus)], model)
+  })
+}
+
+type Actions = List<Action> where it.size <= 20
+
+test "the server agrees with a plain model of the desk" (
+  advert: Record,
+  settings: Limits,
+  actions: Actions,
+) with scenarios {
+  set_time_limit(5m)
+
+  // The second time through brings repeats, and decisions about what has been revised.
+  play_both(advert, settings, actions + actions)
+}
