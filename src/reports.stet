@@ -55,9 +55,30 @@ fn explain(db: State, number: Int, saved: Complaint) -> Explanation {
 
 // The newest comes first.
 export query mine(user: User, db: State) -> List<Explanation> {
+  // It has every report of theirs, and nobody else's.
+  claim succeeds
+  claim if succeeds {
+    every shown in result { is_own(db, user, shown) }
+  }
+
+  claim if succeeds {
+    every number: Int {
+      if db.complaints.row(number)?.owner == user.id {
+        any shown in result { shown.number == number }
+      }
+    }
+  }
+
   access.own_numbers(db, user)
     .reversed()
     .map(number => { explain(db, number, access.own_complaint(db, user, number)) })
+}
+
+spec fn is_own(db: State, user: User, shown: Explanation) -> Bool {
+  db.complaints.row(shown.number)?.owner == user.id
+    and state.contents(db.complaints.row(shown.number)) is some(saved)
+    and identical(shown.report, saved.report)
+    and shown.status == saved.status
 }
 
 export query one(user: User, db: State, number: Int) -> Explanation {
@@ -76,15 +97,22 @@ export mutation add(
   edit tx: Tx,
   new: NewReport,
 ) -> Int {
+  spec sent = Report {
+    code: codes.normalized(new.code),
+    basket: Basket { date: new.date, total: new.total, goods: new.goods },
+    comment: new.comment,
+    at: old tx.now,
+  }
+
+  // The rules would all hold if every report were turned away.
+  claim succeeds
+    == ((old db).promotions.row(sent.code) is not none
+      and new.date <= today.in_shop(sent.at, zone)
+      and not has_reported(old db, user.id, sent)
+      and reports_in_last_day(old db, user, sent.at) < 20)
+
   // What's saved is what the shopper sent, with the advert of its date.
   claim if succeeds {
-    spec sent = Report {
-      code: codes.normalized(new.code),
-      basket: Basket { date: new.date, total: new.total, goods: new.goods },
-      comment: new.comment,
-      at: tx.now,
-    }
-
     db.promotions.row(sent.code) is some(recorded)
       and identical(
         state.contents(db.complaints.row(result)),
@@ -103,7 +131,14 @@ export mutation add(
 
   basket = Basket { date: new.date, total: new.total, goods: new.goods }
   report = Report { code, basket, comment: new.comment, at: tx.now }
-  check_against_earlier(mine(user, db), report)
+  earlier = mine(user, db)
+  prove has_reported(db, user.id, report) == any it in earlier {
+    it.status is not :withdrawn and it.report.is_about_same_basket(report)
+  }
+
+  prove reports_in_last_day(db, user, report.at)
+    == earlier.count(it => report.at - it.report.at < 24h)
+  check_against_earlier(earlier, report)
 
   number = state.first_number + db.complaints.size()
   complaint = Complaint { report, advert: promotion.adverts.on(basket.date) }
@@ -112,8 +147,32 @@ export mutation add(
   number
 }
 
+spec fn has_reported(db: State, shopper_id: Str, report: Report) -> Bool {
+  any number: Int {
+    db.complaints.row(number)?.owner == shopper_id
+      and state.contents(db.complaints.row(number)) is some(earlier)
+      and earlier.status is not :withdrawn
+      and earlier.report.code == report.code
+      and earlier.report.basket.date == report.basket.date
+      and earlier.report.basket.total == report.basket.total
+  }
+}
+
+spec fn reports_in_last_day(db: State, user: User, now: Moment) -> Int {
+  access.own_numbers(db, user).count(
+    number => state.contents(db.complaints.row(number)) is some(earlier)
+      and now - earlier.report.at < 24h
+  )
+}
+
 // This takes no Seen, since it's refused if the team has decided meanwhile.
 export mutation withdraw(user: User, edit db: State, edit tx: Tx, number: Int) {
+  spec was = (old db).complaints.row(number)
+  claim succeeds == (was?.owner == user.id and state.contents(was)?.status == :waiting)
+  claim if succeeds {
+    state.contents(db.complaints.row(number))?.status == :withdrawn
+  }
+
   var saved = access.own_complaint(db, user, number)
   if saved.status is not :waiting {
     fail calls.invalid("This report has already been {saved.status.name}.")
@@ -127,6 +186,11 @@ export mutation withdraw(user: User, edit db: State, edit tx: Tx, number: Int) {
 const most_per_day = 20
 
 fn check_against_earlier(earlier: [Explanation], report: Report) {
+  claim succeeds
+    == (earlier.count(it => report.at - it.report.at < 24h) < 20 and every it in earlier {
+      it.status is :withdrawn or not it.report.is_about_same_basket(report)
+    })
+
   // Two complaints about one basket could each be granted.
   repeated = earlier.first_where(
     it => it.status is not :withdrawn and it.report.is_about_same_basket(report)
