@@ -17,6 +17,9 @@ pub table Role.rank(self) -> Int {
   :admin   => 5
 }
 
+// The rules and the checks both go by these ranks, and someone who joins has the rank 0.
+claim 0 == Role.shopper.rank() < Role.agent.rank() < Role.lead.rank() < Role.admin.rank()
+
 pub fn with_rank(rank: Int) -> Role {
   Role.all.filter(role => role.rank() <= rank).max_by(role => role.rank()) else :shopper
 }
