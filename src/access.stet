@@ -111,6 +111,13 @@ pub fn CaseFile.finding(self) -> Finding {
 }
 
 pub fn case_file(db: State, team: Team, number: Int) -> CaseFile {
+  claim if succeeds {
+    result.number == number
+      and db.complaints.row(number)?.owner == result.shopper_id
+      and identical(some(result.complaint), state.contents(db.complaints.row(number)))
+      and state.contents(db.settings_found.row(number))?.terms == result.settings
+  }
+
   stored =
     db.complaints.get(number) else fail calls.not_found("There's no complaint with that number.")
   found = db.settings_found.get(number) else panic("it's saved along with the complaint")

@@ -41,11 +41,27 @@ export mutation decide(
   decision: Decision,
   message: Comment,
 ) {
+  // What's saved is the decision that was asked for, and the finding is left alone.
+  spec decided = seen.value.number
+  claim if succeeds {
+    state.contents((old db).complaints.row(decided)) is some(was)
+      and state.contents(db.complaints.row(decided)) is some(now)
+      and identical(now.report, was.report)
+      and identical(now.advert, was.advert)
+      and now.is_owed() == was.is_owed()
+      and now.amount_granted
+        == (if decision is :grant { now.discount() } else { was.amount_granted })
+      and match decision {
+        :grant => now.status is :granted and was.status is :waiting
+        :refuse => now.status is :refused and (access.is_lead(user) or not was.is_owed())
+        :reopen => now.status is :waiting
+      }
+  }
+
   // One mail goes to the complaint's own shopper, and is made from the row that they may read.
   claim if succeeds {
-    decision_mail.announce.calls.size == 1 and every decision_mail.announce(_, notice) returned _ {
-      is_notice_of(db, seen.value.number, notice)
-    }
+    decision_mail.announce.calls.size == 1
+      and every decision_mail.announce(_, notice) returned _ { is_notice_of(db, decided, notice) }
   }
 
   (team, number) = (access.team(user), seen.value.number)

@@ -78,10 +78,15 @@ spec fn is_own(db: State, user: User, shown: Explanation) -> Bool {
   db.complaints.row(shown.number)?.owner == user.id
     and state.contents(db.complaints.row(shown.number)) is some(saved)
     and identical(shown.report, saved.report)
+    and identical(shown.advert, saved.advert)
+    and shown.is_owed == saved.is_owed()
     and shown.status == saved.status
 }
 
 export query one(user: User, db: State, number: Int) -> Explanation {
+  claim succeeds == (db.complaints.row(number)?.owner == user.id)
+  claim if succeeds { result.number == number and is_own(db, user, result) }
+
   explain(db, number, access.own_complaint(db, user, number))
 }
 
