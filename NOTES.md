@@ -25,7 +25,7 @@ Each role can do all that the ones above it can.
 2. Shoppers see only the advertised terms. They never see a promotion's settings, the team's notes or another shopper's report.
 3. Fixing a promotion's settings never changes the finding on an earlier complaint.
 4. A finding lists every condition that the basket failed, and no other.
-5. Once a complaint is marked as owed, it stays owed.
+5. Once a complaint is marked as owed, it stays owed. It has the terms and the offer of the advert in force on its date, unless that would take "owed" away. If a revised advert makes a refused complaint owed, it's reopened.
 6. What a shopper reported is never changed or deleted, and nobody reports in someone else's name.
 7. Only the team grants or refuses, and nobody decides their own complaint.
 8. Only a lead can refuse a discount that's owed, or reopen a refusal. A lead's own refusal is only reopened by another lead, or by a revised advert that makes it owed.
@@ -36,9 +36,9 @@ Each role can do all that the ones above it can.
 - Dates are on the shop's calendar. A promotion's first and last days both count, and so does a total of exactly the minimum.
 - Amounts are in US dollars, up to 1,000,000. A percentage is rounded to the nearest cent, with half a cent going to the shopper. A fixed discount stops at the basket's total.
 - Codes ignore capitals, and spaces at either end. Shoppers can't list them, but reporting one shows its advertised terms.
-- A version of an advert or of the settings is in force from its own date until the next one's. The first covers all earlier dates. An advert can be scheduled, but settings can't.
+- A version of an advert or of the settings is in force from its own date until the next one's. The first covers all earlier dates, and a second from the same date takes the other's place. An advert can be scheduled, but settings can't.
 - On the day that the settings changed, a basket that only the older ones would refuse is checked against those.
-- If a revised advert makes a refused complaint owed, it's reopened. A revised offer changes the discount that's shown, but not an amount that has been granted.
+- A revised offer changes the discount that's shown, but not an amount that has been granted.
 - A basket that met both the advert and the settings is still owed, and its cause is shown as unknown.
 - An agent may grant a discount that isn't owed, as goodwill. Its finding stays as it was.
 - A report can't be for a date to come. A shopper can't repeat a code, date and total unless they've withdrawn the earlier report, and can make 20 reports in 24 hours.

@@ -15,26 +15,43 @@ Open http://127.0.0.1:8081, sign in as that admin and record a promotion. Invite
 
 ## What's proved
 For every mutation, and checked again as each change is saved (src/rules.stet):
-- A basket that meets the advert in force on its date is marked as owed, even if that advert is recorded after the complaint. Once owed, it stays owed.
-- A complaint's copy of the settings never changes, and its copy of the advert only changes when that promotion gets a new version of its advert.
+- A basket that meets the advert in force on its date is marked as owed, even if that advert is recorded after the complaint. No other basket becomes owed. Once owed, it stays owed.
+- A complaint has the terms and the offer of the advert in force on its date. It only keeps an older one if the new one would take back what's owed. A version for other dates doesn't change it.
+- Every complaint has a copy of the settings that its basket ran into, and that copy never changes.
 - A report is never changed, deleted or made in someone else's name.
 - Only the team grants or refuses, and never their own complaint. Only a lead or an admin refuses what's owed, reopens a refusal or records a promotion.
-- A grant is for the discount that the complaint shows, and is final.
+- A refusal is reopened if a revised advert makes it owed. That's the only way for a lead to reopen their own.
+- A grant is for the complaint's own offer on its own total, and is final.
+- No version of an advert or of the settings is rewritten, and a promotion that has complaints isn't deleted.
 
 For every input:
-- A finding lists just the conditions that the basket failed, as advertised and as set up, and the settings have no say in whether it's owed (share/checking.stet, src/finding.stet).
-- A discount is right to the cent, and is never more than the basket (share/advert.stet).
-- The two queries that show shoppers their reports give the same answer whatever the settings and the team's notes are. An existing finding is the same whatever the settings become (src/independence.stet).
+- A report is accepted just if its code is recorded, its date has come, it isn't a repeat and its shopper is under the daily limit. It's saved as it was sent. A shopper can withdraw just their own waiting reports (src/reports.stet).
+- A decision is saved as it was asked for, and leaves the finding alone (src/decisions.stet).
+- A finding lists just the conditions that the basket failed, as advertised and as set up. Its causes are those that were met as advertised and failed as set up, once each. The cause is only unknown if the basket met both, and the settings have no say in whether it's owed (share/checking.stet, src/finding.stet).
+- A complaint is checked against the settings of its date. It's checked against the day before's just if the settings changed that day, and only the older ones refuse it (src/finding.stet).
+- An existing finding is the same whatever the settings become (src/independence.stet).
+- A discount is right to the cent, and is never more than the basket (share/advert.stet, src/complaint.stet).
+- Of the complaints that the ranking is given, those that count against a setting are just the ones that it refused, and that are owed and not withdrawn. The ranking has the highest count first (src/mismatches.stet).
 
-The proofs take Stet's store and sign-in on trust.
+That shoppers learn nothing of the settings or the team's notes (src/independence.stet, src/independent_writes.stet):
+- Those make no difference to the reply or the refusal when a shopper reads, lists, makes or withdraws a report. The reports that they're shown are their own.
+- Reporting, withdrawing, deciding and revising an advert copy none of them to a row that a shopper can read. Nor does recording a promotion, revising its settings or adding a note.
+- The mail about a decision is queued for that complaint's shopper, and is made from the row that they may read (src/decisions.stet). The compiler checks that the code which sends it opens no private row.
+
+## Where the proofs stop
+- They take Stet's store, its queue of mail and its sign-in on trust, and say nothing of timing or of a call that panics.
+- The rules are proved of this release's changes. Rows that an earlier release saved are checked at the first start instead, against `invariants` in src/rules.stet. That can't tell whether an older complaint copied the right day's settings.
+- The proofs about secrets cover the routes that are named above, so a new route needs its own.
+- Nothing stops the team from typing the settings into a message or a promotion's name. Reports are numbered in order, so a shopper can tell how many others have been made.
 
 ## What's only tested
-- That a new complaint copies the right day's settings, and isn't marked as owed if it missed the advert.
-- That a discount is worked out from the complaint's own offer and total.
-- That no other route shows a shopper the settings, a note or someone else's report. Those rows are private, and src/access.tests tries the routes as an outsider. Nothing stops an agent from typing the settings into a message.
-- The ranking of mismatches, the desk's totals and filters, the mail, and all that the page shows.
+- That the team's decisions and revisions are accepted when they should be, and that a revision is saved as it was asked for.
+- That the ranking is given each promotion's complaints and shows every count, its amounts and its ties, and the desk's totals. src/desk_model.tests compares these, and those decisions and revisions, with a plain model on generated histories.
+- That no other route shows a shopper the settings, a note or someone else's report. Those rows are private, and src/access.tests tries the routes as an outsider.
+- How a typed code is tidied, and which day it is in the shop. The claims use the same helpers as the code for those.
+- Whether a mismatch still has an effect, the desk's filters, the mail's words and its delivery, and all that the page shows.
 
-The desk and the ranking read every complaint. With 20,000 of them, each took about 35 ms in a trial by hand.
+The desk and the ranking read every complaint. With 20,000 of them, each took about 35 ms in a trial by hand. Correcting the advert of all 20,000 took about a quarter of a second.
 
 ## The code
 - share/ has terms, baskets and the check itself, which both sides use.
