@@ -69,6 +69,7 @@ pub fn deciding_has_no_settings(
 
   first = outcome(() => decisions.decide(user, edit db, edit tx, seen, decision, message))
   second = outcome(() => decisions.decide(user, edit twin, edit tx, seen, decision, message))
+  prove identical(first, second)
   proof_only(identical(first, second) and look_alike(db, twin))
 }
 

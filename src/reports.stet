@@ -175,8 +175,17 @@ export mutation withdraw(user: User, edit db: State, edit tx: Tx, number: Int) {
   spec was = (old db).complaints.row(number)
   claim succeeds == (was?.owner == user.id and state.contents(was)?.status == :waiting)
   claim if succeeds {
-    state.contents(db.complaints.row(number))?.status == :withdrawn
+    state.contents(was) is some(earlier)
+      and state.contents(db.complaints.row(number)) is some(now)
+      and now.status is :withdrawn
+      and identical(now.report, earlier.report)
+      and identical(now.advert, earlier.advert)
+      and now.is_owed() == earlier.is_owed()
+      and now.amount_granted == earlier.amount_granted
   }
+
+  claim identical(db, State { ..old db, complaints: db.complaints })
+  claim db.complaints.differs_only_at(old db.complaints, number)
 
   var saved = access.own_complaint(db, user, number)
   if saved.status is not :waiting {
