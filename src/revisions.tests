@@ -6,10 +6,11 @@ import ../share/terms { Amount, Terms }
 import ./account { joined }
 import ./cases
 import ./fixtures {
-  day, decide, fix_settings, lead_with_sale, report_of, table_rows, spring_advert, spring_settings,
-  toys,
+  add_promotion, day, decide, fix_settings, lead_with_sale, report_of, table_rows, spring_advert,
+  spring_settings, toys,
 }
 import ./main { play }
+import ./mismatches
 import ./people { invited }
 import ./promotions
 import ./reports
@@ -51,6 +52,21 @@ test "a complaint that comes after a fix is checked against the settings of its 
     })
 
     expect verdicts == ["wrong_settings", "wrong_settings", "unexplained"]
+  })
+}
+
+test "settings that were broken and mended within a day are blamed for that day" with scenarios {
+  play(() => {
+    ((lee, _), ann) = (invited("lee", :lead), joined("ann"))
+    (right, today) = (spring_advert().terms, Revision.change_from(day("2027-03-01")))
+    add_promotion(lee, "SPRING20", right)
+    breaking = Edit.of(right, spring_settings())
+    _ = lee.send(Server.revisions.revise_settings("SPRING20", today, breaking))
+    fix_settings(lee, today)
+
+    number = ann.send(Server.reports.add(report_of(toys(45, on: "2027-03-01"))))
+    expect lee.send(Server.cases.one(number)).finding.verdict is :wrong_settings
+    expect lee.send(Server.mismatches.ranking()).ranked.map(it => it.condition.id()) == ["minimum"]
   })
 }
 
