@@ -3,10 +3,17 @@
 import time { Date }
 
 // `since` is the first day on which it's in force, or none if that's from the beginning.
-pub data Version<T: Owned> { since: Date?, value: T, author_id: Text, recorded_at: Moment }
+pub data Version<T: Owned> {
+  since: Date?,
+  value: T,
+  author_id: Text,
+  recorded_at: Moment,
+  began_during_day: Bool = false,  // so what it replaced was in force earlier that day
+}
 
 // The versions are in the order that they were recorded. Each lasts until a later `since` comes.
-// If two have the same `since`, the second is a correction, and takes the place of the first.
+// If two have the same `since`, the second takes the place of the first. It's a correction, unless
+// it began during that day.
 pub data History<T: Owned> { versions: List<Version<T>> }
   where versions.size > 0 and versions[0].since is none
 
@@ -55,6 +62,14 @@ pub fn History.on<T: Owned + Copy>(self, day: Date) -> T {
   claim identical(result, @versions[@position_on(day)].value)
 
   @versions[@position_on(day)].value
+}
+
+// Whether that version was a mistake in our record, and so was never really in force.
+pub fn History.is_corrected<T: Owned>(self, position: Size) -> Bool {
+  require position < @versions.size
+
+  since = @versions[position].since
+  @versions[position + 1..].first_where(later => later.since == since)?.began_during_day == false
 }
 
 // The version that begins last, even if its day hasn't come.

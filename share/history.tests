@@ -28,3 +28,13 @@ test "a history has grown if it still begins with all of its earlier versions" {
   expect not history_of("first", []).has_grown_from(earlier)
   expect not history_of("first", [(march(11), "second"), (none, "third")]).has_grown_from(earlier)
 }
+
+test "a version is only corrected by the next one from its date" {
+  var history =
+    history_of("first", [(march(10), "typo"), (march(12), "other"), (march(10), "morning")])
+  for (value, began_during_day) in [("typo", true), ("evening", false)] {
+    history.versions.push(Version { ..history.versions[1], value, began_during_day })
+  }
+
+  expect [0, 1, 2, 3, 4, 5].filter(position => history.is_corrected(position)) == [1, 4]
+}

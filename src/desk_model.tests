@@ -31,12 +31,15 @@ data Limits { starts_late: Bool, ends_early: Bool, minimum: Level, excludes_shoe
 
 data Record { limits: Limits, is_half_price: Bool }
 
+// How a version is recorded for a day that already has one.
+type Repeat = correction | further_change
+
 type Action =
   | report(Person, Code, Cart)
   | withdraw(Person, which: u8)
   | decide(Person, which: u8, Decision)
-  | advertise(Code, since: Day?, Record)
-  | set_up(Code, since: Day?, Limits)
+  | advertise(Code, since: Day?, Repeat, Record)
+  | set_up(Code, since: Day?, Repeat, Limits)
 
 // ## The model
 
@@ -71,6 +74,9 @@ fn Calendar.set_from<T: Owned + Copy>(edit self, first: Int, value: T) {
 data Model {
   adverts: List<Calendar<Record>>,
   settings: List<Calendar<Limits>>,
+
+  // Settings that were live for a while, and were changed again on the day that they began.
+  short_lived: List<(Code, Int, Limits)> = [],
   filed: List<Filed> = [],
 }
 
@@ -101,13 +107,20 @@ fn Model.apply(edit self, action: Action) -> Bool {
       true
     }
     :decide(by, which, decision) => @filed[which % @filed.size].decide(by, decision)
-    :advertise(code, since, record) => @advertise(code, since else 20, record)
-    :set_up(code, since, limits) => {
-      if @settings[Int(code)].on[since else 20] == limits { return false }
-      @settings[Int(code)].set_from(since else 20, limits)
-      true
-    }
+    :advertise(code, since, _, record) => @advertise(code, since else 20, record)
+    :set_up(code, since, repeat, limits) => @set_up(code, since else 20, repeat, limits)
   }
+}
+
+fn Model.set_up(edit self, code: Code, first: Int, repeat: Repeat, limits: Limits) -> Bool {
+  replaced = @settings[Int(code)].on[first]
+  if replaced == limits { return false }
+  if repeat is :further_change and first > 20 and @settings[Int(code)].first_days.has(first) {
+    @short_lived.push((code, first, replaced))
+  }
+
+  @settings[Int(code)].set_from(first, limits)
+  true
 }
 
 fn Model.report(edit self, by: Person, code: Code, cart: Cart) -> Bool {
@@ -117,10 +130,15 @@ fn Model.report(edit self, by: Person, code: Code, cart: Cart) -> Bool {
     if is_same and it.status is not :withdrawn { return false }
   }
 
+  // Of all the settings that were live that day, it ran into the last that would refuse it.
   set_up = @settings[Int(code)].on
-  (new, older) = (set_up[cart.date], set_up[cart.date - 1])
-  only_older_refuses = missed(cart, new).is_empty() and not missed(cart, older).is_empty()
-  settings = if only_older_refuses { older } else { new }
+  var that_day: List<Limits> = [set_up[cart.date - 1]]
+  for (its_code, date, limits) in @short_lived {
+    if its_code == code and date == cart.date { that_day.push(limits) }
+  }
+
+  that_day.push(set_up[cart.date])
+  settings = that_day.last_where(it => not missed(cart, it).is_empty()) else set_up[cart.date]
   @filed.push(Filed { by, code, cart, advert: @adverts[Int(code)].on[cart.date], settings })
   true
 }
@@ -177,9 +195,12 @@ fn Record.advert(self) -> Advert {
 }
 
 // Returns the revision that sets a record from that day, and the value that its form begins from.
-fn Calendar.revising<T: Owned + Copy>(self, since: Day?) -> (Revision, T) {
+fn Calendar.revising<T: Owned + Copy>(self, since: Day?, repeat: Repeat) -> (Revision, T) {
   first = since else return (:correction_of(none), @on[20])
-  if @first_days.has(first) { return (:correction_of(february(first)), @on[first]) }
+  if repeat is :correction and @first_days.has(first) {
+    return (:correction_of(february(first)), @on[first])
+  }
+
   (:change_from(february(first)), @on[24])
 }
 
@@ -200,13 +221,13 @@ fn send(clients: [TestClient], model: Model, action: Action) {
       clients[Int(by)].send(Server.reports.withdraw(1001 + Int(which) % model.filed.size))
     :decide(by, which, decision) =>
       decide(clients[Int(by)], 1001 + Int(which) % model.filed.size, decision, message: "Because.")
-    :advertise(code, since, record) => {
-      (revision, shown) = model.adverts[Int(code)].revising(since)
+    :advertise(code, since, repeat, record) => {
+      (revision, shown) = model.adverts[Int(code)].revising(since, repeat)
       change = Edit.of(shown.advert(), record.advert())
       _ = lee.send(Server.revisions.revise_advert(code.text(), revision, change))
     }
-    :set_up(code, since, limits) => {
-      (revision, shown) = model.settings[Int(code)].revising(since)
+    :set_up(code, since, repeat, limits) => {
+      (revision, shown) = model.settings[Int(code)].revising(since, repeat)
       change = Edit.of(shown.terms(), limits.terms())
       _ = lee.send(Server.revisions.revise_settings(code.text(), revision, change))
     }
@@ -322,4 +343,22 @@ test "the server agrees with a plain model of the desk" (
 
   // The second time through brings repeats, and decisions about what has been revised.
   play_both(advert, settings, actions + actions)
+}
+
+type Changes = List<(Repeat, Limits)> where it.size <= 5
+
+// A history of any actions seldom has several changes on one day.
+test "a complaint blames settings that refused it at any time on its day" (
+  settings: Limits,
+  changes: Changes,
+) with scenarios {
+  set_time_limit(5m)
+  var actions = changes.map(((repeat, limits)) => Action.set_up(:spring, 22, repeat, limits))
+  for date in 22..=23 {
+    actions.push(:report(:ann, :spring, Cart { date, total: 2, has_shoes: false }))
+    actions.push(:report(:ann, :spring, Cart { date, total: 3, has_shoes: true }))
+  }
+
+  open_to_all = Limits { starts_late: false, ends_early: false, minimum: 1, excludes_shoes: false }
+  play_both(Record { limits: open_to_all, is_half_price: true }, settings, actions)
 }

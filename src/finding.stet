@@ -1,4 +1,5 @@
 // What the settings have to do with a complaint. Only the team sees any of this.
+import time { Date }
 import ../share/basket { Basket }
 import ../share/checking
 import ../share/checking { Condition }
@@ -75,6 +76,13 @@ pub fn settings_at_checkout(settings: History<Terms>, basket: Basket) -> Terms {
     else => identical(result, current)
   }
 
+  // The cause is never unknown if settings that were live for part of that day refuse the basket.
+  claim every i, version in settings.versions {
+    if went_live_on(settings, i, basket.date) and not checking.meets(basket, version.value) {
+      not checking.meets(basket, result)
+    }
+  }
+
   // Settings that had been replaced before that day are never blamed.
   claim identical(result, current)
     or any version in settings.versions { version.since == basket.date }
@@ -86,4 +94,10 @@ pub fn settings_at_checkout(settings: History<Terms>, basket: Basket) -> Terms {
   }
 
   that_day
+}
+
+spec fn went_live_on(settings: History<Terms>, position: Int, day: Date) -> Bool {
+  0 <= position < settings.versions.size
+    and settings.versions[position].since == day
+    and not settings.is_corrected(position)
 }

@@ -41,7 +41,7 @@ export mutation revise_settings(
 
   var settings = access.settings(db, team, code)
   version = next_version(settings, revision, change, tx)
-  settings.versions.push(version)
+  settings.versions.push(Version { ..version, began_during_day: revision is :change_from(_) })
   db.settings.put(code, state.for_team(settings))
   version.value
 }
