@@ -28,7 +28,7 @@ For every input:
 - A report is accepted just if its code is recorded, its date has come, it isn't a repeat and its shopper is under the daily limit. It's saved as it was sent. A shopper can withdraw just their own waiting reports (src/reports.stet).
 - A decision is saved as it was asked for, and leaves the finding alone (src/decisions.stet).
 - A finding lists just the conditions that the basket failed, as advertised and as set up. Its causes are those that were met as advertised and failed as set up, once each. The cause is only unknown if the basket met both, and the settings have no say in whether it's owed (share/checking.stet, src/finding.stet).
-- A complaint is checked against the settings of its date. It's checked against the day before's just if the settings changed that day, and only the older ones refuse it (src/finding.stet).
+- A complaint is checked against the settings of its date. If they changed that day, it's checked against the last that were live that day and refuse it, so its cause is only unknown if none does (src/finding.stet).
 - An existing finding is the same whatever the settings become (src/independence.stet).
 - A discount is right to the cent, and is never more than the basket (share/advert.stet, src/complaint.stet).
 - Of the complaints that the ranking is given, those that count against a setting are just the ones that it refused, and that are owed and not withdrawn. The ranking has the highest count first (src/mismatches.stet).

@@ -1,5 +1,4 @@
 // What the settings have to do with a complaint. Only the team sees any of this.
-import time { Date }
 import ../share/basket { Basket }
 import ../share/checking
 import ../share/checking { Condition }
@@ -62,25 +61,35 @@ table verdict(meets_advert: Bool, meets_settings: Bool) -> Verdict {
   false | _     => :terms_not_met
 }
 
-// The settings that the basket ran into. On the day of a change the checkout had two, and a report
-// doesn't give the time. The shopper was refused, so if only the older ones would have done that,
-// it was those.
+// The settings that the basket ran into. On the day of a change the checkout had several, and a
+// report doesn't give the time. The shopper was refused, so it was the last that would have done
+// so.
 pub fn settings_at_checkout(settings: History<Terms>, basket: Basket) -> Terms {
   spec current = settings.on(basket.date)
+  spec overnight = settings.on(basket.date.plus_days(-1) else basket.date)
 
   // Settings that refuse the basket on its own date are never passed over.
   claim if not checking.meets(basket, current) { identical(result, current) }
-  claim match basket.date.plus_days(-1) {
-    some(eve) if checking.meets(basket, current) and not checking.meets(basket, settings.on(eve)) =>
-      identical(result, settings.on(eve))
-    else => identical(result, current)
+
+  // Otherwise it's the last that went live that day and refuse it, or else the day before's.
+  claim if checking.meets(basket, current) {
+    every i, version in settings.versions {
+      if refused_for_a_while(settings, i, basket) and every later in i + 1..settings.versions.size {
+        not refused_for_a_while(settings, later, basket)
+      } {
+        identical(result, version.value)
+      }
+    }
+  }
+
+  claim if checking.meets(basket, current)
+      and every i in 0..settings.versions.size { not refused_for_a_while(settings, i, basket) } {
+    identical(result, if checking.meets(basket, overnight) { current } else { overnight })
   }
 
   // The cause is never unknown if settings that were live for part of that day refuse the basket.
-  claim every i, version in settings.versions {
-    if went_live_on(settings, i, basket.date) and not checking.meets(basket, version.value) {
-      not checking.meets(basket, result)
-    }
+  claim every i in 0..settings.versions.size {
+    if refused_for_a_while(settings, i, basket) { not checking.meets(basket, result) }
   }
 
   // Settings that had been replaced before that day are never blamed.
@@ -88,16 +97,23 @@ pub fn settings_at_checkout(settings: History<Terms>, basket: Basket) -> Terms {
     or any version in settings.versions { version.since == basket.date }
 
   that_day = settings.on(basket.date)
-  day_before = settings.on(basket.date.plus_days(-1) else basket.date)
-  if checking.meets(basket, that_day) and not checking.meets(basket, day_before) {
-    return day_before
+  if not checking.meets(basket, that_day) { return that_day }
+  for position, version in reverse settings.versions {
+    if version.since == basket.date
+        and not settings.is_corrected(position)
+        and not checking.meets(basket, version.value) {
+      return version.value
+    }
   }
 
-  that_day
+  day_before = settings.on(basket.date.plus_days(-1) else basket.date)
+  if checking.meets(basket, day_before) { that_day } else { day_before }
 }
 
-spec fn went_live_on(settings: History<Terms>, position: Int, day: Date) -> Bool {
+// Whether that version went live on the basket's date, and would refuse it.
+spec fn refused_for_a_while(settings: History<Terms>, position: Int, basket: Basket) -> Bool {
   0 <= position < settings.versions.size
-    and settings.versions[position].since == day
+    and settings.versions[position].since == basket.date
     and not settings.is_corrected(position)
+    and not checking.meets(basket, settings.versions[position].value)
 }

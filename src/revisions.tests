@@ -196,6 +196,25 @@ test "a lead fixes the settings, and the old ones stay on record" with scenarios
   })
 }
 
+test "settings that were changed again the same day aren't listed as a mistake"
+    with scenarios, test_tabs {
+  play(() => {
+    tab = lead_with_sale().open_tab("/promotions/SPRING20")
+    for (button, minimum) in [
+      ("Record new settings", "60"),
+      ("Record new settings", "4"),
+      ("Correct settings: From Mar 1, 2027", "40"),
+    ] {
+      tab.click(button)
+      tab.type("Set up minimum spend", minimum)
+      tab.click("Save settings")
+    }
+
+    expect tab.texts(css(".settings-record .badge"))
+      == ["In force", "Corrected", "Changed again that day"]
+  })
+}
+
 test "a lead schedules a new advert, and then corrects the first" with scenarios, test_tabs {
   play(() => {
     tab = lead_with_sale().open_tab("/promotions/SPRING20")

@@ -10,7 +10,8 @@ import ./account
 import ./state { State }
 import ./today
 
-pub type Validity = scheduled | current | past | corrected
+// One that was `changed_again` was only in force for part of its first day.
+pub type Validity = scheduled | current | past | changed_again | corrected
 
 pub data ListedVersion<T: Owned> {
   key position: Int,
@@ -55,8 +56,9 @@ fn list<T: Owned + Copy>(db: State, history: History<T>, day: Date) -> List<List
 
 fn validity<T: Owned>(history: History<T>, position: Size, day: Date) -> Validity {
   version = history.versions[position]
+  if history.is_corrected(position) { return :corrected }
   if history.versions[position + 1..].any(later => later.since == version.since) {
-    return :corrected
+    return :changed_again
   }
 
   if position == history.position_on(day) { return :current }

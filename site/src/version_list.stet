@@ -21,7 +21,7 @@ pub view VersionList<T: Owned + Copy>(
           <p>describe(version.value)</p>
           <small>"Recorded by {version.author}, {locale.date_time(version.recorded_at)}"</small>
         </div>
-        if may_correct and version.validity is not :corrected {
+        if may_correct and version.validity is :scheduled | :current | :past {
           <button
             class="small"
             aria-label="Correct {what}: {since_text(version.since)}"
@@ -45,6 +45,7 @@ view ValidityBadge(validity: Validity) {
     :scheduled => <span class="badge">"Scheduled"</span>
     :current => <span class="badge primary">"In force"</span>
     :past => {}
+    :changed_again => <span class="badge">"Changed again that day"</span>
     :corrected => <span class="badge">"Corrected"</span>
   }
 }
