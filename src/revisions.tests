@@ -233,6 +233,20 @@ test "a lead schedules a new advert, and then corrects the first" with scenarios
   })
 }
 
+test "a change to today's advert doesn't bring a scheduled one forward" with scenarios, test_tabs {
+  play(() => {
+    (lee, ann) = (lead_with_sale(), joined("ann"))
+    advertise_minimum(lee, :change_from(day("2027-03-10")), 40, 10)
+    expect not is_owed(ann, 15, "2027-03-01")
+    tab = lee.open_tab("/promotions/SPRING20")
+    tab.click("Record a new advert")
+    tab.click("Advertised to exclude Alcohol")
+    tab.click("Save advert")
+    shown = ann.send(Server.reports.one(1001))
+    expect not shown.is_owed and shown.advert.terms.excluded.has(:alcohol)
+  })
+}
+
 test "an agent sees both records, and no way to revise them" with scenarios, test_tabs {
   play(() => {
     _ = lead_with_sale()
@@ -254,5 +268,27 @@ test "a lead's open form doesn't undo another lead's fix" with scenarios, test_t
     tab.click("Save settings")
     expect lee.send(Server.promotions.one("SPRING20")).settings
       == Terms { ..spring_advert().terms, ends: day("2027-03-25") }
+  })
+}
+
+test "nor does it undo another lead's change while an advert is scheduled"
+    with scenarios, test_tabs {
+  play(() => {
+    (lee, (mo, _)) = (lead_with_sale(), invited("mo", :lead))
+    advertise_minimum(lee, :change_from(day("2027-03-10")), 40, 10)
+    (first, second) = (lee.open_tab("/promotions/SPRING20"), mo.open_tab("/promotions/SPRING20"))
+    for tab in [first, second] { tab.click("Record a new advert") }
+    first.type("Advertised last day", "2027-03-25")
+    second.type("Percent off", "25")
+    first.click("Save advert")
+    wait(5s)
+    second.click("Save advert")  // This press is stopped, to show Lee's change.
+    expect second.count(css("dialog.revision")) == 1
+    expect second.value("Advertised last day") == "2027-03-25"
+    second.click("Save advert")
+    expect lee.send(Server.promotions.one("SPRING20")).advert == Advert {
+      offer: :percent_off(25),
+      terms: Terms { ..spring_advert().terms, ends: day("2027-03-25") },
+    }
   })
 }
