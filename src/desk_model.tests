@@ -201,7 +201,7 @@ fn Calendar.revising<T: Owned + Copy>(self, since: Day?, repeat: Repeat) -> (Rev
     return (:correction_of(february(first)), @on[first])
   }
 
-  (:change_from(february(first)), @on[24])
+  (:change_from(february(first)), @on[first])
 }
 
 // `model` is from before the action.

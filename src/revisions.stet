@@ -33,6 +33,12 @@ export mutation revise_settings(
   // Nor do the settings go anywhere that a shopper can read.
   claim identical(db, State { ..old db, settings: db.settings })
 
+  claim if succeeds {
+    state.contents((old db).settings.row(code)) is some(was)
+      and state.contents(db.settings.row(code)) is some(now)
+      and is_revised(was, now, revision, change, result)
+  }
+
   team = access.team(user)
   team.check_is_lead()
   if revision is :change_from(day) and day > today.in_shop(tx.now, zone) {
@@ -54,6 +60,12 @@ export mutation revise_advert(
   revision: Revision,
   change: Edit<Advert>,
 ) -> Advert {
+  claim if succeeds {
+    (old db).promotions.row(code) is some(was)
+      and db.promotions.row(code) is some(now)
+      and is_revised(was.adverts, now.adverts, revision, change, result)
+  }
+
   team = access.team(user)
   team.check_is_lead()
   var promotion = access.promotion(db, team, code)
@@ -62,6 +74,33 @@ export mutation revise_advert(
   db.promotions.put(code, promotion)
   rechecks.recheck_all(edit db, team, code, promotion.adverts, tx)
   version.value
+}
+
+// One version is added, from the date that was asked for. Any day that it alters had just what the
+// lead was shown, and now has just what they typed.
+spec fn is_revised<T: Owned + Copy + Equal>(
+  was: History<T>,
+  now: History<T>,
+  revision: Revision,
+  change: Edit<T>,
+  saved: T,
+) -> Bool {
+  asked_for: Date? = match revision {
+    :change_from(day) => day
+    :correction_of(since) => since
+  }
+
+  now.versions.size == was.versions.size + 1
+    and now.versions[was.versions.size].since == asked_for
+    and now.versions[was.versions.size].value == saved
+    and every day: Date {
+      now.on(day) == was.on(day) or typed_over(change, was.on(day)) == now.on(day)
+    }
+}
+
+// This is none if the lead was shown something else.
+spec fn typed_over<T: Owned + Copy + Equal>(change: Edit<T>, recorded: T) -> T? {
+  change.over(recorded) catch _ { return none }
 }
 
 fn next_version<T: Owned + Copy + Equal>(
