@@ -36,7 +36,7 @@ Each role can do all that the ones above it can.
 - Dates are on the shop's calendar. A promotion's first and last days both count, and so does a total of exactly the minimum.
 - Amounts are in US dollars, up to 1,000,000. A percentage is rounded to the nearest cent, with half a cent going to the shopper. A fixed discount stops at the basket's total.
 - Codes ignore capitals, and spaces at either end. Shoppers can't list them, but reporting one shows its advertised terms.
-- A version of an advert or of the settings is in force from its own date until the next one's. The first covers all earlier dates, and a second from the same date takes the other's place. An advert can be scheduled, but settings can't.
+- A version of an advert or of the settings is in force from its own date until the next one's. The first covers all earlier dates, and a second from the same date takes the other's place. An advert can be scheduled, but settings can't. A new version's form begins from the one in force on its date.
 - On a day that the settings changed, a complaint is checked against the last settings of that day that would refuse it, counting those that the day began with. Settings that were corrected don't count, and only a day's last can be corrected. "Try a basket" always uses the day's last, so that a fix can be tried at once.
 - A revised offer changes the discount that's shown, but not an amount that has been granted.
 - A basket that met both the advert and the settings is still owed, and its cause is shown as unknown.

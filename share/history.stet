@@ -72,11 +72,6 @@ pub fn History.is_corrected<T: Owned>(self, position: Size) -> Bool {
   @versions[position + 1..].first_where(later => later.since == since)?.began_during_day == false
 }
 
-// The version that begins last, even if its day hasn't come.
-pub fn History.latest<T: Owned + Copy>(self) -> T {
-  @on(Date.of(9999, 12, 31) else panic("that's the last date"))
-}
-
 pub fn History.beginning_on<T: Owned + Copy>(self, since: Date?) -> T? {
   @versions.last_where(version => version.since == since)?.value
 }

@@ -18,7 +18,7 @@ test "a version is in force from its own first day until the next one's" {
 test "a correction replaces one period, and leaves the others alone" {
   history = history_of("typo", [(march(10), "second"), (none, "first")])
   expect history.on(march(9)) == "first" and history.on(march(10)) == "second"
-  expect history.beginning_on(none) == "first" and history.latest() == "second"
+  expect history.beginning_on(none) == "first"
 }
 
 test "a history has grown if it still begins with all of its earlier versions" {

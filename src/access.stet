@@ -51,6 +51,10 @@ pub fn promotion(db: State, _team: Team, code: Str) -> Promotion {
 }
 
 pub fn settings(db: State, team: Team, code: Str) -> History<Terms> {
+  claim if succeeds {
+    identical(some(result), state.contents(db.settings.row(code)))
+  }
+
   stored = db.settings.get(code) else fail no_such_promotion()
   read_for_team(team, stored)
 }

@@ -13,8 +13,8 @@ import ./state { State }
 import ./today
 
 // A correction mends our record of one period, which it names by its `since`. A change is something
-// that happened, and it begins from the latest version. The access test only finds a request for
-// both cases if they're in this order.
+// that happened, and it begins from the version in force on its date. The access test only
+// finds a request for both cases if they're in this order.
 pub type Revision = correction_of(Date?) | change_from(Date)
 
 export mutation revise_settings(
@@ -37,6 +37,7 @@ export mutation revise_settings(
     state.contents((old db).settings.row(code)) is some(was)
       and state.contents(db.settings.row(code)) is some(now)
       and is_revised(was, now, revision, change, result)
+      and now.versions.last()?.began_during_day == (revision is :change_from(_))
   }
 
   team = access.team(user)
@@ -47,7 +48,9 @@ export mutation revise_settings(
 
   var settings = access.settings(db, team, code)
   version = next_version(settings, revision, change, tx)
+  spec (recorded, typed) = (settings, version.value)
   settings.versions.push(Version { ..version, began_during_day: revision is :change_from(_) })
+  prove is_revised(recorded, settings, revision, change, typed)
   db.settings.put(code, state.for_team(settings))
   version.value
 }
@@ -109,15 +112,15 @@ fn next_version<T: Owned + Copy + Equal>(
   change: Edit<T>,
   tx: Tx,
 ) -> Version<T> {
-  (since, value, replaced) = match revision {
-    :change_from(day) => (some(day), change.over(history.latest()), history.on(day))
-    :correction_of(start) => {
-      recorded =
-        history.beginning_on(start) else fail calls.not_found("No version begins on that date.")
-      (start, change.over(recorded), recorded)
-    }
+  (since, replaced) = match revision {
+    :change_from(day) => (some(day), history.on(day))
+    :correction_of(start) => (
+      start,
+      history.beginning_on(start) else fail calls.not_found("No version begins on that date."),
+    )
   }
 
+  value = change.over(replaced)
   if value == replaced {
     fail calls.invalid("That's the same as what's already recorded.")
   }

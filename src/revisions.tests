@@ -14,6 +14,7 @@ import ./mismatches
 import ./people { invited }
 import ./promotions
 import ./reports
+import ./versions
 
 fn advertise_minimum(lead: TestClient, revision: Revision, was: Amount, now: Amount) {
   var before = spring_advert(), after = spring_advert()
@@ -290,5 +291,33 @@ test "nor does it undo another lead's change while an advert is scheduled"
       offer: :percent_off(25),
       terms: Terms { ..spring_advert().terms, ends: day("2027-03-25") },
     }
+  })
+}
+
+test "a new version begins from the terms of its own date, and keeps what's typed"
+    with scenarios, test_tabs {
+  (date, minimum) = each(("2027-02-19", "40.00"), ("2027-02-20", "30.00"), ("2027-03-10", "10.00"))
+  types_first = each(false, true)
+  play(() => {
+    lee = lead_with_sale()
+    advertise_minimum(lee, :change_from(day("2027-02-20")), 40, 30)
+    advertise_minimum(lee, :change_from(day("2027-03-10")), 30, 10)
+    tab = lee.open_tab("/promotions/SPRING20")
+    tab.click("Record a new advert")
+    if types_first { tab.type("Percent off", "25") }
+    tab.type("In force from", date)
+    if not types_first { tab.type("Percent off", "25") }
+    expect tab.value("Advertised minimum spend") == minimum and tab.value("Percent off") == "25"
+    tab.click("Save advert")
+
+    // They're asked to look again if the date has changed the fields.
+    is_asked = tab.screen().contains("Please check it and try again.")
+    expect is_asked == (date != "2027-02-20")
+    if is_asked { tab.click("Save advert") }
+    saved = lee.send(Server.versions.of("SPRING20")).adverts.first_where(it => it.position == 3)
+    expect saved is some(new)
+      and new.since == day(date)
+      and new.value.offer == :percent_off(25)
+      and "{new.value.terms.minimum}" == minimum
   })
 }

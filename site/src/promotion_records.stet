@@ -2,7 +2,7 @@
 import ../../share/terms { Terms }
 import ../../src/revisions { Revision }
 import ../../src/versions { Versions }
-import ./revision_dialogs { AdvertDialog, SettingsDialog, starting_point }
+import ./revision_dialogs { AdvertDialog, SettingsDialog }
 import ./version_list { VersionList }
 import ./wording
 
@@ -29,8 +29,13 @@ pub view AdvertRecord(code: Text, versions: Versions, is_lead: Bool) {
       }
     </VersionList>
   </section>
-  if @revising is some(revision) and starting_point(versions.adverts, revision) is some(saved) {
-    <AdvertDialog code={code} opened_as={revision} saved={saved} on.close={@revising = none}/>
+  if @revising is some(revision) {
+    <AdvertDialog
+      code={code}
+      opened_as={revision}
+      versions={versions.adverts}
+      on.close={@revising = none}
+    />
   }
 }
 
@@ -55,11 +60,11 @@ pub view SettingsRecord(code: Text, versions: Versions, advertised: Terms, is_le
       view describe(settings) { "{wording.summary(settings)}" }
     </VersionList>
   </section>
-  if @revising is some(revision) and starting_point(versions.settings, revision) is some(saved) {
+  if @revising is some(revision) {
     <SettingsDialog
       code={code}
       opened_as={revision}
-      saved={saved}
+      versions={versions.settings}
       advertised={advertised}
       on.close={@revising = none}
     />

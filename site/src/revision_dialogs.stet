@@ -10,17 +10,25 @@ import ./layout { Field }
 import ./terms_fields { OfferFields, TermsFields }
 import ./version_list { since_text }
 
-// What a revision's form begins from. A correction comes before its original in `versions`.
-pub fn starting_point<T: Owned + Copy>(versions: [ListedVersion<T>], revision: Revision) -> T? {
-  match revision {
-    :change_from(_) => versions.first()?.value
-    :correction_of(since) => versions.first_where(version => version.since == since)?.value
+// What a revision replaces, and so what its form begins from. In `versions` the one that begins
+// last comes first, and one that takes another's place comes before it.
+fn replaced<T: Owned + Copy>(versions: [ListedVersion<T>], revision: Revision) -> T {
+  found = match revision {
+    :change_from(day) => versions.first_where(version => (version.since else day) <= day)
+    :correction_of(since) => versions.first_where(version => version.since == since)
   }
+
+  found?.value else panic("the first version covers all earlier dates, and none is ever removed")
 }
 
-pub view AdvertDialog(code: Text, opened_as: Revision, saved: Advert, on.close) {
-  var draft = Draft.of(saved)
+pub view AdvertDialog(
+  code: Text,
+  opened_as: Revision,
+  versions: [ListedVersion<Advert>],
+  on.close,
+) {
   var revision = opened_as
+  var draft = Draft.of(replaced(versions, @revision))
 
   <dialog.AlertDialog class="revision" aria-label="Revise the advert" on.close={on.close()}>
     <form
@@ -48,12 +56,12 @@ pub view AdvertDialog(code: Text, opened_as: Revision, saved: Advert, on.close) 
 pub view SettingsDialog(
   code: Text,
   opened_as: Revision,
-  saved: Terms,
+  versions: [ListedVersion<Terms>],
   advertised: Terms,
   on.close,
 ) {
-  var draft = Draft.of(saved)
   var revision = opened_as
+  var draft = Draft.of(replaced(versions, @revision))
 
   <dialog.AlertDialog class="revision" aria-label="Revise the settings" on.close={on.close()}>
     <form
