@@ -1,0 +1,97 @@
+#!/usr/bin/env python3
+# Fills the built server with the largest complaints that it accepts, all about one code, and then
+# does the team's work. A request has limits on its memory and on how much it saves, and complaints
+# can't be deleted, so a route that went over one would be lost for good.
+import http.client, json, os, re, subprocess, time, uuid
+from concurrent.futures import ThreadPoolExecutor
+
+SHOPPERS, REPORTS_EACH, PASSWORD = 1_600, 20, "a-long-password"
+COMPLAINTS = SHOPPERS * REPORTS_EACH
+
+
+class Client:
+    def __init__(self):
+        self.connection = http.client.HTTPConnection("127.0.0.1", int(os.environ["PORT"]), timeout=60)
+        self.cookies = {}
+
+    def call(self, path, **arguments):
+        headers = {
+            "content-type": "application/json",
+            "idempotency-key": uuid.uuid4().hex,
+            "cookie": "; ".join(self.cookies.values()),
+        }
+        body = json.dumps(arguments, ensure_ascii=False).encode()
+        self.connection.request("POST", f"/_calls/{path}", body, headers)
+        reply = self.connection.getresponse()
+        text = reply.read()
+        assert reply.status < 300, f"{path}: {reply.status} {text[:200]}"
+        for cookie in reply.headers.get_all("set-cookie", []):
+            self.cookies[cookie.split("=")[0]] = cookie.split(";")[0]
+        return json.loads(text or "null")
+
+
+def signed_in(email):
+    client = Client()
+    client.call("account/sign_in", email=email, password=PASSWORD)
+    return client
+
+
+def eventually(attempt):
+    for _ in range(600):
+        try:
+            if result := attempt():
+                return result
+        except ConnectionError:
+            pass
+        time.sleep(0.1)
+    raise TimeoutError("the server didn't get there in a minute")
+
+
+def invitations():
+    with open("server.log") as log:
+        found = dict(re.findall(r"(s\d+@example\.com).*?/reset#([\w.-]+)", log.read(), re.S))
+    return found if len(found) == SHOPPERS else None
+
+
+def complain(email, code):
+    Client().call("reset/set_password", code=code, password=PASSWORD)
+    shopper = signed_in(email)
+    for total in range(45, 45 + REPORTS_EACH):
+        basket = {"date": "2020-01-02", "total": total, "goods": ["toys", "shoes"]}
+        shopper.call("reports/add", new={**basket, "code": "SALE", "comment": "😀" * 1_000})
+
+
+def check_desk():
+    admin = eventually(lambda: signed_in("admin@example.com"))
+    terms = {"starts": "2020-01-01", "minimum": 40, "excluded": []}
+    advert = {"offer": {"amount_off": 5}, "terms": terms}
+    settings = {**terms, "minimum": 500, "excluded": ["toys", "shoes"]}
+    admin.call("promotions/add", new={"code": "SALE", "title": "Sale", "advert": advert, "settings": settings})
+    for i in range(SHOPPERS):
+        admin.call("people/invite", name="😀" * 100, email=f"s{i}@example.com", role="shopper")
+    with ThreadPoolExecutor(4) as pool:
+        list(pool.map(complain, *zip(*eventually(invitations).items())))
+
+    admin = signed_in("admin@example.com")
+    assert admin.call("queue/list", query={})["page"]["total"] == COMPLAINTS
+    assert [it["complaints"] for it in admin.call("mismatches/ranking")["ranked"]] == [COMPLAINTS] * 3
+
+    change = {"was": advert, "now": {**advert, "offer": {"amount_off": 6}}}
+    admin.call("revisions/revise_advert", code="SALE", revision={"correction_of": None}, change=change)
+    assert admin.call("queue/list", query={})["totals"]["still_owed"] == 6 * COMPLAINTS
+
+
+server_settings = {
+    "ADMIN_EMAIL": "admin@example.com",
+    "ADMIN_PASSWORD": PASSWORD,
+    "SMTP": "log",
+    "MAIL_FROM": "app@example.com",
+    "SITE_URL": "https://app.example",
+}
+with open("server.log", "w") as log:
+    server = subprocess.Popen([os.environ["PROGRAM"]], env={**os.environ, **server_settings}, stdout=log, stderr=log)
+try:
+    check_desk()
+finally:
+    server.terminate()
+    server.wait()
