@@ -1,12 +1,14 @@
 #!/usr/bin/env python3
 # Fills the built server with the largest complaints that it accepts, all about one code, and then
-# does the team's work. A request has limits on its memory and on how much it saves, and complaints
+# tries every query. A request has limits on its memory and on how much it saves, and complaints
 # can't be deleted, so a route that went over one would be lost for good.
 import http.client, json, os, re, subprocess, time, uuid
 from concurrent.futures import ThreadPoolExecutor
+from pathlib import Path
 
 SHOPPERS, REPORTS_EACH, PASSWORD = 1_600, 20, "a-long-password"
 COMPLAINTS = SHOPPERS * REPORTS_EACH
+called = set()
 
 
 class Client:
@@ -15,6 +17,7 @@ class Client:
         self.cookies = {}
 
     def call(self, path, **arguments):
+        called.add(path)
         headers = {
             "content-type": "application/json",
             "idempotency-key": uuid.uuid4().hex,
@@ -72,13 +75,35 @@ def check_desk():
     with ThreadPoolExecutor(4) as pool:
         list(pool.map(complain, *zip(*eventually(invitations).items())))
 
-    admin = signed_in("admin@example.com")
+    admin, shopper = signed_in("admin@example.com"), signed_in("s0@example.com")
     assert admin.call("queue/list", query={})["page"]["total"] == COMPLAINTS
+    for order in ["code", "-total", "verdict", "status"]:
+        found = admin.call("queue/list", status="waiting", query={"search": "sale", "sort": order})
+        assert found["page"]["total"] == COMPLAINTS
     assert [it["complaints"] for it in admin.call("mismatches/ranking")["ranked"]] == [COMPLAINTS] * 3
+    assert len(admin.call("people/list")) == SHOPPERS + 1
+    assert len(shopper.call("reports/mine")) == REPORTS_EACH
 
+    number = shopper.call("reports/mine")[0]["number"]
+    shopper.call("reports/one", number=number)
+    for path in ["cases/one", "cases/shopper_email"]:
+        admin.call(path, number=number)
+    for path in ["account/me", "promotions/list", "reports/latest_date"]:
+        admin.call(path)
+    for path in ["promotions/one", "versions/of"]:
+        admin.call(path, code="SALE")
+    admin.call("promotions/try_basket", code="SALE", basket={"date": "2020-01-02", "total": 1, "goods": ["toys"]})
+
+    # This is the one mutation that saves more than a few rows.
     change = {"was": advert, "now": {**advert, "offer": {"amount_off": 6}}}
     admin.call("revisions/revise_advert", code="SALE", revision={"correction_of": None}, change=change)
     assert admin.call("queue/list", query={})["totals"]["still_owed"] == 6 * COMPLAINTS
+    assert all_queries() <= called, f"try these here too: {all_queries() - called}"
+
+
+def all_queries():
+    sources = (Path(__file__).resolve().parents[1] / "src").glob("*.stet")
+    return {f"{it.stem}/{name}" for it in sources for name in re.findall(r"export query (\w+)", it.read_text("utf-8"))}
 
 
 server_settings = {
