@@ -11,6 +11,7 @@ Open http://127.0.0.1:8081, sign in as that admin and record a promotion. Invite
 
     stet prove              # proves the claims
     stet test --scripts     # runs the tests, and opens the built page in Chromium
+    slow/full_desk.py       # after `stet build`, tries it with a very full desk
     stet accept             # records the saved types, after they change
 
 ## What's proved
@@ -52,7 +53,7 @@ That shoppers learn nothing of the settings or the team's notes (src/independenc
 - How a typed code is tidied, and which day it is in the shop. The claims use the same helpers as the code for those.
 - Whether a mismatch still has an effect, the desk's filters, the mail's words and its delivery, and all that the page shows.
 
-The desk and the ranking read every complaint. With 20,000 of them, each took about 35 ms in a trial by hand. Correcting the advert of all 20,000 took about a quarter of a second.
+The desk and the ranking read every complaint, one at a time. With 50,000 that each had the longest comment, both took under 100 ms in a trial by hand. Correcting the advert of all 50,000 took a second and a half, during which other saves wait. slow/full_desk.py tries every query with 32,000. People sends every account at once, and has only been tried with 2,500.
 
 ## The code
 - share/ has terms, baskets and the check itself, which both sides use.

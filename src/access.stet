@@ -133,10 +133,9 @@ pub fn case_file(db: State, team: Team, number: Int) -> CaseFile {
   }
 }
 
-// The oldest comes first.
-pub fn all_case_files(db: State, team: Team) -> List<CaseFile> {
-  db.complaints.all().keys().map(number => case_file(db, team, number))
-}
+// The oldest comes first. Open them one at a time, since they may not all fit in a request's
+// memory.
+pub fn all_numbers(db: State, _team: Team) -> List<Int> { db.complaints.all().keys() }
 
 pub fn numbers_about(db: State, _team: Team, code: Str) -> List<Int> {
   db.complaints.all_with_key(it => it.code, code).keys()

@@ -5,7 +5,7 @@ import ../share/checking
 import ../share/checking { Condition }
 import ../share/terms { Money, Terms }
 import ./access
-import ./access { CaseFile }
+import ./access { CaseFile, Team }
 import ./promotions
 import ./promotions { Summary }
 import ./state { State }
@@ -42,12 +42,11 @@ export query ranking(user: User, now: Now, zone: ServerZone, db: State) -> Ranki
   var found = Ranking { ranked: [], unreported: [] }
   for code in access.all_codes(db, team) {
     promotion = promotions.summary(db, team, code, day)
-    files = access.numbers_about(db, team, code).map(number => access.case_file(db, team, number))
-    blamed = blamed_settings(files)
+    tallies = tally_causes(db, team, access.numbers_about(db, team, code), now)
     for condition in checking.all_conditions() {
       current = as_it_stands(promotion, condition, day)
-      if blamed.get(condition.id()) is some(caused) {
-        found.ranked.push(with_complaints(current, caused, now))
+      if tallies.get(condition.id()) is some(tally) {
+        found.ranked.push(with_complaints(current, tally, access.case_file(db, team, tally.latest)))
       } else if current.effect is :too_strict | :too_generous {
         found.unreported.push(current)
       }
@@ -59,54 +58,67 @@ export query ranking(user: User, now: Now, zone: ServerZone, db: State) -> Ranki
   found
 }
 
-// The complaints that each condition caused, by its id. A basket that missed the advert would have
-// been refused anyway, so it blames none.
-fn blamed_settings(files: [CaseFile]) -> Map<Text, List<CaseFile>> {
-  claim every condition: Condition { lists_caused(result, files, condition) }
+// What the complaints that one setting caused add up to. `latest` is the number of the last.
+data Tally { complaints: Int = 0, recent: Int = 0, discounts: Money = 0, latest: Int }
 
-  var blamed = Map<Text, List<CaseFile>>()
-  for done, file in files {
-    invariant every condition: Condition { lists_caused(blamed, files[..done], condition) }
+// There's a tally for each condition that caused any of these complaints, by its id. A basket that
+// missed the advert would have been refused anyway, so it blames none.
+fn tally_causes(db: State, team: Team, numbers: [Int], now: Moment) -> Map<Text, Tally> {
+  claim if succeeds {
+    every condition: Condition { has_counted(result, db, numbers, condition) }
+  }
 
+  var tallies = Map<Text, Tally>()
+  for done, number in numbers {
+    invariant every condition: Condition { has_counted(tallies, db, numbers[..done], condition) }
+
+    file = access.case_file(db, team, number)
     found = file.finding()
     if found.verdict is not :wrong_settings or file.complaint.status is :withdrawn { continue }
     prove every condition: Condition {
       found.causes.count(it => it == condition)
-        == if counts_against(file, condition) { 1 } else { 0 }
+        == if counts_against(db, number, condition) { 1 } else { 0 }
     }
 
     for at, cause in found.causes {
       invariant every condition: Condition {
         if found.causes[..at].has(condition) {
-          lists_caused(blamed, files[..done + 1], condition)
+          has_counted(tallies, db, numbers[..done + 1], condition)
         } else {
-          lists_caused(blamed, files[..done], condition)
+          has_counted(tallies, db, numbers[..done], condition)
         }
       }
 
-      blamed.get_or_insert(cause.id(), []).push(file)
+      edit tally = tallies.get_or_insert(cause.id(), Tally { latest: number })
+      tally.complaints += 1
+      if now - file.complaint.report.at < recent_time { tally.recent += 1 }
+      tally.discounts += file.complaint.discount()
+      tally.latest = number
     }
   }
 
-  blamed
+  tallies
 }
 
-// A condition that caused no complaints has no entry.
-spec fn lists_caused(
-  blamed: Map<Text, List<CaseFile>>,
-  files: [CaseFile],
+// A condition that caused no complaints has no tally.
+spec fn has_counted(
+  tallies: Map<Text, Tally>,
+  db: State,
+  numbers: [Int],
   condition: Condition,
 ) -> Bool {
-  caused = files.filter(file => counts_against(file, condition))
-  listed = blamed.get(condition.id()) else return caused.is_empty()
-  listed == caused and not caused.is_empty()
+  caused = numbers.count(number => counts_against(db, number, condition))
+  tally = tallies.get(condition.id()) else return caused == 0
+  tally.complaints == caused and caused > 0
 }
 
 // An owed complaint counts against each setting that refused it, unless it has been withdrawn.
-spec fn counts_against(file: CaseFile, condition: Condition) -> Bool {
-  file.complaint.is_owed()
-    and file.complaint.status is not :withdrawn
-    and not checking.passes(file.complaint.report.basket, file.settings, condition)
+spec fn counts_against(db: State, number: Int, condition: Condition) -> Bool {
+  state.contents(db.complaints.row(number)) is some(saved)
+    and state.contents(db.settings_found.row(number)) is some(settings)
+    and saved.is_owed()
+    and saved.status is not :withdrawn
+    and not checking.passes(saved.report.basket, settings.terms, condition)
 }
 
 fn as_it_stands(promotion: Summary, condition: Condition, day: Date) -> Mismatch {
@@ -129,17 +141,17 @@ fn effect_on(day: Date, advertised: Terms, settings: Terms, condition: Condition
   }
 }
 
-fn with_complaints(take current: Mismatch, caused: [CaseFile], now: Moment) -> Mismatch {
+fn with_complaints(take current: Mismatch, tally: Tally, latest: CaseFile) -> Mismatch {
   claim result.code == current.code and result.condition == current.condition
-  claim result.complaints == caused.size
+  claim result.complaints == tally.complaints
 
   var mismatch = current
-  if mismatch.effect is :fixed and caused.last() is some(latest) {
+  if mismatch.effect is :fixed {
     (mismatch.advertised, mismatch.settings) = (latest.complaint.advert.terms, latest.settings)
   }
 
-  mismatch.complaints = caused.size
-  mismatch.recent = caused.count(file => now - file.complaint.report.at < recent_time)
-  mismatch.discounts = caused.sum(file => Money(file.complaint.discount()))
+  mismatch.complaints = tally.complaints
+  mismatch.recent = tally.recent
+  mismatch.discounts = tally.discounts
   mismatch
 }

@@ -9,7 +9,7 @@ import ../share/terms { Amount, Money }
 import ./access
 import ./access { CaseFile }
 import ./account
-import ./complaint { Status }
+import ./complaint { Complaint, Status }
 import ./finding { Verdict }
 import ./state { State }
 
@@ -34,14 +34,26 @@ pub data Queue { page: data_table.ServerPage<QueueRow>, totals: Totals, codes: L
 
 // With no `status`, this lists them all.
 export query list(user: User, db: State, status: Status?, query: Query) -> Queue {
-  team = access.team(user)
-  files = access.all_case_files(db, team)
-  var rows = files
-    .filter(file => (status else file.complaint.status) == file.complaint.status)
-    .map(file => row_for(db, file))
-    .filter(row => is_match(row, query))
-  sort(edit rows, query.order(default_sort(status)))
-  Queue { page: query.page_of(rows), totals: totals_of(files), codes: access.all_codes(db, team) }
+  (team, order) = (access.team(user), query.order(default_sort(status)))
+  var places = List<Place>()
+  var totals = Totals { waiting: 0, waiting_owed: 0, still_owed: 0, granted: 0 }
+  for number in access.all_numbers(db, team) {
+    file = access.case_file(db, team, number)
+    totals.add(file.complaint)
+    if status is some(wanted) and wanted != file.complaint.status { continue }
+    row = row_for(db, file)
+    if is_match(row, query) { places.push(place_of(row, order.field)) }
+  }
+
+  places.sort()
+  if order.is_descending { places.reverse() }
+  found = query.page_of(places)
+  rows = found.rows.map(place => row_for(db, access.case_file(db, team, place.number)))
+  Queue {
+    page: data_table.ServerPage { rows, total: found.total, query: found.query },
+    totals,
+    codes: access.all_codes(db, team),
+  }
 }
 
 // Whoever has waited longest comes first.
@@ -81,31 +93,27 @@ fn passes_filter(query: Query, field: Str, values: [Text]) -> Bool {
   checked.is_empty() or values.any(value => checked.has(value))
 }
 
-// The rows come in the order of their numbers, which is also the order that they were reported in.
-fn sort(edit rows: List<QueueRow>, order: data_table.Sort) {
-  match order.field {
-    "code" => rows.sort_by(row => row.code)
-    "total" => rows.sort_by(row => row.total)
-    "verdict" => rows.sort_by(row => Int(row.verdict))
-    "status" => rows.sort_by(row => Int(row.status))
-    else => {}
-  }
+// Where a complaint comes in the list, which is all that's kept of one that isn't on the page. Ties
+// are in the order that they were reported in.
+data Place { code: Text = "", rank: Int = 0, number: Int }
+Place is Ordered
 
-  if order.is_descending { rows.reverse() }
+fn place_of(row: QueueRow, sorted_by: Str) -> Place {
+  match sorted_by {
+    "code" => Place { code: row.code, number: row.number }
+    "total" => Place { rank: row.total.units, number: row.number }
+    "verdict" => Place { rank: Int(row.verdict), number: row.number }
+    "status" => Place { rank: Int(row.status), number: row.number }
+    else => Place { number: row.number }
+  }
 }
 
-fn totals_of(files: [CaseFile]) -> Totals {
-  var totals = Totals { waiting: 0, waiting_owed: 0, still_owed: 0, granted: 0 }
-  for file in files {
-    saved = file.complaint
-    totals.granted += saved.amount_granted
-    if saved.status is not :waiting { continue }
-    totals.waiting += 1
-    if saved.is_owed() {
-      totals.waiting_owed += 1
-      totals.still_owed += saved.discount()
-    }
+fn Totals.add(edit self, saved: Complaint) {
+  @granted += saved.amount_granted
+  if saved.status is not :waiting { return }
+  @waiting += 1
+  if saved.is_owed() {
+    @waiting_owed += 1
+    @still_owed += saved.discount()
   }
-
-  totals
 }

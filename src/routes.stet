@@ -1,4 +1,5 @@
 // The server's routes.
+import system
 import server/backend
 import server/http
 import ./account
@@ -36,8 +37,12 @@ pub fn add(edit router: backend.Router) {
   queue.add_routes(edit router)
   reports.add_routes(edit router)
   reset.add_routes(edit router)
-  revisions.add_routes(edit router)
   versions.add_routes(edit router)
+
+  // Revising an advert saves each of its complaints again, however many there are. Only a lead gets
+  // that far.
+  router.with(http.Options { memory: system.no_limit }, group => revisions.add_routes(edit group))
+
   backend.add_sign_out(edit router, database)
   router.background(() => account_mail.send_codes(database))
   router.background(() => account_mail.send_links(database))

@@ -3,6 +3,7 @@
 part rules
 part rule_checks
 
+import system
 import server/members
 import server/private_rows
 import server/private_rows { Private }
@@ -84,6 +85,7 @@ pub const database = saved_state.Database<State>.new()
 
 // Users sign in with an email address that they've shown is theirs. Their session is in a cookie.
 pub const store_options: saved_state.Options = saved_state.Options {
+  max_change_bytes: system.no_limit,  // A revised advert is saved along with all of its complaints.
   members: members.Options {
     token_transport: :cookie,
     names: :confirmed_emails,

@@ -1,11 +1,12 @@
 #!/usr/bin/env python3
 # Fills the built server with the largest complaints that it accepts, all about one code, and then
 # tries every query. A request has limits on its memory and on how much it saves, and complaints
-# can't be deleted, so a route that went over one would be lost for good.
-import http.client, json, os, re, subprocess, time, uuid
+# can't be deleted, so a route that went over one would be lost for good. Run `stet build` first.
+import http.client, json, os, re, subprocess, tempfile, time, uuid
 from concurrent.futures import ThreadPoolExecutor
 from pathlib import Path
 
+PROJECT, PORT = Path(__file__).resolve().parents[1], int(os.environ.get("PORT", 8099))
 SHOPPERS, REPORTS_EACH, PASSWORD = 1_600, 20, "a-long-password"
 COMPLAINTS = SHOPPERS * REPORTS_EACH
 called = set()
@@ -13,7 +14,7 @@ called = set()
 
 class Client:
     def __init__(self):
-        self.connection = http.client.HTTPConnection("127.0.0.1", int(os.environ["PORT"]), timeout=60)
+        self.connection = http.client.HTTPConnection("127.0.0.1", PORT, timeout=60)
         self.cookies = {}
 
     def call(self, path, **arguments):
@@ -102,21 +103,26 @@ def check_desk():
 
 
 def all_queries():
-    sources = (Path(__file__).resolve().parents[1] / "src").glob("*.stet")
+    sources = (PROJECT / "src").glob("*.stet")
     return {f"{it.stem}/{name}" for it in sources for name in re.findall(r"export query (\w+)", it.read_text("utf-8"))}
 
 
 server_settings = {
+    "PORT": str(PORT),
+    "DATA": "data",
     "ADMIN_EMAIL": "admin@example.com",
     "ADMIN_PASSWORD": PASSWORD,
     "SMTP": "log",
     "MAIL_FROM": "app@example.com",
     "SITE_URL": "https://app.example",
 }
-with open("server.log", "w") as log:
-    server = subprocess.Popen([os.environ["PROGRAM"]], env={**os.environ, **server_settings}, stdout=log, stderr=log)
-try:
-    check_desk()
-finally:
-    server.terminate()
-    server.wait()
+with tempfile.TemporaryDirectory() as folder:
+    os.chdir(folder)
+    with open("server.log", "w") as log:
+        server = subprocess.Popen([PROJECT / "tmp/main"], env={**os.environ, **server_settings}, stdout=log, stderr=log)
+    try:
+        check_desk()
+    finally:
+        server.terminate()
+        server.wait()
+print(f"Every query works with {COMPLAINTS:,} complaints.")
