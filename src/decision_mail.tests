@@ -1,4 +1,4 @@
-import server/scenarios { checkpoint, kill, last_as_reply, start, wait }
+import server/scenarios { checkpoint, kill, last_as_reply, set_peer, start, wait }
 import ./account { joined }
 import ./decisions { Decision }
 import ./fixtures {
@@ -54,6 +54,21 @@ test "the mail is still sent if the server is killed just after the decision" wi
     kill()
     start([])
     wait(1m)
+    expect last_as_reply(since.outgoing_calls("MAIL ann@example.com")).contains("We've granted")
+  })
+}
+
+test "a refusal that the relay held up doesn't arrive after the grant" with scenarios {
+  play(() => {
+    (lee, ann) = (lead_with_sale(), joined("ann"))
+    number = ann.send(Server.reports.add(report_of(toys(30))))
+    since = checkpoint()
+    set_peer("smtp", :down)
+    decide(lee, number, :refuse)
+    wait(1h)
+    set_peer("smtp", :ok)
+    for decision in [Decision.reopen, :grant] { decide(lee, number, decision) }
+    wait(1h)
     expect last_as_reply(since.outgoing_calls("MAIL ann@example.com")).contains("We've granted")
   })
 }
