@@ -1,4 +1,4 @@
-import server/scenarios { checkpoint, kill, last_as_reply, set_peer, start, wait }
+import server/scenarios { PeerResponse, checkpoint, kill, last_as_reply, set_peer, start, wait }
 import ./account { joined }
 import ./decisions { Decision }
 import ./fixtures {
@@ -70,5 +70,56 @@ test "a refusal that the relay held up doesn't arrive after the grant" with scen
     for decision in [Decision.reopen, :grant] { decide(lee, number, decision) }
     wait(1h)
     expect last_as_reply(since.outgoing_calls("MAIL ann@example.com")).contains("We've granted")
+  })
+}
+
+type Relay = up | down | slow | hanging_up
+type Pause = no_time | seconds | an_hour
+
+// Takes one of two complaints a step further, while the relay behaves like that.
+data Turn { is_about_second: Bool, relay: Relay, then: Pause }
+
+table Relay.response(self) -> PeerResponse {
+  :up         => :ok
+  :down       => :down
+  :slow       => :slow(3s)
+  :hanging_up => :drop
+}
+
+table Pause.length(self) -> Duration {
+  :no_time => 0s
+  :seconds => 5s
+  :an_hour => 1h
+}
+
+type Turns = List<Turn> where it.size <= 6
+
+test "the last mail about each complaint tells how it stands, whatever the relay does" (
+  turns: Turns,
+) with scenarios {
+  set_time_limit(5m)
+  play(() => {
+    (lee, ann) = (lead_with_sale(), joined("ann"))
+    for basket in [toys(30), toys(31)] { _ = ann.send(Server.reports.add(report_of(basket))) }
+    since = checkpoint()
+    var steps_taken = [0, 0]
+    for turn in turns {
+      which = if turn.is_about_second { 1 } else { 0 }
+      set_peer("smtp", turn.relay.response(), optional: true)
+      decide(lee, 1001 + which, if steps_taken[which] % 2 == 0 { :refuse } else { :reopen })
+      steps_taken[which] += 1
+      wait(turn.then.length())
+    }
+
+    set_peer("smtp", :ok, optional: true)
+    wait(1h)
+    for which, steps in steps_taken {
+      sent = since.outgoing_calls("MAIL ann@example.com")
+        .filter(it => it.contains("/reports/{1001 + which}"))
+      expect sent.is_empty() == (steps == 0)
+      if steps > 0 {
+        expect last_as_reply(sent).contains(if steps % 2 == 1 { "refused" } else { "another look" })
+      }
+    }
   })
 }
