@@ -43,4 +43,4 @@ Each role can do all that the ones above it can.
 - An agent may grant a discount that isn't owed, as goodwill. Its finding stays as it was.
 - A report can't be for a date to come. A shopper can't repeat a code, date and total unless they've withdrawn the earlier report, and can make 20 reports in 24 hours.
 - The ranking counts an owed complaint against each setting that refused it, unless it has been withdrawn. A setting keeps its count after it's fixed.
-- A shopper is emailed each time that someone grants, refuses or reopens their complaint by hand. They aren't told who did it.
+- A shopper is emailed each time that someone grants, refuses or reopens their complaint by hand. They aren't told who did it. A mail that hasn't gone yet is dropped when there's a later one about the same complaint.

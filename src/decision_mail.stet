@@ -35,12 +35,18 @@ pub fn notice_of(shopper_id: Str, number: Int, decided: Complaint) -> Notice {
 }
 
 // Call this in the change that saves the decision, so that a crash can't come between the two.
-pub fn announce(edit tx: Tx, notice: Notice) { Notices {}.add(edit tx, notice.shopper_id, notice) }
+pub fn announce(edit tx: Tx, notice: Notice) {
+  // Jobs are retried in any order, so an older mail that's still waiting could have the last word.
+  complaint = "complaint {notice.number}"
+  Notices {}.remove_for(edit tx, complaint)
+  Notices {}.add(edit tx, complaint, notice)
+}
 
 // Sends them until the server stops. account_mail.stet logs what's wrong with the settings.
 pub fn send_notices() {
   (mailer, site_url) = (mail_settings.mailer(), mail_settings.site_url()) catch _ { return }
-  Notices {}.run_calls(database, :one_peer, job => send(mailer, site_url, job))
+  in_turn = jobs.Options { max_concurrent_per_owner: 1 }  // so none overtakes one that's on its way
+  Notices {}.run_calls(database, :one_peer, job => send(mailer, site_url, job), options: in_turn)
 }
 
 fn send(mailer: Mailer, site_url: Href, job: jobs.Job<Notice>) {
