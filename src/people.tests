@@ -56,6 +56,16 @@ test "an agent can't give a role, or change their equals or an admin" with scena
   })
 }
 
+test "a lead can't take away the role that someone has been invited to" with scenarios {
+  play(() => {
+    ((lee, _), admin) = (invited("lee", :lead), signed_in("admin"))
+    admin.send(Server.people.invite("gus", "gus@example.com", :agent))
+    expect lee.send(Server.people.invite("gus", "gus@example.com", :shopper)) fails e
+      and e.message == "They've been invited to the team, so only an admin can invite them again."
+    expect admin.send(Server.people.list()).map(it => it.role) == [Role.admin, :lead, :agent]
+  })
+}
+
 test "an admin can disable another, even the first, but not themselves" with scenarios {
   play(() => {
     ((ann, ann_id), first) = (invited("ann", :admin), signed_in("admin"))
