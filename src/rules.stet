@@ -1,6 +1,6 @@
 // The rules about saved data. They run after every change, whichever mutation or job made it, and
-// if one is broken, nothing is saved. `stet prove` shows that no mutation breaks one, and
-// state.tests breaks each of them on purpose.
+// if one is broken, nothing is saved. `stet prove` shows that no mutation breaks a `keeps_rule`,
+// and state.tests breaks each of them on purpose.
 part of state
 
 pub State is saved_state.Stored {
@@ -17,6 +17,10 @@ pub State is saved_state.Stored {
     own_name = is_team or names.all_changes(before.names, (id, _, _) => id == tx.user_id)
     kept_own_name = tx.keeps_rule("only the team can set someone else's name", own_name)
     proved require kept_own_name
+
+    // This one isn't proved, since a proof doesn't know that a change begins with no new roles.
+    by_admin = tx.role >= Role.admin.rank() or tx.members.new_roles().is_empty()
+    tx.guard_rule("only an admin sets a role", by_admin)
 
     by_lead = is_lead
       or (promotions.all_changes(before.promotions, (_, _, _) => false)

@@ -96,6 +96,16 @@ test "only the team can set someone else's name" {
     == "only the team can set someone else's name"
 }
 
+test "only an admin sets a role" {
+  role = each(Role.agent, Role.lead, Role.admin)
+  var tx = saved_state.fake_tx("lee", Moment.epoch(), role.rank())
+  gus = members.add_account(edit tx, "gus@example.com", members.no_password(), database)
+  members.set_role(edit tx, gus.id, Role.agent.rank(), members.allowed_by_app(), database)
+  saved_state.run_rules(State {}, State {}, edit tx)
+  expect tx.broken_rule.map(rule => "{rule.text()}")
+    == if role is :admin { none } else { some("only an admin sets a role") }
+}
+
 test "only a lead records promotions" {
   expect broken_rule("lee", :lead, db => add_promotion(edit db, "NEW")) is none
   expect broken_rule("gus", :agent, db => add_promotion(edit db, "NEW"))
