@@ -16,7 +16,7 @@ Each role can do all that the ones above it can.
 |-|-|
 | Visitor | Join or sign in. |
 | Shopper | Report a refused code, read their own reports, and withdraw one that's waiting. |
-| Agent | Read every complaint, both records of every promotion and the ranking of mismatches. Grant or refuse a discount, and leave notes for the team. Invite shoppers, and disable anyone of a lower role. |
+| Agent | Read every complaint, both records of every promotion and the ranking of mismatches. Grant or refuse a discount, and leave notes for the team. Invite shoppers. Disable or enable anyone of a lower role, or withdraw their invitation. |
 | Lead | Record, rename or delete a promotion, and change or correct its advert and its settings. Refuse a discount that's owed, and reopen a refusal. |
 | Admin | Give out roles. The first one comes from the server's settings. |
 
@@ -31,6 +31,7 @@ Each role can do all that the ones above it can.
 8. Only a lead can refuse a discount that's owed, or reopen a refusal. A lead's own refusal is only reopened by another lead, or by a revised advert that makes it owed.
 9. A grant is final, so no complaint is paid twice. It's never for more than the basket's total.
 10. Only a lead records promotions, and no version of an advert or of the settings is ever rewritten. A promotion can only be deleted while nobody has complained about it.
+11. Only an admin gives a role or takes one away.
 
 ## Other rules
 - Dates are on the shop's calendar. A promotion's first and last days both count, and so does a total of exactly the minimum.

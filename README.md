@@ -47,6 +47,7 @@ That shoppers learn nothing of the settings or the team's notes (src/independenc
 - Nothing stops the team from typing the settings into a message or a promotion's name. Reports are numbered in order, so a shopper can tell how many others have been made.
 
 ## What's only tested
+- That only an admin sets a role. That rule is also checked on every change.
 - That the team's decisions and revisions are accepted when they should be.
 - That the ranking is given each promotion's complaints and shows every count, its amounts and its ties, and the desk's totals. src/desk_model.tests compares these, and those decisions and revisions, with a plain model on generated histories.
 - That no other route shows a shopper the settings, a note or someone else's report. Those rows are private, and src/access.tests tries the routes as an outsider.

@@ -4,6 +4,7 @@
 //
 // Nothing here sets a password or an address, since whoever can do that can sign in as anyone, and
 // read what's private to them. People choose their own passwords, by a link that's mailed to them.
+import calls
 import fields
 import server/backend { After, Staff, Tx }
 import server/members
@@ -66,7 +67,16 @@ Invitation is backend.Change {
   fn save(self, staff: Staff, edit db: State, edit tx: Tx) {
     if @role is not :shopper { roles.check_at_least(staff.role, :admin) }
     member = password_reset.invite(edit tx, @email, members.as_staff(staff), database)
-    members.set_role(edit tx, member.id, @role.rank(), members.as_staff(staff), database)
+    if member.role != @role.rank() {
+      if staff.role < Role.admin.rank() {
+        fail calls.forbidden(
+          "They've been invited to the team, so only an admin can invite them again."
+        )
+      }
+
+      members.set_role(edit tx, member.id, @role.rank(), members.as_staff(staff), database)
+    }
+
     db.names.put(member.id, @name)
   }
 }

@@ -66,6 +66,19 @@ test "a lead can't take away the role that someone has been invited to" with sce
   })
 }
 
+test "an agent invites a shopper twice, and an admin then invites them as a lead" with scenarios {
+  play(() => {
+    ((gus, _), admin) = (invited("gus", :agent), signed_in("admin"))
+    for _ in 0..2 {
+      gus.send(Server.people.invite("ann", "ann@example.com", :shopper))
+    }
+
+    expect admin.send(Server.people.list()).map(it => it.role) == [Role.admin, :agent, :shopper]
+    admin.send(Server.people.invite("ann", "ann@example.com", :lead))
+    expect admin.send(Server.people.list()).map(it => it.role) == [Role.admin, :agent, :lead]
+  })
+}
+
 test "an admin can disable another, even the first, but not themselves" with scenarios {
   play(() => {
     ((ann, ann_id), first) = (invited("ann", :admin), signed_in("admin"))

@@ -32,6 +32,7 @@ export mutation revise_settings(
 
   // Nor do the settings go anywhere that a shopper can read.
   claim identical(db, State { ..old db, settings: db.settings })
+  claim db.settings.differs_only_at(old db.settings, code)
 
   claim if succeeds {
     state.contents((old db).settings.row(code)) is some(was)
@@ -93,7 +94,8 @@ spec fn is_revised<T: Owned + Copy + Equal>(
     :correction_of(since) => since
   }
 
-  now.versions.size == was.versions.size + 1
+  now.has_grown_from(was)
+    and now.versions.size == was.versions.size + 1
     and now.versions[was.versions.size].since == asked_for
     and now.versions[was.versions.size].value == saved
     and every day: Date {
