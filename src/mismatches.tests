@@ -67,6 +67,9 @@ test "settings are ranked by their complaints, and each links to them" with scen
 
     tab.click("Complaints about SPRING20 Shoes: 3")
     expect tab.texts(css("tbody .row-link")) == ["#1004", "#1003", "#1002"]
+    tab.back()
+    tab.click("Complaints about SPRING20 Minimum spend: 2")
+    expect tab.texts(css("tbody .row-link")) == ["#1002", "#1001"]
   })
 }
 
