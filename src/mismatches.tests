@@ -3,9 +3,10 @@ import test_tabs { css }
 import server/scenarios { TestClient, wait }
 import ../share/basket { Basket, Total }
 import ./account { joined, signed_in }
+import ./complaint { Status }
 import ./fixtures {
-  day, fix_settings, lead_with_sale, report_of, spring_advert, spring_sale, spring_settings,
-  table_rows, toys,
+  add_promotion, day, decide, fix_settings, lead_with_sale, report_of, spring_advert, spring_sale,
+  spring_settings, table_rows, toys,
 }
 import ./main { play }
 import ./promotions { NewPromotion }
@@ -70,6 +71,36 @@ test "settings are ranked by their complaints, and each links to them" with scen
     tab.back()
     tab.click("Complaints about SPRING20 Minimum spend: 2")
     expect tab.texts(css("tbody .row-link")) == ["#1002", "#1001"]
+  })
+}
+
+test "each count links to just that many complaints, whatever has become of them"
+    with scenarios, test_tabs {
+  status = each(Status.all)
+  play(() => {
+    (lee, ann) = (lead_with_sale(), joined("ann"))
+    add_promotion(lee, "AUTUMN", spring_settings())
+    for code in ["SPRING20", "AUTUMN"] {
+      for basket in [shoes(45), shoes(46), shoes(30), shoes(70), toys(60)] {
+        _ = ann.send(Server.reports.add(report_of(basket, code: code)))
+      }
+    }
+
+    match status {
+      :waiting => {}
+      :granted => decide(lee, 1001, :grant)
+      :refused => decide(lee, 1001, :refuse, message: "We can't find this order.")
+      :withdrawn => ann.send(Server.reports.withdraw(1001))
+    }
+
+    tab = lee.open_tab("/mismatches")
+    counts = tab.texts(css(".ranked .bar"))
+    expect counts.size == 4
+    for row, count in counts {
+      tab.click(css(".ranked tbody tr:nth-child({row + 1}) .bar"))
+      expect "{tab.count(css("tbody .row-link"))}" == count
+      tab.back()
+    }
   })
 }
 
