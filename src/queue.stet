@@ -85,6 +85,7 @@ fn is_match(row: QueueRow, query: Query) -> Bool {
   query.search_words().all(word => text_search.contains(searched, word))
     and passes_filter(query, "code", [row.code])
     and passes_filter(query, "verdict", [Text(row.verdict.name)])
+    and passes_filter(query, "status", [Text(row.status.name)])
     and passes_filter(query, "reasons", row.reasons.map(condition => condition.id()))
 }
 

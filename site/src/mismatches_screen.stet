@@ -2,6 +2,7 @@
 import fields
 import extra/data_table
 import ../../share/terms { Money }
+import ../../src/complaint { Status }
 import ../../src/mismatches { Effect, Mismatch }
 import ./shell { Shell }
 import ./wording
@@ -105,7 +106,8 @@ view MismatchTable(mismatches: [Mismatch], has_complaints: Bool, label: Str, emp
 }
 
 view ComplaintBar(row: MismatchRow, most: Int) {
-  live filter = "code:{row.code},verdict:wrong_settings,reasons:{row.condition_id}"
+  live counted = Status.all.filter(it => it is not :withdrawn).map(it => "status:{it.name}").join(",")
+  live filter = "code:{row.code},verdict:wrong_settings,reasons:{row.condition_id},{@counted}"
 
   <a
     class="bar"

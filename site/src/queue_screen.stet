@@ -76,6 +76,7 @@ fn empty_text(tab: Tab) -> Str {
 
 fn columns_for(codes: [Text]) -> List<Column> {
   verdicts = Verdict.all.map(it => FilterOption { value: it.name, label: it.label })
+  statuses = Status.all.map(it => FilterOption { value: it.name, label: it.label })
   reasons = checking.all_conditions()
     .map(it => FilterOption { value: it.id(), label: wording.condition(it) })
   [
@@ -93,7 +94,7 @@ fn columns_for(codes: [Text]) -> List<Column> {
       options: reasons,
       cell_class: "wrap",
     ),
-    data_table.column("status", "Status"),
+    data_table.column("status", "Status", options: statuses),
   ]
 }
 
