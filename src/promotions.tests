@@ -1,10 +1,11 @@
 import test_tabs { css }
 import server/scenarios { anonymous, wait }
 import ./account { joined }
-import ./fixtures { lead_with_sale, spring_advert, spring_sale, spring_settings, table_rows }
+import ./fixtures { day, lead_with_sale, spring_advert, spring_sale, spring_settings, table_rows }
 import ./main { play }
 import ./people { invited }
 import ./reports
+import ./revisions
 
 test "only the team can list the promotions" with scenarios {
   play(() => {
@@ -38,7 +39,7 @@ test "an agent can read a promotion, but not record one" with scenarios {
 
 test "a promotion is running from its first day through its last" {
   phases = ["2027-02-09", "2027-02-10", "2027-03-20", "2027-03-21"].map(
-    text => phase_on(fixtures.day(text), spring_advert().terms)
+    text => phase_on(day(text), spring_advert().terms)
   )
   expect phases == [Phase.upcoming, :running, :running, :ended]
 }
@@ -54,6 +55,16 @@ test "only a lead renames or deletes, and a promotion with a complaint stays" wi
     _ = joined("ann").send(Server.reports.add(fixtures.report_of(fixtures.toys(45))))
     expect lee.send(deleting) fails e
       and e.message == "Shoppers have complained about SPRING20, so it has to stay on record."
+  })
+}
+
+test "a lead doesn't delete an advert that another has just scheduled" with scenarios {
+  play(() => {
+    (lee, (mo, _)) = (lead_with_sale(), invited("mo", :lead))
+    seen = Seen.of(lee.send(Server.promotions.one("SPRING20")))
+    better = Edit.of(spring_advert(), Advert { ..spring_advert(), offer: :percent_off(50) })
+    _ = mo.send(Server.revisions.revise_advert("SPRING20", :change_from(day("2027-03-10")), better))
+    expect lee.send(Server.promotions.delete(seen)) fails e and e.code == "changed_elsewhere"
   })
 }
 
