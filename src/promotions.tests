@@ -1,11 +1,12 @@
 import test_tabs { css }
-import server/scenarios { anonymous, wait }
+import server/scenarios { TestClient, anonymous, wait }
+import ../share/terms { Amount }
 import ./account { joined }
 import ./fixtures { day, lead_with_sale, spring_advert, spring_sale, spring_settings, table_rows }
 import ./main { play }
 import ./people { invited }
 import ./reports
-import ./revisions
+import ./revisions { Revision }
 
 test "only the team can list the promotions" with scenarios {
   play(() => {
@@ -65,6 +66,38 @@ test "a lead doesn't delete an advert that another has just scheduled" with scen
     better = Edit.of(spring_advert(), Advert { ..spring_advert(), offer: :percent_off(50) })
     _ = mo.send(Server.revisions.revise_advert("SPRING20", :change_from(day("2027-03-10")), better))
     expect lee.send(Server.promotions.delete(seen)) fails e and e.code == "changed_elsewhere"
+  })
+}
+
+// Lowers the minimum in one of the spring sale's records, where it's as it was first recorded.
+fn lower_minimum(lead: TestClient, is_advert: Bool, revision: Revision, minimum: Amount) {
+  var advert = spring_advert(), settings = spring_settings()
+  (advert.terms.minimum, settings.minimum) = (minimum, minimum)
+  if is_advert {
+    _ = lead.send(
+      Server.revisions.revise_advert("SPRING20", revision, Edit.of(spring_advert(), advert))
+    )
+  } else {
+    _ = lead.send(
+      Server.revisions.revise_settings("SPRING20", revision, Edit.of(spring_settings(), settings))
+    )
+  }
+}
+
+test "a promotion is only deleted by someone who has seen all of its versions" with scenarios {
+  is_advert = each(true, false)
+  revision = each(Revision.correction_of(none), Revision.change_from(day("2027-02-15")))
+  is_in_force_today = each(true, false)
+  play(() => {
+    (lee, (mo, _)) = (lead_with_sale(), invited("mo", :lead))
+    if not is_in_force_today {
+      lower_minimum(lee, is_advert, :change_from(day("2027-02-20")), 30)
+    }
+
+    seen = Seen.of(lee.send(Server.promotions.one("SPRING20")))
+    lower_minimum(mo, is_advert, revision, 20)
+    expect lee.send(Server.promotions.delete(seen)) fails e and e.code == "changed_elsewhere"
+    lee.send(Server.promotions.delete(Seen.of(lee.send(Server.promotions.one("SPRING20")))))
   })
 }
 
