@@ -20,8 +20,16 @@ pub type Title = state.Title
 
 pub data NewPromotion { code: TypedCode, title: Title, advert: Advert, settings: Terms }
 
-// A promotion as it stands today.
-pub data Summary { key code: Text, title: Title, advert: Advert, settings: Terms, phase: Phase }
+// A promotion as it stands today. `version_count` shows a change to any other date too, so that
+// nobody deletes one that they haven't seen.
+pub data Summary {
+  key code: Text,
+  title: Title,
+  advert: Advert,
+  settings: Terms,
+  phase: Phase,
+  version_count: Int,
+}
 
 // Where today falls among the advertised dates.
 pub type Phase = running | upcoming | ended
@@ -32,14 +40,15 @@ fn phase_on(day: Date, terms: Terms) -> Phase {
 }
 
 pub fn summary(db: State, team: Team, code: Str, day: Date) -> Summary {
-  promotion = access.promotion(db, team, code)
+  (promotion, settings) = (access.promotion(db, team, code), access.settings(db, team, code))
   advert = promotion.adverts.on(day)
   Summary {
     code,
     title: promotion.title,
     advert,
-    settings: access.settings(db, team, code).on(day),
+    settings: settings.on(day),
     phase: phase_on(day, advert.terms),
+    version_count: promotion.adverts.versions.size + settings.versions.size,
   }
 }
 
