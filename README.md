@@ -33,7 +33,8 @@ For every input:
 - A complaint is checked against the settings of its date. If they changed that day, it's checked against the last that were live that day and refuse it, so its cause is only unknown if none does (src/finding.stet).
 - An existing finding is the same whatever the settings become (src/independence.stet).
 - A discount is right to the cent, and is never more than the basket (share/advert.stet, src/complaint.stet).
-- Of the complaints that the ranking is given, those that count against a setting are just the ones that it refused, and that are owed and not withdrawn. The ranking has the highest count first (src/mismatches.stet).
+- A setting's count in the ranking is of just the complaints that it refused, and that are owed and not withdrawn. Every setting that has one is listed, with the highest count first (src/mismatches.stet).
+- A setting is called stricter or looser just if it differs from the advert, and never the wrong one of those (share/checking.stet).
 
 That shoppers learn nothing of the settings or the team's notes (src/independence.stet, src/independent_writes.stet):
 - Those make no difference to the reply or the refusal when a shopper reads, lists, makes or withdraws a report. The reports that they're shown are their own.
@@ -49,7 +50,7 @@ That shoppers learn nothing of the settings or the team's notes (src/independenc
 ## What's only tested
 - That only an admin sets a role. That rule is also checked on every change.
 - That the team's decisions and revisions are accepted when they should be.
-- That the ranking is given each promotion's complaints and shows every count, its amounts and its ties, and the desk's totals. src/desk_model.tests compares these, and those decisions and revisions, with a plain model on generated histories.
+- That the ranking lists each setting once, its amounts, its recent counts and its ties, and the desk's totals. src/desk_model.tests compares most of these, and those decisions and revisions, with a plain model on generated histories.
 - That no other route shows a shopper the settings, a note or someone else's report. Those rows are private, and src/access.tests tries the routes as an outsider.
 - How a typed code is tidied, and which day it is in the shop. The claims use the same helpers as the code for those.
 - Whether a mismatch still has an effect, the desk's filters, the mail's words and its delivery, and all that the page shows.

@@ -80,6 +80,21 @@ pub fn gap(advertised: Terms, settings: Terms, condition: Condition) -> Gap {
     }
   }
 
+  // Nor can one that isn't flagged as looser let in a basket that the advert turns away.
+  claim if result is not :looser {
+    every basket: Basket {
+      if passes(basket, settings, condition) { passes(basket, advertised, condition) }
+    }
+  }
+
+  // The team isn't sent to fix a setting that's right.
+  claim (result is :same) == match condition {
+    :first_day => settings.starts == advertised.starts
+    :last_day => settings.ends == advertised.ends
+    :minimum => settings.minimum == advertised.minimum
+    :goods(kind) => settings.excluded.has(kind) == advertised.excluded.has(kind)
+  }
+
   if asks_more(settings, advertised, condition) { return :stricter }
   if asks_more(advertised, settings, condition) { :looser } else { :same }
 }

@@ -38,12 +38,34 @@ export query ranking(user: User, now: Now, zone: ServerZone, db: State) -> Ranki
     }
   }
 
+  // Each count is of that promotion's own complaints, and no setting that caused one is left out.
+  claim if succeeds { has_right_counts(result.ranked, db) }
+  claim if succeeds {
+    every code in db.promotions.all().keys() {
+      every condition: Condition { is_ranked_if_due(result.ranked, db, code, condition) }
+    }
+  }
+
   (team, day) = (access.team(user), today.in_shop(now, zone))
   var found = Ranking { ranked: [], unreported: [] }
-  for code in access.all_codes(db, team) {
+  codes = access.all_codes(db, team)
+  for done, code in codes {
+    invariant has_right_counts(found.ranked, db)
+    invariant every earlier in codes[..done] {
+      every condition: Condition { is_ranked_if_due(found.ranked, db, earlier, condition) }
+    }
+
     promotion = promotions.summary(db, team, code, day)
     tallies = tally_causes(db, team, access.numbers_about(db, team, code), now)
-    for condition in checking.all_conditions() {
+    conditions = checking.all_conditions()
+    for at, condition in conditions {
+      invariant has_right_counts(found.ranked, db)
+      invariant every earlier in codes[..done] {
+        every other: Condition { is_ranked_if_due(found.ranked, db, earlier, other) }
+      }
+
+      invariant every other in conditions[..at] { is_ranked_if_due(found.ranked, db, code, other) }
+
       current = as_it_stands(promotion, condition, day)
       if tallies.get(condition.id()) is some(tally) {
         found.ranked.push(with_complaints(current, tally, access.case_file(db, team, tally.latest)))
@@ -56,6 +78,17 @@ export query ranking(user: User, now: Now, zone: ServerZone, db: State) -> Ranki
   found.ranked.sort_by(mismatch => (-mismatch.complaints, -mismatch.discounts.units))
   found.unreported.sort_by(mismatch => Int(mismatch.effect))
   found
+}
+
+spec fn has_right_counts(ranked: [Mismatch], db: State) -> Bool {
+  every shown in ranked {
+    shown.complaints == count_against(db, shown.code, shown.condition)
+  }
+}
+
+spec fn is_ranked_if_due(ranked: [Mismatch], db: State, code: Str, condition: Condition) -> Bool {
+  count_against(db, code, condition) == 0
+    or any shown in ranked { shown.code == code and shown.condition == condition }
 }
 
 // What the complaints that one setting caused add up to. `latest` is the number of the last.
@@ -98,6 +131,13 @@ fn tally_causes(db: State, team: Team, numbers: [Int], now: Moment) -> Map<Text,
   }
 
   tallies
+}
+
+spec fn count_against(db: State, code: Str, condition: Condition) -> Int {
+  db.complaints
+    .all_with_key(it => it.code, code)
+    .keys()
+    .count(number => counts_against(db, number, condition))
 }
 
 // A condition that caused no complaints has no tally.

@@ -40,6 +40,8 @@ fn phase_on(day: Date, terms: Terms) -> Phase {
 }
 
 pub fn summary(db: State, team: Team, code: Str, day: Date) -> Summary {
+  claim if succeeds { result.code == code }
+
   (promotion, settings) = (access.promotion(db, team, code), access.settings(db, team, code))
   advert = promotion.adverts.on(day)
   Summary {

@@ -106,7 +106,8 @@ view MismatchTable(mismatches: [Mismatch], has_complaints: Bool, label: Str, emp
 }
 
 view ComplaintBar(row: MismatchRow, most: Int) {
-  live counted = Status.all.filter(it => it is not :withdrawn).map(it => "status:{it.name}").join(",")
+  live counted =
+    Status.all.filter(it => it is not :withdrawn).map(it => "status:{it.name}").join(",")
   live filter = "code:{row.code},verdict:wrong_settings,reasons:{row.condition_id},{@counted}"
 
   <a
