@@ -32,6 +32,7 @@ Each role can do all that the ones above it can.
 9. A grant is final, so no complaint is paid twice. It's never for more than the basket's total.
 10. Only a lead records promotions, and no version of an advert or of the settings is ever rewritten. A promotion can only be deleted while nobody has complained about it.
 11. Only an admin gives a role or takes one away.
+12. A complaint's history says who made each change to it, and is never rewritten.
 
 ## Other rules
 - Dates are on the shop's calendar. A promotion's first and last days both count, and so does a total of exactly the minimum.

@@ -23,6 +23,7 @@ For every mutation, and checked again as each change is saved (src/rules.stet):
 - Only the team grants or refuses, and never their own complaint. Only a lead or an admin refuses what's owed, reopens a refusal or records a promotion.
 - A refusal is reopened if a revised advert makes it owed. That's the only way for a lead to reopen their own.
 - A grant is for the complaint's own offer on its own total, and is final.
+- A complaint's history only grows. Each change to its status or its advert adds to it, in the name of whoever made the change. Which step that entry names is only tested.
 - No version of an advert or of the settings is rewritten, and a promotion that has complaints isn't deleted.
 
 For every input:
@@ -39,7 +40,7 @@ For every input:
 That shoppers learn nothing of the settings or the team's notes (src/independence.stet, src/independent_writes.stet):
 - Those make no difference to the reply or the refusal when a shopper reads, lists, makes or withdraws a report. The reports that they're shown are their own.
 - Reporting, withdrawing, deciding and revising an advert copy none of them to a row that a shopper can read. Nor does recording a promotion, revising its settings or adding a note.
-- The mail about a decision is queued for that complaint's shopper, and is made from the row that they may read (src/decisions.stet). The compiler checks that the code which sends it opens no private row.
+- The mail about a decision is for that complaint's shopper, and is made from the row that they may read (src/decisions.stet). The compiler checks that the code which sends it opens no private row.
 
 ## Where the proofs stop
 - They take Stet's store, its queue of mail and its sign-in on trust, and say nothing of timing or of a call that panics.
@@ -53,7 +54,7 @@ That shoppers learn nothing of the settings or the team's notes (src/independenc
 - That the ranking lists each setting once, its amounts, its recent counts and its ties, and the desk's totals. src/desk_model.tests compares most of these, and those decisions and revisions, with a plain model on generated histories.
 - That no other route shows a shopper the settings, a note or someone else's report. Those rows are private, and src/access.tests tries the routes as an outsider.
 - How a typed code is tidied, and which day it is in the shop. The claims use the same helpers as the code for those.
-- Whether a mismatch still has an effect, the desk's filters, the mail's words and its delivery, and all that the page shows.
+- Whether a mismatch still has an effect, the desk's filters, the mail's words, its queueing, its order and its delivery, and all that the page shows.
 
 The desk and the ranking read every complaint, one at a time. With 50,000 that each had the longest comment, both took under 100 ms in a trial by hand. Correcting the advert of all 50,000 took a second and a half, during which other saves wait. slow/full_desk.py tries every query with 32,000. People sends every account at once, and has only been tried with 2,500.
 

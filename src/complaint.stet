@@ -62,6 +62,16 @@ pub fn Complaint.discount(self) -> Amount {
   @advert.offer.discount_on(@report.basket.total)
 }
 
+// Whether the history has only grown since `earlier`, by that person's steps, and has grown if the
+// status or the advert has changed.
+pub fn Complaint.has_history_since(self, earlier: Complaint, author_id: Str) -> Bool {
+  kept = earlier.events.size
+  kept <= @events.size
+    and @events[..kept] == earlier.events
+    and @events[kept..].all(event => event.author_id == author_id)
+    and (kept < @events.size or (@status == earlier.status and @advert == earlier.advert))
+}
+
 pub fn Complaint.record(edit self, event: Event) {
   if event.step is :granted { @amount_granted = @discount() }
   @status = match event.step {
@@ -86,6 +96,7 @@ pub fn Complaint.recheck(edit self, advert: Advert, author_id: Str, at: Moment) 
       advert
     }
 
+  claim @has_history_since(old self, author_id)
   claim identical(@report, old @report) and @amount_granted == old @amount_granted
   claim @status
     == if old @status is :refused and @is_owed() and not old @is_owed() {

@@ -49,6 +49,7 @@ export mutation decide(
       and identical(now.report, was.report)
       and identical(now.advert, was.advert)
       and now.is_owed() == was.is_owed()
+      and now.has_history_since(was, old tx.user_id)
       and now.amount_granted
         == (if decision is :grant { now.discount() } else { was.amount_granted })
       and match decision {

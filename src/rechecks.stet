@@ -18,7 +18,7 @@ pub fn recheck_all(edit db: State, team: Team, code: Str, adverts: History<Adver
   claim every number: Int {
     spec was = (old db).complaints.row(number)
     if is_about(was, code) {
-      is_rechecked(was, db.complaints.row(number), adverts)
+      is_rechecked(was, db.complaints.row(number), adverts, tx.user_id)
     } else {
       identical(db.complaints.row(number), was)
     }
@@ -41,7 +41,7 @@ pub fn recheck_all(edit db: State, team: Team, code: Str, adverts: History<Adver
     invariant identical(db, State { ..start, complaints: db.complaints })
     invariant every other: Int {
       if numbers[..done].has(other) {
-        is_rechecked(start.complaints.row(other), db.complaints.row(other), adverts)
+        is_rechecked(start.complaints.row(other), db.complaints.row(other), adverts, tx.user_id)
       } else {
         identical(db.complaints.row(other), start.complaints.row(other))
       }
@@ -60,7 +60,7 @@ pub fn recheck_all(edit db: State, team: Team, code: Str, adverts: History<Adver
 }
 
 fn rechecked(team: Team, stored: Row, adverts: History<Advert>, tx: Tx) -> Row {
-  claim is_rechecked(stored, result, adverts)
+  claim is_rechecked(stored, result, adverts, tx.user_id)
 
   var complaint = copy access.read_for_team(team, stored)
   complaint.recheck(adverts.on(complaint.report.basket.date), tx.user_id, tx.now)
@@ -71,7 +71,7 @@ spec fn is_about(row: Row?, code: Str) -> Bool { contents(row)?.report.code == c
 
 // It's owed if it was before, or if the advert now says so. It takes that advert, unless that would
 // take back what's owed. A refusal is reopened if it has become owed, and no other status changes.
-spec fn is_rechecked(old_row: Row?, new_row: Row?, adverts: History<Advert>) -> Bool {
+spec fn is_rechecked(old_row: Row?, new_row: Row?, adverts: History<Advert>, lead_id: Str) -> Bool {
   (some(was), some(now)) = (contents(old_row), contents(new_row)) else return false
   in_force = adverts.on(was.report.basket.date)
   is_met = checking.meets(was.report.basket, in_force.terms)
@@ -79,6 +79,7 @@ spec fn is_rechecked(old_row: Row?, new_row: Row?, adverts: History<Advert>) -> 
   new_row?.owner == old_row?.owner
     and identical(now.report, was.report)
     and now.amount_granted == was.amount_granted
+    and now.has_history_since(was, lead_id)
     and now.status == (if is_reopened { :waiting } else { was.status })
     and now.is_owed() == (was.is_owed() or is_met)
     and now.advert == if was.is_owed() and not is_met { was.advert } else { in_force }

@@ -182,6 +182,7 @@ export mutation withdraw(user: User, edit db: State, edit tx: Tx, number: Int) {
       and identical(now.advert, earlier.advert)
       and now.is_owed() == earlier.is_owed()
       and now.amount_granted == earlier.amount_granted
+      and now.has_history_since(earlier, old tx.user_id)
   }
 
   claim identical(db, State { ..old db, complaints: db.complaints })

@@ -4,10 +4,12 @@ import calls { Edit }
 import time { Date }
 import server/backend { ServerZone, Tx, User }
 import ../share/advert { Advert }
+import ../share/checking
 import ../share/history { History, Version }
 import ../share/terms { Terms }
 import ./access
 import ./access { Team }
+import ./complaint { Complaint }
 import ./rechecks
 import ./state { State }
 import ./today
@@ -70,6 +72,19 @@ export mutation revise_advert(
       and is_revised(was.adverts, now.adverts, revision, change, result)
   }
 
+  // No complaint about this code is left behind.
+  claim if succeeds {
+    every number: Int {
+      if state.contents(db.complaints.row(number)) is some(saved) and saved.report.code == code {
+        db.promotions.row(code) is some(now)
+          and is_up_to_date(saved, now.adverts.on(saved.report.basket.date))
+      }
+    }
+  }
+
+  claim identical(db, State { ..old db, promotions: db.promotions, complaints: db.complaints })
+  claim db.promotions.differs_only_at(old db.promotions, code)
+
   team = access.team(user)
   team.check_is_lead()
   var promotion = access.promotion(db, team, code)
@@ -101,6 +116,11 @@ spec fn is_revised<T: Owned + Copy + Equal>(
     and every day: Date {
       now.on(day) == was.on(day) or typed_over(change, was.on(day)) == now.on(day)
     }
+}
+
+spec fn is_up_to_date(saved: Complaint, in_force: Advert) -> Bool {
+  is_met = checking.meets(saved.report.basket, in_force.terms)
+  (saved.is_owed() or not is_met) and (saved.advert == in_force or (saved.is_owed() and not is_met))
 }
 
 // This is none if the lead was shown something else.

@@ -105,6 +105,8 @@ test "correcting the advert makes a complaint owed, and reopens its refusal" wit
     expect shown.map(it => (it.number, it.is_owed, it.status.name))
       == [(1002, false, "refused"), (1001, true, "waiting")]
     expect shown.all(it => it.advert.terms.minimum == 30)
+    expect lee.send(Server.cases.one(1001)).events.map(it => "{it.author} {it.step.name}")
+      == ["lee refused", "lee rechecked", "lee reopened"]
   })
 }
 

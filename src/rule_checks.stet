@@ -168,3 +168,10 @@ fn pays_once(old_row: ComplaintRow?, new_row: ComplaintRow?) -> Bool {
   is_new_grant = status_of(old_row) is not :granted and now.status is :granted
   now.amount_granted == if is_new_grant { now.discount() } else { paid_before }
 }
+
+// A change adds to the history in the name of whoever made it, and leaves the rest as it was.
+fn is_in_history(old_row: ComplaintRow?, new_row: ComplaintRow?, user_id: Str) -> Bool {
+  now = opened(new_row else return true)
+  was = opened(old_row else return now.events.is_empty())
+  now.has_history_since(was, user_id)
+}

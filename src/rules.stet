@@ -99,6 +99,14 @@ pub State is saved_state.Stored {
     kept_grants = tx.keeps_rule("a grant is for the advertised discount, and is final", grants)
     proved require kept_grants
 
+    // Whoever decides a complaint goes by this to see who revised its advert.
+    logged = complaints.all_changes(
+      before.complaints,
+      (_, was, now) => is_in_history(was, now, tx.user_id),
+    )
+    kept_logged = tx.keeps_rule("a complaint's history says who made each change", logged)
+    proved require kept_logged
+
     by_team = notes.all_changes(
       before.notes,
       (_, was, now) => is_team and was is none and now?.owner == team_owner,

@@ -44,8 +44,8 @@ fn edit_complaint(edit db: State, number: Int, make_edit: fn(edit Complaint)) {
   db.complaints.put(number, Private(row.owner, complaint))
 }
 
-fn take_step(edit db: State, number: Int, step: Step) {
-  event = Event { step, author_id: "someone", at: Moment.epoch() }
+fn take_step(edit db: State, number: Int, step: Step, by: Str = "lee") {
+  event = Event { step, author_id: by, at: Moment.epoch() }
   edit_complaint(edit db, number, complaint => complaint.record(event))
 }
 
@@ -68,10 +68,11 @@ fn advertise_minimum(edit db: State, minimum: Amount) {
 }
 
 // Corrects the advert, along with both complaints' copies.
-fn correct_minimum(edit db: State, minimum: Amount) {
+fn correct_minimum(edit db: State, minimum: Amount, by: Str = "lee") {
   advertise_minimum(edit db, minimum)
   for number in [1, 2] {
     edit_complaint(edit db, number, complaint => complaint.advert.terms.minimum = minimum)
+    take_step(edit db, number, :rechecked, by: by)
   }
 }
 
@@ -80,6 +81,7 @@ fn half_price() -> Advert { Advert { ..spring_advert(), offer: :percent_off(50) 
 fn copy_advert(edit db: State, numbers: [Int], advert: Advert) {
   for number in numbers {
     edit_complaint(edit db, number, complaint => complaint.advert = copy advert)
+    take_step(edit db, number, :rechecked)
   }
 }
 
@@ -244,13 +246,13 @@ const right_person = "only the right person decides, withdraws or reopens"
 
 test "only the team decides, and nobody decides their own complaint" {
   step = each(Step.granted, Step.refused)
-  expect broken_rule("gus", :agent, db => take_step(edit db, 2, step)) is none
+  expect broken_rule("gus", :agent, db => take_step(edit db, 2, step, by: "gus")) is none
   expect broken_rule("ann", :shopper, db => take_step(edit db, 2, step)) == right_person
   expect broken_rule("bo", :admin, db => take_step(edit db, 2, step)) == right_person
 }
 
 test "only its shopper withdraws a complaint, and only a lead reopens one" {
-  expect broken_rule("bo", :shopper, db => take_step(edit db, 2, :withdrawn)) is none
+  expect broken_rule("bo", :shopper, db => take_step(edit db, 2, :withdrawn, by: "bo")) is none
   expect broken_rule("lee", :lead, db => take_step(edit db, 2, :withdrawn)) == right_person
   refused = state_after(2, :refused)
   expect broken_from(refused, "lee", :lead, db => take_step(edit db, 2, :reopened)) is none
@@ -266,8 +268,8 @@ test "a lead's own refusal is only reopened by an advert that makes it owed" {
   }) == right_person
 
   expect broken_from(refused, "bo", :lead, db => {
-    correct_minimum(edit db, 30)
-    take_step(edit db, 2, :reopened)
+    correct_minimum(edit db, 30, by: "bo")
+    take_step(edit db, 2, :reopened, by: "bo")
   }) is none
 
   // Ann's was owed all along.
@@ -302,6 +304,24 @@ test "a grant is final, and is for the advertised discount" {
   expect broken_rule("lee", :lead, db => {
     take_step(edit db, 1, :granted)
     edit_complaint(edit db, 1, complaint => complaint.amount_granted = 8)
+  }) == rule
+}
+
+test "a complaint's history says who made each change" {
+  rule = "a complaint's history says who made each change"
+  expect broken_rule("gus", :agent, db => take_step(edit db, 1, :granted, by: "lee")) == rule
+  expect broken_rule("gus", :agent, db => {
+    take_step(edit db, 2, :refused, by: "gus")
+    edit_complaint(edit db, 2, complaint => complaint.events.clear())
+  }) == rule
+
+  expect broken_from(state_after(2, :refused), "lee", :lead, db => {
+    edit_complaint(edit db, 2, complaint => complaint.events[0].author_id = "gus")
+  }) == rule
+
+  expect broken_rule("lee", :lead, db => {
+    correct_minimum(edit db, 30)
+    edit_complaint(edit db, 2, complaint => complaint.events.clear())
   }) == rule
 }
 
