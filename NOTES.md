@@ -1,11 +1,16 @@
 # Notes
 
 ## Open questions
-The brief is silent on these. Each says what the app does today.
+The brief is silent on these. Each says what the app does today. The first four can cost money or a shopper's discount, so please answer them before a release.
 
+- **May a lead's advert make their own complaint owed?** Yes, as it would anyone's, and it reopens a refusal. A lead can correct the advert to 100% off, and then correct it back. Their complaint stays owed at 100%, and an agent can grant it but can't refuse it. The agent sees a warning, and who revised the advert. The alternative is that another lead has to decide such a complaint.
+- **Should a large grant need a second person?** None does. "Their own complaint" means their own account, and anyone may join. So an agent can report from a second address and grant it: $200,000 on an invented basket, even one that isn't owed. The alternative is a limit above which a lead has to agree.
+- **Which advert counts on the day that it changes?** Only the day's last, unlike the settings. So if it's tightened at noon, a basket that met the morning's advert is owed only if it was reported before then. The alternative is that a basket is owed if it met any advert of that day.
+- **May a revised offer change what a shopper has been told?** Yes. "Owed $10.00" can become "Owed $0.01" with no mail. If it goes up after a grant, the difference can't be granted. The alternative is that the amount owed never falls, and that a grant can be topped up.
 - **Can a discount that's owed be refused?** Shoppers describe their own baskets, so an invented one can be owed. A lead may refuse it, with a reason, and an agent may not. It stays marked as owed.
-- **What if the advert was recorded wrongly?** A lead corrects it, and the complaints for those dates are checked again. That can make a complaint owed, but never takes "owed" away, since the shopper has been told.
-- **May a lead's correction reopen their own complaint?** Yes, if it makes that complaint owed, as it would anyone's. Someone else still has to decide it, and its history says who revised the advert. A correction can change its offer too.
+- **What if the advert was recorded wrongly?** A lead corrects it, and the complaints for those dates are checked again. That can make a complaint owed, but never takes "owed" away, since the shopper has been told. Such a complaint keeps the mistaken offer, and still counts against a setting that was right.
+- **What if a shopper ticked the wrong goods, and has been refused?** They can't withdraw it or report that basket again, until a lead reopens it. The alternative is to accept a repeat whose goods differ, which also lets someone untick an excluded item.
+- **Are codes and report counts secret?** Only from a glance. A shopper can try hundreds of codes a second, and reporting one shows its advert even before the promotion starts. Report numbers show how many reports there have been. The alternatives are a limit on wrong codes, turning away a code that hasn't been announced, and random numbers.
 - **Does one excluded item spoil the whole basket?** Yes. A report has a total and kinds of goods, but no prices for them, so the rest can't be counted alone.
 - **What about a code that the team hasn't recorded?** The report is turned away, and the shopper is asked to check the spelling.
 
@@ -28,7 +33,7 @@ Each role can do all that the ones above it can.
 5. Once a complaint is marked as owed, it stays owed. It has the terms and the offer of the advert in force on its date, unless that would take "owed" away. If a revised advert makes a refused complaint owed, it's reopened.
 6. What a shopper reported is never changed or deleted, and nobody reports in someone else's name.
 7. Only the team grants or refuses, and nobody decides their own complaint.
-8. Only a lead can refuse a discount that's owed, or reopen a refusal. A lead's own refusal is only reopened by another lead, or by a revised advert that makes it owed.
+8. Only a lead can refuse a discount that's owed, or reopen a refusal. A lead's own complaint is only reopened by another lead, or by a revised advert that makes it owed.
 9. A grant is final, so no complaint is paid twice. It's never for more than the basket's total.
 10. Only a lead records promotions, and no version of an advert or of the settings is ever rewritten. A promotion can only be deleted while nobody has complained about it.
 11. Only an admin gives a role or takes one away.

@@ -20,8 +20,8 @@ For every mutation, and checked again as each change is saved (src/rules.stet):
 - A complaint has the terms and the offer of the advert in force on its date. It only keeps an older one if the new one would take back what's owed. A version for other dates doesn't change it.
 - Every complaint has a copy of the settings that its basket ran into, and that copy never changes.
 - A report is never changed, deleted or made in someone else's name.
-- Only the team grants or refuses, and never their own complaint. Only a lead or an admin refuses what's owed, reopens a refusal or records a promotion.
-- A refusal is reopened if a revised advert makes it owed. That's the only way for a lead to reopen their own.
+- Only the team grants or refuses, and never a complaint from their own account. Only a lead or an admin refuses what's owed, reopens a refusal or records a promotion.
+- A refusal is reopened if a revised advert makes it owed. That's the only way for a lead to reopen their own complaint.
 - A grant is for the complaint's own offer on its own total, and is final.
 - A complaint's history only grows. Each change to its status or its advert adds to it, in the name of whoever made the change. Which step that entry names is only tested.
 - No version of an advert or of the settings is rewritten, and a promotion that has complaints isn't deleted.
@@ -46,6 +46,7 @@ That shoppers learn nothing of the settings or the team's notes (src/independenc
 - They take Stet's store, its queue of mail and its sign-in on trust, and say nothing of timing or of a call that panics.
 - The rules are proved of this release's changes. Rows that an earlier release saved are checked at the first start instead, against `invariants` in src/rules.stet. That can't tell whether an older complaint copied the right day's settings.
 - The proofs about secrets cover the routes that are named above, so a new route needs its own.
+- The rules go by accounts, and can't tell that two belong to one person.
 - Nothing stops the team from typing the settings into a message or a promotion's name. Reports are numbered in order, so a shopper can tell how many others have been made.
 
 ## What's only tested
