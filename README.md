@@ -29,7 +29,7 @@ For every mutation, and checked again as each change is saved (src/rules.stet):
 For every input:
 - A report is accepted just if its code is recorded, its date has come, it isn't a repeat and its shopper is under the daily limit. It's saved as it was sent. A shopper can withdraw just their own waiting reports (src/reports.stet).
 - A decision is saved as it was asked for, and leaves the finding alone (src/decisions.stet).
-- A revision adds one version, from the date that was asked for. Any day that it alters had just what the lead's form showed, and now has just what they typed (src/revisions.stet).
+- A revision adds one version, from the date that was asked for. Any day that it alters had just the value that the lead's form began from, and now has just the one that it sent (src/revisions.stet).
 - A finding lists just the conditions that the basket failed, as advertised and as set up. Its causes are those that were met as advertised and failed as set up, once each. The cause is only unknown if the basket met both, and the settings have no say in whether it's owed (share/checking.stet, src/finding.stet).
 - A complaint is checked against the settings of its date. If they changed that day, it's checked against the last that were live that day and refuse it, so its cause is only unknown if none does (src/finding.stet).
 - An existing finding is the same whatever the settings become (src/independence.stet).
@@ -54,7 +54,7 @@ That shoppers learn nothing of the settings or the team's notes (src/independenc
 - That the team's decisions and revisions are accepted when they should be.
 - That the ranking lists each setting once, its amounts, its recent counts and its ties, and the desk's totals. src/desk_model.tests compares most of these, and those decisions and revisions, with a plain model on generated histories.
 - That no other route shows a shopper the settings, a note or someone else's report. Those rows are private, and src/access.tests tries the routes as an outsider.
-- How a typed code is tidied, and which day it is in the shop. The claims use the same helpers as the code for those.
+- How a typed code is tidied, which day it is in the shop, and which versions of the settings were corrected and so were never live. The claims use the same helpers as the code for those.
 - Whether a mismatch still has an effect, the desk's filters, the mail's words, its queueing, its order and its delivery, and all that the page shows.
 
 The desk and the ranking read every complaint, one at a time. With 50,000 that each had the longest comment, both took under 100 ms in a trial by hand. Correcting the advert of all 50,000 took a second and a half, during which other saves wait. slow/full_desk.py tries every query with 32,000. People sends every account at once, and has only been tried with 2,500.

@@ -15,8 +15,8 @@ import ./state { State }
 import ./today
 
 // A correction mends our record of one period, which it names by its `since`. A change is something
-// that happened, and it begins from the version in force on its date. The access test only
-// finds a request for both cases if they're in this order.
+// that happened, and it begins from the version in force on its date. The access test only finds a
+// request for both cases if they're in this order.
 pub type Revision = correction_of(Date?) | change_from(Date)
 
 export mutation revise_settings(
