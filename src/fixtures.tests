@@ -1,11 +1,12 @@
-// The promotion that most tests use. A scene starts on 2027-03-01, in the middle of it.
+// The promotions that most tests use. A scene starts on 2027-03-01, in the middle of them.
 import calls { Edit, Seen }
 import test_tabs { BrowserTab, css }
 import time { Date }
 import server/scenarios { TestClient }
-import ../share/advert { Advert }
+import ../share/advert { Advert, Percent }
 import ../share/basket { Basket, Total }
-import ../share/terms { Terms }
+import ../share/terms { Amount, Goods, Terms }
+import ./account { signed_in }
 import ./decisions { Decision }
 import ./people { invited }
 import ./promotions { NewPromotion }
@@ -76,4 +77,47 @@ pub fn fix_settings(lead: TestClient, revision: Revision) {
 pub fn table_rows(tab: BrowserTab, within: Str = "main") -> List<Text> {
   width = tab.count(css("{within} thead th"))
   tab.texts(css("{within} tbody :is(td, th)")).chunks(width).map(cells => cells.join(" | "))
+}
+
+// ## SAVE20, whose baskets are dated today
+
+pub fn save20(percent: Percent = 20, minimum: Amount = 40) -> Advert {
+  terms = Terms {
+    starts: day("2027-02-01"),
+    ends: day("2027-04-01"),
+    minimum,
+    excluded: [:electronics],
+  }
+
+  Advert { offer: :percent_off(percent), terms }
+}
+
+// The admin records it, with too high a minimum in its settings. Returns Lee, who is a lead.
+pub fn lead_with_save20() -> TestClient {
+  settings = save20(minimum: 50).terms
+  new = NewPromotion { code: "SAVE20", title: "Save 20", advert: save20(), settings }
+  _ = signed_in("admin").send(Server.promotions.add(new))
+  invited("lee", :lead).0
+}
+
+pub fn revise_save20(lead: TestClient, revision: Revision, was: Advert, now: Advert) {
+  _ = lead.send(Server.revisions.revise_advert("SAVE20", revision, Edit.of(was, now)))
+}
+
+// Returns the complaint's number.
+pub fn report_save20(
+  shopper: TestClient,
+  total: Total,
+  on: Str = "2027-03-01",
+  of: Goods = :toys,
+) -> Int {
+  basket = Basket { date: day(on), total, goods: [of] }
+  shopper.send(Server.reports.add(report_of(basket, code: "SAVE20")))
+}
+
+// What the shopper is shown, as in "owed 9.00, minimum 40.00".
+pub fn answer(shopper: TestClient, number: Int) -> Text {
+  shown = shopper.send(Server.reports.one(number))
+  verdict = if shown.is_owed { "owed {shown.discount}" } else { "not owed" }
+  "{verdict}, minimum {shown.advert.terms.minimum}"
 }

@@ -1,13 +1,13 @@
 import tasks
 import test_tabs { css }
-import server/scenarios { TestClient, kill, start, wait }
+import server/scenarios { TestClient, checkpoint, kill, start, wait }
 import ../share/basket { Total }
 import ../share/terms { Amount, Terms }
 import ./account { joined }
 import ./cases
 import ./fixtures {
-  add_promotion, day, decide, fix_settings, lead_with_sale, report_of, table_rows, spring_advert,
-  spring_settings, toys,
+  add_promotion, answer, day, decide, fix_settings, lead_with_sale, lead_with_save20, report_of,
+  report_save20, revise_save20, save20, table_rows, spring_advert, spring_settings, toys,
 }
 import ./main { play }
 import ./mismatches
@@ -79,6 +79,24 @@ test "a basket is judged by the advert that was in force on its date" with scena
     expect is_owed(ann, 45, "2027-02-19")
     expect not is_owed(ann, 45, "2027-02-20") and not is_owed(ann, 45, "2027-03-01")
     expect lee.send(Server.promotions.one("SPRING20")).advert.terms.minimum == 60
+  })
+}
+
+test "a basket that met the morning's advert is owed, whenever it's reported" with scenarios {
+  play(() => {
+    (lee, ann, bo) = (lead_with_save20(), joined("ann"), joined("bo"))
+    since = checkpoint()
+    anns = report_save20(ann, 45)
+    revise_save20(lee, :change_from(day("2027-03-01")), save20(), save20(minimum: 50))
+    expect answer(ann, anns) == "owed 9.00, minimum 40.00"
+    expect answer(bo, report_save20(bo, 45)) == "owed 9.00, minimum 40.00"
+    expect answer(bo, report_save20(bo, 39.99)) == "not owed, minimum 50.00"
+
+    wait(24h)
+    expect answer(bo, report_save20(bo, 45, on: "2027-03-02")) == "not owed, minimum 50.00"
+    for name in ["ann", "bo"] {
+      expect since.outgoing_calls("MAIL {name}@example.com").is_empty()
+    }
   })
 }
 
