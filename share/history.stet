@@ -26,7 +26,7 @@ pub fn Version.first_day<T: Owned>(self) -> Int {
   if @since is some(day) { day.day_number() } else { Int.min_value() }
 }
 
-// The position of the version that's in force on `day`.
+// The position of the version that's in force at the end of `day`.
 pub fn History.position_on<T: Owned>(self, day: Date) -> Size {
   claim result < @versions.size and @versions[result].first_day() <= day.day_number()
   claim if @versions[result].since is some(first) { first <= day }
@@ -70,6 +70,39 @@ pub fn History.is_corrected<T: Owned>(self, position: Size) -> Bool {
 
   since = @versions[position].since
   @versions[position + 1..].first_where(later => later.since == since)?.began_during_day == false
+}
+
+// The positions of the versions that were in force for any part of `day`.
+pub fn History.positions_on<T: Owned>(self, day: Date) -> List<Size> {
+  claim every position in result { @was_in_force(position, day) }
+  claim every i in 0..@versions.size {
+    if @was_in_force(i, day) { result.has(i) }
+  }
+
+  var positions: List<Size> = []
+  if @versions.first_where(version => version.since == day)?.began_during_day != false {
+    positions.push(@position_on(day.plus_days(-1) else day))
+  }
+
+  for position, version in @versions {
+    if version.since == day and not @is_corrected(position) { positions.push(position) }
+  }
+
+  positions
+}
+
+// It either began that day and wasn't a mistake, or was left from the night before, with nothing
+// to take over from it at midnight.
+pub spec fn History.was_in_force<T: Owned>(self, position: Int, day: Date) -> Bool {
+  has_midnight_change = any i, version in @versions {
+    version.since == day
+      and not version.began_during_day
+      and every earlier in 0..i { @versions[earlier].since != day }
+  }
+
+  0 <= position < @versions.size
+    and ((@versions[position].since == day and not @is_corrected(position))
+      or (position == @position_on(day.plus_days(-1) else day) and not has_midnight_change))
 }
 
 pub fn History.beginning_on<T: Owned + Copy>(self, since: Date?) -> T? {

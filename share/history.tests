@@ -38,3 +38,14 @@ test "a version is only corrected by the next one from its date" {
 
   expect [0, 1, 2, 3, 4, 5].filter(position => history.is_corrected(position)) == [1, 4]
 }
+
+test "a day begins with the night's version, unless another took over at midnight" {
+  var history = history_of("typo", [(march(10), "scheduled"), (none, "first")])
+  for (day, began_during_day) in [(10, true), (20, true), (20, false), (20, true)] {
+    history.versions.push(Version { ..history.versions[0], since: march(day), began_during_day })
+  }
+
+  expect history.positions_on(march(9)) == [2]
+  expect history.positions_on(march(10)) == [1, 3] and history.positions_on(march(19)) == [3]
+  expect history.positions_on(march(20)) == [3, 5, 6] and history.positions_on(march(21)) == [6]
+}

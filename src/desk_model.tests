@@ -3,7 +3,7 @@
 import calls { Edit }
 import time
 import extra/data_table { Query }
-import server/scenarios { TestClient }
+import server/scenarios { TestClient, wait }
 import ../share/advert { Advert, Offer }
 import ../share/terms { Amount, Goods, Money, Terms }
 import ./account { joined }
@@ -20,7 +20,7 @@ import ./reports { NewReport }
 import ./revisions { Revision }
 
 // Everything has only a few values, so that ties and limits come up often.
-type Day = Int where 21 <= it <= 24  // of February
+type Day = Int where 2 <= it <= 5    // of March
 type Level = Int where 1 <= it <= 4  // in tens of dollars
 type Code = spring | summer
 type Person = ann | gus | lee  // a shopper, an agent and a lead
@@ -53,37 +53,67 @@ data Filed {
   dollars_granted: Int = 0,
 }
 
-// Each record has a value for every day from the 20th, and the days on which a version began.
-data Calendar<T: Owned> { on: Map<Int, T>, first_days: List<Int> = [20] }
+// Each record has a value for the end of every day, and the days on which a version began.
+data Calendar<T: Owned> {
+  on: Map<Int, T>,
+  first_days: List<Int> = [1],
+  midnights: List<Int> = [],         // the days whose first version was recorded ahead
+  short_lived: List<(Int, T)> = [],  // what was changed again on the day that it began
+}
 
 fn calendar<T: Owned + Copy>(value: T) -> Calendar<T> {
   var on = Map<Int, T>()
-  for date in 20..=24 { on[date] = copy value }
+  for date in 1..=5 { on[date] = copy value }
   Calendar { on }
 }
 
-fn Calendar.set_from<T: Owned + Copy>(edit self, first: Int, value: T) {
-  for date in first..=24 {
+// Returns false if that's no change.
+fn Calendar.set_from<T: Owned + Copy + Equal>(
+  edit self,
+  first: Int,
+  repeat: Repeat,
+  value: T,
+  today: Int,
+) -> Bool {
+  if @on[first] == value { return false }
+  if first > today {
+    @midnights.push(first)
+  } else if repeat is :further_change and first > 1 and @first_days.has(first) {
+    @short_lived.push((first, copy @on[first]))
+  }
+
+  for date in first..=5 {
     if date > first and @first_days.has(date) { break }
     @on[date] = copy value
   }
 
   @first_days.push(first)
+  true
+}
+
+// All that was in force on that day, from morning to night.
+fn Calendar.during<T: Owned + Copy>(self, date: Int) -> List<T> {
+  var values = List<T>()
+  if not @midnights.has(date) { values.push(@on[date - 1]) }
+  for (its_date, value) in @short_lived {
+    if its_date == date { values.push(value) }
+  }
+
+  values.push(@on[date])
+  values
 }
 
 data Model {
   adverts: List<Calendar<Record>>,
   settings: List<Calendar<Limits>>,
-
-  // Settings that were live for a while, and were changed again on the day that they began.
-  short_lived: List<(Code, Int, Limits)> = [],
+  today: Int = 1,
   filed: List<Filed> = [],
 }
 
 fn missed(cart: Cart, limits: Limits) -> List<Text> {
   var names = List<Text>()
-  if limits.starts_late and cart.date == 21 { names.push("first_day") }
-  if limits.ends_early and cart.date == 24 { names.push("last_day") }
+  if limits.starts_late and cart.date == 2 { names.push("first_day") }
+  if limits.ends_early and cart.date == 5 { names.push("last_day") }
   if cart.total < limits.minimum { names.push("minimum") }
   if cart.has_shoes and limits.excludes_shoes { names.push("shoes") }
   names
@@ -92,8 +122,18 @@ fn missed(cart: Cart, limits: Limits) -> List<Text> {
 fn Filed.is_owed(self) -> Bool { missed(@cart, @advert.limits).is_empty() }
 
 // The other offer is 15 dollars off.
-fn Filed.dollars_off(self) -> Int {
-  if @advert.is_half_price { @cart.total * 5 } else { min(15, @cart.total * 10) }
+fn Record.dollars_off(self, cart: Cart) -> Int {
+  if @is_half_price { cart.total * 5 } else { min(15, cart.total * 10) }
+}
+
+fn Filed.dollars_off(self) -> Int { @advert.dollars_off(@cart) }
+
+// Of the day's adverts that it meets, it takes the last of the most generous, or else the day's
+// last.
+fn Model.advert_for(self, code: Code, cart: Cart) -> Record {
+  met = @adverts[Int(code)].during(cart.date).filter(it => missed(cart, it.limits).is_empty())
+  most = met.map(it => it.dollars_off(cart)).max()
+  met.last_where(it => it.dollars_off(cart) == most) else @adverts[Int(code)].on[cart.date]
 }
 
 // Returns false if the action should be refused.
@@ -107,20 +147,10 @@ fn Model.apply(edit self, action: Action) -> Bool {
       true
     }
     :decide(by, which, decision) => @filed[which % @filed.size].decide(by, decision)
-    :advertise(code, since, _, record) => @advertise(code, since else 20, record)
-    :set_up(code, since, repeat, limits) => @set_up(code, since else 20, repeat, limits)
+    :advertise(code, since, repeat, record) => @advertise(code, since else 1, repeat, record)
+    :set_up(code, since, repeat, limits) =>
+      @settings[Int(code)].set_from(since else 1, repeat, limits, @today)
   }
-}
-
-fn Model.set_up(edit self, code: Code, first: Int, repeat: Repeat, limits: Limits) -> Bool {
-  replaced = @settings[Int(code)].on[first]
-  if replaced == limits { return false }
-  if repeat is :further_change and first > 20 and @settings[Int(code)].first_days.has(first) {
-    @short_lived.push((code, first, replaced))
-  }
-
-  @settings[Int(code)].set_from(first, limits)
-  true
 }
 
 fn Model.report(edit self, by: Person, code: Code, cart: Cart) -> Bool {
@@ -131,15 +161,10 @@ fn Model.report(edit self, by: Person, code: Code, cart: Cart) -> Bool {
   }
 
   // Of all the settings that were live that day, it ran into the last that would refuse it.
-  set_up = @settings[Int(code)].on
-  var that_day: List<Limits> = [set_up[cart.date - 1]]
-  for (its_code, date, limits) in @short_lived {
-    if its_code == code and date == cart.date { that_day.push(limits) }
-  }
-
-  that_day.push(set_up[cart.date])
-  settings = that_day.last_where(it => not missed(cart, it).is_empty()) else set_up[cart.date]
-  @filed.push(Filed { by, code, cart, advert: @adverts[Int(code)].on[cart.date], settings })
+  set_up = @settings[Int(code)]
+  that_day = set_up.during(cart.date)
+  settings = that_day.last_where(it => not missed(cart, it).is_empty()) else set_up.on[cart.date]
+  @filed.push(Filed { by, code, cart, advert: @advert_for(code, cart), settings })
   true
 }
 
@@ -155,12 +180,12 @@ fn Filed.decide(edit self, by: Person, decision: Decision) -> Bool {
   true
 }
 
-fn Model.advertise(edit self, code: Code, first: Int, record: Record) -> Bool {
-  if @adverts[Int(code)].on[first] == record { return false }
-  @adverts[Int(code)].set_from(first, record)
-  for edit filed in @filed {
+fn Model.advertise(edit self, code: Code, first: Int, repeat: Repeat, record: Record) -> Bool {
+  if not @adverts[Int(code)].set_from(first, repeat, record, @today) { return false }
+  adverts = @filed.map(it => @advert_for(it.code, it.cart))
+  for i, edit filed in @filed {
     if filed.code != code { continue }
-    revised = Filed { ..filed, advert: @adverts[Int(code)].on[filed.cart.date] }
+    revised = Filed { ..filed, advert: adverts[i] }
     if filed.is_owed() and not revised.is_owed() { continue }
     if revised.is_owed() and not filed.is_owed() and filed.status is :refused {
       filed.status = :waiting
@@ -174,7 +199,7 @@ fn Model.advertise(edit self, code: Code, first: Int, record: Record) -> Bool {
 
 // ## The server
 
-fn february(date: Int) -> time.Date { day("2027-02-{date}") }
+fn march(date: Int) -> time.Date { day("2027-03-0{date}") }
 
 fn dollars(count: Int) -> Amount { Money.units(count * 100) }
 
@@ -182,8 +207,8 @@ fn Code.text(self) -> Text { @name.upper_ascii() }
 
 fn Limits.terms(self) -> Terms {
   Terms {
-    starts: february(if @starts_late { 22 } else { 21 }),
-    ends: february(if @ends_early { 23 } else { 24 }),
+    starts: march(if @starts_late { 3 } else { 2 }),
+    ends: march(if @ends_early { 4 } else { 5 }),
     minimum: dollars(@minimum * 10),
     excluded: if @excludes_shoes { [:shoes] } else { [] },
   }
@@ -196,12 +221,12 @@ fn Record.advert(self) -> Advert {
 
 // Returns the revision that sets a record from that day, and the value that its form begins from.
 fn Calendar.revising<T: Owned + Copy>(self, since: Day?, repeat: Repeat) -> (Revision, T) {
-  first = since else return (:correction_of(none), @on[20])
+  first = since else return (:correction_of(none), @on[1])
   if repeat is :correction and @first_days.has(first) {
-    return (:correction_of(february(first)), @on[first])
+    return (:correction_of(march(first)), @on[first])
   }
 
-  (:change_from(february(first)), @on[first])
+  (:change_from(march(first)), @on[first])
 }
 
 // `model` is from before the action.
@@ -211,7 +236,7 @@ fn send(clients: [TestClient], model: Model, action: Action) {
     :report(by, code, cart) => {
       _ = clients[Int(by)].send(Server.reports.add(NewReport {
         code: code.text(),
-        date: february(cart.date),
+        date: march(cart.date),
         total: dollars(cart.total * 10),
         goods: if cart.has_shoes { [:shoes, :toys, :shoes] } else { [:toys] },
         comment: "",
@@ -302,7 +327,8 @@ fn compare_totals(agent: TestClient, model: Model) {
   expect totals.granted == dollars(model.filed.sum(it => it.dollars_granted))
 }
 
-fn play_both(advert: Record, settings: Limits, actions: [Action]) {
+// The adverts in `scheduled` are recorded on the 1st, and all the rest happens on the 5th.
+fn play_both(advert: Record, settings: Limits, scheduled: Scheduled, actions: [Action]) {
   play(() => {
     clients = [joined("ann"), invited("gus", :agent).0, invited("lee", :lead).0]
     var model = Model { adverts: [], settings: [] }
@@ -319,6 +345,14 @@ fn play_both(advert: Record, settings: Limits, actions: [Action]) {
       model.settings.push(calendar(settings))
     }
 
+    for (code, since, repeat, record) in scheduled {
+      action = Action.advertise(code, since, repeat, record)
+      was_accepted = is_accepted(clients, model, action)
+      expect was_accepted == model.apply(action)
+    }
+
+    wait(4 * 24h)
+    model.today = 5
     for action in actions {
       if action is :withdraw(_, _) | :decide(_, _, _) and model.filed.is_empty() { continue }
       was_accepted = is_accepted(clients, model, action)
@@ -332,17 +366,19 @@ fn play_both(advert: Record, settings: Limits, actions: [Action]) {
   })
 }
 
+type Scheduled = List<(Code, Day, Repeat, Record)> where it.size <= 3
 type Actions = List<Action> where it.size <= 20
 
 test "the server agrees with a plain model of the desk" (
   advert: Record,
   settings: Limits,
+  scheduled: Scheduled,
   actions: Actions,
 ) with scenarios {
   set_time_limit(5m)
 
   // The second time through brings repeats, and decisions about what has been revised.
-  play_both(advert, settings, actions + actions)
+  play_both(advert, settings, scheduled, actions + actions)
 }
 
 type Changes = List<(Repeat, Limits)> where it.size <= 5
@@ -353,12 +389,31 @@ test "a complaint blames settings that refused it at any time on its day" (
   changes: Changes,
 ) with scenarios {
   set_time_limit(5m)
-  var actions = changes.map(((repeat, limits)) => Action.set_up(:spring, 22, repeat, limits))
-  for date in 22..=23 {
+  var actions = changes.map(((repeat, limits)) => Action.set_up(:spring, 3, repeat, limits))
+  for date in 3..=4 {
     actions.push(:report(:ann, :spring, Cart { date, total: 2, has_shoes: false }))
     actions.push(:report(:ann, :spring, Cart { date, total: 3, has_shoes: true }))
   }
 
   open_to_all = Limits { starts_late: false, ends_early: false, minimum: 1, excludes_shoes: false }
-  play_both(Record { limits: open_to_all, is_half_price: true }, settings, actions)
+  play_both(Record { limits: open_to_all, is_half_price: true }, settings, [], actions)
+}
+
+type AdvertChanges = List<(Repeat, Record)> where it.size <= 5
+
+test "a basket takes the best advert of its day, whether it's reported before a change or after" (
+  advert: Record,
+  scheduled: Record?,
+  changes: AdvertChanges,
+) with scenarios {
+  set_time_limit(5m)
+  date: Day = each(3, 5)
+  carts = [Level(2), 3, 4].map(total => Cart { date, total, has_shoes: total == 4 })
+  actions = carts.map(cart => Action.report(:ann, :spring, cart))
+    + changes.map(((repeat, record)) => Action.advertise(:spring, date, repeat, record))
+    + carts.map(cart => Action.report(:gus, :spring, cart))
+
+  var ahead: Scheduled = []
+  if scheduled is some(record) { ahead = [(:spring, date, :further_change, record)] }
+  play_both(advert, advert.limits, ahead, actions)
 }

@@ -50,9 +50,9 @@ export mutation revise_settings(
   }
 
   var settings = access.settings(db, team, code)
-  version = next_version(settings, revision, change, tx)
+  version = next_version(settings, revision, change, tx, zone)
   spec (recorded, typed) = (settings, version.value)
-  settings.versions.push(Version { ..version, began_during_day: revision is :change_from(_) })
+  settings.versions.push(version)
   prove is_revised(recorded, settings, revision, change, typed)
   db.settings.put(code, state.for_team(settings))
   version.value
@@ -60,6 +60,7 @@ export mutation revise_settings(
 
 export mutation revise_advert(
   user: User,
+  zone: ServerZone,
   edit db: State,
   edit tx: Tx,
   code: Text,
@@ -70,6 +71,8 @@ export mutation revise_advert(
     (old db).promotions.row(code) is some(was)
       and db.promotions.row(code) is some(now)
       and is_revised(was.adverts, now.adverts, revision, change, result)
+      and now.adverts.versions.last()?.began_during_day
+        == (revision is :change_from(day) and day <= today.in_shop(old tx.now, zone))
   }
 
   // No complaint about this code is left behind.
@@ -88,7 +91,7 @@ export mutation revise_advert(
   team = access.team(user)
   team.check_is_lead()
   var promotion = access.promotion(db, team, code)
-  version = next_version(promotion.adverts, revision, change, tx)
+  version = next_version(promotion.adverts, revision, change, tx, zone)
   promotion.adverts.versions.push(version)
   db.promotions.put(code, promotion)
   rechecks.recheck_all(edit db, team, code, promotion.adverts, tx)
@@ -133,6 +136,7 @@ fn next_version<T: Owned + Copy + Equal>(
   revision: Revision,
   change: Edit<T>,
   tx: Tx,
+  zone: ServerZone,
 ) -> Version<T> {
   (since, replaced) = match revision {
     :change_from(day) => (some(day), history.on(day))
@@ -147,5 +151,7 @@ fn next_version<T: Owned + Copy + Equal>(
     fail calls.invalid("That's the same as what's already recorded.")
   }
 
-  Version { since, value, author_id: tx.user_id, recorded_at: tx.now }
+  // Only a change that's recorded before its date takes over at midnight.
+  began_during_day = revision is :change_from(day) and day <= today.in_shop(tx.now, zone)
+  Version { since, value, author_id: tx.user_id, recorded_at: tx.now, began_during_day }
 }

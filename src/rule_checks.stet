@@ -119,12 +119,15 @@ fn stays_fair(before: State, after: State, number: Int) -> Bool {
   after.is_fair(number) or not before.is_fair(number)
 }
 
-// Whether the complaint's promotion exists, and the complaint is owed if its advert says so.
+// Whether the complaint's promotion exists, and the complaint is owed if any advert of its day
+// says so.
 fn State.is_fair(self, number: Int) -> Bool {
   row = @complaints.get(number) else return true
   Report { code, basket, .. } = opened(row).report
   promotion = @promotions.get(code) else return false
-  opened(row).is_owed() or not checking.meets(basket, promotion.adverts.on(basket.date).terms)
+  opened(row).is_owed()
+    or promotion.adverts.positions_on(basket.date)
+      .all(position => not checking.meets(basket, promotion.adverts.versions[position].value.terms))
 }
 
 // ## Decisions

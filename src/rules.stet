@@ -160,8 +160,7 @@ pub State is saved_state.Stored {
           .all(number => stays_fair(before, after, number))
       })
 
-    kept_fair =
-      checks.keeps_rule("a basket that meets the advert in force on its date is owed", fair)
+    kept_fair = checks.keeps_rule("a basket that meets any advert of its day is owed", fair)
     proved require kept_fair
 
     // The offer in a complaint's copy sets the amount that's granted.

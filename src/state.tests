@@ -56,8 +56,15 @@ fn state_after(number: Int, step: Step) -> State {
 }
 
 // Adds a version of the advert, and leaves its complaints alone.
-fn advertise(edit db: State, since: Date?, advert: Advert) {
-  version = Version { since, value: advert, author_id: "lee", recorded_at: Moment.epoch() }
+fn advertise(edit db: State, since: Date?, advert: Advert, began_during_day: Bool = false) {
+  version = Version {
+    since,
+    value: advert,
+    author_id: "lee",
+    recorded_at: Moment.epoch(),
+    began_during_day,
+  }
+
   _ = db.promotions.update("SPRING20", promotion => promotion.adverts.versions.push(version))
 }
 
@@ -124,7 +131,7 @@ test "a promotion that has complaints isn't deleted" {
   expect broken_rule("lee", :lead, db => {
     db.promotions.remove("SPRING20")
     db.settings.remove("SPRING20")
-  }) == "a basket that meets the advert in force on its date is owed"
+  }) == "a basket that meets any advert of its day is owed"
 }
 
 test "no shopper owns a record of the settings" {
@@ -189,8 +196,8 @@ test "a complaint that's owed stays owed" {
   }) == "a complaint that's owed stays owed"
 }
 
-test "a basket that meets the advert in force on its date is owed" {
-  rule = "a basket that meets the advert in force on its date is owed"
+test "a basket that meets any advert of its day is owed" {
+  rule = "a basket that meets any advert of its day is owed"
   var judged_by_settings = complaint_about(toys(45))
   judged_by_settings.advert.terms = spring_settings()
   expect broken_rule("cy", :shopper, db => add_complaint(edit db, 3, "cy", judged_by_settings))
@@ -203,6 +210,14 @@ test "a basket that meets the advert in force on its date is owed" {
 
   expect broken_rule("lee", :lead, db => advertise_minimum(edit db, 30)) == rule
   expect broken_rule("lee", :lead, db => correct_minimum(edit db, 30)) is none
+}
+
+test "a basket that only met the morning's advert is owed too" {
+  var (db, tightened) = (sample_state(), complaint_about(toys(45)))
+  tightened.advert.terms.minimum = 50
+  advertise(edit db, day("2027-02-25"), tightened.advert, began_during_day: true)
+  add_complaint(edit db, 3, "cy", tightened)
+  expect db.is_fair(1) and db.is_fair(2) and not db.is_fair(3)
 }
 
 const only_in_force = "a complaint only copies the advert in force on its date"
