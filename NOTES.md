@@ -5,7 +5,6 @@ The brief is silent on these. Each says what the app does today. The first four 
 
 - **May a lead's advert make their own complaint owed?** Yes, as it would anyone's, and it reopens a refusal. A lead can correct the advert to 100% off, and then correct it back. Their complaint stays owed at 100%, and an agent can grant it but can't refuse it. The agent sees a warning, and who revised the advert. The alternative is that another lead has to decide such a complaint.
 - **Should a large grant need a second person?** None does. "Their own complaint" means their own account, and anyone may join. So an agent can report from a second address and grant it: $200,000 on an invented basket, even one that isn't owed. The alternative is a limit above which a lead has to agree.
-- **Which advert counts on the day that it changes?** Only the day's last, unlike the settings. So if it's tightened at noon, a basket that met the morning's advert is owed only if it was reported before then. The alternative is that a basket is owed if it met any advert of that day.
 - **May a revised offer change what a shopper has been told?** Yes. "Owed $10.00" can become "Owed $0.01" with no mail. If it goes up after a grant, the difference can't be granted. The alternative is that the amount owed never falls, and that a grant can be topped up.
 - **Can a discount that's owed be refused?** Shoppers describe their own baskets, so an invented one can be owed. A lead may refuse it, with a reason, and an agent may not. It stays marked as owed.
 - **What if the advert was recorded wrongly?** A lead corrects it, and the complaints for those dates are checked again. That can make a complaint owed, but never takes "owed" away, since the shopper has been told. Such a complaint keeps the mistaken offer, and still counts against a setting that was right.
@@ -26,11 +25,11 @@ Each role can do all that the ones above it can.
 | Admin | Give out roles. The first one comes from the server's settings. |
 
 ## Rules that always hold
-1. A basket that meets every advertised condition in force on its date is always marked as owed the discount.
+1. A basket that meets every condition of any one advert in force during its date is always marked as owed the discount, whenever it's reported.
 2. Shoppers see only the advertised terms. They never see a promotion's settings, the team's notes or another shopper's report.
 3. Fixing a promotion's settings never changes the finding on an earlier complaint.
 4. A finding lists every condition that the basket failed, and no other.
-5. Once a complaint is marked as owed, it stays owed. It has the terms and the offer of the advert in force on its date, unless that would take "owed" away. If a revised advert makes a refused complaint owed, it's reopened.
+5. Once a complaint is marked as owed, it stays owed. It has the terms and the offer of the best advert of its day, unless that would take "owed" away. If a revised advert makes a refused complaint owed, it's reopened.
 6. What a shopper reported is never changed or deleted, and nobody reports in someone else's name.
 7. Only the team grants or refuses, and nobody decides their own complaint.
 8. Only a lead can refuse a discount that's owed, or reopen a refusal. A lead's own complaint is only reopened by another lead, or by a revised advert that makes it owed.
@@ -43,8 +42,12 @@ Each role can do all that the ones above it can.
 - Dates are on the shop's calendar. A promotion's first and last days both count, and so does a total of exactly the minimum.
 - Amounts are in US dollars, up to 1,000,000. A percentage is rounded to the nearest cent, with half a cent going to the shopper. A fixed discount stops at the basket's total.
 - Codes ignore capitals, and spaces at either end. Shoppers can't list them, but reporting one shows its advertised terms.
-- A version of an advert or of the settings is in force from its own date until the next one's. The first covers all earlier dates, and a second from the same date takes the other's place. An advert can be scheduled, but settings can't. A new version's form begins from the one in force on its date.
-- On a day that the settings changed, a complaint is checked against the last settings of that day that would refuse it, counting those that the day began with. Settings that were corrected don't count, and only a day's last can be corrected. "Try a basket" always uses the day's last, so that a fix can be tried at once.
+- A version of an advert or of the settings is in force from its own date until the next one's. The first covers all earlier dates. An advert can be scheduled, but settings can't. A new version's form begins from the last one of its date.
+- A change that's recorded before its date takes over at midnight, in place of any that was scheduled for that date. Any other change, even a backdated one, took over during its day, so that day had more than one version. Adverts that were saved before this rule count from midnight.
+- A version that was corrected was never in force, and its correction takes its place from the same moment. Of those that began on one day, only the last can be corrected.
+- The best advert of a basket's day is the one with the largest discount of those that it meets, and the later on a tie. If it meets none, it's the day's last.
+- On a day that the settings changed, a complaint is checked against the last settings of that day that would refuse it, counting those that the day began with.
+- "Try a basket" uses the advert that a report would get, and the day's last settings, so that a fix can be tried at once.
 - A revised offer changes the discount that's shown, but not an amount that has been granted.
 - A basket that met both the advert and the settings is still owed, and its cause is shown as unknown.
 - An agent may grant a discount that isn't owed, as goodwill. Its finding stays as it was.

@@ -16,8 +16,8 @@ Open http://127.0.0.1:8081, sign in as that admin and record a promotion. Invite
 
 ## What's proved
 For every mutation, and checked again as each change is saved (src/rules.stet):
-- A basket that meets the advert in force on its date is marked as owed, even if that advert is recorded after the complaint. No other basket becomes owed. Once owed, it stays owed.
-- A complaint has the terms and the offer of the advert in force on its date. It only keeps an older one if the new one would take back what's owed. A version for other dates doesn't change it.
+- A basket that meets any one advert of its day is marked as owed, even if that advert is recorded after the complaint. No other basket becomes owed. Once owed, it stays owed.
+- A complaint has the terms and the offer of the best advert of its day. It only keeps an older one if the new one would take back what's owed. A version for other dates doesn't change it.
 - Every complaint has a copy of the settings that its basket ran into, and that copy never changes.
 - A report is never changed, deleted or made in someone else's name.
 - Only the team grants or refuses, and never a complaint from their own account. Only a lead or an admin refuses what's owed, reopens a refusal or records a promotion.
@@ -29,7 +29,8 @@ For every mutation, and checked again as each change is saved (src/rules.stet):
 For every input:
 - A report is accepted just if its code is recorded, its date has come, it isn't a repeat and its shopper is under the daily limit. It's saved as it was sent. A shopper can withdraw just their own waiting reports (src/reports.stet).
 - A decision is saved as it was asked for, and leaves the finding alone (src/decisions.stet).
-- A revision adds one version, from the date that was asked for. Any day that it alters had just the value that the lead's form began from, and now has just the one that it sent (src/revisions.stet).
+- A revision adds one version, from the date that was asked for. Any day that it alters ended with just the value that the lead's form began from, and now ends with just the one that it sent. It's marked as taking over during its day just if it's a change whose date has come (src/revisions.stet).
+- The best advert of a day is one that was in force during it. Of those that the basket meets, it has the largest discount, and is the later on a tie. If the basket meets none, it's the day's last (src/best_advert.stet, share/history.stet).
 - A finding lists just the conditions that the basket failed, as advertised and as set up. Its causes are those that were met as advertised and failed as set up, once each. The cause is only unknown if the basket met both, and the settings have no say in whether it's owed (share/checking.stet, src/finding.stet).
 - A complaint is checked against the settings of its date. If they changed that day, it's checked against the last that were live that day and refuse it, so its cause is only unknown if none does (src/finding.stet).
 - An existing finding is the same whatever the settings become (src/independence.stet).
@@ -54,7 +55,7 @@ That shoppers learn nothing of the settings or the team's notes (src/independenc
 - That the team's decisions and revisions are accepted when they should be.
 - That the ranking lists each setting once, its amounts, its recent counts and its ties, and the desk's totals. src/desk_model.tests compares most of these, and those decisions and revisions, with a plain model on generated histories.
 - That no other route shows a shopper the settings, a note or someone else's report. Those rows are private, and src/access.tests tries the routes as an outsider.
-- How a typed code is tidied, which day it is in the shop, and which versions of the settings were corrected and so were never live. The claims use the same helpers as the code for those.
+- How a typed code is tidied, which day it is in the shop, and which versions of an advert or of the settings were corrected and so were never in force. The claims use the same helpers as the code for those.
 - Whether a mismatch still has an effect, the desk's filters, the mail's words, its queueing, its order and its delivery, and all that the page shows.
 
 The desk and the ranking read every complaint, one at a time. With 50,000 that each had the longest comment, both took under 100 ms in a trial by hand. Correcting the advert of all 50,000 took a second and a half, during which other saves wait. slow/full_desk.py tries every query with 32,000. People sends every account at once, and has only been tried with 2,500.

@@ -6,6 +6,7 @@ import ../share/terms { Amount }
 import ./access
 import ./access { CaseFile, Team }
 import ./account
+import ./best_advert
 import ./complaint { Complaint, Report, Status, Step }
 import ./decisions
 import ./decisions { Decision, Standing }
@@ -57,7 +58,8 @@ export query one(user: User, db: State, number: Int) -> Case {
     report: saved.report,
     offer: saved.advert.offer,
     finding: file.finding(),
-    is_advert_outdated: saved.advert != promotion.adverts.on(saved.report.basket.date),
+    is_advert_outdated: saved.advert
+      != best_advert.for_basket(promotion.adverts, saved.report.basket),
     standing: decisions.standing(number, saved),
     amount_granted: saved.amount_granted,
     choices: Decision.all.map(decision => Choice {

@@ -86,8 +86,10 @@ pub fn revising_advert_has_no_settings(
   proved require look_alike(db, twin)
   claim result
 
-  first = outcome(() => revisions.revise_advert(user, zone, edit db, edit tx, code, revision, change))
-  second = outcome(() => revisions.revise_advert(user, zone, edit twin, edit tx, code, revision, change))
+  first =
+    outcome(() => revisions.revise_advert(user, zone, edit db, edit tx, code, revision, change))
+  second =
+    outcome(() => revisions.revise_advert(user, zone, edit twin, edit tx, code, revision, change))
 
   // A loop has edited the complaints, so they're compared a row at a time.
   proof_only(

@@ -11,6 +11,7 @@ import ../share/history { History }
 import ../share/terms { Terms }
 import ./access
 import ./access { Team }
+import ./best_advert
 import ./finding
 import ./finding { Finding }
 import ./state { Promotion, State }
@@ -66,7 +67,7 @@ export query one(user: User, now: Now, zone: ServerZone, db: State, code: Text) 
 // What both records say about a basket, on its date.
 export query try_basket(user: User, db: State, code: Text, basket: Basket) -> Finding {
   team = access.team(user)
-  advert = access.promotion(db, team, code).adverts.on(basket.date)
+  advert = best_advert.for_basket(access.promotion(db, team, code).adverts, basket)
   finding.of(basket, advert.terms, access.settings(db, team, code).on(basket.date))
 }
 

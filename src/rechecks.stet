@@ -7,6 +7,7 @@ import ../share/checking
 import ../share/history { History }
 import ./access
 import ./access { Team }
+import ./best_advert
 import ./complaint { Complaint }
 import ./state { contents, State }
 
@@ -63,7 +64,7 @@ fn rechecked(team: Team, stored: Row, adverts: History<Advert>, tx: Tx) -> Row {
   claim is_rechecked(stored, result, adverts, tx.user_id)
 
   var complaint = copy access.read_for_team(team, stored)
-  complaint.recheck(adverts.on(complaint.report.basket.date), tx.user_id, tx.now)
+  complaint.recheck(best_advert.for_basket(adverts, complaint.report.basket), tx.user_id, tx.now)
   Private(stored.owner, complaint)
 }
 
@@ -73,8 +74,8 @@ spec fn is_about(row: Row?, code: Str) -> Bool { contents(row)?.report.code == c
 // take back what's owed. A refusal is reopened if it has become owed, and no other status changes.
 spec fn is_rechecked(old_row: Row?, new_row: Row?, adverts: History<Advert>, lead_id: Str) -> Bool {
   (some(was), some(now)) = (contents(old_row), contents(new_row)) else return false
-  in_force = adverts.on(was.report.basket.date)
-  is_met = checking.meets(was.report.basket, in_force.terms)
+  best = best_advert.for_basket(adverts, was.report.basket)
+  is_met = checking.meets(was.report.basket, best.terms)
   is_reopened = was.status is :refused and is_met and not was.is_owed()
   new_row?.owner == old_row?.owner
     and identical(now.report, was.report)
@@ -82,5 +83,6 @@ spec fn is_rechecked(old_row: Row?, new_row: Row?, adverts: History<Advert>, lea
     and now.has_history_since(was, lead_id)
     and now.status == (if is_reopened { :waiting } else { was.status })
     and now.is_owed() == (was.is_owed() or is_met)
-    and now.advert == if was.is_owed() and not is_met { was.advert } else { in_force }
+    and (now.is_owed() or best_advert.meets_none(adverts, was.report.basket))
+    and now.advert == if was.is_owed() and not is_met { was.advert } else { best }
 }

@@ -9,6 +9,7 @@ import ../share/codes
 import ../share/codes { TypedCode }
 import ../share/terms { Amount }
 import ./access
+import ./best_advert
 import ./complaint { Comment, Complaint, Event, Report, Status, Step }
 import ./state { State }
 import ./today
@@ -116,12 +117,15 @@ export mutation add(
       and not has_reported(old db, user.id, sent)
       and reports_in_last_day(old db, user, sent.at) < 20)
 
-  // What's saved is what the shopper sent, with the advert of its date.
+  // What's saved is what the shopper sent, with the best advert of its day.
   claim if succeeds {
     db.promotions.row(sent.code) is some(recorded)
       and identical(
         state.contents(db.complaints.row(result)),
-        some(Complaint { report: sent, advert: recorded.adverts.on(new.date) }),
+        some(Complaint {
+          report: sent,
+          advert: best_advert.for_basket(recorded.adverts, sent.basket),
+        }),
       )
   }
 
@@ -146,7 +150,7 @@ export mutation add(
   check_against_earlier(earlier, report)
 
   number = state.first_number + db.complaints.size()
-  complaint = Complaint { report, advert: promotion.adverts.on(basket.date) }
+  complaint = Complaint { report, advert: best_advert.for_basket(promotion.adverts, basket) }
   db.complaints.insert(number, Private(tx.user_id, complaint))
   db.settings_found.insert(number, access.sealed_settings(db, code, basket))
   number

@@ -9,6 +9,7 @@ import ../share/history { History, Version }
 import ../share/terms { Terms }
 import ./access
 import ./access { Team }
+import ./best_advert
 import ./complaint { Complaint }
 import ./rechecks
 import ./state { State }
@@ -80,7 +81,8 @@ export mutation revise_advert(
     every number: Int {
       if state.contents(db.complaints.row(number)) is some(saved) and saved.report.code == code {
         db.promotions.row(code) is some(now)
-          and is_up_to_date(saved, now.adverts.on(saved.report.basket.date))
+          and is_up_to_date(saved, best_advert.for_basket(now.adverts, saved.report.basket))
+          and (saved.is_owed() or best_advert.meets_none(now.adverts, saved.report.basket))
       }
     }
   }
@@ -121,9 +123,9 @@ spec fn is_revised<T: Owned + Copy + Equal>(
     }
 }
 
-spec fn is_up_to_date(saved: Complaint, in_force: Advert) -> Bool {
-  is_met = checking.meets(saved.report.basket, in_force.terms)
-  (saved.is_owed() or not is_met) and (saved.advert == in_force or (saved.is_owed() and not is_met))
+spec fn is_up_to_date(saved: Complaint, best: Advert) -> Bool {
+  is_met = checking.meets(saved.report.basket, best.terms)
+  (saved.is_owed() or not is_met) and (saved.advert == best or (saved.is_owed() and not is_met))
 }
 
 // This is none if the lead was shown something else.

@@ -76,8 +76,8 @@ test "a basket is judged by the advert that was in force on its date" with scena
     (lee, ann) = (lead_with_sale(), joined("ann"))
     advertise_minimum(lee, :change_from(day("2027-02-20")), 40, 60)
     advertise_minimum(lee, :change_from(day("2027-03-10")), 60, 10)
-    expect is_owed(ann, 45, "2027-02-19")
-    expect not is_owed(ann, 45, "2027-02-20") and not is_owed(ann, 45, "2027-03-01")
+    expect is_owed(ann, 45, "2027-02-19") and is_owed(ann, 45, "2027-02-20")
+    expect not is_owed(ann, 45, "2027-02-21") and not is_owed(ann, 45, "2027-03-01")
     expect lee.send(Server.promotions.one("SPRING20")).advert.terms.minimum == 60
   })
 }

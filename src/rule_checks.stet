@@ -71,10 +71,10 @@ fn State.advert_count(self, code: Str) -> Int {
 }
 
 // This is about a new complaint, and one whose copy has changed.
-fn copies_advert_in_force(after: State, old_row: ComplaintRow?, new_row: ComplaintRow?) -> Bool {
+fn copies_best_advert(after: State, old_row: ComplaintRow?, new_row: ComplaintRow?) -> Bool {
   now = opened(new_row else return true)
   if old_row is some(was) and opened(was).advert == now.advert { return true }
-  after.advert_in_force(now.report) == now.advert
+  after.best_advert_for(now.report) == now.advert
 }
 
 // An invariant keeps every copy up to date, but a proof starts from any rows at all.
@@ -88,7 +88,7 @@ fn ignores_other_dates(
   (some(was), some(now)) = (old_row, new_row) else return true
   report = opened(was).report
   opened(now).advert == opened(was).advert
-    or after.advert_in_force(report) != before.advert_in_force(report)
+    or after.best_advert_for(report) != before.best_advert_for(report)
     or not before.is_up_to_date(number)
 }
 
@@ -96,18 +96,17 @@ fn stays_up_to_date(before: State, after: State, number: Int) -> Bool {
   after.is_up_to_date(number) or not before.is_up_to_date(number)
 }
 
-// A complaint only keeps an older advert if the one in force would take back what's owed.
+// A complaint only keeps an older advert if the best of its day would take back what's owed.
 fn State.is_up_to_date(self, number: Int) -> Bool {
   row = @complaints.get(number) else return true
   saved = opened(row)
-  in_force = @advert_in_force(saved.report) else return false
-  saved.advert == in_force
-    or (saved.is_owed() and not checking.meets(saved.report.basket, in_force.terms))
+  best = @best_advert_for(saved.report) else return false
+  saved.advert == best or (saved.is_owed() and not checking.meets(saved.report.basket, best.terms))
 }
 
-fn State.advert_in_force(self, report: Report) -> Advert? {
+fn State.best_advert_for(self, report: Report) -> Advert? {
   promotion = try @promotions.get(report.code)
-  promotion.adverts.on(report.basket.date)
+  best_advert.for_basket(promotion.adverts, report.basket)
 }
 
 fn stays_owed(old_row: ComplaintRow?, new_row: ComplaintRow?) -> Bool {
@@ -125,9 +124,7 @@ fn State.is_fair(self, number: Int) -> Bool {
   row = @complaints.get(number) else return true
   Report { code, basket, .. } = opened(row).report
   promotion = @promotions.get(code) else return false
-  opened(row).is_owed()
-    or promotion.adverts.positions_on(basket.date)
-      .all(position => not checking.meets(basket, promotion.adverts.versions[position].value.terms))
+  opened(row).is_owed() or not best_advert.meets_any(promotion.adverts, basket)
 }
 
 // ## Decisions

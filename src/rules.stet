@@ -72,10 +72,10 @@ pub State is saved_state.Stored {
 
     copies_advert = complaints.all_changes(
       before.complaints,
-      (_, was, now) => copies_advert_in_force(after, was, now),
+      (_, was, now) => copies_best_advert(after, was, now),
     )
     kept_copies_advert =
-      tx.keeps_rule("a complaint only copies the advert in force on its date", copies_advert)
+      tx.keeps_rule("a complaint only copies the best advert of its day", copies_advert)
     proved require kept_copies_advert
 
     moves = complaints.all_changes(

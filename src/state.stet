@@ -13,6 +13,7 @@ import ../share/advert { Advert }
 import ../share/checking
 import ../share/history { History }
 import ../share/terms { Amount, Terms }
+import ./best_advert
 import ./complaint { Complaint, Report, Status }
 import ./finding
 import ./roles { Role }

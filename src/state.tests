@@ -201,7 +201,7 @@ test "a basket that meets any advert of its day is owed" {
   var judged_by_settings = complaint_about(toys(45))
   judged_by_settings.advert.terms = spring_settings()
   expect broken_rule("cy", :shopper, db => add_complaint(edit db, 3, "cy", judged_by_settings))
-    == only_in_force
+    == only_the_best
 
   // A change is stopped by that rule first, but a start would still have to find such a row.
   var unfair = sample_state()
@@ -220,14 +220,22 @@ test "a basket that only met the morning's advert is owed too" {
   expect db.is_fair(1) and db.is_fair(2) and not db.is_fair(3)
 }
 
-const only_in_force = "a complaint only copies the advert in force on its date"
+test "a complaint doesn't lose the morning's offer to a smaller one" {
+  meaner = Advert { ..spring_advert(), offer: :percent_off(10) }
+  expect broken_rule("lee", :lead, db => {
+    advertise(edit db, day("2027-02-25"), meaner, began_during_day: true)
+    copy_advert(edit db, [1, 2], meaner)
+  }) == "an advert for other dates leaves a complaint's copy alone"
+}
+
+const only_the_best = "a complaint only copies the best advert of its day"
 
 test "a new complaint can't have another offer, or be owed when it missed the advert" {
   var lax = spring_advert()
   lax.terms.minimum = 0
   complaint = Complaint { ..complaint_about(toys(30)), advert: each(half_price(), lax) }
   expect broken_rule("cy", :shopper, db => add_complaint(edit db, 3, "cy", complaint))
-    == only_in_force
+    == only_the_best
 }
 
 test "a new version of the advert only reaches the complaints for its dates" {
@@ -246,7 +254,7 @@ test "a new version of the advert only reaches the complaints for its dates" {
   expect broken_rule("lee", :lead, db => {
     advertise(edit db, their_date, half_price())
     copy_advert(edit db, [1, 2], Advert { ..spring_advert(), offer: :percent_off(99) })
-  }) == only_in_force
+  }) == only_the_best
 }
 
 test "a complaint's copy of the advert is up to date" {

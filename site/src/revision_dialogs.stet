@@ -42,6 +42,9 @@ pub view AdvertDialog(
     >
       <Heading what="advert" revision={edit @revision}>
         "Complaints about these dates are checked again. One that becomes owed stays owed."
+        if @revision is :change_from(_) {
+          " Unless this is recorded ahead, the advert that it replaces counts on that day too. To mend a mistake, use Correct."
+        }
       </Heading>
       <OfferFields offer={edit @draft.offer}/>
       <TermsFields side="Advertised" terms={edit @draft.terms}/>
