@@ -1,17 +1,9 @@
 # Notes
 
 ## Open questions
-The brief is silent on these. Each says what the app does today. The first four can cost money or a shopper's discount, so please answer them before a release.
+The brief and the tickets are silent on this. It says what the app does today.
 
-- **May a lead's advert make their own complaint owed?** Yes, as it would anyone's, and it reopens a refusal. A lead can correct the advert to 100% off, and then correct it back. Their complaint stays owed at 100%, and an agent can grant it but can't refuse it. The agent sees a warning, and who revised the advert. The alternative is that another lead has to decide such a complaint.
-- **Should a large grant need a second person?** None does. "Their own complaint" means their own account, and anyone may join. So an agent can report from a second address and grant it: $200,000 on an invented basket, even one that isn't owed. The alternative is a limit above which a lead has to agree.
-- **May a revised offer change what a shopper has been told?** Yes. "Owed $10.00" can become "Owed $0.01" with no mail. If it goes up after a grant, the difference can't be granted. The alternative is that the amount owed never falls, and that a grant can be topped up.
-- **Can a discount that's owed be refused?** Shoppers describe their own baskets, so an invented one can be owed. A lead may refuse it, with a reason, and an agent may not. It stays marked as owed.
-- **What if the advert was recorded wrongly?** A lead corrects it, and the complaints for those dates are checked again. That can make a complaint owed, but never takes "owed" away, since the shopper has been told. Such a complaint keeps the mistaken offer, and still counts against a setting that was right.
-- **What if a shopper ticked the wrong goods, and has been refused?** They can't withdraw it or report that basket again, until a lead reopens it. The alternative is to accept a repeat whose goods differ, which also lets someone untick an excluded item.
-- **Are codes and report counts secret?** Only from a glance. A shopper can try hundreds of codes a second, and reporting one shows its advert even before the promotion starts. Report numbers show how many reports there have been. The alternatives are a limit on wrong codes, turning away a code that hasn't been announced, and random numbers.
-- **Does one excluded item spoil the whole basket?** Yes. A report has a total and kinds of goods, but no prices for them, so the rest can't be counted alone.
-- **What about a code that the team hasn't recorded?** The report is turned away, and the shopper is asked to check the spelling.
+- **Should a lead be able to correct an advert that was changed again on its first day?** They can't, as with the settings. So if a lead records 90% off by mistake, and then records a new advert in place of a correction, the 90% counts for that day for good. The form warns of it. The alternative is a Correct button on each of a day's adverts.
 
 ## Who may see and do what
 Each role can do all that the ones above it can.
@@ -20,8 +12,8 @@ Each role can do all that the ones above it can.
 |-|-|
 | Visitor | Join or sign in. |
 | Shopper | Report a refused code, read their own reports, and withdraw one that's waiting. |
-| Agent | Read every complaint, both records of every promotion and the ranking of mismatches. Grant or refuse a discount, and leave notes for the team. Invite shoppers. Disable or enable anyone of a lower role, or withdraw their invitation. |
-| Lead | Record, rename or delete a promotion, and change or correct its advert and its settings. Refuse a discount that's owed, and reopen a refusal. |
+| Agent | Read every complaint, both records of every promotion and the ranking of mismatches. Grant a discount of up to $100.00, refuse one of any size that isn't owed, and leave notes for the team. Invite shoppers. Disable or enable anyone of a lower role, or withdraw their invitation. |
+| Lead | Record, rename or delete a promotion, and change or correct its advert and its settings. Grant more than $100.00, decide the complaint of someone else who wrote its advert, refuse a discount that's owed, and reopen a refusal. |
 | Admin | Give out roles. The first one comes from the server's settings. |
 
 ## Rules that always hold
@@ -36,21 +28,30 @@ Each role can do all that the ones above it can.
 9. A grant is final, so no complaint is paid twice. It's never for more than the basket's total.
 10. Only a lead records promotions, and no version of an advert or of the settings is ever rewritten. A promotion can only be deleted while nobody has complained about it.
 11. Only an admin gives a role or takes one away.
-12. A complaint's history says who made each change to it, and is never rewritten.
+12. A complaint's history says who made each change to it, and is never rewritten. A revised advert adds what was owed before and after, for the shopper and the team to read. Revisions from before this rule have no amounts.
+13. No agent grants more than $100.00, whether it's owed or not.
+14. No agent grants or refuses a complaint from someone who has ever recorded, changed or corrected its promotion's advert, before or after reporting. Earlier grants stand.
+15. What a waiting shopper is owed never changes without their being told.
 
 ## Other rules
 - Dates are on the shop's calendar. A promotion's first and last days both count, and so does a total of exactly the minimum.
 - Amounts are in US dollars, up to 1,000,000. A percentage is rounded to the nearest cent, with half a cent going to the shopper. A fixed discount stops at the basket's total.
-- Codes ignore capitals, and spaces at either end. Shoppers can't list them, but reporting one shows its advertised terms.
+- Codes ignore capitals, and spaces at either end. Shoppers can't list them, but reporting one shows its advertised terms. Codes and report numbers aren't secret. A report of a code that hasn't been recorded is turned away.
 - A version of an advert or of the settings is in force from its own date until the next one's. The first covers all earlier dates. An advert can be scheduled, but settings can't. A new version's form begins from the last one of its date.
 - A change that's recorded before its date takes over at midnight, in place of any that was scheduled for that date. Any other change, even a backdated one, took over during its day, so that day had more than one version. Adverts that were saved before this rule count from midnight.
 - A version that was corrected was never in force, and its correction takes its place from the same moment. Of those that began on one day, only the last can be corrected.
 - The best advert of a basket's day is the one with the largest discount of those that it meets, and the later on a tie. If it meets none, it's the day's last.
 - On a day that the settings changed, a complaint is checked against the last settings of that day that would refuse it, counting those that the day began with.
 - "Try a basket" uses the advert that a report would get, and the day's last settings, so that a fix can be tried at once.
-- A revised offer changes the discount that's shown, but not an amount that has been granted.
+- A revised offer changes the discount that's shown, up or down. A grant keeps its amount, and isn't topped up.
+- A complaint that's only owed by an advert that has since been corrected keeps that advert's offer, and still counts against the settings that refused it.
+- One excluded item spoils the whole basket.
 - A basket that met both the advert and the settings is still owed, and its cause is shown as unknown.
 - An agent may grant a discount that isn't owed, as goodwill. Its finding stays as it was.
-- A report can't be for a date to come. A shopper can't repeat a code, date and total unless they've withdrawn the earlier report, and can make 20 reports in 24 hours.
+- A lead who refuses what's owed has to give a reason, and it stays marked as owed.
+- An agent who opens a complaint that needs a lead is told why. The desk marks the waiting complaints that only a lead can grant, owed or not, and can list just those. Shoppers see none of this.
+- A report can't be for a date to come. A shopper can't repeat a code, date and total unless they've withdrawn the earlier report, and can make 20 reports in 24 hours. So one who was refused needs a lead to reopen their report.
 - The ranking counts an owed complaint against each setting that refused it, unless it has been withdrawn. A setting keeps its count after it's fixed.
-- A shopper is emailed each time that someone grants, refuses or reopens their complaint by hand. They aren't told who did it. A mail that hasn't gone yet is dropped when there's a later one about the same complaint.
+- A shopper is emailed each time that someone grants, refuses or reopens their complaint by hand.
+- They also get one mail when a revised advert makes their complaint owed, or changes the amount that it's owed, if it's then waiting. That includes a refusal that the revision reopens. The mail gives the new amount.
+- No mail says who acted. A mail that hasn't gone yet is dropped when there's a later one about the same complaint.
