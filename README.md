@@ -21,6 +21,7 @@ For every mutation, and checked again as each change is saved (src/rules.stet):
 - Every complaint has a copy of the settings that its basket ran into, and that copy never changes.
 - A report is never changed, deleted or made in someone else's name.
 - Only the team grants or refuses, and never a complaint from their own account. Only a lead or an admin refuses what's owed, reopens a refusal or records a promotion.
+- No agent grants more than $100.00, or grants or refuses a complaint from someone who wrote any version of its promotion's advert.
 - A refusal is reopened if a revised advert makes it owed. That's the only way for a lead to reopen their own complaint.
 - A grant is for the complaint's own offer on its own total, and is final.
 - A complaint's history only grows. Each change to its status or its advert adds to it, in the name of whoever made the change. Which step that entry names is only tested.
@@ -47,7 +48,7 @@ That shoppers learn nothing of the settings or the team's notes (src/independenc
 - They take Stet's store, its queue of mail and its sign-in on trust, and say nothing of timing or of a call that panics.
 - The rules are proved of this release's changes. Rows that an earlier release saved are checked at the first start instead, against `invariants` in src/rules.stet. That can't tell whether an older complaint copied the right day's settings.
 - The proofs about secrets cover the routes that are named above, so a new route needs its own.
-- The rules go by accounts, and can't tell that two belong to one person.
+- The rules go by accounts, and can't tell that two belong to one person. So a lead with a second account can still get around the rules about who decides: they can report from it, revise the advert to suit, and grant themselves any amount. An agent with one can grant themselves up to $100.00 a complaint.
 - Nothing stops the team from typing the settings into a message or a promotion's name. Reports are numbered in order, so a shopper can tell how many others have been made.
 
 ## What's only tested

@@ -109,6 +109,11 @@ pub fn History.beginning_on<T: Owned + Copy>(self, since: Date?) -> T? {
   @versions.last_where(version => version.since == since)?.value
 }
 
+// A version that was corrected or is only scheduled counts too.
+pub fn History.has_author<T: Owned>(self, user_id: Str) -> Bool {
+  @versions.any(version => version.author_id == user_id)
+}
+
 pub fn History.has_grown_from<T: Owned + Equal>(self, earlier: History<T>) -> Bool {
   // The rule that no version is rewritten is only as strong as this.
   claim result

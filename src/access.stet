@@ -157,20 +157,46 @@ pub fn notes(db: State, team: Team, number: Int) -> List<Note> {
 
 pub type Decision = grant | refuse | reopen
 
+// Why an agent may not grant a complaint. With `wrote_advert`, they may not refuse it either.
+pub table LeadReason | text: Str {
+  wrote_advert       | "This shopper has written the promotion's advert, so only another lead can grant or refuse this."
+  large_grant        | "Only a lead can grant more than $100.00."
+}
+
+// `promotion` is the one that the complaint is about.
+pub fn lead_reason(file: CaseFile, promotion: Promotion) -> LeadReason? {
+  if promotion.adverts.has_author(file.shopper_id) { return :wrote_advert }
+  if file.complaint.discount() > 100 { :large_grant } else { none }
+}
+
 // Returns why they may not make this decision, or none if they may. The page is told this too, so
 // it offers only what the server would allow.
-pub fn obstacle(team: Team, file: CaseFile, decision: Decision) -> Str? {
+pub fn obstacle(team: Team, file: CaseFile, promotion: Promotion, decision: Decision) -> Str? {
   // The rules would all hold if nothing could be decided, so this says what's allowed too.
   spec status = file.complaint.status
+  spec wrote_advert = any version in promotion.adverts.versions {
+    version.author_id == file.shopper_id
+  }
+
   claim (result is none)
     == (file.shopper_id != team.id and match decision {
       :grant => status is :waiting
-      :refuse => status is :waiting and (team.is_lead or not file.complaint.is_owed())
+        and (team.is_lead or (file.complaint.discount() <= 100 and not wrote_advert))
+      :refuse =>
+        status is :waiting and (team.is_lead or not (file.complaint.is_owed() or wrote_advert))
       :reopen => status is :refused and team.is_lead
     })
 
   if file.shopper_id == team.id {
     return "This is your own complaint, so someone else has to decide it."
+  }
+
+  if file.complaint.status is :waiting
+      and not team.is_lead
+      and lead_reason(file, promotion) is some(reason) {
+    if decision is :grant or (decision is :refuse and reason is :wrote_advert) {
+      return reason.text
+    }
   }
 
   obstacles(

@@ -64,7 +64,7 @@ export query one(user: User, db: State, number: Int) -> Case {
     amount_granted: saved.amount_granted,
     choices: Decision.all.map(decision => Choice {
       decision,
-      obstacle: access.obstacle(team, file, decision).map(reason => Text(reason)),
+      obstacle: access.obstacle(team, file, promotion, decision).map(reason => Text(reason)),
     }),
     events: saved.events.map(event => CaseEvent {
       step: event.step,

@@ -69,7 +69,10 @@ export mutation decide(
   file = access.case_file(db, team, number)
   var saved = copy file.complaint
   seen.check_unchanged(standing(number, saved), message: changed_to(saved.status))
-  if access.obstacle(team, file, decision) is some(reason) { fail calls.forbidden(reason) }
+  promotion = access.promotion(db, team, saved.report.code)
+  if access.obstacle(team, file, promotion, decision) is some(reason) {
+    fail calls.forbidden(reason)
+  }
 
   // Any other refusal is explained by the conditions that the basket missed.
   if decision is :refuse and saved.is_owed() and message.is_blank() {

@@ -1,12 +1,17 @@
+import calls { Edit }
 import tasks
 import test_tabs { css }
 import server/scenarios { TestClient, becomes_true, kill, start, wait }
-import ./account { joined }
+import ./account { joined, signed_in }
 import ./cases
-import ./fixtures { decide, lead_with_sale, report_of, toys }
+import ./fixtures {
+  add_promotion, answer, day, decide, lead_with_sale, lead_with_save20, report_of, report_save20,
+  revise_save20, save20, toys,
+}
 import ./main { play }
 import ./people { invited }
 import ./reports
+import ./revisions
 
 const owed = 1001
 const not_owed = 1002
@@ -74,7 +79,7 @@ test "nobody decides their own complaint, and a shopper decides none" with scena
     expect decide(lee, own, :grant) fails e and e.message.starts_with("This is your own complaint")
     seen = Seen.of(gus.send(Server.cases.one(own)).standing)
     expect ann.send(Server.decisions.decide(seen, :grant, "")) fails e and e.kind is :forbidden
-    decide(gus, own, :grant)
+    decide(signed_in("admin"), own, :grant)
   })
 }
 
@@ -109,7 +114,93 @@ test "of a grant, a refusal and a withdrawal at once, just one happens" with sce
   })
 }
 
+// ## Decisions that need a lead
+
+const too_large = "Only a lead can grant more than $100.00."
+
+const by_author =
+  "This shopper has written the promotion's advert, so only another lead can grant or refuse this."
+
+test "only a lead grants more than 100 dollars, whether it's owed or not" with scenarios {
+  play(() => {
+    (lee, ann, (gus, _)) = (lead_with_save20(), joined("ann"), invited("gus", :agent))
+    decide(gus, report_save20(ann, 500.02), :grant)
+    large = report_save20(ann, 500.03)
+    expect decide(gus, large, :grant) fails e and e.message == too_large
+    decide(lee, large, :grant)
+
+    invented = report_save20(ann, 1_000_000, of: :electronics)
+    expect decide(gus, invented, :grant) fails e and e.message == too_large
+    decide(gus, invented, :refuse)
+    expect ann.send(Server.reports.mine()).map(it => "{it.status.name} {it.amount_granted}")
+      == ["refused 0.00", "granted 100.01", "granted 100.00"]
+  })
+}
+
+test "only another lead decides for someone who has corrected the advert" with scenarios {
+  (reports_first, decision) = (each(true, false), each(Decision.grant, Decision.refuse))
+  play(() => {
+    (lee, (gus, _)) = (lead_with_save20(), invited("gus", :agent))
+    var free = save20(percent: 100)
+    free.terms.excluded = []
+    if reports_first { _ = report_save20(lee, 60, of: :electronics) }
+    revise_save20(lee, :correction_of(none), save20(), free)
+    if not reports_first { _ = report_save20(lee, 60, of: :electronics) }
+    revise_save20(lee, :correction_of(none), free, save20())
+    expect answer(lee, 1001) == "owed 60.00, minimum 40.00"
+
+    expect decide(lee, 1001, decision, message: "Sorry.") fails e
+      and e.message.starts_with("This is your own complaint")
+    expect decide(gus, 1001, decision, message: "Sorry.") fails e and e.message == by_author
+    decide(signed_in("admin"), 1001, decision, message: "Sorry.")
+  })
+}
+
+test "recording or scheduling the advert counts too, even if it leaves the complaint alone"
+    with scenarios {
+  decision = each(Decision.grant, Decision.refuse)
+  play(() => {
+    (lee, admin, (gus, _)) = (lead_with_save20(), signed_in("admin"), invited("gus", :agent))
+    expect decide(gus, report_save20(admin, 30), decision) fails e and e.message == by_author
+
+    seen = Seen.of(gus.send(Server.cases.one(report_save20(lee, 30))).standing)
+    revise_save20(lee, :change_from(day("2027-03-20")), save20(), save20(percent: 25))
+    expect gus.send(Server.decisions.decide(seen, decision, "")) fails e and e.message == by_author
+  })
+}
+
+test "an agent decides for a lead who only wrote the settings, or another promotion's advert"
+    with scenarios {
+  play(() => {
+    (lee, (gus, _)) = (lead_with_save20(), invited("gus", :agent))
+    fix = Edit.of(save20(minimum: 50).terms, save20().terms)
+    _ = lee.send(Server.revisions.revise_settings("SAVE20", :correction_of(none), fix))
+    add_promotion(lee, "AUTUMN", save20().terms)
+    decide(gus, report_save20(lee, 60, of: :electronics), :refuse)
+    decide(gus, report_save20(lee, 45), :grant)
+
+    // The grant stands once he has written this advert too.
+    revise_save20(lee, :correction_of(none), save20(), save20(percent: 50))
+    expect lee.send(Server.reports.one(1002)).amount_granted == 9
+  })
+}
+
 // ## Through the page
+
+test "an agent is told why a complaint needs a lead, and its shopper isn't"
+    with scenarios, test_tabs {
+  play(() => {
+    (_, ann, (gus, _)) = (lead_with_save20(), joined("ann"), invited("gus", :agent))
+    desk = gus.open_tab("/complaints/{report_save20(ann, 500.03)}")
+    expect desk.is_visible(too_large) and desk.count(css(".decision button")) == 0
+    expect not ann.open_tab("/reports/1001").screen().contains("lead")
+
+    desk.visit("/complaints/{report_save20(ann, 1_000_000, of: :electronics)}")
+    expect desk.is_visible(too_large) and desk.texts(css(".decision button")) == ["Refuse"]
+    desk.visit("/complaints/{report_save20(signed_in("admin"), 30)}")
+    expect desk.is_visible(by_author) and desk.count(css(".decision button")) == 0
+  })
+}
 
 test "an agent grants in one press, and the shopper's open page follows" with scenarios, test_tabs {
   play(() => {

@@ -6,7 +6,7 @@ import extra/data_table { Query }
 import server/scenarios { TestClient, wait }
 import ../share/advert { Advert, Offer }
 import ../share/terms { Amount, Goods, Money, Terms }
-import ./account { joined }
+import ./account { joined, signed_in }
 import ./cases
 import ./complaint { Status }
 import ./decisions { Decision }
@@ -21,9 +21,9 @@ import ./revisions { Revision }
 
 // Everything has only a few values, so that ties and limits come up often.
 type Day = Int where 2 <= it <= 5    // of March
-type Level = Int where 1 <= it <= 4  // in tens of dollars
+type Level = Int where 1 <= it <= 4  // in hundreds of dollars
 type Code = spring | summer
-type Person = ann | gus | lee  // a shopper, an agent and a lead
+type Person = ann | gus | lee | admin  // a shopper, an agent, a lead and an admin
 
 data Cart { date: Day, total: Level, has_shoes: Bool }
 
@@ -107,6 +107,7 @@ data Model {
   adverts: List<Calendar<Record>>,
   settings: List<Calendar<Limits>>,
   today: Int = 1,
+  revised_by_lee: List<Code> = [],  // The admin recorded them all.
   filed: List<Filed> = [],
 }
 
@@ -121,9 +122,9 @@ fn missed(cart: Cart, limits: Limits) -> List<Text> {
 
 fn Filed.is_owed(self) -> Bool { missed(@cart, @advert.limits).is_empty() }
 
-// The other offer is 15 dollars off.
+// The other offer is 150 dollars off.
 fn Record.dollars_off(self, cart: Cart) -> Int {
-  if @is_half_price { cart.total * 5 } else { min(15, cart.total * 10) }
+  if @is_half_price { cart.total * 50 } else { min(150, cart.total * 100) }
 }
 
 fn Filed.dollars_off(self) -> Int { @advert.dollars_off(@cart) }
@@ -146,7 +147,10 @@ fn Model.apply(edit self, action: Action) -> Bool {
       filed.status = :withdrawn
       true
     }
-    :decide(by, which, decision) => @filed[which % @filed.size].decide(by, decision)
+    :decide(by, which, decision) => {
+      is_by_author = @is_by_author(@filed[which % @filed.size])
+      @filed[which % @filed.size].decide(by, decision, is_by_author)
+    }
     :advertise(code, since, repeat, record) => @advertise(code, since else 1, repeat, record)
     :set_up(code, since, repeat, limits) =>
       @settings[Int(code)].set_from(since else 1, repeat, limits, @today)
@@ -168,12 +172,18 @@ fn Model.report(edit self, by: Person, code: Code, cart: Cart) -> Bool {
   true
 }
 
-fn Filed.decide(edit self, by: Person, decision: Decision) -> Bool {
-  if by is :ann or by == @by { return false }
+fn Model.is_by_author(self, filed: Filed) -> Bool {
+  filed.by is :admin or (filed.by is :lee and @revised_by_lee.has(filed.code))
+}
+
+fn Filed.decide(edit self, by: Person, decision: Decision, is_by_author: Bool) -> Bool {
+  is_lead = by is :lee | :admin
+  if by is :ann or by == @by or (is_by_author and not is_lead) { return false }
   match (decision, @status) {
-    (:grant, :waiting) => (@status, @dollars_granted) = (:granted, @dollars_off())
-    (:refuse, :waiting) if by is :lee or not @is_owed() => @status = :refused
-    (:reopen, :refused) if by is :lee => @status = :waiting
+    (:grant, :waiting) if is_lead or @dollars_off() <= 100 =>
+      (@status, @dollars_granted) = (:granted, @dollars_off())
+    (:refuse, :waiting) if is_lead or not @is_owed() => @status = :refused
+    (:reopen, :refused) if is_lead => @status = :waiting
     else => return false
   }
 
@@ -182,6 +192,7 @@ fn Filed.decide(edit self, by: Person, decision: Decision) -> Bool {
 
 fn Model.advertise(edit self, code: Code, first: Int, repeat: Repeat, record: Record) -> Bool {
   if not @adverts[Int(code)].set_from(first, repeat, record, @today) { return false }
+  @revised_by_lee.push(code)
   adverts = @filed.map(it => @advert_for(it.code, it.cart))
   for i, edit filed in @filed {
     if filed.code != code { continue }
@@ -209,13 +220,13 @@ fn Limits.terms(self) -> Terms {
   Terms {
     starts: march(if @starts_late { 3 } else { 2 }),
     ends: march(if @ends_early { 4 } else { 5 }),
-    minimum: dollars(@minimum * 10),
+    minimum: dollars(@minimum * 100),
     excluded: if @excludes_shoes { [:shoes] } else { [] },
   }
 }
 
 fn Record.advert(self) -> Advert {
-  offer: Offer = if @is_half_price { :percent_off(50) } else { :amount_off(15) }
+  offer: Offer = if @is_half_price { :percent_off(50) } else { :amount_off(150) }
   Advert { offer, terms: @limits.terms() }
 }
 
@@ -237,7 +248,7 @@ fn send(clients: [TestClient], model: Model, action: Action) {
       _ = clients[Int(by)].send(Server.reports.add(NewReport {
         code: code.text(),
         date: march(cart.date),
-        total: dollars(cart.total * 10),
+        total: dollars(cart.total * 100),
         goods: if cart.has_shoes { [:shoes, :toys, :shoes] } else { [:toys] },
         comment: "",
       }))
@@ -330,7 +341,7 @@ fn compare_totals(agent: TestClient, model: Model) {
 // The adverts in `scheduled` are recorded on the 1st, and all the rest happens on the 5th.
 fn play_both(advert: Record, settings: Limits, scheduled: Scheduled, actions: [Action]) {
   play(() => {
-    clients = [joined("ann"), invited("gus", :agent).0, invited("lee", :lead).0]
+    clients = [joined("ann"), invited("gus", :agent).0, invited("lee", :lead).0, signed_in("admin")]
     var model = Model { adverts: [], settings: [] }
     for code in Code.all {
       new = NewPromotion {
@@ -340,7 +351,7 @@ fn play_both(advert: Record, settings: Limits, scheduled: Scheduled, actions: [A
         settings: settings.terms(),
       }
 
-      _ = clients[Int(Person.lee)].send(Server.promotions.add(new))
+      _ = clients[Int(Person.admin)].send(Server.promotions.add(new))
       model.adverts.push(calendar(advert))
       model.settings.push(calendar(settings))
     }

@@ -131,9 +131,9 @@ test "correcting the advert makes a complaint owed, and reopens its refusal" wit
 test "a lead's correction reopens their own refusal, but someone else has to decide it"
     with scenarios {
   play(() => {
-    (lee, (gus, _)) = (lead_with_sale(), invited("gus", :agent))
+    (lee, (mo, _)) = (lead_with_sale(), invited("mo", :lead))
     expect not is_owed(lee, 35, "2027-02-25")
-    decide(gus, 1001, :refuse)
+    decide(mo, 1001, :refuse)
     expect decide(lee, 1001, :reopen) fails e
       and e.message.starts_with("This is your own complaint")
     advertise_minimum(lee, :correction_of(none), 40, 38)
@@ -142,7 +142,7 @@ test "a lead's correction reopens their own refusal, but someone else has to dec
     advertise_minimum(lee, :correction_of(none), 38, 30)
     expect lee.send(Server.reports.one(1001)).status is :waiting
     expect decide(lee, 1001, :grant) fails e and e.message.starts_with("This is your own complaint")
-    decide(gus, 1001, :grant)
+    decide(mo, 1001, :grant)
   })
 }
 

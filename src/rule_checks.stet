@@ -162,6 +162,19 @@ fn refuses_owed(old_row: ComplaintRow?, new_row: ComplaintRow?) -> Bool {
   status_of(old_row) is not :refused and now.status is :refused and now.is_owed()
 }
 
+fn grants_over_limit(old_row: ComplaintRow?, new_row: ComplaintRow?) -> Bool {
+  now = opened(new_row else return false)
+  status_of(old_row) is not :granted and now.status is :granted and now.amount_granted > 100
+}
+
+fn decides_for_author(after: State, old_row: ComplaintRow?, new_row: ComplaintRow?) -> Bool {
+  now = new_row else return false
+  opened(now).status != status_of(old_row)
+    and opened(now).status is :granted | :refused
+    and after.promotions.get(opened(now).report.code) is some(promotion)
+    and promotion.adverts.versions.any(version => version.author_id == now.owner)
+}
+
 fn pays_once(old_row: ComplaintRow?, new_row: ComplaintRow?) -> Bool {
   now = opened(new_row else return true)
   paid_before: Amount = if old_row is some(was) { opened(was).amount_granted } else { 0 }

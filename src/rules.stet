@@ -90,6 +90,20 @@ pub State is saved_state.Stored {
     kept_refusals = tx.keeps_rule("only a lead can refuse a discount that's owed", refusals)
     proved require kept_refusals
 
+    small = is_lead
+      or complaints.all_changes(before.complaints, (_, was, now) => not grants_over_limit(was, now))
+    kept_small = tx.keeps_rule("only a lead grants more than 100 dollars", small)
+    proved require kept_small
+
+    impartial = is_lead
+      or complaints.all_changes(
+        before.complaints,
+        (_, was, now) => not decides_for_author(after, was, now),
+      )
+    kept_impartial =
+      tx.keeps_rule("only a lead decides for someone who wrote the advert", impartial)
+    proved require kept_impartial
+
     reopened =
       complaints.all_changes(before.complaints, (_, was, now) => drops_outdated_refusal(was, now))
     kept_reopened = tx.keeps_rule("a refusal is reopened when its complaint becomes owed", reopened)

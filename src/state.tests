@@ -313,6 +313,25 @@ test "only a lead can refuse a discount that's owed" {
     == "only a lead can refuse a discount that's owed"
 }
 
+test "only a lead grants more than 100 dollars" {
+  var desk = sample_state()
+  add_complaint(edit desk, 3, "cy", complaint_about(toys(500.02)))
+  add_complaint(edit desk, 4, "cy", complaint_about(toys(500.03)))
+  expect broken_from(desk, "gus", :agent, db => take_step(edit db, 3, :granted, by: "gus")) is none
+  expect broken_from(desk, "lee", :lead, db => take_step(edit db, 4, :granted)) is none
+  expect broken_from(desk, "gus", :agent, db => take_step(edit db, 4, :granted, by: "gus"))
+    == "only a lead grants more than 100 dollars"
+}
+
+test "only a lead decides for someone who wrote the advert" {
+  step = each(Step.granted, Step.refused)
+  var desk = sample_state()
+  add_complaint(edit desk, 3, "lee", complaint_about(toys(30)))
+  expect broken_from(desk, "mo", :lead, db => take_step(edit db, 3, step, by: "mo")) is none
+  expect broken_from(desk, "gus", :agent, db => take_step(edit db, 3, step, by: "gus"))
+    == "only a lead decides for someone who wrote the advert"
+}
+
 test "a grant is final, and is for the advertised discount" {
   granted = state_after(1, :granted)
   step = each(Step.reopened, Step.refused, Step.withdrawn)
