@@ -82,6 +82,7 @@ section > .said { margin-block-start: 1rem }
 .complaint-link strong { font-weight: 600 }
 .complaint-link small { display: block; color: var(--muted-foreground); font-weight: 400; white-space: nowrap }
 .complaint-link a { color: inherit; font-weight: inherit }
+.standing { display: inline-grid; gap: .2rem; justify-items: start; vertical-align: middle }
 .case { display: grid; grid-template-columns: minmax(0, 1fr) 21rem; gap: 2rem; align-items: start }
 .case > .stack { --gap: 1.25rem }
 @media (width < 78rem) { .case { grid-template-columns: minmax(0, 1fr) } }

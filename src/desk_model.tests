@@ -329,6 +329,18 @@ fn compare_ranking(agent: TestClient, model: Model) {
     == expected.sorted_by(it => (-it.0, -it.1))
 }
 
+fn compare_marks(agent: TestClient, model: Model) {
+  var expected = List<Int>()
+  for i, filed in model.filed {
+    if filed.status is :waiting and (filed.dollars_off() > 100 or model.is_by_author(filed)) {
+      expected.push(1001 + i)
+    }
+  }
+
+  query = Query { filter: "needs_lead:yes", sort: "complaint", page_size: 100 }
+  expect agent.send(Server.queue.list(none, query)).page.rows.map(it => it.number) == expected
+}
+
 fn compare_totals(agent: TestClient, model: Model) {
   totals = agent.send(Server.queue.list(none, Query {})).totals
   waiting = model.filed.filter(it => it.status is :waiting)
@@ -373,6 +385,7 @@ fn play_both(advert: Record, settings: Limits, scheduled: Scheduled, actions: [A
     }
 
     compare_findings(clients[Int(Person.gus)], model)
+    compare_marks(clients[Int(Person.gus)], model)
     compare_totals(clients[Int(Person.gus)], model)
   })
 }

@@ -11,7 +11,7 @@ import ./access { CaseFile }
 import ./account
 import ./complaint { Complaint, Status }
 import ./finding { Verdict }
-import ./state { State }
+import ./state { Promotion, State }
 
 pub data QueueRow {
   key number: Int,
@@ -21,6 +21,7 @@ pub data QueueRow {
   verdict: Verdict,
   reasons: List<Condition>,
   status: Status,
+  needs_lead: Bool,  // It's waiting, and only a lead can grant it.
   amount_granted: Amount,
   reported_at: Moment,
 }
@@ -35,24 +36,26 @@ pub data Queue { page: data_table.ServerPage<QueueRow>, totals: Totals, codes: L
 // With no `status`, this lists them all.
 export query list(user: User, db: State, status: Status?, query: Query) -> Queue {
   (team, order) = (access.team(user), query.order(default_sort(status)))
+  codes = access.all_codes(db, team)
+  promotions = Map.of(codes, code => (copy code, access.promotion(db, team, code)))
   var places = List<Place>()
   var totals = Totals { waiting: 0, waiting_owed: 0, still_owed: 0, granted: 0 }
   for number in access.all_numbers(db, team) {
     file = access.case_file(db, team, number)
     totals.add(file.complaint)
     if status is some(wanted) and wanted != file.complaint.status { continue }
-    row = row_for(db, file)
+    row = row_for(db, promotions, file)
     if is_match(row, query) { places.push(place_of(row, order.field)) }
   }
 
   places.sort()
   if order.is_descending { places.reverse() }
   found = query.page_of(places)
-  rows = found.rows.map(place => row_for(db, access.case_file(db, team, place.number)))
+  rows = found.rows.map(place => row_for(db, promotions, access.case_file(db, team, place.number)))
   Queue {
     page: data_table.ServerPage { rows, total: found.total, query: found.query },
     totals,
-    codes: access.all_codes(db, team),
+    codes,
   }
 }
 
@@ -61,8 +64,9 @@ fn default_sort(status: Status?) -> Str {
   if status == :waiting { "complaint" } else { "-complaint" }
 }
 
-fn row_for(db: State, file: CaseFile) -> QueueRow {
+fn row_for(db: State, promotions: Map<Text, Promotion>, file: CaseFile) -> QueueRow {
   (saved, found) = (file.complaint, file.finding())
+  promotion = promotions.get(saved.report.code) else panic("one with complaints isn't deleted")
   QueueRow {
     number: file.number,
     shopper: account.name_of(db, file.shopper_id),
@@ -75,6 +79,7 @@ fn row_for(db: State, file: CaseFile) -> QueueRow {
       found.causes
     },
     status: saved.status,
+    needs_lead: saved.status is :waiting and access.lead_reason(file, promotion) is not none,
     amount_granted: saved.amount_granted,
     reported_at: saved.report.at,
   }
@@ -86,6 +91,7 @@ fn is_match(row: QueueRow, query: Query) -> Bool {
     and passes_filter(query, "code", [row.code])
     and passes_filter(query, "verdict", [Text(row.verdict.name)])
     and passes_filter(query, "status", [Text(row.status.name)])
+    and (row.needs_lead or query.filter_value("needs_lead").is_empty())
     and passes_filter(query, "reasons", row.reasons.map(condition => condition.id()))
 }
 

@@ -1,11 +1,13 @@
 import test_tabs { BrowserTab, css }
 import server/scenarios { TestClient, becomes_true }
-import ../share/basket { Basket }
+import ../share/basket { Basket, Total }
 import ./account { joined }
 import ./fixtures {
-  add_promotion, decide, lead_with_sale, report_of, spring_settings, table_rows, toys,
+  add_promotion, day, decide, lead_with_sale, lead_with_save20, report_of, report_save20,
+  revise_save20, save20, spring_settings, table_rows, toys,
 }
 import ./main { play }
+import ./people { invited }
 import ./reports
 
 // Returns Lee. Of seven complaints, 1001 to 1004 are waiting, and 1003 alone of those isn't owed.
@@ -75,6 +77,29 @@ test "the desk shows who is waiting, why, and what they're owed" with scenarios,
     expect listed(tab) == ["#1006"]
     tab.click(css("[role=tab]", text: "All"))
     expect listed(tab) == ["#1007", "#1006", "#1005", "#1004", "#1003", "#1002", "#1001"]
+  })
+}
+
+test "the desk marks the waiting complaints that only a lead can grant, and lists just those"
+    with scenarios, test_tabs {
+  play(() => {
+    (lee, ann, (gus, _)) = (lead_with_save20(), joined("ann"), invited("gus", :agent))
+    for total in [Total(500.02), 500.03, 600] { _ = report_save20(ann, total) }
+    _ = report_save20(ann, 1_000_000, of: :electronics)
+    _ = report_save20(lee, 45)
+    decide(lee, 1003, :grant)
+
+    tab = gus.open_tab("/complaints")
+    expect tab.texts(css("tr:has(.standing .badge) .row-link")) == ["#1002", "#1004"]
+    expect tab.texts(css(".standing .badge")) == ["Needs a lead", "Needs a lead"]
+    tab.click("Needs a lead")
+    expect listed(tab) == ["#1002", "#1004"]
+
+    revise_save20(lee, :change_from(day("2027-03-20")), save20(), save20(percent: 25))
+    tab.click(css("[role=tab]", text: "All"))
+    expect listed(tab) == ["#1005", "#1004", "#1002"]
+    tab.click("Needs a lead")
+    expect listed(tab).size == 5
   })
 }
 

@@ -50,6 +50,7 @@ view QueueScreen(
     default_sort: if @tab is :waiting { "complaint" } else { "-complaint" },
     server_total: @found.page.total,
     is_loading: @found.page.query != @query,
+    own_filters: ["needs_lead"],
     on.query: (@search, @filter, @sort, @page, @page_size) = value.parts(),
   )
 
@@ -66,7 +67,20 @@ view QueueScreen(
     view label(item) { "{item.label}" }
   </tabs.Tabs>
   <tabs.Panel id="queue">
-    <DataTable table={@table} label="Complaints" empty={empty_text(@tab)} cell={QueueCell}/>
+    <DataTable table={@table} label="Complaints" empty={empty_text(@tab)} cell={QueueCell}>
+      view filters() {
+        <label>
+          <input
+            type="checkbox"
+            checked={not @query.filter_value("needs_lead").is_empty()}
+            on.change={@table.show(
+              @query.with_filter_value("needs_lead", if checked { "yes" } else { "" })
+            )}
+          />
+          "Needs a lead"
+        </label>
+      }
+    </DataTable>
   </tabs.Panel>
 }
 
@@ -105,7 +119,10 @@ view QueueCell(row: QueueRow, field: Text) {
     "total" => "{wording.money(row.total)}"
     "verdict" => <VerdictBadge verdict={row.verdict}/>
     "reasons" => "{row.reasons.map(wording.condition).join(", ")}"
-    else => <StatusBadge status={row.status} amount={row.amount_granted}/>
+    else => <span class="standing">
+      <StatusBadge status={row.status} amount={row.amount_granted}/>
+      if row.needs_lead { <span class="badge warning">"Needs a lead"</span> }
+    </span>
   }
 }
 
