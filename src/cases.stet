@@ -7,7 +7,7 @@ import ./access
 import ./access { CaseFile, Team }
 import ./account
 import ./best_advert
-import ./complaint { Complaint, Report, Status, Step }
+import ./complaint { Complaint, OwedChange, Report, Status, Step }
 import ./decisions
 import ./decisions { Decision, Standing }
 import ./finding { Finding }
@@ -33,7 +33,7 @@ pub data Case {
 // A decision, and why this person can't make it, if they can't.
 pub data Choice { key decision: Decision, obstacle: Text? }
 
-pub data CaseEvent { step: Step, author: Text, message: Text, at: Moment }
+pub data CaseEvent { step: Step, author: Text, message: Text, at: Moment, owed: OwedChange? }
 
 pub data CaseNote { author: Text, text: Text, at: Moment }
 
@@ -71,6 +71,7 @@ export query one(user: User, db: State, number: Int) -> Case {
       author: account.name_of(db, event.author_id),
       message: event.message,
       at: event.at,
+      owed: event.owed,
     }),
     notes: access.notes(db, team, number).map(note => CaseNote {
       author: account.name_of(db, note.author_id),

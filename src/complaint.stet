@@ -23,8 +23,17 @@ pub table Status | label: Str {
 
 pub type Step = granted | refused | reopened | withdrawn | rechecked
 
+// What was owed on either side of a recheck. An amount is none if the complaint wasn't owed.
+pub data OwedChange { before: Amount?, after: Amount? }
+
 // Something that has happened to a complaint since it was reported. `message` is for the shopper.
-pub data Event { step: Step, author_id: Text, message: Comment = "", at: Moment }
+pub data Event {
+  step: Step,
+  author_id: Text,
+  message: Comment = "",
+  at: Moment,
+  owed: OwedChange? = none,  // Only a recheck has this, and not one that an early release saved.
+}
 
 // `advert` is a copy of the one that the basket was checked against.
 pub data Complaint {
@@ -62,6 +71,18 @@ pub fn Complaint.discount(self) -> Amount {
   @advert.offer.discount_on(@report.basket.total)
 }
 
+pub fn Complaint.amount_owed(self) -> Amount? {
+  if @is_owed() { @discount() } else { none }
+}
+
+// Whether the history says what was owed before and after, if the advert has changed since
+// `earlier`.
+pub fn Complaint.shows_amounts_since(self, earlier: Complaint) -> Bool {
+  @advert == earlier.advert
+    or @events.get(earlier.events.size)?.owed
+      == OwedChange { before: earlier.amount_owed(), after: @amount_owed() }
+}
+
 // Whether the history has only grown since `earlier`, by that person's steps, and has grown if the
 // status or the advert has changed.
 pub fn Complaint.has_history_since(self, earlier: Complaint, author_id: Str) -> Bool {
@@ -96,7 +117,7 @@ pub fn Complaint.recheck(edit self, advert: Advert, author_id: Str, at: Moment) 
       advert
     }
 
-  claim @has_history_since(old self, author_id)
+  claim @has_history_since(old self, author_id) and @shows_amounts_since(old self)
   claim identical(@report, old @report) and @amount_granted == old @amount_granted
   claim @status
     == if old @status is :refused and @is_owed() and not old @is_owed() {
@@ -107,8 +128,14 @@ pub fn Complaint.recheck(edit self, advert: Advert, author_id: Str, at: Moment) 
 
   (was_owed, is_owed) = (@is_owed(), checking.meets(@report.basket, advert.terms))
   if advert == @advert or (was_owed and not is_owed) { return }
+  before = @amount_owed()
   @advert = advert
-  @record(Event { step: :rechecked, author_id, at })
+  @record(Event {
+    step: :rechecked,
+    author_id,
+    at,
+    owed: OwedChange { before, after: @amount_owed() },
+  })
 
   // The refusal rested on the old finding.
   if is_owed and not was_owed and @status is :refused {

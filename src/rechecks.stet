@@ -81,6 +81,7 @@ spec fn is_rechecked(old_row: Row?, new_row: Row?, adverts: History<Advert>, lea
     and identical(now.report, was.report)
     and now.amount_granted == was.amount_granted
     and now.has_history_since(was, lead_id)
+    and now.shows_amounts_since(was)
     and now.status == (if is_reopened { :waiting } else { was.status })
     and now.is_owed() == (was.is_owed() or is_met)
     and (now.is_owed() or best_advert.meets_none(adverts, was.report.basket))

@@ -10,7 +10,7 @@ import ../share/codes { TypedCode }
 import ../share/terms { Amount }
 import ./access
 import ./best_advert
-import ./complaint { Comment, Complaint, Event, Report, Status, Step }
+import ./complaint { Comment, Complaint, Event, OwedChange, Report, Status, Step }
 import ./state { State }
 import ./today
 
@@ -30,7 +30,7 @@ pub data Explanation {
 }
 
 // A shopper isn't told who on the team did what.
-pub data Update { step: Step, message: Text, at: Moment }
+pub data Update { step: Step, message: Text, at: Moment, owed: OwedChange? }
 
 fn explain(db: State, number: Int, saved: Complaint) -> Explanation {
   claim result.is_owed == saved.is_owed() and result.discount == saved.discount()
@@ -50,6 +50,7 @@ fn explain(db: State, number: Int, saved: Complaint) -> Explanation {
       step: event.step,
       message: event.message,
       at: event.at,
+      owed: event.owed,
     }),
   }
 }

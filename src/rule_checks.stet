@@ -188,3 +188,8 @@ fn is_in_history(old_row: ComplaintRow?, new_row: ComplaintRow?, user_id: Str) -
   was = opened(old_row else return now.events.is_empty())
   now.has_history_since(was, user_id)
 }
+
+fn shows_amounts(old_row: ComplaintRow?, new_row: ComplaintRow?) -> Bool {
+  (some(was), some(now)) = (old_row, new_row) else return true
+  opened(now).shows_amounts_since(opened(was))
+}

@@ -121,6 +121,10 @@ pub State is saved_state.Stored {
     kept_logged = tx.keeps_rule("a complaint's history says who made each change", logged)
     proved require kept_logged
 
+    amounts = complaints.all_changes(before.complaints, (_, was, now) => shows_amounts(was, now))
+    kept_amounts = tx.keeps_rule("a recheck records what was owed before and after", amounts)
+    proved require kept_amounts
+
     by_team = notes.all_changes(
       before.notes,
       (_, was, now) => is_team and was is none and now?.owner == team_owner,

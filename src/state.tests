@@ -3,7 +3,7 @@
 import time { Date }
 import ../share/basket { Basket }
 import ../share/history { Version }
-import ./complaint { Event, Step }
+import ./complaint { Event, OwedChange, Step }
 import ./fixtures { day, spring_advert, spring_settings, toys }
 
 // Returns the name of the rule that stops `user_id` from making this edit, or none if none does.
@@ -77,18 +77,21 @@ fn advertise_minimum(edit db: State, minimum: Amount) {
 // Corrects the advert, along with both complaints' copies.
 fn correct_minimum(edit db: State, minimum: Amount, by: Str = "lee") {
   advertise_minimum(edit db, minimum)
-  for number in [1, 2] {
-    edit_complaint(edit db, number, complaint => complaint.advert.terms.minimum = minimum)
-    take_step(edit db, number, :rechecked, by: by)
-  }
+  var advert = spring_advert()
+  advert.terms.minimum = minimum
+  copy_advert(edit db, [1, 2], advert, by: by)
 }
 
 fn half_price() -> Advert { Advert { ..spring_advert(), offer: :percent_off(50) } }
 
-fn copy_advert(edit db: State, numbers: [Int], advert: Advert) {
+fn copy_advert(edit db: State, numbers: [Int], advert: Advert, by: Str = "lee") {
   for number in numbers {
-    edit_complaint(edit db, number, complaint => complaint.advert = copy advert)
-    take_step(edit db, number, :rechecked)
+    edit_complaint(edit db, number, complaint => {
+      before = complaint.amount_owed()
+      complaint.advert = copy advert
+      owed = OwedChange { before, after: complaint.amount_owed() }
+      complaint.record(Event { step: :rechecked, author_id: by, at: Moment.epoch(), owed })
+    })
   }
 }
 
@@ -365,6 +368,19 @@ test "a complaint's history says who made each change" {
     correct_minimum(edit db, 30)
     edit_complaint(edit db, 2, complaint => complaint.events.clear())
   }) == rule
+}
+
+test "a recheck records what was owed before and after" {
+  owed: OwedChange? = each(
+    none,
+    some(OwedChange { before: 9, after: 9 }),
+    some(OwedChange { before: none, after: 22.50 }),
+  )
+  expect broken_rule("lee", :lead, db => {
+    advertise(edit db, none, half_price())
+    copy_advert(edit db, [1, 2], half_price())
+    edit_complaint(edit db, 1, complaint => complaint.events[0].owed = owed)
+  }) == "a recheck records what was owed before and after"
 }
 
 test "no version of an advert or of the settings is rewritten" {

@@ -2,6 +2,7 @@
 import ../../src/cases { Case, CaseEvent }
 import ../../src/notes
 import ./timeline { TimelineEntry }
+import ./wording
 
 data Entry { heading: Text, message: Text, at: Moment, is_note: Bool }
 
@@ -40,7 +41,7 @@ pub view CaseHistory(case: Case) {
 fn entries(case: Case) -> List<Entry> {
   events = case.events.map(event => Entry {
     heading: heading_for(event),
-    message: event.message,
+    message: event.owed.map(wording.owed_change) else event.message,
     at: event.at,
     is_note: false,
   })

@@ -68,7 +68,7 @@ view Progress(shown: Explanation) {
         <TimelineEntry
           heading={heading_for(update.step, shown)}
           at={update.at}
-          message={update.message}
+          message={update.owed.map(wording.owed_change) else update.message}
         />
       }
     </ol>

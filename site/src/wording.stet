@@ -3,6 +3,7 @@ import locale
 import ../../share/advert { Offer }
 import ../../share/checking { Condition }
 import ../../share/terms { currency, Goods, Money, Terms }
+import ../../src/complaint { OwedChange }
 
 pub fn money(amount: Money) -> Text { locale.money(amount, currency) }
 
@@ -10,6 +11,16 @@ pub fn offer(offered: Offer) -> Text {
   match offered {
     :percent_off(percent) => "{percent}% off"
     :amount_off(saving) => "{money(saving)} off"
+  }
+}
+
+pub fn owed_change(change: OwedChange) -> Text {
+  match (change.before, change.after) {
+    (none, none) => "It still wasn't owed."
+    (none, some(after)) => "It went from not owed to owed {money(after)}."
+    (some(before), none) => "It went from owed {money(before)} to not owed."
+    (some(before), some(after)) if before == after => "The amount owed stayed at {money(after)}."
+    (some(before), some(after)) => "The amount owed went from {money(before)} to {money(after)}."
   }
 }
 
