@@ -1,4 +1,4 @@
-// Tells a shopper by email when their complaint is decided.
+// Tells a shopper by email when their complaint is decided, or what they're owed changes.
 import error
 import json { Json }
 import smtp
@@ -10,7 +10,7 @@ import ./complaint { Complaint }
 import ./mail_settings { Mailer }
 import ./state { database }
 
-// The mail only announces the decision. The explanation stays behind the sign-in.
+// The mail only announces the news. The explanation stays behind the sign-in.
 pub data Notice { shopper_id: Text, number: Int, subject: Text }
 Notice is Json { is_saved = true }
 
@@ -34,12 +34,26 @@ pub fn notice_of(shopper_id: Str, number: Int, decided: Complaint) -> Notice {
   Notice { shopper_id, number, subject }
 }
 
-// Call this in the change that saves the decision, so that a crash can't come between the two.
+pub fn notice_of_amount(shopper_id: Str, number: Int, revised: Complaint) -> Notice {
+  claim result.shopper_id == shopper_id and result.number == number
+
+  subject = "You're now owed ${revised.discount()} for your {revised.report.code} discount"
+  Notice { shopper_id, number, subject }
+}
+
+// Call this in the change that it tells of, so that a crash can't come between the two.
 pub fn announce(edit tx: Tx, notice: Notice) {
   // Jobs are retried in any order, so an older mail that's still waiting could have the last word.
   complaint = "complaint {notice.number}"
   Notices {}.remove_for(edit tx, complaint)
   Notices {}.add(edit tx, complaint, notice)
+}
+
+pub fn announce_all(edit tx: Tx, notices: [Notice]) {
+  claim announce.calls.size == notices.size
+  claim every notice in notices { announce(_, notice) called }
+
+  for notice in notices { announce(edit tx, notice) }
 }
 
 // Sends them until the server stops. account_mail.stet logs what's wrong with the settings.

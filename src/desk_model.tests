@@ -3,7 +3,7 @@
 import calls { Edit }
 import time
 import extra/data_table { Query }
-import server/scenarios { TestClient, wait }
+import server/scenarios { Checkpoint, TestClient, checkpoint, wait }
 import ../share/advert { Advert, Offer }
 import ../share/terms { Amount, Goods, Money, Terms }
 import ./account { joined, signed_in }
@@ -51,6 +51,8 @@ data Filed {
   settings: Limits,
   status: Status = :waiting,
   dollars_granted: Int = 0,
+  rechecks: List<(Int?, Int?)> = [],  // the dollars owed before and after each
+  mails: Int = 0,
 }
 
 // Each record has a value for the end of every day, and the days on which a version began.
@@ -129,6 +131,10 @@ fn Record.dollars_off(self, cart: Cart) -> Int {
 
 fn Filed.dollars_off(self) -> Int { @advert.dollars_off(@cart) }
 
+fn Filed.dollars_owed(self) -> Int? {
+  if @is_owed() { @dollars_off() } else { none }
+}
+
 // Of the day's adverts that it meets, it takes the last of the most generous, or else the day's
 // last.
 fn Model.advert_for(self, code: Code, cart: Cart) -> Record {
@@ -187,6 +193,7 @@ fn Filed.decide(edit self, by: Person, decision: Decision, is_by_author: Bool) -
     else => return false
   }
 
+  @mails += 1
   true
 }
 
@@ -202,6 +209,9 @@ fn Model.advertise(edit self, code: Code, first: Int, repeat: Repeat, record: Re
       filed.status = :waiting
     }
 
+    (before, after) = (filed.dollars_owed(), revised.dollars_owed())
+    if filed.advert != revised.advert { filed.rechecks.push((before, after)) }
+    if filed.status is :waiting and before != after { filed.mails += 1 }
     filed.advert = revised.advert
   }
 
@@ -295,6 +305,18 @@ fn compare_reports(client: TestClient, person: Person, model: Model) {
         dollars(it.dollars_granted),
       )
     )
+
+  for i, filed in own {
+    expect shown[i].updates.filter_map(it => it.owed).map(it => (it.before, it.after))
+      == filed.rechecks.map(it => (it.0.map(dollars), it.1.map(dollars)))
+  }
+}
+
+fn compare_mails(since: Checkpoint, model: Model) {
+  for i, filed in model.filed {
+    sent = since.outgoing_calls("MAIL {filed.by.name}@example.com")
+    expect sent.count(it => it.contains("/reports/{1001 + i}")) == filed.mails
+  }
 }
 
 fn compare_findings(agent: TestClient, model: Model) {
@@ -376,12 +398,15 @@ fn play_both(advert: Record, settings: Limits, scheduled: Scheduled, actions: [A
 
     wait(4 * 24h)
     model.today = 5
+    start = checkpoint()
     for action in actions {
       if action is :withdraw(_, _) | :decide(_, _, _) and model.filed.is_empty() { continue }
       was_accepted = is_accepted(clients, model, action)
       expect was_accepted == model.apply(action)
       for person in Person.all { compare_reports(clients[Int(person)], person, model) }
       compare_ranking(clients[Int(Person.gus)], model)
+      wait(10s)
+      compare_mails(start, model)
     }
 
     compare_findings(clients[Int(Person.gus)], model)

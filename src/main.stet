@@ -18,6 +18,7 @@ import ./decisions
 import ./independence        // so that its claims are proved
 import ./independent_writes  // so that its claims are proved
 import ./people
+import ./revisions
 import ./routes
 import ./state { database }
 
@@ -30,8 +31,8 @@ claim never uses private_rows.read_as except [
   state.State.invariants,
 ]
 
-// `decide` claims what its mail is made from.
-claim never uses decision_mail.announce except [decisions.decide]
+// Each of these claims who its mail goes to, and what it's made from.
+claim never uses decision_mail.announce except [decisions.decide, revisions.revise_advert]
 
 fn main() {
   system.private_file_modes()  // so that this machine's other users can't read what it saves

@@ -9,11 +9,20 @@ import ./access
 import ./access { Team }
 import ./best_advert
 import ./complaint { Complaint }
+import ./decision_mail
+import ./decision_mail { Notice }
 import ./state { contents, State }
 
 type Row = Private<Complaint>
 
-pub fn recheck_all(edit db: State, team: Team, code: Str, adverts: History<Advert>, tx: Tx) {
+// Returns the mails to send.
+pub fn recheck_all(
+  edit db: State,
+  team: Team,
+  code: Str,
+  adverts: History<Advert>,
+  tx: Tx,
+) -> List<Notice> {
   // Every complaint about this code is checked again, and nothing else changes.
   claim identical(db, State { ..old db, complaints: db.complaints })
   claim every number: Int {
@@ -32,12 +41,15 @@ pub fn recheck_all(edit db: State, team: Team, code: Str, adverts: History<Adver
     }
   }
 
+  claim are_just_those_due(result, old db, db)
+
   numbers = access.numbers_about(db, team, code)
   prove every number: Int {
     numbers.has(number) == is_about(db.complaints.row(number), code)
   }
 
   spec start = db
+  var notices = List<Notice>()
   for done, number in numbers {
     invariant identical(db, State { ..start, complaints: db.complaints })
     invariant every other: Int {
@@ -54,10 +66,20 @@ pub fn recheck_all(edit db: State, team: Team, code: Str, adverts: History<Adver
       }
     }
 
+    invariant are_just_those_due(notices, start, db)
+
     stored = db.complaints.get(number) else panic("the index has just found it")
     checked = rechecked(team, stored, adverts, tx)
-    if checked != stored { db.complaints.put(number, checked) }
+    if checked == stored { continue }
+    (was, now) = (access.read_for_team(team, stored), access.read_for_team(team, checked))
+    if now.status is :waiting and now.amount_owed() != was.amount_owed() {
+      notices.push(decision_mail.notice_of_amount(checked.owner, number, now))
+    }
+
+    db.complaints.put(number, checked)
   }
+
+  notices
 }
 
 fn rechecked(team: Team, stored: Row, adverts: History<Advert>, tx: Tx) -> Row {
@@ -66,6 +88,32 @@ fn rechecked(team: Team, stored: Row, adverts: History<Advert>, tx: Tx) -> Row {
   var complaint = copy access.read_for_team(team, stored)
   complaint.recheck(best_advert.for_basket(adverts, complaint.report.basket), tx.user_id, tx.now)
   Private(stored.owner, complaint)
+}
+
+// There's one mail for each complaint that's due one, and none for any other. Each goes to that
+// complaint's own shopper, and is made from the row that they may read.
+pub spec fn are_just_those_due(notices: [Notice], before: State, after: State) -> Bool {
+  (every number: Int {
+    notices.count(it => it.number == number)
+      == if is_due_mail(before.complaints.row(number), after.complaints.row(number)) {
+        1
+      } else {
+        0
+      }
+  })
+    and every notice in notices {
+      after.complaints.row(notice.number) is some(row)
+        and contents(some(row)) is some(now)
+        and notice == decision_mail.notice_of_amount(row.owner, notice.number, now)
+    }
+}
+
+// It's waiting, and has either become owed or is owed another amount.
+spec fn is_due_mail(old_row: Row?, new_row: Row?) -> Bool {
+  (some(was), some(now)) = (contents(old_row), contents(new_row)) else return false
+  now.status is :waiting
+    and now.is_owed()
+    and (not was.is_owed() or now.discount() != was.discount())
 }
 
 spec fn is_about(row: Row?, code: Str) -> Bool { contents(row)?.report.code == code }

@@ -1,8 +1,120 @@
+import calls { Seen }
+import tasks
 import test_tabs { css }
-import server/scenarios { kill, start }
-import ./account { joined }
-import ./fixtures { lead_with_save20, report_save20, revise_save20, save20 }
+import server/scenarios { Checkpoint, checkpoint, kill, set_peer, start, wait }
+import ./account { joined, signed_in }
+import ./cases
+import ./decisions
+import ./fixtures { answer, day, decide, lead_with_save20, report_save20, revise_save20, save20 }
 import ./main { play }
+import ./reports
+
+// The first line of each mail that they've been sent since then.
+fn mails(since: Checkpoint, name: Str) -> List<Text> {
+  wait(10s)
+  since.outgoing_calls("MAIL {name}@example.com").map(it => Text(it.body.lines()[0]))
+}
+
+test "a corrected offer mails the shopper who is waiting, and nobody else"
+    with scenarios, test_tabs {
+  play(() => {
+    (lee, ann, bo, cy) = (lead_with_save20(), joined("ann"), joined("bo"), joined("cy"))
+    for shopper in [ann, bo, cy] { _ = report_save20(shopper, 50) }
+    decide(lee, 1002, :grant)
+    cy.send(Server.reports.withdraw(1003))
+    wait(10s)
+
+    since = checkpoint()
+    revise_save20(lee, :correction_of(none), save20(), save20(percent: 10))
+    expect answer(ann, 1001) == "owed 5.00, minimum 40.00"
+    expect ann.open_tab("/reports/1001").is_visible("The amount owed went from $10.00 to $5.00.")
+    expect bo.send(Server.reports.one(1002)).amount_granted == 10
+    wait(10s)
+
+    var longer = save20(percent: 10)
+    longer.terms.ends = day("2027-04-08")
+    revise_save20(lee, :correction_of(none), save20(percent: 10), longer)
+    expect mails(since, "bo").is_empty() and mails(since, "cy").is_empty()
+    expect since.outgoing_calls("MAIL ann@example.com").map(it => it.body.lines().join("|")) == [
+      "You're now owed $5.00 for your SAVE20 discount.||The details are in report 1001:|https://app.example/reports/1001",
+    ]
+  })
+}
+
+test "a refusal that a correction reopens gets one mail, even if the server is then killed"
+    with scenarios {
+  is_killed = each(false, true)
+  play(() => {
+    (lee, ann, bo) = (lead_with_save20(), joined("ann"), joined("bo"))
+    (anns, bos) = (report_save20(ann, 35), report_save20(bo, 25))
+    decide(lee, anns, :refuse)
+    wait(10s)
+
+    since = checkpoint()
+    revise_save20(lee, :correction_of(none), save20(), save20(minimum: 30))
+    if is_killed {
+      kill()
+      start([])
+      wait(1m)
+    }
+
+    expect ann.send(Server.reports.one(anns)).status is :waiting
+    expect answer(ann, anns) == "owed 7.00, minimum 30.00"
+    expect answer(bo, bos) == "not owed, minimum 30.00"
+    expect mails(since, "ann") == ["You're now owed $7.00 for your SAVE20 discount."]
+    expect mails(since, "bo").is_empty()
+  })
+}
+
+test "a basket that becomes owed is mailed, even if its discount rounds to nothing" with scenarios {
+  play(() => {
+    (lee, ann) = (lead_with_save20(), joined("ann"))
+    _ = report_save20(ann, 0.01)
+    since = checkpoint()
+    revise_save20(lee, :change_from(day("2027-03-01")), save20(), save20(minimum: 0))
+    expect mails(since, "ann") == ["You're now owed $0.00 for your SAVE20 discount."]
+  })
+}
+
+test "a mail about an amount that hasn't gone gives way to a later one" with scenarios {
+  play(() => {
+    (lee, ann, bo) = (lead_with_save20(), joined("ann"), joined("bo"))
+    for shopper in [ann, bo] { _ = report_save20(shopper, 50) }
+    set_peer("smtp", :down)
+    revise_save20(lee, :correction_of(none), save20(), save20(percent: 10))
+    revise_save20(lee, :correction_of(none), save20(percent: 10), save20(percent: 30))
+    decide(lee, 1002, :grant)
+    wait(1m)
+
+    since = checkpoint()
+    set_peer("smtp", :ok)
+    wait(1h)
+    expect mails(since, "ann") == ["You're now owed $15.00 for your SAVE20 discount."]
+    expect mails(since, "bo") == ["We've granted your SAVE20 discount."]
+  })
+}
+
+test "a grant that races a correction is for the amount that was shown, or else isn't made"
+    with scenarios {
+  set_time_limit(5m)
+  play(() => {
+    (lee, ann, admin) = (lead_with_save20(), joined("ann"), signed_in("admin"))
+    seen = Seen.of(admin.send(Server.cases.one(report_save20(ann, 50))).standing)
+    since = checkpoint()
+    simulate(only: [], () => {
+      (granting, _) = tasks.all(
+        () => admin.post_call(Server.decisions.decide(seen, :grant, "")),
+        () => revise_save20(lee, :correction_of(none), save20(), save20(percent: 10)),
+      )
+      outcome = (ann.send(Server.reports.one(1001)).amount_granted, mails(since, "ann"))
+      if granting.status() < 300 {
+        expect outcome == (10, ["We've granted your SAVE20 discount."])
+      } else {
+        expect outcome == (0, ["You're now owed $5.00 for your SAVE20 discount."])
+      }
+    })
+  })
+}
 
 test "the shopper and the team both see what was owed before and after each revision"
     with scenarios, test_tabs {

@@ -11,6 +11,7 @@ import ./access
 import ./access { Team }
 import ./best_advert
 import ./complaint { Complaint }
+import ./decision_mail
 import ./rechecks
 import ./state { State }
 import ./today
@@ -87,6 +88,14 @@ export mutation revise_advert(
     }
   }
 
+  // What a waiting shopper is owed doesn't change without a mail.
+  claim if succeeds {
+    decision_mail.announce_all.calls.size == 1
+      and every decision_mail.announce_all(_, notices) returned _ {
+        rechecks.are_just_those_due(notices, old db, db)
+      }
+  }
+
   claim identical(db, State { ..old db, promotions: db.promotions, complaints: db.complaints })
   claim db.promotions.differs_only_at(old db.promotions, code)
 
@@ -96,7 +105,8 @@ export mutation revise_advert(
   version = next_version(promotion.adverts, revision, change, tx, zone)
   promotion.adverts.versions.push(version)
   db.promotions.put(code, promotion)
-  rechecks.recheck_all(edit db, team, code, promotion.adverts, tx)
+  notices = rechecks.recheck_all(edit db, team, code, promotion.adverts, tx)
+  decision_mail.announce_all(edit tx, notices)
   version.value
 }
 

@@ -41,7 +41,7 @@ pub view AdvertDialog(
       }
     >
       <Heading what="advert" revision={edit @revision}>
-        "Complaints about these dates are checked again. One that becomes owed stays owed."
+        "Complaints about these dates are checked again. One that becomes owed stays owed, and a waiting shopper is mailed if their amount changes."
         if @revision is :change_from(_) {
           " Unless this is recorded ahead, the advert that it replaces counts on that day too. To mend a mistake, use Correct."
         }
