@@ -1,6 +1,6 @@
 #!/usr/bin/env python3
 # Fills the built server with the largest complaints that it accepts, all about one code, and then
-# tries every query. A request has limits on its memory and on how much it saves, and complaints
+# tries every query, and corrects the offer. A request has limits on its memory and on how much it saves, and complaints
 # can't be deleted, so a route that went over one would be lost for good. Run `stet build` first.
 import http.client, json, os, re, subprocess, tempfile, time, uuid
 from concurrent.futures import ThreadPoolExecutor
@@ -57,6 +57,12 @@ def invitations():
     return found if len(found) == SHOPPERS else None
 
 
+def mailed_numbers():
+    with open("server.log") as log:
+        found = re.findall(r"now owed \$6\.00.*?/reports/(\d+)", log.read(), re.S)
+    return sorted(map(int, found)) if len(found) >= COMPLAINTS else None
+
+
 def complain(email, code):
     Client().call("reset/set_password", code=code, password=PASSWORD)
     shopper = signed_in(email)
@@ -81,6 +87,7 @@ def check_desk():
     for order in ["code", "-total", "verdict", "status"]:
         found = admin.call("queue/list", status="waiting", query={"search": "sale", "sort": order})
         assert found["page"]["total"] == COMPLAINTS
+    assert admin.call("queue/list", query={"filter": "needs_lead:yes"})["page"]["total"] == 0
     assert [it["complaints"] for it in admin.call("mismatches/ranking")["ranked"]] == [COMPLAINTS] * 3
     assert len(admin.call("people/list")) == SHOPPERS + 1
     assert len(shopper.call("reports/mine")) == REPORTS_EACH
@@ -99,6 +106,7 @@ def check_desk():
     change = {"was": advert, "now": {**advert, "offer": {"amount_off": 6}}}
     admin.call("revisions/revise_advert", code="SALE", revision={"correction_of": None}, change=change)
     assert admin.call("queue/list", query={})["totals"]["still_owed"] == 6 * COMPLAINTS
+    assert eventually(mailed_numbers) == list(range(1001, 1001 + COMPLAINTS))
     assert all_queries() <= called, f"try these here too: {all_queries() - called}"
 
 
@@ -125,4 +133,4 @@ with tempfile.TemporaryDirectory() as folder:
     finally:
         server.terminate()
         server.wait()
-print(f"Every query works with {COMPLAINTS:,} complaints.")
+print(f"Every query works with {COMPLAINTS:,} complaints, and a correction mails each one.")

@@ -39,9 +39,10 @@ pub fn add(edit router: backend.Router) {
   reset.add_routes(edit router)
   versions.add_routes(edit router)
 
-  // Revising an advert saves each of its complaints again, however many there are. Only a lead gets
-  // that far.
-  router.with(http.Options { memory: system.no_limit }, group => revisions.add_routes(edit group))
+  // Revising an advert saves each of its complaints again, and may queue a mail for each, however
+  // many there are. Only a lead gets that far.
+  roomy = http.Options { memory: system.no_limit, cpu: 60s }
+  router.with(roomy, group => revisions.add_routes(edit group))
 
   backend.add_sign_out(edit router, database)
   router.background(() => account_mail.send_codes(database))
