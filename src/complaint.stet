@@ -72,6 +72,9 @@ pub fn Complaint.discount(self) -> Amount {
 }
 
 pub fn Complaint.amount_owed(self) -> Amount? {
+  // The rule about the history calls this too, so only this claim would notice a mistake in it.
+  claim if result is some(amount) { @is_owed() and amount == @discount() } else { not @is_owed() }
+
   if @is_owed() { @discount() } else { none }
 }
 

@@ -66,12 +66,18 @@ pub fn recheck_all(
       }
     }
 
-    invariant are_just_those_due(notices, start, db)
+    invariant every notice in notices { numbers[..done].has(notice.number) }
+    invariant has_one_for_each(notices, start, db)
+    invariant every notice in notices { is_made_from(notice, db.complaints.row(notice.number)) }
+
+    prove not numbers[..done].has(number)
 
     stored = db.complaints.get(number) else panic("the index has just found it")
     checked = rechecked(team, stored, adverts, tx)
     if checked == stored { continue }
     (was, now) = (access.read_for_team(team, stored), access.read_for_team(team, checked))
+    prove is_due_mail(stored, checked)
+      == (now.status is :waiting and now.amount_owed() != was.amount_owed())
     if now.status is :waiting and now.amount_owed() != was.amount_owed() {
       notices.push(decision_mail.notice_of_amount(checked.owner, number, now))
     }
@@ -90,22 +96,23 @@ fn rechecked(team: Team, stored: Row, adverts: History<Advert>, tx: Tx) -> Row {
   Private(stored.owner, complaint)
 }
 
-// There's one mail for each complaint that's due one, and none for any other. Each goes to that
-// complaint's own shopper, and is made from the row that they may read.
 pub spec fn are_just_those_due(notices: [Notice], before: State, after: State) -> Bool {
-  (every number: Int {
-    notices.count(it => it.number == number)
-      == if is_due_mail(before.complaints.row(number), after.complaints.row(number)) {
-        1
-      } else {
-        0
-      }
-  })
-    and every notice in notices {
-      after.complaints.row(notice.number) is some(row)
-        and contents(some(row)) is some(now)
-        and notice == decision_mail.notice_of_amount(row.owner, notice.number, now)
-    }
+  has_one_for_each(notices, before, after)
+    and every notice in notices { is_made_from(notice, after.complaints.row(notice.number)) }
+}
+
+// There's one mail for each complaint that's due one, and none for any other.
+spec fn has_one_for_each(notices: [Notice], before: State, after: State) -> Bool {
+  every number: Int {
+    is_due = is_due_mail(before.complaints.row(number), after.complaints.row(number))
+    notices.count(it => it.number == number) == if is_due { 1 } else { 0 }
+  }
+}
+
+// It goes to the complaint's own shopper, and is made from the row that they may read.
+spec fn is_made_from(notice: Notice, row: Row?) -> Bool {
+  (some(stored), some(now)) = (row, contents(row)) else return false
+  notice == decision_mail.notice_of_amount(stored.owner, notice.number, now)
 }
 
 // It's waiting, and has either become owed or is owed another amount.

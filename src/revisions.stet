@@ -98,6 +98,7 @@ export mutation revise_advert(
 
   claim identical(db, State { ..old db, promotions: db.promotions, complaints: db.complaints })
   claim db.promotions.differs_only_at(old db.promotions, code)
+  claim tx.user_id == old tx.user_id and tx.now == old tx.now
 
   team = access.team(user)
   team.check_is_lead()
