@@ -52,7 +52,7 @@ pub fn announce(edit tx: Tx, notice: Notice) {
 pub fn announce_all(edit tx: Tx, notices: [Notice]) {
   claim announce.calls.size == notices.size
   claim every notice in notices { announce(_, notice) called }
-  claim tx.user_id == old tx.user_id and tx.now == old tx.now
+  claim tx.user_id == old tx.user_id and tx.role == old tx.role and tx.now == old tx.now
 
   for notice in notices { announce(edit tx, notice) }
 }

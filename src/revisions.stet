@@ -98,7 +98,9 @@ export mutation revise_advert(
 
   claim identical(db, State { ..old db, promotions: db.promotions, complaints: db.complaints })
   claim db.promotions.differs_only_at(old db.promotions, code)
-  claim tx.user_id == old tx.user_id and tx.now == old tx.now
+
+  // Queueing the mail edits `tx`, and the rules go by these.
+  claim tx.user_id == old tx.user_id and tx.role == old tx.role and tx.now == old tx.now
 
   team = access.team(user)
   team.check_is_lead()
@@ -111,8 +113,8 @@ export mutation revise_advert(
   version.value
 }
 
-// One version is added, from the date that was asked for. Any day that it alters had just what the
-// lead was shown, and now has just what they typed.
+// One version is added, from the date that was asked for. Any day that it alters ended with just
+// what the lead was shown, and now ends with just what they typed.
 spec fn is_revised<T: Owned + Copy + Equal>(
   was: History<T>,
   now: History<T>,
