@@ -25,14 +25,7 @@ pub fn recheck_all(
 ) -> List<Notice> {
   // Every complaint about this code is checked again, and nothing else changes.
   claim identical(db, State { ..old db, complaints: db.complaints })
-  claim every number: Int {
-    spec was = (old db).complaints.row(number)
-    if is_about(was, code) {
-      is_rechecked(was, db.complaints.row(number), adverts, tx.user_id)
-    } else {
-      identical(db.complaints.row(number), was)
-    }
-  }
+  claim has_rechecked_all(old db, db, code, adverts, tx.user_id)
 
   // The new row is made without the store, so the settings can't reach a shopper this way.
   claim every number: Int {
@@ -94,6 +87,19 @@ fn rechecked(team: Team, stored: Row, adverts: History<Advert>, tx: Tx) -> Row {
   var complaint = copy access.read_for_team(team, stored)
   complaint.recheck(best_advert.for_basket(adverts, complaint.report.basket), tx.user_id, tx.now)
   Private(stored.owner, complaint)
+}
+
+pub spec fn has_rechecked_all(
+  before: State,
+  after: State,
+  code: Str,
+  adverts: History<Advert>,
+  lead_id: Str,
+) -> Bool {
+  every number: Int {
+    (was, now) = (before.complaints.row(number), after.complaints.row(number))
+    if is_about(was, code) { is_rechecked(was, now, adverts, lead_id) } else { identical(now, was) }
+  }
 }
 
 pub spec fn are_just_those_due(notices: [Notice], before: State, after: State) -> Bool {

@@ -4,13 +4,10 @@ import calls { Edit }
 import time { Date }
 import server/backend { ServerZone, Tx, User }
 import ../share/advert { Advert }
-import ../share/checking
 import ../share/history { History, Version }
 import ../share/terms { Terms }
 import ./access
 import ./access { Team }
-import ./best_advert
-import ./complaint { Complaint }
 import ./decision_mail
 import ./rechecks
 import ./state { State }
@@ -77,15 +74,12 @@ export mutation revise_advert(
         == (revision is :change_from(day) and day <= today.in_shop(old tx.now, zone))
   }
 
-  // No complaint about this code is left behind.
+  claim if succeeds { access.is_lead(user) }
+
+  // No complaint about this code is left behind, and no other is touched.
   claim if succeeds {
-    every number: Int {
-      if state.contents(db.complaints.row(number)) is some(saved) and saved.report.code == code {
-        db.promotions.row(code) is some(now)
-          and is_up_to_date(saved, best_advert.for_basket(now.adverts, saved.report.basket))
-          and (saved.is_owed() or best_advert.meets_none(now.adverts, saved.report.basket))
-      }
-    }
+    db.promotions.row(code) is some(now)
+      and rechecks.has_rechecked_all(old db, db, code, now.adverts, old tx.user_id)
   }
 
   // What a waiting shopper is owed doesn't change without a mail.
@@ -134,11 +128,6 @@ spec fn is_revised<T: Owned + Copy + Equal>(
     and every day: Date {
       now.on(day) == was.on(day) or typed_over(change, was.on(day)) == now.on(day)
     }
-}
-
-spec fn is_up_to_date(saved: Complaint, best: Advert) -> Bool {
-  is_met = checking.meets(saved.report.basket, best.terms)
-  (saved.is_owed() or not is_met) and (saved.advert == best or (saved.is_owed() and not is_met))
 }
 
 // This is none if the lead was shown something else.
