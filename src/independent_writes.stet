@@ -91,6 +91,10 @@ pub fn revising_advert_has_no_settings(
   second =
     outcome(() => revisions.revise_advert(user, zone, edit twin, edit tx, code, revision, change))
 
+  // These steps keep the search short.
+  prove identical(first, second)
+  prove look_alike(db, State { ..twin, complaints: db.complaints })
+
   // A loop has edited the complaints, so they're compared a row at a time.
   proof_only(
     identical(first, second)

@@ -82,7 +82,8 @@ export mutation revise_advert(
       and rechecks.has_rechecked_all(old db, db, code, now.adverts, old tx.user_id)
   }
 
-  // What a waiting shopper is owed doesn't change without a mail.
+  // What a waiting shopper is owed doesn't change without a mail, and nobody else gets one.
+  claim never uses decision_mail.announce except [decision_mail.announce_all]
   claim if succeeds {
     decision_mail.announce_all.calls.size == 1
       and every decision_mail.announce_all(_, notices) returned _ {
