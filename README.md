@@ -1,6 +1,6 @@
 # Why My Code Failed
 
-A checkout team's desk for rejected discount codes. The team records each promotion twice, as it was advertised and as it was set up. A shopper reports a refused code, and the app checks their basket against both and lists every condition that it failed. Agents grant or refuse the discount, and the team sees which mismatched settings cause the most complaints.
+A checkout team's desk for rejected discount codes. The team records each promotion twice, as it was advertised and as it was set up. A shopper reports a refused code, and the app checks their basket against both and lists every condition that it failed. Agents grant or refuse the discount, a lead decides the risky ones, and the team sees which mismatched settings cause the most complaints.
 
 The app keeps records. It isn't connected to a checkout, so it neither changes the real settings nor pays out a grant. NOTES.md has the roles, the rules and the open questions.
 
@@ -24,7 +24,7 @@ For every mutation, and checked again as each change is saved (src/rules.stet):
 - No agent grants more than $100.00, or grants or refuses a complaint from someone who wrote any version of its promotion's advert.
 - A refusal is reopened if a revised advert makes it owed. That's the only way for a lead to reopen their own complaint.
 - A grant is for the complaint's own offer on its own total, and is final.
-- A complaint's history only grows. Each change to its status or its advert adds to it, in the name of whoever made the change. Which step that entry names is only tested.
+- A complaint's history only grows. Each change to its status or its advert adds to it, in the name of whoever made the change. A new advert's entry has what was owed before and after. Which step an entry names is only tested.
 - No version of an advert or of the settings is rewritten, and a promotion that has complaints isn't deleted.
 
 For every input:
@@ -32,6 +32,7 @@ For every input:
 - A decision is saved as it was asked for, and leaves the finding alone (src/decisions.stet).
 - A revision adds one version, from the date that was asked for. Any day that it alters ended with just the value that the lead's form began from, and now ends with just the one that it sent. It's marked as taking over during its day just if it's a change whose date has come (src/revisions.stet).
 - The best advert of a day is one that was in force during it. Of those that the basket meets, it has the largest discount, and is the later on a tie. If the basket meets none, it's the day's last (src/best_advert.stet, share/history.stet).
+- A revised advert queues one mail for each complaint that's then waiting, and has become owed or is owed another amount. It queues none for any other (src/revisions.stet, src/rechecks.stet).
 - A finding lists just the conditions that the basket failed, as advertised and as set up. Its causes are those that were met as advertised and failed as set up, once each. The cause is only unknown if the basket met both, and the settings have no say in whether it's owed (share/checking.stet, src/finding.stet).
 - A complaint is checked against the settings of its date. If they changed that day, it's checked against the last that were live that day and refuse it, so its cause is only unknown if none does (src/finding.stet).
 - An existing finding is the same whatever the settings become (src/independence.stet).
@@ -42,12 +43,12 @@ For every input:
 That shoppers learn nothing of the settings or the team's notes (src/independence.stet, src/independent_writes.stet):
 - Those make no difference to the reply or the refusal when a shopper reads, lists, makes or withdraws a report. The reports that they're shown are their own.
 - Reporting, withdrawing, deciding and revising an advert copy none of them to a row that a shopper can read. Nor does recording a promotion, revising its settings or adding a note.
-- The mail about a decision is for that complaint's shopper, and is made from the row that they may read (src/decisions.stet). The compiler checks that the code which sends it opens no private row.
+- The mail about a decision or a new amount is for that complaint's shopper, and is made from the row that they may read (src/decisions.stet, src/rechecks.stet). The compiler checks that the code which sends it opens no private row.
 
 ## Where the proofs stop
 - They take Stet's store, its queue of mail and its sign-in on trust, and say nothing of timing or of a call that panics.
 - The rules are proved of this release's changes. Rows that an earlier release saved are checked at the first start instead, against `invariants` in src/rules.stet. That can't tell whether an older complaint copied the right day's settings.
-- The proofs about secrets cover the routes that are named above, so a new route needs its own.
+- The proofs about secrets and about mail cover the routes that are named above, so a new route needs its own.
 - The rules go by accounts, and can't tell that two belong to one person. So a lead with a second account can still get around the rules about who decides: they can report from it, revise the advert to suit, and grant themselves any amount. An agent with one can grant themselves up to $100.00 a complaint.
 - Nothing stops the team from typing the settings into a message or a promotion's name. Reports are numbered in order, so a shopper can tell how many others have been made.
 
@@ -57,9 +58,9 @@ That shoppers learn nothing of the settings or the team's notes (src/independenc
 - That the ranking lists each setting once, its amounts, its recent counts and its ties, and the desk's totals. src/desk_model.tests compares most of these, and those decisions and revisions, with a plain model on generated histories.
 - That no other route shows a shopper the settings, a note or someone else's report. Those rows are private, and src/access.tests tries the routes as an outsider.
 - How a typed code is tidied, which day it is in the shop, and which versions of an advert or of the settings were corrected and so were never in force. The claims use the same helpers as the code for those.
-- Whether a mismatch still has an effect, the desk's filters, the mail's words, its queueing, its order and its delivery, and all that the page shows.
+- Whether a mismatch still has an effect, the desk's filters and its "Needs a lead" marks, the mail's words, its queueing, its order and its delivery, and all that the page shows.
 
-The desk and the ranking read every complaint, one at a time. With 50,000 that each had the longest comment, both took under 100 ms in a trial by hand. Correcting the advert of all 50,000 took a second and a half, during which other saves wait. slow/full_desk.py tries every query with 32,000. People sends every account at once, and has only been tried with 2,500.
+The desk and the ranking read every complaint, one at a time. With 50,000 that each had the longest comment, both took under 100 ms in a trial by hand. slow/full_desk.py tries every query with 32,000, and checks that correcting their offer mails each one. That correction takes a second and a half, or about three if it replaces mail that hasn't gone, and other saves wait meanwhile. Mail about decisions waits its turn behind those. People sends every account at once, and has only been tried with 2,500.
 
 ## The code
 - share/ has terms, baskets and the check itself, which both sides use.
