@@ -3,7 +3,7 @@
 ## Open questions
 The brief and the tickets are silent on this. It says what the app does today.
 
-- **Should a lead be able to correct an advert that was changed again on its first day?** They can't, as with the settings. So if a lead records 90% off by mistake, and then records a new advert in place of a correction, the 90% counts for that day for good. The form warns of it. The alternative is a Correct button on each of a day's adverts.
+- **Should a lead be able to download a payout that has a line for them?** They can, as they can read it. Someone else has to have drawn it up, and someone else has to end it. The alternative is to refuse them the file too.
 
 ## Who may see and do what
 Each role can do all that the ones above it can.
@@ -12,8 +12,8 @@ Each role can do all that the ones above it can.
 |-|-|
 | Visitor | Join or sign in. |
 | Shopper | Report a refused code, read their own reports, and withdraw one that's waiting. |
-| Agent | Read every complaint, both records of every promotion and the ranking of mismatches. Grant a discount of up to $100.00, refuse one of any size that isn't owed, and leave notes for the team. Invite shoppers. Disable or enable anyone of a lower role, or withdraw their invitation. |
-| Lead | Record, rename or delete a promotion, and change or correct its advert and its settings. Grant more than $100.00, decide the complaint of someone else who wrote its advert, refuse a discount that's owed, and reopen a refusal. |
+| Agent | Read every complaint with the payouts that it was in, both records of every promotion and the ranking of mismatches. Grant a discount of up to $100.00, refuse one of any size that isn't owed, and leave notes for the team. Invite shoppers. Disable or enable anyone of a lower role, or withdraw their invitation. |
+| Lead | Record, rename or delete a promotion, and change or correct its advert and its settings. Grant more than $100.00, decide the complaint of someone else who wrote its advert, refuse a discount that's owed, and reopen a refusal. Read, draw up, download, settle and cancel payouts. |
 | Admin | Give out roles. The first one comes from the server's settings. |
 
 ## Rules that always hold
@@ -32,6 +32,10 @@ Each role can do all that the ones above it can.
 13. No agent grants more than $100.00, whether it's owed or not.
 14. No agent grants or refuses a complaint from someone who has ever recorded, changed or corrected its promotion's advert, before or after reporting. Earlier grants stand.
 15. What a waiting shopper is owed never changes without their being told.
+16. Every grant above $0.00 that was made since payouts began is exactly one of due, in one open payout, or paid, for the amount that was granted. Once paid it stays paid, and is never in another payout. No other grant ever enters a payout.
+17. A payout has one line for each shopper in it, which is exactly the sum of their grants in it. Its lines never change, it's ended only once, and it's never deleted.
+18. Only a lead draws up or ends a payout, and nobody draws up or ends one that has a line for them.
+19. A shopper is shown that a payment is to come, and then when it was paid. They see nothing else of a payout, not even a failure.
 
 ## Other rules
 - Dates are on the shop's calendar. A promotion's first and last days both count, and so does a total of exactly the minimum.
@@ -54,4 +58,15 @@ Each role can do all that the ones above it can.
 - The ranking counts an owed complaint against each setting that refused it, unless it has been withdrawn. A setting keeps its count after it's fixed.
 - A shopper is emailed each time that someone grants, refuses or reopens their complaint by hand.
 - They also get one mail when a revised advert makes their complaint owed, or changes the amount that it's owed, if it's then waiting. That includes a refusal that the revision reopens. The mail gives the new amount.
-- No mail says who acted. A mail that hasn't gone yet is dropped when there's a later one about the same complaint.
+- No mail says who acted. A mail about a decision or an amount that hasn't gone yet is dropped when there's a later one about the same complaint.
+
+## Payouts
+- A grant from before payouts began is paid by hand, and the desk says so. A grant of $0.00 needs no payment, and has no mark. Neither one's report says anything of payment. A complaint that was waiting then, and is granted now, is due like any other.
+- Due, in open payouts, paid and paid by hand add up to the desk's "Granted so far".
+- A payout takes everything that's due, but for the grants of whoever draws it up and of disabled accounts. Those stay due, and the screen says why. If nothing else is due, it's refused. Payouts are numbered from 1, and several may be open.
+- A line keeps the name and the address that its shopper had when it was drawn up. Disabling them afterwards changes nothing: the line can be paid, and they're mailed.
+- Only an open payout can be downloaded. Its CSV has the columns `payout,email,name,amount,reports`, in order of address, with amounts like `1234.50` and report numbers ascending. Cells may be in quotes, and a name loses any spaces at its ends. A name or an address that a spreadsheet would run or change, such as `=SUM(1,2)` or `007`, gets a `'` before it.
+- Settling takes a reference of 1 to 80 characters that isn't blank. The grants of the lines that are ticked as failed are due again, even if that's all of them, and the rest are paid. A grant counts as paid at the moment that its payout was settled.
+- Cancelling takes a reason that isn't blank, after a warning that a file which has been sent could be paid twice. All of its grants are due again.
+- A complaint's history shows agents each payout's number, who acted and the result, but not the reference or the reason.
+- Each paid line sends its shopper one mail, with its amount and its report numbers. It replaces no other mail, and none replaces it. Nothing else about a payout sends any.
