@@ -10,6 +10,7 @@ import ../share/terms { Terms }
 import ./complaint { Complaint, Status }
 import ./finding
 import ./finding { Finding }
+import ./grant { Payment, PaymentStatus }
 import ./roles { Role }
 import ./state { Note, Promotion, SettingsFound, State }
 
@@ -99,6 +100,15 @@ pub fn own_complaint(db: State, user: User, number: Int) -> Complaint {
   stored.read(private_rows.read_as(user.id)) else fail no_such_report()
 }
 
+// The row is the team's, so just this much of it comes back. It's none if no payout will pay it.
+pub fn own_payment(db: State, user: User, number: Int) -> Payment? {
+  claim result == state.payment_shown(db, user.id, number)
+
+  stored = try db.grants.get(number)
+  granted = stored.read(private_rows.read_as(stored.owner)) else panic("its owner can read it")
+  if granted.shopper_id == user.id { granted.payment() } else { none }
+}
+
 fn no_such_report() -> calls.CallError { calls.not_found("You have no report with that number.") }
 
 // ## The team's view of complaints
@@ -151,6 +161,13 @@ pub fn waiting_numbers(db: State, _team: Team) -> List<Int> {
 
 pub fn notes(db: State, team: Team, number: Int) -> List<Note> {
   db.notes.all().under(number).values().map(stored => copy read_for_team(team, stored))
+}
+
+// This is none if there's nothing to pay.
+pub fn payment_status(db: State, team: Team, file: CaseFile) -> PaymentStatus? {
+  if file.complaint.amount_granted == 0 { return none }
+  stored = db.grants.get(file.number) else return :paid_by_hand
+  read_for_team(team, stored).stage.status()
 }
 
 // ## Decisions

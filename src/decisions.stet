@@ -8,6 +8,7 @@ import ./access
 import ./complaint { Comment, Complaint, Event, Status, Step }
 import ./decision_mail
 import ./decision_mail { Notice }
+import ./grant { Grant }
 import ./state { State }
 
 pub type Decision = access.Decision
@@ -84,6 +85,11 @@ export mutation decide(
 
   saved.record(Event { step: step_for(decision), author_id: tx.user_id, message, at: tx.now })
   decision_mail.announce(edit tx, decision_mail.notice_of(file.shopper_id, number, saved))
+  if decision is :grant and saved.amount_granted > 0 {
+    due = Grant { shopper_id: file.shopper_id, amount: saved.amount_granted }
+    db.grants.insert(number, state.for_team(due))
+  }
+
   db.complaints.put(number, Private(file.shopper_id, saved))
 }
 

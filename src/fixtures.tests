@@ -2,17 +2,20 @@
 import calls { Edit, Seen }
 import test_tabs { BrowserTab, css }
 import time { Date }
+import extra/data_table { Query }
 import server/scenarios { TestClient }
 import ../share/advert { Advert, Percent }
 import ../share/basket { Basket, Total }
 import ../share/terms { Amount, Goods, Terms }
-import ./account { signed_in }
+import ./account { joined, signed_in }
 import ./decisions { Decision }
+import ./grant { PaymentStatus }
 import ./people { invited }
 import ./promotions { NewPromotion }
 import ./reports { NewReport }
 import ./revisions { Revision }
 import ./cases
+import ./queue
 
 pub fn day(text: Str) -> Date { Date.parse(text) else panic("that isn't a date") }
 
@@ -120,4 +123,26 @@ pub fn answer(shopper: TestClient, number: Int) -> Text {
   shown = shopper.send(Server.reports.one(number))
   verdict = if shown.is_owed { "owed {shown.discount}" } else { "not owed" }
   "{verdict}, minimum {shown.advert.terms.minimum}"
+}
+
+// ## Grants to pay
+
+pub data Cast { lee: TestClient, gus: TestClient, ann: TestClient, bo: TestClient, cy: TestClient }
+
+// Gus has granted Ann $9.00 (1001) and $9.60 (1002), and Bo $9.20 (1003). Pass Cy if they already
+// have an account.
+pub fn three_grants(cy: TestClient? = none) -> Cast {
+  (lee, gus) = (lead_with_save20(), invited("gus", :agent).0)
+  (ann, bo) = (joined("Ann"), joined("Bo"))
+  for number in [report_save20(ann, 45), report_save20(ann, 48), report_save20(bo, 46)] {
+    decide(gus, number, :grant)
+  }
+
+  Cast { lee, gus, ann, bo, cy: cy else joined("Cy") }
+}
+
+// The complaints that the desk lists under that payment status.
+pub fn on_desk(agent: TestClient, status: PaymentStatus) -> List<Int> {
+  query = Query { filter: "payment:{status.name}", sort: "complaint", page_size: 100 }
+  agent.send(Server.queue.list(none, query)).page.rows.map(row => row.number)
 }

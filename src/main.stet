@@ -27,6 +27,7 @@ claim never uses private_rows.read_as except [
   access.read_for_team,
   access.sealed_settings,
   access.own_complaint,
+  access.own_payment,
   state.State.rules,
   state.State.invariants,
 ]

@@ -7,16 +7,20 @@ import ./reports
 
 // Starts the server and runs a scene. Put any settings that the server needs here, as in "LIMIT=5".
 pub fn play(scene: fn()) {
-  settings: [Str] = [
+  scenarios.run(main, settings: test_settings().map(it => it[..]), scene)
+}
+
+pub fn test_settings() -> List<Text> {
+  [
     "ADMIN_EMAIL=admin@example.com",
     "ADMIN_PASSWORD=a-password",
     "SMTP={scenarios.mail_relay_address("smtp")}",
     "MAIL_FROM=app@example.com",
     "SITE_URL=https://app.example",
   ]
-
-  scenarios.run(main, settings: settings, scene)
 }
+
+pub fn serve() -> u8 { main() }
 
 // A scene starts at 09:00 UTC on March 1, when it's still February in Hawaii.
 test "today is the shop's date, and not the one in UTC" with scenarios {

@@ -7,10 +7,11 @@ import server/backend { User }
 import ../share/checking { Condition }
 import ../share/terms { Amount, Money }
 import ./access
-import ./access { CaseFile }
+import ./access { CaseFile, Team }
 import ./account
 import ./complaint { Complaint, Status }
 import ./finding { Verdict }
+import ./grant { PaymentStatus }
 import ./state { Promotion, State }
 
 pub data QueueRow {
@@ -23,6 +24,7 @@ pub data QueueRow {
   status: Status,
   needs_lead: Bool,  // It's waiting, and only a lead can grant it.
   amount_granted: Amount,
+  payment: PaymentStatus?,
   reported_at: Moment,
 }
 
@@ -44,14 +46,15 @@ export query list(user: User, db: State, status: Status?, query: Query) -> Queue
     file = access.case_file(db, team, number)
     totals.add(file.complaint)
     if status is some(wanted) and wanted != file.complaint.status { continue }
-    row = row_for(db, promotions, file)
+    row = row_for(db, team, promotions, file)
     if is_match(row, query) { places.push(place_of(row, order.field)) }
   }
 
   places.sort()
   if order.is_descending { places.reverse() }
   found = query.page_of(places)
-  rows = found.rows.map(place => row_for(db, promotions, access.case_file(db, team, place.number)))
+  rows =
+    found.rows.map(place => row_for(db, team, promotions, access.case_file(db, team, place.number)))
   Queue {
     page: data_table.ServerPage { rows, total: found.total, query: found.query },
     totals,
@@ -64,7 +67,7 @@ fn default_sort(status: Status?) -> Str {
   if status == :waiting { "complaint" } else { "-complaint" }
 }
 
-fn row_for(db: State, promotions: Map<Text, Promotion>, file: CaseFile) -> QueueRow {
+fn row_for(db: State, team: Team, promotions: Map<Text, Promotion>, file: CaseFile) -> QueueRow {
   (saved, found) = (file.complaint, file.finding())
   promotion = promotions.get(saved.report.code) else panic("one with complaints isn't deleted")
   QueueRow {
@@ -81,6 +84,7 @@ fn row_for(db: State, promotions: Map<Text, Promotion>, file: CaseFile) -> Queue
     status: saved.status,
     needs_lead: saved.status is :waiting and access.lead_reason(file, promotion) is not none,
     amount_granted: saved.amount_granted,
+    payment: access.payment_status(db, team, file),
     reported_at: saved.report.at,
   }
 }
@@ -91,6 +95,7 @@ fn is_match(row: QueueRow, query: Query) -> Bool {
     and passes_filter(query, "code", [row.code])
     and passes_filter(query, "verdict", [Text(row.verdict.name)])
     and passes_filter(query, "status", [Text(row.status.name)])
+    and passes_filter(query, "payment", [Text(row.payment?.name else "")])
     and (row.needs_lead or query.filter_value("needs_lead").is_empty())
     and passes_filter(query, "reasons", row.reasons.map(condition => condition.id()))
 }

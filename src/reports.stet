@@ -11,6 +11,7 @@ import ../share/terms { Amount }
 import ./access
 import ./best_advert
 import ./complaint { Comment, Complaint, Event, OwedChange, Report, Status, Step }
+import ./grant { Payment }
 import ./state { State }
 import ./today
 
@@ -26,13 +27,14 @@ pub data Explanation {
   discount: Amount,
   status: Status,
   amount_granted: Amount,
+  payment: Payment?,
   updates: List<Update>,
 }
 
 // A shopper isn't told who on the team did what.
 pub data Update { step: Step, message: Text, at: Moment, owed: OwedChange? }
 
-fn explain(db: State, number: Int, saved: Complaint) -> Explanation {
+fn explain(db: State, user: User, number: Int, saved: Complaint) -> Explanation {
   claim result.is_owed == saved.is_owed() and result.discount == saved.discount()
   claim identical(result.report, saved.report) and identical(result.advert, saved.advert)
   claim result.status == saved.status and result.amount_granted == saved.amount_granted
@@ -46,6 +48,7 @@ fn explain(db: State, number: Int, saved: Complaint) -> Explanation {
     discount: saved.discount(),
     status: saved.status,
     amount_granted: saved.amount_granted,
+    payment: access.own_payment(db, user, number),
     updates: saved.events.map(event => Update {
       step: event.step,
       message: event.message,
@@ -71,9 +74,9 @@ export query mine(user: User, db: State) -> List<Explanation> {
     }
   }
 
-  access.own_numbers(db, user)
-    .reversed()
-    .map(number => { explain(db, number, access.own_complaint(db, user, number)) })
+  access.own_numbers(db, user).reversed().map(number => {
+    explain(db, user, number, access.own_complaint(db, user, number))
+  })
 }
 
 spec fn is_own(db: State, user: User, shown: Explanation) -> Bool {
@@ -89,7 +92,7 @@ export query one(user: User, db: State, number: Int) -> Explanation {
   claim succeeds == (db.complaints.row(number)?.owner == user.id)
   claim if succeeds { result.number == number and is_own(db, user, result) }
 
-  explain(db, number, access.own_complaint(db, user, number))
+  explain(db, user, number, access.own_complaint(db, user, number))
 }
 
 export query latest_date(_user: User, now: Now, zone: ServerZone) -> Date {

@@ -10,7 +10,7 @@ pub State is saved_state.Stored {
 
   fn rules(before: State, after: State, edit tx: saved_state.Tx) {
     // A new table won't compile until it's listed here.
-    State { names, promotions, settings, complaints, settings_found, notes } = after
+    State { names, promotions, settings, complaints, settings_found, notes, grants } = after
     is_team = tx.role >= Role.agent.rank()
     is_lead = tx.role >= Role.lead.rank()
 
@@ -109,9 +109,9 @@ pub State is saved_state.Stored {
     kept_reopened = tx.keeps_rule("a refusal is reopened when its complaint becomes owed", reopened)
     proved require kept_reopened
 
-    grants = complaints.all_changes(before.complaints, (_, was, now) => pays_once(was, now))
-    kept_grants = tx.keeps_rule("a grant is for the advertised discount, and is final", grants)
-    proved require kept_grants
+    final = complaints.all_changes(before.complaints, (_, was, now) => pays_once(was, now))
+    kept_final = tx.keeps_rule("a grant is for the advertised discount, and is final", final)
+    proved require kept_final
 
     // Whoever decides a complaint goes by this to see who revised its advert.
     logged = complaints.all_changes(
@@ -131,6 +131,17 @@ pub State is saved_state.Stored {
     )
     kept_by_team = tx.keeps_rule("only the team adds notes, and they stay as they are", by_team)
     proved require kept_by_team
+
+    due = complaints.all_changes(
+      before.complaints,
+      (number, _, _) => begins_as_due(before, after, number),
+    ) and grants.all_changes(before.grants, (number, _, _) => begins_as_due(before, after, number))
+    kept_due = tx.keeps_rule("a new grant above zero is due, and nothing else becomes so", due)
+    proved require kept_due
+
+    whole = grants.all_changes(before.grants, (_, was, now) => keeps_grant(was, now))
+    kept_whole = tx.keeps_rule("a grant keeps its shopper and its amount", whole)
+    proved require kept_whole
   }
 
   // These are about all the rows, so a new release tests them on what it finds too. Each is true of

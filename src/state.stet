@@ -2,6 +2,7 @@
 // the reply is sent. rules.stet has the rules that every change has to follow.
 part rules
 part rule_checks
+part payout_checks
 
 import system
 import server/members
@@ -16,6 +17,7 @@ import ../share/terms { Amount, Terms }
 import ./best_advert
 import ./complaint { Complaint, Report, Status }
 import ./finding
+import ./grant { Grant, Payment }
 import ./roles { Role }
 
 // A form shows the message that follows each `where`.
@@ -62,6 +64,13 @@ pub spec fn contents<T: Copy>(row: Private<T>?) -> T? {
   stored.read(private_rows.read_as(stored.owner))
 }
 
+// What that shopper is told about the payment of that complaint's grant.
+pub spec fn payment_shown(db: State, shopper_id: Str, number: Int) -> Payment? {
+  granted = try contents(db.grants.row(number))
+  if granted.shopper_id != shopper_id { return none }
+  if granted.stage is :paid(at) { :paid(at) } else { :to_come }
+}
+
 // Only access.stet can look inside a private row.
 pub type State {
   // By user id. Show these to others, and not email addresses.
@@ -78,6 +87,7 @@ pub type State {
 
   // By the complaint's number, and then the note's id.
   pub notes: store.Table<(Int, Text), Private<Note>> = store.Table(),
+  pub grants: store.Table<Int, Private<Grant>> = store.Table(),  // by the complaint's number
 }
 
 pub State is store.Tables

@@ -47,6 +47,11 @@ fn edit_complaint(edit db: State, number: Int, make_edit: fn(edit Complaint)) {
 fn take_step(edit db: State, number: Int, step: Step, by: Str = "lee") {
   event = Event { step, author_id: by, at: Moment.epoch() }
   edit_complaint(edit db, number, complaint => complaint.record(event))
+  row = db.complaints.get(number) else panic("the sample has it")
+  amount = opened(row).amount_granted
+  if step is :granted and amount > 0 {
+    db.grants.put(number, for_team(Grant { shopper_id: row.owner, amount }))
+  }
 }
 
 fn state_after(number: Int, step: Step) -> State {
@@ -404,4 +409,58 @@ test "only the team adds notes, and they stay as they are" {
   var noted = sample_state()
   noted.notes.put((1, "a"), for_team(note))
   expect broken_from(noted, "gus", :admin, db => db.notes.remove((1, "a"))) == rule
+}
+
+// ## Payouts
+
+fn edit_grant(edit db: State, number: Int, make_edit: fn(edit Grant)) {
+  row = db.grants.get(number) else panic("it has been granted")
+  var granted = copy opened(row)
+  make_edit(edit granted)
+  db.grants.put(number, for_team(granted))
+}
+
+test "a new grant above zero is due, and nothing else becomes so" {
+  rule = "a new grant above zero is due, and nothing else becomes so"
+  anns = Grant { shopper_id: "ann", amount: 9 }
+  wrong = each(
+    for_team(Grant { ..anns, amount: 8 }),
+    for_team(Grant { ..anns, shopper_id: "bo" }),
+    for_team(Grant { ..anns, stage: :paid(Moment.epoch()) }),
+    Private("ann", anns),
+  )
+  expect broken_rule("lee", :lead, db => {
+    take_step(edit db, 1, :granted)
+    db.grants.put(1, wrong)
+  }) == rule
+
+  expect broken_rule("lee", :lead, db => {
+    take_step(edit db, 1, :granted)
+    db.grants.remove(1)
+  }) == rule
+
+  var by_hand = state_after(1, :granted)
+  by_hand.grants.remove(1)
+  expect broken_from(by_hand, "lee", :lead, db => db.grants.put(1, for_team(anns))) == rule
+
+  var tiny = sample_state()
+  add_complaint(edit tiny, 3, "ann", complaint_about(toys(0.01)))
+  expect broken_from(tiny, "lee", :lead, db => take_step(edit db, 3, :granted)) is none
+  expect broken_from(tiny, "lee", :lead, db => {
+    take_step(edit db, 3, :granted)
+    db.grants.put(3, for_team(Grant { ..anns, amount: 0 }))
+  }) == rule
+}
+
+test "a grant keeps its shopper and its amount" {
+  (rule, granted) = ("a grant keeps its shopper and its amount", state_after(1, :granted))
+  expect broken_from(granted, "lee", :lead, db => db.grants.remove(1)) == rule
+  expect broken_from(granted, "lee", :lead, db => edit_grant(edit db, 1, it => it.amount = 8))
+    == rule
+  expect broken_from(
+    granted,
+    "lee",
+    :lead,
+    db => edit_grant(edit db, 1, it => it.shopper_id = "bo"),
+  ) == rule
 }

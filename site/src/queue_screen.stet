@@ -5,9 +5,10 @@ import widgets/tabs
 import ../../share/checking
 import ../../src/complaint { Status }
 import ../../src/finding { Verdict }
+import ../../src/grant { PaymentStatus }
 import ../../src/queue { QueueRow, Totals }
 import ./shell { Shell }
-import ./status_badge { StatusBadge, VerdictBadge }
+import ./status_badge { PaymentBadge, StatusBadge, VerdictBadge }
 import ./wording
 
 pub table Tab | label: Str | status: Status? {
@@ -91,6 +92,7 @@ fn empty_text(tab: Tab) -> Str {
 fn columns_for(codes: [Text]) -> List<Column> {
   verdicts = Verdict.all.map(it => FilterOption { value: it.name, label: it.label })
   statuses = Status.all.map(it => FilterOption { value: it.name, label: it.label })
+  payments = PaymentStatus.all.map(it => FilterOption { value: it.name, label: it.label })
   reasons = checking.all_conditions()
     .map(it => FilterOption { value: it.id(), label: wording.condition(it) })
   [
@@ -109,6 +111,7 @@ fn columns_for(codes: [Text]) -> List<Column> {
       cell_class: "wrap",
     ),
     data_table.column("status", "Status", options: statuses),
+    data_table.column("payment", "Payment", sortable: false, options: payments, hidden: true),
   ]
 }
 
@@ -119,9 +122,11 @@ view QueueCell(row: QueueRow, field: Text) {
     "total" => "{wording.money(row.total)}"
     "verdict" => <VerdictBadge verdict={row.verdict}/>
     "reasons" => "{row.reasons.map(wording.condition).join(", ")}"
+    "payment" => "{row.payment?.label else ""}"
     else => <span class="standing">
       <StatusBadge status={row.status} amount={row.amount_granted}/>
       if row.needs_lead { <span class="badge warning">"Needs a lead"</span> }
+      if row.payment is some(payment) { <PaymentBadge status={payment}/> }
     </span>
   }
 }

@@ -72,6 +72,9 @@ view Progress(shown: Explanation) {
         />
       }
     </ol>
+    if shown.payment is some(payment) {
+      <p class="alert payment" class.success={payment is :paid(_)}>"{wording.payment(payment)}."</p>
+    }
     if shown.status is :waiting {
       <div class="row">
         <p class="muted">"We'll email you when the checkout team has decided."</p>

@@ -35,6 +35,9 @@ view ReportRow(explanation: Explanation) {
         " {explanation.title}"
       </a>
       <small>"{wording.money(@basket.total)} basket on {locale.date(@basket.date)}"</small>
+      if explanation.payment is some(payment) {
+        <small class="payment">{wording.payment(payment)}</small>
+      }
     </div>
     if explanation.is_owed {
       <span class="badge success">"Owed {wording.money(explanation.discount)}"</span>

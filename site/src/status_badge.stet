@@ -1,6 +1,7 @@
 import ../../share/terms { Amount }
 import ../../src/complaint { Status }
 import ../../src/finding { Verdict }
+import ../../src/grant { PaymentStatus }
 import ./wording
 
 pub view StatusBadge(status: Status, amount: Amount) {
@@ -10,6 +11,17 @@ pub view StatusBadge(status: Status, amount: Amount) {
     :refused => <span class="status danger">"Refused"</span>
     :withdrawn => <span class="status">"Withdrawn"</span>
   }
+}
+
+pub view PaymentBadge(status: PaymentStatus) {
+  <span
+    class="badge"
+    class.warning={status is :due}
+    class.primary={status is :in_payout}
+    class.success={status is :paid}
+  >
+    {status.label}
+  </span>
 }
 
 pub view VerdictBadge(verdict: Verdict) {

@@ -4,6 +4,7 @@ import ../../share/advert { Offer }
 import ../../share/checking { Condition }
 import ../../share/terms { currency, Goods, Money, Terms }
 import ../../src/complaint { OwedChange }
+import ../../src/grant { Payment }
 
 pub fn money(amount: Money) -> Text { locale.money(amount, currency) }
 
@@ -21,6 +22,13 @@ pub fn owed_change(change: OwedChange) -> Text {
     (some(before), none) => "It went from owed {money(before)} to not owed."
     (some(before), some(after)) if before == after => "The amount owed stayed at {money(after)}."
     (some(before), some(after)) => "The amount owed went from {money(before)} to {money(after)}."
+  }
+}
+
+pub fn payment(told: Payment) -> Text {
+  match told {
+    :to_come => "Payment is to come"
+    :paid(at) => "Paid on {locale.date_time(at)}"
   }
 }
 
