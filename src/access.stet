@@ -2,6 +2,7 @@
 // test the user themselves.
 import calls
 import server/backend { User }
+import server/members { Members }
 import server/private_rows
 import server/private_rows { Private }
 import ../share/basket { Basket }
@@ -10,7 +11,8 @@ import ../share/terms { Terms }
 import ./complaint { Complaint, Status }
 import ./finding
 import ./finding { Finding }
-import ./grant { Payment, PaymentStatus }
+import ./grant { Grant, Payment, PaymentStatus }
+import ./payout { Payout }
 import ./roles { Role }
 import ./state { Note, Promotion, SettingsFound, State }
 
@@ -234,4 +236,35 @@ table obstacles(decision: Decision, status: Status, is_owed: Bool, is_lead: Bool
   _       | :refused   | _    | _     => "This has been refused. A lead can reopen it."
   :refuse | :waiting   | true | false => "Only a lead can refuse a discount that's owed."
   _       | :waiting   | _    | _     => none
+}
+
+// ## Payouts
+
+// The oldest comes first.
+pub fn grant_numbers(db: State, _team: Team) -> List<Int> { db.grants.all().keys() }
+
+pub fn grant(db: State, team: Team, number: Int) -> Grant {
+  read_for_team(team, db.grants.get(number) else panic("a grant is never removed"))
+}
+
+pub fn payout(db: State, team: Team, number: Int) -> Payout {
+  claim succeeds == (team.is_lead and db.payouts.row(number) is not none)
+  claim if succeeds {
+    identical(some(result), state.contents(db.payouts.row(number)))
+  }
+
+  team.check_is_lead()
+  stored = db.payouts.get(number) else fail calls.not_found("There's no payout with that number.")
+  read_for_team(team, stored)
+}
+
+// Why a shopper's grants are left out of a payout that this person draws up.
+pub table LeftOut | text: Str {
+  own             | "This is yours, so someone else has to draw it up."
+  disabled        | "Their account is disabled, so this waits until it's enabled."
+}
+
+pub fn left_out(team: Team, accounts: Members, shopper_id: Str) -> LeftOut? {
+  if shopper_id == team.id { return :own }
+  if accounts.get(shopper_id)?.disabled == true { :disabled } else { none }
 }

@@ -7,10 +7,12 @@ import ../share/terms { Amount, Terms }
 import ./account { joined, signed_in }
 import ./decisions { Standing }
 import ./fixtures {
-  day, decide, lead_with_sale, report_of, spring_advert, spring_sale, spring_settings, toys,
+  day, decide, draw_up, lead_with_sale, report_of, spring_advert, spring_sale, spring_settings,
+  toys,
 }
 import ./main { play }
 import ./notes
+import ./payouts
 import ./people { invited }
 import ./promotions { NewPromotion }
 import ./reports { NewReport }
@@ -42,6 +44,7 @@ test "only staff can tell what a member's email address is" with scenarios {
       () => admin.post_call(Server.people.invite("Ann", "amy@example.com", :shopper)),
     )
     expect try_to_grant(bo, number) == 403 and try_to_grant(anonymous(), number) == 401
+    expect try_to_pay(bo) == 403 and try_to_pay(anonymous()) == 401
   })
 }
 
@@ -58,6 +61,7 @@ test "a shopper can't tell what the settings are, even from their own complaint"
     )
     number = ann.send(Server.reports.add(report_of(toys(45))))
     expect try_to_grant(ann, number) == 403 and try_to_grant(anonymous(), number) == 401
+    expect try_to_pay(ann) == 403 and try_to_pay(anonymous()) == 401
 
     // This has a visitor set a password, by a link that works.
     _ = invited("bo")
@@ -99,9 +103,10 @@ test "a shopper can't tell what the team has noted about their complaint" with s
     number = ann.send(Server.reports.add(report_of(toys(45))))
     _ = worlds.secretly(
       owner: lee,
-      outsiders: [ann, anonymous()],
+      outsiders: [copy ann, anonymous()],
       () => lee.post_call(Server.notes.add(number, "This looks invented.")),
     )
+    expect try_to_pay(ann) == 403 and try_to_pay(anonymous()) == 401
   })
 }
 
@@ -115,6 +120,9 @@ fn try_to_grant(outsider: TestClient, number: Int) -> Int {
   standing = Standing { number, status: :waiting, is_owed: true, discount: 9, revision: 0 }
   outsider.post_call(Server.decisions.decide(Seen.of(standing), :grant, "")).status()
 }
+
+// Nor can it find a call to draw up that works, while nothing is due.
+fn try_to_pay(outsider: TestClient) -> Int { outsider.post_call(Server.payouts.draw_up()).status() }
 
 test "only a lead revises either record, by a change or by a correction" with scenarios {
   play(() => {
@@ -144,7 +152,8 @@ test "only a lead revises either record, by a change or by a correction" with sc
 
 // List what a lower role may use after `except`, so that a route that's added later is refused too.
 const not_for_agents = """
-  /_calls/people/* /_calls/promotions/* /_calls/revisions/* except
+  /_calls/people/* /_calls/promotions/* /_calls/revisions/*
+  /_calls/payouts/* /_calls/payout_records/* except
   /_calls/people/list /_calls/people/invite /_calls/people/withdraw /_calls/people/set_disabled
   /_calls/promotions/list /_calls/promotions/one /_calls/promotions/try_basket
   """
@@ -163,7 +172,7 @@ fn set_up_users(name: Str) -> Customer {
     staff_only: [
       "/_calls/people/*", "/_calls/promotions/*", "/_calls/cases/*", "/_calls/decisions/*",
       "/_calls/mismatches/*", "/_calls/notes/*", "/_calls/queue/*", "/_calls/revisions/*",
-      "/_calls/versions/*",
+      "/_calls/versions/*", "/_calls/payouts/*", "/_calls/payout_records/*",
     ],
     refused: [(signed_out, "/_calls/account/me"), (clerk, not_for_agents)],
     leavers: [(leaver, admin.new_call(Server.people.set_disabled(leaver_id, true)))],
@@ -178,4 +187,9 @@ fn work_on_complaint(name: Str, shopper: TestClient, admin: TestClient) {
   number = shopper.send(Server.reports.add(report))
   decide(admin, number, :refuse)
   decide(admin, number, :reopen)
+
+  // One grant is in an open payout, and another is due.
+  decide(admin, shopper.send(Server.reports.add(report_of(toys(41), code: code))), :grant)
+  _ = draw_up(admin)
+  decide(admin, shopper.send(Server.reports.add(report_of(toys(42), code: code))), :grant)
 }

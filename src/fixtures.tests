@@ -10,11 +10,13 @@ import ../share/terms { Amount, Goods, Terms }
 import ./account { joined, signed_in }
 import ./decisions { Decision }
 import ./grant { PaymentStatus }
-import ./people { invited }
+import ./people { id_of, invited }
 import ./promotions { NewPromotion }
 import ./reports { NewReport }
 import ./revisions { Revision }
 import ./cases
+import ./payout_records
+import ./payouts
 import ./queue
 
 pub fn day(text: Str) -> Date { Date.parse(text) else panic("that isn't a date") }
@@ -133,16 +135,28 @@ pub data Cast { lee: TestClient, gus: TestClient, ann: TestClient, bo: TestClien
 // have an account.
 pub fn three_grants(cy: TestClient? = none) -> Cast {
   (lee, gus) = (lead_with_save20(), invited("gus", :agent).0)
-  (ann, bo) = (joined("Ann"), joined("Bo"))
+  (ann, bo) = (joined("ann", called: "Ann"), joined("bo", called: "Bo"))
   for number in [report_save20(ann, 45), report_save20(ann, 48), report_save20(bo, 46)] {
     decide(gus, number, :grant)
   }
 
-  Cast { lee, gus, ann, bo, cy: cy else joined("Cy") }
+  Cast { lee, gus, ann, bo, cy: cy else joined("cy", called: "Cy") }
 }
 
 // The complaints that the desk lists under that payment status.
 pub fn on_desk(agent: TestClient, status: PaymentStatus) -> List<Int> {
   query = Query { filter: "payment:{status.name}", sort: "complaint", page_size: 100 }
   agent.send(Server.queue.list(none, query)).page.rows.map(row => row.number)
+}
+
+pub fn set_disabled(staff: TestClient, name: Str, is_disabled: Bool) {
+  staff.send(Server.people.set_disabled(id_of(staff, name), is_disabled))
+}
+
+pub fn draw_up(lead: TestClient) -> Int { lead.send(Server.payouts.draw_up()) }
+
+// Each is like "Ann 18.60 1001 1002".
+pub fn lines_of(lead: TestClient, number: Int) -> List<Text> {
+  lead.send(Server.payout_records.one(number)).lines
+    .map(line => "{line.name} {line.amount} {line.reports.map(it => "{it}").join(" ")}")
 }

@@ -3,6 +3,7 @@
 part of state
 
 type GrantRow = Private<Grant>
+type PayoutRow = Private<Payout>
 
 // ## Grants
 
@@ -30,4 +31,66 @@ fn keeps_grant(old_row: GrantRow?, new_row: GrantRow?) -> Bool {
     and now.owner == team_owner
     and opened(now).shopper_id == opened(was).shopper_id
     and opened(now).amount == opened(was).amount
+}
+
+fn follows_payout(
+  before: State,
+  after: State,
+  report: Int,
+  old_row: GrantRow?,
+  new_row: GrantRow?,
+) -> Bool {
+  (some(was), some(now)) = (old_row, new_row) else return true
+  Grant { shopper_id, stage, .. } = opened(now)
+  match (opened(was).stage, stage) {
+    (:due, :in_payout(number)) => not before.payouts.has(number)
+      and after.payouts.read(number, row => opened(row).has_report(shopper_id, report)) == true
+    else => stage == opened(was).stage
+  }
+}
+
+// ## Payouts
+
+fn is_signed(new_row: PayoutRow?, user_id: Str) -> Bool {
+  opened(new_row else return true).author_id == user_id
+}
+
+fn has_line_for(row: PayoutRow?, user_id: Str) -> Bool {
+  row is some(saved) and opened(saved).lines.has(user_id)
+}
+
+fn keeps_payout(old_row: PayoutRow?, new_row: PayoutRow?) -> Bool {
+  now = new_row else return old_row is none
+  now.owner == team_owner and old_row is none
+}
+
+fn State.adds_up(self, row: PayoutRow?) -> Bool {
+  opened(row else return true).lines.all((shopper_id, line) => @is_sum(shopper_id, line))
+}
+
+// Its reports ascend, so none is counted twice.
+fn State.is_sum(self, shopper_id: Str, line: Line) -> Bool {
+  for i, report in line.reports {
+    if @shopper_of(report) != shopper_id or (i > 0 and line.reports[i - 1] >= report) {
+      return false
+    }
+  }
+
+  line.amount.units == line.reports.sum(report => @cents_granted(report))
+}
+
+fn State.shopper_of(self, report: Int) -> Text? { opened(try @grants.get(report)).shopper_id }
+
+fn State.cents_granted(self, report: Int) -> Int {
+  opened(@grants.get(report) else return 0).amount.units
+}
+
+fn State.stage_of(self, report: Int) -> Stage? { opened(try @grants.get(report)).stage }
+
+fn takes_grants(before: State, after: State, number: Int, new_row: PayoutRow?) -> Bool {
+  opened(new_row else return true).lines.all(
+    (_, line) => line.reports.all(
+      report => before.stage_of(report) == :due and after.stage_of(report) == :in_payout(number)
+    )
+  )
 }

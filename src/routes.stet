@@ -9,6 +9,8 @@ import ./decision_mail
 import ./decisions
 import ./mismatches
 import ./notes
+import ./payout_records
+import ./payouts
 import ./people
 import ./promotions
 import ./queue
@@ -40,9 +42,13 @@ pub fn add(edit router: backend.Router) {
   versions.add_routes(edit router)
 
   // Revising an advert saves each of its complaints again, and may queue a mail for each, however
-  // many there are. Only a lead gets that far.
+  // many there are. A payout likewise takes all that's due. Only a lead gets that far.
   roomy = http.Options { memory: system.no_limit, cpu: 60s }
-  router.with(roomy, group => revisions.add_routes(edit group))
+  router.with(roomy, group => {
+    payout_records.add_routes(edit group)
+    payouts.add_routes(edit group)
+    revisions.add_routes(edit group)
+  })
 
   backend.add_sign_out(edit router, database)
   router.background(() => account_mail.send_codes(database))

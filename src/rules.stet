@@ -10,7 +10,8 @@ pub State is saved_state.Stored {
 
   fn rules(before: State, after: State, edit tx: saved_state.Tx) {
     // A new table won't compile until it's listed here.
-    State { names, promotions, settings, complaints, settings_found, notes, grants } = after
+    State { names, promotions, settings, complaints, settings_found, notes, grants, payouts } =
+      after
     is_team = tx.role >= Role.agent.rank()
     is_lead = tx.role >= Role.lead.rank()
 
@@ -142,6 +143,39 @@ pub State is saved_state.Stored {
     whole = grants.all_changes(before.grants, (_, was, now) => keeps_grant(was, now))
     kept_whole = tx.keeps_rule("a grant keeps its shopper and its amount", whole)
     proved require kept_whole
+
+    signed =
+      payouts.all_changes(before.payouts, (_, _, now) => is_lead and is_signed(now, tx.user_id))
+    kept_signed = tx.keeps_rule("only a lead draws up or ends a payout, in their own name", signed)
+    proved require kept_signed
+
+    for_others =
+      payouts.all_changes(before.payouts, (_, _, now) => not has_line_for(now, tx.user_id))
+    kept_for_others = tx.keeps_rule("nobody draws up or ends a payout that pays them", for_others)
+    proved require kept_for_others
+
+    fixed = payouts.all_changes(before.payouts, (_, was, now) => keeps_payout(was, now))
+    kept_fixed = tx.keeps_rule("a payout stays as it was drawn up, and ends only once", fixed)
+    proved require kept_fixed
+
+    sums =
+      payouts.all_changes(before.payouts, (_, was, now) => was is not none or after.adds_up(now))
+    kept_sums = tx.keeps_rule("a line is exactly the sum of its shopper's grants in it", sums)
+    proved require kept_sums
+
+    takes_due = payouts.all_changes(
+      before.payouts,
+      (number, was, now) => was is not none or takes_grants(before, after, number, now),
+    )
+    kept_takes_due = tx.keeps_rule("a payout takes only what's due, which is then in it", takes_due)
+    proved require kept_takes_due
+
+    in_step = grants.all_changes(
+      before.grants,
+      (report, was, now) => follows_payout(before, after, report, was, now),
+    )
+    kept_in_step = tx.keeps_rule("a grant only moves along with its payout", in_step)
+    proved require kept_in_step
   }
 
   // These are about all the rows, so a new release tests them on what it finds too. Each is true of

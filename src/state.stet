@@ -17,7 +17,8 @@ import ../share/terms { Amount, Terms }
 import ./best_advert
 import ./complaint { Complaint, Report, Status }
 import ./finding
-import ./grant { Grant, Payment }
+import ./grant { Grant, Payment, Stage }
+import ./payout { Line, Payout }
 import ./roles { Role }
 
 // A form shows the message that follows each `where`.
@@ -87,7 +88,8 @@ pub type State {
 
   // By the complaint's number, and then the note's id.
   pub notes: store.Table<(Int, Text), Private<Note>> = store.Table(),
-  pub grants: store.Table<Int, Private<Grant>> = store.Table(),  // by the complaint's number
+  pub grants: store.Table<Int, Private<Grant>> = store.Table(),    // by the complaint's number
+  pub payouts: store.Table<Int, Private<Payout>> = store.Table(),  // by number, from 1
 }
 
 pub State is store.Tables

@@ -464,3 +464,96 @@ test "a grant keeps its shopper and its amount" {
     db => edit_grant(edit db, 1, it => it.shopper_id = "bo"),
   ) == rule
 }
+
+// Ann is due $9.00 and $9.60 on 1 and 3, and Bo $6.00 on 2.
+fn all_granted() -> State {
+  var db = sample_state()
+  add_complaint(edit db, 3, "ann", complaint_about(toys(48)))
+  for number in 1..=3 { take_step(edit db, number, :granted) }
+  db
+}
+
+fn anns_line() -> Line {
+  Line { email: "ann@example.com", name: "Ann", amount: 18.60, reports: [1, 3] }
+}
+
+fn draw_up(edit db: State, number: Int = 1, line: Line = anns_line(), by: Str = "lee") {
+  var drawn = Payout { author_id: by, at: Moment.epoch(), lines: Map() }
+  drawn.lines["ann"] = line
+  db.payouts.put(number, for_team(drawn))
+  for report in line.reports { move_grant(edit db, report, :in_payout(number)) }
+}
+
+fn move_grant(edit db: State, report: Int, stage: Stage) {
+  edit_grant(edit db, report, granted => granted.stage = stage)
+}
+
+fn edit_payout(edit db: State, make_edit: fn(edit Payout)) {
+  row = db.payouts.get(1) else panic("it has been drawn up")
+  var saved = copy opened(row)
+  make_edit(edit saved)
+  db.payouts.put(1, for_team(saved))
+}
+
+fn drawn_up() -> State {
+  var db = all_granted()
+  draw_up(edit db)
+  db
+}
+
+test "only a lead draws up or ends a payout, in their own name" {
+  rule = "only a lead draws up or ends a payout, in their own name"
+  expect broken_from(all_granted(), "lee", :lead, db => draw_up(edit db)) is none
+  expect broken_from(all_granted(), "lee", :agent, db => draw_up(edit db)) == rule
+  expect broken_from(all_granted(), "mo", :lead, db => draw_up(edit db)) == rule
+}
+
+test "nobody draws up or ends a payout that pays them" {
+  rule = "nobody draws up or ends a payout that pays them"
+  expect broken_from(all_granted(), "ann", :admin, db => draw_up(edit db, by: "ann")) == rule
+}
+
+test "a payout stays as it was drawn up, and ends only once" {
+  rule = "a payout stays as it was drawn up, and ends only once"
+  expect broken_from(drawn_up(), "lee", :lead, db => db.payouts.remove(1)) == rule
+  expect broken_from(
+    drawn_up(),
+    "lee",
+    :lead,
+    db => edit_payout(edit db, it => it.lines["ann"].email = "lee@example.com"),
+  ) == rule
+}
+
+test "a line is exactly the sum of its shopper's grants in it" {
+  line = each(
+    Line { ..anns_line(), amount: 18.61 },
+    Line { ..anns_line(), amount: 24.60, reports: [1, 2, 3] },
+    Line { ..anns_line(), amount: 27.60, reports: [1, 1, 3] },
+  )
+  expect broken_from(all_granted(), "lee", :lead, db => draw_up(edit db, line: line))
+    == "a line is exactly the sum of its shopper's grants in it"
+}
+
+test "a payout takes only what's due, which is then in it" {
+  rule = "a payout takes only what's due, which is then in it"
+  expect broken_from(drawn_up(), "lee", :lead, db => draw_up(edit db, number: 2)) == rule
+  expect broken_from(all_granted(), "lee", :lead, db => {
+    draw_up(edit db)
+    move_grant(edit db, 3, :due)
+  }) == rule
+}
+
+test "a grant only moves along with its payout" {
+  rule = "a grant only moves along with its payout"
+  (report, stage) = each(
+    (1, Stage.due),
+    (1, Stage.paid(Moment.epoch())),
+    (2, Stage.in_payout(1)),
+    (2, Stage.paid(Moment.epoch())),
+  )
+  expect broken_from(drawn_up(), "lee", :lead, db => move_grant(edit db, report, stage)) == rule
+  expect broken_from(all_granted(), "lee", :lead, db => {
+    draw_up(edit db)
+    move_grant(edit db, 2, :in_payout(1))
+  }) == rule
+}

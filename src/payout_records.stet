@@ -1,0 +1,47 @@
+// What leads read about payouts.
+import fields
+import unicode
+import server/backend { User }
+import ../share/terms { Money }
+import ./access
+import ./account
+import ./payout { Payout }
+import ./state { State }
+
+// Who did something, and when.
+pub data Act { author: Text, at: Moment }
+
+pub data LineRow {
+  key shopper_id: Text,
+  email: Text,
+  name: Text,
+  amount: Money,
+  reports: List<Int>,
+}
+
+pub LineRow is fields.Fields
+
+pub data Record { key number: Int, amount: Money, drawn_up: Act, lines: List<LineRow> }
+
+export query one(user: User, db: State, number: Int) -> Record {
+  saved = access.payout(db, access.team(user), number)
+  Record {
+    number,
+    amount: saved.amount(),
+    drawn_up: Act { author: account.name_of(db, saved.author_id), at: saved.at },
+    lines: rows_of(saved),
+  }
+}
+
+// They're in order of address, whatever its capitals.
+fn rows_of(saved: Payout) -> List<LineRow> {
+  rows = saved.lines.map((shopper_id, line) => LineRow {
+    shopper_id,
+    email: line.email,
+    name: line.name,
+    amount: line.amount,
+    reports: line.reports,
+  })
+
+  rows.sorted_by(row => unicode.lower(row.email))
+}

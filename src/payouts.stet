@@ -1,0 +1,54 @@
+// Drawing up payouts. The app moves no money, and only keeps the record.
+import calls
+import server/backend { Tx, User }
+import server/members { Members }
+import ./access
+import ./access { Team }
+import ./account
+import ./grant { Grant, Stage }
+import ./payout { Line, Payout }
+import ./state { State }
+
+// Returns the payout's number.
+export mutation draw_up(user: User, edit db: State, edit tx: Tx) -> Int {
+  team = access.team(user)
+  team.check_is_lead()
+  lines = lines_due(db, team, tx.members)
+    .filter((shopper_id, _) => access.left_out(team, tx.members, shopper_id) is none)
+  if lines.is_empty() {
+    fail calls.invalid("Nothing is due that you can put in a payout.")
+  }
+
+  (number, drawn) = (db.payouts.size() + 1, Payout { author_id: tx.user_id, at: tx.now, lines })
+  move_grants(edit db, team, :due, number, drawn)
+  db.payouts.insert(number, state.for_team(drawn))
+  number
+}
+
+// All that's due, by the shopper's id.
+pub fn lines_due(db: State, team: Team, accounts: Members) -> Map<Text, Line> {
+  var lines = Map<Text, Line>()
+  for report in access.grant_numbers(db, team) {
+    Grant { shopper_id, amount, stage } = access.grant(db, team, report)
+    if stage is not :due { continue }
+    edit line = lines.get_or_insert(shopper_id, empty_line(db, accounts, shopper_id))
+    line.amount += amount
+    line.reports.push(report)
+  }
+
+  lines
+}
+
+fn empty_line(db: State, accounts: Members, shopper_id: Str) -> Line {
+  shopper = accounts.get(shopper_id) else panic("only an invitation is ever removed")
+  Line { email: shopper.name, name: account.name_of(db, shopper_id) }
+}
+
+// Brings each of this payout's shoppers' grants from that stage into step with it.
+fn move_grants(edit db: State, team: Team, from: Stage, number: Int, payout: Payout) {
+  for report in access.grant_numbers(db, team) {
+    granted = access.grant(db, team, report)
+    if granted.stage != from or not payout.lines.has(granted.shopper_id) { continue }
+    db.grants.put(report, state.for_team(Grant { ..granted, stage: :in_payout(number) }))
+  }
+}
