@@ -1,4 +1,5 @@
 // What leads read about payouts.
+import csv
 import fields
 import unicode
 import server/backend { User }
@@ -31,6 +32,21 @@ export query one(user: User, db: State, number: Int) -> Record {
     drawn_up: Act { author: account.name_of(db, saved.author_id), at: saved.at },
     lines: rows_of(saved),
   }
+}
+
+// The text of the CSV file to pay from.
+export query file(user: User, db: State, number: Int) -> Text {
+  var sheet = csv.Writer.for_people(',', [:general, :words, :words])
+  sheet.write_row(["payout", "email", "name", "amount", "reports"])
+  for row in rows_of(access.payout(db, access.team(user), number)) {
+    // A spreadsheet that drops spaces as it opens the file could find a formula behind them.
+    name = unicode.trim(row.name)
+    reports = row.reports.map(report => "{report}").join(" ")
+    sheet.write_row(["{number}", row.email, name, "{row.amount}", reports])
+  }
+
+  // Excel needs this mark to show letters outside ASCII.
+  "\u{feff}{sheet.take_text()}"
 }
 
 // They're in order of address, whatever its capitals.
