@@ -258,6 +258,19 @@ pub fn payout(db: State, team: Team, number: Int) -> Payout {
   read_for_team(team, stored)
 }
 
+pub fn open_payout(db: State, team: Team, number: Int) -> Payout {
+  saved = payout(db, team, number)
+  ending = saved.ending else return saved
+  how = if ending.outcome is :cancelled(_) { "cancelled" } else { "settled" }
+  fail calls.invalid("Payout {number} has already been {how}.")
+}
+
+// Returns why they may not end this open payout, or none if they may. The page is told this too.
+pub fn obstacle_to_ending(team: Team, saved: Payout) -> Str? {
+  if not saved.lines.has(team.id) { return none }
+  "This payout has a line for you, so someone else has to settle or cancel it."
+}
+
 // Why a shopper's grants are left out of a payout that this person draws up.
 pub table LeftOut | text: Str {
   own             | "This is yours, so someone else has to draw it up."

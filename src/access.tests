@@ -121,8 +121,13 @@ fn try_to_grant(outsider: TestClient, number: Int) -> Int {
   outsider.post_call(Server.decisions.decide(Seen.of(standing), :grant, "")).status()
 }
 
-// Nor can it find a call to draw up that works, while nothing is due.
-fn try_to_pay(outsider: TestClient) -> Int { outsider.post_call(Server.payouts.draw_up()).status() }
+// Nor can it find a call about payouts that works, while nothing is due.
+fn try_to_pay(outsider: TestClient) -> Int {
+  status = outsider.post_call(Server.payouts.draw_up()).status()
+  expect outsider.post_call(Server.payouts.settle(1, "BANK-17", [])).status() == status
+  expect outsider.post_call(Server.payouts.cancel(1, "No reason.")).status() == status
+  status
+}
 
 test "only a lead revises either record, by a change or by a correction" with scenarios {
   play(() => {

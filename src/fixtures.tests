@@ -160,3 +160,12 @@ pub fn lines_of(lead: TestClient, number: Int) -> List<Text> {
   lead.send(Server.payout_records.one(number)).lines
     .map(line => "{line.name} {line.amount} {line.reports.map(it => "{it}").join(" ")}")
 }
+
+// `failed` has the names of the shoppers whose payments failed.
+pub fn settle(lead: TestClient, number: Int, failed: [Str] = []) {
+  lead.send(Server.payouts.settle(number, "BANK-17", failed.map(name => id_of(lead, name))))
+}
+
+pub fn cancel(lead: TestClient, number: Int) {
+  lead.send(Server.payouts.cancel(number, "The bank was shut."))
+}

@@ -45,14 +45,29 @@ fn follows_payout(
   match (opened(was).stage, stage) {
     (:due, :in_payout(number)) => not before.payouts.has(number)
       and after.payouts.read(number, row => opened(row).has_report(shopper_id, report)) == true
+    (:in_payout(number), _) if stage != :in_payout(number) =>
+      after.payouts.read(number, row => stage_after(opened(row), shopper_id) == stage) == true
     else => stage == opened(was).stage
   }
+}
+
+// Where that payout's ending leaves the shopper's grants. It's none while the payout is open.
+fn stage_after(payout: Payout, shopper_id: Str) -> Stage? {
+  ending = try payout.ending
+  is_paid = ending.outcome is :settled(_, failed) and not failed.has(shopper_id)
+  if is_paid { :paid(ending.at) } else { :due }
+}
+
+fn stays_paid(old_row: GrantRow?, new_row: GrantRow?) -> Bool {
+  (some(was), some(now)) = (old_row, new_row) else return true
+  opened(was).stage is not :paid(_) or opened(now).stage == opened(was).stage
 }
 
 // ## Payouts
 
 fn is_signed(new_row: PayoutRow?, user_id: Str) -> Bool {
-  opened(new_row else return true).author_id == user_id
+  now = opened(new_row else return true)
+  if now.ending is some(ending) { ending.author_id == user_id } else { now.author_id == user_id }
 }
 
 fn has_line_for(row: PayoutRow?, user_id: Str) -> Bool {
@@ -61,7 +76,9 @@ fn has_line_for(row: PayoutRow?, user_id: Str) -> Bool {
 
 fn keeps_payout(old_row: PayoutRow?, new_row: PayoutRow?) -> Bool {
   now = new_row else return old_row is none
-  now.owner == team_owner and old_row is none
+  if now.owner != team_owner { return false }
+  was = opened(old_row else return opened(now).ending is none)
+  was.ending is none and was == Payout { ..opened(now), ending: none }
 }
 
 fn State.adds_up(self, row: PayoutRow?) -> Bool {
@@ -93,4 +110,15 @@ fn takes_grants(before: State, after: State, number: Int, new_row: PayoutRow?) -
       report => before.stage_of(report) == :due and after.stage_of(report) == :in_payout(number)
     )
   )
+}
+
+fn releases_grants(after: State, number: Int, new_row: PayoutRow?) -> Bool {
+  now = opened(new_row else return true)
+  now.ending is none
+    or now.lines.all(
+      (shopper_id, line) => line.reports.all(
+        report => after.shopper_of(report) != shopper_id
+          or after.stage_of(report) != :in_payout(number)
+      )
+    )
 }

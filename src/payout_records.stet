@@ -6,7 +6,7 @@ import server/backend { User }
 import ../share/terms { Money }
 import ./access
 import ./account
-import ./payout { Payout }
+import ./payout { Ending, LineResult, Payout }
 import ./state { State }
 
 // Who did something, and when.
@@ -18,19 +18,41 @@ pub data LineRow {
   name: Text,
   amount: Money,
   reports: List<Int>,
+  result: LineResult,
 }
 
 pub LineRow is fields.Fields
 
-pub data Record { key number: Int, amount: Money, drawn_up: Act, lines: List<LineRow> }
+// `note` is the payment's reference, or the reason for cancelling.
+pub data Ended { is_settled: Bool, note: Text, act: Act }
+
+pub data Record {
+  key number: Int,
+  amount: Money,
+  drawn_up: Act,
+  ended: Ended?,
+  lines: List<LineRow>,
+  obstacle: Text?,  // Why this person can't end it, if they can't.
+}
 
 export query one(user: User, db: State, number: Int) -> Record {
-  saved = access.payout(db, access.team(user), number)
+  team = access.team(user)
+  saved = access.payout(db, team, number)
   Record {
     number,
     amount: saved.amount(),
     drawn_up: Act { author: account.name_of(db, saved.author_id), at: saved.at },
+    ended: saved.ending.map(ending => ended(db, ending)),
     lines: rows_of(saved),
+    obstacle: access.obstacle_to_ending(team, saved).map(reason => Text(reason)),
+  }
+}
+
+fn ended(db: State, ending: Ending) -> Ended {
+  act = Act { author: account.name_of(db, ending.author_id), at: ending.at }
+  match ending.outcome {
+    :settled(reference, _) => Ended { is_settled: true, note: reference, act }
+    :cancelled(reason) => Ended { is_settled: false, note: reason, act }
   }
 }
 
@@ -38,7 +60,7 @@ export query one(user: User, db: State, number: Int) -> Record {
 export query file(user: User, db: State, number: Int) -> Text {
   var sheet = csv.Writer.for_people(',', [:general, :words, :words])
   sheet.write_row(["payout", "email", "name", "amount", "reports"])
-  for row in rows_of(access.payout(db, access.team(user), number)) {
+  for row in rows_of(access.open_payout(db, access.team(user), number)) {
     // A spreadsheet that drops spaces as it opens the file could find a formula behind them.
     name = unicode.trim(row.name)
     reports = row.reports.map(report => "{report}").join(" ")
@@ -57,6 +79,7 @@ fn rows_of(saved: Payout) -> List<LineRow> {
     name: line.name,
     amount: line.amount,
     reports: line.reports,
+    result: saved.result_for(shopper_id),
   })
 
   rows.sorted_by(row => unicode.lower(row.email))

@@ -1,4 +1,4 @@
-// Drawing up payouts. The app moves no money, and only keeps the record.
+// Drawing up payouts, and ending them. The app moves no money, and only keeps the record.
 import calls
 import server/backend { Tx, User }
 import server/members { Members }
@@ -6,7 +6,7 @@ import ./access
 import ./access { Team }
 import ./account
 import ./grant { Grant, Stage }
-import ./payout { Line, Payout }
+import ./payout { Ending, Line, Outcome, Payout, Reason, Reference }
 import ./state { State }
 
 // Returns the payout's number.
@@ -44,11 +44,48 @@ fn empty_line(db: State, accounts: Members, shopper_id: Str) -> Line {
   Line { email: shopper.name, name: account.name_of(db, shopper_id) }
 }
 
+// `failed` has the ids of the shoppers whose payments failed. This and `cancel` take no Seen, since
+// a payout's lines never change, and they're refused if it has ended meanwhile.
+export mutation settle(
+  user: User,
+  edit db: State,
+  edit tx: Tx,
+  number: Int,
+  reference: Reference,
+  failed: List<Text>,
+) {
+  end(edit db, access.team(user), tx, number, :settled(reference, Set.of(failed)))
+}
+
+export mutation cancel(user: User, edit db: State, edit tx: Tx, number: Int, reason: Reason) {
+  end(edit db, access.team(user), tx, number, :cancelled(reason))
+}
+
+fn end(edit db: State, team: Team, tx: Tx, number: Int, outcome: Outcome) {
+  var saved = access.open_payout(db, team, number)
+  if access.obstacle_to_ending(team, saved) is some(reason) { fail calls.forbidden(reason) }
+
+  // The line that was meant would otherwise be marked as paid, for good.
+  if outcome is :settled(_, failed) and not failed.all(shopper_id => saved.lines.has(shopper_id)) {
+    fail calls.invalid("A line that's ticked as failed isn't in this payout.")
+  }
+
+  saved.ending = Ending { outcome, author_id: tx.user_id, at: tx.now }
+  move_grants(edit db, team, :in_payout(number), number, saved)
+  db.payouts.put(number, state.for_team(saved))
+}
+
 // Brings each of this payout's shoppers' grants from that stage into step with it.
 fn move_grants(edit db: State, team: Team, from: Stage, number: Int, payout: Payout) {
   for report in access.grant_numbers(db, team) {
     granted = access.grant(db, team, report)
     if granted.stage != from or not payout.lines.has(granted.shopper_id) { continue }
-    db.grants.put(report, state.for_team(Grant { ..granted, stage: :in_payout(number) }))
+    stage = stage_in(number, payout, granted.shopper_id)
+    db.grants.put(report, state.for_team(Grant { ..granted, stage }))
   }
+}
+
+fn stage_in(number: Int, payout: Payout, shopper_id: Str) -> Stage {
+  ending = payout.ending else return :in_payout(number)
+  if payout.result_for(shopper_id) is :paid { :paid(ending.at) } else { :due }
 }

@@ -170,6 +170,15 @@ pub State is saved_state.Stored {
     kept_takes_due = tx.keeps_rule("a payout takes only what's due, which is then in it", takes_due)
     proved require kept_takes_due
 
+    released =
+      payouts.all_changes(before.payouts, (number, _, now) => releases_grants(after, number, now))
+    kept_released = tx.keeps_rule("no grant stays in a payout that has ended", released)
+    proved require kept_released
+
+    paid = grants.all_changes(before.grants, (_, was, now) => stays_paid(was, now))
+    kept_paid = tx.keeps_rule("a grant that's paid stays paid", paid)
+    proved require kept_paid
+
     in_step = grants.all_changes(
       before.grants,
       (report, was, now) => follows_payout(before, after, report, was, now),

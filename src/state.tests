@@ -4,6 +4,7 @@ import time { Date }
 import ../share/basket { Basket }
 import ../share/history { Version }
 import ./complaint { Event, OwedChange, Step }
+import ./payout { Ending, Outcome }
 import ./fixtures { day, spring_advert, spring_settings, toys }
 
 // Returns the name of the rule that stops `user_id` from making this edit, or none if none does.
@@ -501,21 +502,45 @@ fn drawn_up() -> State {
   db
 }
 
+const paid_now = Stage.paid(Moment.epoch())
+
+fn all_paid() -> Outcome { :settled("BANK-17", Set()) }
+
+// Ends payout 1, and moves Ann's grants to that stage.
+fn end(edit db: State, outcome: Outcome = all_paid(), stage: Stage = paid_now, by: Str = "lee") {
+  edit_payout(edit db, it => it.ending = Ending { outcome, author_id: by, at: Moment.epoch() })
+  for report in [1, 3] { move_grant(edit db, report, stage) }
+}
+
+fn settled() -> State {
+  var db = drawn_up()
+  end(edit db)
+  db
+}
+
 test "only a lead draws up or ends a payout, in their own name" {
   rule = "only a lead draws up or ends a payout, in their own name"
   expect broken_from(all_granted(), "lee", :lead, db => draw_up(edit db)) is none
   expect broken_from(all_granted(), "lee", :agent, db => draw_up(edit db)) == rule
   expect broken_from(all_granted(), "mo", :lead, db => draw_up(edit db)) == rule
+  expect broken_from(drawn_up(), "mo", :lead, db => end(edit db, by: "mo")) is none
+  expect broken_from(drawn_up(), "mo", :agent, db => end(edit db, by: "mo")) == rule
+  expect broken_from(drawn_up(), "mo", :lead, db => end(edit db)) == rule
 }
 
 test "nobody draws up or ends a payout that pays them" {
   rule = "nobody draws up or ends a payout that pays them"
   expect broken_from(all_granted(), "ann", :admin, db => draw_up(edit db, by: "ann")) == rule
+  expect broken_from(drawn_up(), "ann", :admin, db => end(edit db, by: "ann")) == rule
 }
 
 test "a payout stays as it was drawn up, and ends only once" {
   rule = "a payout stays as it was drawn up, and ends only once"
   expect broken_from(drawn_up(), "lee", :lead, db => db.payouts.remove(1)) == rule
+  expect broken_from(settled(), "lee", :lead, db => end(edit db, outcome: :cancelled("Oops.")))
+    == rule
+  expect broken_from(settled(), "lee", :lead, db => edit_payout(edit db, it => it.ending = none))
+    == rule
   expect broken_from(
     drawn_up(),
     "lee",
@@ -541,6 +566,29 @@ test "a payout takes only what's due, which is then in it" {
     draw_up(edit db)
     move_grant(edit db, 3, :due)
   }) == rule
+}
+
+test "no grant stays in a payout that has ended" {
+  expect broken_from(drawn_up(), "lee", :lead, db => {
+    end(edit db)
+    move_grant(edit db, 3, :in_payout(1))
+  }) == "no grant stays in a payout that has ended"
+}
+
+test "a grant that's paid stays paid, and is never in another payout" {
+  expect broken_from(settled(), "lee", :lead, db => move_grant(edit db, 1, :due))
+    == "a grant that's paid stays paid"
+  expect broken_from(settled(), "lee", :lead, db => draw_up(edit db, number: 2))
+    == "a payout takes only what's due, which is then in it"
+}
+
+test "an ending pays just the lines that were settled and didn't fail" {
+  rule = "a grant only moves along with its payout"
+  unpaid = each(Outcome.settled("BANK-17", Set.of([Text("ann")])), Outcome.cancelled("Oops."))
+  expect broken_from(drawn_up(), "lee", :lead, db => end(edit db, outcome: unpaid, stage: :due))
+    is none
+  expect broken_from(drawn_up(), "lee", :lead, db => end(edit db, outcome: unpaid)) == rule
+  expect broken_from(drawn_up(), "lee", :lead, db => end(edit db, stage: :due)) == rule
 }
 
 test "a grant only moves along with its payout" {
