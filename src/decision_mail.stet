@@ -1,13 +1,11 @@
 // Tells a shopper by email when their complaint is decided, or what they're owed changes.
-import error
 import json { Json }
-import smtp
 import server/backend { Tx }
 import server/jobs
-import server/mail
 import server/private_rows
 import ./complaint { Complaint }
 import ./mail_settings { Mailer }
+import ./shopper_mail
 import ./state { database }
 
 // The mail only announces the news. The explanation stays behind the sign-in.
@@ -69,16 +67,7 @@ fn send(mailer: Mailer, site_url: Href, job: jobs.Job<Notice>) {
   claim never uses private_rows.read_as
 
   Notice { shopper_id, number, subject } = job.value
-  shopper = database.members().get(shopper_id) else return
-  address = smtp.Address.parse_international(shopper.name)
-    else fail jobs.give_up(error.other("a shopper's address can't be mailed"))
   link: Href = "{site_url}/reports/{number}"
-  message = smtp.Mail {
-    sender: smtp.Mailbox { name: "The checkout team", address: mailer.sender },
-    to: [smtp.Mailbox { name: "", address }],
-    subject,
-    text: "{subject}.\n\nThe details are in report {number}:\n{link}\n",
-  }
-
-  jobs.require_sent(mail.try_send_smtp(mailer.relay, job.idempotency_key, message))
+  details = "The details are in report {number}:\n{link}"
+  shopper_mail.send(mailer, job.idempotency_key, shopper_id, subject, details)
 }

@@ -6,6 +6,7 @@ import ./access
 import ./access { Team }
 import ./account
 import ./grant { Grant, Stage }
+import ./payment_mail
 import ./payout { Ending, Line, Outcome, Payout, Reason, Reference }
 import ./state { State }
 
@@ -54,14 +55,15 @@ export mutation settle(
   reference: Reference,
   failed: List<Text>,
 ) {
-  end(edit db, access.team(user), tx, number, :settled(reference, Set.of(failed)))
+  settled = end(edit db, access.team(user), tx, number, :settled(reference, Set.of(failed)))
+  payment_mail.announce_all(edit tx, settled)
 }
 
 export mutation cancel(user: User, edit db: State, edit tx: Tx, number: Int, reason: Reason) {
-  end(edit db, access.team(user), tx, number, :cancelled(reason))
+  _ = end(edit db, access.team(user), tx, number, :cancelled(reason))
 }
 
-fn end(edit db: State, team: Team, tx: Tx, number: Int, outcome: Outcome) {
+fn end(edit db: State, team: Team, tx: Tx, number: Int, outcome: Outcome) -> Payout {
   var saved = access.open_payout(db, team, number)
   if access.obstacle_to_ending(team, saved) is some(reason) { fail calls.forbidden(reason) }
 
@@ -72,7 +74,8 @@ fn end(edit db: State, team: Team, tx: Tx, number: Int, outcome: Outcome) {
 
   saved.ending = Ending { outcome, author_id: tx.user_id, at: tx.now }
   move_grants(edit db, team, :in_payout(number), number, saved)
-  db.payouts.put(number, state.for_team(saved))
+  db.payouts.put(number, state.for_team(copy saved))
+  saved
 }
 
 // Brings each of this payout's shoppers' grants from that stage into step with it.

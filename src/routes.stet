@@ -9,6 +9,7 @@ import ./decision_mail
 import ./decisions
 import ./mismatches
 import ./notes
+import ./payment_mail
 import ./payout_records
 import ./payouts
 import ./people
@@ -54,6 +55,7 @@ pub fn add(edit router: backend.Router) {
   router.background(() => account_mail.send_codes(database))
   router.background(() => account_mail.send_links(database))
   router.background(() => decision_mail.send_notices())
+  router.background(() => payment_mail.send_receipts())
 }
 
 // Says who sent each request.
