@@ -118,3 +118,6 @@ section > .timeline { margin-block: 1rem }
 .bar { display: inline-grid; grid-template-columns: 6rem minmax(3ch, auto); gap: .6rem; align-items: center; font-weight: 600 }
 .bar > span { height: .6rem; border-radius: 999px; background: var(--secondary) }
 .bar > span > span { display: block; min-width: .6rem; height: 100%; border-radius: inherit; background: var(--chart-1) }
+
+/* Payouts */
+.left-out { display: block; font-weight: 400 }

@@ -247,6 +247,12 @@ pub fn grant(db: State, team: Team, number: Int) -> Grant {
   read_for_team(team, db.grants.get(number) else panic("a grant is never removed"))
 }
 
+// The oldest comes first.
+pub fn payout_numbers(db: State, team: Team) -> List<Int> {
+  team.check_is_lead()
+  db.payouts.all().keys()
+}
+
 pub fn payout(db: State, team: Team, number: Int) -> Payout {
   claim succeeds == (team.is_lead and db.payouts.row(number) is not none)
   claim if succeeds {
@@ -260,9 +266,8 @@ pub fn payout(db: State, team: Team, number: Int) -> Payout {
 
 pub fn open_payout(db: State, team: Team, number: Int) -> Payout {
   saved = payout(db, team, number)
-  ending = saved.ending else return saved
-  how = if ending.outcome is :cancelled(_) { "cancelled" } else { "settled" }
-  fail calls.invalid("Payout {number} has already been {how}.")
+  if saved.ending is none { return saved }
+  fail calls.invalid("Payout {number} has already been {saved.status().name}.")
 }
 
 // Returns why they may not end this open payout, or none if they may. The page is told this too.

@@ -82,7 +82,7 @@ test "of two leads who act at once, one draws up, and one ends it" with scenario
       )
       expect [settling.status(), cancelling.status()].sorted() == [200, 400]
       (is_settled, record) = (settling.status() == 200, lee.send(Server.payout_records.one(1)))
-      expect record.ended?.is_settled == is_settled
+      expect record.status == if is_settled { :settled } else { :cancelled }
       wait(1m)
 
       kill()

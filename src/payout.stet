@@ -22,6 +22,17 @@ pub data Payout {
   ending: Ending? = none,
 }
 
+pub table PayoutStatus | label: Str {
+  open                 | "Open"
+  settled              | "Settled"
+  cancelled            | "Cancelled"
+}
+
+pub fn Payout.status(self) -> PayoutStatus {
+  ending = @ending else return :open
+  if ending.outcome is :cancelled(_) { :cancelled } else { :settled }
+}
+
 pub table LineResult | label: Str {
   open               | "Open"
   paid               | "Paid"

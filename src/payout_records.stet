@@ -5,9 +5,93 @@ import unicode
 import server/backend { User }
 import ../share/terms { Money }
 import ./access
+import ./access { Team }
 import ./account
-import ./payout { Ending, LineResult, Payout }
-import ./state { State }
+import ./payout { Ending, LineResult, Payout, PayoutStatus }
+import ./payouts
+import ./state { database, State }
+
+// ## All of them
+
+// These add up to the desk's "Granted so far".
+pub data PaymentTotals {
+  due: Money = 0,
+  in_payouts: Money = 0,
+  paid: Money = 0,
+  paid_by_hand: Money = 0,
+}
+
+pub data DueRow {
+  key shopper_id: Text,
+  email: Text,
+  name: Text,
+  amount: Money,
+  reports: List<Int>,
+  left_out: Text?,  // Why it wouldn't be in this person's payout, if it wouldn't.
+}
+
+pub DueRow is fields.Fields
+
+pub data PayoutRow {
+  key number: Int,
+  status: PayoutStatus,
+  lines: Int,
+  amount: Money,
+  author: Text,
+  at: Moment,
+}
+
+pub PayoutRow is fields.Fields
+
+// The newest payout comes first.
+pub data Overview { totals: PaymentTotals, due: List<DueRow>, payouts: List<PayoutRow> }
+
+// This needs the accounts too, which a query that takes `db` can't reach.
+export query overview(user: User) -> Overview {
+  (team, db, accounts) = (access.team(user), database.state(), database.members())
+  numbers = access.payout_numbers(db, team)
+  Overview {
+    totals: totals(db, team),
+    due: payouts.lines_due(db, team, accounts).map((shopper_id, line) => DueRow {
+      shopper_id,
+      email: line.email,
+      name: line.name,
+      amount: line.amount,
+      reports: line.reports,
+      left_out: access.left_out(team, accounts, shopper_id).map(reason => Text(reason.text)),
+    }),
+    payouts: numbers.reversed().map(number => {
+      saved = access.payout(db, team, number)
+      PayoutRow {
+        number,
+        status: saved.status(),
+        lines: saved.lines.size,
+        amount: saved.amount(),
+        author: account.name_of(db, saved.author_id),
+        at: saved.at,
+      }
+    }),
+  }
+}
+
+fn totals(db: State, team: Team) -> PaymentTotals {
+  var sums = PaymentTotals {}
+  for number in access.all_numbers(db, team) {
+    file = access.case_file(db, team, number)
+    amount = file.complaint.amount_granted
+    status = access.payment_status(db, team, file) else continue
+    match status {
+      :due => sums.due += amount
+      :in_payout => sums.in_payouts += amount
+      :paid => sums.paid += amount
+      :paid_by_hand => sums.paid_by_hand += amount
+    }
+  }
+
+  sums
+}
+
+// ## One payout
 
 // Who did something, and when.
 pub data Act { author: Text, at: Moment }
@@ -24,10 +108,11 @@ pub data LineRow {
 pub LineRow is fields.Fields
 
 // `note` is the payment's reference, or the reason for cancelling.
-pub data Ended { is_settled: Bool, note: Text, act: Act }
+pub data Ended { note: Text, act: Act }
 
 pub data Record {
   key number: Int,
+  status: PayoutStatus,
   amount: Money,
   drawn_up: Act,
   ended: Ended?,
@@ -40,6 +125,7 @@ export query one(user: User, db: State, number: Int) -> Record {
   saved = access.payout(db, team, number)
   Record {
     number,
+    status: saved.status(),
     amount: saved.amount(),
     drawn_up: Act { author: account.name_of(db, saved.author_id), at: saved.at },
     ended: saved.ending.map(ending => ended(db, ending)),
@@ -51,8 +137,8 @@ export query one(user: User, db: State, number: Int) -> Record {
 fn ended(db: State, ending: Ending) -> Ended {
   act = Act { author: account.name_of(db, ending.author_id), at: ending.at }
   match ending.outcome {
-    :settled(reference, _) => Ended { is_settled: true, note: reference, act }
-    :cancelled(reason) => Ended { is_settled: false, note: reason, act }
+    :settled(reference, _) => Ended { note: reference, act }
+    :cancelled(reason) => Ended { note: reason, act }
   }
 }
 

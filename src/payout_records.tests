@@ -1,8 +1,14 @@
 import csv
-import server/scenarios { TestClient, kill, start }
-import ./account { joined }
-import ./fixtures { Cast, decide, draw_up, report_save20, set_disabled, three_grants }
+import test_tabs { BrowserTab, css }
+import server/scenarios { TestClient, becomes_true, kill, start }
+import ./account { joined, signed_in }
+import ./earlier_release
+import ./fixtures {
+  Cast, cancel, decide, draw_up, lead_with_save20, lines_of, report_save20, set_disabled, settle,
+  table_rows, three_grants,
+}
 import ./main { play }
+import ./people { invited }
 
 // The file's rows, as a spreadsheet would read them.
 fn file_rows(lead: TestClient, number: Int) -> List<Text> {
@@ -64,5 +70,73 @@ test "a name or an address stays in one cell, and can't run as a formula" with s
       "2|kit@example.com|'@SUM(1)|9.00|1006",
       "2|mo@example.com|Mo\n'+1+A1|9.00|1007",
     ]
+  })
+}
+
+// ## The Payouts screen
+
+fn totals_in(tab: BrowserTab) -> List<Text> { tab.texts(css(".stats dd")) }
+
+test "the screen lists what's due by shopper, and the payouts, newest first"
+    with scenarios, test_tabs {
+  play(() => {
+    Cast { lee, .. } = three_grants()
+    tab = lee.open_tab("/complaints")
+    tab.click("Payouts")
+    expect totals_in(tab) == ["$27.80", "$0.00", "$0.00", "$0.00"]
+    expect table_rows(tab, within: ".due")
+      == ["Ann | ann@example.com | #1001 #1002 | $18.60", "Bo | bo@example.com | #1003 | $9.20"]
+
+    cancel(lee, draw_up(lee))
+    settle(lee, draw_up(lee), failed: ["bo"])
+    expect becomes_true(10s, () => totals_in(tab) == ["$9.20", "$0.00", "$18.60", "$0.00"])
+    tab.click("Draw up a payout")
+    expect tab.address() == "/payouts/3"
+    tab.visit("/payouts")
+    expect totals_in(tab) == ["$0.00", "$9.20", "$18.60", "$0.00"]
+    expect table_rows(tab, within: ".drawn-up") == [
+      "Payout 3 | Mar 1, 2027, 9:00 AM | lee | Open | 1 | $9.20",
+      "Payout 2 | Mar 1, 2027, 9:00 AM | lee | Settled | 2 | $27.80",
+      "Payout 1 | Mar 1, 2027, 9:00 AM | lee | Cancelled | 2 | $27.80",
+    ]
+  })
+}
+
+test "the screen says why a grant is still due" with scenarios, test_tabs {
+  play(() => {
+    Cast { lee, gus, .. } = three_grants()
+    decide(gus, report_save20(lee, 45), :grant)
+    set_disabled(gus, "bo", true)
+    _ = draw_up(lee)
+    tab = lee.open_tab("/payouts")
+    expect table_rows(tab, within: ".due") == [
+      "Bo Their account is disabled, so this waits until it's enabled. | bo@example.com | #1003 | $9.20",
+      "lee This is yours, so someone else has to draw it up. | lee@example.com | #1004 | $9.00",
+    ]
+    expect tab.is_disabled("Draw up a payout")
+    expect not signed_in("admin").open_tab("/payouts").is_disabled("Draw up a payout")
+  })
+}
+
+test "an earlier grant and one of nothing enter no payout, and the totals add up"
+    with scenarios, test_tabs {
+  earlier_release.play(() => {
+    Cast { lee, gus, cy, .. } = three_grants(cy: signed_in("cy"))
+    decide(gus, report_save20(cy, 0.01), :grant)
+    expect lines_of(lee, draw_up(lee)) == ["Ann 18.60 1002 1003", "Bo 9.20 1004"]
+    expect totals_in(lee.open_tab("/payouts")) == ["$0.00", "$27.80", "$0.00", "$9.00"]
+    expect totals_in(lee.open_tab("/complaints")).last() == "$36.80"
+  })
+}
+
+test "the screen begins empty, and isn't offered to an agent" with scenarios, test_tabs {
+  play(() => {
+    tab = lead_with_save20().open_tab("/payouts")
+    expect tab.is_visible("Nothing is due.") and tab.is_visible("No payout has been drawn up yet.")
+    expect tab.is_disabled("Draw up a payout")
+    desk = invited("gus", :agent).0.open_tab("/complaints")
+    expect not desk.is_visible("Payouts")
+    desk.visit("/payouts")
+    expect desk.is_visible("Only a lead can do that.")
   })
 }

@@ -86,7 +86,9 @@ test "settling pays each line but those that failed, whose grants are due again"
 
     record = lee.send(Server.payout_records.one(1))
     ended = record.ended else panic("it has been settled")
-    expect ended.is_settled and ended.note == "BANK-17" and ended.act.at - record.drawn_up.at >= 1h
+    expect record.status is :settled
+      and ended.note == "BANK-17"
+      and ended.act.at - record.drawn_up.at >= 1h
     expect record.lines.map(line => line.result) == [:paid, :failed]
     expect ann.send(Server.reports.mine()).map(it => it.payment)
       == [:paid(ended.act.at), :paid(ended.act.at)]
@@ -165,6 +167,7 @@ test "nobody below a lead reads, downloads, ends or draws up a payout" with scen
     decide(gus, report_save20(ann, 41), :grant)
     for (outsider, status) in [(gus, 403), (ann, 403), (anonymous(), 401)] {
       expect [
+        outsider.post_call(Server.payout_records.overview()),
         outsider.post_call(Server.payout_records.one(1)),
         outsider.post_call(Server.payout_records.file(1)),
         outsider.post_call(Server.payouts.settle(1, "BANK-17", [])),

@@ -15,7 +15,7 @@ pub view Shell(children: view()) in Layout {
   <div class="shell" class.side={@me.is_team} class.shopper={not @me.is_team}>
     <header>
       <Brand/>
-      if @me.is_team { <TeamNav/> }
+      if @me.is_team { <TeamNav is_lead={@me.is_lead}/> }
       <div class="row who">
         <a href="/account" aria-label="Your account">
           <Avatar name={@me.name}/>
@@ -28,11 +28,14 @@ pub view Shell(children: view()) in Layout {
   </div>
 }
 
-view TeamNav() {
+view TeamNav(is_lead: Bool) {
   <nav>
     <NavLink section="complaints"><Icon name={icons.inbox}/>"Complaints"</NavLink>
     <NavLink section="mismatches"><Icon name={icons.equal_not}/>"Mismatches"</NavLink>
     <NavLink section="promotions"><Icon name={icons.tags}/>"Promotions"</NavLink>
+    if is_lead {
+      <NavLink section="payouts"><Icon name={icons.banknote}/>"Payouts"</NavLink>
+    }
     <NavLink section="people"><Icon name={icons.users}/>"People"</NavLink>
     <NavLink section="reports"><Icon name={icons.shopping_basket}/>"My reports"</NavLink>
   </nav>
