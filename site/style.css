@@ -121,3 +121,5 @@ section > .timeline { margin-block: 1rem }
 
 /* Payouts */
 .left-out { display: block; font-weight: 400 }
+.payout-facts dd { overflow-wrap: anywhere }
+.tick { display: inline-flex; align-items: center; gap: .4rem; margin: 0; font-weight: 400 }

@@ -1,6 +1,6 @@
 import csv
 import test_tabs { BrowserTab, css }
-import server/scenarios { TestClient, becomes_true, kill, start }
+import server/scenarios { TestClient, becomes_true, kill, start, wait }
 import ./account { joined, signed_in }
 import ./earlier_release
 import ./fixtures {
@@ -138,5 +138,108 @@ test "the screen begins empty, and isn't offered to an agent" with scenarios, te
     expect not desk.is_visible("Payouts")
     desk.visit("/payouts")
     expect desk.is_visible("Only a lead can do that.")
+  })
+}
+
+// ## A payout's screen
+
+fn facts_in(tab: BrowserTab) -> List<Text> { tab.texts(css(".payout-facts dd")) }
+
+test "a lead downloads a payout, ticks the line that failed, and settles it"
+    with scenarios, test_tabs {
+  play(() => {
+    Cast { lee, ann, bo, .. } = three_grants()
+    tab = lee.open_tab("/payouts/{draw_up(signed_in("admin"))}")
+    expect tab.is_visible("$27.80 for 2 shoppers")
+    tab.click("Download CSV")
+    expect tab.downloads().map(it => (copy it.name, it.body))
+      == [("payout-1.csv", lee.send(Server.payout_records.file(1)).into_bytes())]
+
+    wait(1h)
+    for name in ["ann", "bo", "ann"] { tab.click("Payment failed for {name}@example.com") }
+    tab.click("Settle")
+    expect tab.texts(css("dialog p")) == [
+      "This records $18.60 on 1 line as paid, and mails each of those shoppers. It can't be undone.",
+      "Failed, and so due again: $9.20 on 1 line.",
+    ]
+    tab.click("Yes, settle")
+    expect tab.is_visible("Enter a reference of up to 80 characters.")
+    tab.type("Payment reference", "BANK-17")
+    tab.click("Yes, settle")
+    expect facts_in(tab)
+      == ["Settled", "Admin, Mar 1, 2027, 9:00 AM", "lee, Mar 1, 2027, 10:00 AM", "BANK-17"]
+    expect table_rows(tab) == [
+      "Ann | ann@example.com | #1001 #1002 | $18.60 | Paid",
+      "Bo | bo@example.com | #1003 | $9.20 | Failed",
+    ]
+    expect tab.count(css("main > header button")) == 0
+
+    expect ann.open_tab("/reports/1001").texts(css(".payment"))
+      == ["Paid on Mar 1, 2027, 10:00 AM."]
+    expect bo.open_tab("/reports/1003").texts(css(".payment")) == ["Payment is to come."]
+  })
+}
+
+test "a tick is kept while its line is out of sight" with scenarios, test_tabs {
+  play(() => {
+    Cast { lee, .. } = three_grants()
+    tab = lee.open_tab("/payouts/{draw_up(lee)}")
+    tab.click("Payment failed for bo@example.com")
+    tab.type("Search", "ann")
+    wait(1s)
+    expect table_rows(tab).size == 1
+    tab.click("Settle")
+    tab.type("Payment reference", "BANK-17")
+    tab.click("Yes, settle")
+    expect lee.send(Server.payout_records.one(1)).lines.map(line => line.result) == [:paid, :failed]
+  })
+}
+
+test "cancelling comes with a warning, and takes a reason" with scenarios, test_tabs {
+  play(() => {
+    Cast { lee, .. } = three_grants()
+    tab = lee.open_tab("/payouts/{draw_up(lee)}")
+    tab.click("Cancel payout")
+    expect tab.has_text(css("dialog .alert"), "has already been sent, they could be paid twice")
+    tab.click("Yes, cancel it")
+    expect tab.is_visible("Say why it's being cancelled.")
+    tab.type("Reason", "The bank was shut.")
+    tab.click("Yes, cancel it")
+    expect facts_in(tab) == [
+      "Cancelled",
+      "lee, Mar 1, 2027, 9:00 AM",
+      "lee, Mar 1, 2027, 9:00 AM",
+      "The bank was shut.",
+    ]
+    expect table_rows(tab) == [
+      "Ann | ann@example.com | #1001 #1002 | $18.60 | Cancelled",
+      "Bo | bo@example.com | #1003 | $9.20 | Cancelled",
+    ]
+  })
+}
+
+test "a lead who is settling is told if someone else has just cancelled" with scenarios, test_tabs {
+  play(() => {
+    Cast { lee, .. } = three_grants()
+    tab = lee.open_tab("/payouts/{draw_up(lee)}")
+    tab.click("Settle")
+    tab.type("Payment reference", "BANK-17")
+    cancel(signed_in("admin"), 1)
+    wait(5s)
+    tab.click("Yes, settle")
+    expect tab.has_text(css("dialog"), "Payout 1 has already been cancelled.")
+  })
+}
+
+test "a lead who has a line in a payout is told why they can't end it" with scenarios, test_tabs {
+  play(() => {
+    Cast { lee, gus, .. } = three_grants()
+    decide(gus, report_save20(lee, 45), :grant)
+    tab = lee.open_tab("/payouts/{draw_up(signed_in("admin"))}")
+    expect tab.is_visible(
+      "This payout has a line for you, so someone else has to settle or cancel it."
+    )
+    expect tab.texts(css("main > header button")) == ["Download CSV"]
+    expect tab.texts(css("tbody .badge")) == ["Open", "Open", "Open"]
   })
 }

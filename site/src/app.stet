@@ -8,6 +8,7 @@ import ./case_screen
 import ./home_screen
 import ./mismatches_screen
 import ./new_promotion_screen
+import ./payout_screen
 import ./payouts_screen
 import ./people_screen
 import ./promotion_screen
