@@ -12,7 +12,7 @@ import ./complaint { Complaint, Status }
 import ./finding
 import ./finding { Finding }
 import ./grant { Grant, Payment, PaymentStatus }
-import ./payout { Payout }
+import ./payout { LineResult, Payout }
 import ./roles { Role }
 import ./state { Note, Promotion, SettingsFound, State }
 
@@ -245,6 +245,30 @@ pub fn grant_numbers(db: State, _team: Team) -> List<Int> { db.grants.all().keys
 
 pub fn grant(db: State, team: Team, number: Int) -> Grant {
   read_for_team(team, db.grants.get(number) else panic("a grant is never removed"))
+}
+
+// A payout's taking a grant, whose `result` is then :open, or its ending.
+pub data PayoutStep { payout: Int, result: LineResult, author_id: Text, at: Moment }
+
+// This is all that an agent may read of payouts. The oldest comes first.
+pub fn payout_steps(db: State, team: Team, file: CaseFile) -> List<PayoutStep> {
+  var steps = List<PayoutStep>()
+  for row in db.payouts.all() {
+    (number, saved) = (row.key(), read_for_team(team, row.value()))
+    if not saved.has_report(file.shopper_id, file.number) { continue }
+    steps.push(PayoutStep {
+      payout: number,
+      result: :open,
+      author_id: saved.author_id,
+      at: saved.at,
+    })
+
+    ending = saved.ending else continue
+    result = saved.result_for(file.shopper_id)
+    steps.push(PayoutStep { payout: number, result, author_id: ending.author_id, at: ending.at })
+  }
+
+  steps
 }
 
 // The oldest comes first.

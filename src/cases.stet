@@ -11,6 +11,7 @@ import ./complaint { Complaint, OwedChange, Report, Status, Step }
 import ./decisions
 import ./decisions { Decision, Standing }
 import ./finding { Finding }
+import ./payout { LineResult }
 import ./state { database, State }
 
 pub data Case {
@@ -25,6 +26,7 @@ pub data Case {
   amount_granted: Amount,
   choices: List<Choice>,
   events: List<CaseEvent>,
+  payouts: List<PayoutEvent>,
   notes: List<CaseNote>,
   others: List<OtherComplaint>,
   next_waiting: Int?,
@@ -34,6 +36,9 @@ pub data Case {
 pub data Choice { key decision: Decision, obstacle: Text? }
 
 pub data CaseEvent { step: Step, author: Text, message: Text, at: Moment, owed: OwedChange? }
+
+// `result` is :open for the payout's being drawn up.
+pub data PayoutEvent { payout: Int, result: LineResult, author: Text, at: Moment }
 
 pub data CaseNote { author: Text, text: Text, at: Moment }
 
@@ -72,6 +77,12 @@ export query one(user: User, db: State, number: Int) -> Case {
       message: event.message,
       at: event.at,
       owed: event.owed,
+    }),
+    payouts: access.payout_steps(db, team, file).map(step => PayoutEvent {
+      payout: step.payout,
+      result: step.result,
+      author: account.name_of(db, step.author_id),
+      at: step.at,
     }),
     notes: access.notes(db, team, number).map(note => CaseNote {
       author: account.name_of(db, note.author_id),

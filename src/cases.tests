@@ -1,9 +1,10 @@
 import test_tabs { css }
 import server/scenarios
 import ../share/basket { Basket }
-import ./account { joined }
+import ./account { joined, signed_in }
 import ./fixtures {
-  add_promotion, decide, lead_with_sale, report_of, spring_settings, table_rows, toys,
+  Cast, add_promotion, cancel, decide, draw_up, lead_with_sale, report_of, report_save20, settle,
+  spring_settings, table_rows, three_grants, toys,
 }
 import ./main { play }
 import ./people { invited }
@@ -101,5 +102,36 @@ test "a grant for another code brings no warning" with scenarios, test_tabs {
     decide(lee, 1001, :grant)
     tab = lee.open_tab("/complaints/1002")
     expect tab.is_visible("#1001 AUTUMN") and tab.count(css(".case .alert")) == 0
+  })
+}
+
+test "an agent sees each payout that a grant was in, who acted and the result"
+    with scenarios, test_tabs {
+  play(() => {
+    (Cast { lee, gus, bo, .. }, admin) = (three_grants(), signed_in("admin"))
+    settle(lee, draw_up(lee), failed: ["bo"])
+    cancel(admin, draw_up(lee))
+    _ = draw_up(admin)
+    decide(gus, report_save20(bo, 41), :grant)
+    _ = draw_up(lee)
+    settle(lee, 3)
+    expect gus.open_tab("/complaints/1003").texts(css(".timeline :is(strong, p)")) == [
+      "Bo reported it",
+      "gus granted it",
+      "lee put it in payout 1",
+      "lee settled payout 1",
+      "Its payment failed, so it was due again.",
+      "lee put it in payout 2",
+      "Admin cancelled payout 2",
+      "It was due again.",
+      "Admin put it in payout 3",
+      "lee settled payout 3",
+      "It was paid.",
+    ]
+    expect gus.open_tab("/complaints/1004").texts(css(".timeline :is(strong, p)"))
+      == ["Bo reported it", "gus granted it", "lee put it in payout 4"]
+
+    reply = gus.post_call(Server.cases.one(1003))
+    expect not reply.contains("BANK-17") and not reply.contains("The bank was shut.")
   })
 }

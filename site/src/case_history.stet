@@ -1,5 +1,5 @@
 // What has happened to a complaint, along with the team's notes.
-import ../../src/cases { Case, CaseEvent }
+import ../../src/cases { Case, CaseEvent, PayoutEvent }
 import ../../src/notes
 import ./timeline { TimelineEntry }
 import ./wording
@@ -53,7 +53,23 @@ fn entries(case: Case) -> List<Entry> {
     is_note: true,
   })
 
-  (events + noted).sorted_by(entry => entry.at)
+  (events + case.payouts.map(payout_entry) + noted).sorted_by(entry => entry.at)
+}
+
+fn payout_entry(event: PayoutEvent) -> Entry {
+  (done, message) = match event.result {
+    :open => ("put it in", "")
+    :paid => ("settled", "It was paid.")
+    :failed => ("settled", "Its payment failed, so it was due again.")
+    :cancelled => ("cancelled", "It was due again.")
+  }
+
+  Entry {
+    heading: "{event.author} {done} payout {event.payout}",
+    message,
+    at: event.at,
+    is_note: false,
+  }
 }
 
 fn heading_for(event: CaseEvent) -> Text {
