@@ -7,13 +7,13 @@ import ../share/terms { Amount, Terms }
 import ./account { joined, signed_in }
 import ./decisions { Standing }
 import ./fixtures {
-  day, decide, draw_up, lead_with_sale, report_of, spring_advert, spring_sale, spring_settings,
-  toys,
+  Cast, three_grants, day, decide, draw_up, lead_with_sale, report_of, spring_advert, spring_sale,
+  spring_settings, toys,
 }
 import ./main { play }
 import ./notes
 import ./payouts
-import ./people { invited }
+import ./people { id_of, invited }
 import ./promotions { NewPromotion }
 import ./reports { NewReport }
 import ./revisions { Revision }
@@ -107,6 +107,34 @@ test "a shopper can't tell what the team has noted about their complaint" with s
       () => lee.post_call(Server.notes.add(number, "This looks invented.")),
     )
     expect try_to_pay(ann) == 403 and try_to_pay(anonymous()) == 401
+  })
+}
+
+test "a shopper can't tell whether their payment failed or was cancelled, or why" with scenarios {
+  set_time_limit(5m)
+  two_worlds.run(play, worlds => {
+    Cast { lee, bo, .. } = three_grants()
+    (number, everyone) = (draw_up(lee), [id_of(lee, "ann"), id_of(lee, "bo")])
+    _ = worlds.secretly_either(
+      owner: lee,
+      outsiders: [copy bo],
+      () => lee.post_call(Server.payouts.settle(number, "BANK-17", everyone)),
+      () => lee.post_call(Server.payouts.cancel(number, "The bank was shut.")),
+    )
+    expect try_to_grant(bo, 1003) == 403 and try_to_pay(bo) == 403
+  })
+}
+
+test "a shopper can't tell that their grant is in a payout" with scenarios {
+  set_time_limit(5m)
+  two_worlds.run(play, worlds => {
+    Cast { lee, bo, .. } = three_grants()
+    _ = worlds.secretly(
+      owner: lee,
+      outsiders: [copy bo],
+      () => lee.post_call(Server.payouts.draw_up()),
+    )
+    expect try_to_grant(bo, 1003) == 403 and try_to_pay(bo) == 403
   })
 }
 

@@ -10,9 +10,11 @@ import ./account { joined, signed_in }
 import ./cases
 import ./complaint { Status }
 import ./decisions { Decision }
-import ./fixtures { day, decide }
+import ./fixtures { cancel, day, decide, draw_up, on_desk, set_disabled, settle }
+import ./grant { PaymentStatus }
 import ./main { play }
 import ./mismatches
+import ./payout_records
 import ./people { invited }
 import ./promotions { NewPromotion }
 import ./queue
@@ -40,6 +42,10 @@ type Action =
   | decide(Person, which: u8, Decision)
   | advertise(Code, since: Day?, Repeat, Record)
   | set_up(Code, since: Day?, Repeat, Limits)
+  | pay(Person, Paying)
+
+// `failing` picks the line that failed, if it's less than the number of lines.
+type Paying = draw_up(is_ann_disabled: Bool) | settle(which: u8, failing: Level) | cancel(which: u8)
 
 // ## The model
 
@@ -111,7 +117,11 @@ data Model {
   today: Int = 1,
   revised_by_lee: List<Code> = [],  // The admin recorded them all.
   filed: List<Filed> = [],
+  payouts: List<Drawn> = [],
 }
+
+// `results` has a word for each person who has a line, in order of address.
+data Drawn { positions: List<Int>, results: List<(Person, Text)> }
 
 fn missed(cart: Cart, limits: Limits) -> List<Text> {
   var names = List<Text>()
@@ -160,6 +170,7 @@ fn Model.apply(edit self, action: Action) -> Bool {
     :advertise(code, since, repeat, record) => @advertise(code, since else 1, repeat, record)
     :set_up(code, since, repeat, limits) =>
       @settings[Int(code)].set_from(since else 1, repeat, limits, @today)
+    :pay(by, paying) => by is :lee | :admin and @pay(by, paying)
   }
 }
 
@@ -215,6 +226,51 @@ fn Model.advertise(edit self, code: Code, first: Int, repeat: Repeat, record: Re
     filed.advert = revised.advert
   }
 
+  true
+}
+
+// The result of each payout that this complaint was in.
+fn Model.results_of(self, position: Int) -> List<Text> {
+  @payouts
+    .filter(drawn => drawn.positions.has(position))
+    .flat_map(drawn => drawn.results.filter(it => it.0 == @filed[position].by).map(it => copy it.1))
+}
+
+fn Model.payment_of(self, position: Int) -> PaymentStatus? {
+  if @filed[position].dollars_granted == 0 { return none }
+  results = @results_of(position)
+  if results.has("paid") { :paid } else if results.has("open") { :in_payout } else { :due }
+}
+
+fn Model.positions(self, status: PaymentStatus) -> List<Int> {
+  List.filled_by(@filed.size, i => i).filter(i => @payment_of(i) == status)
+}
+
+// One of the numbers that this gives is of no payout.
+fn Model.payout_number(self, which: u8) -> Int { 1 + Int(which) % (@payouts.size + 1) }
+
+fn Model.pay(edit self, by: Person, paying: Paying) -> Bool {
+  match paying {
+    :draw_up(is_ann_disabled) => {
+      positions = @positions(:due)
+        .filter(i => @filed[i].by != by and not (is_ann_disabled and @filed[i].by is :ann))
+      if positions.is_empty() { return false }
+      people = [Person.admin, :ann, :gus, :lee].filter(it => positions.any(i => @filed[i].by == it))
+      @payouts.push(Drawn { positions, results: people.map(it => (it, Text("open"))) })
+      true
+    }
+    :settle(which, failing) =>
+      @end(by, which, line => if line == failing - 1 { "failed" } else { "paid" })
+    :cancel(which) => @end(by, which, _ => "cancelled")
+  }
+}
+
+fn Model.end(edit self, by: Person, which: u8, result_of: fn(Int) -> Text) -> Bool {
+  number = @payout_number(which)
+  if number > @payouts.size { return false }
+  edit results = @payouts[number - 1].results
+  if results.any(it => it.0 == by or it.1 != "open") { return false }
+  for line, edit result in results { result.1 = result_of(line) }
   true
 }
 
@@ -277,6 +333,13 @@ fn send(clients: [TestClient], model: Model, action: Action) {
       change = Edit.of(shown.terms(), limits.terms())
       _ = lee.send(Server.revisions.revise_settings(code.text(), revision, change))
     }
+    :pay(by, :draw_up(_)) => _ = draw_up(clients[Int(by)])
+    :pay(by, :settle(which, failing)) => {
+      number = model.payout_number(which)
+      failed = model.payouts.get(number - 1)?.results.get(failing - 1).map(it => it.0)
+      settle(clients[Int(by)], number, failed: if failed is some(it) { [it.name] } else { [] })
+    }
+    :pay(by, :cancel(which)) => cancel(clients[Int(by)], model.payout_number(which))
   }
 }
 
@@ -372,10 +435,56 @@ fn compare_totals(agent: TestClient, model: Model) {
   expect totals.granted == dollars(model.filed.sum(it => it.dollars_granted))
 }
 
+fn compare_payments(clients: [TestClient], since: Checkpoint, model: Model) {
+  (gus, lee) = (clients[Int(Person.gus)], clients[Int(Person.lee)])
+  for status in PaymentStatus.all {
+    expect on_desk(gus, status) == model.positions(status).map(i => 1001 + i)
+  }
+
+  totals = lee.send(Server.payout_records.overview()).totals
+  expect [totals.due, totals.in_payouts, totals.paid, totals.paid_by_hand].map(it => it.units)
+    == PaymentStatus.all.map(
+      it => model.positions(it).sum(i => model.filed[i].dollars_granted * 100)
+    )
+
+  for i, filed in model.filed {
+    told = clients[Int(filed.by)].send(Server.reports.one(1001 + i)).payment
+    expect told.map(it => it is :paid(_)) == model.payment_of(i).map(it => it is :paid)
+    steps = gus.send(Server.cases.one(1001 + i)).payouts.map(it => Text(it.result.name))
+    expect steps == model.results_of(i)
+      .flat_map(it => if it == "open" { [copy it] } else { [Text("open"), copy it] })
+  }
+
+  var receipts = List<(Person, Text)>()
+  for i, drawn in model.payouts {
+    lines = lee.send(Server.payout_records.one(1 + i)).lines
+    expect lines.size == drawn.results.size
+    for at, (person, result) in drawn.results {
+      own = drawn.positions.filter(it => model.filed[it].by == person)
+      sum = own.sum(it => model.filed[it].dollars_granted)
+      expect lines[at].email == "{person.name}@example.com" and lines[at].result.name == result
+      expect lines[at].amount.units == sum * 100 and lines[at].reports == own.map(it => 1001 + it)
+      if result == "paid" { receipts.push((person, "We've paid you ${sum}.00")) }
+    }
+  }
+
+  for person in Person.all {
+    subjects =
+      since.outgoing_calls("MAIL {person.name}@example.com").map(it => it.header("subject"))
+    expect subjects.filter(it => it.contains("paid")).sorted()
+      == receipts.filter(it => it.0 == person).map(it => copy it.1).sorted()
+  }
+}
+
 // The adverts in `scheduled` are recorded on the 1st, and all the rest happens on the 5th.
 fn play_both(advert: Record, settings: Limits, scheduled: Scheduled, actions: [Action]) {
   play(() => {
-    clients = [joined("ann"), invited("gus", :agent).0, invited("lee", :lead).0, signed_in("admin")]
+    var clients = [
+      joined("ann"),
+      invited("gus", :agent).0,
+      invited("lee", :lead).0,
+      signed_in("admin"),
+    ]
     var model = Model { adverts: [], settings: [] }
     for code in Code.all {
       new = NewPromotion {
@@ -401,7 +510,14 @@ fn play_both(advert: Record, settings: Limits, scheduled: Scheduled, actions: [A
     start = checkpoint()
     for action in actions {
       if action is :withdraw(_, _) | :decide(_, _, _) and model.filed.is_empty() { continue }
+      is_ann_disabled = action is :pay(_, :draw_up(true)) and action is not :pay(:ann, _)
+      if is_ann_disabled { set_disabled(clients[Int(Person.gus)], "ann", true) }
       was_accepted = is_accepted(clients, model, action)
+      if is_ann_disabled {
+        set_disabled(clients[Int(Person.gus)], "ann", false)
+        clients[Int(Person.ann)] = signed_in("ann")
+      }
+
       expect was_accepted == model.apply(action)
       for person in Person.all { compare_reports(clients[Int(person)], person, model) }
       compare_ranking(clients[Int(Person.gus)], model)
@@ -412,6 +528,7 @@ fn play_both(advert: Record, settings: Limits, scheduled: Scheduled, actions: [A
     compare_findings(clients[Int(Person.gus)], model)
     compare_marks(clients[Int(Person.gus)], model)
     compare_totals(clients[Int(Person.gus)], model)
+    compare_payments(clients, start, model)
   })
 }
 
@@ -465,4 +582,29 @@ test "a basket takes the best advert of its day, whether it's reported before a 
   var ahead: Scheduled = []
   if scheduled is some(record) { ahead = [(:spring, date, :further_change, record)] }
   play_both(advert, advert.limits, ahead, actions)
+}
+
+// Someone is granted a new complaint, and then the admin or Lee acts on the payouts.
+data Round { shopper: Person, date: Day, total: Level, is_by_admin: Bool, payings: Payings }
+type Payings = List<Paying> where it.size <= 3
+type Rounds = List<Round> where it.size <= 6
+
+// A history of any actions seldom gets as far as a grant.
+test "each grant is due, in one payout or paid, as the model says" (rounds: Rounds) with scenarios {
+  set_time_limit(5m)
+  var actions = List<Action>()
+  for i, round in rounds {
+    by: Person = if round.is_by_admin { :admin } else { :lee }
+    actions.push(:report(round.shopper, :spring, Cart {
+      date: round.date,
+      total: round.total,
+      has_shoes: false,
+    }))
+
+    actions.push(:decide(if round.shopper is :lee { :admin } else { :lee }, u8(i), :grant))
+    for paying in round.payings { actions.push(:pay(by, paying)) }
+  }
+
+  open_to_all = Limits { starts_late: false, ends_early: false, minimum: 1, excludes_shoes: false }
+  play_both(Record { limits: open_to_all, is_half_price: true }, open_to_all, [], actions + actions)
 }
