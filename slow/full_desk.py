@@ -1,8 +1,9 @@
 #!/usr/bin/env python3
 # Fills the built server with the largest complaints that it accepts, all about one code, and then
-# tries every query, and corrects the offer. A request has limits on its memory and on how much it saves, and complaints
-# can't be deleted, so a route that went over one would be lost for good. Run `stet build` first.
-import http.client, json, os, re, subprocess, tempfile, time, uuid
+# tries every query, corrects the offer, and grants and pays them all. A request has limits on its
+# memory and on how much it saves, and complaints can't be deleted, so a route that went over one
+# would be lost for good. Run `stet build` first.
+import csv, http.client, json, os, re, subprocess, tempfile, time, uuid
 from concurrent.futures import ThreadPoolExecutor
 from pathlib import Path
 
@@ -63,6 +64,12 @@ def mailed_numbers():
     return sorted(map(int, found)) if len(found) >= COMPLAINTS else None
 
 
+def paid_numbers():
+    with open("server.log") as log:
+        found = re.findall(r"paid you \$120\.00.*?for reports ([\d, ]+):", log.read(), re.S)
+    return [it.split(", ") for it in found] if len(found) >= SHOPPERS else None
+
+
 def complain(email, code):
     Client().call("reset/set_password", code=code, password=PASSWORD)
     shopper = signed_in(email)
@@ -102,12 +109,52 @@ def check_desk():
         admin.call(path, code="SALE")
     admin.call("promotions/try_basket", code="SALE", basket={"date": "2020-01-02", "total": 1, "goods": ["toys"]})
 
-    # This is the one mutation that saves more than a few rows.
+    # This and the payouts are the mutations that save more than a few rows.
     change = {"was": advert, "now": {**advert, "offer": {"amount_off": 6}}}
     admin.call("revisions/revise_advert", code="SALE", revision={"correction_of": None}, change=change)
     assert admin.call("queue/list", query={})["totals"]["still_owed"] == 6 * COMPLAINTS
     assert eventually(mailed_numbers) == list(range(1001, 1001 + COMPLAINTS))
+    check_payouts()
     assert all_queries() <= called, f"try these here too: {all_queries() - called}"
+
+
+def grant_all(numbers):
+    admin = signed_in("admin@example.com")
+    for number in numbers:
+        standing = {"number": number, "status": "waiting", "is_owed": True, "discount": 6, "revision": 1}
+        admin.call("decisions/decide", seen=standing, decision="grant", message="")
+
+
+def check_payouts():
+    numbers = range(1001, 1001 + COMPLAINTS)
+    with ThreadPoolExecutor(8) as pool:
+        list(pool.map(grant_all, [numbers[i::8] for i in range(8)]))
+
+    admin = signed_in("admin@example.com")
+
+    def timed(path, **arguments):
+        began = time.monotonic()
+        result = admin.call(path, **arguments)
+        seconds = time.monotonic() - began
+        print(f"{path} took {seconds:.2f} s")
+        assert seconds < 10
+        return result
+
+    due = timed("payout_records/overview")
+    assert len(due["due"]) == SHOPPERS and due["totals"]["due"] == 6 * COMPLAINTS
+    timed("payouts/cancel", number=timed("payouts/draw_up"), reason="A trial.")
+    failed = [it["shopper_id"] for it in due["due"]]
+    timed("payouts/settle", number=timed("payouts/draw_up"), reference="BANK-16", failed=failed)
+
+    assert timed("payouts/draw_up") == 3 and len(timed("payout_records/one", number=3)["lines"]) == SHOPPERS
+    rows = list(csv.DictReader(timed("payout_records/file", number=3).splitlines()))
+    assert [it["email"] for it in rows] == sorted(f"s{i}@example.com" for i in range(SHOPPERS))
+    assert {it["amount"] for it in rows} == {"120.00"}
+    timed("payouts/settle", number=3, reference="BANK-17", failed=[])
+    assert timed("payout_records/overview")["totals"]["paid"] == 6 * COMPLAINTS
+    assert timed("queue/list", query={"filter": "payment:paid"})["page"]["total"] == COMPLAINTS
+    assert len(timed("cases/one", number=1001)["payouts"]) == 6
+    assert sorted(eventually(paid_numbers)) == sorted(it["reports"].split() for it in rows)
 
 
 def all_queries():
@@ -133,4 +180,4 @@ with tempfile.TemporaryDirectory() as folder:
     finally:
         server.terminate()
         server.wait()
-print(f"Every query works with {COMPLAINTS:,} complaints, and a correction mails each one.")
+print(f"Every query works with {COMPLAINTS:,} complaints, a correction mails each one, and a payout pays them all.")
