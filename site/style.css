@@ -121,5 +121,7 @@ section > .timeline { margin-block: 1rem }
 
 /* Payouts */
 .left-out { display: block; font-weight: 400 }
+.payout-facts { margin-block-end: 1.5rem }
+.ending p { margin: 0 }
 .payout-facts dd { overflow-wrap: anywhere }
 .tick { display: inline-flex; align-items: center; gap: .4rem; margin: 0; font-weight: 400 }

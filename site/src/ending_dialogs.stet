@@ -21,7 +21,7 @@ pub view SettleDialog(record: Record, failed: List<Text>, on.close) {
   }
 
   <dialog.Dialog aria-label="Settle payout {record.number}" on.close={on.close()}>
-    <form on.submit={settle(form)}>
+    <form class="ending" on.submit={settle(form)}>
       <h2>"Settle payout {record.number}"</h2>
       <p>
         "This records {summary(@paid)} as paid, and mails each of those shoppers. It can't be undone."
@@ -47,6 +47,7 @@ fn summary(lines: [LineRow]) -> Text {
 pub view CancelDialog(number: Int, on.close) {
   <dialog.Dialog aria-label="Cancel payout {number}" on.close={on.close()}>
     <form
+      class="ending"
       on.submit={
         await Server.payouts.cancel(number, form)
         toasts.show("Payout {number} has been cancelled.", kind: :success)

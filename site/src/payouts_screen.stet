@@ -77,19 +77,19 @@ view DueTable(rows: List<DueRow>) {
 
 view PayoutTable(rows: List<PayoutRow>) {
   live columns = [
-    data_table.column("number", "Payout", numeric: false),
+    data_table.column("link", "Payout", sortable: false, also_shows: ["number"], has_data: false),
     data_table.column("at", "Drawn up"),
     data_table.column("author", "By", cell_class: "wrap"),
     data_table.column("status", "Status", filter: true),
     data_table.column("lines", "Lines"),
     data_table.column("amount", "Amount"),
   ]
-  live table = data_table.table(rows, row => "{row.number}", @columns, default_sort: "-number")
+  live table = data_table.table(rows, row => "{row.number}", @columns)
 
   <DataTable table={@table} label="Payouts" empty="No payout has been drawn up yet.">
     view cell(row, field) {
       match field {
-        "number" => <a class="row-link" href="/payouts/{row.number}">"Payout {row.number}"</a>
+        "link" => <a class="row-link" href="/payouts/{row.number}">"Payout {row.number}"</a>
         "at" => "{locale.date_time(row.at)}"
         "status" => <PayoutBadge status={row.status}/>
         "amount" => "{wording.money(row.amount)}"

@@ -73,7 +73,9 @@ view Progress(shown: Explanation) {
       }
     </ol>
     if shown.payment is some(payment) {
-      <p class="alert payment" class.success={payment is :paid(_)}>"{wording.payment(payment)}."</p>
+      <p class="alert full-width payment" class.success={payment is :paid(_)}>
+        "{wording.payment(payment)}."
+      </p>
     }
     if shown.status is :waiting {
       <div class="row">
