@@ -244,6 +244,8 @@ table obstacles(decision: Decision, status: Status, is_owed: Bool, is_lead: Bool
 pub fn grant_numbers(db: State, _team: Team) -> List<Int> { db.grants.all().keys() }
 
 pub fn grant(db: State, team: Team, number: Int) -> Grant {
+  claim db.grant(number) == result
+
   read_for_team(team, db.grants.get(number) else panic("a grant is never removed"))
 }
 
@@ -279,9 +281,7 @@ pub fn payout_numbers(db: State, team: Team) -> List<Int> {
 
 pub fn payout(db: State, team: Team, number: Int) -> Payout {
   claim succeeds == (team.is_lead and db.payouts.row(number) is not none)
-  claim if succeeds {
-    identical(some(result), state.contents(db.payouts.row(number)))
-  }
+  claim if succeeds { identical(some(result), db.payout(number)) }
 
   team.check_is_lead()
   stored = db.payouts.get(number) else fail calls.not_found("There's no payout with that number.")

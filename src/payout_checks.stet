@@ -86,14 +86,19 @@ fn State.adds_up(self, row: PayoutRow?) -> Bool {
 }
 
 // Its reports ascend, so none is counted twice.
-fn State.is_sum(self, shopper_id: Str, line: Line) -> Bool {
-  for i, report in line.reports {
-    if @shopper_of(report) != shopper_id or (i > 0 and line.reports[i - 1] >= report) {
-      return false
-    }
-  }
+pub spec fn State.is_exact_sum(self, shopper_id: Str, line: Line) -> Bool {
+  (every report in line.reports { @grant(report)?.shopper_id == shopper_id })
+    and (every i in 1..line.reports.size { line.reports[i - 1] < line.reports[i] })
+    and line.amount.units == line.reports.sum(report => @grant(report)?.amount.units else 0)
+}
 
-  line.amount.units == line.reports.sum(report => @cents_granted(report))
+fn State.is_sum(self, shopper_id: Str, line: Line) -> Bool {
+  claim result == @is_exact_sum(shopper_id, line)
+
+  reports = line.reports
+  reports.all(report => @shopper_of(report) == shopper_id)
+    and (every i in 1..reports.size { reports[i - 1] < reports[i] })
+    and line.amount.units == reports.sum(report => @cents_granted(report))
 }
 
 fn State.shopper_of(self, report: Int) -> Text? { opened(try @grants.get(report)).shopper_id }

@@ -28,8 +28,19 @@ export mutation draw_up(user: User, edit db: State, edit tx: Tx) -> Int {
 
 // All that's due, by the shopper's id.
 pub fn lines_due(db: State, team: Team, accounts: Members) -> Map<Text, Line> {
+  claim every shopper_id, line in result { is_line_due(db, shopper_id, line) }
+  claim every report: Int { is_listed_if_due(db, result, report) }
+
+  reports = access.grant_numbers(db, team)
   var lines = Map<Text, Line>()
-  for report in access.grant_numbers(db, team) {
+  for done, report in reports {
+    invariant every id, line in lines { is_line_due(db, id, line) }
+    invariant every _, line in lines {
+      every it in line.reports { done > 0 and it <= reports[done - 1] }
+    }
+
+    invariant every it in reports[..done] { is_listed_if_due(db, lines, it) }
+
     Grant { shopper_id, amount, stage } = access.grant(db, team, report)
     if stage is not :due { continue }
     edit line = lines.get_or_insert(shopper_id, empty_line(db, accounts, shopper_id))
@@ -38,6 +49,20 @@ pub fn lines_due(db: State, team: Team, accounts: Members) -> Map<Text, Line> {
   }
 
   lines
+}
+
+spec fn is_line_due(db: State, shopper_id: Str, line: Line) -> Bool {
+  not line.reports.is_empty()
+    and db.is_exact_sum(shopper_id, line)
+    and every report in line.reports { db.grant(report)?.stage == :due }
+}
+
+spec fn is_listed_if_due(db: State, lines: Map<Text, Line>, report: Int) -> Bool {
+  if db.grant(report) is some(due) and due.stage is :due {
+    lines.get(due.shopper_id) is some(line) and line.reports.has(report)
+  } else {
+    true
+  }
 }
 
 fn empty_line(db: State, accounts: Members, shopper_id: Str) -> Line {
@@ -80,11 +105,42 @@ fn end(edit db: State, team: Team, tx: Tx, number: Int, outcome: Outcome) -> Pay
 
 // Brings each of this payout's shoppers' grants from that stage into step with it.
 fn move_grants(edit db: State, team: Team, from: Stage, number: Int, payout: Payout) {
-  for report in access.grant_numbers(db, team) {
+  claim identical(db, State { ..old db, grants: db.grants })
+  claim every report: Int { has_moved(old db, db, report, from, number, payout) }
+
+  reports = access.grant_numbers(db, team)
+  spec start = db
+  for done, report in reports {
+    invariant identical(db, State { ..start, grants: db.grants })
+    invariant every other: Int {
+      if reports[..done].has(other) {
+        has_moved(start, db, other, from, number, payout)
+      } else {
+        identical(db.grants.row(other), start.grants.row(other))
+      }
+    }
+
+    prove not reports[..done].has(report)
     granted = access.grant(db, team, report)
     if granted.stage != from or not payout.lines.has(granted.shopper_id) { continue }
     stage = stage_in(number, payout, granted.shopper_id)
     db.grants.put(report, state.for_team(Grant { ..granted, stage }))
+  }
+}
+
+spec fn has_moved(
+  before: State,
+  after: State,
+  report: Int,
+  from: Stage,
+  number: Int,
+  payout: Payout,
+) -> Bool {
+  if before.grant(report) is some(was) and was.stage == from and payout.lines.has(was.shopper_id) {
+    after.grants.row(report)?.owner == state.team_owner
+      and after.grant(report) == Grant { ..was, stage: stage_in(number, payout, was.shopper_id) }
+  } else {
+    identical(after.grants.row(report), before.grants.row(report))
   }
 }
 

@@ -159,7 +159,7 @@ pub State is saved_state.Stored {
     proved require kept_fixed
 
     sums =
-      payouts.all_changes(before.payouts, (_, was, now) => was is not none or after.adds_up(now))
+      payouts.all_changes(before.payouts, (_, was, now) => was is not none or before.adds_up(now))
     kept_sums = tx.keeps_rule("a line is exactly the sum of its shopper's grants in it", sums)
     proved require kept_sums
 

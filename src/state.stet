@@ -65,9 +65,12 @@ pub spec fn contents<T: Copy>(row: Private<T>?) -> T? {
   stored.read(private_rows.read_as(stored.owner))
 }
 
+pub spec fn State.grant(self, report: Int) -> Grant? { contents(@grants.row(report)) }
+pub spec fn State.payout(self, number: Int) -> Payout? { contents(@payouts.row(number)) }
+
 // What that shopper is told about the payment of that complaint's grant.
 pub spec fn payment_shown(db: State, shopper_id: Str, number: Int) -> Payment? {
-  granted = try contents(db.grants.row(number))
+  granted = try db.grant(number)
   if granted.shopper_id != shopper_id { return none }
   if granted.stage is :paid(at) { :paid(at) } else { :to_come }
 }
