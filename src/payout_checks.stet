@@ -127,3 +127,47 @@ fn releases_grants(after: State, number: Int, new_row: PayoutRow?) -> Bool {
       )
     )
 }
+
+// ## What the rules come to
+
+// No grant is lost or paid twice, and none goes to someone else.
+pub spec fn State.accounts_for_grants(self) -> Bool {
+  (every report: Int { @accounts_for(report) }) and every number: Int {
+    if @payout(number) is some(payout) {
+      every shopper_id, line in payout.lines {
+        every report in line.reports { @grant(report)?.shopper_id == shopper_id }
+      }
+    }
+  }
+}
+
+// It's exactly one of due, in one open payout, or paid by one payout.
+pub spec fn State.accounts_for(self, report: Int) -> Bool {
+  granted = @grant(report) else return true
+  match granted.stage {
+    :due => every number: Int { @hold_on(number, report) is none }
+    :in_payout(number) => @is_only_hold(number, report, :open)
+    :paid(_) => any number: Int { @is_only_hold(number, report, :paid) }
+  }
+}
+
+pub spec fn State.is_only_hold(self, number: Int, report: Int, hold: LineResult) -> Bool {
+  @hold_on(number, report) == hold
+    and every other: Int { other == number or @hold_on(other, report) is none }
+}
+
+// Whether that payout has the grant on a line that's open or was paid, and which.
+pub spec fn State.hold_on(self, number: Int, report: Int) -> LineResult? {
+  (some(payout), some(granted)) = (@payout(number), @grant(report)) else return none
+  result = payout.result_for(granted.shopper_id)
+  if payout.has_report(granted.shopper_id, report) and result is :open | :paid {
+    result
+  } else {
+    none
+  }
+}
+
+// Data from before payouts has neither of these tables.
+pub proof fn first_payouts_account_for_grants(db: State) {
+  claim State { ..db, grants: State {}.grants, payouts: State {}.payouts }.accounts_for_grants()
+}

@@ -1,4 +1,6 @@
 // Drawing up payouts, and ending them. The app moves no money, and only keeps the record.
+part payout_specs
+
 import calls
 import server/backend { Tx, User }
 import server/members { Members }
@@ -12,10 +14,31 @@ import ./state { State }
 
 // Returns the payout's number.
 export mutation draw_up(user: User, edit db: State, edit tx: Tx) -> Int {
+  // The rules would all hold if a payout left out what's due, or none could be drawn up.
+  spec accounts = old tx.members
+  claim succeeds
+    == (access.is_lead(user) and any report: Int { is_payable(old db, accounts, user.id, report) })
+  claim if succeeds {
+    result == (old db).payouts.size() + 1 and every report: Int {
+      (db.grant(report)?.stage == :in_payout(result) and (old db).grant(report)?.stage == :due)
+        == is_payable(old db, accounts, user.id, report)
+    }
+  }
+
+  claim if succeeds {
+    is_drawn_up(old db, db, result)
+      and db.payout(result) is some(drawn)
+      and drawn.author_id == tx.user_id
+      and not drawn.lines.has(user.id)
+  }
+
+  claim if succeeds { access.is_lead(user) }
+  claim if succeeds and (old db).accounts_for_grants() { db.accounts_for_grants() }
+
+  spec start = db
   team = access.team(user)
   team.check_is_lead()
-  lines = lines_due(db, team, tx.members)
-    .filter((shopper_id, _) => access.left_out(team, tx.members, shopper_id) is none)
+  lines = payable_lines(db, team, tx.members)
   if lines.is_empty() {
     fail calls.invalid("Nothing is due that you can put in a payout.")
   }
@@ -23,7 +46,29 @@ export mutation draw_up(user: User, edit db: State, edit tx: Tx) -> Int {
   (number, drawn) = (db.payouts.size() + 1, Payout { author_id: tx.user_id, at: tx.now, lines })
   move_grants(edit db, team, :due, number, drawn)
   db.payouts.insert(number, state.for_team(drawn))
+  prove is_drawn_up(start, db, number)
+  proof drawing_up_accounts_for_grants(start, db, number)
   number
+}
+
+fn payable_lines(db: State, team: Team, accounts: Members) -> Map<Text, Line> {
+  claim every shopper_id, line in result {
+    is_line_due(db, shopper_id, line) and may_pay(accounts, team.id, shopper_id)
+  }
+
+  claim every report: Int {
+    if is_payable(db, accounts, team.id, report) { is_listed_if_due(db, result, report) }
+  }
+
+  claim result.is_empty() == not (any report: Int { is_payable(db, accounts, team.id, report) })
+
+  lines = lines_due(db, team, accounts)
+    .filter((shopper_id, _) => access.left_out(team, accounts, shopper_id) is none)
+  prove if not lines.is_empty() {
+    is_payable(db, accounts, team.id, lines.value_at(0).reports[0])
+  }
+
+  lines
 }
 
 // All that's due, by the shopper's id.
@@ -51,20 +96,6 @@ pub fn lines_due(db: State, team: Team, accounts: Members) -> Map<Text, Line> {
   lines
 }
 
-spec fn is_line_due(db: State, shopper_id: Str, line: Line) -> Bool {
-  not line.reports.is_empty()
-    and db.is_exact_sum(shopper_id, line)
-    and every report in line.reports { db.grant(report)?.stage == :due }
-}
-
-spec fn is_listed_if_due(db: State, lines: Map<Text, Line>, report: Int) -> Bool {
-  if db.grant(report) is some(due) and due.stage is :due {
-    lines.get(due.shopper_id) is some(line) and line.reports.has(report)
-  } else {
-    true
-  }
-}
-
 fn empty_line(db: State, accounts: Members, shopper_id: Str) -> Line {
   shopper = accounts.get(shopper_id) else panic("only an invitation is ever removed")
   Line { email: shopper.name, name: account.name_of(db, shopper_id) }
@@ -89,6 +120,23 @@ export mutation cancel(user: User, edit db: State, edit tx: Tx, number: Int, rea
 }
 
 fn end(edit db: State, team: Team, tx: Tx, number: Int, outcome: Outcome) -> Payout {
+  claim succeeds
+    == (team.is_lead
+      and (old db).payout(number) is some(was)
+      and was.ending is none
+      and not was.lines.has(team.id)
+      and if outcome is :settled(_, failed) {
+        every shopper_id in failed { was.lines.has(shopper_id) }
+      })
+
+  claim if succeeds {
+    is_ended(old db, db, number, Ending { outcome, author_id: tx.user_id, at: tx.now })
+      and identical(db.payout(number), some(result))
+  }
+
+  claim if succeeds and (old db).accounts_for_grants() { db.accounts_for_grants() }
+
+  spec start = db
   var saved = access.open_payout(db, team, number)
   if access.obstacle_to_ending(team, saved) is some(reason) { fail calls.forbidden(reason) }
 
@@ -100,6 +148,12 @@ fn end(edit db: State, team: Team, tx: Tx, number: Int, outcome: Outcome) -> Pay
   saved.ending = Ending { outcome, author_id: tx.user_id, at: tx.now }
   move_grants(edit db, team, :in_payout(number), number, saved)
   db.payouts.put(number, state.for_team(copy saved))
+  proof ending_accounts_for_grants(start, db, number, Ending {
+    outcome,
+    author_id: tx.user_id,
+    at: tx.now,
+  })
+
   saved
 }
 
@@ -125,22 +179,6 @@ fn move_grants(edit db: State, team: Team, from: Stage, number: Int, payout: Pay
     if granted.stage != from or not payout.lines.has(granted.shopper_id) { continue }
     stage = stage_in(number, payout, granted.shopper_id)
     db.grants.put(report, state.for_team(Grant { ..granted, stage }))
-  }
-}
-
-spec fn has_moved(
-  before: State,
-  after: State,
-  report: Int,
-  from: Stage,
-  number: Int,
-  payout: Payout,
-) -> Bool {
-  if before.grant(report) is some(was) and was.stage == from and payout.lines.has(was.shopper_id) {
-    after.grants.row(report)?.owner == state.team_owner
-      and after.grant(report) == Grant { ..was, stage: stage_in(number, payout, was.shopper_id) }
-  } else {
-    identical(after.grants.row(report), before.grants.row(report))
   }
 }
 

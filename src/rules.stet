@@ -185,6 +185,11 @@ pub State is saved_state.Stored {
     )
     kept_in_step = tx.keeps_rule("a grant only moves along with its payout", in_step)
     proved require kept_in_step
+
+    // This is about all the rows at once, so it's only proved. The rules above guard it.
+    if not tx.skips_proof {
+      proved require if before.accounts_for_grants() { after.accounts_for_grants() }
+    }
   }
 
   // These are about all the rows, so a new release tests them on what it finds too. Each is true of

@@ -18,7 +18,7 @@ import ./best_advert
 import ./complaint { Complaint, Report, Status }
 import ./finding
 import ./grant { Grant, Payment, Stage }
-import ./payout { Line, Payout }
+import ./payout { Line, LineResult, Payout }
 import ./roles { Role }
 
 // A form shows the message that follows each `where`.
