@@ -17,6 +17,16 @@ fn replace_team_tables(edit db: State, other: State) {
   db.settings = copy other.settings
   db.settings_found = copy other.settings_found
   db.notes = copy other.notes
+  db.payouts = copy other.payouts
+  db.grants = copy other.grants
+}
+
+// The grants may differ in anything but what this shopper is told of their payment. So one that's
+// due, one that's in a payout and one whose payment failed all count as the same.
+spec fn are_paid_alike(db: State, other: State, user: User) -> Bool {
+  every number: Int {
+    state.payment_shown(db, user.id, number) == state.payment_shown(other, user.id, number)
+  }
 }
 
 pub fn explanation_has_no_settings(
@@ -25,6 +35,7 @@ pub fn explanation_has_no_settings(
   user: User,
   number: Int,
 ) -> ProofOnly<Bool> fails nothing {
+  proved require are_paid_alike(db, other, user)
   claim result
 
   before = outcome(() => reports.one(user, db, number))
@@ -35,6 +46,7 @@ pub fn explanation_has_no_settings(
 
 pub fn own_list_has_no_settings(edit db: State, other: State, user: User) -> ProofOnly<Bool>
     fails nothing {
+  proved require are_paid_alike(db, other, user)
   claim result
 
   before = outcome(() => reports.mine(user, db))

@@ -17,6 +17,8 @@ import ./decision_mail
 import ./decisions
 import ./independence        // so that its claims are proved
 import ./independent_writes  // so that its claims are proved
+import ./payment_mail
+import ./payouts
 import ./people
 import ./revisions
 import ./routes
@@ -34,6 +36,7 @@ claim never uses private_rows.read_as except [
 
 // Each of these claims who its mail goes to, and what it's made from.
 claim never uses decision_mail.announce except [decisions.decide, revisions.revise_advert]
+claim never uses payment_mail.announce except [payouts.settle]
 
 fn main() {
   system.private_file_modes()  // so that this machine's other users can't read what it saves

@@ -21,12 +21,51 @@ Receipts is jobs.Queue {
   Value = Receipt
 }
 
-// Call this in the change that settles the payout, so that a crash can't come between the two.
-pub fn announce_all(edit tx: Tx, settled: Payout) {
+pub fn receipts_for(settled: Payout) -> List<Receipt> {
+  claim are_just_those_paid(result, settled)
+
+  var receipts = List<Receipt>()
   for shopper_id, line in settled.lines {
+    invariant every receipt in receipts { is_made_from(receipt, settled) }
+    invariant every id: Text {
+      receipts.count(it => it.shopper_id == id)
+        == if is_paid(settled, id) and not _rest.has(id) { 1 } else { 0 }
+    }
+
     if settled.result_for(shopper_id) is not :paid { continue }
-    announce(edit tx, Receipt { shopper_id, amount: line.amount, reports: line.reports })
+    receipts.push(Receipt { shopper_id, amount: line.amount, reports: line.reports })
   }
+
+  receipts
+}
+
+// There's one for each paid line, with its amount and its reports, and none for any other.
+pub spec fn are_just_those_paid(receipts: [Receipt], settled: Payout) -> Bool {
+  (every receipt in receipts { is_made_from(receipt, settled) }) and every id: Text {
+    receipts.count(it => it.shopper_id == id) == if is_paid(settled, id) { 1 } else { 0 }
+  }
+}
+
+spec fn is_made_from(receipt: Receipt, settled: Payout) -> Bool {
+  settled.lines.get(receipt.shopper_id) is some(line)
+    and receipt.amount == line.amount
+    and receipt.reports == line.reports
+}
+
+spec fn is_paid(settled: Payout, shopper_id: Str) -> Bool {
+  settled.lines.has(shopper_id)
+    and settled.ending is some(ending)
+    and ending.outcome is :settled(_, failed)
+    and not failed.has(shopper_id)
+}
+
+// Call this in the change that settles the payout, so that a crash can't come between the two.
+pub fn announce_all(edit tx: Tx, receipts: [Receipt]) {
+  claim announce.calls.size == receipts.size
+  claim every receipt in receipts { announce(_, receipt) called }
+  claim tx.user_id == old tx.user_id and tx.role == old tx.role and tx.now == old tx.now
+
+  for receipt in receipts { announce(edit tx, receipt) }
 }
 
 pub fn announce(edit tx: Tx, receipt: Receipt) {

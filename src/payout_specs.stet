@@ -71,6 +71,16 @@ spec fn has_moved(
   }
 }
 
+// No shopper is told anything new.
+spec fn shows_same_payments(before: State, after: State) -> Bool {
+  every shopper_id: Text {
+    every report: Int {
+      state.payment_shown(after, shopper_id, report)
+        == state.payment_shown(before, shopper_id, report)
+    }
+  }
+}
+
 proof fn drawing_up_accounts_for_grants(before: State, after: State, number: Int) {
   require is_drawn_up(before, after, number)
   claim if before.accounts_for_grants() { after.accounts_for_grants() }

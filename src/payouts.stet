@@ -32,7 +32,7 @@ export mutation draw_up(user: User, edit db: State, edit tx: Tx) -> Int {
       and not drawn.lines.has(user.id)
   }
 
-  claim if succeeds { access.is_lead(user) }
+  claim if succeeds { shows_same_payments(old db, db) }
   claim if succeeds and (old db).accounts_for_grants() { db.accounts_for_grants() }
 
   spec start = db
@@ -111,11 +111,56 @@ export mutation settle(
   reference: Reference,
   failed: List<Text>,
 ) {
+  // What's saved is what the lead sent.
+  claim if succeeds {
+    db.payout(number)?.ending is some(ending)
+      and is_ended(old db, db, number, ending)
+      and ending.author_id == old tx.user_id
+      and ending.at == old tx.now
+      and ending.outcome is :settled(saved_reference, saved_failed)
+      and saved_reference == reference
+      and every id: Text { saved_failed.has(id) == failed.has(id) }
+  }
+
+  // Each paid line's shopper gets one mail, and nobody else gets any.
+  claim never uses payment_mail.announce except [payment_mail.announce_all]
+  claim if succeeds {
+    payment_mail.announce_all.calls.size == 1
+      and every payment_mail.announce_all(_, receipts) returned _ {
+        db.payout(number) is some(saved) and payment_mail.are_just_those_paid(receipts, saved)
+      }
+  }
+
+  // The rules go by these.
+  claim if succeeds {
+    access.is_lead(user) and db.payout(number) is some(saved) and not saved.lines.has(user.id)
+  }
+
+  claim if succeeds and (old db).accounts_for_grants() { db.accounts_for_grants() }
+  claim tx.user_id == old tx.user_id and tx.role == old tx.role and tx.now == old tx.now
+
   settled = end(edit db, access.team(user), tx, number, :settled(reference, Set.of(failed)))
-  payment_mail.announce_all(edit tx, settled)
+  payment_mail.announce_all(edit tx, payment_mail.receipts_for(settled))
 }
 
 export mutation cancel(user: User, edit db: State, edit tx: Tx, number: Int, reason: Reason) {
+  claim if succeeds {
+    is_ended(old db, db, number, Ending {
+      outcome: :cancelled(reason),
+      author_id: tx.user_id,
+      at: tx.now,
+    })
+  }
+
+  claim if succeeds { shows_same_payments(old db, db) }
+
+  // The rules go by these.
+  claim if succeeds {
+    access.is_lead(user) and db.payout(number) is some(saved) and not saved.lines.has(user.id)
+  }
+
+  claim if succeeds and (old db).accounts_for_grants() { db.accounts_for_grants() }
+
   _ = end(edit db, access.team(user), tx, number, :cancelled(reason))
 }
 

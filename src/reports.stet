@@ -38,6 +38,7 @@ fn explain(db: State, user: User, number: Int, saved: Complaint) -> Explanation 
   claim result.is_owed == saved.is_owed() and result.discount == saved.discount()
   claim identical(result.report, saved.report) and identical(result.advert, saved.advert)
   claim result.status == saved.status and result.amount_granted == saved.amount_granted
+  claim result.payment == state.payment_shown(db, user.id, number)
 
   Explanation {
     number,
@@ -86,6 +87,7 @@ spec fn is_own(db: State, user: User, shown: Explanation) -> Bool {
     and identical(shown.advert, saved.advert)
     and shown.is_owed == saved.is_owed()
     and shown.status == saved.status
+    and shown.payment == state.payment_shown(db, user.id, shown.number)
 }
 
 export query one(user: User, db: State, number: Int) -> Explanation {
