@@ -1,8 +1,8 @@
 # Why My Code Failed
 
-A checkout team's desk for rejected discount codes. The team records each promotion twice, as it was advertised and as it was set up. A shopper reports a refused code, and the app checks their basket against both and lists every condition that it failed. Agents grant or refuse the discount, a lead decides the risky ones, and the team sees which mismatched settings cause the most complaints.
+A checkout team's desk for rejected discount codes. The team records each promotion twice, as it was advertised and as it was set up. A shopper reports a refused code, and the app checks their basket against both and lists every condition that it failed. Agents grant or refuse the discount, a lead decides the risky ones, and the team sees which mismatched settings cause the most complaints. A lead draws up the grants into a payout, downloads the file to pay from, and records what was paid.
 
-The app keeps records. It isn't connected to a checkout, so it neither changes the real settings nor pays out a grant. NOTES.md has the roles, the rules and the open questions.
+The app keeps records. It isn't connected to a checkout, so it doesn't change the real settings, and it moves no money. It takes a lead's word for what was paid, and can't undo a payment that's returned later. Nor can it call back a file, so cancelling a payout whose file has been sent could get its grants paid twice. NOTES.md has the roles, the rules and the open questions.
 
 ## Starting it
     ADMIN_EMAIL=you@example.com ADMIN_PASSWORD=a-long-password stet run --watch
@@ -26,6 +26,13 @@ For every mutation, and checked again as each change is saved (src/rules.stet):
 - A grant is for the complaint's own offer on its own total, and is final.
 - A complaint's history only grows. Each change to its status or its advert adds to it, in the name of whoever made the change. A new advert's entry has what was owed before and after. Which step an entry names is only tested.
 - No version of an advert or of the settings is rewritten, and a promotion that has complaints isn't deleted.
+- A new grant above $0.00 begins as due, and keeps its shopper and its amount. No other grant ever becomes due or enters a payout.
+- A payout takes only what's due, and each line is exactly the sum of its shopper's grants in it. Its lines never change, it ends only once, and it isn't deleted.
+- Only a lead or an admin draws up or ends a payout, in their own name, and never one that has a line for their own account.
+- A grant is only paid when its payout is settled without its line failing, and then it stays paid. A failed line or a cancelled payout makes it due again.
+
+For every mutation, though not checked again (src/payout_checks.stet):
+- Each of those grants is exactly one of due, in one open payout, or paid by one payout. So on the record, none is lost or paid twice.
 
 For every input:
 - A report is accepted just if its code is recorded, its date has come, it isn't a repeat and its shopper is under the daily limit. It's saved as it was sent. A shopper can withdraw just their own waiting reports (src/reports.stet).
@@ -33,6 +40,8 @@ For every input:
 - A revision adds one version, from the date that was asked for. Any day that it alters ended with just the value that the lead's form began from, and now ends with just the one that it sent. It's marked as taking over during its day just if it's a change whose date has come (src/revisions.stet).
 - The best advert of a day is one that was in force during it. Of those that the basket meets, it has the largest discount, and is the later on a tie. If the basket meets none, it's the day's last (src/best_advert.stet, share/history.stet).
 - A revised advert queues one mail for each complaint that's then waiting, and has become owed or is owed another amount. It queues none for any other (src/revisions.stet, src/rechecks.stet).
+- A lead's drawing up is accepted just if something is due that isn't theirs or a disabled account's, and it takes all of that. A lead's ending is accepted just if the payout is open, has no line for them, and has each line that they've ticked. It's saved as they sent it (src/payouts.stet).
+- Settling queues one mail for each paid line, with that line's amount and reports, and none for any other line. Nothing else queues such a mail (src/payouts.stet, src/payment_mail.stet).
 - A finding lists just the conditions that the basket failed, as advertised and as set up. Its causes are those that were met as advertised and failed as set up, once each. The cause is only unknown if the basket met both, and the settings have no say in whether it's owed (share/checking.stet, src/finding.stet).
 - A complaint is checked against the settings of its date. If they changed that day, it's checked against the last that were live that day and refuse it, so its cause is only unknown if none does (src/finding.stet).
 - An existing finding is the same whatever the settings become (src/independence.stet).
@@ -45,32 +54,41 @@ That shoppers learn nothing of the settings or the team's notes (src/independenc
 - Reporting, withdrawing, deciding and revising an advert copy none of them to a row that a shopper can read. Nor does recording a promotion, revising its settings or adding a note.
 - The mail about a decision or a new amount is for that complaint's shopper, and is made from the row that they may read (src/decisions.stet, src/rechecks.stet). The compiler checks that the code which sends it opens no private row.
 
+That shoppers see nothing else of a payout (src/independence.stet, src/reports.stet, src/payouts.stet):
+- A shopper's report says that payment is to come, or when it was paid, just as the record does. Nothing else about any payout makes a difference when they read or list their reports, not even a failure.
+- Drawing up or cancelling a payout changes nothing that those say.
+
 ## Where the proofs stop
 - They take Stet's store, its queue of mail and its sign-in on trust, and say nothing of timing or of a call that panics.
-- The rules are proved of this release's changes. Rows that an earlier release saved are checked at the first start instead, against `invariants` in src/rules.stet. That can't tell whether an older complaint copied the right day's settings.
+- The rules are proved of this release's changes. Rows that an earlier release saved are checked at the first start instead, against `invariants` in src/rules.stet. That can't tell whether an older complaint copied the right day's settings. The proofs about payouts begin from data that has none, as an earlier release's does.
 - The proofs about secrets and about mail cover the routes that are named above, so a new route needs its own.
-- The rules go by accounts, and can't tell that two belong to one person. So a lead with a second account can still get around the rules about who decides: they can report from it, revise the advert to suit, and grant themselves any amount. An agent with one can grant themselves up to $100.00 a complaint.
+- The rules go by accounts, and can't tell that two belong to one person. So a lead with a second account can still get around the rules about who decides: they can report from it, revise the advert to suit, and grant and pay themselves any amount. An agent with one can grant themselves up to $100.00 a complaint.
 - Nothing stops the team from typing the settings into a message or a promotion's name. Reports are numbered in order, so a shopper can tell how many others have been made.
 
 ## What's only tested
 - That only an admin sets a role. That rule is also checked on every change.
 - That the team's decisions and revisions are accepted when they should be.
 - That the ranking lists each setting once, its amounts, its recent counts and its ties, and the desk's totals. src/desk_model.tests compares most of these, and those decisions and revisions, with a plain model on generated histories.
-- That no other route shows a shopper the settings, a note or someone else's report. Those rows are private, and src/access.tests tries the routes as an outsider.
+- A payout's file: its cells, their order, that none can run as a formula, and that it's refused once the payout has ended. Also that a line has the right address and name, and that only leads can read a payout.
+- The Payouts screen's lists and totals, and the payouts in a complaint's history. The model covers the totals, the lines and the history too.
+- That no other route shows a shopper the settings, a note, a payout or someone else's report. Those rows are private, and src/access.tests tries the routes as an outsider.
 - How a typed code is tidied, which day it is in the shop, and which versions of an advert or of the settings were corrected and so were never in force. The claims use the same helpers as the code for those.
-- Whether a mismatch still has an effect, the desk's filters and its "Needs a lead" marks, the mail's words, its queueing, its order and its delivery, and all that the page shows.
+- Whether a mismatch still has an effect, the desk's filters and its marks for payment and "Needs a lead", the mail's words, its queueing, its order and its delivery, and all that the page shows.
 
 The desk and the ranking read every complaint, one at a time. With 50,000 that each had the longest comment, both took under 100 ms in a trial by hand. slow/full_desk.py tries every query with 32,000, and checks that correcting their offer mails each one. That correction takes a second and a half, or about three if it replaces mail that hasn't gone, and other saves wait meanwhile. Mail about decisions waits its turn behind those. People sends every account at once, and has only been tried with 2,500.
+
+The same script then grants all 32,000, to 1,600 shoppers. Listing what's due, drawing up, the file, cancelling and settling each take under a quarter of a second, and the 1,600 mails go out. The payout screens are sent all of their lines at once, and haven't been tried with more than that.
 
 ## The code
 - share/ has terms, baskets and the check itself, which both sides use.
 - src/ is the server. Start at state.stet, rules.stet and access.stet.
 - site/src/ is the page, with a file for each screen.
 
-The page uses Stet's data table, dialogs, menus, tabs and toasts. It leaves out three parts that might have fitted:
+The page uses Stet's data table, dialogs, menus, tabs and toasts. It leaves out these parts that might have fitted:
 - MultiSelect, since a shopper can see and tick all twelve kinds of goods at once.
 - diff_view, which compares texts. Here each difference is a condition that's stricter or looser.
 - Shortcuts, since a grant is final and shouldn't be one key away.
+- The data table's own row selection, since a payout's tick has to say that it means "Payment failed".
 
 ## Putting it online
 Stet's pages are experimental, and `stet doc KNOWN.pages` lists their known bugs.
