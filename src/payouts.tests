@@ -1,9 +1,11 @@
+import tasks
 import server/scenarios { anonymous, checkpoint, wait }
 import ./account { joined, signed_in }
 import ./fixtures {
   Cast, cancel, decide, draw_up, lines_of, on_desk, report_save20, revise_save20, save20,
   set_disabled, settle, three_grants,
 }
+import ./grant { PaymentStatus }
 import ./main { play }
 import ./payout_records
 import ./reports
@@ -190,5 +192,29 @@ test "nobody ends a payout that has a line for them, even by failing that line" 
     expect cancel(lee, 2) fails e and e.kind is :forbidden
     if is_settled { settle(admin, 2) } else { cancel(admin, 2) }
     expect on_desk(gus, :in_payout).is_empty()
+  })
+}
+
+// payment_mail.tests has a longer race, with a restart, which can't be tried in as many orders.
+test "a payout that's ended twice and drawn up again at once holds each grant once" with scenarios {
+  play(() => {
+    (Cast { lee, gus, .. }, admin) = (three_grants(), signed_in("admin"))
+    _ = draw_up(lee)
+    wait(1m)
+    simulate(only: [], () => {
+      (settling, cancelling, drawing) = tasks.all(
+        () => lee.post_call(Server.payouts.settle(1, "BANK-17", [])),
+        () => admin.post_call(Server.payouts.cancel(1, "The bank was shut.")),
+        () => admin.post_call(Server.payouts.draw_up()),
+      )
+      status: PaymentStatus = match (settling.status(), cancelling.status(), drawing.status()) {
+        (200, 400, 400) => :paid
+        (400, 200, 400) => :due
+        (400, 200, 200) => :in_payout
+        else => panic("no order of those calls gives these replies")
+      }
+
+      expect on_desk(gus, status) == [1001, 1002, 1003]
+    })
   })
 }
