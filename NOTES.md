@@ -3,7 +3,7 @@
 ## Open questions
 The brief and the tickets are silent on this. It says what the app does today.
 
-- **Should a lead be able to download a payout that has a line for them?** They can, as they can read it. Someone else has to have drawn it up, and someone else has to end it. The alternative is to refuse them the file too.
+- **Should an agent's "Grant all" have a limit on its total?** It has none. The $100.00 limit is on each complaint, as it is when they're granted one at a time, so an agent can grant thousands of dollars in one press. The alternative is to ask for a lead above some total.
 
 ## Who may see and do what
 Each role can do all that the ones above it can.
@@ -12,7 +12,7 @@ Each role can do all that the ones above it can.
 |-|-|
 | Visitor | Join or sign in. |
 | Shopper | Report a refused code, read their own reports, and withdraw one that's waiting. |
-| Agent | Read every complaint with the payouts that it was in, both records of every promotion and the ranking of mismatches. Grant a discount of up to $100.00, refuse one of any size that isn't owed, and leave notes for the team. Invite shoppers. Disable or enable anyone of a lower role, or withdraw their invitation. |
+| Agent | Read every complaint with the payouts that it was in, both records of every promotion and the ranking of mismatches. Grant a discount of up to $100.00, refuse one of any size that isn't owed, use "Grant all" on a mismatch, and leave notes for the team. Invite shoppers. Disable or enable anyone of a lower role, or withdraw their invitation. |
 | Lead | Record, rename or delete a promotion, and change or correct its advert and its settings. Grant more than $100.00, decide the complaint of someone else who wrote its advert, refuse a discount that's owed, and reopen a refusal. Read, draw up, download, settle and cancel payouts. |
 | Admin | Give out roles. The first one comes from the server's settings. |
 
@@ -29,13 +29,15 @@ Each role can do all that the ones above it can.
 10. Only a lead records promotions, and no version of an advert or of the settings is ever rewritten. A promotion can only be deleted while nobody has complained about it.
 11. Only an admin gives a role or takes one away.
 12. A complaint's history says who made each change to it, and is never rewritten. A revised advert adds what was owed before and after, for the shopper and the team to read. Revisions from before this rule have no amounts.
-13. No agent grants more than $100.00, whether it's owed or not.
+13. No agent grants more than $100.00 on a complaint, whether it's owed or not.
 14. No agent grants or refuses a complaint from someone who has ever recorded, changed or corrected its promotion's advert, before or after reporting. Earlier grants stand.
 15. What a waiting shopper is owed never changes without their being told.
 16. Every grant above $0.00 that was made since payouts began is exactly one of due, in one open payout, or paid, for the amount that was granted. Once paid it stays paid, and is never in another payout. No other grant ever enters a payout.
 17. A payout has one line for each shopper in it, which is exactly the sum of their grants in it. Its lines never change, it's ended only once, and it's never deleted.
 18. Only a lead draws up or ends a payout, and nobody draws up or ends one that has a line for them.
 19. A shopper is shown that a payment is to come, and then when it was paid. They see nothing else of a payout, not even a failure.
+20. "Grant all" grants exactly what its confirmation showed, or nothing.
+21. "Grant all" only grants complaints that are waiting, are owed, and count against that row's setting.
 
 ## Other rules
 - Dates are on the shop's calendar. A promotion's first and last days both count, and so does a total of exactly the minimum.
@@ -55,17 +57,27 @@ Each role can do all that the ones above it can.
 - A lead who refuses what's owed has to give a reason, and it stays marked as owed.
 - An agent who opens a complaint that needs a lead is told why. The desk marks the waiting complaints that only a lead can grant, owed or not, and can list just those. Shoppers see none of this.
 - A report can't be for a date to come. A shopper can't repeat a code, date and total unless they've withdrawn the earlier report, and can make 20 reports in 24 hours. So one who was refused needs a lead to reopen their report.
+- A shopper's list of reports shows each one's number.
 - The ranking counts an owed complaint against each setting that refused it, unless it has been withdrawn. A setting keeps its count after it's fixed.
 - A shopper is emailed each time that someone grants, refuses or reopens their complaint by hand.
 - They also get one mail when a revised advert makes their complaint owed, or changes the amount that it's owed, if it's then waiting. That includes a refusal that the revision reopens. The mail gives the new amount.
 - No mail says who acted. A mail about a decision or an amount that hasn't gone yet is dropped when there's a later one about the same complaint.
+
+## Grant all
+- A mismatch's row has the button while any complaint that counts against it is waiting, even if the setting has been fixed.
+- It passes over a complaint whose shopper has another waiting or granted one with the same code and date, whether or not that other one is owed or counts against any setting.
+- It also passes over any that this person couldn't grant alone, by rules 7, 13 and 14: their own, and for an agent, one of more than $100.00 or from someone who wrote the advert. So an agent and a lead may be shown different figures.
+- The confirmation gives the number and the total, or says that there's nothing to grant. Its figures stay as they were when it opened. A complaint that arrives or comes to qualify after that isn't included, and doesn't stop the rest.
+- If one that it covers no longer qualifies, or is owed another amount, nothing is granted. The confirmation then shows new figures, for all that qualify by then, and keeps the message.
+- Each is an ordinary grant, in the name of whoever confirmed, with the one optional message and its own history entry and mail. Nothing marks it as one of many.
+- Afterwards the screen says how many were granted, for how much, and how many of that row's complaints were still waiting then, with a link to those.
 
 ## Payouts
 - A grant from before payouts began is paid by hand, and the desk says so. A grant of $0.00 needs no payment, and has no mark. Neither one's report says anything of payment. A complaint that was waiting then, and is granted now, is due like any other.
 - Due, in open payouts, paid and paid by hand add up to the desk's "Granted so far".
 - A payout takes everything that's due, but for the grants of whoever draws it up and of disabled accounts. Those stay due, and the screen says why. If nothing else is due, it's refused. Payouts are numbered from 1, and several may be open.
 - A line keeps the name and the address that its shopper had when it was drawn up. Disabling them afterwards changes nothing: the line can be paid, and they're mailed.
-- Only an open payout can be downloaded. Its CSV has the columns `payout,email,name,amount,reports`, in order of address, with amounts like `1234.50` and report numbers ascending. Cells may be in quotes, and a name loses any spaces at its ends. A name or an address that a spreadsheet would run or change, such as `=SUM(1,2)` or `007`, gets a `'` before it.
+- Only an open payout can be downloaded, by any lead, even one who has a line in it. Its CSV has the columns `payout,email,name,amount,reports`, in order of address, with amounts like `1234.50` and report numbers ascending. Cells may be in quotes, and a name loses any spaces at its ends. A name or an address that a spreadsheet would run or change, such as `=SUM(1,2)` or `007`, gets a `'` before it.
 - Settling takes a reference of 1 to 80 characters that isn't blank. The grants of the lines that are ticked as failed are due again, even if that's all of them, and the rest are paid. The ticks are only saved by settling. A grant counts as paid at the moment that its payout was settled.
 - Cancelling takes a reason that isn't blank, after a warning that a file which has been sent could be paid twice. All of its grants are due again.
 - A complaint's history shows agents each payout's number, who acted and the result, but not the reference or the reason.
