@@ -116,7 +116,7 @@ test "a shopper who is owed sees the advertised terms and no settings" with scen
     expect tab.count(css(".checklist .failed")) == 0 and not tab.screen().contains("$50")
 
     tab.click("Your reports")
-    expect tab.texts(css(".reports small")) == ["$47.50 basket on Feb 25, 2027"]
+    expect tab.texts(css(".reports small")) == ["#1001 · $47.50 basket on Feb 25, 2027"]
     expect tab.is_visible("Owed $9.50") and tab.value("Discount code") == ""
   })
 }
