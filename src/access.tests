@@ -206,6 +206,7 @@ fn set_up_users(name: Str) -> Customer {
       "/_calls/people/*", "/_calls/promotions/*", "/_calls/cases/*", "/_calls/decisions/*",
       "/_calls/mismatches/*", "/_calls/notes/*", "/_calls/queue/*", "/_calls/revisions/*",
       "/_calls/versions/*", "/_calls/payouts/*", "/_calls/payout_records/*",
+      "/_calls/bulk_grants/*",
     ],
     refused: [(signed_out, "/_calls/account/me"), (clerk, not_for_agents)],
     leavers: [(leaver, admin.new_call(Server.people.set_disabled(leaver_id, true)))],

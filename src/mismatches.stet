@@ -133,6 +133,15 @@ fn tally_causes(db: State, team: Team, numbers: [Int], now: Moment) -> Map<Text,
   tallies
 }
 
+// The waiting complaints that count against that setting. The oldest comes first.
+pub fn waiting_on(db: State, team: Team, code: Str, condition: Condition) -> List<Int> {
+  access.numbers_about(db, team, code).filter(number => {
+    file = access.case_file(db, team, number)
+    found = file.finding()
+    file.complaint.status is :waiting and found.verdict is :wrong_settings and found.causes.has(condition)
+  })
+}
+
 spec fn count_against(db: State, code: Str, condition: Condition) -> Int {
   db.complaints
     .all_with_key(it => it.code, code)

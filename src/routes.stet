@@ -4,6 +4,7 @@ import server/backend
 import server/http
 import ./account
 import ./account_mail
+import ./bulk_grants
 import ./cases
 import ./decision_mail
 import ./decisions
@@ -31,6 +32,7 @@ pub fn config() -> http.Config {
 // A file's add_routes serves its queries and mutations.
 pub fn add(edit router: backend.Router) {
   account.add_routes(edit router)
+  bulk_grants.add_routes(edit router)
   cases.add_routes(edit router)
   decisions.add_routes(edit router)
   mismatches.add_routes(edit router)
