@@ -1,14 +1,17 @@
-import server/scenarios { TestClient, anonymous }
+import calls { Edit }
+import tasks
+import server/scenarios { Checkpoint, anonymous, checkpoint, kill, start, TestClient, wait }
 import ../share/advert { Advert, Percent }
 import ../share/basket { Total }
 import ../share/terms { Terms }
 import ./account { joined, signed_in }
+import ./cases
 import ./complaint { Status }
 import ./fixtures {
-  Cast, add_promotion, day, decide, report_of, report_save20, revise_save20, save20, toys,
+  Cast, add_promotion, day, decide, on_desk, report_of, report_save20, revise_save20, save20, toys,
 }
 import ./main { play }
-import ./people { invited }
+import ./people { id_of, invited }
 import ./promotions { NewPromotion }
 import ./reports
 import ./revisions
@@ -50,6 +53,18 @@ fn batch_for(agent: TestClient, condition: Condition = :minimum) -> Batch {
 fn covered(agent: TestClient, condition: Condition = :minimum) -> List<Text> {
   batch_for(agent, condition: condition).amounts.map((number, amount) => "{number} {amount}")
 }
+
+fn confirm(agent: TestClient, shown: Batch, message: Str = "") -> Granted {
+  agent.send(Server.bulk_grants.grant(Seen.of(shown), message))
+}
+
+// The first line of each mail that they've been sent since then.
+fn mails(since: Checkpoint, name: Str) -> List<Text> {
+  wait(10s)
+  since.outgoing_calls("MAIL {name}@example.com").map(it => Text(it.body.lines()[0]))
+}
+
+const granted_mail = "We've granted your SAVE20 discount."
 
 // ## What a confirmation covers
 
@@ -103,10 +118,139 @@ test "a batch leaves out what that person couldn't grant by itself" with scenari
   })
 }
 
-test "only the team gets a confirmation's figures" with scenarios {
+// ## Confirming
+
+test "a grant in a batch is just like one that's made alone, even across a crash" with scenarios {
   play(() => {
-    ann = five_reports().ann
-    expect ann.post_call(Server.bulk_grants.batch("SAVE20", :minimum)).status() == 403
-    expect anonymous().post_call(Server.bulk_grants.batch("SAVE20", :minimum)).status() == 401
+    Cast { gus, ann, .. } = five_reports()
+    (alone, since) = (books(ann, 45, on: yesterday), checkpoint())
+    decide(gus, alone, :grant, message: "Sorry.")
+    expect mails(since, "ann") == [granted_mail]
+    expect confirm(gus, batch_for(gus), message: "Sorry.")
+      == Granted { complaints: 2, total: 18.20, waiting: 0 }
+    kill()
+    start([])
+    wait(1m)
+    for number in [1001, alone] {
+      case = gus.send(Server.cases.one(number))
+      expect case.amount_granted == 9 and case.standing.status is :granted
+      expect case.events.map(it => "{it.step.name} {it.author} {it.message}")
+        == ["granted gus Sorry."]
+      expect ann.send(Server.reports.one(number)).payment == :to_come
+    }
+
+    expect on_desk(gus, :due) == [1001, 1002, alone]
+    expect mails(since, "ann") == [granted_mail, granted_mail]
+      and mails(since, "bo") == [granted_mail]
+  })
+}
+
+type Upset = granted | refused | withdrawn | repeated | owed_less | owed_more | no_longer_lead
+
+test "nothing is granted if one that's covered no longer qualifies or is owed another amount"
+    with scenarios {
+  upset = each(Upset.all)
+  play(() => {
+    (Cast { lee, gus, bo, .. }, admin) = (five_reports(), signed_in("admin"))
+    _ = report_save20(admin, 41, on: yesterday)
+    shown = batch_for(lee)
+    match upset {
+      :granted => decide(gus, 1002, :grant)
+      :refused => decide(admin, 1002, :refuse, message: "We can't find this order.")
+      :withdrawn => bo.send(Server.reports.withdraw(1002))
+      :repeated => _ = books(bo, 99)
+      :owed_less => revise_save20(admin, :correction_of(none), advert(), advert(percent: 10))
+      :owed_more => revise_save20(admin, :correction_of(none), advert(), advert(percent: 30))
+      :no_longer_lead => admin.send(Server.people.set_role(id_of(admin, "lee"), :agent))
+    }
+
+    wait(10s)
+    since = checkpoint()
+    expect confirm(signed_in("lee"), shown) fails e and e.code == "changed_elsewhere"
+    expect on_desk(gus, :due) == if upset is :granted { [1002] } else { [] }
+    expect mails(since, "ann").is_empty()
+  })
+}
+
+test "a complaint that's reopened after the confirmation opens is left, and stops nothing"
+    with scenarios {
+  play(() => {
+    Cast { lee, gus, .. } = five_reports()
+    decide(lee, 1001, :refuse, message: "We can't find this order.")
+    shown = batch_for(gus)
+    decide(lee, 1001, :reopen)
+    expect confirm(gus, shown) == Granted { complaints: 1, total: 9.20, waiting: 1 }
+    expect on_desk(gus, :due) == [1002]
+  })
+}
+
+test "a made-up batch grants nothing" with scenarios {
+  play(() => {
+    Cast { gus, .. } = five_reports()
+    (shown, own) = (batch_for(gus), books(gus, 45))
+
+    // These are another row's, not owed, unexplained, his own, unknown, and for the wrong amount.
+    extras: [(Int, Amount)] = [(1003, 12), (1004, 6), (1005, 14), (own, 9), (77, 9), (1001, 9.01)]
+    for (number, amount) in extras {
+      var forged = copy shown
+      forged.amounts[number] = amount
+      expect confirm(gus, forged) fails e and e.code == "changed_elsewhere"
+    }
+
+    // The count and the total are right here.
+    var swapped = copy shown
+    swapped.amounts[1001] = 9.20
+    swapped.amounts[1002] = 9
+    expect confirm(gus, swapped) fails e and e.code == "changed_elsewhere"
+    expect confirm(gus, batch_for(gus, condition: :last_day)) fails e
+      and e.message == "There's nothing to grant."
+    expect on_desk(gus, :due).is_empty()
+  })
+}
+
+test "a batch may have a grant of nothing, or come to more than any one amount" with scenarios {
+  play(() => {
+    Cast { lee, ann, .. } = five_reports()
+    var generous = advert()
+    generous.terms.minimum = 0
+    revise_save20(lee, :correction_of(none), advert(), generous)
+    tiny = report_save20(ann, 0.01, on: yesterday)
+    for date in 10..16 { _ = report_save20(ann, 1_000_000, on: "2027-02-{date}") }
+    expect confirm(lee, batch_for(lee, condition: :goods(:toys)))
+      == Granted { complaints: 9, total: 1_200_021.20, waiting: 0 }
+    expect ann.send(Server.reports.one(tiny)).status is :granted
+    expect not on_desk(lee, :due).has(tiny)
+  })
+}
+
+test "of two overlapping batches that are confirmed at once, just one takes effect" with scenarios {
+  play(() => {
+    Cast { lee, gus, .. } = five_reports()
+    (by_minimum, by_toys) = (batch_for(gus), batch_for(lee, condition: :goods(:toys)))
+    wait(1m)
+    simulate(only: [], () => {
+      since = checkpoint()
+      (first, second) = tasks.all(
+        () => gus.post_call(Server.bulk_grants.grant(Seen.of(by_minimum), "")),
+        () => lee.post_call(Server.bulk_grants.grant(Seen.of(by_toys), "")),
+      )
+      expect [first.status(), second.status()].sorted() == [200, 400]
+      expect on_desk(gus, :due) == if first.status() == 200 { [1001, 1002] } else { [1002, 1003] }
+      expect gus.send(Server.cases.one(1002)).events.size == 1
+      expect mails(since, "bo") == [granted_mail]
+    })
+  })
+}
+
+test "only the team gets a confirmation's figures, or confirms one" with scenarios {
+  play(() => {
+    Cast { gus, ann, .. } = five_reports()
+    seen = Seen.of(batch_for(gus))
+    for (outsider, status) in [(ann, 403), (anonymous(), 401)] {
+      expect outsider.post_call(Server.bulk_grants.batch("SAVE20", :minimum)).status() == status
+      expect outsider.post_call(Server.bulk_grants.grant(seen, "")).status() == status
+    }
+
+    expect on_desk(gus, :due).is_empty()
   })
 }

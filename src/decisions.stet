@@ -5,6 +5,7 @@ import server/backend { Tx, User }
 import server/private_rows { Private }
 import ../share/terms { Amount }
 import ./access
+import ./access { CaseFile }
 import ./complaint { Comment, Complaint, Event, Status, Step }
 import ./decision_mail
 import ./decision_mail { Notice }
@@ -68,7 +69,7 @@ export mutation decide(
 
   (team, number) = (access.team(user), seen.value.number)
   file = access.case_file(db, team, number)
-  var saved = copy file.complaint
+  saved = file.complaint
   seen.check_unchanged(standing(number, saved), message: changed_to(saved.status))
   promotion = access.promotion(db, team, saved.report.code)
   if access.obstacle(team, file, promotion, decision) is some(reason) {
@@ -83,14 +84,22 @@ export mutation decide(
     )
   }
 
-  saved.record(Event { step: step_for(decision), author_id: tx.user_id, message, at: tx.now })
-  decision_mail.announce(edit tx, decision_mail.notice_of(file.shopper_id, number, saved))
-  if decision is :grant and saved.amount_granted > 0 {
+  event = Event { step: step_for(decision), author_id: tx.user_id, message, at: tx.now }
+  decision_mail.announce(edit tx, save(edit db, file, event))
+}
+
+// Saves a decision that access.obstacle allows, and returns the mail to send about it.
+pub fn save(edit db: State, file: CaseFile, event: Event) -> Notice {
+  var saved = copy file.complaint
+  saved.record(event)
+  if event.step is :granted and saved.amount_granted > 0 {
     due = Grant { shopper_id: file.shopper_id, amount: saved.amount_granted }
-    db.grants.insert(number, state.for_team(due))
+    db.grants.insert(file.number, state.for_team(due))
   }
 
-  db.complaints.put(number, Private(file.shopper_id, saved))
+  notice = decision_mail.notice_of(file.shopper_id, file.number, saved)
+  db.complaints.put(file.number, Private(file.shopper_id, saved))
+  notice
 }
 
 spec fn is_notice_of(db: State, number: Int, notice: Notice) -> Bool {

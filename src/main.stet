@@ -13,6 +13,7 @@ import server/http
 import server/private_rows
 import server/saved_state
 import ./access
+import ./bulk_grants
 import ./decision_mail
 import ./decisions
 import ./independence        // so that its claims are proved
@@ -35,7 +36,7 @@ claim never uses private_rows.read_as except [
 ]
 
 // Each of these claims who its mail goes to, and what it's made from.
-claim never uses decision_mail.announce except [decisions.decide, revisions.revise_advert]
+claim never uses decision_mail.announce except [bulk_grants.grant, decisions.decide, revisions.revise_advert]
 claim never uses payment_mail.announce except [payouts.settle]
 
 fn main() {

@@ -32,7 +32,6 @@ pub fn config() -> http.Config {
 // A file's add_routes serves its queries and mutations.
 pub fn add(edit router: backend.Router) {
   account.add_routes(edit router)
-  bulk_grants.add_routes(edit router)
   cases.add_routes(edit router)
   decisions.add_routes(edit router)
   mismatches.add_routes(edit router)
@@ -45,9 +44,11 @@ pub fn add(edit router: backend.Router) {
   versions.add_routes(edit router)
 
   // Revising an advert saves each of its complaints again, and may queue a mail for each, however
-  // many there are. A payout likewise takes all that's due. Only a lead gets that far.
+  // many there are. A payout likewise takes all that's due, and "Grant all" a whole mismatch. Only
+  // the team gets that far.
   roomy = http.Options { memory: system.no_limit, cpu: 60s }
   router.with(roomy, group => {
+    bulk_grants.add_routes(edit group)
     payout_records.add_routes(edit group)
     payouts.add_routes(edit group)
     revisions.add_routes(edit group)
