@@ -115,9 +115,11 @@ section > .timeline { margin-block: 1rem }
 /* Mismatches */
 .setting { color: inherit; text-decoration: none }
 .setting:hover { text-decoration: underline }
-.bar { display: inline-grid; grid-template-columns: 6rem minmax(3ch, auto); gap: .6rem; align-items: center; font-weight: 600 }
+.bar { display: inline-grid; grid-template-columns: 4rem minmax(3ch, auto); gap: .6rem; align-items: center; font-weight: 600 }
 .bar > span { height: .6rem; border-radius: 999px; background: var(--secondary) }
 .bar > span > span { display: block; min-width: .6rem; height: 100%; border-radius: inherit; background: var(--chart-1) }
+.grant-all p { margin: 0 }
+.grant-all .figures { font-size: 1.1rem; font-weight: 600 }
 
 /* Payouts */
 .left-out { display: block; font-weight: 400 }

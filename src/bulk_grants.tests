@@ -1,5 +1,7 @@
 import calls { Edit }
 import tasks
+import test_tabs { BrowserTab, css }
+import extra/data_table { Query }
 import server/scenarios { Checkpoint, anonymous, checkpoint, kill, start, TestClient, wait }
 import ../share/advert { Advert, Percent }
 import ../share/basket { Total }
@@ -8,11 +10,14 @@ import ./account { joined, signed_in }
 import ./cases
 import ./complaint { Status }
 import ./fixtures {
-  Cast, add_promotion, day, decide, on_desk, report_of, report_save20, revise_save20, save20, toys,
+  Cast, add_promotion, day, decide, draw_up, lines_of, on_desk, table_rows, report_of,
+  report_save20, revise_save20, save20, toys,
 }
 import ./main { play }
+import ./payout_records
 import ./people { id_of, invited }
 import ./promotions { NewPromotion }
+import ./queue
 import ./reports
 import ./revisions
 
@@ -252,5 +257,183 @@ test "only the team gets a confirmation's figures, or confirms one" with scenari
     }
 
     expect on_desk(gus, :due).is_empty()
+  })
+}
+
+// ## The screen
+
+const for_minimum = "Grant all for SAVE20 Minimum spend"
+const for_toys = "Grant all for SAVE20 Toys"
+
+fn figures(tab: BrowserTab) -> Text { tab.texts(css("dialog .figures")).join("|") }
+fn outcome(tab: BrowserTab) -> Text { tab.texts(css(".outcome")).join("|") }
+
+fn waiting(agent: TestClient) -> List<Int> {
+  agent.send(Server.queue.list(:waiting, Query {})).page.rows.map(row => row.number)
+}
+
+test "an agent grants a row's complaints, after going back once" with scenarios, test_tabs {
+  play(() => {
+    Cast { lee, gus, ann, bo, .. } = five_reports()
+    (tab, since) = (gus.open_tab("/mismatches"), checkpoint())
+    tab.click(for_minimum)
+    expect figures(tab) == "This grants 2 complaints, for $18.20 in all."
+    tab.click("Go back")
+    expect waiting(gus).size == 5 and figures(tab) == "" and outcome(tab) == ""
+
+    tab.click(for_minimum)
+    tab.type("Message to the shoppers", "Sorry about that.")
+    tab.click("Yes, grant $18.20")
+    expect outcome(tab)
+      == "Granted 2 complaints about SAVE20 Minimum spend, for $18.20 in all. None still wait."
+    expect table_rows(tab, within: ".ranked") == [
+      "SAVE20 Toys | Allowed | Excluded | 2 | 2 | $21.20 | Too strict | Grant all",
+      "SAVE20 Minimum spend | $40.00 | $50.00 | 2 | 2 | $18.20 | Too strict | ",
+    ]
+
+    cases = [1001, 1002].map(number => gus.send(Server.cases.one(number)))
+    expect cases.map(it => "{it.amount_granted}") == ["9.00", "9.20"]
+    for case in cases {
+      expect case.events.map(it => "{it.author}: {it.message}") == ["gus: Sorry about that."]
+    }
+
+    expect mails(since, "ann") == [granted_mail] and mails(since, "bo") == [granted_mail]
+    expect lee.send(Server.payout_records.overview()).totals.due == 18.20
+    expect waiting(gus) == [1003, 1004, 1005]
+    expect bo.open_tab("/reports/1002").is_visible("Sorry about that.")
+    expect ann.open_tab("/reports").texts(css(".reports small"))
+      == ["#1001 · $45.00 basket on Mar 1, 2027", "Payment is to come"]
+  })
+}
+
+test "a complaint on two rows is granted and paid once" with scenarios, test_tabs {
+  play(() => {
+    lee = five_reports().lee
+    tab = lee.open_tab("/mismatches")
+    tab.click(for_toys)
+    expect figures(tab) == "This grants 2 complaints, for $21.20 in all."
+    tab.type("Message to the shoppers", "Sorry about the toys.")
+    tab.click("Yes, grant $21.20")
+    tab.click(for_minimum)
+    expect figures(tab) == "This grants 1 complaint, for $9.00 in all."
+    tab.click("Yes, grant $9.00")
+    expect lee.send(Server.cases.one(1001)).events.map(it => copy it.message) == [""]
+    expect lines_of(lee, draw_up(lee)) == ["ann 9.00 1001", "bo 9.20 1002", "cy 12.00 1003"]
+    expect lee.send(Server.payout_records.one(1)).amount == 30.20
+  })
+}
+
+test "a row has its button just while one waits, even once it's fixed" with scenarios, test_tabs {
+  play(() => {
+    Cast { lee, bo, .. } = five_reports()
+    decide(lee, 1001, :refuse, message: "We can't find this order.")
+    bo.send(Server.reports.withdraw(1002))
+    tab = lee.open_tab("/mismatches")
+    expect tab.is_visible(for_toys) and not tab.is_visible(for_minimum)
+
+    decide(lee, 1001, :reopen)
+    fix = Edit.of(set_up(), set_up(minimum: 40))
+    _ = lee.send(Server.revisions.revise_settings("SAVE20", :change_from(day("2027-03-01")), fix))
+    tab.reload()
+    expect table_rows(tab, within: ".ranked")[1]
+      == "SAVE20 Minimum spend | $40.00 | $50.00 | 1 | 1 | $9.00 | Fixed | Grant all"
+    tab.click(for_minimum)
+    tab.click("Yes, grant $9.00")
+    expect on_desk(lee, :due) == [1001]
+  })
+}
+
+test "possible repeats are left waiting, and linked to" with scenarios, test_tabs {
+  play(() => {
+    Cast { gus, ann, bo, .. } = five_reports()
+    expect books(ann, 45.01) == 1006 and books(bo, 48, on: yesterday) == 1007
+    tab = gus.open_tab("/mismatches")
+    tab.click(for_minimum)
+    tab.click("Yes, grant $18.80")
+    expect on_desk(gus, :due) == [1002, 1007]
+    expect outcome(tab)
+      == "Granted 2 complaints about SAVE20 Minimum spend, for $18.80 in all. 2 still wait."
+    expect tab.is_focused(css(".outcome"))
+    tab.click("2 still wait")
+    expect tab.texts(css("tbody .row-link")) == ["#1001", "#1006"]
+
+    tab.back()
+    tab.click(for_minimum)
+    expect figures(tab) == "There's nothing to grant."
+    expect tab.texts(css("dialog button")) == ["Go back"]
+  })
+}
+
+test "a complaint that arrives after the confirmation opens isn't included"
+    with scenarios, test_tabs {
+  play(() => {
+    Cast { gus, cy, .. } = five_reports()
+    tab = gus.open_tab("/mismatches")
+    tab.click(for_minimum)
+    _ = books(cy, 41, on: yesterday)
+    wait(1m)
+    expect figures(tab) == "This grants 2 complaints, for $18.20 in all."
+    tab.click("Yes, grant $18.20")
+    expect on_desk(gus, :due) == [1001, 1002]
+    tab.click("1 still waits")
+    expect tab.texts(css("tbody .row-link")) == ["#1006"]
+  })
+}
+
+test "a corrected offer stops the grant, and shows the new figures" with scenarios, test_tabs {
+  play(() => {
+    Cast { lee, gus, .. } = five_reports()
+    tab = gus.open_tab("/mismatches")
+    tab.click(for_minimum)
+    tab.type("Message to the shoppers", "Sorry.")
+    revise_save20(lee, :correction_of(none), advert(), advert(percent: 10))
+    wait(1m)
+
+    // The second click mustn't confirm figures that he hasn't read.
+    tab.double_click("Yes, grant $18.20")
+    expect on_desk(gus, :due).is_empty() and tab.screen().contains("nothing was granted")
+    expect figures(tab) == "This grants 2 complaints, for $9.10 in all."
+
+    tab.click("Yes, grant $9.10")
+    cases = [1001, 1002].map(number => gus.send(Server.cases.one(number)))
+    expect cases.map(it => "{it.amount_granted} {it.events[1].message}")
+      == ["4.50 Sorry.", "4.60 Sorry."]
+  })
+}
+
+test "a confirmation stays open when someone else grants all that it covers"
+    with scenarios, test_tabs {
+  play(() => {
+    Cast { lee, gus, .. } = five_reports()
+    tab = gus.open_tab("/mismatches")
+    tab.click(for_minimum)
+    _ = confirm(lee, batch_for(lee))
+    wait(1m)
+    tab.click("Yes, grant $18.20")
+    expect tab.screen().contains("nothing was granted") and outcome(tab) == ""
+    expect figures(tab) == "There's nothing to grant."
+  })
+}
+
+test "a lost reply doesn't hide what was granted" with scenarios, test_tabs {
+  play(() => {
+    tab = five_reports().gus.open_tab("/mismatches")
+    tab.click(for_minimum)
+    tab.set_network(:lost_reply(1))
+    tab.click("Yes, grant $18.20")
+    wait(1m)
+    expect outcome(tab).starts_with("Granted 2 complaints")
+  })
+}
+
+test "a message that's left in one row's confirmation isn't put in another's"
+    with scenarios, test_tabs {
+  play(() => {
+    tab = five_reports().gus.open_tab("/mismatches")
+    tab.click(for_toys)
+    tab.type("Message to the shoppers", "Sorry about the toys.")
+    tab.reload()
+    tab.click(for_minimum)
+    expect tab.value("Message to the shoppers") == ""
   })
 }

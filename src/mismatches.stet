@@ -22,6 +22,7 @@ pub data Mismatch {
   settings: Terms,
   effect: Effect,
   complaints: Int = 0,
+  waiting: Int = 0,
   recent: Int = 0,
   discounts: Money = 0,
 }
@@ -92,7 +93,13 @@ spec fn is_ranked_if_due(ranked: [Mismatch], db: State, code: Str, condition: Co
 }
 
 // What the complaints that one setting caused add up to. `latest` is the number of the last.
-data Tally { complaints: Int = 0, recent: Int = 0, discounts: Money = 0, latest: Int }
+data Tally {
+  complaints: Int = 0,
+  waiting: Int = 0,
+  recent: Int = 0,
+  discounts: Money = 0,
+  latest: Int,
+}
 
 // There's a tally for each condition that caused any of these complaints, by its id. A basket that
 // missed the advert would have been refused anyway, so it blames none.
@@ -124,6 +131,7 @@ fn tally_causes(db: State, team: Team, numbers: [Int], now: Moment) -> Map<Text,
 
       edit tally = tallies.get_or_insert(cause.id(), Tally { latest: number })
       tally.complaints += 1
+      if file.complaint.status is :waiting { tally.waiting += 1 }
       if now - file.complaint.report.at < recent_time { tally.recent += 1 }
       tally.discounts += file.complaint.discount()
       tally.latest = number
@@ -138,7 +146,9 @@ pub fn waiting_on(db: State, team: Team, code: Str, condition: Condition) -> Lis
   access.numbers_about(db, team, code).filter(number => {
     file = access.case_file(db, team, number)
     found = file.finding()
-    file.complaint.status is :waiting and found.verdict is :wrong_settings and found.causes.has(condition)
+    file.complaint.status is :waiting
+      and found.verdict is :wrong_settings
+      and found.causes.has(condition)
   })
 }
 
@@ -200,6 +210,7 @@ fn with_complaints(take current: Mismatch, tally: Tally, latest: CaseFile) -> Mi
   }
 
   mismatch.complaints = tally.complaints
+  mismatch.waiting = tally.waiting
   mismatch.recent = tally.recent
   mismatch.discounts = tally.discounts
   mismatch

@@ -55,8 +55,8 @@ test "settings are ranked by their complaints, and each links to them" with scen
     complain(joined("ann"))
     tab = lee.open_tab("/mismatches")
     expect table_rows(tab, within: ".ranked") == [
-      "SPRING20 Shoes | Allowed | Excluded | 3 | 3 | $43.00 | Too strict",
-      "SPRING20 Minimum spend | $40.00 | $50.00 | 2 | 2 | $17.40 | Too strict",
+      "SPRING20 Shoes | Allowed | Excluded | 3 | 3 | $43.00 | Too strict | Grant all",
+      "SPRING20 Minimum spend | $40.00 | $50.00 | 2 | 2 | $17.40 | Too strict | Grant all",
     ]
     expect tab.attribute(css(".ranked tbody tr:nth-child(2) .bar span span"), "style")
         ?.contains("66%")
@@ -112,8 +112,8 @@ test "a fixed setting keeps its count, and shows what it used to be" with scenar
     wait(8 * 24h)
     _ = joined("bo").send(Server.reports.add(report_of(toys(40))))
     expect table_rows(signed_in("lee").open_tab("/mismatches"), within: ".ranked") == [
-      "SPRING20 Shoes | Allowed | Excluded | 3 | 0 | $43.00 | Fixed",
-      "SPRING20 Minimum spend | $40.00 | $50.00 | 3 | 1 | $25.40 | Fixed",
+      "SPRING20 Shoes | Allowed | Excluded | 3 | 0 | $43.00 | Fixed | Grant all",
+      "SPRING20 Minimum spend | $40.00 | $50.00 | 3 | 1 | $25.40 | Fixed | Grant all",
     ]
   })
 }

@@ -1,20 +1,35 @@
 // The settings that differ from their adverts, ranked by the complaints that they've caused.
 import fields
 import extra/data_table
+import ../../share/checking { Condition }
 import ../../share/terms { Money }
+import ../../src/bulk_grants { Batch, Granted }
 import ../../src/complaint { Status }
 import ../../src/mismatches { Effect, Mismatch }
+import ./grant_all { GrantAllDialog }
 import ./shell { Shell }
 import ./wording
 
 view MismatchesScreen() at "/mismatches" in Shell {
   live ranking = await Server.mismatches.ranking()
 
+  // These outlast the row's button, which goes once nothing is waiting.
+  var confirming: Batch? = none
+  var outcome: Outcome? = none
+
+  action ask_about(row: MismatchRow) {
+    restart if running
+
+    @confirming = await Server.bulk_grants.batch(row.code, row.condition)
+    @outcome = none
+  }
+
   <title>"Mismatches"</title>
   <hgroup>
     <h1>"Mismatches"</h1>
     <p>"Where the checkout doesn't do what we advertised."</p>
   </hgroup>
+  if @outcome is some(outcome) { <OutcomeAlert outcome={outcome}/> }
   <section class="ranked">
     <hgroup>
       <h2>"Causing the most complaints"</h2>
@@ -27,6 +42,7 @@ view MismatchesScreen() at "/mismatches" in Shell {
       has_complaints={true}
       label="Ranked mismatches"
       empty="No setting has caused a complaint."
+      on.grant_all={ask_about(value)}
     />
   </section>
   <section class="unreported">
@@ -41,15 +57,53 @@ view MismatchesScreen() at "/mismatches" in Shell {
       empty="There are no others."
     />
   </section>
+  if @confirming is some(batch) {
+    <GrantAllDialog
+      first={batch}
+      on.granted={
+        @outcome = Outcome { code: batch.code, condition: batch.condition, granted: value }
+        @confirming = none
+      }
+      on.close={@confirming = none}
+    />
+  }
+}
+
+data Outcome { code: Text, condition: Condition, granted: Granted }
+
+view OutcomeAlert(outcome: Outcome) {
+  live granted = outcome.granted
+  live count = @granted.complaints.with_noun("complaint", "complaints")
+
+  // The focus brings this into view, since its row may be far down the screen.
+  <p class="alert success outcome" role="status" tabindex="-1" autofocus>
+    <span>
+      "Granted {@count} about {wording.setting(outcome.code, outcome.condition)}, for {wording.money(@granted.total)} in all. "
+      if @granted.waiting == 0 {
+        "None still wait."
+      } else {
+        <a href="/complaints?tab=waiting&filter={filter_for(outcome.code, outcome.condition)}">
+          {@granted.waiting.with_noun("still waits", "still wait")}
+        </a>
+        "."
+      }
+    </span>
+  </p>
+}
+
+// Narrows the desk to the owed complaints that this setting refused.
+fn filter_for(code: Str, condition: Condition) -> Text {
+  "code:{code},verdict:wrong_settings,reasons:{condition.id()}"
 }
 
 pub data MismatchRow {
   code: Text,
-  condition_id: Text,
+  condition: Condition,
   setting: Text,
   advertised: Text,
   set_up: Text,
   complaints: Int,
+  waiting: Int,
   recent: Int,
   discounts: Money,
   effect: Effect,
@@ -60,11 +114,12 @@ pub MismatchRow is fields.Fields
 fn row_for(mismatch: Mismatch) -> MismatchRow {
   MismatchRow {
     code: mismatch.code,
-    condition_id: mismatch.condition.id(),
+    condition: mismatch.condition,
     setting: wording.condition(mismatch.condition),
     advertised: wording.term(mismatch.advertised, mismatch.condition),
     set_up: wording.term(mismatch.settings, mismatch.condition),
     complaints: mismatch.complaints,
+    waiting: mismatch.waiting,
     recent: mismatch.recent,
     discounts: mismatch.discounts,
     effect: mismatch.effect,
@@ -80,14 +135,15 @@ fn columns_for(has_complaints: Bool) -> List<data_table.Column> {
     data_table.column("recent", "Last 7 days", hidden: not has_complaints),
     data_table.column("discounts", "Discounts", hidden: not has_complaints),
     data_table.column("effect", "Today"),
+    data_table.Column { ..data_table.actions_column("Actions", width: 104), hidden: not has_complaints },
   ]
 }
 
-view MismatchTable(mismatches: [Mismatch], has_complaints: Bool, label: Str, empty: Str) {
+view MismatchTable(mismatches: [Mismatch], has_complaints: Bool, label: Str, empty: Str, on.grant_all: MismatchRow) {
   live most = mismatches.map(mismatch => mismatch.complaints).max() else 0
   live columns = columns_for(has_complaints)
   live table =
-    data_table.table(mismatches.map(row_for), row => "{row.code} {row.condition_id}", @columns)
+    data_table.table(mismatches.map(row_for), row => "{row.code} {row.condition.id()}", @columns)
 
   <data_table.Table table={@table} label={label} empty={empty}>
     view cell(row, field) {
@@ -98,6 +154,9 @@ view MismatchTable(mismatches: [Mismatch], has_complaints: Bool, label: Str, emp
         "complaints" => <ComplaintBar row={row} most={@most}/>
         "discounts" => "{wording.money(row.discounts)}"
         "effect" => <EffectBadge effect={row.effect}/>
+        "actions" => if row.waiting > 0 {
+          <button class="small" aria-label="Grant all for {row.code} {row.setting}" on.click={on.grant_all(row)}>"Grant all"</button>
+        }
         else => "{@table.cell_text(row, field)}"
       }
     }
@@ -108,7 +167,7 @@ view MismatchTable(mismatches: [Mismatch], has_complaints: Bool, label: Str, emp
 view ComplaintBar(row: MismatchRow, most: Int) {
   live counted =
     Status.all.filter(it => it is not :withdrawn).map(it => "status:{it.name}").join(",")
-  live filter = "code:{row.code},verdict:wrong_settings,reasons:{row.condition_id},{@counted}"
+  live filter = "{filter_for(row.code, row.condition)},{@counted}"
 
   <a
     class="bar"

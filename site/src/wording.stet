@@ -59,6 +59,8 @@ pub fn condition(named: Condition) -> Text {
   }
 }
 
+pub fn setting(code: Str, named: Condition) -> Text { "{code} {condition(named)}" }
+
 // What the terms say about one condition.
 pub fn term(terms: Terms, named: Condition) -> Text {
   match named {
