@@ -1,12 +1,14 @@
 // Plays generated histories on the real server and on a plain model, and compares what shoppers and
 // the team are shown. The model is written from NOTES.md, and calls none of the app's own checks.
-import calls { Edit }
+import calls { Edit, Seen }
 import time
 import extra/data_table { Query }
 import server/scenarios { Checkpoint, TestClient, checkpoint, wait }
 import ../share/advert { Advert, Offer }
+import ../share/checking { Condition }
 import ../share/terms { Amount, Goods, Money, Terms }
 import ./account { joined, signed_in }
+import ./bulk_grants { Batch, Granted }
 import ./cases
 import ./complaint { Status }
 import ./decisions { Decision }
@@ -43,6 +45,10 @@ type Action =
   | advertise(Code, since: Day?, Repeat, Record)
   | set_up(Code, since: Day?, Repeat, Limits)
   | pay(Person, Paying)
+  | open_grant_all(Person, Code, Setting)
+  | confirm_grant_all(Person)
+
+type Setting = first_day | last_day | minimum | shoes
 
 // `failing` picks the line that failed, if it's less than the number of lines.
 type Paying = draw_up(is_ann_disabled: Bool) | settle(which: u8, failing: Level) | cancel(which: u8)
@@ -118,7 +124,11 @@ data Model {
   revised_by_lee: List<Code> = [],  // The admin recorded them all.
   filed: List<Filed> = [],
   payouts: List<Drawn> = [],
+  confirmations: Map<Int, Confirmation> = Map(),  // the last that each person opened
 }
+
+// `covered` has the position of each complaint, and its dollars.
+data Confirmation { code: Code, setting: Setting, covered: List<(Int, Int)> }
 
 // `results` has a word for each person who has a line, in order of address.
 data Drawn { positions: List<Int>, results: List<(Person, Text)> }
@@ -171,6 +181,12 @@ fn Model.apply(edit self, action: Action) -> Bool {
     :set_up(code, since, repeat, limits) =>
       @settings[Int(code)].set_from(since else 1, repeat, limits, @today)
     :pay(by, paying) => by is :lee | :admin and @pay(by, paying)
+    :open_grant_all(by, code, setting) => {
+      if by is :ann { return false }
+      @confirmations[Int(by)] = @confirmation(by, code, setting)
+      true
+    }
+    :confirm_grant_all(by) => @grant_all(by)
   }
 }
 
@@ -205,6 +221,44 @@ fn Filed.decide(edit self, by: Person, decision: Decision, is_by_author: Bool) -
   }
 
   @mails += 1
+  true
+}
+
+fn Filed.waits_on(self, code: Code, setting: Setting) -> Bool {
+  @code == code
+    and @status is :waiting
+    and @is_owed()
+    and missed(@cart, @settings).has(setting.name)
+}
+
+fn Model.confirmation(self, by: Person, code: Code, setting: Setting) -> Confirmation {
+  var covered = List<(Int, Int)>()
+  for i, filed in @filed {
+    that_day = @filed.count(
+      it => (it.by, it.code, it.cart.date) == (filed.by, code, filed.cart.date)
+        and it.status is :waiting | :granted
+    )
+    var alone = copy filed
+    if filed.waits_on(code, setting)
+        and that_day == 1
+        and alone.decide(by, :grant, @is_by_author(filed)) {
+      covered.push((i, alone.dollars_granted))
+    }
+  }
+
+  Confirmation { code, setting, covered }
+}
+
+fn Model.grant_all(edit self, by: Person) -> Bool {
+  Confirmation { code, setting, covered } = copy @confirmations[Int(by)]
+  now = @confirmation(by, code, setting).covered
+  if covered.is_empty() or not covered.all(it => now.has(it)) { return false }
+  for (i, amount) in covered {
+    edit filed = @filed[i]
+    (filed.status, filed.dollars_granted) = (:granted, amount)
+    filed.mails += 1
+  }
+
   true
 }
 
@@ -296,6 +350,18 @@ fn Record.advert(self) -> Advert {
   Advert { offer, terms: @limits.terms() }
 }
 
+table Setting.condition(self) -> Condition {
+  :first_day => :first_day
+  :last_day  => :last_day
+  :minimum   => :minimum
+  :shoes     => :goods(:shoes)
+}
+
+fn Confirmation.batch(self) -> Batch {
+  amounts = Map.of(@covered, it => (1001 + it.0, dollars(it.1)))
+  Batch { code: @code.text(), condition: @setting.condition(), amounts }
+}
+
 // Returns the revision that sets a record from that day, and the value that its form begins from.
 fn Calendar.revising<T: Owned + Copy>(self, since: Day?, repeat: Repeat) -> (Revision, T) {
   first = since else return (:correction_of(none), @on[1])
@@ -340,6 +406,20 @@ fn send(clients: [TestClient], model: Model, action: Action) {
       settle(clients[Int(by)], number, failed: if failed is some(it) { [it.name] } else { [] })
     }
     :pay(by, :cancel(which)) => cancel(clients[Int(by)], model.payout_number(which))
+    :open_grant_all(by, code, setting) => {
+      shown = clients[Int(by)].send(Server.bulk_grants.batch(code.text(), setting.condition()))
+      expect shown == model.confirmation(by, code, setting).batch()
+    }
+    :confirm_grant_all(by) => {
+      shown = model.confirmations[Int(by)]
+      granted = clients[Int(by)].send(Server.bulk_grants.grant(Seen.of(shown.batch()), "Sorry."))
+      expect granted == Granted {
+        complaints: shown.covered.size,
+        total: dollars(shown.covered.sum(it => it.1)),
+        waiting: model.filed.count(it => it.waits_on(shown.code, shown.setting))
+          - shown.covered.size,
+      }
+    }
   }
 }
 
@@ -398,20 +478,24 @@ fn compare_findings(agent: TestClient, model: Model) {
 }
 
 fn compare_ranking(agent: TestClient, model: Model) {
-  var expected = List<(Int, Int, Text, Text)>()
+  var expected = List<(Int, Int, Text, Text, Int)>()
   for code in Code.all {
     counted =
       model.filed.filter(it => it.code == code and it.is_owed() and it.status is not :withdrawn)
     for name in ["first_day", "last_day", "minimum", "shoes"] {
       caused = counted.filter(it => missed(it.cart, it.settings).has(name))
       cents = caused.sum(it => it.dollars_off() * 100)
-      if not caused.is_empty() { expected.push((caused.size, cents, code.text(), name)) }
+      waiting = caused.count(it => it.status is :waiting)
+      if not caused.is_empty() {
+        expected.push((caused.size, cents, code.text(), name, waiting))
+      }
     }
   }
 
   ranked = agent.send(Server.mismatches.ranking()).ranked
-  expect ranked.map(it => (it.complaints, it.discounts.units, copy it.code, it.condition.id()))
-    == expected.sorted_by(it => (-it.0, -it.1))
+  expect ranked.map(
+    it => (it.complaints, it.discounts.units, copy it.code, it.condition.id(), it.waiting)
+  ) == expected.sorted_by(it => (-it.0, -it.1))
 }
 
 fn compare_marks(agent: TestClient, model: Model) {
@@ -510,6 +594,7 @@ fn play_both(advert: Record, settings: Limits, scheduled: Scheduled, actions: [A
     start = checkpoint()
     for action in actions {
       if action is :withdraw(_, _) | :decide(_, _, _) and model.filed.is_empty() { continue }
+      if action is :confirm_grant_all(by) and not model.confirmations.has(Int(by)) { continue }
       is_ann_disabled = action is :pay(_, :draw_up(true)) and action is not :pay(:ann, _)
       if is_ann_disabled { set_disabled(clients[Int(Person.gus)], "ann", true) }
       was_accepted = is_accepted(clients, model, action)
@@ -607,4 +692,31 @@ test "each grant is due, in one payout or paid, as the model says" (rounds: Roun
 
   open_to_all = Limits { starts_late: false, ends_early: false, minimum: 1, excludes_shoes: false }
   play_both(Record { limits: open_to_all, is_half_price: true }, open_to_all, [], actions + actions)
+}
+
+type Reports = List<(Person, Cart)> where it.size <= 8
+
+// Something may happen between someone's opening a confirmation and confirming it.
+data Attempt { by: Person, setting: Setting, meanwhile: Action? }
+type Attempts = List<Attempt> where it.size <= 4
+
+// A history of any actions seldom has a confirmation that covers anything.
+test "a confirmation covers and grants what the model says" (
+  reports: Reports,
+  attempts: Attempts,
+  is_half_price: Bool,
+) with scenarios {
+  set_time_limit(5m)
+  first = Cart { date: 2, total: 1, has_shoes: true }
+  var actions: List<Action> = [:report(:ann, :spring, first)]
+  for (by, cart) in reports { actions.push(:report(by, :spring, cart)) }
+  for attempt in attempts {
+    actions.push(:open_grant_all(attempt.by, :spring, attempt.setting))
+    if attempt.meanwhile is some(action) { actions.push(action) }
+    actions.push(:confirm_grant_all(attempt.by))
+  }
+
+  open_to_all = Limits { starts_late: false, ends_early: false, minimum: 1, excludes_shoes: false }
+  strict = Limits { starts_late: true, ends_early: true, minimum: 4, excludes_shoes: true }
+  play_both(Record { limits: open_to_all, is_half_price }, strict, [], actions + actions)
 }
