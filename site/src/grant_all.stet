@@ -16,6 +16,7 @@ pub view GrantAllDialog(first: Batch, on.granted: Granted, on.close) {
   action grant(message: Comment) {
     skip if running
 
+    // allow(unchecked-edit): no refresh changes the batch, and a refusal that does is announced.
     granted = await Server.bulk_grants.grant(Seen.of(@batch), message) catch e {
       if e.code != "changed_elsewhere" { fail e }
       @batch = await Server.bulk_grants.batch(@batch.code, @batch.condition)
@@ -48,7 +49,9 @@ pub view GrantAllDialog(first: Batch, on.granted: Granted, on.close) {
         <label>
           "Message to the shoppers (optional)"
           <textarea name="message" aria-label="Message to the shoppers" autofocus></textarea>
-          <small>"They'll each read this, so leave the settings out of it. A grant is final."</small>
+          <small>
+            "They'll each read this, so leave the settings out of it. A grant is final."
+          </small>
         </label>
         <footer>
           <button type="button" on.click={on.close()}>"Go back"</button>

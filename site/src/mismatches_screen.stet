@@ -135,11 +135,20 @@ fn columns_for(has_complaints: Bool) -> List<data_table.Column> {
     data_table.column("recent", "Last 7 days", hidden: not has_complaints),
     data_table.column("discounts", "Discounts", hidden: not has_complaints),
     data_table.column("effect", "Today"),
-    data_table.Column { ..data_table.actions_column("Actions", width: 104), hidden: not has_complaints },
+    data_table.Column {
+      ..data_table.actions_column("Actions", width: 104),
+      hidden: not has_complaints,
+    },
   ]
 }
 
-view MismatchTable(mismatches: [Mismatch], has_complaints: Bool, label: Str, empty: Str, on.grant_all: MismatchRow) {
+view MismatchTable(
+  mismatches: [Mismatch],
+  has_complaints: Bool,
+  label: Str,
+  empty: Str,
+  on.grant_all: MismatchRow,
+) {
   live most = mismatches.map(mismatch => mismatch.complaints).max() else 0
   live columns = columns_for(has_complaints)
   live table =
@@ -155,7 +164,13 @@ view MismatchTable(mismatches: [Mismatch], has_complaints: Bool, label: Str, emp
         "discounts" => "{wording.money(row.discounts)}"
         "effect" => <EffectBadge effect={row.effect}/>
         "actions" => if row.waiting > 0 {
-          <button class="small" aria-label="Grant all for {row.code} {row.setting}" on.click={on.grant_all(row)}>"Grant all"</button>
+          <button
+            class="small"
+            aria-label="Grant all for {row.code} {row.setting}"
+            on.click={on.grant_all(row)}
+          >
+            "Grant all"
+          </button>
         }
         else => "{@table.cell_text(row, field)}"
       }

@@ -34,7 +34,9 @@ view ReportRow(explanation: Explanation) {
         <span class="code">{explanation.report.code}</span>
         " {explanation.title}"
       </a>
-      <small>"#{explanation.number} · {wording.money(@basket.total)} basket on {locale.date(@basket.date)}"</small>
+      <small>
+        "#{explanation.number} · {wording.money(@basket.total)} basket on {locale.date(@basket.date)}"
+      </small>
       if explanation.payment is some(payment) {
         <small class="payment">{wording.payment(payment)}</small>
       }
