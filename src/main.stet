@@ -36,7 +36,12 @@ claim never uses private_rows.read_as except [
 ]
 
 // Each of these claims who its mail goes to, and what it's made from.
-claim never uses decision_mail.announce except [bulk_grants.grant, decisions.decide, revisions.revise_advert]
+claim never uses decision_mail.announce except [
+  bulk_grants.grant,
+  decisions.decide,
+  revisions.revise_advert,
+]
+
 claim never uses payment_mail.announce except [payouts.settle]
 
 fn main() {
