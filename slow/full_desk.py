@@ -67,7 +67,7 @@ def check_grants():
     standing = {"number": 1001, "status": "waiting", "is_owed": True, "discount": 6, "revision": 1}
     timed("decisions/decide", seen=standing, decision="grant", message="")
     shown = timed("bulk_grants/batch", code="SALE", condition="minimum")
-    granted = timed("bulk_grants/grant", seen=shown, message="😀" * 1_000)
+    granted = timed("bulk_grants/grant", shown=shown, message="😀" * 1_000)
     assert granted == {"complaints": COMPLAINTS - 1, "total": 6 * (COMPLAINTS - 1), "waiting": 0}
     assert mailed_numbers("granted your SALE", COMPLAINTS) == NUMBERS
 

@@ -5,6 +5,7 @@ import server/two_worlds
 import ../share/advert { Advert, Offer }
 import ../share/terms { Amount, Terms }
 import ./account { joined, signed_in }
+import ./bulk_grants { Batch }
 import ./decisions { Standing }
 import ./fixtures {
   Cast, three_grants, day, decide, draw_up, lead_with_sale, report_of, spring_advert, spring_sale,
@@ -106,6 +107,7 @@ test "a shopper can't tell what the team has noted about their complaint" with s
       outsiders: [copy ann, anonymous()],
       () => lee.post_call(Server.notes.add(number, "This looks invented.")),
     )
+    expect try_to_grant(ann, number) == 403 and try_to_grant(anonymous(), number) == 401
     expect try_to_pay(ann) == 403 and try_to_pay(anonymous()) == 401
   })
 }
@@ -143,10 +145,16 @@ fn set_up_minimum(lead: TestClient, minimum: Amount) -> Reply {
   lead.post_call(Server.revisions.revise_settings("SPRING20", :correction_of(none), change))
 }
 
-// two_worlds can't make up a Seen. This one is right for a new complaint about 45 dollars of toys.
+// two_worlds can't make up a Seen or a Batch. These are right for a new complaint about 45 dollars
+// of toys.
 fn try_to_grant(outsider: TestClient, number: Int) -> Int {
   standing = Standing { number, status: :waiting, is_owed: true, discount: 9, revision: 0 }
-  outsider.post_call(Server.decisions.decide(Seen.of(standing), :grant, "")).status()
+  status = outsider.post_call(Server.decisions.decide(Seen.of(standing), :grant, "")).status()
+  amounts = Map.of([number], it => (it, Amount(9)))
+  batch = Batch { code: "SPRING20", condition: :minimum, amounts }
+  expect outsider.post_call(Server.bulk_grants.batch("SAVE20", :minimum)).status() == status
+  expect outsider.post_call(Server.bulk_grants.grant(batch, "")).status() == status
+  status
 }
 
 // Nor can it find a call about payouts that works, while nothing is due.
@@ -226,4 +234,7 @@ fn work_on_complaint(name: Str, shopper: TestClient, admin: TestClient) {
   decide(admin, shopper.send(Server.reports.add(report_of(toys(41), code: code))), :grant)
   _ = draw_up(admin)
   decide(admin, shopper.send(Server.reports.add(report_of(toys(42), code: code))), :grant)
+
+  _ = shopper.send(Server.reports.add(report_of(toys(43, on: "2027-02-26"), code: code)))
+  _ = admin.send(Server.bulk_grants.grant(admin.send(Server.bulk_grants.batch(code, :minimum)), ""))
 }

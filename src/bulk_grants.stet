@@ -1,8 +1,10 @@
 // "Grant all", which grants the waiting complaints that one mismatched setting caused.
+part bulk_grant_specs
+
 import calls
-import calls { Seen }
 import time { Date }
 import server/backend { Tx, User }
+import ../share/checking
 import ../share/checking { Condition }
 import ../share/terms { Amount, Money }
 import ./access
@@ -11,54 +13,129 @@ import ./complaint { Comment, Event }
 import ./decision_mail
 import ./decision_mail { Notice }
 import ./decisions
+import ./grant { Grant }
 import ./mismatches
-import ./state { State }
+import ./state { contents, State }
 
 // What a confirmation covers. `amounts` has what each complaint is owed, by its number.
 pub data Batch { code: Text, condition: Condition, amounts: Map<Int, Amount> }
 
 export query batch(user: User, db: State, code: Text, condition: Condition) -> Batch {
+  claim succeeds == (access.is_team(user) and db.promotions.row(code) is not none)
+  claim if succeeds {
+    result.code == code and result.condition == condition and every number: Int {
+      result.amounts.get(number)
+        == amount_for(db, user.id, access.is_lead(user), code, condition, number)
+    }
+  }
+
   Batch { code, condition, amounts: grantable(db, access.team(user), code, condition) }
 }
 
 // `waiting` counts the complaints against that setting which are left.
 pub data Granted { complaints: Int, total: Money, waiting: Int }
 
-// Every shopper in the batch reads `message`.
+// Every shopper in the batch reads `message`. This takes no Seen, since a complaint that has come
+// to qualify meanwhile doesn't stop it, and is just left waiting.
 export mutation grant(
   user: User,
   edit db: State,
   edit tx: Tx,
-  seen: Seen<Batch>,
+  shown: Batch,
   message: Comment,
 ) -> Granted {
+  spec step = Event { step: :granted, author_id: old tx.user_id, message, at: old tx.now }
+
+  // It's accepted just if each complaint that was shown still qualifies, for the same amount.
+  claim succeeds
+    == (access.is_team(user)
+      and not shown.amounts.is_empty()
+      and every number, amount in shown.amounts {
+        amount_for(old db, user.id, access.is_lead(user), shown.code, shown.condition, number)
+          == amount
+      })
+
+  // It grants exactly what was shown, or nothing.
+  claim if succeeds {
+    has_granted(old db, db, shown.amounts.keys(), step)
+  } else {
+    identical(db, old db)
+  }
+
+  claim if succeeds {
+    every number, amount in shown.amounts {
+      contents(db.complaints.row(number))?.amount_granted == amount
+    }
+  }
+
+  // Whatever a caller sends, it changes no complaint but one that this setting wrongly refused.
+  claim every number: Int {
+    is_untouched(old db, db, number)
+      or (contents((old db).complaints.row(number)) is some(was)
+        and contents((old db).settings_found.row(number)) is some(settings)
+        and was.report.code == shown.code
+        and was.status is :waiting
+        and was.is_owed()
+        and not checking.passes(was.report.basket, settings.terms, shown.condition))
+  }
+
+  claim never uses decision_mail.announce except [decision_mail.announce_all]
+  claim if succeeds {
+    decision_mail.announce_all.calls.size == 1
+      and every decision_mail.announce_all(_, notices) returned _ {
+        are_notices_of(db, shown.amounts.keys(), notices)
+      }
+  }
+
+  // The rules go by these.
+  claim tx.user_id == old tx.user_id and tx.role == old tx.role and tx.now == old tx.now
+  claim if succeeds and (old db).accounts_for_grants() { db.accounts_for_grants() }
+
   team = access.team(user)
-  Batch { code, condition, amounts } = seen.value
+  Batch { code, condition, amounts } = shown
   if amounts.is_empty() { fail calls.invalid("There's nothing to grant.") }
 
-  // One that has come to qualify since wasn't shown, so it's left waiting.
-  current = grantable(db, team, code, condition).filter((number, _) => amounts.has(number))
-  seen.check_unchanged(
-    Batch { code, condition, amounts: current },
-    message: "Some of these complaints have changed, so nothing was granted.",
-  )
+  current = grantable(db, team, code, condition)
+  if not amounts.all((number, amount) => current.get(number) == amount) {
+    fail calls.invalid("Some of these complaints have changed, so nothing was granted.")
+      .with_code("batch_changed")
+  }
 
   event = Event { step: :granted, author_id: tx.user_id, message, at: tx.now }
-  notices = grant_each(edit db, team, current.keys(), event)
+  notices = grant_each(edit db, team, amounts.keys(), event)
   decision_mail.announce_all(edit tx, notices)
   Granted {
-    complaints: current.size,
-    total: current.values().sum(amount => Money(amount)),
+    complaints: amounts.size,
+    total: amounts.values().sum(amount => Money(amount)),
     waiting: mismatches.waiting_on(db, team, code, condition).size,
   }
 }
 
 // Returns the mails to send.
 fn grant_each(edit db: State, team: Team, numbers: [Int], event: Event) -> List<Notice> {
+  proved require event.step is :granted
+  proved require every i, number in numbers {
+    db.complaints.row(number) is not none and not numbers[..i].has(number)
+  }
+
+  claim succeeds
+  claim if succeeds {
+    has_granted(old db, db, numbers, event) and are_notices_of(db, numbers, result)
+  }
+
+  spec start = db
   var notices = List<Notice>()
-  for number in numbers {
+  for done, number in numbers {
+    invariant has_granted(start, db, numbers[..done], event)
+    invariant are_notices_of(db, numbers[..done], notices)
+
+    spec earlier = db
+    prove is_untouched(start, db, number)
     file = access.case_file(db, team, number)
     notices.push(decisions.save(edit db, file, event))
+    prove is_granted(start, db, number, event)
+    prove every other: Int { other == number or is_untouched(earlier, db, other) }
+    prove decisions.is_notice_of(db, number, notices[done])
   }
 
   notices
@@ -66,9 +143,26 @@ fn grant_each(edit db: State, team: Team, numbers: [Int], event: Event) -> List<
 
 // This leaves out any complaint that they couldn't grant by itself, such as their own.
 fn grantable(db: State, team: Team, code: Str, condition: Condition) -> Map<Int, Amount> {
+  claim succeeds == (db.promotions.row(code) is not none)
+  claim if succeeds {
+    every number: Int {
+      result.get(number) == amount_for(db, team.id, team.is_lead, code, condition, number)
+    }
+  }
+
   (promotion, repeats) = (access.promotion(db, team, code), possible_repeats(db, team, code))
+  waiting = mismatches.waiting_on(db, team, code, condition)
   var amounts = Map<Int, Amount>()
-  for number in mismatches.waiting_on(db, team, code, condition) {
+  for done, number in waiting {
+    invariant every other: Int {
+      amounts.get(other)
+        == if waiting[..done].has(other) {
+          amount_for(db, team.id, team.is_lead, code, condition, other)
+        } else {
+          none
+        }
+    }
+
     file = access.case_file(db, team, number)
     if repeats.has(number) or access.obstacle(team, file, promotion, :grant) is not none {
       continue
@@ -83,12 +177,38 @@ fn grantable(db: State, team: Team, code: Str, condition: Condition) -> Map<Int,
 // The waiting or granted complaints that share a shopper and a date with another. They may be one
 // basket reported twice, so a person should look.
 fn possible_repeats(db: State, team: Team, code: Str) -> Set<Int> {
+  claim succeeds
+  claim if succeeds {
+    every number: Int { result.has(number) == is_possible_repeat(db, code, number) }
+  }
+
+  numbers = access.numbers_about(db, team, code)
+  prove every number: Int {
+    numbers.has(number) == (contents(db.complaints.row(number))?.report.code == code)
+  }
+
   var firsts = Map<(Text, Date), Int>(), repeats = Set<Int>()
-  for number in access.numbers_about(db, team, code) {
+  for done, number in numbers {
+    invariant every visit, first in firsts {
+      numbers[..done].has(first) and visit_of(db, code, first) == visit
+    }
+
+    invariant every other in repeats { is_possible_repeat(db, code, other) }
+    invariant every other in numbers[..done] {
+      if visit_of(db, code, other) is some(visit) {
+        firsts.get(visit) is some(first)
+          and (first == other or (repeats.has(first) and repeats.has(other)))
+      }
+    }
+
+    prove not numbers[..done].has(number)
     file = access.case_file(db, team, number)
     if file.complaint.status is not :waiting | :granted { continue }
     visit = (copy file.shopper_id, file.complaint.report.basket.date)
+    prove visit_of(db, code, number) == visit
     if firsts.get(visit) is some(first) {
+      prove first != number and visit_of(db, code, first) == visit
+      prove are_twins(db, code, number, first) and are_twins(db, code, first, number)
       repeats.add(first)
       repeats.add(number)
     } else {

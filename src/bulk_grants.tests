@@ -60,7 +60,7 @@ fn covered(agent: TestClient, condition: Condition = :minimum) -> List<Text> {
 }
 
 fn confirm(agent: TestClient, shown: Batch, message: Str = "") -> Granted {
-  agent.send(Server.bulk_grants.grant(Seen.of(shown), message))
+  agent.send(Server.bulk_grants.grant(shown, message))
 }
 
 // The first line of each mail that they've been sent since then.
@@ -171,7 +171,7 @@ test "nothing is granted if one that's covered no longer qualifies or is owed an
 
     wait(10s)
     since = checkpoint()
-    expect confirm(signed_in("lee"), shown) fails e and e.code == "changed_elsewhere"
+    expect confirm(signed_in("lee"), shown) fails e and e.code == "batch_changed"
     expect on_desk(gus, :due) == if upset is :granted { [1002] } else { [] }
     expect mails(since, "ann").is_empty()
   })
@@ -199,14 +199,14 @@ test "a made-up batch grants nothing" with scenarios {
     for (number, amount) in extras {
       var forged = copy shown
       forged.amounts[number] = amount
-      expect confirm(gus, forged) fails e and e.code == "changed_elsewhere"
+      expect confirm(gus, forged) fails e and e.code == "batch_changed"
     }
 
     // The count and the total are right here.
     var swapped = copy shown
     swapped.amounts[1001] = 9.20
     swapped.amounts[1002] = 9
-    expect confirm(gus, swapped) fails e and e.code == "changed_elsewhere"
+    expect confirm(gus, swapped) fails e and e.code == "batch_changed"
     expect confirm(gus, batch_for(gus, condition: :last_day)) fails e
       and e.message == "There's nothing to grant."
     expect on_desk(gus, :due).is_empty()
@@ -236,8 +236,8 @@ test "of two overlapping batches that are confirmed at once, just one takes effe
     simulate(only: [], () => {
       since = checkpoint()
       (first, second) = tasks.all(
-        () => gus.post_call(Server.bulk_grants.grant(Seen.of(by_minimum), "")),
-        () => lee.post_call(Server.bulk_grants.grant(Seen.of(by_toys), "")),
+        () => gus.post_call(Server.bulk_grants.grant(by_minimum, "")),
+        () => lee.post_call(Server.bulk_grants.grant(by_toys, "")),
       )
       expect [first.status(), second.status()].sorted() == [200, 400]
       expect on_desk(gus, :due) == if first.status() == 200 { [1001, 1002] } else { [1002, 1003] }
@@ -250,10 +250,10 @@ test "of two overlapping batches that are confirmed at once, just one takes effe
 test "only the team gets a confirmation's figures, or confirms one" with scenarios {
   play(() => {
     Cast { gus, ann, .. } = five_reports()
-    seen = Seen.of(batch_for(gus))
+    shown = batch_for(gus)
     for (outsider, status) in [(ann, 403), (anonymous(), 401)] {
       expect outsider.post_call(Server.bulk_grants.batch("SAVE20", :minimum)).status() == status
-      expect outsider.post_call(Server.bulk_grants.grant(seen, "")).status() == status
+      expect outsider.post_call(Server.bulk_grants.grant(shown, "")).status() == status
     }
 
     expect on_desk(gus, :due).is_empty()

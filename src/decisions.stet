@@ -102,7 +102,7 @@ pub fn save(edit db: State, file: CaseFile, event: Event) -> Notice {
   notice
 }
 
-spec fn is_notice_of(db: State, number: Int, notice: Notice) -> Bool {
+pub spec fn is_notice_of(db: State, number: Int, notice: Notice) -> Bool {
   row = db.complaints.row(number) else return false
   saved = state.contents(some(row)) else return false
   notice == decision_mail.notice_of(row.owner, number, saved)

@@ -1,6 +1,6 @@
 // Plays generated histories on the real server and on a plain model, and compares what shoppers and
 // the team are shown. The model is written from NOTES.md, and calls none of the app's own checks.
-import calls { Edit, Seen }
+import calls { Edit }
 import time
 import extra/data_table { Query }
 import server/scenarios { Checkpoint, TestClient, checkpoint, wait }
@@ -412,7 +412,7 @@ fn send(clients: [TestClient], model: Model, action: Action) {
     }
     :confirm_grant_all(by) => {
       shown = model.confirmations[Int(by)]
-      granted = clients[Int(by)].send(Server.bulk_grants.grant(Seen.of(shown.batch()), "Sorry."))
+      granted = clients[Int(by)].send(Server.bulk_grants.grant(shown.batch(), "Sorry."))
       expect granted == Granted {
         complaints: shown.covered.size,
         total: dollars(shown.covered.sum(it => it.1)),

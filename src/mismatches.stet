@@ -143,13 +143,36 @@ fn tally_causes(db: State, team: Team, numbers: [Int], now: Moment) -> Map<Text,
 
 // The waiting complaints that count against that setting. The oldest comes first.
 pub fn waiting_on(db: State, team: Team, code: Str, condition: Condition) -> List<Int> {
-  access.numbers_about(db, team, code).filter(number => {
+  claim succeeds
+  claim if succeeds {
+    every number: Int { result.has(number) == waits_on(db, code, condition, number) }
+  }
+
+  numbers = access.numbers_about(db, team, code)
+  prove every number: Int {
+    numbers.has(number) == (state.contents(db.complaints.row(number))?.report.code == code)
+  }
+
+  var waiting = List<Int>()
+  for done, number in numbers {
+    invariant every other: Int {
+      waiting.has(other) == (numbers[..done].has(other) and waits_on(db, code, condition, other))
+    }
+
     file = access.case_file(db, team, number)
     found = file.finding()
-    file.complaint.status is :waiting
-      and found.verdict is :wrong_settings
-      and found.causes.has(condition)
-  })
+    if file.complaint.status is not :waiting or found.verdict is not :wrong_settings { continue }
+    if found.causes.has(condition) { waiting.push(number) }
+  }
+
+  waiting
+}
+
+pub spec fn waits_on(db: State, code: Str, condition: Condition, number: Int) -> Bool {
+  state.contents(db.complaints.row(number)) is some(saved)
+    and saved.report.code == code
+    and saved.status is :waiting
+    and counts_against(db, number, condition)
 }
 
 spec fn count_against(db: State, code: Str, condition: Condition) -> Int {

@@ -24,7 +24,7 @@ with running() as admin:
     lee = signed_in("lee@example.com")
     shown = lee.timed("bulk_grants/batch", code="SAVE20", condition="minimum")
     assert shown["amounts"] == [[number, 9] for number in NUMBERS]
-    granted = lee.timed("bulk_grants/grant", seen=shown, message="Sorry about that.")
+    granted = lee.timed("bulk_grants/grant", shown=shown, message="Sorry about that.")
     assert granted == {"complaints": 5_000, "total": 45_000, "waiting": 0}
     assert lee.call("payout_records/overview")["totals"]["due"] == 45_000
     assert sorted(map(int, logged(r"granted your SAVE20.*?/reports/(\d+)", 5_000))) == NUMBERS

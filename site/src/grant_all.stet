@@ -1,5 +1,4 @@
 // The confirmation for "Grant all" on a mismatch.
-import calls { Seen }
 import widgets/dialog
 import ../../share/terms { Money }
 import ../../src/bulk_grants { Batch, Granted }
@@ -16,9 +15,8 @@ pub view GrantAllDialog(first: Batch, on.granted: Granted, on.close) {
   action grant(message: Comment) {
     skip if running
 
-    // allow(unchecked-edit): no refresh changes the batch, and a refusal that does is announced.
-    granted = await Server.bulk_grants.grant(Seen.of(@batch), message) catch e {
-      if e.code != "changed_elsewhere" { fail e }
+    granted = await Server.bulk_grants.grant(@batch, message) catch e {
+      if e.code != "batch_changed" { fail e }
       @batch = await Server.bulk_grants.batch(@batch.code, @batch.condition)
       @has_changed = true
       return
