@@ -4,6 +4,8 @@
 import calls { Edit, Seen }
 import server/backend { ServerZone, Tx, User }
 import ../share/advert { Advert }
+import ./bulk_grants
+import ./bulk_grants { Batch }
 import ./complaint { Comment }
 import ./decisions
 import ./decisions { Decision, Standing }
@@ -71,6 +73,34 @@ pub fn deciding_has_no_settings(
   second = outcome(() => decisions.decide(user, edit twin, edit tx, seen, decision, message))
   prove identical(first, second)
   proof_only(identical(first, second) and look_alike(db, twin))
+}
+
+// This one is only for the team, and the settings say which complaints qualify, so the replies may
+// differ. What's saved is the same, if both stores accept the batch or both refuse it.
+pub fn granting_all_has_no_settings(
+  edit db: State,
+  edit twin: State,
+  edit tx: Tx,
+  user: User,
+  shown: Batch,
+  message: Comment,
+) -> ProofOnly<Bool> fails nothing {
+  proved require look_alike(db, twin)
+  claim result
+
+  first = outcome(() => bulk_grants.grant(user, edit db, edit tx, shown, message))
+  second = outcome(() => bulk_grants.grant(user, edit twin, edit tx, shown, message))
+  proof_only(
+    if (first is :replied(_)) == (second is :replied(_)) {
+      look_alike(db, State { ..twin, complaints: db.complaints, grants: db.grants })
+        and every number: Int {
+          db.complaints.row(number)?.owner == twin.complaints.row(number)?.owner
+            and state.contents(db.complaints.row(number))
+              == state.contents(twin.complaints.row(number))
+            and db.grant(number) == twin.grant(number)
+        }
+    }
+  )
 }
 
 pub fn revising_advert_has_no_settings(
