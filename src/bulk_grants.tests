@@ -10,8 +10,8 @@ import ./account { joined, signed_in }
 import ./cases
 import ./complaint { Status }
 import ./fixtures {
-  Cast, add_promotion, day, decide, draw_up, lines_of, on_desk, table_rows, report_of,
-  report_save20, revise_save20, save20, toys,
+  Cast, add_promotion, day, decide, draw_up, lead_with_save20, lines_of, on_desk, table_rows,
+  report_of, report_save20, revise_save20, save20, toys,
 }
 import ./main { play }
 import ./payout_records
@@ -435,5 +435,24 @@ test "a message that's left in one row's confirmation isn't put in another's"
     tab.reload()
     tab.click(for_minimum)
     expect tab.value("Message to the shoppers") == ""
+  })
+}
+
+// test/grant_all.py times this on the built server, and counts its mail.
+test "the screen confirms and grants 5,000 complaints" with scenarios, test_tabs {
+  set_time_limit(5m)
+  play(() => {
+    lee = lead_with_save20()
+    for i in 0..250 {
+      shopper = invited("s{i}").0
+      for date in 1..=20 { _ = books(shopper, 45, on: "2027-02-{date.zero_pad(2)}") }
+    }
+
+    tab = lee.open_tab("/mismatches")
+    tab.click(for_minimum)
+    expect figures(tab) == "This grants 5,000 complaints, for $45,000.00 in all."
+    tab.click("Yes, grant $45,000.00")
+    expect outcome(tab)
+      == "Granted 5,000 complaints about SAVE20 Minimum spend, for $45,000.00 in all. None still wait."
   })
 }
