@@ -1,6 +1,6 @@
 # Why My Code Failed
 
-A checkout team's desk for rejected discount codes. The team records each promotion twice, as it was advertised and as it was set up. A shopper reports a refused code, and the app checks their basket against both and lists every condition that it failed. Agents grant or refuse the discount, a lead decides the risky ones, and the team sees which mismatched settings cause the most complaints. A lead draws up the grants into a payout, downloads the file to pay from, and records what was paid.
+A checkout team's desk for rejected discount codes. The team records each promotion twice, as it was advertised and as it was set up. A shopper reports a refused code, and the app checks their basket against both and lists every condition that it failed. Agents grant or refuse the discount, a lead decides the risky ones, and the team sees which mismatched settings cause the most complaints, and can grant a setting's complaints in one go. A lead draws up the grants into a payout, downloads the file to pay from, and records what was paid.
 
 The app keeps records. It isn't connected to a checkout, so it doesn't change the real settings, and it moves no money. It takes a lead's word for what was paid, and can't undo a payment that's returned later. Nor can it call back a file, so cancelling a payout whose file has been sent could get its grants paid twice. NOTES.md has the roles, the rules and the open questions.
 
@@ -10,7 +10,7 @@ The app keeps records. It isn't connected to a checkout, so it doesn't change th
 Open http://127.0.0.1:8081, sign in as that admin and record a promotion. Invite agents and leads under People. Shoppers join by themselves, with a mailed code, and `stet run` prints the mail. Admins can demote or disable each other. The tests and `--watch` need Node 22.15 or later.
 
     stet prove              # proves the claims
-    stet test --scripts     # runs the tests, and opens the built page in Chromium
+    stet test --scripts     # runs the tests, and tries the built server and its page
     slow/full_desk.py       # after `stet build`, tries it with a very full desk
     stet accept             # records the saved types, after they change
 
@@ -21,7 +21,7 @@ For every mutation, and checked again as each change is saved (src/rules.stet):
 - Every complaint has a copy of the settings that its basket ran into, and that copy never changes.
 - A report is never changed, deleted or made in someone else's name.
 - Only the team grants or refuses, and never a complaint from their own account. Only a lead or an admin refuses what's owed, reopens a refusal or records a promotion.
-- No agent grants more than $100.00, or grants or refuses a complaint from someone who wrote any version of its promotion's advert.
+- No agent grants more than $100.00 on a complaint, or grants or refuses a complaint from someone who wrote any version of its promotion's advert.
 - A refusal is reopened if a revised advert makes it owed. That's the only way for a lead to reopen their own complaint.
 - A grant is for the complaint's own offer on its own total, and is final.
 - A complaint's history only grows. Each change to its status or its advert adds to it, in the name of whoever made the change. A new advert's entry has what was owed before and after. Which step an entry names is only tested.
@@ -37,6 +37,8 @@ For every mutation, though not checked again (src/payout_checks.stet):
 For every input:
 - A report is accepted just if its code is recorded, its date has come, it isn't a repeat and its shopper is under the daily limit. It's saved as it was sent. A shopper can withdraw just their own waiting reports (src/reports.stet).
 - A decision is saved as it was asked for, and leaves the finding alone (src/decisions.stet).
+- A confirmation for "Grant all" is sent just the complaints that qualify, each with what it's owed. One qualifies if it's waiting, is owed and counts against that setting, its shopper has no other waiting or granted one with that code and date, and this person could grant it alone (src/bulk_grants.stet).
+- Confirming is accepted just if it lists something, and each complaint that it lists still qualifies for the same amount. It then grants exactly those, for those amounts, and otherwise changes nothing. Each gets one history entry, with the message and in the confirmer's name, and one queued mail. That the page sends back what it showed is only tested (src/bulk_grants.stet).
 - A revision adds one version, from the date that was asked for. Any day that it alters ended with just the value that the lead's form began from, and now ends with just the one that it sent. It's marked as taking over during its day just if it's a change whose date has come (src/revisions.stet).
 - The best advert of a day is one that was in force during it. Of those that the basket meets, it has the largest discount, and is the later on a tie. If the basket meets none, it's the day's last (src/best_advert.stet, share/history.stet).
 - A revised advert queues one mail for each complaint that's then waiting, and has become owed or is owed another amount. It queues none for any other (src/revisions.stet, src/rechecks.stet).
@@ -51,8 +53,8 @@ For every input:
 
 That shoppers learn nothing of the settings or the team's notes (src/independence.stet, src/independent_writes.stet):
 - Those make no difference to the reply or the refusal when a shopper reads, lists, makes or withdraws a report. The reports that they're shown are their own.
-- Reporting, withdrawing, deciding and revising an advert copy none of them to a row that a shopper can read. Nor does recording a promotion, revising its settings or adding a note.
-- The mail about a decision or a new amount is for that complaint's shopper, and is made from the row that they may read (src/decisions.stet, src/rechecks.stet). The compiler checks that the code which sends it opens no private row.
+- Reporting, withdrawing, deciding, "Grant all" and revising an advert copy none of them to a row that a shopper can read. Nor does recording a promotion, revising its settings or adding a note. The settings do decide which complaints "Grant all" covers, but its grants are saved like any other.
+- The mail about a decision or a new amount is for that complaint's shopper, and is made from the row that they may read (src/decisions.stet, src/bulk_grants.stet, src/rechecks.stet). The compiler checks that the code which sends it opens no private row.
 
 That shoppers see nothing else of a payout (src/independence.stet, src/reports.stet, src/payouts.stet):
 - A shopper's report says that payment is to come, or when it was paid, just as the record does. Nothing else about any payout makes a difference when they read or list their reports, not even a failure.
@@ -69,6 +71,7 @@ That shoppers see nothing else of a payout (src/independence.stet, src/reports.s
 - That only an admin sets a role. That rule is also checked on every change.
 - That the team's decisions and revisions are accepted when they should be.
 - That the ranking lists each setting once, its amounts, its recent counts and its ties, and the desk's totals. src/desk_model.tests compares most of these, and those decisions and revisions, with a plain model on generated histories.
+- Which rows have a "Grant all" button, the count and the total that its confirmation shows, and the figures and the link afterwards. The model covers the rows' waiting counts, and the figures that the server gives.
 - A payout's file: its cells, their order, that none can run as a formula, and that it's refused once the payout has ended. Also that a line has the right address and name, and that only leads can read a payout.
 - The Payouts screen's lists and totals, and the payouts in a complaint's history. The model covers the totals, the lines and the history too.
 - That no other route shows a shopper the settings, a note, a payout or someone else's report. Those rows are private, and src/access.tests tries the routes as an outsider.
@@ -77,7 +80,9 @@ That shoppers see nothing else of a payout (src/independence.stet, src/reports.s
 
 The desk and the ranking read every complaint, one at a time. With 50,000 that each had the longest comment, both took under 100 ms in a trial by hand. slow/full_desk.py tries every query with 32,000, and checks that correcting their offer mails each one. That correction takes a second and a half, or about three if it replaces mail that hasn't gone, and other saves wait meanwhile. Mail about decisions waits its turn behind those. People sends every account at once, and has only been tried with 2,500.
 
-The same script then grants all 32,000, to 1,600 shoppers. Listing what's due, drawing up, the file, cancelling and settling each take under a quarter of a second, and the 1,600 mails go out. The payout screens are sent all of their lines at once, and haven't been tried with more than that.
+The same script then grants them, to 1,600 shoppers, all but one by "Grant all" with the longest message. The confirmation takes a tenth of a second and the granting under three, while other saves wait. test/grant_all.py does that with 5,000, in a fifth of a second. Confirming sends back each complaint's number and amount, so the server's usual 2 MB limit on a request would refuse a batch of more than about 100,000, and grant none of it.
+
+Listing what's due, drawing up, the file, cancelling and settling each take under a quarter of a second, and the 1,600 mails go out. The payout screens are sent all of their lines at once, and haven't been tried with more than that.
 
 ## The code
 - share/ has terms, baskets and the check itself, which both sides use.
