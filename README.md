@@ -15,50 +15,56 @@ Open http://127.0.0.1:8081, sign in as that admin and record a promotion. Invite
     stet accept             # records the saved types, after they change
 
 ## What's proved
-For every mutation, and checked again as each change is saved (src/rules.stet):
+These are all about the server. What the page shows and sends is only tested, and so is mail, once the server has asked for it to be sent. REVIEWS.md has a known bug in the forms that record a new advert or new settings.
+
+No change to the saved data can break these rules, and each is checked again as a change is saved (src/rules.stet):
 - A basket that meets any one advert of its day is marked as owed, even if that advert is recorded after the complaint. No other basket becomes owed. Once owed, it stays owed.
-- A complaint has the terms and the offer of the best advert of its day. It only keeps an older one if the new one would take back what's owed. A version for other dates doesn't change it.
-- Every complaint has a copy of the settings that its basket ran into, and that copy never changes.
+- A complaint has the terms and the offer of the best advert of its day. It only keeps an older advert if the new one would leave it not owed. An advert for other dates doesn't change it.
+- Every complaint keeps a copy of the settings that it was checked against, and that copy never changes.
 - A report is never changed, deleted or made in someone else's name.
 - Only the team grants or refuses, and never a complaint from their own account. Only a lead or an admin refuses what's owed, reopens a refusal or records a promotion.
-- No agent grants more than $100.00 on a complaint, or grants or refuses a complaint from someone who wrote any version of its promotion's advert.
+- No agent grants more than $100.00 on a complaint.
+- No agent grants or refuses a complaint from someone who is on record as having written any version of its advert. That a change or a correction is recorded in the right person's name is only tested.
 - A refusal is reopened if a revised advert makes it owed. That's the only way for a lead to reopen their own complaint.
 - A grant is for the complaint's own offer on its own total, and is final.
-- A complaint's history only grows. Each change to its status or its advert adds to it, in the name of whoever made the change. A new advert's entry has what was owed before and after. Which step an entry names is only tested.
+- A complaint's history only grows. Each change to its status or its advert adds an entry, in the name of whoever made the change. A new advert's entry has what was owed before and after. That an entry names the right action is only tested.
 - No version of an advert or of the settings is rewritten, and a promotion that has complaints isn't deleted.
 - A new grant above $0.00 begins as due, and keeps its shopper and its amount. No other grant ever becomes due or enters a payout.
-- A payout takes only what's due, and each line is exactly the sum of its shopper's grants in it. Its lines never change, it ends only once, and it isn't deleted.
-- Only a lead or an admin draws up or ends a payout, in their own name, and never one that has a line for their own account.
+- A payout takes only what's due, and each line is exactly the sum of its shopper's grants in it. Its lines never change, it's settled or cancelled only once, and it isn't deleted.
+- Only a lead or an admin draws up, settles or cancels a payout, in their own name, and never one that has a line for their own account.
 - A grant is only paid when its payout is settled without its line failing, and then it stays paid. A failed line or a cancelled payout makes it due again.
 
-For every mutation, though not checked again (src/payout_checks.stet):
-- Each of those grants is exactly one of due, in one open payout, or paid by one payout. So on the record, none is lost or paid twice.
+No change can break this one either, though it isn't checked again (src/payout_checks.stet):
+- Each grant that began as due is now exactly one of due, in one open payout, or paid by one payout. So on the record, none is lost or paid twice.
 
-For every input:
-- A report is accepted just if its code is recorded, its date has come, it isn't a repeat and its shopper is under the daily limit. It's saved as it was sent. A shopper can withdraw just their own waiting reports (src/reports.stet).
-- A decision is saved as it was asked for, and leaves the finding alone (src/decisions.stet).
-- A confirmation for "Grant all" is sent just the complaints that qualify, each with what it's owed. One qualifies if it's waiting, is owed and counts against that setting, its shopper has no other waiting or granted one with that code and date, and this person could grant it alone (src/bulk_grants.stet).
-- Confirming is accepted just if it lists something, and each complaint that it lists still qualifies for the same amount. It then grants exactly those, for those amounts, and otherwise changes nothing. Each gets one history entry, with the message and in the confirmer's name, and one queued mail. That the page sends back what it showed is only tested (src/bulk_grants.stet).
-- A revision adds one version, from the date that was asked for. Any day that it alters ended with just the value that the lead's form began from, and now ends with just the one that it sent. It's marked as taking over during its day just if it's a change whose date has come (src/revisions.stet).
+What each action does:
+- A report is accepted if, and only if, its code is recorded, its date has come, it isn't a repeat and its shopper is under the daily limit. It's saved as it was sent. A shopper can withdraw their own waiting reports, and no others (src/reports.stet).
+- A decision on one complaint grants, refuses or reopens it as was asked, and leaves its finding alone. That the message is saved, and that a decision from an outdated screen is refused, are only tested (src/decisions.stet).
+- "Grant all" offers exactly the complaints that qualify, each with what it's owed. One qualifies if it's waiting, is owed and counts against that setting, its shopper has no other waiting or granted one with that code and date, and this person could grant it alone (src/bulk_grants.stet).
+- Confirming sends that list back. If it isn't empty, and each complaint on it still qualifies for the same amount, exactly those are granted, for those amounts. Otherwise nothing changes. Each grant gets one history entry, with the message and in the confirmer's name, and one mail (src/bulk_grants.stet).
+- Changing or correcting an advert or the settings adds one version, with the date and the values that the form sent. It only replaces values that the form began from. A change that's recorded before its date takes over at midnight, and any other change during its day (src/revisions.stet).
+- A revised advert mails each shopper whose complaint is then waiting, and has become owed or is owed another amount. There's one mail for each such complaint, and none for any other (src/revisions.stet, src/rechecks.stet).
+- A new payout takes everything that's due, apart from the lead's own grants and those of disabled accounts. It's refused if, and only if, that leaves nothing (src/payouts.stet).
+- A payout can only be settled or cancelled while it's open. The reference, the failed lines or the reason are saved as the lead sent them (src/payouts.stet).
+- Settling sends one mail for each paid line, with that line's amount and reports, and none for any other line. Nothing else sends such a mail (src/payouts.stet, src/payment_mail.stet).
+
+How a basket is judged:
 - The best advert of a day is one that was in force during it. Of those that the basket meets, it has the largest discount, and is the later on a tie. If the basket meets none, it's the day's last (src/best_advert.stet, share/history.stet).
-- A revised advert queues one mail for each complaint that's then waiting, and has become owed or is owed another amount. It queues none for any other (src/revisions.stet, src/rechecks.stet).
-- A lead's drawing up is accepted just if something is due that isn't theirs or a disabled account's, and it takes all of that. A lead's ending is accepted just if the payout is open, has no line for them, and has each line that they've ticked. It's saved as they sent it (src/payouts.stet).
-- Settling queues one mail for each paid line, with that line's amount and reports, and none for any other line. Nothing else queues such a mail (src/payouts.stet, src/payment_mail.stet).
-- A finding lists just the conditions that the basket failed, as advertised and as set up. Its causes are those that were met as advertised and failed as set up, once each. The cause is only unknown if the basket met both, and the settings have no say in whether it's owed (share/checking.stet, src/finding.stet).
-- A complaint is checked against the settings of its date. If they changed that day, it's checked against the last that were live that day and refuse it, so its cause is only unknown if none does (src/finding.stet).
+- A complaint is checked against the settings of its date. If they changed that day, it's checked against the last of that day's settings that would refuse it, if any would (src/finding.stet).
+- A finding lists exactly the conditions that the basket failed, as advertised and as set up. Its causes are those that were met as advertised and failed as set up, once each. The cause is only unknown if the basket met both, and the settings have no say in whether it's owed (share/checking.stet, src/finding.stet).
 - An existing finding is the same whatever the settings become (src/independence.stet).
 - A discount is right to the cent, and is never more than the basket (share/advert.stet, src/complaint.stet).
-- A setting's count in the ranking is of just the complaints that it refused, and that are owed and not withdrawn. Every setting that has one is listed, with the highest count first (src/mismatches.stet).
-- A setting is called stricter or looser just if it differs from the advert, and never the wrong one of those (share/checking.stet).
+- The ranking counts against a setting exactly the complaints that it refused, and that are owed and not withdrawn. Every setting that has one is listed, with the highest count first (src/mismatches.stet).
+- A setting that differs from the advert is rightly called stricter or looser, and one that matches is called neither (share/checking.stet).
 
-That shoppers learn nothing of the settings or the team's notes (src/independence.stet, src/independent_writes.stet):
-- Those make no difference to the reply or the refusal when a shopper reads, lists, makes or withdraws a report. The reports that they're shown are their own.
-- Reporting, withdrawing, deciding, "Grant all" and revising an advert copy none of them to a row that a shopper can read. Nor does recording a promotion, revising its settings or adding a note. The settings do decide which complaints "Grant all" covers, but its grants are saved like any other.
-- The mail about a decision or a new amount is for that complaint's shopper, and is made from the row that they may read (src/decisions.stet, src/bulk_grants.stet, src/rechecks.stet). The compiler checks that the code which sends it opens no private row.
+Shoppers learn nothing of the settings or the team's notes (src/independence.stet, src/independent_writes.stet):
+- When a shopper reads, lists, makes or withdraws a report, the answer is the same whatever the settings and the notes say. The reports that they're shown are their own.
+- Reporting, withdrawing, deciding, "Grant all" and revising an advert copy no setting or note to anything that a shopper can read. Nor does recording a promotion, revising its settings or adding a note. The settings do decide which complaints "Grant all" covers, but its grants are saved like any other.
+- The mail about a decision or a new amount is for that complaint's shopper, and is made from what they may already read (src/decisions.stet, src/bulk_grants.stet, src/rechecks.stet). The compiler checks that the code which sends it can't read the settings or the notes.
 
-That shoppers see nothing else of a payout (src/independence.stet, src/reports.stet, src/payouts.stet):
+Shoppers see nothing of a payout but their own payment (src/independence.stet, src/reports.stet, src/payouts.stet):
 - A shopper's report says that payment is to come, or when it was paid, just as the record does. Nothing else about any payout makes a difference when they read or list their reports, not even a failure.
-- Drawing up or cancelling a payout changes nothing that those say.
+- Drawing up or cancelling a payout changes nothing on a shopper's reports.
 
 ## Where the proofs stop
 - They take Stet's store, its queue of mail and its sign-in on trust, and say nothing of timing or of a call that panics.
@@ -69,9 +75,9 @@ That shoppers see nothing else of a payout (src/independence.stet, src/reports.s
 
 ## What's only tested
 - That only an admin sets a role. That rule is also checked on every change.
-- That the team's decisions and revisions are accepted when they should be.
+- That the team's decisions and revisions, and settling or cancelling a payout, are accepted when they should be.
 - That the ranking lists each setting once, its amounts, its recent counts and its ties, and the desk's totals. src/desk_model.tests compares most of these, and those decisions and revisions, with a plain model on generated histories.
-- Which rows have a "Grant all" button, the count and the total that its confirmation shows, and the figures and the link afterwards. The model covers the rows' waiting counts, and the figures that the server gives.
+- Which rows have a "Grant all" button, the count and the total that its confirmation shows, that it sends back the list that it showed, and the figures and the link afterwards. The model covers the rows' waiting counts, and the figures that the server gives.
 - A payout's file: its cells, their order, that none can run as a formula, and that it's refused once the payout has ended. Also that a line has the right address and name, and that only leads can read a payout.
 - The Payouts screen's lists and totals, and the payouts in a complaint's history. The model covers the totals, the lines and the history too.
 - That no other route shows a shopper the settings, a note, a payout or someone else's report. Those rows are private, and src/access.tests tries the routes as an outsider.
