@@ -1,5 +1,38 @@
 # Reviews
 
+## 2027-01-09, a second review, at d6cf36a
+This looked where the review below didn't. One small bug was found. The code is the same as it was then, so that review's bug is still open.
+
+### Bug: a shopper's name can reverse a complaint's number, and the warning about a second claim
+**Input,** in Chromium:
+1. A visitor joins by the usual form, and pastes in the name `Eve` followed by U+202E, which is invisible and makes text run from right to left.
+2. They report a $45.00 basket (1001), which is granted, and then $45.01 for the same code and day (1002).
+3. An agent opens 1002.
+
+**The right answer** is the heading "Eve · #1002" and the warning "Eve has already been granted a discount for this code", or else that the name is refused. A shopper shouldn't be able to change the desk's own words, least of all a warning about themselves.
+
+**What it did:** the heading read "Eve2001# ·", and the warning "Everof tnuocsid a detnarg neeb ydaerla sah .edoc siht". The history's first entry was reversed too. No screen can change the name afterwards. The saved data was right, and 1001 was still listed as granted further down.
+
+### For the owner to decide
+Each of these is allowed by NOTES.md or README.md, or looks deliberate, but could hurt someone. All were seen.
+1. **A shopper who was granted too little can't be given the rest.** A 20% advert was recorded as 2%, and "Grant all" gave $0.90 on a $45 basket. After the correction her report says "Owed the discount: $9.00" and "We've granted $0.90". She gets no mail and can't report it again, and no list or total shows the team the $8.10. Should the desk list these, or top them up?
+2. **One basket can be granted more than it cost.** A shopper reported the same $45 basket and date under three 50% codes. An agent's "Grant all" on each row granted $67.50 in all, and passed over none. Should it pass over a basket that's been granted under another code?
+3. **A scheduled advert can't be called off, and can bring back a promotion that has ended.** A lead scheduled 50% for February 1, and called it off in the only way there is, by correcting it to the usual 20%. They then recorded that the promotion ends on January 15. A trial basket of January 20 misses the advert, but one of February 2 is owed. Should a scheduled advert be removable?
+4. **An agent can release a payment that an admin has held.** An admin disabled a shopper, which kept $68.40 out of payouts. An agent enabled them, and it was listed as payable again, with no mark. Should that take a lead?
+5. **A shopper who lets an invitation lapse can't join.** Eight days after an agent invited her, her link had expired, "Create an account" told her to use that link, and "Forgot your password?" mailed nothing. That last screen says to ask for another invitation, but not whom to ask. Should a shopper be able to join anyway?
+6. **Mail is dropped if the relay is down for three days.** A mail about a corrected amount went after an outage of 70 hours, but not after one of 74. This bears on rule 15, as the earlier review's item 7 does.
+7. **A batch over the 2 MB limit can't be granted in parts.** With 150,000 complaints the confirmation offers $1,930,500.00, and confirming says only "the request is too large". Nothing was granted, as README.md says, but the screen then has no way to grant them but one at a time.
+
+### What was tried, and held
+All of this was on the built program, and the screens in Chromium. Items 5 and 6 above were seen in scenes.
+- **Forms:** amounts with commas and points in six browser languages, and impossible, half-typed and five-digit dates. Also reloading or going back with a form half filled, typing before the script has loaded, and two leads' dates that clash.
+- **Doing it twice:** a double click on "Reopen", and a double click or Enter on a "Grant all" whose figures had changed. Also an offer corrected under an open confirmation, and "Next waiting" with a message typed.
+- **Shared browsers:** signing out and going back as a shopper, another account in a second tab, and being demoted or disabled with a screen or a dialog open.
+- **Text and tables:** markup in names and comments, a name with line breaks in a payout's file, odd addresses for the desk, sorting by amount and date, and ticks across pages and searches. Most of the team's screens were opened at a phone's width. A name of 100 letters with no spaces makes its complaint's screen scroll sideways.
+- **Starting up:** ADMIN_EMAIL naming a demoted, disabled, invited or ordinary account, a misspelled TZ, SITE_URL with a slash or a path, a missing disk, and two servers on one folder.
+- **Size:** with 150,000 complaints, the desk, the ranking and a rename each took under a third of a second. A payout of 7,500 lines was drawn up and settled on the screen, and People opened with 195,000 accounts.
+- **Not tried:** `out/backup`, since `stet deploy docker` needs a tool that this copy of Stet lacks.
+
 ## 2027-01-09, at 8071f4c
 One bug was found, in the forms that record a new advert or new settings.
 
