@@ -1,9 +1,9 @@
 import tasks
-import test_tabs { css }
+import test_tabs { BrowserTab, css }
 import server/scenarios { TestClient, checkpoint, kill, start, wait }
 import ../share/basket { Total }
 import ../share/terms { Amount, Terms }
-import ./account { joined }
+import ./account { joined, signed_in }
 import ./cases
 import ./fixtures {
   add_promotion, answer, day, decide, fix_settings, lead_with_sale, lead_with_save20, report_of,
@@ -13,6 +13,7 @@ import ./main { play }
 import ./mismatches
 import ./people { invited }
 import ./promotions
+import ./promotions { NewPromotion }
 import ./reports
 import ./versions
 
@@ -339,5 +340,88 @@ test "a new version begins from the terms of its own date, and keeps what's type
       and new.since == day(date)
       and new.value.offer == :percent_off(25)
       and "{new.value.terms.minimum}" == minimum
+  })
+}
+
+// ## What a lead has entered, when the date changes
+
+// SAVE20 is 50% off from February 20, and Lee is recording a new advert.
+fn new_advert_after_a_rise() -> BrowserTab {
+  lee = lead_with_save20()
+  revise_save20(signed_in("admin"), :change_from(day("2027-02-20")), save20(), save20(percent: 50))
+  tab = lee.open_tab("/promotions/SAVE20")
+  tab.click("Record a new advert")
+  tab
+}
+
+fn newest_advert(tab: BrowserTab) -> List<Text> {
+  tab.texts(css(".advert-record li:first-child :is(strong, p)"))
+}
+
+fn from_march_15(percent: Int, minimum: Int) -> List<Text> {
+  [
+    "From Mar 15, 2027",
+    "{percent}% off · Feb 1, 2027 to Apr 1, 2027 · Spend ${minimum}.00 · Excludes electronics",
+  ]
+}
+
+test "what's typed stays, though the date passes a version that has the same value"
+    with scenarios, test_tabs {
+  types_first = each(true, false)
+  play(() => {
+    tab = new_advert_after_a_rise()
+    dates = ["2027-02-10", "2027-03-15"]
+    if not types_first {
+      for date in dates { tab.type("In force from", date) }
+    }
+
+    tab.type("Percent off", "20")
+    tab.type("Advertised minimum spend", "30")
+    if types_first {
+      for date in dates {
+        tab.type("In force from", date)
+        expect tab.value("Percent off") == "20" and tab.value("Advertised minimum spend") == "30"
+      }
+    }
+
+    tab.click("Save advert")
+    expect newest_advert(tab) == from_march_15(20, 30)
+  })
+}
+
+test "what isn't typed follows the date" with scenarios, test_tabs {
+  (field, typed, percent, minimum) =
+    each(("Percent off", "20", 20, 40), ("Advertised minimum spend", "30", 50, 30))
+  play(() => {
+    tab = new_advert_after_a_rise()
+    tab.type(field, typed)
+    tab.type("In force from", "2027-02-10")
+    expect tab.value("Percent off") == "20"
+    tab.type("In force from", "2027-03-15")
+    expect tab.value("Percent off") == "{percent}"
+    tab.click("Save advert")
+    expect newest_advert(tab) == from_march_15(percent, minimum)
+  })
+}
+
+test "what's copied from the advert stays when the date changes" with scenarios, test_tabs {
+  play(() => {
+    (admin, advertised) = (signed_in("admin"), Terms { ..save20().terms, excluded: [] })
+    (advert, settings) =
+      (Advert { ..save20(), terms: advertised }, Terms { ..advertised, excluded: [:toys] })
+    new = NewPromotion { code: "SAVE20", title: "Save 20", advert, settings }
+    _ = admin.send(Server.promotions.add(new))
+    rise = Edit.of(settings, Terms { ..settings, minimum: 50 })
+    _ = admin.send(
+      Server.revisions.revise_settings("SAVE20", :change_from(day("2027-02-20")), rise)
+    )
+
+    tab = invited("lee", :lead).0.open_tab("/promotions/SAVE20")
+    tab.click("Record new settings")
+    tab.click("Copy from the advert")
+    for date in ["2027-02-15", "2027-02-25"] { tab.type("In force from", date) }
+    tab.click("Save settings")
+    expect tab.texts(css(".settings-record li:first-child :is(strong, p)"))
+      == ["From Feb 25, 2027", "Feb 1, 2027 to Apr 1, 2027 · Spend $40.00"]
   })
 }
