@@ -425,3 +425,17 @@ test "what's copied from the advert stays when the date changes" with scenarios,
       == ["From Feb 25, 2027", "Feb 1, 2027 to Apr 1, 2027 · Spend $40.00"]
   })
 }
+
+// On its way to February 25, the field reads February 1 and February 2.
+test "what's typed stays while a date is typed key by key" with scenarios, test_tabs {
+  play(() => {
+    tab = new_advert_after_a_rise()
+    tab.type("Percent off", "20")
+    tab.type("Advertised minimum spend", "30")
+    tab.focus("In force from")
+    for key in "02252027".chars { tab.press("{key}") }
+    expect tab.value("In force from") == "2027-02-25" and tab.value("Percent off") == "20"
+    tab.click("Save advert")
+    expect newest_advert(tab) == ["From Feb 25, 2027", from_march_15(20, 30)[1]]
+  })
+}
