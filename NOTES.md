@@ -38,12 +38,14 @@ Each role can do all that the ones above it can.
 19. A shopper is shown that a payment is to come, and then when it was paid. They see nothing else of a payout, not even a failure.
 20. "Grant all" grants exactly what its confirmation showed, or nothing.
 21. "Grant all" only grants complaints that are waiting, are owed, and count against that row's setting.
+22. Changing a revision's date never replaces what a lead entered.
 
 ## Other rules
 - Dates are on the shop's calendar. A promotion's first and last days both count, and so does a total of exactly the minimum.
 - Amounts are in US dollars, up to 1,000,000. A percentage is rounded to the nearest cent, with half a cent going to the shopper. A fixed discount stops at the basket's total.
 - Codes ignore capitals, and spaces at either end. Shoppers can't list them, but reporting one shows its advertised terms. Codes and report numbers aren't secret. A report of a code that hasn't been recorded is turned away.
-- A version of an advert or of the settings is in force from its own date until the next one's. The first covers all earlier dates. An advert can be scheduled, but settings can't. A new version's form begins from the last one of its date.
+- A version of an advert or of the settings is in force from its own date until the next one's. The first covers all earlier dates. An advert can be scheduled, but settings can't.
+- In a new version's form, whatever the lead hasn't typed, ticked or copied follows the last version of its date. Each kind of goods counts by itself, and a percentage or an amount that's typed keeps its kind of discount. If the date has changed what the form began from, the first press of Save only asks them to look again, and which value to keep wherever they've entered another.
 - A change that's recorded before its date takes over at midnight, in place of any that was scheduled for that date. Any other change, even a backdated one, took over during its day, so that day had more than one version. Adverts that were saved before this rule count from midnight.
 - A version that was corrected was never in force, and its correction takes its place from the same moment. Of those that began on one day, only the last can be corrected.
 - The best advert of a basket's day is the one with the largest discount of those that it meets, and the later on a tie. If it meets none, it's the day's last.

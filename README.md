@@ -15,7 +15,7 @@ Open http://127.0.0.1:8081, sign in as that admin and record a promotion. Invite
     stet accept             # records the saved types, after they change
 
 ## What's proved
-These are all about the server. What the page shows and sends is only tested, and so is mail, once the server has asked for it to be sent. REVIEWS.md has a known bug in the forms that record a new advert or new settings.
+These are all about the server. What the page shows and sends is only tested, and so is mail, once the server has asked for it to be sent.
 
 No change to the saved data can break these rules, and each is checked again as a change is saved (src/rules.stet):
 - A basket that meets any one advert of its day is marked as owed, even if that advert is recorded after the complaint. No other basket becomes owed. Once owed, it stays owed.
@@ -76,6 +76,7 @@ Shoppers see nothing of a payout but their own payment (src/independence.stet, s
 ## What's only tested
 - That only an admin sets a role. That rule is also checked on every change.
 - That the team's decisions and revisions, and settling or cancelling a payout, are accepted when they should be.
+- That a new advert or new settings keep what the lead entered when the date changes. src/revision_forms.tests fills in both forms in generated orders.
 - That the ranking lists each setting once, its amounts, its recent counts and its ties, and the desk's totals. src/desk_model.tests compares most of these, and those decisions and revisions, with a plain model on generated histories.
 - Which rows have a "Grant all" button, the count and the total that its confirmation shows, that it sends back the list that it showed, and the figures and the link afterwards. The model covers the rows' waiting counts, and the figures that the server gives.
 - A payout's file: its cells, their order, that none can run as a formula, and that it's refused once the payout has ended. Also that a line has the right address and name, and that only leads can read a payout.

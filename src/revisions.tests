@@ -439,3 +439,31 @@ test "what's typed stays while a date is typed key by key" with scenarios, test_
     expect newest_advert(tab) == ["From Feb 25, 2027", from_march_15(20, 30)[1]]
   })
 }
+
+test "an entry that's blank or doesn't read stays too, and stops the save"
+    with scenarios, test_tabs {
+  typed = each("", "2o")
+  play(() => {
+    tab = new_advert_after_a_rise()
+    tab.type("Percent off", typed)
+    for date in ["2027-02-10", "2027-03-15"] { tab.type("In force from", date) }
+    tab.click("Save advert")
+    expect tab.value("Percent off") == typed and tab.count(css(".advert-record li")) == 2
+  })
+}
+
+test "setting the date doesn't hide or undo another lead's change" with scenarios, test_tabs {
+  play(() => {
+    tab = new_advert_after_a_rise()
+    tab.type("Percent off", "20")
+    tab.type("In force from", "2027-02-10")
+    (was, now) = (save20(percent: 50), save20(percent: 50, minimum: 35))
+    revise_save20(signed_in("admin"), :change_from(day("2027-03-01")), was, now)
+    wait(5s)
+    tab.type("In force from", "2027-03-15")
+    tab.click("Save advert")  // This press is stopped, to show the admin's change.
+    expect tab.count(css("dialog.revision")) == 1
+    tab.click("Save advert")
+    expect newest_advert(tab) == from_march_15(20, 35)
+  })
+}

@@ -1,11 +1,14 @@
 // The dialogs in which a lead changes or corrects an advert or the settings.
 import editing { Draft }
+import time { Date }
 import widgets/dialog
 import widgets/toasts
 import ../../share/advert { Advert }
 import ../../share/terms { Terms }
 import ../../src/revisions { Revision }
 import ../../src/versions { ListedVersion }
+import ./entries
+import ./entries { Entry }
 import ./layout { Field }
 import ./terms_fields { OfferFields, TermsFields }
 import ./version_list { since_text }
@@ -29,6 +32,17 @@ pub view AdvertDialog(
 ) {
   var revision = opened_as
   var draft = Draft.of(replaced(versions, @revision))
+  var entered = Set<Entry>()
+
+  action set_date(day: Date) {
+    queue if running
+
+    var kept = @draft
+    @revision = :change_from(day)
+    await next_draw()  // The form now merges in that date's version, which may undo an entry.
+    entries.fill_advert(edit kept, replaced(versions, @revision), @entered)
+    @draft = kept
+  }
 
   <dialog.AlertDialog class="revision" aria-label="Revise the advert" on.close={on.close()}>
     <form
@@ -40,14 +54,14 @@ pub view AdvertDialog(
         await on.close()
       }
     >
-      <Heading what="advert" revision={edit @revision}>
+      <Heading what="advert" revision={@revision} on.date={set_date(value)}>
         "Complaints about these dates are checked again. One that becomes owed stays owed, and a waiting shopper is mailed if their amount changes."
         if @revision is :change_from(_) {
           " Unless this is recorded ahead, the advert that it replaces counts on that day too. To mend a mistake, use Correct."
         }
       </Heading>
-      <OfferFields offer={edit @draft.offer}/>
-      <TermsFields side="Advertised" terms={edit @draft.terms}/>
+      <OfferFields offer={edit @draft.offer} on.enter={@entered.add(value)}/>
+      <TermsFields side="Advertised" terms={edit @draft.terms} on.enter={@entered.add(value)}/>
       <footer>
         <button type="button" on.click={on.close()}>"Cancel"</button>
         <button class="primary">"Save advert"</button>
@@ -65,6 +79,17 @@ pub view SettingsDialog(
 ) {
   var revision = opened_as
   var draft = Draft.of(replaced(versions, @revision))
+  var entered = Set<Entry>()
+
+  action set_date(day: Date) {
+    queue if running
+
+    var kept = @draft
+    @revision = :change_from(day)
+    await next_draw()  // The form now merges in that date's version, which may undo an entry.
+    entries.fill_terms(edit kept, replaced(versions, @revision), @entered)
+    @draft = kept
+  }
 
   <dialog.AlertDialog class="revision" aria-label="Revise the settings" on.close={on.close()}>
     <form
@@ -76,12 +101,20 @@ pub view SettingsDialog(
         await on.close()
       }
     >
-      <Heading what="settings" revision={edit @revision}>
+      <Heading what="settings" revision={@revision} on.date={set_date(value)}>
         "This doesn't change the checkout itself. Earlier complaints keep their findings."
       </Heading>
-      <TermsFields side="Set up" terms={edit @draft}/>
+      <TermsFields side="Set up" terms={edit @draft} on.enter={@entered.add(value)}/>
       <footer>
-        <button type="button" on.click={@draft.set(advertised)}>"Copy from the advert"</button>
+        <button
+          type="button"
+          on.click={
+            @draft.set(advertised)
+            @entered = Set.of(entries.all_terms())
+          }
+        >
+          "Copy from the advert"
+        </button>
         <button type="button" class="end" on.click={on.close()}>"Cancel"</button>
         <button class="primary">"Save settings"</button>
       </footer>
@@ -90,14 +123,14 @@ pub view SettingsDialog(
 }
 
 // A change also asks for its date.
-view Heading(what: Str, edit revision: Revision, children: view()) {
-  match @revision {
+view Heading(what: Str, revision: Revision, children: view(), on.date: Date) {
+  match revision {
     :change_from(day) => {
       <hgroup><h2>"Record a change to the {what}"</h2><p>children()</p></hgroup>
       <div class="field-row">
         <label>
           "In force from"
-          <input type="date" required value={day} on.change={@revision = :change_from(value)}/>
+          <input type="date" required value={day} on.change={on.date(value)}/>
         </label>
       </div>
     }
