@@ -39,6 +39,7 @@ Each role can do all that the ones above it can.
 20. "Grant all" grants exactly what its confirmation showed, or nothing.
 21. "Grant all" only grants complaints that are waiting, are owed, and count against that row's setting.
 22. Changing a revision's date never replaces what a lead entered.
+23. Leaving a payout's screen never loses its ticks.
 
 ## Other rules
 - Dates are on the shop's calendar. A promotion's first and last days both count, and so does a total of exactly the minimum.
@@ -80,7 +81,8 @@ Each role can do all that the ones above it can.
 - A payout takes everything that's due, but for the grants of whoever draws it up and of disabled accounts. Those stay due, and the screen says why. If nothing else is due, it's refused. Payouts are numbered from 1, and several may be open.
 - A line keeps the name and the address that its shopper had when it was drawn up. Disabling them afterwards changes nothing: the line can be paid, and they're mailed.
 - Only an open payout can be downloaded, by any lead, even one who has a line in it. Its CSV has the columns `payout,email,name,amount,reports`, in order of address, with amounts like `1234.50` and report numbers ascending. Cells may be in quotes, and a name loses any spaces at its ends. A name or an address that a spreadsheet would run or change, such as `=SUM(1,2)` or `007`, gets a `'` before it.
-- Settling takes a reference of 1 to 80 characters that isn't blank. The grants of the lines that are ticked as failed are due again, even if that's all of them, and the rest are paid. The ticks are only saved by settling. A grant counts as paid at the moment that its payout was settled.
+- Settling takes a reference of 1 to 80 characters that isn't blank. The grants of the lines that are ticked as failed are due again, even if that's all of them, and the rest are paid. A grant counts as paid at the moment that its payout was settled.
+- Only settling records the ticks. Until then they belong to one tab, one account and one payout, and last until they're cleared, the payout ends or the tab is closed. They're still there if that lead signs out and in again. If the browser can't store one, the screen says so.
 - Cancelling takes a reason that isn't blank, after a warning that a file which has been sent could be paid twice. All of its grants are due again.
 - A complaint's history shows agents each payout's number, who acted and the result, but not the reference or the reason.
 - Each paid line sends its shopper one mail, with its amount and its report numbers. It replaces no other mail, and none replaces it. Nothing else about a payout sends any.

@@ -13,10 +13,11 @@ pub type UserName = state.UserName
 pub fn name_of(db: State, user_id: Str) -> Text { db.names.get(user_id) else "" }
 
 // The page goes by this to choose what to offer. Each export checks for itself.
-pub data Me { name: Text, role: Role, is_team: Bool, is_lead: Bool }
+pub data Me { id: Text, name: Text, role: Role, is_team: Bool, is_lead: Bool }
 
 export query me(user: User, db: State) -> Me {
   Me {
+    id: user.id,
     name: name_of(db, user.id),
     role: roles.with_rank(user.role),
     is_team: access.is_team(user),

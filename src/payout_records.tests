@@ -237,6 +237,21 @@ test "a tick lasts until its payout ends, and isn't another payout's or another 
   })
 }
 
+test "a tick that the browser can't store is still settled" with scenarios, test_tabs {
+  play(() => {
+    Cast { lee, .. } = three_grants()
+    tab = lee.open_tab("/payouts/{draw_up(lee)}")
+    tab.set_storage_full(true)
+    tab.click("Payment failed for bo@example.com")
+    expect tab.has_text(css("#notices"), "couldn't be saved on this device")
+    expect ticked(tab) == ["bo"]
+    tab.click("Settle")
+    tab.type("Payment reference", "BANK-17")
+    tab.click("Yes, settle")
+    expect tab.texts(css("tbody .badge")) == ["Paid", "Failed"]
+  })
+}
+
 test "cancelling comes with a warning, and takes a reason" with scenarios, test_tabs {
   play(() => {
     Cast { lee, .. } = three_grants()

@@ -5,7 +5,6 @@ import server/scenarios
 import ./account { sign_in_by_form }
 import ./fixtures { Cast, decide, draw_up, report_save20, three_grants }
 import ./main { play }
-import ./payout_records
 
 type Shopper = ann | bo
 type Lead = lee | admin

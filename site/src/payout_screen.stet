@@ -1,21 +1,45 @@
 // One payout: its lines, its file, and how it ended.
 import browser
 import icons { Icon }
+import json { Json }
 import locale
+import storage
 import extra/data_table { DataTable }
+import ../../src/account
 import ../../src/payout_records { LineRow, Record }
 import ./ending_dialogs { CancelDialog, SettleDialog }
 import ./payout_views { PayoutBadge, ReportLinks }
 import ./shell { Shell }
 import ./wording
 
+// `failed` has the shoppers whose lines are ticked.
+data Ticks { failed: List<Text> = [] }
+Ticks is Json
+
 view PayoutScreen(number: Int) at "/payouts/{number}" in Shell {
   live record = await Server.payout_records.one(number)
+  live me = await Server.account.me()
   live is_open = @record.status is :open
   live may_end = @is_open and @record.obstacle is none
-  var failed: List<Text> = []  // The shoppers whose lines are ticked.
   var is_settling = false
   var is_cancelling = false
+
+  // The area :session would lose these at a sign-out, so the key names the account instead.
+  live ticks = storage.slot("ticks/{@me.id}/{number}", Ticks {}, area: :tab)
+  live failed = @ticks.value.failed
+
+  fn set_tick(shopper_id: Text, is_ticked: Bool) {
+    @ticks.change(it => {
+      it.failed.retain(id => id != shopper_id)
+      if is_ticked { it.failed.push(shopper_id) }
+    })
+  }
+
+  task forget_ticks {
+    run while not @is_open and not @failed.is_empty()
+
+    @ticks.set(Ticks {})
+  }
 
   <title>"Payout {number}"</title>
   <a class="back" href="/payouts"><Icon name={icons.arrow_left}/>"Payouts"</a>
@@ -51,7 +75,12 @@ view PayoutScreen(number: Int) at "/payouts/{number}" in Shell {
   } else if @is_open and @record.obstacle is some(reason) {
     <p class="alert warning">{reason}</p>
   }
-  <LineTable lines={@record.lines} may_tick={@may_end} failed={edit @failed}/>
+  <LineTable
+    lines={@record.lines}
+    may_tick={@may_end}
+    failed={@failed}
+    on.tick={set_tick(value.0, value.1)}
+  />
 
   // A dialog stays if someone else ends the payout meanwhile, so that its refusal is read.
   if @is_settling {
@@ -83,7 +112,7 @@ view PayoutFacts(record: Record) {
   </dl>
 }
 
-view LineTable(lines: List<LineRow>, may_tick: Bool, edit failed: List<Text>) {
+view LineTable(lines: List<LineRow>, may_tick: Bool, failed: List<Text>, on.tick: (Text, Bool)) {
   live columns = [
     data_table.column("name", "Shopper", cell_class: "wrap"),
     data_table.column("email", "Email"),
@@ -105,11 +134,8 @@ view LineTable(lines: List<LineRow>, may_tick: Bool, edit failed: List<Text>) {
             <input
               type="checkbox"
               aria-label="Payment failed for {line.email}"
-              checked={@failed.has(line.shopper_id)}
-              on.change={
-                @failed.retain(id => id != line.shopper_id)
-                if checked { @failed.push(line.shopper_id) }
-              }
+              checked={failed.has(line.shopper_id)}
+              on.change={on.tick((line.shopper_id, checked))}
             />
             "Payment failed"
           </label>
