@@ -4,14 +4,14 @@ import test_tabs { BrowserTab, css }
 import extra/data_table { Query }
 import server/scenarios { Checkpoint, anonymous, checkpoint, kill, start, TestClient, wait }
 import ../share/advert { Advert, Percent }
-import ../share/basket { Total }
+import ../share/basket { Basket, Total }
 import ../share/terms { Terms }
 import ./account { joined, signed_in }
 import ./cases
 import ./complaint { Status }
 import ./fixtures {
   Cast, add_promotion, day, decide, draw_up, lead_with_save20, lines_of, on_desk, table_rows,
-  report_of, report_save20, revise_save20, save20, toys,
+  report_of, report_save20, revise_save20, save20, set_disabled, toys,
 }
 import ./main { play }
 import ./payout_records
@@ -437,6 +437,122 @@ test "a message that's left in one row's confirmation isn't put in another's"
     expect tab.value("Message to the shoppers") == ""
   })
 }
+
+// ## Doubtful claims
+
+// SAVE20's minimum is too high, and so are those of three codes for 50% off.
+fn four_promotions() -> Cast {
+  (admin, settings) = (signed_in("admin"), Terms { ..set_up(), excluded: [] })
+  for code in ["SAVE20", "HALF1", "HALF2", "HALF3"] {
+    offered = advert(percent: if code == "SAVE20" { 20 } else { 50 })
+    _ = admin.send(Server.promotions.add(NewPromotion {
+      code,
+      title: "Sale",
+      advert: offered,
+      settings,
+    }))
+  }
+
+  (ann, bo, cy) = (joined("ann"), joined("bo"), joined("cy"))
+  Cast { lee: invited("lee", :lead).0, gus: invited("gus", :agent).0, ann, bo, cy }
+}
+
+test "a complaint is left if its shopper was refused for that day, but not if they withdrew"
+    with scenarios, test_tabs {
+  is_withdrawn = each(false, true)
+  play(() => {
+    Cast { lee, gus, ann, bo, .. } = four_promotions()
+    first = books(ann, 45)
+    if is_withdrawn {
+      ann.send(Server.reports.withdraw(first))
+    } else {
+      decide(lee, first, :refuse, message: "No such order")
+    }
+
+    expect books(ann, 45.01) == 1002 and books(bo, 46) == 1003
+    tab = gus.open_tab("/mismatches")
+    tab.click(for_minimum)
+    if is_withdrawn {
+      expect figures(tab) == "This grants 2 complaints, for $18.20 in all."
+      return
+    }
+
+    expect figures(tab) == "This grants 1 complaint, for $9.20 in all."
+    tab.click("Yes, grant $9.20")
+    expect outcome(tab)
+      == "Granted 1 complaint about SAVE20 Minimum spend, for $9.20 in all. 1 still waits."
+    expect on_desk(gus, :due) == [1003]
+    tab.visit("/complaints/1002")
+    tab.click("Grant $9.00")
+    expect on_desk(gus, :due) == [1002, 1003]
+  })
+}
+
+test "a disabled account's complaint is left until it's enabled" with scenarios, test_tabs {
+  play(() => {
+    (Cast { gus, ann, bo, .. }, admin) = (four_promotions(), signed_in("admin"))
+    expect books(ann, 45) == 1001 and books(bo, 46) == 1002
+    tab = gus.open_tab("/mismatches")
+    tab.click(for_minimum)
+    set_disabled(admin, "bo", true)
+    wait(1m)
+    tab.click("Yes, grant $18.20")
+    expect on_desk(gus, :due).is_empty() and tab.screen().contains("nothing was granted")
+    expect figures(tab) == "This grants 1 complaint, for $9.00 in all."
+    wait(1s)
+    tab.click("Yes, grant $9.00")
+    expect on_desk(gus, :due) == [1001]
+
+    set_disabled(admin, "bo", false)
+    wait(1m)
+    tab.click(for_minimum)
+    expect figures(tab) == "This grants 1 complaint, for $9.20 in all."
+  })
+}
+
+test "one day's reports under several codes are all left" with scenarios, test_tabs {
+  play(() => {
+    Cast { gus, ann, .. } = four_promotions()
+    reported: [(Str, Total, Str)] = [
+      ("HALF1", 45, "2027-03-01"),
+      ("HALF2", 45, "2027-03-01"),
+      ("HALF3", 45.01, "2027-03-01"),
+      ("HALF1", 45, yesterday),
+    ]
+    for (code, total, date) in reported {
+      basket = Basket { date: day(date), total, goods: [:books] }
+      _ = ann.send(Server.reports.add(report_of(basket, code: code)))
+    }
+
+    tab = gus.open_tab("/mismatches")
+    expect table_rows(tab, within: ".ranked")[0]
+      == "HALF1 Minimum spend | $40.00 | $50.00 | 2 | 2 | $45.00 | Too strict | Grant all"
+    for is_one_granted in [false, true] {
+      if is_one_granted { decide(gus, 1001, :grant) }
+      wait(1m)
+      offers = ["HALF1", "HALF2", "HALF3"].map(code => {
+        tab.click("Grant all for {code} Minimum spend")
+        offer = figures(tab)
+        tab.click("Go back")
+        offer
+      })
+
+      expect offers == [
+        "This grants 1 complaint, for $22.50 in all.",
+        "There's nothing to grant.",
+        "There's nothing to grant.",
+      ]
+    }
+
+    tab.click("Grant all for HALF1 Minimum spend")
+    expect not ann.send(Server.reports.one(books(ann, 30, on: yesterday))).is_owed
+    wait(1m)
+    tab.click("Yes, grant $22.50")
+    expect on_desk(gus, :due) == [1001] and figures(tab) == "There's nothing to grant."
+  })
+}
+
+// ## At size
 
 // test/grant_all.py times this on the built server, and counts its mail.
 test "the screen confirms and grants 5,000 complaints" with scenarios, test_tabs {
