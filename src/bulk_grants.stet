@@ -79,6 +79,20 @@ export mutation grant(
         and not checking.passes(was.report.basket, settings.terms, shown.condition))
   }
 
+  // Nor does it touch a disabled account's, or one that could be a second try with the same basket.
+  claim every number: Int {
+    is_untouched(old db, db, number)
+      or ((old db).complaints.row(number) is some(row)
+        and (old tx.members).get(row.owner)?.disabled != true
+        and every other: Int {
+          if (old db).complaints.row(other)?.owner == row.owner and other != number {
+            contents((old db).complaints.row(other)) is some(tried)
+              and (tried.status is :withdrawn
+                or tried.report.basket.date != contents(some(row))?.report.basket.date)
+          }
+        })
+  }
+
   claim never uses decision_mail.announce except [decision_mail.announce_all]
   claim if succeeds {
     decision_mail.announce_all.calls.size == 1

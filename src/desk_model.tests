@@ -45,8 +45,8 @@ type Action =
   | advertise(Code, since: Day?, Repeat, Record)
   | set_up(Code, since: Day?, Repeat, Limits)
   | pay(Person, Paying)
-  | open_grant_all(Person, Code, Setting)
-  | confirm_grant_all(Person)
+  | open_grant_all(Person, Code, Setting, is_ann_disabled: Bool)
+  | confirm_grant_all(Person, is_ann_disabled: Bool)
 
 type Setting = first_day | last_day | minimum | shoes
 
@@ -181,12 +181,12 @@ fn Model.apply(edit self, action: Action) -> Bool {
     :set_up(code, since, repeat, limits) =>
       @settings[Int(code)].set_from(since else 1, repeat, limits, @today)
     :pay(by, paying) => by is :lee | :admin and @pay(by, paying)
-    :open_grant_all(by, code, setting) => {
+    :open_grant_all(by, code, setting, is_ann_disabled) => {
       if by is :ann { return false }
-      @confirmations[Int(by)] = @confirmation(by, code, setting)
+      @confirmations[Int(by)] = @confirmation(by, code, setting, is_ann_disabled)
       true
     }
-    :confirm_grant_all(by) => @grant_all(by)
+    :confirm_grant_all(by, is_ann_disabled) => @grant_all(by, is_ann_disabled)
   }
 }
 
@@ -231,16 +231,22 @@ fn Filed.waits_on(self, code: Code, setting: Setting) -> Bool {
     and missed(@cart, @settings).has(setting.name)
 }
 
-fn Model.confirmation(self, by: Person, code: Code, setting: Setting) -> Confirmation {
+fn Model.confirmation(
+  self,
+  by: Person,
+  code: Code,
+  setting: Setting,
+  is_ann_disabled: Bool,
+) -> Confirmation {
   var covered = List<(Int, Int)>()
   for i, filed in @filed {
     that_day = @filed.count(
-      it => (it.by, it.code, it.cart.date) == (filed.by, code, filed.cart.date)
-        and it.status is :waiting | :granted
+      it => (it.by, it.cart.date) == (filed.by, filed.cart.date) and it.status is not :withdrawn
     )
     var alone = copy filed
     if filed.waits_on(code, setting)
         and that_day == 1
+        and not (is_ann_disabled and filed.by is :ann)
         and alone.decide(by, :grant, @is_by_author(filed)) {
       covered.push((i, alone.dollars_granted))
     }
@@ -249,9 +255,9 @@ fn Model.confirmation(self, by: Person, code: Code, setting: Setting) -> Confirm
   Confirmation { code, setting, covered }
 }
 
-fn Model.grant_all(edit self, by: Person) -> Bool {
+fn Model.grant_all(edit self, by: Person, is_ann_disabled: Bool) -> Bool {
   Confirmation { code, setting, covered } = copy @confirmations[Int(by)]
-  now = @confirmation(by, code, setting).covered
+  now = @confirmation(by, code, setting, is_ann_disabled).covered
   if covered.is_empty() or not covered.all(it => now.has(it)) { return false }
   for (i, amount) in covered {
     edit filed = @filed[i]
@@ -406,11 +412,11 @@ fn send(clients: [TestClient], model: Model, action: Action) {
       settle(clients[Int(by)], number, failed: if failed is some(it) { [it.name] } else { [] })
     }
     :pay(by, :cancel(which)) => cancel(clients[Int(by)], model.payout_number(which))
-    :open_grant_all(by, code, setting) => {
+    :open_grant_all(by, code, setting, is_ann_disabled) => {
       shown = clients[Int(by)].send(Server.bulk_grants.batch(code.text(), setting.condition()))
-      expect shown == model.confirmation(by, code, setting).batch()
+      expect shown == model.confirmation(by, code, setting, is_ann_disabled).batch()
     }
-    :confirm_grant_all(by) => {
+    :confirm_grant_all(by, _) => {
       shown = model.confirmations[Int(by)]
       granted = clients[Int(by)].send(Server.bulk_grants.grant(shown.batch(), "Sorry."))
       expect granted == Granted {
@@ -560,6 +566,15 @@ fn compare_payments(clients: [TestClient], since: Checkpoint, model: Model) {
   }
 }
 
+// Ann is disabled just while that action is taken, unless she's the one to take it.
+fn Action.disables_ann(self) -> Bool {
+  match self {
+    :pay(by, :draw_up(true)) | :open_grant_all(by, _, _, true) | :confirm_grant_all(by, true) =>
+      by is not :ann
+    else => false
+  }
+}
+
 // The adverts in `scheduled` are recorded on the 1st, and all the rest happens on the 5th.
 fn play_both(advert: Record, settings: Limits, scheduled: Scheduled, actions: [Action]) {
   play(() => {
@@ -594,8 +609,8 @@ fn play_both(advert: Record, settings: Limits, scheduled: Scheduled, actions: [A
     start = checkpoint()
     for action in actions {
       if action is :withdraw(_, _) | :decide(_, _, _) and model.filed.is_empty() { continue }
-      if action is :confirm_grant_all(by) and not model.confirmations.has(Int(by)) { continue }
-      is_ann_disabled = action is :pay(_, :draw_up(true)) and action is not :pay(:ann, _)
+      if action is :confirm_grant_all(by, _) and not model.confirmations.has(Int(by)) { continue }
+      is_ann_disabled = action.disables_ann()
       if is_ann_disabled { set_disabled(clients[Int(Person.gus)], "ann", true) }
       was_accepted = is_accepted(clients, model, action)
       if is_ann_disabled {
@@ -694,10 +709,12 @@ test "each grant is due, in one payout or paid, as the model says" (rounds: Roun
   play_both(Record { limits: open_to_all, is_half_price: true }, open_to_all, [], actions + actions)
 }
 
-type Reports = List<(Person, Cart)> where it.size <= 8
+// A report may be refused or withdrawn at once.
+type Fate = waits | refused | withdrawn
+type Reports = List<(Person, Code, Cart, Fate)> where it.size <= 8
 
 // Something may happen between someone's opening a confirmation and confirming it.
-data Attempt { by: Person, setting: Setting, meanwhile: Action? }
+data Attempt { by: Person, setting: Setting, meanwhile: Action?, is_ann_disabled: (Bool, Bool) }
 type Attempts = List<Attempt> where it.size <= 4
 
 // A history of any actions seldom has a confirmation that covers anything.
@@ -709,11 +726,19 @@ test "a confirmation covers and grants what the model says" (
   set_time_limit(5m)
   first = Cart { date: 2, total: 1, has_shoes: true }
   var actions: List<Action> = [:report(:ann, :spring, first)]
-  for (by, cart) in reports { actions.push(:report(by, :spring, cart)) }
+  for i, (by, code, cart, fate) in reports {
+    actions.push(:report(by, code, cart))
+    match fate {
+      :waits => {}
+      :refused => actions.push(:decide(if by is :lee { :admin } else { :lee }, u8(i + 1), :refuse))
+      :withdrawn => actions.push(:withdraw(by, u8(i + 1)))
+    }
+  }
+
   for attempt in attempts {
-    actions.push(:open_grant_all(attempt.by, :spring, attempt.setting))
+    actions.push(:open_grant_all(attempt.by, :spring, attempt.setting, attempt.is_ann_disabled.0))
     if attempt.meanwhile is some(action) { actions.push(action) }
-    actions.push(:confirm_grant_all(attempt.by))
+    actions.push(:confirm_grant_all(attempt.by, attempt.is_ann_disabled.1))
   }
 
   open_to_all = Limits { starts_late: false, ends_early: false, minimum: 1, excludes_shoes: false }
