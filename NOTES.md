@@ -38,8 +38,9 @@ Each role can do all that the ones above it can.
 19. A shopper is shown that a payment is to come, and then when it was paid. They see nothing else of a payout, not even a failure.
 20. "Grant all" grants exactly what its confirmation showed, or nothing.
 21. "Grant all" only grants complaints that are waiting, are owed, and count against that row's setting.
-22. Changing a revision's date never replaces what a lead entered.
-23. Leaving a payout's screen never loses its ticks.
+22. "Grant all" never grants a disabled account's complaint, or one whose shopper has another report of that date that hasn't been withdrawn.
+23. Changing a revision's date never replaces what a lead entered.
+24. Leaving a payout's screen never loses its ticks.
 
 ## Other rules
 - Dates are on the shop's calendar. A promotion's first and last days both count, and so does a total of exactly the minimum.
@@ -68,7 +69,7 @@ Each role can do all that the ones above it can.
 
 ## Grant all
 - A mismatch's row has the button while any complaint that counts against it is waiting, even if the setting has been fixed.
-- It passes over a complaint whose shopper has another waiting or granted one with the same code and date, whether or not that other one is owed or counts against any setting.
+- It passes over the complaints in rule 22, whatever the other report's code, total, finding or decision, and the confirmation says so. Such a complaint still waits, stays owed, counts in the ranking, and can be decided alone.
 - It also passes over any that this person couldn't grant alone, by rules 7, 13 and 14: their own, and for an agent, one of more than $100.00 or from someone who wrote the advert. So an agent and a lead may be shown different figures.
 - The confirmation gives the number and the total, or says that there's nothing to grant. Its figures stay as they were when it opened. A complaint that arrives or comes to qualify after that isn't included, and doesn't stop the rest.
 - If one that it covers no longer qualifies, or is owed another amount, nothing is granted. The confirmation then shows new figures, for all that qualify by then, and keeps the message.

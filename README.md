@@ -40,8 +40,8 @@ No change can break this one either, though it isn't checked again (src/payout_c
 What each action does:
 - A report is accepted if, and only if, its code is recorded, its date has come, it isn't a repeat and its shopper is under the daily limit. It's saved as it was sent. A shopper can withdraw their own waiting reports, and no others (src/reports.stet).
 - A decision on one complaint grants, refuses or reopens it as was asked, and leaves its finding alone. That the message is saved, and that a decision from an outdated screen is refused, are only tested (src/decisions.stet).
-- "Grant all" offers exactly the complaints that qualify, each with what it's owed. One qualifies if it's waiting, is owed and counts against that setting, its shopper has no other waiting or granted one with that code and date, and this person could grant it alone (src/bulk_grants.stet).
-- Confirming sends that list back. If it isn't empty, and each complaint on it still qualifies for the same amount, exactly those are granted, for those amounts. Otherwise nothing changes. Each grant gets one history entry, with the message and in the confirmer's name, and one mail (src/bulk_grants.stet).
+- "Grant all" offers exactly the complaints that qualify, each with what it's owed. One qualifies if it's waiting, is owed and counts against that setting, its shopper isn't disabled and has no other report of that date that hasn't been withdrawn, and this person could grant it alone (src/bulk_grants.stet). That the offer is worked out from the current complaints and accounts is only tested.
+- Confirming sends that list back. If it isn't empty, and each complaint on it still qualifies for the same amount, exactly those are granted, for those amounts. Otherwise nothing changes. Whatever list is sent, it never grants a disabled account's complaint, or one whose shopper has such another report. Each grant gets one history entry, with the message and in the confirmer's name, and one mail (src/bulk_grants.stet).
 - Changing or correcting an advert or the settings adds one version, with the date and the values that the form sent. It only replaces values that the form began from. A change that's recorded before its date takes over at midnight, and any other change during its day (src/revisions.stet).
 - A revised advert mails each shopper whose complaint is then waiting, and has become owed or is owed another amount. There's one mail for each such complaint, and none for any other (src/revisions.stet, src/rechecks.stet).
 - A new payout takes everything that's due, apart from the lead's own grants and those of disabled accounts. It's refused if, and only if, that leaves nothing (src/payouts.stet).

@@ -19,6 +19,10 @@ import ./state { Note, Promotion, SettingsFound, State }
 pub fn is_team(user: User) -> Bool { user.role >= Role.agent.rank() }
 pub fn is_lead(user: User) -> Bool { user.role >= Role.lead.rank() }
 
+pub fn is_disabled(accounts: Members, user_id: Str) -> Bool {
+  accounts.get(user_id)?.disabled == true
+}
+
 // A caller who is on the checkout team. Only this module can make one, so no query can skip the
 // check.
 pub check Team { pub readonly id: Text, pub readonly is_lead: Bool }
@@ -308,5 +312,5 @@ pub table LeftOut | text: Str {
 
 pub fn left_out(team: Team, accounts: Members, shopper_id: Str) -> LeftOut? {
   if shopper_id == team.id { return :own }
-  if accounts.get(shopper_id)?.disabled == true { :disabled } else { none }
+  if is_disabled(accounts, shopper_id) { :disabled } else { none }
 }

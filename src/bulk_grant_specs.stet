@@ -4,6 +4,7 @@ part of bulk_grants
 // What this person may grant for that complaint from that setting's row, or none if it's left out.
 spec fn amount_for(
   db: State,
+  accounts: Members,
   user_id: Str,
   is_lead: Bool,
   code: Str,
@@ -14,26 +15,25 @@ spec fn amount_for(
   promotion = try db.promotions.row(code)
   wrote_advert = any version in promotion.adverts.versions { version.author_id == row.owner }
   qualifies = mismatches.waits_on(db, code, condition, number)
-    and not is_possible_repeat(db, code, number)
+    and not is_possible_repeat(db, number)
+    and accounts.get(row.owner)?.disabled != true
     and row.owner != user_id
     and (is_lead or (saved.discount() <= 100 and not wrote_advert))
   if qualifies { saved.discount() } else { none }
 }
 
-spec fn is_possible_repeat(db: State, code: Str, number: Int) -> Bool {
-  any other: Int { are_twins(db, code, number, other) }
+spec fn is_possible_repeat(db: State, number: Int) -> Bool {
+  any other: Int { are_twins(db, number, other) }
 }
 
-spec fn are_twins(db: State, code: Str, number: Int, other: Int) -> Bool {
-  other != number
-    and visit_of(db, code, number) is some(visit)
-    and visit_of(db, code, other) == visit
+spec fn are_twins(db: State, number: Int, other: Int) -> Bool {
+  other != number and visit_of(db, number) is some(visit) and visit_of(db, other) == visit
 }
 
-// The shopper and the date of a waiting or granted complaint about that code.
-spec fn visit_of(db: State, code: Str, number: Int) -> (Text, Date)? {
+// The shopper and the date of a complaint that hasn't been withdrawn.
+spec fn visit_of(db: State, number: Int) -> (Text, Date)? {
   (row, saved) = (try db.complaints.row(number), try contents(db.complaints.row(number)))
-  if saved.report.code != code or saved.status is not :waiting | :granted { return none }
+  if saved.status is :withdrawn { return none }
   (row.owner, saved.report.basket.date)
 }
 

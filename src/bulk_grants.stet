@@ -4,6 +4,7 @@ part bulk_grant_specs
 import calls
 import time { Date }
 import server/backend { Tx, User }
+import server/members { Members }
 import ../share/checking
 import ../share/checking { Condition }
 import ../share/terms { Amount, Money }
@@ -15,21 +16,26 @@ import ./decision_mail { Notice }
 import ./decisions
 import ./grant { Grant }
 import ./mismatches
-import ./state { contents, State }
+import ./state { contents, database, State }
 
 // What a confirmation covers. `amounts` has what each complaint is owed, by its number.
 pub data Batch { code: Text, condition: Condition, amounts: Map<Int, Amount> }
 
-export query batch(user: User, db: State, code: Text, condition: Condition) -> Batch {
+// This needs the accounts too, which a query that takes `db` can't reach.
+export query batch(user: User, code: Text, condition: Condition) -> Batch {
+  batch_in(database.state(), database.members(), user, code, condition)
+}
+
+fn batch_in(db: State, accounts: Members, user: User, code: Str, condition: Condition) -> Batch {
   claim succeeds == (access.is_team(user) and db.promotions.row(code) is not none)
   claim if succeeds {
     result.code == code and result.condition == condition and every number: Int {
       result.amounts.get(number)
-        == amount_for(db, user.id, access.is_lead(user), code, condition, number)
+        == amount_for(db, accounts, user.id, access.is_lead(user), code, condition, number)
     }
   }
 
-  Batch { code, condition, amounts: grantable(db, access.team(user), code, condition) }
+  Batch { code, condition, amounts: grantable(db, accounts, access.team(user), code, condition) }
 }
 
 // `waiting` counts the complaints against that setting which are left.
@@ -44,6 +50,7 @@ export mutation grant(
   shown: Batch,
   message: Comment,
 ) -> Granted {
+  spec accounts = old tx.members
   spec step = Event { step: :granted, author_id: old tx.user_id, message, at: old tx.now }
 
   // It's accepted just if each complaint that was shown still qualifies, for the same amount.
@@ -51,8 +58,15 @@ export mutation grant(
     == (access.is_team(user)
       and not shown.amounts.is_empty()
       and every number, amount in shown.amounts {
-        amount_for(old db, user.id, access.is_lead(user), shown.code, shown.condition, number)
-          == amount
+        amount_for(
+          old db,
+          accounts,
+          user.id,
+          access.is_lead(user),
+          shown.code,
+          shown.condition,
+          number,
+        ) == amount
       })
 
   // It grants exactly what was shown, or nothing.
@@ -83,7 +97,7 @@ export mutation grant(
   claim every number: Int {
     is_untouched(old db, db, number)
       or ((old db).complaints.row(number) is some(row)
-        and (old tx.members).get(row.owner)?.disabled != true
+        and accounts.get(row.owner)?.disabled != true
         and every other: Int {
           if (old db).complaints.row(other)?.owner == row.owner and other != number {
             contents((old db).complaints.row(other)) is some(tried)
@@ -109,7 +123,7 @@ export mutation grant(
   Batch { code, condition, amounts } = shown
   if amounts.is_empty() { fail calls.invalid("There's nothing to grant.") }
 
-  current = grantable(db, team, code, condition)
+  current = grantable(db, tx.members, team, code, condition)
   if not amounts.all((number, amount) => current.get(number) == amount) {
     fail calls.invalid("Some of these complaints have changed, so nothing was granted.")
       .with_code("batch_changed")
@@ -155,61 +169,61 @@ fn grant_each(edit db: State, team: Team, numbers: [Int], event: Event) -> List<
   notices
 }
 
-// This leaves out any complaint that they couldn't grant by itself, such as their own.
-fn grantable(db: State, team: Team, code: Str, condition: Condition) -> Map<Int, Amount> {
+// This leaves out the doubtful complaints, and any that they couldn't grant by itself.
+fn grantable(
+  db: State,
+  accounts: Members,
+  team: Team,
+  code: Str,
+  condition: Condition,
+) -> Map<Int, Amount> {
   claim succeeds == (db.promotions.row(code) is not none)
   claim if succeeds {
     every number: Int {
-      result.get(number) == amount_for(db, team.id, team.is_lead, code, condition, number)
+      result.get(number) == amount_for(db, accounts, team.id, team.is_lead, code, condition, number)
     }
   }
 
-  (promotion, repeats) = (access.promotion(db, team, code), possible_repeats(db, team, code))
+  (promotion, repeats) = (access.promotion(db, team, code), possible_repeats(db, team))
   waiting = mismatches.waiting_on(db, team, code, condition)
   var amounts = Map<Int, Amount>()
   for done, number in waiting {
     invariant every other: Int {
       amounts.get(other)
         == if waiting[..done].has(other) {
-          amount_for(db, team.id, team.is_lead, code, condition, other)
+          amount_for(db, accounts, team.id, team.is_lead, code, condition, other)
         } else {
           none
         }
     }
 
     file = access.case_file(db, team, number)
-    if repeats.has(number) or access.obstacle(team, file, promotion, :grant) is not none {
-      continue
-    }
-
+    if repeats.has(number) or access.is_disabled(accounts, file.shopper_id) { continue }
+    if access.obstacle(team, file, promotion, :grant) is not none { continue }
     amounts[number] = file.complaint.discount()
   }
 
   amounts
 }
 
-// The waiting or granted complaints that share a shopper and a date with another. They may be one
-// basket reported twice, so a person should look.
-fn possible_repeats(db: State, team: Team, code: Str) -> Set<Int> {
+// The complaints that share a shopper and a date with another, leaving aside any that's withdrawn.
+// They may be one basket reported twice, even under two codes, so a person should look.
+fn possible_repeats(db: State, team: Team) -> Set<Int> {
   claim succeeds
   claim if succeeds {
-    every number: Int { result.has(number) == is_possible_repeat(db, code, number) }
+    every number: Int { result.has(number) == is_possible_repeat(db, number) }
   }
 
-  numbers = access.numbers_about(db, team, code)
-  prove every number: Int {
-    numbers.has(number) == (contents(db.complaints.row(number))?.report.code == code)
-  }
-
+  numbers = access.all_numbers(db, team)
   var firsts = Map<(Text, Date), Int>(), repeats = Set<Int>()
   for done, number in numbers {
     invariant every visit, first in firsts {
-      numbers[..done].has(first) and visit_of(db, code, first) == visit
+      numbers[..done].has(first) and visit_of(db, first) == visit
     }
 
-    invariant every other in repeats { is_possible_repeat(db, code, other) }
+    invariant every other in repeats { is_possible_repeat(db, other) }
     invariant every other in numbers[..done] {
-      if visit_of(db, code, other) is some(visit) {
+      if visit_of(db, other) is some(visit) {
         firsts.get(visit) is some(first)
           and (first == other or (repeats.has(first) and repeats.has(other)))
       }
@@ -217,12 +231,12 @@ fn possible_repeats(db: State, team: Team, code: Str) -> Set<Int> {
 
     prove not numbers[..done].has(number)
     file = access.case_file(db, team, number)
-    if file.complaint.status is not :waiting | :granted { continue }
+    if file.complaint.status is :withdrawn { continue }
     visit = (copy file.shopper_id, file.complaint.report.basket.date)
-    prove visit_of(db, code, number) == visit
+    prove visit_of(db, number) == visit
     if firsts.get(visit) is some(first) {
-      prove first != number and visit_of(db, code, first) == visit
-      prove are_twins(db, code, number, first) and are_twins(db, code, first, number)
+      prove first != number and visit_of(db, first) == visit
+      prove are_twins(db, number, first) and are_twins(db, first, number)
       repeats.add(first)
       repeats.add(number)
     } else {

@@ -77,9 +77,9 @@ test "a batch has just the waiting, owed complaints that its own setting refused
   play(() => {
     Cast { lee, gus, ann, .. } = five_reports()
 
-    // This has the same shopper, date and fault as 1001, but another code.
+    // This has the same shopper and fault as 1001, but another code.
     add_promotion(lee, "SPRING20", set_up())
-    _ = ann.send(Server.reports.add(report_of(toys(45, on: "2027-03-01"))))
+    _ = ann.send(Server.reports.add(report_of(toys(45, on: "2027-02-27"))))
 
     // The settings refuse these toys, but the basket misses the advert anyway.
     _ = report_save20(ann, 30, on: yesterday, of: :toys)
@@ -90,12 +90,14 @@ test "a batch has just the waiting, owed complaints that its own setting refused
   })
 }
 
-test "a complaint is passed over if another of that day is waiting or granted, owed or not"
+test "a complaint is passed over unless each other of that day is withdrawn, whatever its code"
     with scenarios {
-  (status, total) = (each(Status.all), each(Total(30), 70))
+  (status, total, code) = (each(Status.all), each(Total(30), 70), each("SAVE20", "SPRING20"))
   play(() => {
     Cast { lee, ann, .. } = five_reports()
-    other = books(ann, total)
+    add_promotion(lee, "SPRING20", set_up())
+    basket = Basket { date: day("2027-03-01"), total, goods: [:books] }
+    other = ann.send(Server.reports.add(report_of(basket, code: code)))
     match status {
       :waiting => {}
       :granted => decide(lee, other, :grant)
@@ -104,7 +106,7 @@ test "a complaint is passed over if another of that day is waiting or granted, o
     }
 
     expect covered(lee)
-      == if status is :waiting | :granted { ["1002 9.20"] } else { ["1001 9.00", "1002 9.20"] }
+      == if status is :withdrawn { ["1001 9.00", "1002 9.20"] } else { ["1002 9.20"] }
   })
 }
 
@@ -478,6 +480,10 @@ test "a complaint is left if its shopper was refused for that day, but not if th
     }
 
     expect figures(tab) == "This grants 1 complaint, for $9.20 in all."
+    expect tab.has_text(
+      css("dialog"),
+      "has another report with the same basket date that hasn't been withdrawn, if their account is disabled",
+    )
     tab.click("Yes, grant $9.20")
     expect outcome(tab)
       == "Granted 1 complaint about SAVE20 Minimum spend, for $9.20 in all. 1 still waits."
@@ -507,6 +513,37 @@ test "a disabled account's complaint is left until it's enabled" with scenarios,
     wait(1m)
     tab.click(for_minimum)
     expect figures(tab) == "This grants 1 complaint, for $9.20 in all."
+  })
+}
+
+test "a disabled account's complaint stays owed and ranked, and can be granted alone"
+    with scenarios {
+  play(() => {
+    Cast { gus, bo, .. } = four_promotions()
+    number = books(bo, 46)
+    set_disabled(gus, "bo", true)
+    expect covered(gus).is_empty() and waiting(gus) == [number]
+    expect gus.send(Server.mismatches.ranking()).ranked.map(it => it.discounts) == [9.20]
+    decide(gus, number, :grant)
+    expect on_desk(gus, :due) == [number]
+  })
+}
+
+test "a batch that races a disabling or a second report grants all of it or none" with scenarios {
+  is_disabled = each(false, true)
+  play(() => {
+    Cast { lee, gus, ann, bo, .. } = four_promotions()
+    expect books(ann, 45) == 1001 and books(bo, 46) == 1002
+    shown = batch_for(gus)
+    wait(1m)
+    simulate(only: [], () => {
+      (reply, _) = tasks.all(
+        () => gus.post_call(Server.bulk_grants.grant(shown, "")),
+        () => if is_disabled { set_disabled(lee, "bo", true) } else { _ = books(bo, 47) },
+      )
+      expect (reply.status(), on_desk(gus, :due), covered(gus))
+        == if reply.status() == 200 { (200, [1001, 1002], []) } else { (400, [], ["1001 9.00"]) }
+    })
   })
 }
 

@@ -39,7 +39,7 @@ pub view GrantAllDialog(first: Batch, on.granted: Granted, on.close) {
         <p class="figures">"This grants {@count}, for {@total} in all."</p>
       }
       <p class="muted">
-        "A complaint is passed over if its shopper has another waiting or granted one with the same code and date, if it's your own, or if it needs a lead and you aren't one."
+        "A complaint is passed over if its shopper has another report with the same basket date that hasn't been withdrawn, if their account is disabled, if it's your own, or if it needs a lead and you aren't one."
       </p>
       if @batch.amounts.is_empty() {
         <footer><button type="button" on.click={on.close()}>"Go back"</button></footer>
