@@ -37,6 +37,12 @@ class Tab:
     def wait_for(self, selector):
         eventually(lambda: self.run(f"!!document.querySelector({json.dumps(selector)})"))
 
+    def press(self, label):
+        named = f"it => (it.ariaLabel ?? it.textContent.trim()) == {json.dumps(label)} && it.checkVisibility()"
+        button = f"[...document.querySelectorAll('button, [role=menuitem]')].find({named})"
+        eventually(lambda: self.run(f"!!{button}"))
+        self.run(f"{button}.click()")
+
     def resize(self, width):
         self.ask("Emulation.setDeviceMetricsOverride", width=width, height=800, deviceScaleFactor=1, mobile=False)
 

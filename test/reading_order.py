@@ -1,7 +1,8 @@
 #!/usr/bin/env python3
 # Whatever people have typed, the desk's own words read forwards. This measures where Chromium draws
 # each character, since a screen's text is in the right order even when it's drawn backwards.
-from built_server import PASSWORD, Client, logged, running, signed_in
+import re
+from built_server import PASSWORD, PROJECT, Client, eventually, logged, running, signed_in
 from chromium import new_tab
 
 # Gives each line of the matching blocks as its visible characters, both in the document's order and
@@ -74,5 +75,79 @@ def check_second_claim(tab, admin):
             assert seen.startswith(expected.replace(" ", "")), f"{name!a}: {selector} reads {seen}"
 
 
+# An override, an embedding, an isolate and a mark that run from right to left. Then an override that
+# follows the end of an isolate or of a paragraph, and so would get out of one. Then Hebrew and Arabic.
+CONTROLS = ["\u202e", "\u202b", "\u2067", "\u200f", "\u2069\u202e", "\u2029\u202e"]
+TEXTS = [f"Eve{it}" for it in CONTROLS] + ["שרה לוי", "سارة"]
+
+# These show nothing that anyone has typed, outside a field.
+PLAIN_SCREENS = {"/", "/forgot-password", "/reset"}
+
+
+# Returns the screens to look at, once that text is in everything that people can type.
+def type_everywhere(admin, i, text):
+    lead, shopper = (invited(admin, f"{role}{i}@example.com", text, role) for role in ["lead", "shopper"])
+    code = f"{i}00"
+    add_promotion(lead, code, text)
+    first, second = (report(shopper, code, total, text) for total in [45, 46])
+    grant(lead, first, text)
+    lead.call("notes/add", number=first, text=text)
+    cancelled = lead.call("payouts/draw_up")
+    lead.call("payouts/cancel", number=cancelled, reason=text)
+    settled = lead.call("payouts/draw_up")
+    lead.call("payouts/settle", number=settled, reference=text, failed=[])
+    grant(lead, report(shopper, code, 47))
+    return [(shopper, path) for path in ["/reports", f"/reports/{first}", "/account"]] + [
+        (lead, path)
+        for path in [
+            *(f"/complaints/{it}" for it in [first, second]),
+            *(f"/payouts/{it}" for it in [cancelled, settled]),
+            *["/complaints", "/payouts", "/people", "/promotions", "/mismatches", "/new-promotion"],
+            f"/promotions/{code}",
+        ]
+    ]
+
+
+# Only the letters of Hebrew and Arabic may be drawn out of the document's order.
+def misdrawn(tab):
+    found = set()
+    for width in [390, 1280]:
+        tab.resize(width)
+        for written, drawn in lines(tab, "body"):
+            if drawn != re.sub("[\u05d0-\u064a]+", lambda word: word[0][::-1], written):
+                found.add(drawn)
+    return found
+
+
+# The form quotes the other lead's name for it.
+def rename_twice(tab, admin, code, was, now):
+    for label in ["More", "Rename"]:
+        tab.press(label)
+    tab.wait_for("dialog input:focus")
+    tab.ask("Input.insertText", text="Mine")
+    admin.call("promotions/rename", code=code, change={"was": was, "now": now})
+    eventually(lambda: "Theirs" in tab.run("document.querySelector('h1').textContent"))
+    tab.press("Save name")
+    tab.wait_for(".field-error button")
+
+
+def check_every_screen(tab, admin):
+    faults, visited = set(), set()
+    for i, text in enumerate(TEXTS):
+        for client, path in type_everywhere(admin, i, text):
+            tab.visit(client, path)
+            screen = re.sub(r"\d+", "*", path)
+            faults |= {(screen, it) for it in misdrawn(tab)}
+            visited.add(screen)
+        rename_twice(tab, admin, f"{i}00", text, f"Theirs {text}")
+        faults |= {("Rename", it) for it in misdrawn(tab)}
+
+    assert not faults, "".join(f"\n{screen} reads {drawn}" for screen, drawn in sorted(faults))
+    sources = "".join(it.read_text("utf-8") for it in (PROJECT / "site/src").glob("*.stet"))
+    screens = {re.sub(r"\{\w+\}", "*", it) for it in re.findall(r'\) at "(.*?)"', sources)}
+    assert screens - PLAIN_SCREENS == visited, f"try these here too: {screens - PLAIN_SCREENS - visited}"
+
+
 with running() as admin, new_tab() as tab:
+    check_every_screen(tab, admin)
     check_second_claim(tab, admin)
