@@ -41,6 +41,7 @@ Each role can do all that the ones above it can.
 22. "Grant all" never grants a disabled account's complaint, or one whose shopper has another report of that date that hasn't been withdrawn.
 23. Changing a revision's date never replaces what a lead entered.
 24. Leaving a payout's screen never loses its ticks.
+25. Nobody's text can reorder the desk's own words.
 
 ## Other rules
 - Dates are on the shop's calendar. A promotion's first and last days both count, and so does a total of exactly the minimum.
@@ -61,6 +62,7 @@ Each role can do all that the ones above it can.
 - A lead who refuses what's owed has to give a reason, and it stays marked as owed.
 - An agent who opens a complaint that needs a lead is told why. The desk marks the waiting complaints that only a lead can grant, owed or not, and can list just those. Shoppers see none of this.
 - A report can't be for a date to come. A shopper can't repeat a code, date and total unless they've withdrawn the earlier report, and can make 20 reports in 24 hours. So one who was refused needs a lead to reopen their report.
+- A name or any other text is saved as it was typed, even with invisible characters. Hebrew and Arabic read from right to left, in their own place in the line.
 - A shopper's list of reports shows each one's number.
 - The ranking counts an owed complaint against each setting that refused it, unless it has been withdrawn. A setting keeps its count after it's fixed.
 - A shopper is emailed each time that someone grants, refuses or reopens their complaint by hand.

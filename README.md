@@ -78,6 +78,7 @@ Shoppers see nothing of a payout but their own payment (src/independence.stet, s
 - That the team's decisions and revisions, and settling or cancelling a payout, are accepted when they should be.
 - That a new advert or new settings keep what the lead entered when the date changes. src/revision_forms.tests fills in both forms in generated orders.
 - That a payout's ticks last in their tab, and reach no other payout or account. src/payout_ticks.tests tries generated walks through a tab. They're kept in the tab's storage, as the ids of accounts, where someone who uses that tab next could dig them out.
+- That nobody's text reorders the words around it. test/reading_order.py measures each screen in Chromium, and is skipped without it. One notice is Stet's own, and isn't covered: when it quotes your unsaved typing back to you, that can move its quotation marks.
 - That the ranking lists each setting once, its amounts, its recent counts and its ties, and the desk's totals. src/desk_model.tests compares most of these, and those decisions and revisions, with a plain model on generated histories.
 - Which rows have a "Grant all" button, the count and the total that its confirmation shows, that it sends back the list that it showed, and the figures and the link afterwards. The model covers the rows' waiting counts, and the figures that the server gives.
 - A payout's file: its cells, their order, that none can run as a formula, and that it's refused once the payout has ended. Also that a line has the right address and name, and that only leads can read a payout.

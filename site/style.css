@@ -5,6 +5,9 @@
 
 :root { --radius: 10px; --font-size: 15px }
 
+/* A plain <bdi> isn't enough, since U+2069 or a paragraph separator in the text would end it. */
+.typed { display: inline-block; max-width: 100%; overflow-wrap: anywhere }
+
 /* The frame */
 main .brand { display: inline-flex; align-items: center; gap: .5rem; font-weight: 700; color: var(--foreground); text-decoration: none }
 main .brand svg { width: 1.5rem; height: 1.5rem; color: var(--primary-text) }
@@ -111,6 +114,7 @@ section > .timeline { margin-block: 1rem }
 .trial .result { flex-basis: 34rem }
 .revision { width: min(40rem, 100vw - 2rem); max-width: none }
 .revision .field-row:has(> :only-child) { max-width: 12rem }
+.rename:not(:has(.field-error button)) .renamed, .rename .field-error:has(button) > span { display: none }
 
 /* Mismatches */
 .setting { color: inherit; text-decoration: none }

@@ -184,3 +184,22 @@ test "the list counts each promotion's mismatches" with scenarios, test_tabs {
       == ["NEARLY", "1 mismatch", "RIGHT", "Match the advert", "SPRING20", "2 mismatches"]
   })
 }
+
+test "a lead who is renaming is shown another lead's new name, once" with scenarios, test_tabs {
+  play(() => {
+    lee = lead_with_sale()
+    tab = invited("mo", :lead).0.open_tab("/promotions/SPRING20")
+    tab.click("More")
+    tab.click("Rename")
+    tab.type("Name that shoppers see", "Mine")
+    expect not tab.screen().contains("while you were editing")
+    _ = lee.send(Server.promotions.rename("SPRING20", Edit.of("Spring sale", "Theirs")))
+    wait(5s)
+    tab.click("Save name")
+    expect tab.texts(css("dialog :is(.renamed, .field-error)"))
+      == ["This changed to “Theirs” while you were editing.", "Keep mine Use theirs"]
+    tab.click("Keep mine")
+    tab.click("Save name")
+    expect lee.send(Server.promotions.one("SPRING20")).title == "Mine"
+  })
+}

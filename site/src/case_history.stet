@@ -1,17 +1,19 @@
 // What has happened to a complaint, along with the team's notes.
-import ../../src/cases { Case, CaseEvent, PayoutEvent }
+import ../../src/cases { Case, PayoutEvent }
+import ../../src/complaint { Step }
 import ../../src/notes
 import ./timeline { TimelineEntry }
 import ./wording
 
-data Entry { heading: Text, message: Text, at: Moment, is_note: Bool }
+data Entry { author: Text, heading: Text, message: Text, at: Moment, is_note: Bool }
 
 pub view CaseHistory(case: Case) {
   <h2>"History"</h2>
   <ol class="timeline">
-    <TimelineEntry heading="{case.shopper} reported it" at={case.report.at}/>
+    <TimelineEntry by={case.shopper} heading="reported it" at={case.report.at}/>
     for i, entry in entries(case) key i {
       <TimelineEntry
+        by={entry.author}
         heading={entry.heading}
         at={entry.at}
         message={entry.message}
@@ -40,14 +42,16 @@ pub view CaseHistory(case: Case) {
 
 fn entries(case: Case) -> List<Entry> {
   events = case.events.map(event => Entry {
-    heading: heading_for(event),
+    author: event.author,
+    heading: heading_for(event.step),
     message: event.owed.map(wording.owed_change) else event.message,
     at: event.at,
     is_note: false,
   })
 
   noted = case.notes.map(note => Entry {
-    heading: "{note.author} left a team note",
+    author: note.author,
+    heading: "left a team note",
     message: note.text,
     at: note.at,
     is_note: true,
@@ -65,19 +69,18 @@ fn payout_entry(event: PayoutEvent) -> Entry {
   }
 
   Entry {
-    heading: "{event.author} {done} payout {event.payout}",
+    author: event.author,
+    heading: "{done} payout {event.payout}",
     message,
     at: event.at,
     is_note: false,
   }
 }
 
-fn heading_for(event: CaseEvent) -> Text {
-  match event.step {
-    :granted => "{event.author} granted it"
-    :refused => "{event.author} refused it"
-    :reopened => "{event.author} reopened it"
-    :withdrawn => "{event.author} withdrew it"
-    :rechecked => "{event.author} revised the advert, so it was checked again"
-  }
+table heading_for(step: Step) -> Str {
+  :granted   => "granted it"
+  :refused   => "refused it"
+  :reopened  => "reopened it"
+  :withdrawn => "withdrew it"
+  :rechecked => "revised the advert, so it was checked again"
 }

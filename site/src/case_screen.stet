@@ -8,6 +8,7 @@ import ./decision_panel { DecisionPanel }
 import ./finding_views { FindingTable, VerdictBanner }
 import ./shell { Shell }
 import ./status_badge { StatusBadge }
+import ./typed { Typed }
 import ./wording
 
 view CaseScreen(number: Int) at "/complaints/{number}" in Shell {
@@ -18,8 +19,8 @@ view CaseScreen(number: Int) at "/complaints/{number}" in Shell {
   <title>"Complaint {number}"</title>
   <header>
     <hgroup>
-      <h1>"{@case.shopper} · #{number}"</h1>
-      <p>"{@email} · Reported {locale.date_time(@report.at)}"</p>
+      <h1><Typed text={@case.shopper}/>" · #{number}"</h1>
+      <p><Typed text={@email}/>" · Reported {locale.date_time(@report.at)}"</p>
     </hgroup>
     if @case.next_waiting is some(next) {
       <a
@@ -42,7 +43,7 @@ view CaseScreen(number: Int) at "/complaints/{number}" in Shell {
       }
       <p>
         <a class="code" href="/promotions/{@report.code}">{@report.code}</a>
-        " {@case.title}, {wording.offer(@case.offer)}"
+        " "<Typed text={@case.title}/>", {wording.offer(@case.offer)}"
       </p>
       <BasketFacts report={@report}/>
       <FindingTable basket={@report.basket} finding={@case.finding}/>
@@ -53,7 +54,9 @@ view CaseScreen(number: Int) at "/complaints/{number}" in Shell {
     <aside class="stack">
       if is_granted_already(@case) {
         <p class="alert warning">
-          "{@case.shopper} has already been granted a discount for this code."
+          <span>
+            <Typed text={@case.shopper}/>" has already been granted a discount for this code."
+          </span>
         </p>
       }
       <DecisionPanel case={@case}/>
@@ -65,7 +68,7 @@ view CaseScreen(number: Int) at "/complaints/{number}" in Shell {
 
 // A shopper who claims twice, or tries again with other details, shows up here.
 view OtherComplaints(case: Case) {
-  <h2>"{case.shopper}'s other complaints"</h2>
+  <h2><Typed text={case.shopper}/>"'s other complaints"</h2>
   <ul class="list others">
     for other in case.others {
       <li>

@@ -10,6 +10,7 @@ import ../../src/payout_records { LineRow, Record }
 import ./ending_dialogs { CancelDialog, SettleDialog }
 import ./payout_views { PayoutBadge, ReportLinks }
 import ./shell { Shell }
+import ./typed { Typed }
 import ./wording
 
 // `failed` has the shoppers whose lines are ticked.
@@ -95,12 +96,13 @@ view PayoutFacts(record: Record) {
   <dl class="facts payout-facts">
     <div><dt>"Status"</dt><dd><PayoutBadge status={record.status}/></dd></div>
     <div>
-      <dt>"Drawn up"</dt><dd>"{record.drawn_up.author}, {locale.date_time(record.drawn_up.at)}"</dd>
+      <dt>"Drawn up"</dt>
+      <dd><Typed text={record.drawn_up.author}/>", {locale.date_time(record.drawn_up.at)}"</dd>
     </div>
     if record.ended is some(ended) {
       <div>
         <dt>{record.status.label}</dt>
-        <dd>"{ended.act.author}, {locale.date_time(ended.act.at)}"</dd>
+        <dd><Typed text={ended.act.author}/>", {locale.date_time(ended.act.at)}"</dd>
       </div>
       <div>
         <dt>

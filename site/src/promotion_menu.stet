@@ -7,6 +7,7 @@ import widgets/dialog
 import widgets/menus
 import ../../src/promotions { Summary }
 import ./layout { Field }
+import ./typed { Typed }
 
 pub view PromotionMenu(promotion: Summary) {
   var is_renaming = false
@@ -42,6 +43,7 @@ view RenameDialog(promotion: Summary, on.close) {
 
   <dialog.Dialog aria-label="Rename" on.close={on.close()}>
     <form
+      class="rename"
       edits={edit @draft}
       key={promotion.code}
       on.submit={
@@ -50,6 +52,10 @@ view RenameDialog(promotion: Summary, on.close) {
       }
     >
       <h2>"Rename {promotion.code}"</h2>
+      // This takes the place of the form's own sentence, which can't keep that name apart.
+      <p class="alert warning renamed" role="alert">
+        <span>"This changed to “"<Typed text={promotion.title}/>"” while you were editing."</span>
+      </p>
       <Field label="Name that shoppers see" value={edit @draft} autofocus/>
       <footer>
         <button type="button" on.click={on.close()}>"Cancel"</button>

@@ -3,6 +3,7 @@ import icons { Icon }
 import locale
 import time { Date }
 import ../../src/versions { ListedVersion, Validity }
+import ./typed { Typed }
 
 pub view VersionList<T: Owned + Copy>(
   what: Str,
@@ -19,7 +20,9 @@ pub view VersionList<T: Owned + Copy>(
             <strong>{since_text(version.since)}</strong><ValidityBadge validity={version.validity}/>
           </div>
           <p>describe(version.value)</p>
-          <small>"Recorded by {version.author}, {locale.date_time(version.recorded_at)}"</small>
+          <small>
+            "Recorded by "<Typed text={version.author}/>", {locale.date_time(version.recorded_at)}"
+          </small>
         </div>
         if may_correct and version.validity is :scheduled | :current | :past {
           <button
