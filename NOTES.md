@@ -1,9 +1,7 @@
 # Notes
 
 ## Open questions
-The brief and the tickets are silent on this. It says what the app does today.
-
-- **Should an agent's "Grant all" have a limit on its total?** It has none. The $100.00 limit is on each complaint, as it is when they're granted one at a time, so an agent can grant thousands of dollars in one press. The alternative is to ask for a lead above some total.
+There are none.
 
 ## Who may see and do what
 Each role can do all that the ones above it can.
@@ -73,6 +71,7 @@ Each role can do all that the ones above it can.
 - A mismatch's row has the button while any complaint that counts against it is waiting, even if the setting has been fixed.
 - It passes over the complaints in rule 22, whatever the other report's code, total, finding or decision, and the confirmation says so. Such a complaint still waits, stays owed, counts in the ranking, and can be decided alone.
 - It also passes over any that this person couldn't grant alone, by rules 7, 13 and 14: their own, and for an agent, one of more than $100.00 or from someone who wrote the advert. So an agent and a lead may be shown different figures.
+- The $100.00 limit is on each complaint. There's no limit on the total, even for an agent.
 - The confirmation gives the number and the total, or says that there's nothing to grant. Its figures stay as they were when it opened. A complaint that arrives or comes to qualify after that isn't included, and doesn't stop the rest.
 - If one that it covers no longer qualifies, or is owed another amount, nothing is granted. The confirmation then shows new figures, for all that qualify by then, and keeps the message.
 - Each is an ordinary grant, in the name of whoever confirmed, with the one optional message and its own history entry and mail. Nothing marks it as one of many.

@@ -2,7 +2,13 @@
 
 A checkout team's desk for rejected discount codes. The team records each promotion twice, as it was advertised and as it was set up. A shopper reports a refused code, and the app checks their basket against both and lists every condition that it failed. Agents grant or refuse the discount, a lead decides the risky ones, and the team sees which mismatched settings cause the most complaints, and can grant a setting's complaints in one go. A lead draws up the grants into a payout, downloads the file to pay from, and records what was paid.
 
-The app keeps records. It isn't connected to a checkout, so it doesn't change the real settings, and it moves no money. It takes a lead's word for what was paid, and can't undo a payment that's returned later. Nor can it call back a file, so cancelling a payout whose file has been sent could get its grants paid twice. NOTES.md has the roles, the rules and the open questions.
+The app keeps records. It isn't connected to a checkout, so it doesn't change the real settings, and it moves no money. It takes a lead's word for what was paid, and can't undo a payment that's returned later. Nor can it call back a file, so cancelling a payout whose file has been sent could get its grants paid twice. NOTES.md has the roles and the rules.
+
+It has these limits too:
+- "Grant all" can't tell that baskets with different dates are the same one.
+- A mail is given up after three days, or once the relay refuses it. The report still shows the news.
+- A scheduled advert can be corrected but not removed, and it takes over even if the promotion has ended meanwhile.
+- Any agent can enable a disabled shopper, which releases their held payment.
 
 ## Starting it
     ADMIN_EMAIL=you@example.com ADMIN_PASSWORD=a-long-password stet run --watch

@@ -1,4 +1,5 @@
 # Reviews
+Both bugs below have been fixed, and the owner has settled every question. "Grant all" now passes over the doubtful claims, and a payout's ticks are kept. The rest stay as they were.
 
 ## 2027-01-09, a second review, at d6cf36a
 This looked where the review below didn't. One small bug was found. The code is the same as it was then, so that review's bug is still open.
