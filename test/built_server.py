@@ -88,7 +88,7 @@ def running():
         "MAIL_FROM": "app@example.com",
         "SITE_URL": "https://app.example",
     }
-    with tempfile.TemporaryDirectory() as folder:
+    with tempfile.TemporaryDirectory(ignore_cleanup_errors=True) as folder:
         os.chdir(folder)
         with open("server.log", "w") as log:
             server = subprocess.Popen([PROGRAM], env={**os.environ, **settings}, stdout=log, stderr=log)
