@@ -95,7 +95,7 @@ Shoppers see nothing of a payout but their own payment (src/independence.stet, s
 
 The desk and the ranking read every complaint, one at a time. With 50,000 that each had the longest comment, both took under 100 ms in a trial by hand. slow/full_desk.py tries every query with 32,000, and checks that correcting their offer mails each one. That correction takes a second and a half, or about three if it replaces mail that hasn't gone, and other saves wait meanwhile. Mail about decisions waits its turn behind those. People sends every account at once, and has only been tried with 2,500.
 
-The same script then grants them, to 1,600 shoppers, all but one by "Grant all" with the longest message. The confirmation takes a tenth of a second and the granting under three, while other saves wait. test/grant_all.py does that with 30,399 and a short message, in about a second. Confirming sends back each complaint's number and amount, so the server's usual 2 MB limit on a request would refuse a batch of more than about 100,000, and grant none of it.
+The same script then grants them, to 1,600 shoppers, all but one by "Grant all" with the longest message. The confirmation takes a tenth of a second and the granting under three, while other saves wait. slow/grant_all_in_full.py grants 30,399 with a short message in about a second, and test/grant_all.py over 5,000. Confirming sends back each complaint's number and amount, so the server's usual 2 MB limit on a request would refuse a batch of more than about 100,000, and grant none of it.
 
 Listing what's due, drawing up, the file, cancelling and settling each take under a quarter of a second, and the 1,600 mails go out. The payout screens are sent all of their lines at once, and haven't been tried with more than that.
 

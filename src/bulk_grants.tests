@@ -591,7 +591,7 @@ test "one day's reports under several codes are all left" with scenarios, test_t
 
 // ## At size
 
-// test/grant_all.py times a larger batch on the built server, and counts its mail.
+// test/grant_all.py times as many on the built server, and counts its mail.
 test "the screen confirms and grants 5,000 complaints" with scenarios, test_tabs {
   set_time_limit(5m)
   play(() => {
