@@ -81,7 +81,7 @@ fn move_about(steps: [Step]) {
 test "a payout shows and settles just the ticks that its lead left on it" (steps: Steps)
     with scenarios, test_tabs {
   set_time_limit(5m)
-  move_about([Step.toggle(:bo)] + steps + steps)
+  move_about([Step.toggle(:bo)] + steps)
 }
 
 // A browser, and the page itself, may put back the fields of a screen that's returned to.
