@@ -114,7 +114,6 @@ section > .timeline { margin-block: 1rem }
 .trial .result { flex-basis: 34rem }
 .revision { width: min(40rem, 100vw - 2rem); max-width: none }
 .revision .field-row:has(> :only-child) { max-width: 12rem }
-.rename:not(:has(.field-error button)) .renamed, .rename .field-error:has(button) > span { display: none }
 
 /* Mismatches */
 .setting { color: inherit; text-decoration: none }

@@ -196,8 +196,8 @@ test "a lead who is renaming is shown another lead's new name, once" with scenar
     _ = lee.send(Server.promotions.rename("SPRING20", Edit.of("Spring sale", "Theirs")))
     wait(5s)
     tab.click("Save name")
-    expect tab.texts(css("dialog :is(.renamed, .field-error)"))
-      == ["This changed to “Theirs” while you were editing.", "Keep mine Use theirs"]
+    expect tab.texts(css("dialog .field-error"))
+      == ["This changed to “Theirs” while you were editing. Keep mine Use theirs"]
     tab.click("Keep mine")
     tab.click("Save name")
     expect lee.send(Server.promotions.one("SPRING20")).title == "Mine"

@@ -2,6 +2,7 @@
 import calls
 import editing { Draft }
 import icons { Icon }
+import notices { Notices }
 import router
 import widgets/dialog
 import widgets/menus
@@ -43,7 +44,6 @@ view RenameDialog(promotion: Summary, on.close) {
 
   <dialog.Dialog aria-label="Rename" on.close={on.close()}>
     <form
-      class="rename"
       edits={edit @draft}
       key={promotion.code}
       on.submit={
@@ -52,11 +52,17 @@ view RenameDialog(promotion: Summary, on.close) {
       }
     >
       <h2>"Rename {promotion.code}"</h2>
-      // This takes the place of the form's own sentence, which can't keep that name apart.
-      <p class="alert warning renamed" role="alert">
-        <span>"This changed to “"<Typed text={promotion.title}/>"” while you were editing."</span>
-      </p>
       <Field label="Name that shoppers see" value={edit @draft} autofocus/>
+
+      // Stet's own notice would put the other lead's name for it in the middle of a sentence.
+      <Notices class="field-error">
+        view show(notice) {
+          if notice.choices.any(it => it.choice is :use_theirs) {
+            "This changed to “"<Typed text={promotion.title}/>"” while you were editing. "
+            <notices.Buttons notice={notice}/>
+          }
+        }
+      </Notices>
       <footer>
         <button type="button" on.click={on.close()}>"Cancel"</button>
         <button class="primary">"Save name"</button>
