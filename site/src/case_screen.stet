@@ -20,7 +20,7 @@ view CaseScreen(number: Int) at "/complaints/{number}" in Shell {
   <header>
     <hgroup>
       <h1><Typed text={@case.shopper}/>" · #{number}"</h1>
-      <p><Typed text={@email}/>" · Reported {locale.date_time(@report.at)}"</p>
+      <p><Typed text={@email} dir="ltr"/>" · Reported {locale.date_time(@report.at)}"</p>
     </hgroup>
     if @case.next_waiting is some(next) {
       <a
