@@ -2,7 +2,7 @@ import calls { Edit }
 import tasks
 import test_tabs { BrowserTab, css }
 import extra/data_table { Query }
-import server/scenarios { Checkpoint, anonymous, checkpoint, kill, start, TestClient, wait }
+import server/scenarios { anonymous, checkpoint, kill, start, TestClient, wait }
 import ../share/advert { Advert, Percent }
 import ../share/basket { Basket, Total }
 import ../share/terms { Terms }
@@ -10,8 +10,8 @@ import ./account { joined, signed_in }
 import ./cases
 import ./complaint { Status }
 import ./fixtures {
-  Cast, add_promotion, day, decide, draw_up, lead_with_save20, lines_of, on_desk, table_rows,
-  report_of, report_save20, revise_save20, save20, set_disabled, toys,
+  Cast, add_promotion, day, decide, draw_up, lead_with_save20, lines_of, news_for, on_desk,
+  report_of, report_save20, revise_save20, save20, set_disabled, table_rows, toys,
 }
 import ./main { play }
 import ./payout_records
@@ -61,12 +61,6 @@ fn covered(agent: TestClient, condition: Condition = :minimum) -> List<Text> {
 
 fn confirm(agent: TestClient, shown: Batch, message: Str = "") -> Granted {
   agent.send(Server.bulk_grants.grant(shown, message))
-}
-
-// The first line of each mail that they've been sent since then.
-fn mails(since: Checkpoint, name: Str) -> List<Text> {
-  wait(10s)
-  since.outgoing_calls("MAIL {name}@example.com").map(it => Text(it.body.lines()[0]))
 }
 
 const granted_mail = "We've granted your SAVE20 discount."
@@ -132,7 +126,7 @@ test "a grant in a batch is just like one that's made alone, even across a crash
     Cast { gus, ann, .. } = five_reports()
     (alone, since) = (books(ann, 45, on: yesterday), checkpoint())
     decide(gus, alone, :grant, message: "Sorry.")
-    expect mails(since, "ann") == [granted_mail]
+    expect news_for("ann", since) == [granted_mail]
     expect confirm(gus, batch_for(gus), message: "Sorry.")
       == Granted { complaints: 2, total: 18.20, waiting: 0 }
     kill()
@@ -147,8 +141,8 @@ test "a grant in a batch is just like one that's made alone, even across a crash
     }
 
     expect on_desk(gus, :due) == [1001, 1002, alone]
-    expect mails(since, "ann") == [granted_mail, granted_mail]
-      and mails(since, "bo") == [granted_mail]
+    expect news_for("ann", since) == [granted_mail, granted_mail]
+      and news_for("bo", since) == [granted_mail]
   })
 }
 
@@ -175,7 +169,7 @@ test "nothing is granted if one that's covered no longer qualifies or is owed an
     since = checkpoint()
     expect confirm(signed_in("lee"), shown) fails e and e.code == "batch_changed"
     expect on_desk(gus, :due) == if upset is :granted { [1002] } else { [] }
-    expect mails(since, "ann").is_empty()
+    expect news_for("ann", since).is_empty()
   })
 }
 
@@ -244,7 +238,7 @@ test "of two overlapping batches that are confirmed at once, just one takes effe
       expect [first.status(), second.status()].sorted() == [200, 400]
       expect on_desk(gus, :due) == if first.status() == 200 { [1001, 1002] } else { [1002, 1003] }
       expect gus.send(Server.cases.one(1002)).events.size == 1
-      expect mails(since, "bo") == [granted_mail]
+      expect news_for("bo", since) == [granted_mail]
     })
   })
 }
@@ -299,7 +293,7 @@ test "an agent grants a row's complaints, after going back once" with scenarios,
       expect case.events.map(it => "{it.author}: {it.message}") == ["gus: Sorry about that."]
     }
 
-    expect mails(since, "ann") == [granted_mail] and mails(since, "bo") == [granted_mail]
+    expect news_for("ann", since) == [granted_mail] and news_for("bo", since) == [granted_mail]
     expect lee.send(Server.payout_records.overview()).totals.due == 18.20
     expect waiting(gus) == [1003, 1004, 1005]
     expect bo.open_tab("/reports/1002").is_visible("Sorry about that.")

@@ -2,7 +2,8 @@ import server/scenarios { PeerResponse, checkpoint, kill, last_as_reply, set_pee
 import ./account { joined }
 import ./decisions { Decision }
 import ./fixtures {
-  add_promotion, decide, lead_with_sale, report_of, spring_advert, spring_settings, toys,
+  add_promotion, decide, lead_with_sale, mails_to, news_for, report_of, spring_advert,
+  spring_settings, toys,
 }
 import ./main { play }
 import ./notes
@@ -19,13 +20,12 @@ test "a shopper is mailed about each decision, with a link to their report" with
       wait(10s)
     }
 
-    sent = since.outgoing_calls("MAIL ann@example.com")
-    expect sent.map(it => Text(it.body.lines()[0])) == [
+    expect news_for("ann", since) == [
       "We've refused your SPRING20 discount.",
       "We're taking another look at your SPRING20 discount.",
       "We've granted your SPRING20 discount.",
     ]
-    expect last_as_reply(sent).contains("https://app.example/reports/1001")
+    expect mails_to("ann", since)[2].contains("https://app.example/reports/1001")
   })
 }
 
@@ -38,8 +38,7 @@ test "the whole mail is the same whatever the settings and the notes are" with s
     lee.send(Server.notes.add(number, "The minimum is {settings.minimum}."))
     since = checkpoint()
     decide(lee, number, :grant)
-    wait(10s)
-    expect since.outgoing_calls("MAIL ann@example.com").map(it => it.body.lines().join("|")) == [
+    expect mails_to("ann", since) == [
       "We've granted your SPRING20 discount.||The details are in report 1001:|https://app.example/reports/1001",
     ]
   })

@@ -3,7 +3,7 @@ import calls { Edit, Seen }
 import test_tabs { BrowserTab, css }
 import time { Date }
 import extra/data_table { Query }
-import server/scenarios { TestClient }
+import server/scenarios { Checkpoint, TestClient, wait }
 import ../share/advert { Advert, Percent }
 import ../share/basket { Basket, Total }
 import ../share/terms { Amount, Goods, Terms }
@@ -166,6 +166,26 @@ pub fn settle(lead: TestClient, number: Int, failed: [Str] = []) {
   lead.send(Server.payouts.settle(number, "BANK-17", failed.map(name => id_of(lead, name))))
 }
 
+pub fn settle_by_form(tab: BrowserTab) {
+  tab.click("Settle")
+  tab.type("Payment reference", "BANK-17")
+  tab.click("Yes, settle")
+}
+
 pub fn cancel(lead: TestClient, number: Int) {
   lead.send(Server.payouts.cancel(number, "The bank was shut."))
+}
+
+// ## Mail
+
+// Each mail that they've been sent since then, with "|" between its lines. This first gives the
+// queue time to empty.
+pub fn mails_to(name: Str, since: Checkpoint) -> List<Text> {
+  wait(10s)
+  since.outgoing_calls("MAIL {name}@example.com").map(it => it.body.lines().join("|"))
+}
+
+// The first line of each of those.
+pub fn news_for(name: Str, since: Checkpoint) -> List<Text> {
+  mails_to(name, since).map(mail => Text(mail.cut('|').0))
 }

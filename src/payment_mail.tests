@@ -1,17 +1,14 @@
 import tasks
-import server/scenarios { Checkpoint, checkpoint, kill, set_peer, start, wait }
+import server/scenarios { checkpoint, kill, set_peer, start, wait }
 import ../share/basket { Total }
 import ./account { signed_in }
 import ./fixtures {
-  Cast, cancel, decide, draw_up, on_desk, report_save20, set_disabled, settle, three_grants,
+  Cast, cancel, decide, draw_up, mails_to, news_for, on_desk, report_save20, set_disabled, settle,
+  three_grants,
 }
 import ./main { play }
 import ./payout_records
 import ./payouts
-
-fn mails_to(name: Str, since: Checkpoint) -> List<Text> {
-  since.outgoing_calls("MAIL {name}@example.com").map(it => it.body.lines().join("|"))
-}
 
 const anns_mail =
   "We've paid you $18.60.||That's for reports 1001, 1002:|https://app.example/reports"
@@ -52,7 +49,7 @@ test "a payment's mail replaces no other, and outlasts later ones and a crash" w
     start([])
     set_peer("smtp", :ok)
     wait(1h)
-    expect mails_to("ann", since).map(it => Text(it.cut('|').0)).sorted() == [
+    expect news_for("ann", since).sorted() == [
       "We've granted your SAVE20 discount.",
       "We've granted your SAVE20 discount.",
       "We've paid you $26.80.",

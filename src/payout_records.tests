@@ -5,7 +5,7 @@ import ./account { joined, sign_in_by_form, signed_in }
 import ./earlier_release
 import ./fixtures {
   Cast, cancel, decide, draw_up, lead_with_save20, lines_of, report_save20, set_disabled, settle,
-  table_rows, three_grants,
+  settle_by_form, table_rows, three_grants,
 }
 import ./main { play }
 import ./people { invited }
@@ -188,9 +188,7 @@ test "a tick is kept while its line is out of sight" with scenarios, test_tabs {
     tab.type("Search", "ann")
     wait(1s)
     expect table_rows(tab).size == 1
-    tab.click("Settle")
-    tab.type("Payment reference", "BANK-17")
-    tab.click("Yes, settle")
+    settle_by_form(tab)
     expect lee.send(Server.payout_records.one(1)).lines.map(line => line.result) == [:paid, :failed]
   })
 }
@@ -220,9 +218,7 @@ test "a tick lasts until its payout ends, and isn't another payout's or another 
     expect ticked(tab) == ["bo"]
     expect lee.send(Server.payout_records.one(1)).lines.map(line => line.result) == [:open, :open]
 
-    tab.click("Settle")
-    tab.type("Payment reference", "BANK-17")
-    tab.click("Yes, settle")
+    settle_by_form(tab)
     tab.click(css("nav a", text: "Payouts"))
     expect totals_in(tab) == ["$9.20", "$0.00", "$9.00", "$0.00"]
 
@@ -245,9 +241,7 @@ test "a tick that the browser can't store is still settled" with scenarios, test
     tab.click("Payment failed for bo@example.com")
     expect tab.has_text(css("#notices"), "couldn't be saved on this device")
     expect ticked(tab) == ["bo"]
-    tab.click("Settle")
-    tab.type("Payment reference", "BANK-17")
-    tab.click("Yes, settle")
+    settle_by_form(tab)
     expect tab.texts(css("tbody .badge")) == ["Paid", "Failed"]
   })
 }

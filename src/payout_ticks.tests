@@ -3,7 +3,7 @@
 import test_tabs { BrowserTab, css }
 import server/scenarios
 import ./account { sign_in_by_form }
-import ./fixtures { Cast, decide, draw_up, report_save20, three_grants }
+import ./fixtures { Cast, decide, draw_up, report_save20, settle_by_form, three_grants }
 import ./main { play }
 
 type Shopper = ann | bo
@@ -68,9 +68,7 @@ fn move_about(steps: [Step]) {
 
     for number in 1..=2 {
       tab.visit("/payouts/{number}")
-      tab.click("Settle")
-      tab.type("Payment reference", "BANK-17")
-      tab.click("Yes, settle")
+      settle_by_form(tab)
       expect tab.texts(css("tbody .badge")) == Shopper.all.map(
         it => Text(if ticks.has((lead, number, it)) { "Failed" } else { "Paid" })
       )

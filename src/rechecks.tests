@@ -1,19 +1,15 @@
 import calls { Seen }
 import tasks
 import test_tabs { css }
-import server/scenarios { Checkpoint, checkpoint, kill, set_peer, start, wait }
+import server/scenarios { checkpoint, kill, set_peer, start, wait }
 import ./account { joined, signed_in }
 import ./cases
 import ./decisions
-import ./fixtures { answer, day, decide, lead_with_save20, report_save20, revise_save20, save20 }
+import ./fixtures {
+  answer, day, decide, lead_with_save20, mails_to, news_for, report_save20, revise_save20, save20,
+}
 import ./main { play }
 import ./reports
-
-// The first line of each mail that they've been sent since then.
-fn mails(since: Checkpoint, name: Str) -> List<Text> {
-  wait(10s)
-  since.outgoing_calls("MAIL {name}@example.com").map(it => Text(it.body.lines()[0]))
-}
 
 test "a corrected offer mails the shopper who is waiting, and nobody else"
     with scenarios, test_tabs {
@@ -34,8 +30,8 @@ test "a corrected offer mails the shopper who is waiting, and nobody else"
     var longer = save20(percent: 10)
     longer.terms.ends = day("2027-04-08")
     revise_save20(lee, :correction_of(none), save20(percent: 10), longer)
-    expect mails(since, "bo").is_empty() and mails(since, "cy").is_empty()
-    expect since.outgoing_calls("MAIL ann@example.com").map(it => it.body.lines().join("|")) == [
+    expect news_for("bo", since).is_empty() and news_for("cy", since).is_empty()
+    expect mails_to("ann", since) == [
       "You're now owed $5.00 for your SAVE20 discount.||The details are in report 1001:|https://app.example/reports/1001",
     ]
   })
@@ -61,8 +57,8 @@ test "a refusal that a correction reopens gets one mail, even if the server is t
     expect ann.send(Server.reports.one(anns)).status is :waiting
     expect answer(ann, anns) == "owed 7.00, minimum 30.00"
     expect answer(bo, bos) == "not owed, minimum 30.00"
-    expect mails(since, "ann") == ["You're now owed $7.00 for your SAVE20 discount."]
-    expect mails(since, "bo").is_empty()
+    expect news_for("ann", since) == ["You're now owed $7.00 for your SAVE20 discount."]
+    expect news_for("bo", since).is_empty()
   })
 }
 
@@ -72,7 +68,7 @@ test "a basket that becomes owed is mailed, even if its discount rounds to nothi
     _ = report_save20(ann, 0.01)
     since = checkpoint()
     revise_save20(lee, :change_from(day("2027-03-01")), save20(), save20(minimum: 0))
-    expect mails(since, "ann") == ["You're now owed $0.00 for your SAVE20 discount."]
+    expect news_for("ann", since) == ["You're now owed $0.00 for your SAVE20 discount."]
   })
 }
 
@@ -89,8 +85,8 @@ test "a mail about an amount that hasn't gone gives way to a later one" with sce
     since = checkpoint()
     set_peer("smtp", :ok)
     wait(1h)
-    expect mails(since, "ann") == ["You're now owed $15.00 for your SAVE20 discount."]
-    expect mails(since, "bo") == ["We've granted your SAVE20 discount."]
+    expect news_for("ann", since) == ["You're now owed $15.00 for your SAVE20 discount."]
+    expect news_for("bo", since) == ["We've granted your SAVE20 discount."]
   })
 }
 
@@ -106,7 +102,7 @@ test "a grant that races a correction is for the amount that was shown, or else 
         () => admin.post_call(Server.decisions.decide(seen, :grant, "")),
         () => revise_save20(lee, :correction_of(none), save20(), save20(percent: 10)),
       )
-      outcome = (ann.send(Server.reports.one(1001)).amount_granted, mails(since, "ann"))
+      outcome = (ann.send(Server.reports.one(1001)).amount_granted, news_for("ann", since))
       if granting.status() < 300 {
         expect outcome == (10, ["We've granted your SAVE20 discount."])
       } else {

@@ -6,8 +6,8 @@ import ../share/terms { Amount, Terms }
 import ./account { joined, signed_in }
 import ./cases
 import ./fixtures {
-  add_promotion, answer, day, decide, fix_settings, lead_with_sale, lead_with_save20, report_of,
-  report_save20, revise_save20, save20, table_rows, spring_advert, spring_settings, toys,
+  add_promotion, answer, day, decide, fix_settings, lead_with_sale, lead_with_save20, mails_to,
+  report_of, report_save20, revise_save20, save20, spring_advert, spring_settings, table_rows, toys,
 }
 import ./main { play }
 import ./mismatches
@@ -95,9 +95,7 @@ test "a basket that met the morning's advert is owed, whenever it's reported" wi
 
     wait(24h)
     expect answer(bo, report_save20(bo, 45, on: "2027-03-02")) == "not owed, minimum 50.00"
-    for name in ["ann", "bo"] {
-      expect since.outgoing_calls("MAIL {name}@example.com").is_empty()
-    }
+    expect mails_to("ann", since).is_empty() and mails_to("bo", since).is_empty()
   })
 }
 
