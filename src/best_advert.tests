@@ -2,7 +2,7 @@ import test_tabs { css }
 import server/scenarios { kill, start, wait }
 import ./account { joined }
 import ./cases
-import ./fixtures { answer, day, lead_with_save20, report_save20, revise_save20, save20, toys }
+import ./fixtures { answer, day, lead_with_save20, report, revise_advert, save20, toys }
 import ./main { play }
 import ./promotions
 
@@ -10,13 +10,13 @@ test "an advert that was scheduled takes over at midnight, even if it's correcte
     with scenarios {
   play(() => {
     (lee, bo, since) = (lead_with_save20(), joined("bo"), day("2027-03-02"))
-    revise_save20(lee, :change_from(since), save20(), save20(minimum: 50))
+    revise_advert(lee, :change_from(since), save20(), save20(minimum: 50))
     wait(24h)
-    number = report_save20(bo, 45, on: "2027-03-02")
+    number = report(bo, 45, on: "2027-03-02")
     expect answer(bo, number) == "not owed, minimum 50.00"
-    expect answer(bo, report_save20(bo, 45, on: "2027-03-01")) == "owed 9.00, minimum 40.00"
+    expect answer(bo, report(bo, 45, on: "2027-03-01")) == "owed 9.00, minimum 40.00"
 
-    revise_save20(lee, :correction_of(since), save20(minimum: 50), save20(minimum: 55))
+    revise_advert(lee, :correction_of(since), save20(minimum: 50), save20(minimum: 55))
     expect answer(bo, number) == "not owed, minimum 55.00"
   })
 }
@@ -25,9 +25,9 @@ test "a basket takes the largest discount of its day, but not one that was corre
     with scenarios, test_tabs {
   play(() => {
     (lee, ann, today) = (lead_with_save20(), joined("ann"), day("2027-03-01"))
-    revise_save20(lee, :change_from(today), save20(), save20(percent: 10))
-    revise_save20(lee, :change_from(today), save20(percent: 10), save20(percent: 30, minimum: 60))
-    revise_save20(
+    revise_advert(lee, :change_from(today), save20(), save20(percent: 10))
+    revise_advert(lee, :change_from(today), save20(percent: 10), save20(percent: 30, minimum: 60))
+    revise_advert(
       lee,
       :correction_of(today),
       save20(percent: 30, minimum: 60),
@@ -35,8 +35,8 @@ test "a basket takes the largest discount of its day, but not one that was corre
     )
     kill()
     start([])
-    expect answer(ann, report_save20(ann, 50)) == "owed 10.00, minimum 40.00"
-    expect answer(ann, report_save20(ann, 60)) == "owed 15.00, minimum 60.00"
+    expect answer(ann, report(ann, 50)) == "owed 10.00, minimum 40.00"
+    expect answer(ann, report(ann, 60)) == "owed 15.00, minimum 60.00"
     expect lee.open_tab("/promotions/SAVE20").texts(css(".advert-record .badge"))
       == ["In force", "Corrected", "Changed again that day"]
   })
@@ -46,18 +46,18 @@ test "of two adverts that give as much it's the later, even if the earlier was c
     with scenarios {
   play(() => {
     (lee, ann) = (lead_with_save20(), joined("ann"))
-    revise_save20(lee, :change_from(day("2027-03-01")), save20(), save20(minimum: 50))
-    revise_save20(lee, :correction_of(none), save20(), save20(minimum: 30))
-    expect answer(ann, report_save20(ann, 60)) == "owed 12.00, minimum 50.00"
-    expect answer(ann, report_save20(ann, 35)) == "owed 7.00, minimum 30.00"
+    revise_advert(lee, :change_from(day("2027-03-01")), save20(), save20(minimum: 50))
+    revise_advert(lee, :correction_of(none), save20(), save20(minimum: 30))
+    expect answer(ann, report(ann, 60)) == "owed 12.00, minimum 50.00"
+    expect answer(ann, report(ann, 35)) == "owed 7.00, minimum 30.00"
   })
 }
 
 test "the team sees the morning's advert too, and isn't told that it's out of date" with scenarios {
   play(() => {
     lee = lead_with_save20()
-    revise_save20(lee, :change_from(day("2027-03-01")), save20(), save20(minimum: 50))
-    case = lee.send(Server.cases.one(report_save20(joined("ann"), 45)))
+    revise_advert(lee, :change_from(day("2027-03-01")), save20(), save20(minimum: 50))
+    case = lee.send(Server.cases.one(report(joined("ann"), 45)))
     expect case.finding.verdict is :wrong_settings and not case.is_advert_outdated
     expect lee.send(Server.promotions.try_basket("SAVE20", toys(45, on: "2027-03-01")))
       == case.finding

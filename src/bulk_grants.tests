@@ -1,51 +1,31 @@
-import calls { Edit }
 import tasks
 import test_tabs { BrowserTab, css }
 import extra/data_table { Query }
 import server/scenarios { anonymous, checkpoint, kill, start, TestClient, wait }
-import ../share/advert { Advert, Percent }
-import ../share/basket { Basket, Total }
-import ../share/terms { Terms }
+import ../share/basket { Total }
 import ./account { joined, signed_in }
 import ./cases
 import ./complaint { Status }
 import ./fixtures {
-  Cast, add_promotion, day, decide, draw_up, lead_with_save20, lines_of, news_for, on_desk,
-  report_of, report_save20, revise_save20, save20, set_disabled, table_rows, toys,
+  Cast, add_promotion, cast_with_save20, day, decide, draw_up, lead_with_save20, lines_of, news_for,
+  on_desk, report, revise_advert, revise_settings, save20, set_disabled, set_up, table_rows,
 }
 import ./main { play }
 import ./payout_records
 import ./people { id_of, invited }
-import ./promotions { NewPromotion }
 import ./queue
 import ./reports
-import ./revisions
 
-// SAVE20's advert, with nothing excluded.
-fn advert(percent: Percent = 20) -> Advert {
-  var advertised = save20(percent: percent)
-  advertised.terms.excluded = []
-  advertised
-}
-
-fn set_up(minimum: Amount = 50) -> Terms { Terms { ..advert().terms, minimum, excluded: [:toys] } }
-
-// The minimum refused 1001 and 1002, and toys 1002 and 1003. 1004 isn't owed, and nothing explains
-// 1005.
+// The settings exclude toys by mistake too. The minimum refused 1001 and 1002, and toys 1002 and
+// 1003. 1004 isn't owed, and nothing explains 1005.
 fn five_reports() -> Cast {
-  new = NewPromotion { code: "SAVE20", title: "Save 20", advert: advert(), settings: set_up() }
-  _ = signed_in("admin").send(Server.promotions.add(new))
-  (ann, bo, cy) = (joined("ann"), joined("bo"), joined("cy"))
-  _ = books(ann, 45)
-  _ = report_save20(bo, 46, of: :toys)
-  _ = report_save20(cy, 60, of: :toys)
-  _ = books(joined("di"), 30)
-  _ = books(joined("ed"), 70)
-  Cast { lee: invited("lee", :lead).0, gus: invited("gus", :agent).0, ann, bo, cy }
-}
-
-fn books(shopper: TestClient, total: Total, on: Str = "2027-03-01") -> Int {
-  report_save20(shopper, total, on: on, of: :books)
+  cast = cast_with_save20(settings: set_up(also_excluding: :toys))
+  _ = report(cast.ann, 45, of: [:books])
+  _ = report(cast.bo, 46, of: [:toys])
+  _ = report(cast.cy, 60, of: [:toys])
+  _ = report(joined("di"), 30, of: [:books])
+  _ = report(joined("ed"), 70, of: [:books])
+  cast
 }
 
 const yesterday = "2027-02-28"
@@ -72,11 +52,11 @@ test "a batch has just the waiting, owed complaints that its own setting refused
     Cast { lee, gus, ann, .. } = five_reports()
 
     // This has the same shopper and fault as 1001, but another code.
-    add_promotion(lee, "SPRING20", set_up())
-    _ = ann.send(Server.reports.add(report_of(toys(45, on: "2027-02-27"))))
+    add_promotion(lee, "AUTUMN", settings: set_up(also_excluding: :toys))
+    _ = report(ann, 45, on: "2027-02-27", code: "AUTUMN")
 
     // The settings refuse these toys, but the basket misses the advert anyway.
-    _ = report_save20(ann, 30, on: yesterday, of: :toys)
+    _ = report(ann, 30, on: yesterday, of: [:toys])
     expect covered(gus) == ["1001 9.00", "1002 9.20"]
     expect covered(gus, condition: :goods(:toys)) == ["1002 9.20", "1003 12.00"]
     expect covered(gus, condition: :last_day).is_empty()
@@ -86,12 +66,11 @@ test "a batch has just the waiting, owed complaints that its own setting refused
 
 test "a complaint is passed over unless each other of that day is withdrawn, whatever its code"
     with scenarios {
-  (status, total, code) = (each(Status.all), each(Total(30), 70), each("SAVE20", "SPRING20"))
+  (status, total, code) = (each(Status.all), each(Total(30), 70), each("SAVE20", "AUTUMN"))
   play(() => {
     Cast { lee, ann, .. } = five_reports()
-    add_promotion(lee, "SPRING20", set_up())
-    basket = Basket { date: day("2027-03-01"), total, goods: [:books] }
-    other = ann.send(Server.reports.add(report_of(basket, code: code)))
+    add_promotion(lee, "AUTUMN", settings: set_up(also_excluding: :toys))
+    other = report(ann, total, of: [:books], code: code)
     match status {
       :waiting => {}
       :granted => decide(lee, other, :grant)
@@ -109,7 +88,7 @@ test "a batch leaves out what that person couldn't grant by itself" with scenari
     Cast { lee, gus, ann, bo, .. } = five_reports()
     totals: [Total] = [55, 65, 75, 500, 500.05]
     for i, shopper in [gus, lee, signed_in("admin"), ann, bo] {
-      _ = report_save20(shopper, totals[i], on: yesterday, of: :toys)
+      _ = report(shopper, totals[i], on: yesterday, of: [:toys])
     }
 
     // The admin wrote the advert. The limit of $100.00 is on each complaint, and not on the total.
@@ -124,7 +103,7 @@ test "a batch leaves out what that person couldn't grant by itself" with scenari
 test "a grant in a batch is just like one that's made alone, even across a crash" with scenarios {
   play(() => {
     Cast { gus, ann, .. } = five_reports()
-    (alone, since) = (books(ann, 45, on: yesterday), checkpoint())
+    (alone, since) = (report(ann, 45, on: yesterday, of: [:books]), checkpoint())
     decide(gus, alone, :grant, message: "Sorry.")
     expect news_for("ann", since) == [granted_mail]
     expect confirm(gus, batch_for(gus), message: "Sorry.")
@@ -153,15 +132,15 @@ test "nothing is granted if one that's covered no longer qualifies or is owed an
   upset = each(Upset.all)
   play(() => {
     (Cast { lee, gus, bo, .. }, admin) = (five_reports(), signed_in("admin"))
-    _ = report_save20(admin, 41, on: yesterday)
+    _ = report(admin, 41, on: yesterday)
     shown = batch_for(lee)
     match upset {
       :granted => decide(gus, 1002, :grant)
       :refused => decide(admin, 1002, :refuse, message: "We can't find this order.")
       :withdrawn => bo.send(Server.reports.withdraw(1002))
-      :repeated => _ = books(bo, 99)
-      :owed_less => revise_save20(admin, :correction_of(none), advert(), advert(percent: 10))
-      :owed_more => revise_save20(admin, :correction_of(none), advert(), advert(percent: 30))
+      :repeated => _ = report(bo, 99, of: [:books])
+      :owed_less => revise_advert(admin, :correction_of(none), save20(), save20(percent: 10))
+      :owed_more => revise_advert(admin, :correction_of(none), save20(), save20(percent: 30))
       :no_longer_lead => admin.send(Server.people.set_role(id_of(admin, "lee"), :agent))
     }
 
@@ -188,7 +167,7 @@ test "a complaint that's reopened after the confirmation opens is left, and stop
 test "a made-up batch grants nothing" with scenarios {
   play(() => {
     Cast { gus, .. } = five_reports()
-    (shown, own) = (batch_for(gus), books(gus, 45))
+    (shown, own) = (batch_for(gus), report(gus, 45, of: [:books]))
 
     // These are another row's, not owed, unexplained, his own, unknown, and for the wrong amount.
     extras: [(Int, Amount)] = [(1003, 12), (1004, 6), (1005, 14), (own, 9), (77, 9), (1001, 9.01)]
@@ -212,11 +191,9 @@ test "a made-up batch grants nothing" with scenarios {
 test "a batch may have a grant of nothing, or come to more than any one amount" with scenarios {
   play(() => {
     Cast { lee, ann, .. } = five_reports()
-    var generous = advert()
-    generous.terms.minimum = 0
-    revise_save20(lee, :correction_of(none), advert(), generous)
-    tiny = report_save20(ann, 0.01, on: yesterday)
-    for date in 10..16 { _ = report_save20(ann, 1_000_000, on: "2027-02-{date}") }
+    revise_advert(lee, :correction_of(none), save20(), save20(minimum: 0))
+    tiny = report(ann, 0.01, on: yesterday)
+    for date in 10..16 { _ = report(ann, 1_000_000, on: "2027-02-{date}") }
     expect confirm(lee, batch_for(lee, condition: :goods(:toys)))
       == Granted { complaints: 9, total: 1_200_021.20, waiting: 0 }
     expect ann.send(Server.reports.one(tiny)).status is :granted
@@ -314,7 +291,7 @@ test "a complaint on two rows is granted and paid once" with scenarios, test_tab
     expect figures(tab) == "This grants 1 complaint, for $9.00 in all."
     tab.click("Yes, grant $9.00")
     expect lee.send(Server.cases.one(1001)).events.map(it => copy it.message) == [""]
-    expect lines_of(lee, draw_up(lee)) == ["ann 9.00 1001", "bo 9.20 1002", "cy 12.00 1003"]
+    expect lines_of(lee, draw_up(lee)) == ["Ann 9.00 1001", "Bo 9.20 1002", "Cy 12.00 1003"]
     expect lee.send(Server.payout_records.one(1)).amount == 30.20
   })
 }
@@ -328,8 +305,8 @@ test "a row has its button just while one waits, even once it's fixed" with scen
     expect tab.is_visible(for_toys) and not tab.is_visible(for_minimum)
 
     decide(lee, 1001, :reopen)
-    fix = Edit.of(set_up(), set_up(minimum: 40))
-    _ = lee.send(Server.revisions.revise_settings("SAVE20", :change_from(day("2027-03-01")), fix))
+    (was, now) = (set_up(also_excluding: :toys), set_up(minimum: 40, also_excluding: :toys))
+    revise_settings(lee, :change_from(day("2027-03-01")), was, now)
     tab.reload()
     expect table_rows(tab, within: ".ranked")[1]
       == "SAVE20 Minimum spend | $40.00 | $50.00 | 1 | 1 | $9.00 | Fixed | Grant all"
@@ -342,7 +319,8 @@ test "a row has its button just while one waits, even once it's fixed" with scen
 test "possible repeats are left waiting, and linked to" with scenarios, test_tabs {
   play(() => {
     Cast { gus, ann, bo, .. } = five_reports()
-    expect books(ann, 45.01) == 1006 and books(bo, 48, on: yesterday) == 1007
+    expect report(ann, 45.01, of: [:books]) == 1006
+      and report(bo, 48, on: yesterday, of: [:books]) == 1007
     tab = gus.open_tab("/mismatches")
     tab.click(for_minimum)
     tab.click("Yes, grant $18.80")
@@ -366,7 +344,7 @@ test "a complaint that arrives after the confirmation opens isn't included"
     Cast { gus, cy, .. } = five_reports()
     tab = gus.open_tab("/mismatches")
     tab.click(for_minimum)
-    _ = books(cy, 41, on: yesterday)
+    _ = report(cy, 41, on: yesterday, of: [:books])
     wait(1m)
     expect figures(tab) == "This grants 2 complaints, for $18.20 in all."
     tab.click("Yes, grant $18.20")
@@ -382,7 +360,7 @@ test "a corrected offer stops the grant, and shows the new figures" with scenari
     tab = gus.open_tab("/mismatches")
     tab.click(for_minimum)
     tab.type("Message to the shoppers", "Sorry.")
-    revise_save20(lee, :correction_of(none), advert(), advert(percent: 10))
+    revise_advert(lee, :correction_of(none), save20(), save20(percent: 10))
     wait(1m)
 
     // The second click mustn't confirm figures that he hasn't read.
@@ -436,36 +414,19 @@ test "a message that's left in one row's confirmation isn't put in another's"
 
 // ## Doubtful claims
 
-// SAVE20's minimum is too high, and so are those of three codes for 50% off.
-fn four_promotions() -> Cast {
-  (admin, settings) = (signed_in("admin"), Terms { ..set_up(), excluded: [] })
-  for code in ["SAVE20", "HALF1", "HALF2", "HALF3"] {
-    offered = advert(percent: if code == "SAVE20" { 20 } else { 50 })
-    _ = admin.send(Server.promotions.add(NewPromotion {
-      code,
-      title: "Sale",
-      advert: offered,
-      settings,
-    }))
-  }
-
-  (ann, bo, cy) = (joined("ann"), joined("bo"), joined("cy"))
-  Cast { lee: invited("lee", :lead).0, gus: invited("gus", :agent).0, ann, bo, cy }
-}
-
 test "a complaint is left if its shopper was refused for that day, but not if they withdrew"
     with scenarios, test_tabs {
   is_withdrawn = each(false, true)
   play(() => {
-    Cast { lee, gus, ann, bo, .. } = four_promotions()
-    first = books(ann, 45)
+    Cast { lee, gus, ann, bo, .. } = cast_with_save20()
+    first = report(ann, 45)
     if is_withdrawn {
       ann.send(Server.reports.withdraw(first))
     } else {
       decide(lee, first, :refuse, message: "No such order")
     }
 
-    expect books(ann, 45.01) == 1002 and books(bo, 46) == 1003
+    expect report(ann, 45.01) == 1002 and report(bo, 46) == 1003
     tab = gus.open_tab("/mismatches")
     tab.click(for_minimum)
     if is_withdrawn {
@@ -490,8 +451,8 @@ test "a complaint is left if its shopper was refused for that day, but not if th
 
 test "a disabled account's complaint is left until it's enabled" with scenarios, test_tabs {
   play(() => {
-    (Cast { gus, ann, bo, .. }, admin) = (four_promotions(), signed_in("admin"))
-    expect books(ann, 45) == 1001 and books(bo, 46) == 1002
+    (Cast { gus, ann, bo, .. }, admin) = (cast_with_save20(), signed_in("admin"))
+    expect report(ann, 45) == 1001 and report(bo, 46) == 1002
     tab = gus.open_tab("/mismatches")
     tab.click(for_minimum)
     set_disabled(admin, "bo", true)
@@ -513,8 +474,8 @@ test "a disabled account's complaint is left until it's enabled" with scenarios,
 test "a disabled account's complaint stays owed and ranked, and can be granted alone"
     with scenarios {
   play(() => {
-    Cast { gus, bo, .. } = four_promotions()
-    number = books(bo, 46)
+    Cast { gus, bo, .. } = cast_with_save20()
+    number = report(bo, 46)
     set_disabled(gus, "bo", true)
     expect covered(gus).is_empty() and waiting(gus) == [number]
     expect gus.send(Server.mismatches.ranking()).ranked.map(it => it.discounts) == [9.20]
@@ -526,14 +487,14 @@ test "a disabled account's complaint stays owed and ranked, and can be granted a
 test "a batch that races a disabling or a second report grants all of it or none" with scenarios {
   is_disabled = each(false, true)
   play(() => {
-    Cast { lee, gus, ann, bo, .. } = four_promotions()
-    expect books(ann, 45) == 1001 and books(bo, 46) == 1002
+    Cast { lee, gus, ann, bo, .. } = cast_with_save20()
+    expect report(ann, 45) == 1001 and report(bo, 46) == 1002
     shown = batch_for(gus)
     wait(1m)
     simulate(only: [], () => {
       (reply, _) = tasks.all(
         () => gus.post_call(Server.bulk_grants.grant(shown, "")),
-        () => if is_disabled { set_disabled(lee, "bo", true) } else { _ = books(bo, 47) },
+        () => if is_disabled { set_disabled(lee, "bo", true) } else { _ = report(bo, 47) },
       )
       expect (reply.status(), on_desk(gus, :due), covered(gus))
         == if reply.status() == 200 { (200, [1001, 1002], []) } else { (400, [], ["1001 9.00"]) }
@@ -543,17 +504,18 @@ test "a batch that races a disabling or a second report grants all of it or none
 
 test "one day's reports under several codes are all left" with scenarios, test_tabs {
   play(() => {
-    Cast { gus, ann, .. } = four_promotions()
+    Cast { lee, gus, ann, .. } = cast_with_save20()
+    for code in ["HALF1", "HALF2", "HALF3"] {
+      add_promotion(lee, code, advert: save20(percent: 50))
+    }
+
     reported: [(Str, Total, Str)] = [
       ("HALF1", 45, "2027-03-01"),
       ("HALF2", 45, "2027-03-01"),
       ("HALF3", 45.01, "2027-03-01"),
       ("HALF1", 45, yesterday),
     ]
-    for (code, total, date) in reported {
-      basket = Basket { date: day(date), total, goods: [:books] }
-      _ = ann.send(Server.reports.add(report_of(basket, code: code)))
-    }
+    for (code, total, date) in reported { _ = report(ann, total, on: date, code: code) }
 
     tab = gus.open_tab("/mismatches")
     expect table_rows(tab, within: ".ranked")[0]
@@ -576,7 +538,7 @@ test "one day's reports under several codes are all left" with scenarios, test_t
     }
 
     tab.click("Grant all for HALF1 Minimum spend")
-    expect not ann.send(Server.reports.one(books(ann, 30, on: yesterday))).is_owed
+    expect not ann.send(Server.reports.one(report(ann, 30, on: yesterday))).is_owed
     wait(1m)
     tab.click("Yes, grant $22.50")
     expect on_desk(gus, :due) == [1001] and figures(tab) == "There's nothing to grant."
@@ -592,7 +554,7 @@ test "the screen confirms and grants 5,000 complaints" with scenarios, test_tabs
     lee = lead_with_save20()
     for i in 0..250 {
       shopper = invited("s{i}").0
-      for date in 1..=20 { _ = books(shopper, 45, on: "2027-02-{date.zero_pad(2)}") }
+      for date in 1..=20 { _ = report(shopper, 45, on: "2027-02-{date.zero_pad(2)}") }
     }
 
     tab = lee.open_tab("/mismatches")

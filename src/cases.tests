@@ -3,8 +3,8 @@ import server/scenarios
 import ../share/basket { Basket }
 import ./account { joined, signed_in }
 import ./fixtures {
-  Cast, add_promotion, cancel, decide, draw_up, lead_with_sale, report_of, report_save20, settle,
-  spring_settings, table_rows, three_grants, toys,
+  Cast, add_promotion, cancel, decide, draw_up, lead_with_sale, report, report_of, settle,
+  spring_advert, spring_settings, table_rows, three_grants, toys,
 }
 import ./main { play }
 import ./people { invited }
@@ -94,7 +94,7 @@ test "an agent goes on to the next complaint, and is warned of a second claim"
 test "a grant for another code brings no warning" with scenarios, test_tabs {
   play(() => {
     (lee, ann) = (lead_with_sale(), joined("ann"))
-    add_promotion(lee, "AUTUMN", spring_settings())
+    add_promotion(lee, "AUTUMN", advert: spring_advert(), settings: spring_settings())
     for code in ["AUTUMN", "SPRING20"] {
       _ = ann.send(Server.reports.add(report_of(toys(45), code: code)))
     }
@@ -112,7 +112,7 @@ test "an agent sees each payout that a grant was in, who acted and the result"
     settle(lee, draw_up(lee), failed: ["bo"])
     cancel(admin, draw_up(lee))
     _ = draw_up(admin)
-    decide(gus, report_save20(bo, 41), :grant)
+    decide(gus, report(bo, 41), :grant)
     _ = draw_up(lee)
     settle(lee, 3)
     expect gus.open_tab("/complaints/1003").texts(css(".timeline :is(strong, p)")) == [

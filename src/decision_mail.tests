@@ -33,7 +33,7 @@ test "the whole mail is the same whatever the settings and the notes are" with s
   settings = each(spring_settings(), spring_advert().terms)
   play(() => {
     ((lee, _), ann) = (invited("lee", :lead), joined("ann"))
-    add_promotion(lee, "SPRING20", settings)
+    add_promotion(lee, "SPRING20", advert: spring_advert(), settings: settings)
     number = ann.send(Server.reports.add(report_of(toys(45))))
     lee.send(Server.notes.add(number, "The minimum is {settings.minimum}."))
     since = checkpoint()

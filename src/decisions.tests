@@ -1,17 +1,15 @@
-import calls { Edit }
 import tasks
 import test_tabs { css }
 import server/scenarios { TestClient, becomes_true, kill, start, wait }
 import ./account { joined, signed_in }
 import ./cases
 import ./fixtures {
-  add_promotion, answer, day, decide, lead_with_sale, lead_with_save20, report_of, report_save20,
-  revise_save20, save20, toys,
+  add_promotion, answer, day, decide, lead_with_sale, lead_with_save20, report, report_of,
+  revise_advert, revise_settings, save20, set_up, toys,
 }
 import ./main { play }
 import ./people { invited }
 import ./reports
-import ./revisions
 
 const owed = 1001
 const not_owed = 1002
@@ -124,12 +122,12 @@ const by_author =
 test "only a lead grants more than 100 dollars, whether it's owed or not" with scenarios {
   play(() => {
     (lee, ann, (gus, _)) = (lead_with_save20(), joined("ann"), invited("gus", :agent))
-    decide(gus, report_save20(ann, 500.02), :grant)
-    large = report_save20(ann, 500.03)
+    decide(gus, report(ann, 500.02), :grant)
+    large = report(ann, 500.03)
     expect decide(gus, large, :grant) fails e and e.message == too_large
     decide(lee, large, :grant)
 
-    invented = report_save20(ann, 1_000_000, of: :electronics)
+    invented = report(ann, 1_000_000, of: [:electronics])
     expect decide(gus, invented, :grant) fails e and e.message == too_large
     decide(gus, invented, :refuse)
     expect ann.send(Server.reports.mine()).map(it => "{it.status.name} {it.amount_granted}")
@@ -143,10 +141,10 @@ test "only another lead decides for someone who has corrected the advert" with s
     (lee, (gus, _)) = (lead_with_save20(), invited("gus", :agent))
     var free = save20(percent: 100)
     free.terms.excluded = []
-    if reports_first { _ = report_save20(lee, 60, of: :electronics) }
-    revise_save20(lee, :correction_of(none), save20(), free)
-    if not reports_first { _ = report_save20(lee, 60, of: :electronics) }
-    revise_save20(lee, :correction_of(none), free, save20())
+    if reports_first { _ = report(lee, 60, of: [:electronics]) }
+    revise_advert(lee, :correction_of(none), save20(), free)
+    if not reports_first { _ = report(lee, 60, of: [:electronics]) }
+    revise_advert(lee, :correction_of(none), free, save20())
     expect answer(lee, 1001) == "owed 60.00, minimum 40.00"
 
     expect decide(lee, 1001, decision, message: "Sorry.") fails e
@@ -161,10 +159,10 @@ test "recording or scheduling the advert counts too, even if it leaves the compl
   decision = each(Decision.grant, Decision.refuse)
   play(() => {
     (lee, admin, (gus, _)) = (lead_with_save20(), signed_in("admin"), invited("gus", :agent))
-    expect decide(gus, report_save20(admin, 30), decision) fails e and e.message == by_author
+    expect decide(gus, report(admin, 30), decision) fails e and e.message == by_author
 
-    seen = Seen.of(gus.send(Server.cases.one(report_save20(lee, 30))).standing)
-    revise_save20(lee, :change_from(day("2027-03-20")), save20(), save20(percent: 25))
+    seen = Seen.of(gus.send(Server.cases.one(report(lee, 30))).standing)
+    revise_advert(lee, :change_from(day("2027-03-20")), save20(), save20(percent: 25))
     expect gus.send(Server.decisions.decide(seen, decision, "")) fails e and e.message == by_author
   })
 }
@@ -173,14 +171,13 @@ test "an agent decides for a lead who only wrote the settings, or another promot
     with scenarios {
   play(() => {
     (lee, (gus, _)) = (lead_with_save20(), invited("gus", :agent))
-    fix = Edit.of(save20(minimum: 50).terms, save20().terms)
-    _ = lee.send(Server.revisions.revise_settings("SAVE20", :correction_of(none), fix))
-    add_promotion(lee, "AUTUMN", save20().terms)
-    decide(gus, report_save20(lee, 60, of: :electronics), :refuse)
-    decide(gus, report_save20(lee, 45), :grant)
+    revise_settings(lee, :correction_of(none), set_up(), set_up(minimum: 40))
+    add_promotion(lee, "AUTUMN")
+    decide(gus, report(lee, 60, of: [:electronics]), :refuse)
+    decide(gus, report(lee, 45), :grant)
 
     // The grant stands once he has written this advert too.
-    revise_save20(lee, :correction_of(none), save20(), save20(percent: 50))
+    revise_advert(lee, :correction_of(none), save20(), save20(percent: 50))
     expect lee.send(Server.reports.one(1002)).amount_granted == 9
   })
 }
@@ -191,13 +188,13 @@ test "an agent is told why a complaint needs a lead, and its shopper isn't"
     with scenarios, test_tabs {
   play(() => {
     (_, ann, (gus, _)) = (lead_with_save20(), joined("ann"), invited("gus", :agent))
-    desk = gus.open_tab("/complaints/{report_save20(ann, 500.03)}")
+    desk = gus.open_tab("/complaints/{report(ann, 500.03)}")
     expect desk.is_visible(too_large) and desk.count(css(".decision button")) == 0
     expect not ann.open_tab("/reports/1001").screen().contains("lead")
 
-    desk.visit("/complaints/{report_save20(ann, 1_000_000, of: :electronics)}")
+    desk.visit("/complaints/{report(ann, 1_000_000, of: [:electronics])}")
     expect desk.is_visible(too_large) and desk.texts(css(".decision button")) == ["Refuse"]
-    desk.visit("/complaints/{report_save20(signed_in("admin"), 30)}")
+    desk.visit("/complaints/{report(signed_in("admin"), 30)}")
     expect desk.is_visible(by_author) and desk.count(css(".decision button")) == 0
   })
 }
@@ -205,7 +202,7 @@ test "an agent is told why a complaint needs a lead, and its shopper isn't"
 test "an agent grants in one press, and the shopper's open page follows" with scenarios, test_tabs {
   play(() => {
     (ann, gus, _) = open_desk()
-    (report, desk) = (ann.open_tab("/reports/1001"), gus.open_tab("/complaints/1001"))
+    (anns, desk) = (ann.open_tab("/reports/1001"), gus.open_tab("/complaints/1001"))
     expect desk.texts(css(".decision button")) == ["Grant $9.00"]
     expect desk.is_visible("Only a lead can refuse a discount that's owed.")
     desk.type("Message to the shopper", "It's on its way.")
@@ -213,12 +210,12 @@ test "an agent grants in one press, and the shopper's open page follows" with sc
     expect desk.texts(css(".timeline strong")) == ["ann reported it", "gus granted it"]
     expect desk.count(css(".decision button")) == 0
 
-    expect becomes_true(10s, () => report.is_visible("We granted you $9.00"))
-    expect report.is_visible("It's on its way.") and not report.screen().contains("gus")
-    expect report.is_visible("We've granted $9.00.") and not report.is_visible("Withdraw report")
-    report.click("Your reports")
-    expect report.texts(css(".reports .status")) == ["Waiting", "Granted $9.00"]
-    expect report.texts(css(".reports .badge")) == ["Terms not met", "Owed $9.00"]
+    expect becomes_true(10s, () => anns.is_visible("We granted you $9.00"))
+    expect anns.is_visible("It's on its way.") and not anns.screen().contains("gus")
+    expect anns.is_visible("We've granted $9.00.") and not anns.is_visible("Withdraw report")
+    anns.click("Your reports")
+    expect anns.texts(css(".reports .status")) == ["Waiting", "Granted $9.00"]
+    expect anns.texts(css(".reports .badge")) == ["Terms not met", "Owed $9.00"]
   })
 }
 

@@ -6,13 +6,13 @@ import extra/data_table { Query }
 import server/scenarios { Checkpoint, TestClient, checkpoint, wait }
 import ../share/advert { Advert, Offer }
 import ../share/checking { Condition }
-import ../share/terms { Amount, Goods, Money, Terms }
+import ../share/terms { Amount, Money, Terms }
 import ./account { joined, signed_in }
 import ./bulk_grants { Batch, Granted }
 import ./cases
 import ./complaint { Status }
 import ./decisions { Decision }
-import ./fixtures { cancel, day, decide, draw_up, on_desk, set_disabled, settle }
+import ./fixtures { cancel, day, decide, draw_up, on_desk, report, set_disabled, set_up, settle }
 import ./grant { PaymentStatus }
 import ./main { play }
 import ./mismatches

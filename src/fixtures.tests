@@ -5,7 +5,8 @@ import time { Date }
 import extra/data_table { Query }
 import server/scenarios { Checkpoint, TestClient, wait }
 import ../share/advert { Advert, Percent }
-import ../share/basket { Basket, Total }
+import ../share/basket { Basket, Contents, Total }
+import ../share/codes { TypedCode }
 import ../share/terms { Amount, Goods, Terms }
 import ./account { joined, signed_in }
 import ./decisions { Decision }
@@ -62,30 +63,15 @@ pub fn lead_with_sale() -> TestClient {
   lee
 }
 
-// Records a promotion like the spring sale, but with its own code and settings.
-pub fn add_promotion(lead: TestClient, code: Str, settings: Terms) {
-  _ = lead.send(Server.promotions.add(NewPromotion { ..spring_sale(), code, settings }))
-}
-
-pub fn decide(agent: TestClient, number: Int, decision: Decision, message: Str = "") {
-  seen = Seen.of(agent.send(Server.cases.one(number)).standing)
-  agent.send(Server.decisions.decide(seen, decision, message))
-}
-
 // Makes the spring sale's settings match its advert.
 pub fn fix_settings(lead: TestClient, revision: Revision) {
   fix = Edit.of(spring_settings(), spring_advert().terms)
   _ = lead.send(Server.revisions.revise_settings("SPRING20", revision, fix))
 }
 
-// The cells of a table, with a text for each row.
-pub fn table_rows(tab: BrowserTab, within: Str = "main") -> List<Text> {
-  width = tab.count(css("{within} thead th"))
-  tab.texts(css("{within} tbody :is(td, th)")).chunks(width).map(cells => cells.join(" | "))
-}
+// ## Promotions
 
-// ## SAVE20, whose baskets are dated today
-
+// SAVE20 as it's advertised.
 pub fn save20(percent: Percent = 20, minimum: Amount = 40) -> Advert {
   terms = Terms {
     starts: day("2027-02-01"),
@@ -97,27 +83,87 @@ pub fn save20(percent: Percent = 20, minimum: Amount = 40) -> Advert {
   Advert { offer: :percent_off(percent), terms }
 }
 
-// The admin records it, with too high a minimum in its settings. Returns Lee, who is a lead.
-pub fn lead_with_save20() -> TestClient {
-  settings = save20(minimum: 50).terms
-  new = NewPromotion { code: "SAVE20", title: "Save 20", advert: save20(), settings }
-  _ = signed_in("admin").send(Server.promotions.add(new))
-  invited("lee", :lead).0
+// SAVE20 as it's set up, which is the same but for too high a minimum.
+pub fn set_up(minimum: Amount = 50, also_excluding: Goods? = none) -> Terms {
+  var settings = save20(minimum: minimum).terms
+  if also_excluding is some(kind) { settings.excluded.push(kind) }
+  settings
 }
 
-pub fn revise_save20(lead: TestClient, revision: Revision, was: Advert, now: Advert) {
+pub fn new_promotion(
+  code: Str = "SAVE20",
+  advert: Advert = save20(),
+  settings: Terms = set_up(),
+) -> NewPromotion {
+  NewPromotion { code: TypedCode(code), title: "Save 20", advert, settings }
+}
+
+pub fn add_promotion(
+  lead: TestClient,
+  code: Str,
+  advert: Advert = save20(),
+  settings: Terms = set_up(),
+) {
+  _ = lead.send(
+    Server.promotions.add(new_promotion(code: code, advert: advert, settings: settings))
+  )
+}
+
+// `was` is what the lead's form began from.
+pub fn revise_advert(lead: TestClient, revision: Revision, was: Advert, now: Advert) {
   _ = lead.send(Server.revisions.revise_advert("SAVE20", revision, Edit.of(was, now)))
 }
 
+pub fn revise_settings(lead: TestClient, revision: Revision, was: Terms, now: Terms) {
+  _ = lead.send(Server.revisions.revise_settings("SAVE20", revision, Edit.of(was, now)))
+}
+
+// ## People
+
+// The admin records SAVE20. Returns Lee, who is a lead.
+pub fn lead_with_save20(settings: Terms = set_up()) -> TestClient {
+  add_promotion(signed_in("admin"), "SAVE20", settings: settings)
+  invited("lee", :lead).0
+}
+
+// Lee is a lead, Gus is an agent, and the rest are shoppers.
+pub data Cast { lee: TestClient, gus: TestClient, ann: TestClient, bo: TestClient, cy: TestClient }
+
+// Pass Cy if they already have an account.
+pub fn cast_with_save20(settings: Terms = set_up(), cy: TestClient? = none) -> Cast {
+  Cast {
+    lee: lead_with_save20(settings: settings),
+    gus: invited("gus", :agent).0,
+    ann: joined("ann", called: "Ann"),
+    bo: joined("bo", called: "Bo"),
+    cy: cy else joined("cy", called: "Cy"),
+  }
+}
+
+pub fn set_disabled(staff: TestClient, name: Str, is_disabled: Bool) {
+  staff.send(Server.people.set_disabled(id_of(staff, name), is_disabled))
+}
+
+// ## Complaints
+
+pub fn new_report(
+  total: Total,
+  on: Str = "2027-03-01",
+  of: [Goods] = [:toys],
+  code: Str = "SAVE20",
+) -> NewReport {
+  NewReport { code: TypedCode(code), date: day(on), total, goods: Contents(of), comment: "" }
+}
+
 // Returns the complaint's number.
-pub fn report_save20(
+pub fn report(
   shopper: TestClient,
   total: Total,
   on: Str = "2027-03-01",
-  of: Goods = :toys,
+  of: [Goods] = [:toys],
+  code: Str = "SAVE20",
 ) -> Int {
-  basket = Basket { date: day(on), total, goods: [of] }
-  shopper.send(Server.reports.add(report_of(basket, code: "SAVE20")))
+  shopper.send(Server.reports.add(new_report(total, on: on, of: of, code: code)))
 }
 
 // What the shopper is shown, as in "owed 9.00, minimum 40.00".
@@ -127,30 +173,27 @@ pub fn answer(shopper: TestClient, number: Int) -> Text {
   "{verdict}, minimum {shown.advert.terms.minimum}"
 }
 
-// ## Grants to pay
+pub fn decide(agent: TestClient, number: Int, decision: Decision, message: Str = "") {
+  seen = Seen.of(agent.send(Server.cases.one(number)).standing)
+  agent.send(Server.decisions.decide(seen, decision, message))
+}
 
-pub data Cast { lee: TestClient, gus: TestClient, ann: TestClient, bo: TestClient, cy: TestClient }
+// ## Payouts
 
-// Gus has granted Ann $9.00 (1001) and $9.60 (1002), and Bo $9.20 (1003). Pass Cy if they already
-// have an account.
+// Gus has granted Ann $9.00 (1001) and $9.60 (1002), and Bo $9.20 (1003).
 pub fn three_grants(cy: TestClient? = none) -> Cast {
-  (lee, gus) = (lead_with_save20(), invited("gus", :agent).0)
-  (ann, bo) = (joined("ann", called: "Ann"), joined("bo", called: "Bo"))
-  for number in [report_save20(ann, 45), report_save20(ann, 48), report_save20(bo, 46)] {
-    decide(gus, number, :grant)
+  cast = cast_with_save20(cy: cy)
+  for number in [report(cast.ann, 45), report(cast.ann, 48), report(cast.bo, 46)] {
+    decide(cast.gus, number, :grant)
   }
 
-  Cast { lee, gus, ann, bo, cy: cy else joined("cy", called: "Cy") }
+  cast
 }
 
 // The complaints that the desk lists under that payment status.
 pub fn on_desk(agent: TestClient, status: PaymentStatus) -> List<Int> {
   query = Query { filter: "payment:{status.name}", sort: "complaint", page_size: 100 }
   agent.send(Server.queue.list(none, query)).page.rows.map(row => row.number)
-}
-
-pub fn set_disabled(staff: TestClient, name: Str, is_disabled: Bool) {
-  staff.send(Server.people.set_disabled(id_of(staff, name), is_disabled))
 }
 
 pub fn draw_up(lead: TestClient) -> Int { lead.send(Server.payouts.draw_up()) }
@@ -188,4 +231,12 @@ pub fn mails_to(name: Str, since: Checkpoint) -> List<Text> {
 // The first line of each of those.
 pub fn news_for(name: Str, since: Checkpoint) -> List<Text> {
   mails_to(name, since).map(mail => Text(mail.cut('|').0))
+}
+
+// ## Screens
+
+// The cells of a table, with a text for each row.
+pub fn table_rows(tab: BrowserTab, within: Str = "main") -> List<Text> {
+  width = tab.count(css("{within} thead th"))
+  tab.texts(css("{within} tbody :is(td, th)")).chunks(width).map(cells => cells.join(" | "))
 }

@@ -2,14 +2,14 @@ import test_tabs { css }
 import server/scenarios
 import ./account { signed_in }
 import ./earlier_release
-import ./fixtures { Cast, decide, on_desk, report_save20, three_grants }
+import ./fixtures { Cast, decide, on_desk, report, three_grants }
 import ./main { play }
 import ./reports
 
 test "a new grant is due, and its report says that payment is to come" with scenarios, test_tabs {
   play(() => {
     Cast { gus, ann, .. } = three_grants()
-    waiting = report_save20(ann, 41)
+    waiting = report(ann, 41)
     expect on_desk(gus, :due) == [1001, 1002, 1003] and on_desk(gus, :paid_by_hand).is_empty()
     expect ann.open_tab("/reports/1001").texts(css(".payment")) == ["Payment is to come."]
     expect ann.open_tab("/reports/{waiting}").count(css(".payment")) == 0
@@ -21,7 +21,7 @@ test "a new grant is due, and its report says that payment is to come" with scen
 test "a grant of nothing needs no payment" with scenarios, test_tabs {
   play(() => {
     Cast { gus, cy, .. } = three_grants()
-    decide(gus, report_save20(cy, 0.01), :grant)
+    decide(gus, report(cy, 0.01), :grant)
     expect cy.send(Server.reports.one(1004)).payment is none
     tab = gus.open_tab("/complaints?tab=granted")
     expect tab.texts(css(".standing"))

@@ -79,7 +79,7 @@ test "each count links to just that many complaints, whatever has become of them
   status = each(Status.all)
   play(() => {
     (lee, ann) = (lead_with_sale(), joined("ann"))
-    add_promotion(lee, "AUTUMN", spring_settings())
+    add_promotion(lee, "AUTUMN", advert: spring_advert(), settings: spring_settings())
     for code in ["SPRING20", "AUTUMN"] {
       for basket in [shoes(45), shoes(46), shoes(30), shoes(70), toys(60)] {
         _ = ann.send(Server.reports.add(report_of(basket, code: code)))

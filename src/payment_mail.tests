@@ -3,7 +3,7 @@ import server/scenarios { checkpoint, kill, set_peer, start, wait }
 import ../share/basket { Total }
 import ./account { signed_in }
 import ./fixtures {
-  Cast, cancel, decide, draw_up, mails_to, news_for, on_desk, report_save20, set_disabled, settle,
+  Cast, cancel, decide, draw_up, mails_to, news_for, on_desk, report, set_disabled, settle,
   three_grants,
 }
 import ./main { play }
@@ -40,11 +40,11 @@ test "a payment's mail replaces no other, and outlasts later ones and a crash" w
     set_peer("smtp", :down)
     since = checkpoint()
     for total in [Total(41), 42] {
-      decide(gus, report_save20(ann, total), :grant)
+      decide(gus, report(ann, total), :grant)
       settle(lee, draw_up(lee))
     }
 
-    decide(gus, report_save20(ann, 30), :refuse)
+    decide(gus, report(ann, 30), :refuse)
     kill()
     start([])
     set_peer("smtp", :ok)

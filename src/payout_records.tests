@@ -4,7 +4,7 @@ import server/scenarios { TestClient, becomes_true, kill, start, wait }
 import ./account { joined, sign_in_by_form, signed_in }
 import ./earlier_release
 import ./fixtures {
-  Cast, cancel, decide, draw_up, lead_with_save20, lines_of, report_save20, set_disabled, settle,
+  Cast, cancel, decide, draw_up, lead_with_save20, lines_of, report, set_disabled, settle,
   settle_by_form, table_rows, three_grants,
 }
 import ./main { play }
@@ -18,8 +18,8 @@ fn file_rows(lead: TestClient, number: Int) -> List<Text> {
 test "a payout's file has a row for each line, and is the same every time" with scenarios {
   play(() => {
     Cast { lee, gus, cy, .. } = three_grants()
-    decide(gus, report_save20(cy, 30), :grant)
-    waiting = report_save20(cy, 41)
+    decide(gus, report(cy, 30), :grant)
+    waiting = report(cy, 41)
     expect file_rows(lee, draw_up(lee)) == [
       "payout|email|name|amount|reports",
       "1|ann@example.com|Ann|18.60|1001 1002",
@@ -41,7 +41,7 @@ test "a line can be for more than any one grant" with scenarios {
   play(() => {
     Cast { lee, ann, .. } = three_grants()
     for day in 10..16 {
-      decide(lee, report_save20(ann, 1_000_000, on: "2027-02-{day}"), :grant)
+      decide(lee, report(ann, 1_000_000, on: "2027-02-{day}"), :grant)
     }
 
     expect file_rows(lee, draw_up(lee))[1]
@@ -60,7 +60,7 @@ test "a name or an address stays in one cell, and can't run as a formula" with s
       ("mo", "Mo\n+1+A1"),
       ("=1+2", "-A1"),
     ] {
-      decide(gus, report_save20(joined(address, called: name), 45), :grant)
+      decide(gus, report(joined(address, called: name), 45), :grant)
     }
 
     expect file_rows(lee, draw_up(lee))[1..] == [
@@ -105,7 +105,7 @@ test "the screen lists what's due by shopper, and the payouts, newest first"
 test "the screen says why a grant is still due" with scenarios, test_tabs {
   play(() => {
     Cast { lee, gus, .. } = three_grants()
-    decide(gus, report_save20(lee, 45), :grant)
+    decide(gus, report(lee, 45), :grant)
     set_disabled(gus, "bo", true)
     _ = draw_up(lee)
     tab = lee.open_tab("/payouts")
@@ -122,7 +122,7 @@ test "an earlier grant and one of nothing enter no payout, and the totals add up
     with scenarios, test_tabs {
   earlier_release.play(() => {
     Cast { lee, gus, cy, .. } = three_grants(cy: signed_in("cy"))
-    decide(gus, report_save20(cy, 0.01), :grant)
+    decide(gus, report(cy, 0.01), :grant)
     expect lines_of(lee, draw_up(lee)) == ["Ann 18.60 1002 1003", "Bo 9.20 1004"]
     expect totals_in(lee.open_tab("/payouts")) == ["$0.00", "$27.80", "$0.00", "$9.00"]
     expect totals_in(lee.open_tab("/complaints")).last() == "$36.80"
@@ -202,7 +202,7 @@ test "a tick lasts until its payout ends, and isn't another payout's or another 
     with scenarios, test_tabs {
   play(() => {
     (lee, gus) = (lead_with_save20(), invited("gus", :agent).0)
-    for number in [report_save20(joined("ann"), 45), report_save20(joined("bo"), 46)] {
+    for number in [report(joined("ann"), 45), report(joined("bo"), 46)] {
       decide(gus, number, :grant)
     }
 
@@ -285,7 +285,7 @@ test "a lead who is settling is told if someone else has just cancelled" with sc
 test "a lead who has a line in a payout is told why they can't end it" with scenarios, test_tabs {
   play(() => {
     Cast { lee, gus, .. } = three_grants()
-    decide(gus, report_save20(lee, 45), :grant)
+    decide(gus, report(lee, 45), :grant)
     tab = lee.open_tab("/payouts/{draw_up(signed_in("admin"))}")
     expect tab.is_visible(
       "This payout has a line for you, so someone else has to settle or cancel it."

@@ -3,7 +3,7 @@
 import test_tabs { BrowserTab, css }
 import server/scenarios
 import ./account { sign_in_by_form }
-import ./fixtures { Cast, decide, draw_up, report_save20, settle_by_form, three_grants }
+import ./fixtures { Cast, decide, draw_up, report, settle_by_form, three_grants }
 import ./main { play }
 
 type Shopper = ann | bo
@@ -30,7 +30,7 @@ fn move_about(steps: [Step]) {
   play(() => {
     Cast { lee, gus, ann, bo, .. } = three_grants()
     _ = draw_up(lee)
-    for shopper in [ann, bo] { decide(gus, report_save20(shopper, 41), :grant) }
+    for shopper in [ann, bo] { decide(gus, report(shopper, 41), :grant) }
     _ = draw_up(lee)
 
     tab = lee.open_tab("/account")  // There's no going back from here, so no step stays here.

@@ -2,8 +2,8 @@ import tasks
 import server/scenarios { anonymous, checkpoint, wait }
 import ./account { joined, signed_in }
 import ./fixtures {
-  Cast, cancel, decide, draw_up, lines_of, on_desk, report_save20, revise_save20, save20,
-  set_disabled, settle, three_grants,
+  Cast, cancel, decide, draw_up, lines_of, on_desk, report, revise_advert, save20, set_disabled,
+  settle, three_grants,
 }
 import ./grant { PaymentStatus }
 import ./main { play }
@@ -16,8 +16,8 @@ test "a payout takes all that's due, with a line for each shopper, and mails nob
     with scenarios {
   play(() => {
     Cast { lee, gus, cy, .. } = three_grants()
-    decide(gus, report_save20(cy, 30), :grant)
-    waiting = report_save20(cy, 41)
+    decide(gus, report(cy, 30), :grant)
+    waiting = report(cy, 41)
     wait(1m)
     since = checkpoint()
     expect draw_up(lee) == 1 and lee.send(Server.payout_records.one(1)).amount == 33.80
@@ -37,7 +37,7 @@ test "a payout takes all that's due, with a line for each shopper, and mails nob
 test "a payout leaves out the grants of whoever draws it up" with scenarios {
   play(() => {
     Cast { lee, gus, .. } = three_grants()
-    decide(gus, report_save20(lee, 45), :grant)
+    decide(gus, report(lee, 45), :grant)
     expect lines_of(lee, draw_up(lee)) == ["Ann 18.60 1001 1002", "Bo 9.20 1003"]
     expect on_desk(gus, :due) == [1004]
     expect draw_up(lee) fails e and e.message == nothing_due
@@ -49,11 +49,11 @@ test "a disabled account's grant stays due, and a revised advert changes no line
   play(() => {
     Cast { lee, gus, .. } = three_grants()
     set_disabled(gus, "bo", true)
-    revise_save20(lee, :correction_of(none), save20(), save20(percent: 10))
+    revise_advert(lee, :correction_of(none), save20(), save20(percent: 10))
     expect lines_of(lee, draw_up(lee)) == ["Ann 18.60 1001 1002"]
     expect draw_up(lee) fails e and e.message == nothing_due
 
-    revise_save20(lee, :correction_of(none), save20(percent: 10), save20(percent: 30))
+    revise_advert(lee, :correction_of(none), save20(percent: 10), save20(percent: 30))
     set_disabled(gus, "ann", true)
     expect lines_of(lee, 1) == ["Ann 18.60 1001 1002"]
     settle(lee, 1)
@@ -67,7 +67,7 @@ test "lines are in order of address, whatever its capitals" with scenarios {
   play(() => {
     Cast { lee, gus, .. } = three_grants()
     for shopper in [joined("Di", called: "Abe"), joined("al", called: "Zoe")] {
-      decide(gus, report_save20(shopper, 45), :grant)
+      decide(gus, report(shopper, 45), :grant)
     }
 
     expect lines_of(lee, draw_up(lee))
@@ -126,9 +126,9 @@ test "ending one payout leaves the same shopper's other grants alone" with scena
   play(() => {
     Cast { lee, gus, ann, .. } = three_grants()
     _ = draw_up(lee)
-    decide(gus, report_save20(ann, 41), :grant)
+    decide(gus, report(ann, 41), :grant)
     _ = draw_up(lee)
-    decide(gus, report_save20(ann, 42), :grant)
+    decide(gus, report(ann, 42), :grant)
     settle(lee, 2)
     expect on_desk(gus, :in_payout) == [1001, 1002, 1003]
     expect on_desk(gus, :paid) == [1004] and on_desk(gus, :due) == [1005]
@@ -166,7 +166,7 @@ test "nobody below a lead reads, downloads, ends or draws up a payout" with scen
   play(() => {
     Cast { lee, gus, ann, .. } = three_grants()
     _ = draw_up(lee)
-    decide(gus, report_save20(ann, 41), :grant)
+    decide(gus, report(ann, 41), :grant)
     for (outsider, status) in [(gus, 403), (ann, 403), (anonymous(), 401)] {
       expect [
         outsider.post_call(Server.payout_records.overview()),
@@ -184,7 +184,7 @@ test "nobody ends a payout that has a line for them, even by failing that line" 
   is_settled = each(true, false)
   play(() => {
     (Cast { lee, gus, .. }, admin) = (three_grants(), signed_in("admin"))
-    decide(gus, report_save20(lee, 45), :grant)
+    decide(gus, report(lee, 45), :grant)
     cancel(lee, draw_up(lee))
     expect draw_up(admin) == 2 and lee.send(Server.payout_records.one(2)).amount == 36.80
     expect settle(lee, 2) fails e and e.kind is :forbidden

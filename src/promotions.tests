@@ -2,7 +2,9 @@ import test_tabs { css }
 import server/scenarios { TestClient, anonymous, wait }
 import ../share/terms { Amount }
 import ./account { joined }
-import ./fixtures { day, lead_with_sale, spring_advert, spring_sale, spring_settings, table_rows }
+import ./fixtures {
+  add_promotion, day, lead_with_sale, spring_advert, spring_sale, spring_settings, table_rows,
+}
 import ./main { play }
 import ./people { invited }
 import ./reports
@@ -178,8 +180,12 @@ test "an agent tries a basket without making a complaint" with scenarios, test_t
 test "the list counts each promotion's mismatches" with scenarios, test_tabs {
   play(() => {
     lee = lead_with_sale()
-    fixtures.add_promotion(lee, "NEARLY", Terms { ..spring_advert().terms, minimum: 41 })
-    fixtures.add_promotion(lee, "RIGHT", spring_advert().terms)
+    add_promotion(lee, "NEARLY", advert: spring_advert(), settings: Terms {
+      ..spring_advert().terms,
+      minimum: 41,
+    })
+
+    add_promotion(lee, "RIGHT", advert: spring_advert(), settings: spring_advert().terms)
     expect lee.open_tab("/promotions").texts(css("tbody :is(.code, .badge)"))
       == ["NEARLY", "1 mismatch", "RIGHT", "Match the advert", "SPRING20", "2 mismatches"]
   })

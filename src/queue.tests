@@ -3,8 +3,8 @@ import server/scenarios { TestClient, becomes_true }
 import ../share/basket { Basket, Total }
 import ./account { joined }
 import ./fixtures {
-  add_promotion, day, decide, lead_with_sale, lead_with_save20, report_of, report_save20,
-  revise_save20, save20, spring_settings, table_rows, toys,
+  add_promotion, day, decide, lead_with_sale, lead_with_save20, report, report_of, revise_advert,
+  save20, spring_advert, spring_settings, table_rows, toys,
 }
 import ./main { play }
 import ./people { invited }
@@ -50,7 +50,7 @@ test "the list is searched, filtered, sorted and paged" with scenarios {
 test "the list is sorted by code, finding or status, and narrowed to one code" with scenarios {
   play(() => {
     lee = busy_desk()
-    add_promotion(lee, "AUTUMN", spring_settings())
+    add_promotion(lee, "AUTUMN", advert: spring_advert(), settings: spring_settings())
     _ = joined("cy").send(Server.reports.add(report_of(toys(45), code: "AUTUMN")))
     expect numbers(lee, :waiting, Query { sort: "code" }) == [1008, 1001, 1002, 1003, 1004]
     expect numbers(lee, :waiting, Query { sort: "verdict" }) == [1001, 1002, 1008, 1004, 1003]
@@ -84,9 +84,9 @@ test "the desk marks the waiting complaints that only a lead can grant, and list
     with scenarios, test_tabs {
   play(() => {
     (lee, ann, (gus, _)) = (lead_with_save20(), joined("ann"), invited("gus", :agent))
-    for total in [Total(500.02), 500.03, 600] { _ = report_save20(ann, total) }
-    _ = report_save20(ann, 1_000_000, of: :electronics)
-    _ = report_save20(lee, 45)
+    for total in [Total(500.02), 500.03, 600] { _ = report(ann, total) }
+    _ = report(ann, 1_000_000, of: [:electronics])
+    _ = report(lee, 45)
     decide(lee, 1003, :grant)
 
     tab = gus.open_tab("/complaints")
@@ -95,7 +95,7 @@ test "the desk marks the waiting complaints that only a lead can grant, and list
     tab.click("Needs a lead")
     expect listed(tab) == ["#1002", "#1004"]
 
-    revise_save20(lee, :change_from(day("2027-03-20")), save20(), save20(percent: 25))
+    revise_advert(lee, :change_from(day("2027-03-20")), save20(), save20(percent: 25))
     tab.click(css("[role=tab]", text: "All"))
     expect listed(tab) == ["#1005", "#1004", "#1002"]
     tab.click("Needs a lead")

@@ -6,7 +6,7 @@ import ./account { joined, signed_in }
 import ./cases
 import ./decisions
 import ./fixtures {
-  answer, day, decide, lead_with_save20, mails_to, news_for, report_save20, revise_save20, save20,
+  answer, day, decide, lead_with_save20, mails_to, news_for, report, revise_advert, save20,
 }
 import ./main { play }
 import ./reports
@@ -15,13 +15,13 @@ test "a corrected offer mails the shopper who is waiting, and nobody else"
     with scenarios, test_tabs {
   play(() => {
     (lee, ann, bo, cy) = (lead_with_save20(), joined("ann"), joined("bo"), joined("cy"))
-    for shopper in [ann, bo, cy] { _ = report_save20(shopper, 50) }
+    for shopper in [ann, bo, cy] { _ = report(shopper, 50) }
     decide(lee, 1002, :grant)
     cy.send(Server.reports.withdraw(1003))
     wait(10s)
 
     since = checkpoint()
-    revise_save20(lee, :correction_of(none), save20(), save20(percent: 10))
+    revise_advert(lee, :correction_of(none), save20(), save20(percent: 10))
     expect answer(ann, 1001) == "owed 5.00, minimum 40.00"
     expect ann.open_tab("/reports/1001").is_visible("The amount owed went from $10.00 to $5.00.")
     expect bo.send(Server.reports.one(1002)).amount_granted == 10
@@ -29,7 +29,7 @@ test "a corrected offer mails the shopper who is waiting, and nobody else"
 
     var longer = save20(percent: 10)
     longer.terms.ends = day("2027-04-08")
-    revise_save20(lee, :correction_of(none), save20(percent: 10), longer)
+    revise_advert(lee, :correction_of(none), save20(percent: 10), longer)
     expect news_for("bo", since).is_empty() and news_for("cy", since).is_empty()
     expect mails_to("ann", since) == [
       "You're now owed $5.00 for your SAVE20 discount.||The details are in report 1001:|https://app.example/reports/1001",
@@ -42,12 +42,12 @@ test "a refusal that a correction reopens gets one mail, even if the server is t
   is_killed = each(false, true)
   play(() => {
     (lee, ann, bo) = (lead_with_save20(), joined("ann"), joined("bo"))
-    (anns, bos) = (report_save20(ann, 35), report_save20(bo, 25))
+    (anns, bos) = (report(ann, 35), report(bo, 25))
     decide(lee, anns, :refuse)
     wait(10s)
 
     since = checkpoint()
-    revise_save20(lee, :correction_of(none), save20(), save20(minimum: 30))
+    revise_advert(lee, :correction_of(none), save20(), save20(minimum: 30))
     if is_killed {
       kill()
       start([])
@@ -65,9 +65,9 @@ test "a refusal that a correction reopens gets one mail, even if the server is t
 test "a basket that becomes owed is mailed, even if its discount rounds to nothing" with scenarios {
   play(() => {
     (lee, ann) = (lead_with_save20(), joined("ann"))
-    _ = report_save20(ann, 0.01)
+    _ = report(ann, 0.01)
     since = checkpoint()
-    revise_save20(lee, :change_from(day("2027-03-01")), save20(), save20(minimum: 0))
+    revise_advert(lee, :change_from(day("2027-03-01")), save20(), save20(minimum: 0))
     expect news_for("ann", since) == ["You're now owed $0.00 for your SAVE20 discount."]
   })
 }
@@ -75,10 +75,10 @@ test "a basket that becomes owed is mailed, even if its discount rounds to nothi
 test "a mail about an amount that hasn't gone gives way to a later one" with scenarios {
   play(() => {
     (lee, ann, bo) = (lead_with_save20(), joined("ann"), joined("bo"))
-    for shopper in [ann, bo] { _ = report_save20(shopper, 50) }
+    for shopper in [ann, bo] { _ = report(shopper, 50) }
     set_peer("smtp", :down)
-    revise_save20(lee, :correction_of(none), save20(), save20(percent: 10))
-    revise_save20(lee, :correction_of(none), save20(percent: 10), save20(percent: 30))
+    revise_advert(lee, :correction_of(none), save20(), save20(percent: 10))
+    revise_advert(lee, :correction_of(none), save20(percent: 10), save20(percent: 30))
     decide(lee, 1002, :grant)
     wait(1m)
 
@@ -95,12 +95,12 @@ test "a grant that races a correction is for the amount that was shown, or else 
   set_time_limit(5m)
   play(() => {
     (lee, ann, admin) = (lead_with_save20(), joined("ann"), signed_in("admin"))
-    seen = Seen.of(admin.send(Server.cases.one(report_save20(ann, 50))).standing)
+    seen = Seen.of(admin.send(Server.cases.one(report(ann, 50))).standing)
     since = checkpoint()
     simulate(only: [], () => {
       (granting, _) = tasks.all(
         () => admin.post_call(Server.decisions.decide(seen, :grant, "")),
-        () => revise_save20(lee, :correction_of(none), save20(), save20(percent: 10)),
+        () => revise_advert(lee, :correction_of(none), save20(), save20(percent: 10)),
       )
       outcome = (ann.send(Server.reports.one(1001)).amount_granted, news_for("ann", since))
       if granting.status() < 300 {
@@ -116,7 +116,7 @@ test "the shopper and the team both see what was owed before and after each revi
     with scenarios, test_tabs {
   play(() => {
     (lee, ann) = (lead_with_save20(), joined("ann"))
-    number = report_save20(ann, 35)
+    number = report(ann, 35)
     adverts = [
       save20(),
       save20(minimum: 38),
@@ -125,7 +125,7 @@ test "the shopper and the team both see what was owed before and after each revi
       save20(percent: 10, minimum: 20),
     ]
     for i in 1..adverts.size {
-      revise_save20(lee, :correction_of(none), adverts[i - 1], adverts[i])
+      revise_advert(lee, :correction_of(none), adverts[i - 1], adverts[i])
     }
 
     kill()

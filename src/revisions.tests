@@ -7,13 +7,13 @@ import ./account { joined, signed_in }
 import ./cases
 import ./fixtures {
   add_promotion, answer, day, decide, fix_settings, lead_with_sale, lead_with_save20, mails_to,
-  report_of, report_save20, revise_save20, save20, spring_advert, spring_settings, table_rows, toys,
+  report, report_of, revise_advert, revise_settings, save20, set_up, spring_advert, spring_settings,
+  table_rows, toys,
 }
 import ./main { play }
 import ./mismatches
 import ./people { invited }
 import ./promotions
-import ./promotions { NewPromotion }
 import ./reports
 import ./versions
 
@@ -61,7 +61,7 @@ test "settings that were broken and mended within a day are blamed for that day"
   play(() => {
     ((lee, _), ann) = (invited("lee", :lead), joined("ann"))
     (right, today) = (spring_advert().terms, Revision.change_from(day("2027-03-01")))
-    add_promotion(lee, "SPRING20", right)
+    add_promotion(lee, "SPRING20", advert: spring_advert(), settings: right)
     breaking = Edit.of(right, spring_settings())
     _ = lee.send(Server.revisions.revise_settings("SPRING20", today, breaking))
     fix_settings(lee, today)
@@ -87,14 +87,14 @@ test "a basket that met the morning's advert is owed, whenever it's reported" wi
   play(() => {
     (lee, ann, bo) = (lead_with_save20(), joined("ann"), joined("bo"))
     since = checkpoint()
-    anns = report_save20(ann, 45)
-    revise_save20(lee, :change_from(day("2027-03-01")), save20(), save20(minimum: 50))
+    anns = report(ann, 45)
+    revise_advert(lee, :change_from(day("2027-03-01")), save20(), save20(minimum: 50))
     expect answer(ann, anns) == "owed 9.00, minimum 40.00"
-    expect answer(bo, report_save20(bo, 45)) == "owed 9.00, minimum 40.00"
-    expect answer(bo, report_save20(bo, 39.99)) == "not owed, minimum 50.00"
+    expect answer(bo, report(bo, 45)) == "owed 9.00, minimum 40.00"
+    expect answer(bo, report(bo, 39.99)) == "not owed, minimum 50.00"
 
     wait(24h)
-    expect answer(bo, report_save20(bo, 45, on: "2027-03-02")) == "not owed, minimum 50.00"
+    expect answer(bo, report(bo, 45, on: "2027-03-02")) == "not owed, minimum 50.00"
     expect mails_to("ann", since).is_empty() and mails_to("bo", since).is_empty()
   })
 }
@@ -346,7 +346,7 @@ test "a new version begins from the terms of its own date, and keeps what's type
 // SAVE20 is 50% off from February 20, and Lee is recording a new advert.
 fn new_advert_after_a_rise() -> BrowserTab {
   lee = lead_with_save20()
-  revise_save20(signed_in("admin"), :change_from(day("2027-02-20")), save20(), save20(percent: 50))
+  revise_advert(signed_in("admin"), :change_from(day("2027-02-20")), save20(), save20(percent: 50))
   tab = lee.open_tab("/promotions/SAVE20")
   tab.click("Record a new advert")
   tab
@@ -404,23 +404,16 @@ test "what isn't typed follows the date" with scenarios, test_tabs {
 
 test "what's copied from the advert stays when the date changes" with scenarios, test_tabs {
   play(() => {
-    (admin, advertised) = (signed_in("admin"), Terms { ..save20().terms, excluded: [] })
-    (advert, settings) =
-      (Advert { ..save20(), terms: advertised }, Terms { ..advertised, excluded: [:toys] })
-    new = NewPromotion { code: "SAVE20", title: "Save 20", advert, settings }
-    _ = admin.send(Server.promotions.add(new))
-    rise = Edit.of(settings, Terms { ..settings, minimum: 50 })
-    _ = admin.send(
-      Server.revisions.revise_settings("SAVE20", :change_from(day("2027-02-20")), rise)
-    )
-
-    tab = invited("lee", :lead).0.open_tab("/promotions/SAVE20")
+    (first, second) = (set_up(minimum: 40, also_excluding: :toys), set_up(also_excluding: :toys))
+    lee = lead_with_save20(settings: first)
+    revise_settings(signed_in("admin"), :change_from(day("2027-02-20")), first, second)
+    tab = lee.open_tab("/promotions/SAVE20")
     tab.click("Record new settings")
     tab.click("Copy from the advert")
     for date in ["2027-02-15", "2027-02-25"] { tab.type("In force from", date) }
     tab.click("Save settings")
     expect tab.texts(css(".settings-record li:first-child :is(strong, p)"))
-      == ["From Feb 25, 2027", "Feb 1, 2027 to Apr 1, 2027 · Spend $40.00"]
+      == ["From Feb 25, 2027", "Feb 1, 2027 to Apr 1, 2027 · Spend $40.00 · Excludes electronics"]
   })
 }
 
@@ -456,7 +449,7 @@ test "setting the date doesn't hide or undo another lead's change" with scenario
     tab.type("Percent off", "20")
     tab.type("In force from", "2027-02-10")
     (was, now) = (save20(percent: 50), save20(percent: 50, minimum: 35))
-    revise_save20(signed_in("admin"), :change_from(day("2027-03-01")), was, now)
+    revise_advert(signed_in("admin"), :change_from(day("2027-03-01")), was, now)
     wait(5s)
     tab.type("In force from", "2027-03-15")
     tab.click("Save advert")  // This press is stopped, to show the admin's change.
