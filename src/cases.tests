@@ -1,20 +1,19 @@
 import test_tabs { css }
 import server/scenarios
-import ../share/basket { Basket }
+import ../share/basket { Total }
 import ./account { joined, signed_in }
 import ./fixtures {
-  Cast, add_promotion, cancel, decide, draw_up, lead_with_sale, report, report_of, settle,
-  spring_advert, spring_settings, table_rows, three_grants, toys,
+  Cast, add_promotion, cancel, decide, draw_up, lead_with_save20, report, set_up, settle,
+  table_rows, three_grants,
 }
 import ./main { play }
 import ./people { invited }
-import ./reports
 import ./notes
 
 test "a shopper can't open the team's view, even of their own complaint" with scenarios {
   play(() => {
-    (_, ann) = (lead_with_sale(), joined("ann"))
-    number = ann.send(Server.reports.add(report_of(toys(45))))
+    (_, ann) = (lead_with_save20(), joined("ann"))
+    number = report(ann, 45)
     expect ann.send(Server.cases.one(number)) fails e and e.kind is :forbidden
   })
 }
@@ -22,8 +21,8 @@ test "a shopper can't open the team's view, even of their own complaint" with sc
 test "an agent sees the basket against both records, and the settings to blame"
     with scenarios, test_tabs {
   play(() => {
-    (_, ann) = (lead_with_sale(), joined("ann"))
-    _ = ann.send(Server.reports.add(report_of(Basket { ..toys(45), goods: [:toys, :shoes] })))
+    _ = lead_with_save20(settings: set_up(also_excluding: :shoes))
+    _ = report(joined("ann"), 45, on: "2027-02-25", of: [:toys, :shoes])
     tab = invited("gus", :agent).0.open_tab("/complaints/1001")
     expect tab.has_text(css("hgroup"), "ann@example.com")
     expect tab.texts(css(".verdict h2, .verdict p")) == [
@@ -31,8 +30,8 @@ test "an agent sees the basket against both records, and the settings to blame"
       "The basket met the advert. The settings refused it on: minimum spend, shoes.",
     ]
     expect table_rows(tab) == [
-      "First day | Feb 25, 2027 | Feb 10, 2027 | Feb 10, 2027",
-      "Last day | Feb 25, 2027 | Mar 20, 2027 | Mar 20, 2027",
+      "First day | Feb 25, 2027 | Feb 1, 2027 | Feb 1, 2027",
+      "Last day | Feb 25, 2027 | Apr 1, 2027 | Apr 1, 2027",
       "Minimum spend | $45.00 | $40.00 | $50.00",
       "Shoes | Included | Allowed | Excluded",
       "Toys | Included | Allowed | Allowed",
@@ -43,8 +42,8 @@ test "an agent sees the basket against both records, and the settings to blame"
 
 test "a basket that missed the advert doesn't blame a setting for that" with scenarios, test_tabs {
   play(() => {
-    (lee, ann) = (lead_with_sale(), joined("ann"))
-    _ = ann.send(Server.reports.add(report_of(toys(30))))
+    (lee, ann) = (lead_with_save20(), joined("ann"))
+    _ = report(ann, 30)
     tab = lee.open_tab("/complaints/1001")
     expect tab.texts(css(".verdict h2, .verdict p"))
       == ["Not owed the discount", "The basket missed the advert on: minimum spend."]
@@ -55,8 +54,8 @@ test "a basket that missed the advert doesn't blame a setting for that" with sce
 
 test "notes and decisions are listed in the order that they happened" with scenarios, test_tabs {
   play(() => {
-    (lee, ann) = (lead_with_sale(), joined("ann"))
-    for basket in [toys(45), toys(46)] { _ = ann.send(Server.reports.add(report_of(basket))) }
+    (lee, ann) = (lead_with_save20(), joined("ann"))
+    for total in [Total(45), 46] { _ = report(ann, total) }
     lee.send(Server.notes.add(1002, "This is about another complaint."))
     tab = invited("gus", :agent).0.open_tab("/complaints/1001")
     tab.click("Add note")
@@ -72,9 +71,9 @@ test "notes and decisions are listed in the order that they happened" with scena
 test "an agent goes on to the next complaint, and is warned of a second claim"
     with scenarios, test_tabs {
   play(() => {
-    (lee, ann, bo) = (lead_with_sale(), joined("ann"), joined("bo"))
-    for basket in [toys(45), toys(46)] { _ = ann.send(Server.reports.add(report_of(basket))) }
-    _ = bo.send(Server.reports.add(report_of(toys(47))))
+    (lee, ann, bo) = (lead_with_save20(), joined("ann"), joined("bo"))
+    for total in [Total(45), 46] { _ = report(ann, total, on: "2027-02-25") }
+    _ = report(bo, 47)
     decide(lee, 1001, :grant)
 
     warning = "ann has already been granted a discount for this code."
@@ -83,7 +82,7 @@ test "an agent goes on to the next complaint, and is warned of a second claim"
     tab.click("Next waiting")
     expect tab.address() == "/complaints/1002" and tab.is_visible(warning)
     expect tab.texts(css(".others :is(a, small, .status)"))
-      == ["#1001 SPRING20", "$45.00 on Feb 25, 2027", "Granted $9.00"]
+      == ["#1001 SAVE20", "$45.00 on Feb 25, 2027", "Granted $9.00"]
     tab.click("Next waiting")
     expect tab.address() == "/complaints/1003" and tab.count(css(".others")) == 0
     tab.click("Next waiting")
@@ -93,11 +92,9 @@ test "an agent goes on to the next complaint, and is warned of a second claim"
 
 test "a grant for another code brings no warning" with scenarios, test_tabs {
   play(() => {
-    (lee, ann) = (lead_with_sale(), joined("ann"))
-    add_promotion(lee, "AUTUMN", advert: spring_advert(), settings: spring_settings())
-    for code in ["AUTUMN", "SPRING20"] {
-      _ = ann.send(Server.reports.add(report_of(toys(45), code: code)))
-    }
+    (lee, ann) = (lead_with_save20(), joined("ann"))
+    add_promotion(lee, "AUTUMN")
+    for code in ["AUTUMN", "SAVE20"] { _ = report(ann, 45, code: code) }
 
     decide(lee, 1001, :grant)
     tab = lee.open_tab("/complaints/1002")

@@ -1,19 +1,15 @@
 import server/scenarios { PeerResponse, checkpoint, kill, last_as_reply, set_peer, start, wait }
+import ../share/basket { Total }
 import ./account { joined }
 import ./decisions { Decision }
-import ./fixtures {
-  add_promotion, decide, lead_with_sale, mails_to, news_for, report_of, spring_advert,
-  spring_settings, toys,
-}
+import ./fixtures { decide, lead_with_save20, mails_to, news_for, report, save20, set_up }
 import ./main { play }
 import ./notes
-import ./people { invited }
-import ./reports
 
 test "a shopper is mailed about each decision, with a link to their report" with scenarios {
   play(() => {
-    (lee, ann) = (lead_with_sale(), joined("ann"))
-    number = ann.send(Server.reports.add(report_of(toys(30))))
+    (lee, ann) = (lead_with_save20(), joined("ann"))
+    number = report(ann, 30)
     since = checkpoint()
     for decision in [Decision.refuse, :reopen, :grant] {
       decide(lee, number, decision)
@@ -21,33 +17,32 @@ test "a shopper is mailed about each decision, with a link to their report" with
     }
 
     expect news_for("ann", since) == [
-      "We've refused your SPRING20 discount.",
-      "We're taking another look at your SPRING20 discount.",
-      "We've granted your SPRING20 discount.",
+      "We've refused your SAVE20 discount.",
+      "We're taking another look at your SAVE20 discount.",
+      "We've granted your SAVE20 discount.",
     ]
     expect mails_to("ann", since)[2].contains("https://app.example/reports/1001")
   })
 }
 
 test "the whole mail is the same whatever the settings and the notes are" with scenarios {
-  settings = each(spring_settings(), spring_advert().terms)
+  settings = each(set_up(also_excluding: :shoes), save20().terms)
   play(() => {
-    ((lee, _), ann) = (invited("lee", :lead), joined("ann"))
-    add_promotion(lee, "SPRING20", advert: spring_advert(), settings: settings)
-    number = ann.send(Server.reports.add(report_of(toys(45))))
+    (lee, ann) = (lead_with_save20(settings: settings), joined("ann"))
+    number = report(ann, 45)
     lee.send(Server.notes.add(number, "The minimum is {settings.minimum}."))
     since = checkpoint()
     decide(lee, number, :grant)
     expect mails_to("ann", since) == [
-      "We've granted your SPRING20 discount.||The details are in report 1001:|https://app.example/reports/1001",
+      "We've granted your SAVE20 discount.||The details are in report 1001:|https://app.example/reports/1001",
     ]
   })
 }
 
 test "the mail is still sent if the server is killed just after the decision" with scenarios {
   play(() => {
-    (lee, ann) = (lead_with_sale(), joined("ann"))
-    number = ann.send(Server.reports.add(report_of(toys(45))))
+    (lee, ann) = (lead_with_save20(), joined("ann"))
+    number = report(ann, 45)
     since = checkpoint()
     decide(lee, number, :grant)
     kill()
@@ -59,8 +54,8 @@ test "the mail is still sent if the server is killed just after the decision" wi
 
 test "a refusal that the relay held up doesn't arrive after the grant" with scenarios {
   play(() => {
-    (lee, ann) = (lead_with_sale(), joined("ann"))
-    number = ann.send(Server.reports.add(report_of(toys(30))))
+    (lee, ann) = (lead_with_save20(), joined("ann"))
+    number = report(ann, 30)
     since = checkpoint()
     set_peer("smtp", :down)
     decide(lee, number, :refuse)
@@ -98,8 +93,8 @@ test "the last mail about each complaint tells how it stands, whatever the relay
 ) with scenarios {
   set_time_limit(5m)
   play(() => {
-    (lee, ann) = (lead_with_sale(), joined("ann"))
-    for basket in [toys(30), toys(31)] { _ = ann.send(Server.reports.add(report_of(basket))) }
+    (lee, ann) = (lead_with_save20(), joined("ann"))
+    for total in [Total(30), 31] { _ = report(ann, total) }
     since = checkpoint()
     var steps_taken = [0, 0]
     for turn in turns {

@@ -1,11 +1,12 @@
 import tasks
 import test_tabs { css }
 import server/scenarios { TestClient, becomes_true, kill, start, wait }
+import ../share/basket { Total }
 import ./account { joined, signed_in }
 import ./cases
 import ./fixtures {
-  add_promotion, answer, day, decide, lead_with_sale, lead_with_save20, report, report_of,
-  revise_advert, revise_settings, save20, set_up, toys,
+  add_promotion, answer, day, decide, lead_with_save20, report, revise_advert, revise_settings,
+  save20, set_up,
 }
 import ./main { play }
 import ./people { invited }
@@ -16,8 +17,8 @@ const not_owed = 1002
 
 // Returns Ann, who has made those two complaints, Gus the agent and Lee the lead.
 fn open_desk() -> (TestClient, TestClient, TestClient) {
-  (lee, ann, (gus, _)) = (lead_with_sale(), joined("ann"), invited("gus", :agent))
-  for basket in [toys(45), toys(30)] { _ = ann.send(Server.reports.add(report_of(basket))) }
+  (lee, ann, (gus, _)) = (lead_with_save20(), joined("ann"), invited("gus", :agent))
+  for total in [Total(45), 30] { _ = report(ann, total) }
   (ann, gus, lee)
 }
 
@@ -73,7 +74,7 @@ test "a lead reopens a refusal, which can then be granted as goodwill" with scen
 test "nobody decides their own complaint, and a shopper decides none" with scenarios {
   play(() => {
     (ann, gus, lee) = open_desk()
-    own = lee.send(Server.reports.add(report_of(toys(45))))
+    own = report(lee, 45)
     expect decide(lee, own, :grant) fails e and e.message.starts_with("This is your own complaint")
     seen = Seen.of(gus.send(Server.cases.one(own)).standing)
     expect ann.send(Server.decisions.decide(seen, :grant, "")) fails e and e.kind is :forbidden
@@ -89,7 +90,7 @@ test "a withdrawn complaint can't be granted, and its basket can be reported aga
     ann.send(Server.reports.withdraw(owed))
     expect gus.send(Server.decisions.decide(seen, :grant, "")) fails e
       and e.message == "The shopper has just withdrawn this."
-    expect ann.send(Server.reports.add(report_of(toys(45)))) == 1003
+    expect report(ann, 45) == 1003
   })
 }
 

@@ -1,8 +1,7 @@
 // Scenes run the real main on a simulated network, disk and clock.
 import server/scenarios
 import ./account { joined, signed_in }  // `joined` is here so that stet eval has it.
-import ./fixtures { day, report_of, spring_sale, toys }
-import ./promotions
+import ./fixtures { add_promotion, day, report }
 import ./reports
 
 // Starts the server and runs a scene. Put any settings that the server needs here, as in "LIMIT=5".
@@ -27,9 +26,8 @@ test "today is the shop's date, and not the one in UTC" with scenarios {
   settings: [Str] = ["ADMIN_EMAIL=admin@example.com", "ADMIN_PASSWORD=a-password", "TZ=HST10"]
   scenarios.run(main, settings: settings, () => {
     admin = signed_in("admin")
-    _ = admin.send(Server.promotions.add(spring_sale()))
+    add_promotion(admin, "SAVE20")
     expect admin.send(Server.reports.latest_date()) == day("2027-02-28")
-    expect admin.send(Server.reports.add(report_of(toys(45, on: "2027-03-01")))) fails e
-      and e.message == "That date hasn't come yet."
+    expect report(admin, 45, on: "2027-03-01") fails e and e.message == "That date hasn't come yet."
   })
 }

@@ -1,75 +1,66 @@
-import calls { Edit }
 import test_tabs { css }
 import server/scenarios { TestClient, wait }
-import ../share/basket { Basket, Total }
+import ../share/basket { Total }
 import ./account { joined, signed_in }
 import ./complaint { Status }
 import ./fixtures {
-  add_promotion, day, decide, fix_settings, lead_with_sale, report_of, spring_advert, spring_sale,
-  spring_settings, table_rows, toys,
+  add_promotion, day, decide, lead_with_save20, report, revise_settings, save20, set_up, table_rows,
 }
 import ./main { play }
-import ./promotions { NewPromotion }
 import ./reports
-import ./revisions
 
-fn shoes(total: Total) -> Basket { Basket { ..toys(total), goods: [:shoes] } }
+// The settings exclude shoes by mistake too.
+fn lead_with_two_mismatches() -> TestClient {
+  lead_with_save20(settings: set_up(also_excluding: :shoes))
+}
 
 // Shoes cause three complaints and the minimum two, since the basket of 45 counts against both.
 fn complain(ann: TestClient) {
-  for basket in [toys(42), shoes(45), shoes(70), shoes(100)] {
-    _ = ann.send(Server.reports.add(report_of(basket)))
-  }
+  _ = report(ann, 42)
+  for total in [Total(45), 70, 100] { _ = report(ann, total, of: [:shoes]) }
 
   // None of these counts: one missed the advert, one met the settings, and one is withdrawn.
-  for basket in [shoes(30), toys(60), toys(48)] {
-    _ = ann.send(Server.reports.add(report_of(basket)))
-  }
-
-  ann.send(Server.reports.withdraw(1007))
+  _ = report(ann, 30, of: [:shoes])
+  _ = report(ann, 60)
+  ann.send(Server.reports.withdraw(report(ann, 48)))
 }
 
 test "a mismatch only has an effect while its dates last" {
-  advertised = spring_advert().terms
+  advertised = save20().terms
   late_start = Terms { ..advertised, starts: day("2027-02-12") }
   expect effect_on(day("2027-02-11"), advertised, late_start, :first_day) is :too_strict
   expect effect_on(day("2027-02-12"), advertised, late_start, :first_day) is :over
 
   early_end = Terms { ..advertised, ends: day("2027-03-15") }
-  expect effect_on(day("2027-03-20"), advertised, early_end, :last_day) is :too_strict
-  expect effect_on(day("2027-03-21"), advertised, early_end, :last_day) is :over
+  expect effect_on(day("2027-04-01"), advertised, early_end, :last_day) is :too_strict
+  expect effect_on(day("2027-04-02"), advertised, early_end, :last_day) is :over
   expect effect_on(day("2030-01-01"), advertised, Terms { ..advertised, ends: none }, :last_day)
     is :too_generous
 }
 
 test "settings are ranked by their complaints, and each links to them" with scenarios, test_tabs {
   play(() => {
-    lee = lead_with_sale()
-    lax = Terms { ..spring_advert().terms, ends: day("2027-03-19"), minimum: 0 }
-    _ = lee.send(Server.promotions.add(NewPromotion {
-      ..spring_sale(),
-      code: "LAX",
-      settings: lax,
-    }))
-
+    lee = lead_with_two_mismatches()
+    lax = Terms { ..save20().terms, ends: day("2027-03-31"), minimum: 0 }
+    add_promotion(lee, "LAX", settings: lax)
     complain(joined("ann"))
     tab = lee.open_tab("/mismatches")
     expect table_rows(tab, within: ".ranked") == [
-      "SPRING20 Shoes | Allowed | Excluded | 3 | 3 | $43.00 | Too strict | Grant all",
-      "SPRING20 Minimum spend | $40.00 | $50.00 | 2 | 2 | $17.40 | Too strict | Grant all",
+      "SAVE20 Shoes | Allowed | Excluded | 3 | 3 | $43.00 | Too strict | Grant all",
+      "SAVE20 Minimum spend | $40.00 | $50.00 | 2 | 2 | $17.40 | Too strict | Grant all",
     ]
     expect tab.attribute(css(".ranked tbody tr:nth-child(2) .bar span span"), "style")
         ?.contains("66%")
       == true
     expect table_rows(tab, within: ".unreported") == [
-      "LAX Last day | Mar 20, 2027 | Mar 19, 2027 | Too strict",
+      "LAX Last day | Apr 1, 2027 | Mar 31, 2027 | Too strict",
       "LAX Minimum spend | $40.00 | No minimum | Too generous",
     ]
 
-    tab.click("Complaints about SPRING20 Shoes: 3")
+    tab.click("Complaints about SAVE20 Shoes: 3")
     expect tab.texts(css("tbody .row-link")) == ["#1004", "#1003", "#1002"]
     tab.back()
-    tab.click("Complaints about SPRING20 Minimum spend: 2")
+    tab.click("Complaints about SAVE20 Minimum spend: 2")
     expect tab.texts(css("tbody .row-link")) == ["#1002", "#1001"]
   })
 }
@@ -78,12 +69,11 @@ test "each count links to just that many complaints, whatever has become of them
     with scenarios, test_tabs {
   status = each(Status.all)
   play(() => {
-    (lee, ann) = (lead_with_sale(), joined("ann"))
-    add_promotion(lee, "AUTUMN", advert: spring_advert(), settings: spring_settings())
-    for code in ["SPRING20", "AUTUMN"] {
-      for basket in [shoes(45), shoes(46), shoes(30), shoes(70), toys(60)] {
-        _ = ann.send(Server.reports.add(report_of(basket, code: code)))
-      }
+    (lee, ann) = (lead_with_two_mismatches(), joined("ann"))
+    add_promotion(lee, "AUTUMN", settings: set_up(also_excluding: :shoes))
+    for code in ["SAVE20", "AUTUMN"] {
+      for total in [Total(45), 46, 30, 70] { _ = report(ann, total, of: [:shoes], code: code) }
+      _ = report(ann, 60, code: code)
     }
 
     match status {
@@ -106,14 +96,15 @@ test "each count links to just that many complaints, whatever has become of them
 
 test "a fixed setting keeps its count, and shows what it used to be" with scenarios, test_tabs {
   play(() => {
-    lee = lead_with_sale()
+    lee = lead_with_two_mismatches()
     complain(joined("ann"))
-    fix_settings(lee, :change_from(day("2027-03-01")))
+    was = set_up(also_excluding: :shoes)
+    revise_settings(lee, :change_from(day("2027-03-01")), was, save20().terms)
     wait(8 * 24h)
-    _ = joined("bo").send(Server.reports.add(report_of(toys(40))))
+    _ = report(joined("bo"), 40, on: "2027-02-25")
     expect table_rows(signed_in("lee").open_tab("/mismatches"), within: ".ranked") == [
-      "SPRING20 Shoes | Allowed | Excluded | 3 | 0 | $43.00 | Fixed | Grant all",
-      "SPRING20 Minimum spend | $40.00 | $50.00 | 3 | 1 | $25.40 | Fixed | Grant all",
+      "SAVE20 Shoes | Allowed | Excluded | 3 | 0 | $43.00 | Fixed | Grant all",
+      "SAVE20 Minimum spend | $40.00 | $50.00 | 3 | 1 | $25.40 | Fixed | Grant all",
     ]
   })
 }
@@ -121,15 +112,11 @@ test "a fixed setting keeps its count, and shows what it used to be" with scenar
 test "many small complaints outrank a large one, and a part fix shows today's setting"
     with scenarios {
   play(() => {
-    (lee, ann) = (lead_with_sale(), joined("ann"))
-    for basket in [toys(41), toys(42), shoes(900)] {
-      _ = ann.send(Server.reports.add(report_of(basket)))
-    }
-
-    part_fix = Edit.of(spring_settings(), Terms { ..spring_settings(), minimum: 45 })
-    _ = lee.send(
-      Server.revisions.revise_settings("SPRING20", :change_from(day("2027-03-01")), part_fix)
-    )
+    (lee, ann) = (lead_with_two_mismatches(), joined("ann"))
+    for total in [Total(41), 42] { _ = report(ann, total, on: "2027-02-25") }
+    _ = report(ann, 900, on: "2027-02-25", of: [:shoes])
+    (was, now) = (set_up(also_excluding: :shoes), set_up(minimum: 45, also_excluding: :shoes))
+    revise_settings(lee, :change_from(day("2027-03-01")), was, now)
     ranked = lee.send(Server.mismatches.ranking()).ranked
     expect ranked.map(it => it.condition.id()) == ["minimum", "shoes"]
     expect ranked[0].settings.minimum == 45 and ranked[0].effect is :too_strict

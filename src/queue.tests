@@ -1,10 +1,9 @@
 import test_tabs { BrowserTab, css }
 import server/scenarios { TestClient, becomes_true }
-import ../share/basket { Basket, Total }
+import ../share/basket { Total }
 import ./account { joined }
 import ./fixtures {
-  add_promotion, day, decide, lead_with_sale, lead_with_save20, report, report_of, revise_advert,
-  save20, spring_advert, spring_settings, table_rows, toys,
+  add_promotion, day, decide, lead_with_save20, report, revise_advert, save20, set_up, table_rows,
 }
 import ./main { play }
 import ./people { invited }
@@ -12,15 +11,12 @@ import ./reports
 
 // Returns Lee. Of seven complaints, 1001 to 1004 are waiting, and 1003 alone of those isn't owed.
 fn busy_desk() -> TestClient {
-  (lee, ann, bo) = (lead_with_sale(), joined("ann"), joined("bo"))
-  for basket in [toys(45), Basket { ..toys(80), goods: [:shoes] }, toys(30)] {
-    _ = ann.send(Server.reports.add(report_of(basket)))
-  }
-
-  for basket in [toys(60), toys(41), toys(20), toys(49)] {
-    _ = bo.send(Server.reports.add(report_of(basket)))
-  }
-
+  lee = lead_with_save20(settings: set_up(also_excluding: :shoes))
+  (ann, bo) = (joined("ann"), joined("bo"))
+  _ = report(ann, 45)
+  _ = report(ann, 80, of: [:shoes])
+  _ = report(ann, 30)
+  for total in [Total(60), 41, 20, 49] { _ = report(bo, total) }
   decide(lee, 1005, :grant)
   decide(lee, 1006, :refuse)
   bo.send(Server.reports.withdraw(1007))
@@ -36,7 +32,7 @@ fn listed(tab: BrowserTab) -> List<Text> { tab.texts(css("tbody .row-link")) }
 test "the list is searched, filtered, sorted and paged" with scenarios {
   play(() => {
     lee = busy_desk()
-    expect numbers(lee, none, Query { search: "BO spring" }) == [1007, 1006, 1005, 1004]
+    expect numbers(lee, none, Query { search: "BO save" }) == [1007, 1006, 1005, 1004]
     expect numbers(lee, none, Query { search: "#1003" }) == [1003]
     expect numbers(lee, none, Query { filter: "code:OTHER" }).is_empty()
     expect numbers(lee, :waiting, Query { filter: "reasons:minimum" }) == [1001, 1003]
@@ -50,8 +46,8 @@ test "the list is searched, filtered, sorted and paged" with scenarios {
 test "the list is sorted by code, finding or status, and narrowed to one code" with scenarios {
   play(() => {
     lee = busy_desk()
-    add_promotion(lee, "AUTUMN", advert: spring_advert(), settings: spring_settings())
-    _ = joined("cy").send(Server.reports.add(report_of(toys(45), code: "AUTUMN")))
+    add_promotion(lee, "AUTUMN")
+    _ = report(joined("cy"), 45, code: "AUTUMN")
     expect numbers(lee, :waiting, Query { sort: "code" }) == [1008, 1001, 1002, 1003, 1004]
     expect numbers(lee, :waiting, Query { sort: "verdict" }) == [1001, 1002, 1008, 1004, 1003]
     expect numbers(lee, none, Query { sort: "-status", page_size: 4 }) == [1007, 1006, 1005, 1008]
@@ -65,10 +61,10 @@ test "the desk shows who is waiting, why, and what they're owed" with scenarios,
     expect tab.address() == "/complaints"
     expect tab.texts(css(".stats dd")) == ["4", "3", "$37.00", "$8.20"]
     expect table_rows(tab) == [
-      "ann #1001 · now | SPRING20 | $45.00 | Owed: wrong settings | Minimum spend | Waiting",
-      "ann #1002 · now | SPRING20 | $80.00 | Owed: wrong settings | Shoes | Waiting",
-      "ann #1003 · now | SPRING20 | $30.00 | Not owed | Minimum spend | Waiting",
-      "bo #1004 · now | SPRING20 | $60.00 | Owed: cause unknown |  | Waiting",
+      "ann #1001 · now | SAVE20 | $45.00 | Owed: wrong settings | Minimum spend | Waiting",
+      "ann #1002 · now | SAVE20 | $80.00 | Owed: wrong settings | Shoes | Waiting",
+      "ann #1003 · now | SAVE20 | $30.00 | Not owed | Minimum spend | Waiting",
+      "bo #1004 · now | SAVE20 | $60.00 | Owed: cause unknown |  | Waiting",
     ]
 
     tab.click(css("[role=tab]", text: "Granted"))
@@ -105,9 +101,9 @@ test "the desk marks the waiting complaints that only a lead can grant, and list
 
 test "a new complaint appears on an open desk" with scenarios, test_tabs {
   play(() => {
-    tab = lead_with_sale().open_tab("/complaints")
+    tab = lead_with_save20().open_tab("/complaints")
     expect tab.is_visible("Nobody is waiting for a decision.")
-    _ = joined("ann").send(Server.reports.add(report_of(toys(45))))
+    _ = report(joined("ann"), 45)
     expect becomes_true(10s, () => listed(tab) == ["#1001"])
   })
 }
