@@ -1,6 +1,6 @@
 import calls { Edit, Seen }
 import server/access_test { Customer }
-import server/scenarios { Reply, TestClient, anonymous }
+import server/scenarios { TestClient, anonymous }
 import server/two_worlds
 import ../share/advert { Advert, Offer }
 import ../share/terms { Amount, Terms }
@@ -8,14 +8,14 @@ import ./account { joined, signed_in }
 import ./bulk_grants { Batch }
 import ./decisions { Standing }
 import ./fixtures {
-  Cast, three_grants, day, decide, draw_up, lead_with_sale, report_of, spring_advert, spring_sale,
-  spring_settings, toys,
+  Cast, add_promotion, day, decide, draw_up, lead_with_save20, new_promotion, new_report, report,
+  revise_advert, save20, set_up, three_grants,
 }
 import ./main { play }
 import ./notes
 import ./payouts
 import ./people { id_of, invited }
-import ./promotions { NewPromotion }
+import ./promotions
 import ./reports { NewReport }
 import ./revisions { Revision }
 
@@ -36,8 +36,8 @@ test "only staff can tell what a member's email address is" with scenarios {
   set_time_limit(5m)
   two_worlds.run(play, worlds => {
     (admin, (bo, _)) = (signed_in("admin"), invited("bo"))
-    _ = admin.send(Server.promotions.add(spring_sale()))
-    number = bo.send(Server.reports.add(report_of(toys(45))))
+    add_promotion(admin, "SAVE20")
+    number = report(bo, 45)
     _ = worlds.secretly_either(
       owner: admin,
       outsiders: [copy bo, anonymous()],
@@ -53,14 +53,15 @@ test "a shopper can't tell what the settings are, even from their own complaint"
   set_time_limit(5m)
   two_worlds.run(play, worlds => {
     (admin, ann) = (signed_in("admin"), joined("ann"))
-    set_up_right = NewPromotion { ..spring_sale(), settings: spring_advert().terms }
+    wrong = new_promotion(settings: set_up(also_excluding: :shoes))
+    right = new_promotion(settings: save20().terms)
     _ = worlds.secretly_either(
       owner: admin,
       outsiders: [copy ann, anonymous()],
-      () => admin.post_call(Server.promotions.add(spring_sale())),
-      () => admin.post_call(Server.promotions.add(set_up_right)),
+      () => admin.post_call(Server.promotions.add(wrong)),
+      () => admin.post_call(Server.promotions.add(right)),
     )
-    number = ann.send(Server.reports.add(report_of(toys(45))))
+    number = report(ann, 45)
     expect try_to_grant(ann, number) == 403 and try_to_grant(anonymous(), number) == 401
     expect try_to_pay(ann) == 403 and try_to_pay(anonymous()) == 401
 
@@ -72,24 +73,25 @@ test "a shopper can't tell what the settings are, even from their own complaint"
 test "a shopper can't tell what the settings became, from a recheck or a decision" with scenarios {
   set_time_limit(5m)
   two_worlds.run(play, worlds => {
-    (lee, ann) = (lead_with_sale(), joined("ann"))
-    _ = ann.send(Server.reports.add(report_of(toys(30))))
+    (lee, ann) = (lead_with_save20(), joined("ann"))
+    _ = report(ann, 30)
+    corrections = [set_up(minimum: 10), set_up(minimum: 90)].map(
+      now => Server.revisions.revise_settings(
+        "SAVE20",
+        :correction_of(none),
+        Edit.of(set_up(), now),
+      )
+    )
     _ = worlds.secretly_either(
       owner: lee,
       outsiders: [copy ann],
-      () => set_up_minimum(lee, 10),
-      () => set_up_minimum(lee, 90),
+      () => lee.post_call(corrections[0]),
+      () => lee.post_call(corrections[1]),
     )
-    number = ann.send(Server.reports.add(report_of(toys(45))))
+    number = report(ann, 45)
     decide(lee, 1001, :refuse)
-    lower = Advert { offer: :amount_off(5), terms: Terms { ..spring_advert().terms, minimum: 25 } }
-    _ = lee.send(
-      Server.revisions.revise_advert(
-        "SPRING20",
-        :correction_of(none),
-        Edit.of(spring_advert(), lower),
-      )
-    )
+    lower = Advert { ..save20(minimum: 25), offer: :amount_off(5) }
+    revise_advert(lee, :correction_of(none), save20(), lower)
     decide(lee, 1001, :grant)
     expect try_to_grant(ann, number) == 403
     ann.send(Server.reports.withdraw(number))
@@ -100,8 +102,8 @@ test "a shopper can't tell what the settings became, from a recheck or a decisio
 test "a shopper can't tell what the team has noted about their complaint" with scenarios {
   set_time_limit(5m)
   two_worlds.run(play, worlds => {
-    (lee, ann) = (lead_with_sale(), joined("ann"))
-    number = ann.send(Server.reports.add(report_of(toys(45))))
+    (lee, ann) = (lead_with_save20(), joined("ann"))
+    number = report(ann, 45)
     _ = worlds.secretly(
       owner: lee,
       outsiders: [copy ann, anonymous()],
@@ -140,18 +142,13 @@ test "a shopper can't tell that their grant is in a payout" with scenarios {
   })
 }
 
-fn set_up_minimum(lead: TestClient, minimum: Amount) -> Reply {
-  change = Edit.of(spring_settings(), Terms { ..spring_settings(), minimum })
-  lead.post_call(Server.revisions.revise_settings("SPRING20", :correction_of(none), change))
-}
-
 // two_worlds can't make up a Seen or a Batch. These are right for a new complaint about 45 dollars
 // of toys.
 fn try_to_grant(outsider: TestClient, number: Int) -> Int {
   standing = Standing { number, status: :waiting, is_owed: true, discount: 9, revision: 0 }
   status = outsider.post_call(Server.decisions.decide(Seen.of(standing), :grant, "")).status()
   amounts = Map.of([number], it => (it, Amount(9)))
-  batch = Batch { code: "SPRING20", condition: :minimum, amounts }
+  batch = Batch { code: "SAVE20", condition: :minimum, amounts }
   expect outsider.post_call(Server.bulk_grants.batch("SAVE20", :minimum)).status() == status
   expect outsider.post_call(Server.bulk_grants.grant(batch, "")).status() == status
   status
@@ -167,26 +164,26 @@ fn try_to_pay(outsider: TestClient) -> Int {
 
 test "only a lead revises either record, by a change or by a correction" with scenarios {
   play(() => {
-    (lee, ann, (gus, _)) = (lead_with_sale(), joined("ann"), invited("gus", :agent))
+    (lee, ann, (gus, _)) = (lead_with_save20(), joined("ann"), invited("gus", :agent))
     (since, outsiders) = (day("2027-02-27"), [anonymous(), ann, gus])
-    var advert = spring_advert(), settings = spring_settings()
+    var advert = save20(), settings = set_up()
     for revision in [Revision.correction_of(none), :change_from(since), :correction_of(since)] {
       for offer in [Offer.amount_off(5), :percent_off(25)] {
         terms = Terms { ..settings, minimum: settings.minimum + 1 }
         revising_advert = Server.revisions.revise_advert(
-          "SPRING20",
+          "SAVE20",
           revision,
           Edit.of(advert, Advert { offer, terms }),
         )
         revising_settings =
-          Server.revisions.revise_settings("SPRING20", revision, Edit.of(settings, terms))
+          Server.revisions.revise_settings("SAVE20", revision, Edit.of(settings, terms))
         expect outsiders.map(it => it.post_call(revising_advert).status()) == [401, 403, 403]
         expect outsiders.map(it => it.post_call(revising_settings).status()) == [401, 403, 403]
         (advert, settings) = (lee.send(revising_advert), lee.send(revising_settings))
       }
     }
 
-    shown = gus.send(Server.promotions.one("SPRING20"))
+    shown = gus.send(Server.promotions.one("SAVE20"))
     expect shown.advert == advert and shown.settings.minimum == 56
   })
 }
@@ -224,17 +221,17 @@ fn set_up_users(name: Str) -> Customer {
 // These are the test's examples of the calls that it couldn't make up by itself. Don't add a
 // revision, since the test would copy its Edit, and then couldn't try the other cases.
 fn work_on_complaint(name: Str, shopper: TestClient, admin: TestClient) {
-  code = admin.send(Server.promotions.add(NewPromotion { ..spring_sale(), code: "CODE-{name}" }))
-  report = NewReport { ..report_of(toys(30), code: code), comment: "Said by {name}" }
-  number = shopper.send(Server.reports.add(report))
+  code = admin.send(Server.promotions.add(new_promotion(code: "CODE-{name}")))
+  commented = NewReport { ..new_report(30, code: code), comment: "Said by {name}" }
+  number = shopper.send(Server.reports.add(commented))
   decide(admin, number, :refuse)
   decide(admin, number, :reopen)
 
   // One grant is in an open payout, and another is due.
-  decide(admin, shopper.send(Server.reports.add(report_of(toys(41), code: code))), :grant)
+  decide(admin, report(shopper, 41, code: code), :grant)
   _ = draw_up(admin)
-  decide(admin, shopper.send(Server.reports.add(report_of(toys(42), code: code))), :grant)
+  decide(admin, report(shopper, 42, code: code), :grant)
 
-  _ = shopper.send(Server.reports.add(report_of(toys(43, on: "2027-02-26"), code: code)))
+  _ = report(shopper, 43, on: "2027-02-26", code: code)
   _ = admin.send(Server.bulk_grants.grant(admin.send(Server.bulk_grants.batch(code, :minimum)), ""))
 }

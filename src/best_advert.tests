@@ -59,7 +59,6 @@ test "the team sees the morning's advert too, and isn't told that it's out of da
     revise_advert(lee, :change_from(day("2027-03-01")), save20(), save20(minimum: 50))
     case = lee.send(Server.cases.one(report(joined("ann"), 45)))
     expect case.finding.verdict is :wrong_settings and not case.is_advert_outdated
-    expect lee.send(Server.promotions.try_basket("SAVE20", toys(45, on: "2027-03-01")))
-      == case.finding
+    expect lee.send(Server.promotions.try_basket("SAVE20", toys(45))) == case.finding
   })
 }

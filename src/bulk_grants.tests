@@ -7,8 +7,9 @@ import ./account { joined, signed_in }
 import ./cases
 import ./complaint { Status }
 import ./fixtures {
-  Cast, add_promotion, cast_with_save20, day, decide, draw_up, lead_with_save20, lines_of, news_for,
-  on_desk, report, revise_advert, revise_settings, save20, set_disabled, set_up, table_rows,
+  Cast, add_promotion, cast_with_save20, day, decide, draw_up, is_owed, lead_with_save20, lines_of,
+  news_for, on_desk, report, revise_advert, revise_settings, save20, set_disabled, set_up,
+  table_rows,
 }
 import ./main { play }
 import ./payout_records
@@ -538,7 +539,7 @@ test "one day's reports under several codes are all left" with scenarios, test_t
     }
 
     tab.click("Grant all for HALF1 Minimum spend")
-    expect not ann.send(Server.reports.one(report(ann, 30, on: yesterday))).is_owed
+    expect not is_owed(ann, report(ann, 30, on: yesterday))
     wait(1m)
     tab.click("Yes, grant $22.50")
     expect on_desk(gus, :due) == [1001] and figures(tab) == "There's nothing to grant."

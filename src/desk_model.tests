@@ -12,7 +12,9 @@ import ./bulk_grants { Batch, Granted }
 import ./cases
 import ./complaint { Status }
 import ./decisions { Decision }
-import ./fixtures { cancel, day, decide, draw_up, on_desk, report, set_disabled, set_up, settle }
+import ./fixtures {
+  cancel, day, decide, draw_up, is_owed, on_desk, report, set_disabled, set_up, settle,
+}
 import ./grant { PaymentStatus }
 import ./main { play }
 import ./mismatches

@@ -8,7 +8,7 @@ import server/store
 import ../share/history { History }
 import ../share/terms { Terms }
 import ./complaint { Complaint, Event, Report }
-import ./fixtures { spring_advert, spring_settings, toys }
+import ./fixtures { save20, set_up, toys }
 import ./main { serve, test_settings }
 import ./state { ComplaintIndexes, for_team, Note, Promotion, SettingsFound, UserName }
 
@@ -61,15 +61,15 @@ fn save_grant() {
       members.confirm_address(edit tx, cy.id, cy.name, members.allowed_by_app(), earlier)
       db.names.put(cy.id, "Cy")
 
-      adverts = History(spring_advert(), "", tx.now)
-      db.promotions.put("SPRING20", Promotion { title: "Spring sale", adverts })
-      db.settings.put("SPRING20", for_team(History(spring_settings(), "", tx.now)))
+      adverts = History(save20(), "", tx.now)
+      db.promotions.put("WINTER", Promotion { title: "Winter sale", adverts })
+      db.settings.put("WINTER", for_team(History(set_up(), "", tx.now)))
 
-      report = Report { code: "SPRING20", basket: toys(45), comment: "", at: tx.now }
-      var granted = Complaint { report, advert: spring_advert() }
+      report = Report { code: "WINTER", basket: toys(45), comment: "", at: tx.now }
+      var granted = Complaint { report, advert: save20() }
       granted.record(Event { step: :granted, author_id: "", at: tx.now })
       db.complaints.put(1001, Private(cy.id, granted))
-      db.settings_found.put(1001, for_team(SettingsFound { terms: spring_settings() }))
+      db.settings_found.put(1001, for_team(SettingsFound { terms: set_up() }))
     })
   }
 }

@@ -1,12 +1,12 @@
 import ../share/history { Version }
-import ./fixtures { day, spring_advert, spring_settings, toys }
+import ./fixtures { day, save20, set_up, toys }
 
 // The minimum of 50 became `minimum` on February 20.
 fn changed_to(minimum: terms.Amount) -> History<Terms> {
-  var settings = History(spring_settings(), "lee", Moment.epoch())
+  var settings = History(set_up(), "lee", Moment.epoch())
   settings.versions.push(Version {
     since: day("2027-02-20"),
-    value: Terms { ..spring_settings(), minimum },
+    value: Terms { ..set_up(), minimum },
     author_id: "lee",
     recorded_at: Moment.epoch(),
   })
@@ -26,11 +26,11 @@ test "a basket that was refused on the day that the settings got stricter ran in
 }
 
 test "a basket that both records accept is owed, with no setting to blame" {
-  found = of(toys(60), spring_advert().terms, spring_settings())
+  found = of(toys(60), save20().terms, set_up())
   expect found.verdict is :unexplained and found.causes.is_empty()
 }
 
 test "settings that would accept a basket don't make it owed" {
-  lax = Terms { ..spring_settings(), minimum: 0 }
-  expect of(toys(30), spring_advert().terms, lax).verdict is :terms_not_met
+  lax = Terms { ..set_up(), minimum: 0 }
+  expect of(toys(30), save20().terms, lax).verdict is :terms_not_met
 }

@@ -1,4 +1,5 @@
-// The promotions that most tests use. A scene starts on 2027-03-01, in the middle of them.
+// What the tests share. A scene starts on 2027-03-01, while SAVE20 is running. Unless a test says
+// otherwise, that's its promotion, and its baskets are toys with that date.
 import calls { Edit, Seen }
 import test_tabs { BrowserTab, css }
 import time { Date }
@@ -21,53 +22,6 @@ import ./payouts
 import ./queue
 
 pub fn day(text: Str) -> Date { Date.parse(text) else panic("that isn't a date") }
-
-pub fn spring_advert() -> Advert {
-  terms = Terms {
-    starts: day("2027-02-10"),
-    ends: day("2027-03-20"),
-    minimum: 40,
-    excluded: [:gift_cards],
-  }
-
-  Advert { offer: :percent_off(20), terms }
-}
-
-// The minimum is too high, and shoes are excluded by mistake.
-pub fn spring_settings() -> Terms {
-  Terms { ..spring_advert().terms, minimum: 50, excluded: [:shoes, :gift_cards] }
-}
-
-pub fn spring_sale() -> NewPromotion {
-  NewPromotion {
-    code: "SPRING20",
-    title: "Spring sale",
-    advert: spring_advert(),
-    settings: spring_settings(),
-  }
-}
-
-// Neither the advert nor the settings exclude toys.
-pub fn toys(total: Total, on: Str = "2027-02-25") -> Basket {
-  Basket { date: day(on), total, goods: [:toys] }
-}
-
-pub fn report_of(basket: Basket, code: Str = "SPRING20") -> NewReport {
-  NewReport { code, date: basket.date, total: basket.total, goods: basket.goods, comment: "" }
-}
-
-// Returns Lee, who is a lead and has recorded the spring sale.
-pub fn lead_with_sale() -> TestClient {
-  (lee, _) = invited("lee", :lead)
-  _ = lee.send(Server.promotions.add(spring_sale()))
-  lee
-}
-
-// Makes the spring sale's settings match its advert.
-pub fn fix_settings(lead: TestClient, revision: Revision) {
-  fix = Edit.of(spring_settings(), spring_advert().terms)
-  _ = lead.send(Server.revisions.revise_settings("SPRING20", revision, fix))
-}
 
 // ## Promotions
 
@@ -146,6 +100,10 @@ pub fn set_disabled(staff: TestClient, name: Str, is_disabled: Bool) {
 
 // ## Complaints
 
+pub fn toys(total: Total, on: Str = "2027-03-01") -> Basket {
+  Basket { date: day(on), total, goods: [:toys] }
+}
+
 pub fn new_report(
   total: Total,
   on: Str = "2027-03-01",
@@ -164,6 +122,10 @@ pub fn report(
   code: Str = "SAVE20",
 ) -> Int {
   shopper.send(Server.reports.add(new_report(total, on: on, of: of, code: code)))
+}
+
+pub fn is_owed(shopper: TestClient, number: Int) -> Bool {
+  shopper.send(Server.reports.one(number)).is_owed
 }
 
 // What the shopper is shown, as in "owed 9.00, minimum 40.00".

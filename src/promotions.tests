@@ -1,13 +1,12 @@
 import test_tabs { css }
-import server/scenarios { TestClient, anonymous, wait }
-import ../share/terms { Amount }
+import server/scenarios { anonymous, wait }
 import ./account { joined }
 import ./fixtures {
-  add_promotion, day, lead_with_sale, spring_advert, spring_sale, spring_settings, table_rows,
+  add_promotion, day, lead_with_save20, new_promotion, report, revise_advert, revise_settings,
+  save20, set_up, table_rows,
 }
 import ./main { play }
 import ./people { invited }
-import ./reports
 import ./revisions { Revision }
 
 test "only the team can list the promotions" with scenarios {
@@ -22,68 +21,51 @@ test "only the team can list the promotions" with scenarios {
 test "a promotion is recorded twice, under a code in capitals" with scenarios {
   play(() => {
     (lee, _) = invited("lee", :lead)
-    new = NewPromotion { ..spring_sale(), code: " spring20 " }
-    expect lee.send(Server.promotions.add(new)) == "SPRING20"
-    saved = lee.send(Server.promotions.one("Spring20"))
-    expect saved.advert == spring_advert() and saved.settings == spring_settings()
+    new = new_promotion(code: " save20 ")
+    expect lee.send(Server.promotions.add(new)) == "SAVE20"
+    saved = lee.send(Server.promotions.one("Save20"))
+    expect saved.advert == save20() and saved.settings == set_up()
     expect lee.send(Server.promotions.add(new)) fails e
-      and e.message == "SPRING20 has already been recorded."
+      and e.message == "SAVE20 has already been recorded."
   })
 }
 
 test "an agent can read a promotion, but not record one" with scenarios {
   play(() => {
-    (_, (gus, _)) = (lead_with_sale(), invited("gus", :agent))
-    expect gus.send(Server.promotions.one("SPRING20")).settings.minimum == 50
-    expect gus.send(Server.promotions.add(NewPromotion { ..spring_sale(), code: "NEW" })) fails e
-      and e.message == "Only a lead can do that."
+    (_, (gus, _)) = (lead_with_save20(), invited("gus", :agent))
+    expect gus.send(Server.promotions.one("SAVE20")).settings.minimum == 50
+    expect add_promotion(gus, "NEW") fails e and e.message == "Only a lead can do that."
   })
 }
 
 test "a promotion is running from its first day through its last" {
-  phases = ["2027-02-09", "2027-02-10", "2027-03-20", "2027-03-21"].map(
-    text => phase_on(day(text), spring_advert().terms)
+  phases = ["2027-01-31", "2027-02-01", "2027-04-01", "2027-04-02"].map(
+    text => phase_on(day(text), save20().terms)
   )
   expect phases == [Phase.upcoming, :running, :running, :ended]
 }
 
 test "only a lead renames or deletes, and a promotion with a complaint stays" with scenarios {
   play(() => {
-    (lee, (gus, _)) = (lead_with_sale(), invited("gus", :agent))
-    deleting = Server.promotions.delete(Seen.of(lee.send(Server.promotions.one("SPRING20"))))
-    renaming = Server.promotions.rename("SPRING20", Edit.of("Spring sale", "Sale"))
+    (lee, (gus, _)) = (lead_with_save20(), invited("gus", :agent))
+    deleting = Server.promotions.delete(Seen.of(lee.send(Server.promotions.one("SAVE20"))))
+    renaming = Server.promotions.rename("SAVE20", Edit.of("Save 20", "Sale"))
     expect gus.send(deleting) fails e and e.kind is :forbidden
     expect gus.send(renaming) fails e and e.kind is :forbidden
 
-    _ = joined("ann").send(Server.reports.add(fixtures.report_of(fixtures.toys(45))))
+    _ = report(joined("ann"), 45)
     expect lee.send(deleting) fails e
-      and e.message == "Shoppers have complained about SPRING20, so it has to stay on record."
+      and e.message == "Shoppers have complained about SAVE20, so it has to stay on record."
   })
 }
 
 test "a lead doesn't delete an advert that another has just scheduled" with scenarios {
   play(() => {
-    (lee, (mo, _)) = (lead_with_sale(), invited("mo", :lead))
-    seen = Seen.of(lee.send(Server.promotions.one("SPRING20")))
-    better = Edit.of(spring_advert(), Advert { ..spring_advert(), offer: :percent_off(50) })
-    _ = mo.send(Server.revisions.revise_advert("SPRING20", :change_from(day("2027-03-10")), better))
+    (lee, (mo, _)) = (lead_with_save20(), invited("mo", :lead))
+    seen = Seen.of(lee.send(Server.promotions.one("SAVE20")))
+    revise_advert(mo, :change_from(day("2027-03-10")), save20(), save20(percent: 50))
     expect lee.send(Server.promotions.delete(seen)) fails e and e.code == "changed_elsewhere"
   })
-}
-
-// Lowers the minimum in one of the spring sale's records, where it's as it was first recorded.
-fn lower_minimum(lead: TestClient, is_advert: Bool, revision: Revision, minimum: Amount) {
-  var advert = spring_advert(), settings = spring_settings()
-  (advert.terms.minimum, settings.minimum) = (minimum, minimum)
-  if is_advert {
-    _ = lead.send(
-      Server.revisions.revise_advert("SPRING20", revision, Edit.of(spring_advert(), advert))
-    )
-  } else {
-    _ = lead.send(
-      Server.revisions.revise_settings("SPRING20", revision, Edit.of(spring_settings(), settings))
-    )
-  }
 }
 
 test "a promotion is only deleted by someone who has seen all of its versions" with scenarios {
@@ -91,15 +73,25 @@ test "a promotion is only deleted by someone who has seen all of its versions" w
   revision = each(Revision.correction_of(none), Revision.change_from(day("2027-02-15")))
   is_in_force_today = each(true, false)
   play(() => {
-    (lee, (mo, _)) = (lead_with_sale(), invited("mo", :lead))
+    (lee, (mo, _)) = (lead_with_save20(), invited("mo", :lead))
+    later = Revision.change_from(day("2027-02-20"))
     if not is_in_force_today {
-      lower_minimum(lee, is_advert, :change_from(day("2027-02-20")), 30)
+      if is_advert {
+        revise_advert(lee, later, save20(), save20(minimum: 30))
+      } else {
+        revise_settings(lee, later, set_up(), set_up(minimum: 30))
+      }
     }
 
-    seen = Seen.of(lee.send(Server.promotions.one("SPRING20")))
-    lower_minimum(mo, is_advert, revision, 20)
+    seen = Seen.of(lee.send(Server.promotions.one("SAVE20")))
+    if is_advert {
+      revise_advert(mo, revision, save20(), save20(minimum: 20))
+    } else {
+      revise_settings(mo, revision, set_up(), set_up(minimum: 20))
+    }
+
     expect lee.send(Server.promotions.delete(seen)) fails e and e.code == "changed_elsewhere"
-    lee.send(Server.promotions.delete(Seen.of(lee.send(Server.promotions.one("SPRING20")))))
+    lee.send(Server.promotions.delete(Seen.of(lee.send(Server.promotions.one("SAVE20")))))
   })
 }
 
@@ -143,12 +135,12 @@ test "a lead records a promotion, and sees where its two records differ" with sc
 
 test "a lead renames a promotion, and then deletes it" with scenarios, test_tabs {
   play(() => {
-    tab = lead_with_sale().open_tab("/promotions/SPRING20")
+    tab = lead_with_save20().open_tab("/promotions/SAVE20")
     tab.click("More")
     tab.click("Rename")
-    tab.type("Name that shoppers see", "Spring days")
+    tab.type("Name that shoppers see", "Spring sale")
     tab.click("Save name")
-    expect tab.has_text(css("h1"), "Spring days")
+    expect tab.has_text(css("h1"), "Spring sale")
     tab.click("More")
     tab.click("Delete")
     tab.click("Yes, delete")
@@ -158,8 +150,8 @@ test "a lead renames a promotion, and then deletes it" with scenarios, test_tabs
 
 test "an agent tries a basket without making a complaint" with scenarios, test_tabs {
   play(() => {
-    _ = lead_with_sale()
-    tab = invited("gus", :agent).0.open_tab("/promotions/SPRING20")
+    _ = lead_with_save20()
+    tab = invited("gus", :agent).0.open_tab("/promotions/SAVE20")
     tab.click("Books")
     outcomes = ["39.99", "49.99", "50"].map(total => {
       tab.type("Basket total ($)", total)
@@ -179,33 +171,29 @@ test "an agent tries a basket without making a complaint" with scenarios, test_t
 
 test "the list counts each promotion's mismatches" with scenarios, test_tabs {
   play(() => {
-    lee = lead_with_sale()
-    add_promotion(lee, "NEARLY", advert: spring_advert(), settings: Terms {
-      ..spring_advert().terms,
-      minimum: 41,
-    })
-
-    add_promotion(lee, "RIGHT", advert: spring_advert(), settings: spring_advert().terms)
+    lee = lead_with_save20(settings: set_up(also_excluding: :shoes))
+    add_promotion(lee, "NEARLY", settings: set_up(minimum: 41))
+    add_promotion(lee, "RIGHT", settings: save20().terms)
     expect lee.open_tab("/promotions").texts(css("tbody :is(.code, .badge)"))
-      == ["NEARLY", "1 mismatch", "RIGHT", "Match the advert", "SPRING20", "2 mismatches"]
+      == ["NEARLY", "1 mismatch", "RIGHT", "Match the advert", "SAVE20", "2 mismatches"]
   })
 }
 
 test "a lead who is renaming is shown another lead's new name, once" with scenarios, test_tabs {
   play(() => {
-    lee = lead_with_sale()
-    tab = invited("mo", :lead).0.open_tab("/promotions/SPRING20")
+    lee = lead_with_save20()
+    tab = invited("mo", :lead).0.open_tab("/promotions/SAVE20")
     tab.click("More")
     tab.click("Rename")
     tab.type("Name that shoppers see", "Mine")
     expect not tab.screen().contains("while you were editing")
-    _ = lee.send(Server.promotions.rename("SPRING20", Edit.of("Spring sale", "Theirs")))
+    _ = lee.send(Server.promotions.rename("SAVE20", Edit.of("Save 20", "Theirs")))
     wait(5s)
     tab.click("Save name")
     expect tab.texts(css("dialog .field-error"))
       == ["This changed to “Theirs” while you were editing. Keep mine Use theirs"]
     tab.click("Keep mine")
     tab.click("Save name")
-    expect lee.send(Server.promotions.one("SPRING20")).title == "Mine"
+    expect lee.send(Server.promotions.one("SAVE20")).title == "Mine"
   })
 }

@@ -1,7 +1,7 @@
 import test_tabs { BrowserTab, css, open_tab }
 import server/scenarios { anonymous, becomes_true, kill, start, wait }
 import ./account { join_by_form, joined, signed_in }
-import ./fixtures { lead_with_save20, report, save20, set_up }
+import ./fixtures { is_owed, lead_with_save20, report, save20, set_up }
 import ./main { play }
 
 test "a basket that met the advert is owed, though the settings refuse it" with scenarios {
@@ -22,7 +22,7 @@ test "a basket that missed an advertised condition isn't owed" with scenarios {
       report(ann, 60, on: "2027-01-31"),
       report(ann, 80, of: [:toys, :electronics]),
     ]
-    for number in numbers { expect not ann.send(Server.reports.one(number)).is_owed }
+    for number in numbers { expect not is_owed(ann, number) }
 
     expect ann.send(Server.reports.mine()).map(shown => shown.number) == [1003, 1002, 1001]
   })

@@ -1,14 +1,12 @@
 import tasks
 import test_tabs { BrowserTab, css }
-import server/scenarios { TestClient, checkpoint, kill, start, wait }
-import ../share/basket { Total }
-import ../share/terms { Amount, Terms }
+import server/scenarios { checkpoint, kill, start, wait }
+import ../share/terms { Terms }
 import ./account { joined, signed_in }
 import ./cases
 import ./fixtures {
-  add_promotion, answer, day, decide, fix_settings, lead_with_sale, lead_with_save20, mails_to,
-  report, report_of, revise_advert, revise_settings, save20, set_up, spring_advert, spring_settings,
-  table_rows, toys,
+  answer, day, decide, is_owed, lead_with_save20, mails_to, report, revise_advert, revise_settings,
+  save20, set_up, table_rows, toys,
 }
 import ./main { play }
 import ./mismatches
@@ -17,24 +15,13 @@ import ./promotions
 import ./reports
 import ./versions
 
-fn advertise_minimum(lead: TestClient, revision: Revision, was: Amount, now: Amount) {
-  var before = spring_advert(), after = spring_advert()
-  (before.terms.minimum, after.terms.minimum) = (was, now)
-  _ = lead.send(Server.revisions.revise_advert("SPRING20", revision, Edit.of(before, after)))
-}
-
-fn is_owed(shopper: TestClient, total: Total, date: Str) -> Bool {
-  number = shopper.send(Server.reports.add(report_of(toys(total, on: date))))
-  shopper.send(Server.reports.one(number)).is_owed
-}
-
 test "fixing the settings leaves an earlier finding alone, even if it's backdated" with scenarios {
   revision = each(Revision.change_from(day("2027-02-11")), Revision.correction_of(none))
   play(() => {
-    (lee, ann) = (lead_with_sale(), joined("ann"))
-    number = ann.send(Server.reports.add(report_of(toys(45))))
+    (lee, ann) = (lead_with_save20(), joined("ann"))
+    number = report(ann, 45, on: "2027-02-25")
     (case, explanation) = (lee.send(Server.cases.one(number)), ann.send(Server.reports.one(number)))
-    fix_settings(lee, revision)
+    revise_settings(lee, revision, set_up(), set_up(minimum: 40))
     kill()
     start([])
     expect case.finding.verdict is :wrong_settings
@@ -46,10 +33,10 @@ test "fixing the settings leaves an earlier finding alone, even if it's backdate
 test "a complaint that comes after a fix is checked against the settings of its date"
     with scenarios {
   play(() => {
-    (lee, ann) = (lead_with_sale(), joined("ann"))
-    fix_settings(lee, :change_from(day("2027-02-26")))
+    (lee, ann) = (lead_with_save20(), joined("ann"))
+    revise_settings(lee, :change_from(day("2027-02-26")), set_up(), set_up(minimum: 40))
     verdicts = ["2027-02-25", "2027-02-26", "2027-02-27"].map(date => {
-      number = ann.send(Server.reports.add(report_of(toys(45, on: date))))
+      number = report(ann, 45, on: date)
       lee.send(Server.cases.one(number)).finding.verdict.name
     })
 
@@ -59,14 +46,12 @@ test "a complaint that comes after a fix is checked against the settings of its 
 
 test "settings that were broken and mended within a day are blamed for that day" with scenarios {
   play(() => {
-    ((lee, _), ann) = (invited("lee", :lead), joined("ann"))
-    (right, today) = (spring_advert().terms, Revision.change_from(day("2027-03-01")))
-    add_promotion(lee, "SPRING20", advert: spring_advert(), settings: right)
-    breaking = Edit.of(right, spring_settings())
-    _ = lee.send(Server.revisions.revise_settings("SPRING20", today, breaking))
-    fix_settings(lee, today)
+    (right, wrong) = (save20().terms, set_up(also_excluding: :shoes))
+    (lee, ann) = (lead_with_save20(settings: right), joined("ann"))
+    revise_settings(lee, :change_from(day("2027-03-01")), right, wrong)
+    revise_settings(lee, :change_from(day("2027-03-01")), wrong, right)
 
-    number = ann.send(Server.reports.add(report_of(toys(45, on: "2027-03-01"))))
+    number = report(ann, 45)
     expect lee.send(Server.cases.one(number)).finding.verdict is :wrong_settings
     expect lee.send(Server.mismatches.ranking()).ranked.map(it => it.condition.id()) == ["minimum"]
   })
@@ -74,12 +59,13 @@ test "settings that were broken and mended within a day are blamed for that day"
 
 test "a basket is judged by the advert that was in force on its date" with scenarios {
   play(() => {
-    (lee, ann) = (lead_with_sale(), joined("ann"))
-    advertise_minimum(lee, :change_from(day("2027-02-20")), 40, 60)
-    advertise_minimum(lee, :change_from(day("2027-03-10")), 60, 10)
-    expect is_owed(ann, 45, "2027-02-19") and is_owed(ann, 45, "2027-02-20")
-    expect not is_owed(ann, 45, "2027-02-21") and not is_owed(ann, 45, "2027-03-01")
-    expect lee.send(Server.promotions.one("SPRING20")).advert.terms.minimum == 60
+    (lee, ann) = (lead_with_save20(), joined("ann"))
+    revise_advert(lee, :change_from(day("2027-02-20")), save20(), save20(minimum: 60))
+    revise_advert(lee, :change_from(day("2027-03-10")), save20(minimum: 60), save20(minimum: 10))
+    expect is_owed(ann, report(ann, 45, on: "2027-02-19"))
+      and is_owed(ann, report(ann, 45, on: "2027-02-20"))
+    expect not is_owed(ann, report(ann, 45, on: "2027-02-21")) and not is_owed(ann, report(ann, 45))
+    expect lee.send(Server.promotions.one("SAVE20")).advert.terms.minimum == 60
   })
 }
 
@@ -101,23 +87,24 @@ test "a basket that met the morning's advert is owed, whenever it's reported" wi
 
 test "an earlier basket keeps the offer and the settings of its date" with scenarios {
   play(() => {
-    (lee, ann, since) = (lead_with_sale(), joined("ann"), day("2027-02-27"))
-    number = ann.send(Server.reports.add(report_of(toys(45))))
-    better = Edit.of(spring_advert(), Advert { ..spring_advert(), offer: :percent_off(50) })
-    _ = lee.send(Server.revisions.revise_advert("SPRING20", :change_from(since), better))
-    fix_settings(lee, :change_from(since))
+    (lee, ann, since) = (lead_with_save20(), joined("ann"), day("2027-02-27"))
+    number = report(ann, 45, on: "2027-02-25")
+    revise_advert(lee, :change_from(since), save20(), save20(percent: 50))
+    revise_settings(lee, :change_from(since), set_up(), set_up(minimum: 40))
     case = lee.send(Server.cases.one(number))
     expect case.offer == :percent_off(20) and case.standing.discount == 9 and case.events.is_empty()
-    expect lee.send(Server.promotions.try_basket("SPRING20", toys(45))).settings.minimum == 50
+    tried = lee.send(Server.promotions.try_basket("SAVE20", toys(45, on: "2027-02-25")))
+    expect tried.settings.minimum == 50
   })
 }
 
 test "correcting the advert makes a complaint owed, and reopens its refusal" with scenarios {
   play(() => {
-    (lee, ann) = (lead_with_sale(), joined("ann"))
-    expect not is_owed(ann, 35, "2027-02-25") and not is_owed(ann, 20, "2027-02-25")
+    (lee, ann) = (lead_with_save20(), joined("ann"))
+    expect not is_owed(ann, report(ann, 35, on: "2027-02-25"))
+      and not is_owed(ann, report(ann, 20, on: "2027-02-25"))
     for number in [1001, 1002] { decide(lee, number, :refuse) }
-    advertise_minimum(lee, :correction_of(none), 40, 30)
+    revise_advert(lee, :correction_of(none), save20(), save20(minimum: 30))
     shown = ann.send(Server.reports.mine())
     expect shown.map(it => (it.number, it.is_owed, it.status.name))
       == [(1002, false, "refused"), (1001, true, "waiting")]
@@ -130,15 +117,15 @@ test "correcting the advert makes a complaint owed, and reopens its refusal" wit
 test "a lead's correction reopens their own refusal, but someone else has to decide it"
     with scenarios {
   play(() => {
-    (lee, (mo, _)) = (lead_with_sale(), invited("mo", :lead))
-    expect not is_owed(lee, 35, "2027-02-25")
+    (lee, (mo, _)) = (lead_with_save20(), invited("mo", :lead))
+    expect not is_owed(lee, report(lee, 35, on: "2027-02-25"))
     decide(mo, 1001, :refuse)
     expect decide(lee, 1001, :reopen) fails e
       and e.message.starts_with("This is your own complaint")
-    advertise_minimum(lee, :correction_of(none), 40, 38)
+    revise_advert(lee, :correction_of(none), save20(), save20(minimum: 38))
     expect lee.send(Server.reports.one(1001)).status is :refused
 
-    advertise_minimum(lee, :correction_of(none), 38, 30)
+    revise_advert(lee, :correction_of(none), save20(minimum: 38), save20(minimum: 30))
     expect lee.send(Server.reports.one(1001)).status is :waiting
     expect decide(lee, 1001, :grant) fails e and e.message.starts_with("This is your own complaint")
     decide(mo, 1001, :grant)
@@ -148,10 +135,11 @@ test "a lead's correction reopens their own refusal, but someone else has to dec
 test "correcting the advert doesn't take back what's owed, or undo a lead's refusal"
     with scenarios {
   play(() => {
-    (lee, ann) = (lead_with_sale(), joined("ann"))
-    expect is_owed(ann, 45, "2027-02-25") and is_owed(ann, 90, "2027-02-25")
+    (lee, ann) = (lead_with_save20(), joined("ann"))
+    expect is_owed(ann, report(ann, 45, on: "2027-02-25"))
+      and is_owed(ann, report(ann, 90, on: "2027-02-25"))
     decide(lee, 1002, :refuse, message: "We can't find this order.")
-    advertise_minimum(lee, :correction_of(none), 40, 60)
+    revise_advert(lee, :correction_of(none), save20(), save20(minimum: 60))
     expect ann.send(Server.reports.mine()).map(it => (it.is_owed, it.status.name))
       == [(true, "refused"), (true, "waiting")]
     expect [1001, 1002].map(it => lee.send(Server.cases.one(it)).is_advert_outdated)
@@ -161,33 +149,35 @@ test "correcting the advert doesn't take back what's owed, or undo a lead's refu
 
 test "a revision that makes no sense, or isn't a lead's, is refused in words" with scenarios {
   play(() => {
-    (lee, (gus, _)) = (lead_with_sale(), invited("gus", :agent))
-    expect fix_settings(gus, :correction_of(none)) fails e
+    (lee, (gus, _)) = (lead_with_save20(), invited("gus", :agent))
+    (was, now) = (set_up(), set_up(minimum: 40))
+    expect revise_settings(gus, :correction_of(none), was, now) fails e
       and e.message == "Only a lead can do that."
-    expect advertise_minimum(gus, :correction_of(none), 40, 1) fails e and e.kind is :forbidden
-    expect fix_settings(lee, :change_from(day("2027-03-02"))) fails e
+    expect revise_advert(gus, :correction_of(none), save20(), save20(minimum: 1)) fails e
+      and e.kind is :forbidden
+    expect revise_settings(lee, :change_from(day("2027-03-02")), was, now) fails e
       and e.message.starts_with("That date hasn't come yet.")
-    expect fix_settings(lee, :correction_of(day("2027-02-20"))) fails e
+    expect revise_settings(lee, :correction_of(day("2027-02-20")), was, now) fails e
       and e.message == "No version begins on that date."
-    expect advertise_minimum(lee, :correction_of(none), 40, 40) fails e
+    expect revise_advert(lee, :correction_of(none), save20(), save20()) fails e
       and e.message == "That's the same as what's already recorded."
 
-    advertise_minimum(lee, :correction_of(none), 40, 30)
-    expect advertise_minimum(lee, :correction_of(none), 40, 20) fails _
-    expect lee.send(Server.promotions.one("SPRING20")).advert.terms.minimum == 30
+    revise_advert(lee, :correction_of(none), save20(), save20(minimum: 30))
+    expect revise_advert(lee, :correction_of(none), save20(), save20(minimum: 20)) fails _
+    expect lee.send(Server.promotions.one("SAVE20")).advert.terms.minimum == 30
   })
 }
 
 test "a report that races a correction of the advert ends up owed" with scenarios {
   set_time_limit(5m)
   play(() => {
-    (lee, ann) = (lead_with_sale(), joined("ann"))
+    (lee, ann) = (lead_with_save20(), joined("ann"))
     simulate(only: [], () => {
       (number, _) = tasks.all(
-        () => ann.send(Server.reports.add(report_of(toys(35)))),
-        () => advertise_minimum(lee, :correction_of(none), 40, 30),
+        () => report(ann, 35),
+        () => revise_advert(lee, :correction_of(none), save20(), save20(minimum: 30)),
       )
-      expect ann.send(Server.reports.one(number)).is_owed
+      expect is_owed(ann, number)
     })
   })
 }
@@ -196,7 +186,7 @@ test "a report that races a correction of the advert ends up owed" with scenario
 
 test "a lead fixes the settings, and the old ones stay on record" with scenarios, test_tabs {
   play(() => {
-    tab = lead_with_sale().open_tab("/promotions/spring20")
+    tab = lead_with_save20(settings: set_up(also_excluding: :shoes)).open_tab("/promotions/save20")
     expect tab.count(css(".comparison .badge")) == 2
     tab.click("Record new settings")
     tab.type("In force from", "2027-03-02")
@@ -209,9 +199,9 @@ test "a lead fixes the settings, and the old ones stay on record" with scenarios
     expect tab.texts(css(".settings-record :is(strong, .badge, p)")) == [
       "From Feb 28, 2027",
       "In force",
-      "Feb 10, 2027 to Mar 20, 2027 · Spend $40.00 · Excludes gift cards",
+      "Feb 1, 2027 to Apr 1, 2027 · Spend $40.00 · Excludes electronics",
       "From the beginning",
-      "Feb 10, 2027 to Mar 20, 2027 · Spend $50.00 · Excludes shoes, gift cards",
+      "Feb 1, 2027 to Apr 1, 2027 · Spend $50.00 · Excludes shoes, electronics",
     ]
   })
 }
@@ -219,7 +209,7 @@ test "a lead fixes the settings, and the old ones stay on record" with scenarios
 test "settings that were changed again the same day aren't listed as a mistake"
     with scenarios, test_tabs {
   play(() => {
-    tab = lead_with_sale().open_tab("/promotions/SPRING20")
+    tab = lead_with_save20().open_tab("/promotions/SAVE20")
     for (button, minimum) in [
       ("Record new settings", "60"),
       ("Record new settings", "4"),
@@ -237,7 +227,7 @@ test "settings that were changed again the same day aren't listed as a mistake"
 
 test "a lead schedules a new advert, and then corrects the first" with scenarios, test_tabs {
   play(() => {
-    tab = lead_with_sale().open_tab("/promotions/SPRING20")
+    tab = lead_with_save20().open_tab("/promotions/SAVE20")
     tab.click("Record a new advert")
     tab.type("In force from", "2027-03-10")
     tab.type("Percent off", "25")
@@ -255,10 +245,10 @@ test "a lead schedules a new advert, and then corrects the first" with scenarios
 
 test "a change to today's advert doesn't bring a scheduled one forward" with scenarios, test_tabs {
   play(() => {
-    (lee, ann) = (lead_with_sale(), joined("ann"))
-    advertise_minimum(lee, :change_from(day("2027-03-10")), 40, 10)
-    expect not is_owed(ann, 15, "2027-03-01")
-    tab = lee.open_tab("/promotions/SPRING20")
+    (lee, ann) = (lead_with_save20(), joined("ann"))
+    revise_advert(lee, :change_from(day("2027-03-10")), save20(), save20(minimum: 10))
+    expect not is_owed(ann, report(ann, 15))
+    tab = lee.open_tab("/promotions/SAVE20")
     tab.click("Record a new advert")
     tab.click("Advertised to exclude Alcohol")
     tab.click("Save advert")
@@ -269,8 +259,8 @@ test "a change to today's advert doesn't bring a scheduled one forward" with sce
 
 test "an agent sees both records, and no way to revise them" with scenarios, test_tabs {
   play(() => {
-    _ = lead_with_sale()
-    tab = invited("gus", :agent).0.open_tab("/promotions/SPRING20")
+    _ = lead_with_save20()
+    tab = invited("gus", :agent).0.open_tab("/promotions/SAVE20")
     expect tab.count(css(".versions li")) == 2
       and tab.count(css(".advert-record button, .settings-record button")) == 0
   })
@@ -278,25 +268,26 @@ test "an agent sees both records, and no way to revise them" with scenarios, tes
 
 test "a lead's open form doesn't undo another lead's fix" with scenarios, test_tabs {
   play(() => {
-    (lee, (mo, _)) = (lead_with_sale(), invited("mo", :lead))
-    tab = mo.open_tab("/promotions/SPRING20")
+    wrong = set_up(also_excluding: :shoes)
+    (lee, (mo, _)) = (lead_with_save20(settings: wrong), invited("mo", :lead))
+    tab = mo.open_tab("/promotions/SAVE20")
     tab.click("Record new settings")
     tab.type("Set up last day", "2027-03-25")
-    fix_settings(lee, :change_from(day("2027-03-01")))
+    revise_settings(lee, :change_from(day("2027-03-01")), wrong, save20().terms)
     wait(5s)
     tab.click("Save settings")  // This press is stopped, to show Lee's change.
     tab.click("Save settings")
-    expect lee.send(Server.promotions.one("SPRING20")).settings
-      == Terms { ..spring_advert().terms, ends: day("2027-03-25") }
+    expect lee.send(Server.promotions.one("SAVE20")).settings
+      == Terms { ..save20().terms, ends: day("2027-03-25") }
   })
 }
 
 test "nor does it undo another lead's change while an advert is scheduled"
     with scenarios, test_tabs {
   play(() => {
-    (lee, (mo, _)) = (lead_with_sale(), invited("mo", :lead))
-    advertise_minimum(lee, :change_from(day("2027-03-10")), 40, 10)
-    (first, second) = (lee.open_tab("/promotions/SPRING20"), mo.open_tab("/promotions/SPRING20"))
+    (lee, (mo, _)) = (lead_with_save20(), invited("mo", :lead))
+    revise_advert(lee, :change_from(day("2027-03-10")), save20(), save20(minimum: 10))
+    (first, second) = (lee.open_tab("/promotions/SAVE20"), mo.open_tab("/promotions/SAVE20"))
     for tab in [first, second] { tab.click("Record a new advert") }
     first.type("Advertised last day", "2027-03-25")
     second.type("Percent off", "25")
@@ -306,9 +297,9 @@ test "nor does it undo another lead's change while an advert is scheduled"
     expect second.count(css("dialog.revision")) == 1
     expect second.value("Advertised last day") == "2027-03-25"
     second.click("Save advert")
-    expect lee.send(Server.promotions.one("SPRING20")).advert == Advert {
+    expect lee.send(Server.promotions.one("SAVE20")).advert == Advert {
       offer: :percent_off(25),
-      terms: Terms { ..spring_advert().terms, ends: day("2027-03-25") },
+      terms: Terms { ..save20().terms, ends: day("2027-03-25") },
     }
   })
 }
@@ -318,10 +309,10 @@ test "a new version begins from the terms of its own date, and keeps what's type
   (date, minimum) = each(("2027-02-19", "40.00"), ("2027-02-20", "30.00"), ("2027-03-10", "10.00"))
   types_first = each(false, true)
   play(() => {
-    lee = lead_with_sale()
-    advertise_minimum(lee, :change_from(day("2027-02-20")), 40, 30)
-    advertise_minimum(lee, :change_from(day("2027-03-10")), 30, 10)
-    tab = lee.open_tab("/promotions/SPRING20")
+    lee = lead_with_save20()
+    revise_advert(lee, :change_from(day("2027-02-20")), save20(), save20(minimum: 30))
+    revise_advert(lee, :change_from(day("2027-03-10")), save20(minimum: 30), save20(minimum: 10))
+    tab = lee.open_tab("/promotions/SAVE20")
     tab.click("Record a new advert")
     if types_first { tab.type("Percent off", "25") }
     tab.type("In force from", date)
@@ -333,7 +324,7 @@ test "a new version begins from the terms of its own date, and keeps what's type
     is_asked = tab.screen().contains("Please check it and try again.")
     expect is_asked == (date != "2027-02-20")
     if is_asked { tab.click("Save advert") }
-    saved = lee.send(Server.versions.of("SPRING20")).adverts.first_where(it => it.position == 3)
+    saved = lee.send(Server.versions.of("SAVE20")).adverts.first_where(it => it.position == 3)
     expect saved is some(new)
       and new.since == day(date)
       and new.value.offer == :percent_off(25)

@@ -5,7 +5,7 @@ import ../share/basket { Basket }
 import ../share/history { Version }
 import ./complaint { Event, OwedChange, Step }
 import ./payout { Ending, Outcome }
-import ./fixtures { day, spring_advert, spring_settings, toys }
+import ./fixtures { day, save20, set_up, toys }
 
 // Returns the name of the rule that stops `user_id` from making this edit, or none if none does.
 fn broken_rule(user_id: Str, role: Role, make_edit: fn(edit State)) -> Text? {
@@ -22,20 +22,20 @@ fn broken_from(before: State, user_id: Str, role: Role, make_edit: fn(edit State
 // Ann's complaint, number 1, is owed. Bo's, number 2, is under the minimum.
 fn sample_state() -> State {
   var sample = State {}
-  add_promotion(edit sample, "SPRING20")
+  add_promotion(edit sample, "SAVE20")
   add_complaint(edit sample, 1, "ann", complaint_about(toys(45)))
   add_complaint(edit sample, 2, "bo", complaint_about(toys(30)))
   sample
 }
 
 fn complaint_about(basket: Basket) -> Complaint {
-  report = Report { code: "SPRING20", basket, comment: "", at: Moment.epoch() }
-  Complaint { report, advert: spring_advert() }
+  report = Report { code: "SAVE20", basket, comment: "", at: Moment.epoch() }
+  Complaint { report, advert: save20() }
 }
 
 fn add_complaint(edit db: State, number: Int, shopper_id: Str, complaint: Complaint) {
   db.complaints.put(number, Private(shopper_id, complaint))
-  db.settings_found.put(number, for_team(SettingsFound { terms: spring_settings() }))
+  db.settings_found.put(number, for_team(SettingsFound { terms: set_up() }))
 }
 
 fn edit_complaint(edit db: State, number: Int, make_edit: fn(edit Complaint)) {
@@ -71,24 +71,14 @@ fn advertise(edit db: State, since: Date?, advert: Advert, began_during_day: Boo
     began_during_day,
   }
 
-  _ = db.promotions.update("SPRING20", promotion => promotion.adverts.versions.push(version))
-}
-
-fn advertise_minimum(edit db: State, minimum: Amount) {
-  var advert = spring_advert()
-  advert.terms.minimum = minimum
-  advertise(edit db, none, advert)
+  _ = db.promotions.update("SAVE20", promotion => promotion.adverts.versions.push(version))
 }
 
 // Corrects the advert, along with both complaints' copies.
 fn correct_minimum(edit db: State, minimum: Amount, by: Str = "lee") {
-  advertise_minimum(edit db, minimum)
-  var advert = spring_advert()
-  advert.terms.minimum = minimum
-  copy_advert(edit db, [1, 2], advert, by: by)
+  advertise(edit db, none, save20(minimum: minimum))
+  copy_advert(edit db, [1, 2], save20(minimum: minimum), by: by)
 }
-
-fn half_price() -> Advert { Advert { ..spring_advert(), offer: :percent_off(50) } }
 
 fn copy_advert(edit db: State, numbers: [Int], advert: Advert, by: Str = "lee") {
   for number in numbers {
@@ -102,9 +92,9 @@ fn copy_advert(edit db: State, numbers: [Int], advert: Advert, by: Str = "lee") 
 }
 
 fn add_promotion(edit db: State, code: Str) {
-  adverts = History(spring_advert(), "lee", Moment.epoch())
-  db.promotions.put(code, Promotion { title: "Spring sale", adverts })
-  db.settings.put(code, for_team(History(spring_settings(), "lee", Moment.epoch())))
+  adverts = History(save20(), "lee", Moment.epoch())
+  db.promotions.put(code, Promotion { title: "Save 20", adverts })
+  db.settings.put(code, for_team(History(set_up(), "lee", Moment.epoch())))
 }
 
 test "only the team can set someone else's name" {
@@ -132,20 +122,20 @@ test "only a lead records promotions" {
 
 test "a promotion has both an advert and settings" {
   rule = "a promotion has both an advert and settings"
-  expect broken_rule("lee", :lead, db => db.settings.remove("SPRING20")) == rule
-  expect broken_rule("lee", :lead, db => db.promotions.remove("SPRING20")) == rule
+  expect broken_rule("lee", :lead, db => db.settings.remove("SAVE20")) == rule
+  expect broken_rule("lee", :lead, db => db.promotions.remove("SAVE20")) == rule
 }
 
 test "a promotion that has complaints isn't deleted" {
   expect broken_rule("lee", :lead, db => {
-    db.promotions.remove("SPRING20")
-    db.settings.remove("SPRING20")
+    db.promotions.remove("SAVE20")
+    db.settings.remove("SAVE20")
   }) == "a basket that meets any advert of its day is owed"
 }
 
 test "no shopper owns a record of the settings" {
-  anns = Private("ann", History(spring_settings(), "lee", Moment.epoch()))
-  expect broken_rule("lee", :lead, db => db.settings.put("SPRING20", anns))
+  anns = Private("ann", History(set_up(), "lee", Moment.epoch()))
+  expect broken_rule("lee", :lead, db => db.settings.put("SAVE20", anns))
     == "no shopper owns a record of the settings"
 }
 
@@ -164,7 +154,7 @@ test "each complaint has its own copy of the settings" {
 
 test "a new complaint copies the settings that its basket ran into" {
   rule = "a new complaint copies the settings that its basket ran into"
-  as_advertised = for_team(SettingsFound { terms: spring_advert().terms })
+  as_advertised = for_team(SettingsFound { terms: save20().terms })
   expect broken_rule("cy", :shopper, db => {
     add_complaint(edit db, 3, "cy", complaint_about(toys(45)))
     db.settings_found.put(3, as_advertised)
@@ -176,7 +166,7 @@ test "a new complaint copies the settings that its basket ran into" {
 test "no shopper owns a complaint's copy of the settings" {
   expect broken_rule("cy", :shopper, db => {
     add_complaint(edit db, 3, "cy", complaint_about(toys(45)))
-    db.settings_found.put(3, Private("cy", SettingsFound { terms: spring_settings() }))
+    db.settings_found.put(3, Private("cy", SettingsFound { terms: set_up() }))
   }) == "no shopper owns a record of the settings"
 }
 
@@ -190,7 +180,7 @@ test "what a shopper reported is never changed or deleted" {
 
 test "fixing the settings never changes an earlier finding" {
   rule = "fixing the settings never changes an earlier finding"
-  fixed = for_team(SettingsFound { terms: spring_advert().terms })
+  fixed = for_team(SettingsFound { terms: save20().terms })
   expect broken_rule("lee", :lead, db => db.settings_found.put(1, fixed)) == rule
   expect broken_rule("lee", :lead, db => db.settings_found.remove(1)) == rule
   expect broken_rule("lee", :lead, db => {
@@ -200,7 +190,7 @@ test "fixing the settings never changes an earlier finding" {
 
 test "a complaint that's owed stays owed" {
   expect broken_rule("lee", :lead, db => {
-    advertise_minimum(edit db, 50)
+    advertise(edit db, none, save20(minimum: 50))
     edit_complaint(edit db, 1, complaint => complaint.advert.terms.minimum = 50)
   }) == "a complaint that's owed stays owed"
 }
@@ -208,7 +198,7 @@ test "a complaint that's owed stays owed" {
 test "a basket that meets any advert of its day is owed" {
   rule = "a basket that meets any advert of its day is owed"
   var judged_by_settings = complaint_about(toys(45))
-  judged_by_settings.advert.terms = spring_settings()
+  judged_by_settings.advert.terms = set_up()
   expect broken_rule("cy", :shopper, db => add_complaint(edit db, 3, "cy", judged_by_settings))
     == only_the_best
 
@@ -217,22 +207,22 @@ test "a basket that meets any advert of its day is owed" {
   add_complaint(edit unfair, 3, "cy", judged_by_settings)
   expect unfair.is_fair(1) and unfair.is_fair(2) and not unfair.is_fair(3)
 
-  expect broken_rule("lee", :lead, db => advertise_minimum(edit db, 30)) == rule
+  expect broken_rule("lee", :lead, db => advertise(edit db, none, save20(minimum: 30))) == rule
   expect broken_rule("lee", :lead, db => correct_minimum(edit db, 30)) is none
 }
 
 test "a basket that only met the morning's advert is owed too" {
   var (db, tightened) = (sample_state(), complaint_about(toys(45)))
   tightened.advert.terms.minimum = 50
-  advertise(edit db, day("2027-02-25"), tightened.advert, began_during_day: true)
+  advertise(edit db, day("2027-03-01"), tightened.advert, began_during_day: true)
   add_complaint(edit db, 3, "cy", tightened)
   expect db.is_fair(1) and db.is_fair(2) and not db.is_fair(3)
 }
 
 test "a complaint doesn't lose the morning's offer to a smaller one" {
-  meaner = Advert { ..spring_advert(), offer: :percent_off(10) }
+  meaner = save20(percent: 10)
   expect broken_rule("lee", :lead, db => {
-    advertise(edit db, day("2027-02-25"), meaner, began_during_day: true)
+    advertise(edit db, day("2027-03-01"), meaner, began_during_day: true)
     copy_advert(edit db, [1, 2], meaner)
   }) == "an advert for other dates leaves a complaint's copy alone"
 }
@@ -240,37 +230,36 @@ test "a complaint doesn't lose the morning's offer to a smaller one" {
 const only_the_best = "a complaint only copies the best advert of its day"
 
 test "a new complaint can't have another offer, or be owed when it missed the advert" {
-  var lax = spring_advert()
-  lax.terms.minimum = 0
-  complaint = Complaint { ..complaint_about(toys(30)), advert: each(half_price(), lax) }
+  advert = each(save20(percent: 50), save20(minimum: 0))
+  complaint = Complaint { ..complaint_about(toys(30)), advert }
   expect broken_rule("cy", :shopper, db => add_complaint(edit db, 3, "cy", complaint))
     == only_the_best
 }
 
 test "a new version of the advert only reaches the complaints for its dates" {
-  (their_date, day_after) = (day("2027-02-25"), day("2027-02-26"))
-  expect broken_rule("lee", :lead, db => advertise(edit db, day_after, half_price())) is none
+  (their_date, day_after) = (day("2027-03-01"), day("2027-03-02"))
+  expect broken_rule("lee", :lead, db => advertise(edit db, day_after, save20(percent: 50))) is none
   expect broken_rule("lee", :lead, db => {
-    advertise(edit db, day_after, half_price())
-    copy_advert(edit db, [1], half_price())
+    advertise(edit db, day_after, save20(percent: 50))
+    copy_advert(edit db, [1], save20(percent: 50))
   }) == "an advert for other dates leaves a complaint's copy alone"
 
   expect broken_rule("lee", :lead, db => {
-    advertise(edit db, their_date, half_price())
-    copy_advert(edit db, [1, 2], half_price())
+    advertise(edit db, their_date, save20(percent: 50))
+    copy_advert(edit db, [1, 2], save20(percent: 50))
   }) is none
 
   expect broken_rule("lee", :lead, db => {
-    advertise(edit db, their_date, half_price())
-    copy_advert(edit db, [1, 2], Advert { ..spring_advert(), offer: :percent_off(99) })
+    advertise(edit db, their_date, save20(percent: 50))
+    copy_advert(edit db, [1, 2], save20(percent: 99))
   }) == only_the_best
 }
 
 test "a complaint's copy of the advert is up to date" {
   left_behind = each(1, 2)
   expect broken_rule("lee", :lead, db => {
-    advertise(edit db, none, half_price())
-    copy_advert(edit db, [3 - left_behind], half_price())
+    advertise(edit db, none, save20(percent: 50))
+    copy_advert(edit db, [3 - left_behind], save20(percent: 50))
   }) == "a complaint's copy of the advert is up to date"
 }
 
@@ -383,18 +372,18 @@ test "a recheck records what was owed before and after" {
     some(OwedChange { before: none, after: 22.50 }),
   )
   expect broken_rule("lee", :lead, db => {
-    advertise(edit db, none, half_price())
-    copy_advert(edit db, [1, 2], half_price())
+    advertise(edit db, none, save20(percent: 50))
+    copy_advert(edit db, [1, 2], save20(percent: 50))
     edit_complaint(edit db, 1, complaint => complaint.events[0].owed = owed)
   }) == "a recheck records what was owed before and after"
 }
 
 test "no version of an advert or of the settings is rewritten" {
   rule = "no version of an advert or of the settings is rewritten"
-  rewritten = for_team(History(spring_advert().terms, "lee", Moment.epoch()))
-  expect broken_rule("lee", :lead, db => db.settings.put("SPRING20", rewritten)) == rule
+  rewritten = for_team(History(save20().terms, "lee", Moment.epoch()))
+  expect broken_rule("lee", :lead, db => db.settings.put("SAVE20", rewritten)) == rule
   expect broken_rule("lee", :lead, db => {
-    _ = db.promotions.update("SPRING20", it => it.adverts.versions[0].value.terms.minimum = 41)
+    _ = db.promotions.update("SAVE20", it => it.adverts.versions[0].value.terms.minimum = 41)
   }) == rule
 
   expect broken_rule("lee", :lead, db => correct_minimum(edit db, 41)) is none
