@@ -255,12 +255,3 @@ test "an agent whose screen is out of date is told what happened" with scenarios
     expect ann.send(Server.reports.one(not_owed)).status is :granted
   })
 }
-
-test "a shopper withdraws a report" with scenarios, test_tabs {
-  play(() => {
-    tab = open_desk().0.open_tab("/reports/1002")
-    tab.click("Withdraw report")
-    tab.click("Yes, withdraw")
-    expect tab.texts(css(".timeline strong")) == ["You reported it", "You withdrew it"]
-  })
-}

@@ -1,17 +1,12 @@
 import tasks
 import server/scenarios { checkpoint, kill, set_peer, start, wait }
 import ../share/basket { Total }
-import ./account { signed_in }
 import ./fixtures {
-  Cast, cancel, decide, draw_up, mails_to, news_for, on_desk, report, set_disabled, settle,
-  three_grants,
+  Cast, cancel, decide, draw_up, mails_to, news_for, report, set_disabled, settle, three_grants,
 }
 import ./main { play }
 import ./payout_records
 import ./payouts
-
-const anns_mail =
-  "We've paid you $18.60.||That's for reports 1001, 1002:|https://app.example/reports"
 
 test "each paid line sends one mail, and a failed or cancelled one sends none" with scenarios {
   play(() => {
@@ -21,7 +16,9 @@ test "each paid line sends one mail, and a failed or cancelled one sends none" w
     cancel(lee, draw_up(lee))
     settle(lee, draw_up(lee), failed: ["bo"])
     wait(1m)
-    expect mails_to("ann", since) == [anns_mail] and since.outgoing_calls("MAIL").size == 1
+    expect mails_to("ann", since)
+      == ["We've paid you $18.60.||That's for reports 1001, 1002:|https://app.example/reports"]
+    expect since.outgoing_calls("MAIL").size == 1
 
     _ = draw_up(lee)
     set_disabled(gus, "bo", true)
@@ -56,38 +53,5 @@ test "a payment's mail replaces no other, and outlasts later ones and a crash" w
       "We've paid you $8.40.",
       "We've refused your SAVE20 discount.",
     ]
-  })
-}
-
-test "of two leads who act at once, one draws up, and one ends it" with scenarios {
-  set_time_limit(5m)
-  play(() => {
-    (Cast { lee, gus, .. }, admin) = (three_grants(), signed_in("admin"))
-    wait(1m)
-    since = checkpoint()
-    simulate(only: [], () => {
-      (lees, admins) = tasks.all(
-        () => lee.post_call(Server.payouts.draw_up()),
-        () => admin.post_call(Server.payouts.draw_up()),
-      )
-      expect [lees.status(), admins.status()].sorted() == [200, 400]
-      expect lee.send(Server.payout_records.one(2)) fails e and e.kind is :not_found
-
-      (settling, cancelling) = tasks.all(
-        () => lee.post_call(Server.payouts.settle(1, "BANK-17", [])),
-        () => admin.post_call(Server.payouts.cancel(1, "The bank was shut.")),
-      )
-      expect [settling.status(), cancelling.status()].sorted() == [200, 400]
-      (is_settled, record) = (settling.status() == 200, lee.send(Server.payout_records.one(1)))
-      expect record.status == if is_settled { :settled } else { :cancelled }
-      wait(1m)
-
-      kill()
-      start([])
-      wait(1m)
-      expect lee.send(Server.payout_records.one(1)) == record
-      expect on_desk(gus, if is_settled { :paid } else { :due }) == [1001, 1002, 1003]
-      expect mails_to("ann", since) == if is_settled { [Text(anns_mail)] } else { [] }
-    })
   })
 }

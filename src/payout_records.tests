@@ -1,11 +1,11 @@
 import csv
 import test_tabs { BrowserTab, css }
 import server/scenarios { TestClient, becomes_true, kill, start, wait }
-import ./account { joined, sign_in_by_form, signed_in }
+import ./account { joined, signed_in }
 import ./earlier_release
 import ./fixtures {
   Cast, cancel, decide, draw_up, lead_with_save20, lines_of, report, set_disabled, settle,
-  settle_by_form, table_rows, three_grants,
+  table_rows, three_grants,
 }
 import ./main { play }
 import ./people { invited }
@@ -177,72 +177,6 @@ test "a lead downloads a payout, ticks the line that failed, and settles it"
     expect ann.open_tab("/reports/1001").texts(css(".payment"))
       == ["Paid on Mar 1, 2027, 10:00 AM."]
     expect bo.open_tab("/reports/1003").texts(css(".payment")) == ["Payment is to come."]
-  })
-}
-
-test "a tick is kept while its line is out of sight" with scenarios, test_tabs {
-  play(() => {
-    Cast { lee, .. } = three_grants()
-    tab = lee.open_tab("/payouts/{draw_up(lee)}")
-    tab.click("Payment failed for bo@example.com")
-    tab.type("Search", "ann")
-    wait(1s)
-    expect table_rows(tab).size == 1
-    settle_by_form(tab)
-    expect lee.send(Server.payout_records.one(1)).lines.map(line => line.result) == [:paid, :failed]
-  })
-}
-
-fn ticked(tab: BrowserTab) -> List<Text> {
-  shoppers: List<Text> = ["ann", "bo"]
-  shoppers.filter(name => tab.is_checked("Payment failed for {name}@example.com"))
-}
-
-test "a tick lasts until its payout ends, and isn't another payout's or another lead's"
-    with scenarios, test_tabs {
-  play(() => {
-    (lee, gus) = (lead_with_save20(), invited("gus", :agent).0)
-    for number in [report(joined("ann"), 45), report(joined("bo"), 46)] {
-      decide(gus, number, :grant)
-    }
-
-    tab = lee.open_tab("/payouts/{draw_up(lee)}")
-    for name in ["ann", "bo", "ann"] { tab.click("Payment failed for {name}@example.com") }
-    tab.reload()
-    expect ticked(tab) == ["bo"]
-    tab.click("#1002")
-    tab.back()
-    expect ticked(tab) == ["bo"]
-    tab.click(css("nav a", text: "Payouts"))
-    tab.click("Payout 1")
-    expect ticked(tab) == ["bo"]
-    expect lee.send(Server.payout_records.one(1)).lines.map(line => line.result) == [:open, :open]
-
-    settle_by_form(tab)
-    tab.click(css("nav a", text: "Payouts"))
-    expect totals_in(tab) == ["$9.20", "$0.00", "$9.00", "$0.00"]
-
-    bos = "Payment failed for bo@example.com"
-    tab.click("Draw up a payout")
-    expect tab.address() == "/payouts/2" and not tab.is_checked(bos)
-    tab.click(bos)
-    tab.click("Sign out")
-    sign_in_by_form(tab, "admin", "a-password")
-    tab.visit("/payouts/2")
-    expect not tab.is_checked(bos)
-  })
-}
-
-test "a tick that the browser can't store is still settled" with scenarios, test_tabs {
-  play(() => {
-    Cast { lee, .. } = three_grants()
-    tab = lee.open_tab("/payouts/{draw_up(lee)}")
-    tab.set_storage_full(true)
-    tab.click("Payment failed for bo@example.com")
-    expect tab.has_text(css("#notices"), "couldn't be saved on this device")
-    expect ticked(tab) == ["bo"]
-    settle_by_form(tab)
-    expect tab.texts(css("tbody .badge")) == ["Paid", "Failed"]
   })
 }
 

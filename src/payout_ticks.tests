@@ -1,12 +1,86 @@
-// Moves about in one tab in generated orders, ticking lines as failed. Wherever a lead has been
-// meanwhile, a payout has to show just the ticks that they left on it, and settling records those.
+// A payout's "Payment failed" ticks, which its tab keeps until the payout ends.
 import test_tabs { BrowserTab, css }
-import server/scenarios
-import ./account { sign_in_by_form }
-import ./fixtures { Cast, decide, draw_up, report, settle_by_form, three_grants }
+import server/scenarios { wait }
+import ./account { joined, sign_in_by_form }
+import ./fixtures {
+  Cast, decide, draw_up, lead_with_save20, report, settle_by_form, table_rows, three_grants,
+}
 import ./main { play }
+import ./payout_records
+import ./people { invited }
 
 type Shopper = ann | bo
+
+fn Shopper.box(self) -> Text { "Payment failed for {@name}@example.com" }
+
+fn ticked(tab: BrowserTab) -> List<Shopper> { Shopper.all.filter(it => tab.is_checked(it.box())) }
+
+test "a tick is kept while its line is out of sight" with scenarios, test_tabs {
+  play(() => {
+    Cast { lee, .. } = three_grants()
+    tab = lee.open_tab("/payouts/{draw_up(lee)}")
+    tab.click("Payment failed for bo@example.com")
+    tab.type("Search", "ann")
+    wait(1s)
+    expect table_rows(tab).size == 1
+    settle_by_form(tab)
+    expect lee.send(Server.payout_records.one(1)).lines.map(line => line.result) == [:paid, :failed]
+  })
+}
+
+test "a tick lasts until its payout ends, and isn't another payout's or another lead's"
+    with scenarios, test_tabs {
+  play(() => {
+    (lee, gus) = (lead_with_save20(), invited("gus", :agent).0)
+    for number in [report(joined("ann"), 45), report(joined("bo"), 46)] {
+      decide(gus, number, :grant)
+    }
+
+    tab = lee.open_tab("/payouts/{draw_up(lee)}")
+    for name in ["ann", "bo", "ann"] { tab.click("Payment failed for {name}@example.com") }
+    tab.reload()
+    expect ticked(tab) == [:bo]
+    tab.click("#1002")
+    tab.back()
+    expect ticked(tab) == [:bo]
+    tab.click(css("nav a", text: "Payouts"))
+    tab.click("Payout 1")
+    expect ticked(tab) == [:bo]
+    expect lee.send(Server.payout_records.one(1)).lines.map(line => line.result) == [:open, :open]
+
+    settle_by_form(tab)
+    tab.click(css("nav a", text: "Payouts"))
+    expect tab.texts(css(".stats dd")) == ["$9.20", "$0.00", "$9.00", "$0.00"]
+
+    bos = "Payment failed for bo@example.com"
+    tab.click("Draw up a payout")
+    expect tab.address() == "/payouts/2" and not tab.is_checked(bos)
+    tab.click(bos)
+    tab.click("Sign out")
+    sign_in_by_form(tab, "admin", "a-password")
+    tab.visit("/payouts/2")
+    expect not tab.is_checked(bos)
+  })
+}
+
+test "a tick that the browser can't store is still settled" with scenarios, test_tabs {
+  play(() => {
+    Cast { lee, .. } = three_grants()
+    tab = lee.open_tab("/payouts/{draw_up(lee)}")
+    tab.set_storage_full(true)
+    tab.click("Payment failed for bo@example.com")
+    expect tab.has_text(css("#notices"), "couldn't be saved on this device")
+    expect ticked(tab) == [:bo]
+    settle_by_form(tab)
+    expect tab.texts(css("tbody .badge")) == ["Paid", "Failed"]
+  })
+}
+
+// ## Any walk through a tab
+
+// These tests move about in generated orders, ticking lines as failed. Wherever a lead has been
+// meanwhile, a payout has to show just the ticks that they left on it, and settling records those.
+
 type Lead = lee | admin
 type Number = Int where 1 <= it <= 2  // Both payouts have a line for each shopper.
 
@@ -21,8 +95,6 @@ type Step =
   | sign_in_as(Lead)
 
 type Steps = List<Step> where it.size <= 12
-
-fn Shopper.box(self) -> Text { "Payment failed for {@name}@example.com" }
 
 fn payout_in(tab: BrowserTab) -> Int? { try tab.address().strip_prefix("/payouts/")?.to_int() }
 
@@ -62,8 +134,7 @@ fn move_about(steps: [Step]) {
       }
 
       number = payout_in(tab) else continue
-      expect Shopper.all.map(it => tab.is_checked(it.box()))
-        == Shopper.all.map(it => ticks.has((lead, number, it)))
+      expect ticked(tab) == Shopper.all.filter(it => ticks.has((lead, number, it)))
     }
 
     for number in 1..=2 {

@@ -1,9 +1,9 @@
 import tasks
-import server/scenarios { anonymous, checkpoint, wait }
+import server/scenarios { anonymous, checkpoint, kill, start, wait }
 import ./account { joined, signed_in }
 import ./fixtures {
-  Cast, cancel, decide, draw_up, lines_of, on_desk, report, revise_advert, save20, set_disabled,
-  settle, three_grants,
+  Cast, cancel, decide, draw_up, lines_of, mails_to, on_desk, report, revise_advert, save20,
+  set_disabled, settle, three_grants,
 }
 import ./grant { PaymentStatus }
 import ./main { play }
@@ -195,7 +195,43 @@ test "nobody ends a payout that has a line for them, even by failing that line" 
   })
 }
 
-// payment_mail.tests has a longer race, with a restart, which can't be tried in as many orders.
+// ## Races
+
+test "of two leads who act at once, one draws up, and one ends it" with scenarios {
+  set_time_limit(5m)
+  play(() => {
+    (Cast { lee, gus, .. }, admin) = (three_grants(), signed_in("admin"))
+    wait(1m)
+    since = checkpoint()
+    simulate(only: [], () => {
+      (lees, admins) = tasks.all(
+        () => lee.post_call(Server.payouts.draw_up()),
+        () => admin.post_call(Server.payouts.draw_up()),
+      )
+      expect [lees.status(), admins.status()].sorted() == [200, 400]
+      expect lee.send(Server.payout_records.one(2)) fails e and e.kind is :not_found
+
+      (settling, cancelling) = tasks.all(
+        () => lee.post_call(Server.payouts.settle(1, "BANK-17", [])),
+        () => admin.post_call(Server.payouts.cancel(1, "The bank was shut.")),
+      )
+      expect [settling.status(), cancelling.status()].sorted() == [200, 400]
+      (is_settled, record) = (settling.status() == 200, lee.send(Server.payout_records.one(1)))
+      expect record.status == if is_settled { :settled } else { :cancelled }
+      wait(1m)
+
+      kill()
+      start([])
+      wait(1m)
+      expect lee.send(Server.payout_records.one(1)) == record
+      expect on_desk(gus, if is_settled { :paid } else { :due }) == [1001, 1002, 1003]
+      paid = "We've paid you $18.60.||That's for reports 1001, 1002:|https://app.example/reports"
+      expect mails_to("ann", since) == if is_settled { [Text(paid)] } else { [] }
+    })
+  })
+}
+
+// This one has no restart, so it can be tried in more orders.
 test "a payout that's ended twice and drawn up again at once holds each grant once" with scenarios {
   play(() => {
     (Cast { lee, gus, .. }, admin) = (three_grants(), signed_in("admin"))

@@ -157,3 +157,13 @@ test "a report whose reply is lost is saved once" with scenarios, test_tabs {
     expect ann.send(Server.reports.mine()).size == 1
   })
 }
+
+test "a shopper withdraws a report" with scenarios, test_tabs {
+  play(() => {
+    (_, ann) = (lead_with_save20(), joined("ann"))
+    tab = ann.open_tab("/reports/{report(ann, 30)}")
+    tab.click("Withdraw report")
+    tab.click("Yes, withdraw")
+    expect tab.texts(css(".timeline strong")) == ["You reported it", "You withdrew it"]
+  })
+}
