@@ -1,10 +1,40 @@
 import test_tabs { css }
-import server/scenarios { kill, start, wait }
+import server/scenarios { checkpoint, kill, start, wait }
 import ./account { joined }
 import ./cases
-import ./fixtures { answer, day, lead_with_save20, report, revise_advert, save20, toys }
+import ./fixtures {
+  answer, day, is_owed, lead_with_save20, mails_to, report, revise_advert, save20, toys,
+}
 import ./main { play }
 import ./promotions
+
+test "a basket is judged by the advert that was in force on its date" with scenarios {
+  play(() => {
+    (lee, ann) = (lead_with_save20(), joined("ann"))
+    revise_advert(lee, :change_from(day("2027-02-20")), save20(), save20(minimum: 60))
+    revise_advert(lee, :change_from(day("2027-03-10")), save20(minimum: 60), save20(minimum: 10))
+    expect is_owed(ann, report(ann, 45, on: "2027-02-19"))
+      and is_owed(ann, report(ann, 45, on: "2027-02-20"))
+    expect not is_owed(ann, report(ann, 45, on: "2027-02-21")) and not is_owed(ann, report(ann, 45))
+    expect lee.send(Server.promotions.one("SAVE20")).advert.terms.minimum == 60
+  })
+}
+
+test "a basket that met the morning's advert is owed, whenever it's reported" with scenarios {
+  play(() => {
+    (lee, ann, bo) = (lead_with_save20(), joined("ann"), joined("bo"))
+    since = checkpoint()
+    anns = report(ann, 45)
+    revise_advert(lee, :change_from(day("2027-03-01")), save20(), save20(minimum: 50))
+    expect answer(ann, anns) == "owed 9.00, minimum 40.00"
+    expect answer(bo, report(bo, 45)) == "owed 9.00, minimum 40.00"
+    expect answer(bo, report(bo, 39.99)) == "not owed, minimum 50.00"
+
+    wait(24h)
+    expect answer(bo, report(bo, 45, on: "2027-03-02")) == "not owed, minimum 50.00"
+    expect mails_to("ann", since).is_empty() and mails_to("bo", since).is_empty()
+  })
+}
 
 test "an advert that was scheduled takes over at midnight, even if it's corrected later"
     with scenarios {

@@ -64,12 +64,12 @@ pub fn add_promotion(
 }
 
 // `was` is what the lead's form began from.
-pub fn revise_advert(lead: TestClient, revision: Revision, was: Advert, now: Advert) {
-  _ = lead.send(Server.revisions.revise_advert("SAVE20", revision, Edit.of(was, now)))
+pub fn revise_advert(lead: TestClient, revision: Revision, was: Advert, now: Advert, code: Str = "SAVE20") {
+  _ = lead.send(Server.revisions.revise_advert(code, revision, Edit.of(was, now)))
 }
 
-pub fn revise_settings(lead: TestClient, revision: Revision, was: Terms, now: Terms) {
-  _ = lead.send(Server.revisions.revise_settings("SAVE20", revision, Edit.of(was, now)))
+pub fn revise_settings(lead: TestClient, revision: Revision, was: Terms, now: Terms, code: Str = "SAVE20") {
+  _ = lead.send(Server.revisions.revise_settings(code, revision, Edit.of(was, now)))
 }
 
 // ## People

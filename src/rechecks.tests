@@ -6,10 +6,93 @@ import ./account { joined, signed_in }
 import ./cases
 import ./decisions
 import ./fixtures {
-  answer, day, decide, lead_with_save20, mails_to, news_for, report, revise_advert, save20,
+  answer, day, decide, is_owed, lead_with_save20, mails_to, news_for, report, revise_advert, save20,
 }
 import ./main { play }
+import ./people { invited }
 import ./reports
+
+// ## What a revision makes owed
+
+test "correcting the advert makes a complaint owed, and reopens its refusal" with scenarios {
+  play(() => {
+    (lee, ann) = (lead_with_save20(), joined("ann"))
+    expect not is_owed(ann, report(ann, 35, on: "2027-02-25"))
+      and not is_owed(ann, report(ann, 20, on: "2027-02-25"))
+    for number in [1001, 1002] { decide(lee, number, :refuse) }
+    revise_advert(lee, :correction_of(none), save20(), save20(minimum: 30))
+    shown = ann.send(Server.reports.mine())
+    expect shown.map(it => (it.number, it.is_owed, it.status.name))
+      == [(1002, false, "refused"), (1001, true, "waiting")]
+    expect shown.all(it => it.advert.terms.minimum == 30)
+    expect lee.send(Server.cases.one(1001)).events.map(it => "{it.author} {it.step.name}")
+      == ["lee refused", "lee rechecked", "lee reopened"]
+  })
+}
+
+test "a lead's correction reopens their own refusal, but someone else has to decide it"
+    with scenarios {
+  play(() => {
+    (lee, (mo, _)) = (lead_with_save20(), invited("mo", :lead))
+    expect not is_owed(lee, report(lee, 35, on: "2027-02-25"))
+    decide(mo, 1001, :refuse)
+    expect decide(lee, 1001, :reopen) fails e
+      and e.message.starts_with("This is your own complaint")
+    revise_advert(lee, :correction_of(none), save20(), save20(minimum: 38))
+    expect lee.send(Server.reports.one(1001)).status is :refused
+
+    revise_advert(lee, :correction_of(none), save20(minimum: 38), save20(minimum: 30))
+    expect lee.send(Server.reports.one(1001)).status is :waiting
+    expect decide(lee, 1001, :grant) fails e and e.message.starts_with("This is your own complaint")
+    decide(mo, 1001, :grant)
+  })
+}
+
+test "correcting the advert doesn't take back what's owed, or undo a lead's refusal"
+    with scenarios {
+  play(() => {
+    (lee, ann) = (lead_with_save20(), joined("ann"))
+    expect is_owed(ann, report(ann, 45, on: "2027-02-25"))
+      and is_owed(ann, report(ann, 90, on: "2027-02-25"))
+    decide(lee, 1002, :refuse, message: "We can't find this order.")
+    revise_advert(lee, :correction_of(none), save20(), save20(minimum: 60))
+    expect ann.send(Server.reports.mine()).map(it => (it.is_owed, it.status.name))
+      == [(true, "refused"), (true, "waiting")]
+    expect [1001, 1002].map(it => lee.send(Server.cases.one(it)).is_advert_outdated)
+      == [true, false]
+  })
+}
+
+test "the shopper and the team both see what was owed before and after each revision"
+    with scenarios, test_tabs {
+  play(() => {
+    (lee, ann) = (lead_with_save20(), joined("ann"))
+    number = report(ann, 35)
+    adverts = [
+      save20(),
+      save20(minimum: 38),
+      save20(minimum: 30),
+      save20(percent: 10, minimum: 30),
+      save20(percent: 10, minimum: 20),
+    ]
+    for i in 1..adverts.size {
+      revise_advert(lee, :correction_of(none), adverts[i - 1], adverts[i])
+    }
+
+    kill()
+    start([])
+    for tab in [ann.open_tab("/reports/{number}"), lee.open_tab("/complaints/{number}")] {
+      expect tab.texts(css(".timeline p")) == [
+        "It still wasn't owed.",
+        "It went from not owed to owed $7.00.",
+        "The amount owed went from $7.00 to $3.50.",
+        "The amount owed stayed at $3.50.",
+      ]
+    }
+  })
+}
+
+// ## Who is mailed
 
 test "a corrected offer mails the shopper who is waiting, and nobody else"
     with scenarios, test_tabs {
@@ -90,6 +173,22 @@ test "a mail about an amount that hasn't gone gives way to a later one" with sce
   })
 }
 
+// ## Races
+
+test "a report that races a correction of the advert ends up owed" with scenarios {
+  set_time_limit(5m)
+  play(() => {
+    (lee, ann) = (lead_with_save20(), joined("ann"))
+    simulate(only: [], () => {
+      (number, _) = tasks.all(
+        () => report(ann, 35),
+        () => revise_advert(lee, :correction_of(none), save20(), save20(minimum: 30)),
+      )
+      expect is_owed(ann, number)
+    })
+  })
+}
+
 test "a grant that races a correction is for the amount that was shown, or else isn't made"
     with scenarios {
   set_time_limit(5m)
@@ -109,34 +208,5 @@ test "a grant that races a correction is for the amount that was shown, or else 
         expect outcome == (0, ["You're now owed $5.00 for your SAVE20 discount."])
       }
     })
-  })
-}
-
-test "the shopper and the team both see what was owed before and after each revision"
-    with scenarios, test_tabs {
-  play(() => {
-    (lee, ann) = (lead_with_save20(), joined("ann"))
-    number = report(ann, 35)
-    adverts = [
-      save20(),
-      save20(minimum: 38),
-      save20(minimum: 30),
-      save20(percent: 10, minimum: 30),
-      save20(percent: 10, minimum: 20),
-    ]
-    for i in 1..adverts.size {
-      revise_advert(lee, :correction_of(none), adverts[i - 1], adverts[i])
-    }
-
-    kill()
-    start([])
-    for tab in [ann.open_tab("/reports/{number}"), lee.open_tab("/complaints/{number}")] {
-      expect tab.texts(css(".timeline p")) == [
-        "It still wasn't owed.",
-        "It went from not owed to owed $7.00.",
-        "The amount owed went from $7.00 to $3.50.",
-        "The amount owed stayed at $3.50.",
-      ]
-    }
   })
 }
