@@ -46,6 +46,16 @@ fn confirm(agent: TestClient, shown: Batch, message: Str = "") -> Granted {
 
 const granted_mail = "We've granted your SAVE20 discount."
 
+fn waiting(agent: TestClient) -> List<Int> {
+  agent.send(Server.queue.list(:waiting, Query {})).page.rows.map(row => row.number)
+}
+
+const for_minimum = "Grant all for SAVE20 Minimum spend"
+const for_toys = "Grant all for SAVE20 Toys"
+
+fn figures(tab: BrowserTab) -> Text { tab.texts(css("dialog .figures")).join("|") }
+fn outcome(tab: BrowserTab) -> Text { tab.texts(css(".outcome")).join("|") }
+
 // ## What a confirmation covers
 
 test "a batch has just the waiting, owed complaints that its own setting refused" with scenarios {
@@ -62,6 +72,21 @@ test "a batch has just the waiting, owed complaints that its own setting refused
     expect covered(gus, condition: :goods(:toys)) == ["1002 9.20", "1003 12.00"]
     expect covered(gus, condition: :last_day).is_empty()
     expect gus.send(Server.bulk_grants.batch("NONE", :minimum)) fails e and e.kind is :not_found
+  })
+}
+
+test "a batch leaves out what that person couldn't grant by itself" with scenarios {
+  play(() => {
+    Cast { lee, gus, ann, bo, .. } = five_reports()
+    totals: [Total] = [55, 65, 75, 500, 500.05]
+    for i, shopper in [gus, lee, signed_in("admin"), ann, bo] {
+      _ = report(shopper, totals[i], on: yesterday, of: [:toys])
+    }
+
+    // The admin wrote the advert. The limit of $100.00 is on each complaint, and not on the total.
+    expect covered(gus, condition: :goods(:toys))[2..] == ["1007 13.00", "1009 100.00"]
+    expect covered(lee, condition: :goods(:toys))[2..]
+      == ["1006 11.00", "1008 15.00", "1009 100.00", "1010 100.01"]
   })
 }
 
@@ -84,18 +109,138 @@ test "a complaint is passed over unless each other of that day is withdrawn, wha
   })
 }
 
-test "a batch leaves out what that person couldn't grant by itself" with scenarios {
+test "a complaint is left if its shopper was refused for that day, but not if they withdrew"
+    with scenarios, test_tabs {
+  is_withdrawn = each(false, true)
   play(() => {
-    Cast { lee, gus, ann, bo, .. } = five_reports()
-    totals: [Total] = [55, 65, 75, 500, 500.05]
-    for i, shopper in [gus, lee, signed_in("admin"), ann, bo] {
-      _ = report(shopper, totals[i], on: yesterday, of: [:toys])
+    Cast { lee, gus, ann, bo, .. } = cast_with_save20()
+    first = report(ann, 45)
+    if is_withdrawn {
+      ann.send(Server.reports.withdraw(first))
+    } else {
+      decide(lee, first, :refuse, message: "No such order")
     }
 
-    // The admin wrote the advert. The limit of $100.00 is on each complaint, and not on the total.
-    expect covered(gus, condition: :goods(:toys))[2..] == ["1007 13.00", "1009 100.00"]
-    expect covered(lee, condition: :goods(:toys))[2..]
-      == ["1006 11.00", "1008 15.00", "1009 100.00", "1010 100.01"]
+    expect report(ann, 45.01) == 1002 and report(bo, 46) == 1003
+    tab = gus.open_tab("/mismatches")
+    tab.click(for_minimum)
+    if is_withdrawn {
+      expect figures(tab) == "This grants 2 complaints, for $18.20 in all."
+      return
+    }
+
+    expect figures(tab) == "This grants 1 complaint, for $9.20 in all."
+    expect tab.has_text(
+      css("dialog"),
+      "has another report with the same basket date that hasn't been withdrawn, if their account is disabled",
+    )
+    tab.click("Yes, grant $9.20")
+    expect outcome(tab)
+      == "Granted 1 complaint about SAVE20 Minimum spend, for $9.20 in all. 1 still waits."
+    expect on_desk(gus, :due) == [1003]
+    tab.visit("/complaints/1002")
+    tab.click("Grant $9.00")
+    expect on_desk(gus, :due) == [1002, 1003]
+  })
+}
+
+test "one day's reports under several codes are all left" with scenarios, test_tabs {
+  play(() => {
+    Cast { lee, gus, ann, .. } = cast_with_save20()
+    for code in ["HALF1", "HALF2", "HALF3"] {
+      add_promotion(lee, code, advert: save20(percent: 50))
+    }
+
+    reported: [(Str, Total, Str)] = [
+      ("HALF1", 45, "2027-03-01"),
+      ("HALF2", 45, "2027-03-01"),
+      ("HALF3", 45.01, "2027-03-01"),
+      ("HALF1", 45, yesterday),
+    ]
+    for (code, total, date) in reported { _ = report(ann, total, on: date, code: code) }
+
+    tab = gus.open_tab("/mismatches")
+    expect table_rows(tab, within: ".ranked")[0]
+      == "HALF1 Minimum spend | $40.00 | $50.00 | 2 | 2 | $45.00 | Too strict | Grant all"
+    for is_one_granted in [false, true] {
+      if is_one_granted { decide(gus, 1001, :grant) }
+      wait(1m)
+      offers = ["HALF1", "HALF2", "HALF3"].map(code => {
+        tab.click("Grant all for {code} Minimum spend")
+        offer = figures(tab)
+        tab.click("Go back")
+        offer
+      })
+
+      expect offers == [
+        "This grants 1 complaint, for $22.50 in all.",
+        "There's nothing to grant.",
+        "There's nothing to grant.",
+      ]
+    }
+
+    tab.click("Grant all for HALF1 Minimum spend")
+    expect not is_owed(ann, report(ann, 30, on: yesterday))
+    wait(1m)
+    tab.click("Yes, grant $22.50")
+    expect on_desk(gus, :due) == [1001] and figures(tab) == "There's nothing to grant."
+  })
+}
+
+test "same-day reports are left waiting, and linked to" with scenarios, test_tabs {
+  play(() => {
+    Cast { gus, ann, bo, .. } = five_reports()
+    expect report(ann, 45.01, of: [:books]) == 1006
+      and report(bo, 48, on: yesterday, of: [:books]) == 1007
+    tab = gus.open_tab("/mismatches")
+    tab.click(for_minimum)
+    tab.click("Yes, grant $18.80")
+    expect on_desk(gus, :due) == [1002, 1007]
+    expect outcome(tab)
+      == "Granted 2 complaints about SAVE20 Minimum spend, for $18.80 in all. 2 still wait."
+    expect tab.is_focused(css(".outcome"))
+    tab.click("2 still wait")
+    expect tab.texts(css("tbody .row-link")) == ["#1001", "#1006"]
+
+    tab.back()
+    tab.click(for_minimum)
+    expect figures(tab) == "There's nothing to grant."
+    expect tab.texts(css("dialog button")) == ["Go back"]
+  })
+}
+
+test "a disabled account's complaint is left until it's enabled" with scenarios, test_tabs {
+  play(() => {
+    (Cast { gus, ann, bo, .. }, admin) = (cast_with_save20(), signed_in("admin"))
+    expect report(ann, 45) == 1001 and report(bo, 46) == 1002
+    tab = gus.open_tab("/mismatches")
+    tab.click(for_minimum)
+    set_disabled(admin, "bo", true)
+    wait(1m)
+    tab.click("Yes, grant $18.20")
+    expect on_desk(gus, :due).is_empty() and tab.screen().contains("nothing was granted")
+    expect figures(tab) == "This grants 1 complaint, for $9.00 in all."
+    wait(1s)
+    tab.click("Yes, grant $9.00")
+    expect on_desk(gus, :due) == [1001]
+
+    set_disabled(admin, "bo", false)
+    wait(1m)
+    tab.click(for_minimum)
+    expect figures(tab) == "This grants 1 complaint, for $9.20 in all."
+  })
+}
+
+test "a disabled account's complaint stays owed and ranked, and can be granted alone"
+    with scenarios {
+  play(() => {
+    Cast { gus, bo, .. } = cast_with_save20()
+    number = report(bo, 46)
+    set_disabled(gus, "bo", true)
+    expect covered(gus).is_empty() and waiting(gus) == [number]
+    expect gus.send(Server.mismatches.ranking()).ranked.map(it => it.discounts) == [9.20]
+    decide(gus, number, :grant)
+    expect on_desk(gus, :due) == [number]
   })
 }
 
@@ -126,7 +271,7 @@ test "a grant in a batch is just like one that's made alone, even across a crash
   })
 }
 
-type Upset = granted | refused | withdrawn | repeated | owed_less | owed_more | no_longer_lead
+type Upset = granted | refused | withdrawn | same_day | owed_less | owed_more | no_longer_lead
 
 test "nothing is granted if one that's covered no longer qualifies or is owed another amount"
     with scenarios {
@@ -139,7 +284,7 @@ test "nothing is granted if one that's covered no longer qualifies or is owed an
       :granted => decide(gus, 1002, :grant)
       :refused => decide(admin, 1002, :refuse, message: "We can't find this order.")
       :withdrawn => bo.send(Server.reports.withdraw(1002))
-      :repeated => _ = report(bo, 99, of: [:books])
+      :same_day => _ = report(bo, 99, of: [:books])
       :owed_less => revise_advert(admin, :correction_of(none), save20(), save20(percent: 10))
       :owed_more => revise_advert(admin, :correction_of(none), save20(), save20(percent: 30))
       :no_longer_lead => admin.send(Server.people.set_role(id_of(admin, "lee"), :agent))
@@ -221,6 +366,24 @@ test "of two overlapping batches that are confirmed at once, just one takes effe
   })
 }
 
+test "a batch that races a disabling or a second report grants all of it or none" with scenarios {
+  is_disabled = each(false, true)
+  play(() => {
+    Cast { lee, gus, ann, bo, .. } = cast_with_save20()
+    expect report(ann, 45) == 1001 and report(bo, 46) == 1002
+    shown = batch_for(gus)
+    wait(1m)
+    simulate(only: [], () => {
+      (reply, _) = tasks.all(
+        () => gus.post_call(Server.bulk_grants.grant(shown, "")),
+        () => if is_disabled { set_disabled(lee, "bo", true) } else { _ = report(bo, 47) },
+      )
+      expect (reply.status(), on_desk(gus, :due), covered(gus))
+        == if reply.status() == 200 { (200, [1001, 1002], []) } else { (400, [], ["1001 9.00"]) }
+    })
+  })
+}
+
 test "only the team gets a confirmation's figures, or confirms one" with scenarios {
   play(() => {
     Cast { gus, ann, .. } = five_reports()
@@ -235,16 +398,6 @@ test "only the team gets a confirmation's figures, or confirms one" with scenari
 }
 
 // ## The screen
-
-const for_minimum = "Grant all for SAVE20 Minimum spend"
-const for_toys = "Grant all for SAVE20 Toys"
-
-fn figures(tab: BrowserTab) -> Text { tab.texts(css("dialog .figures")).join("|") }
-fn outcome(tab: BrowserTab) -> Text { tab.texts(css(".outcome")).join("|") }
-
-fn waiting(agent: TestClient) -> List<Int> {
-  agent.send(Server.queue.list(:waiting, Query {})).page.rows.map(row => row.number)
-}
 
 test "an agent grants a row's complaints, after going back once" with scenarios, test_tabs {
   play(() => {
@@ -314,28 +467,6 @@ test "a row has its button just while one waits, even once it's fixed" with scen
     tab.click(for_minimum)
     tab.click("Yes, grant $9.00")
     expect on_desk(lee, :due) == [1001]
-  })
-}
-
-test "possible repeats are left waiting, and linked to" with scenarios, test_tabs {
-  play(() => {
-    Cast { gus, ann, bo, .. } = five_reports()
-    expect report(ann, 45.01, of: [:books]) == 1006
-      and report(bo, 48, on: yesterday, of: [:books]) == 1007
-    tab = gus.open_tab("/mismatches")
-    tab.click(for_minimum)
-    tab.click("Yes, grant $18.80")
-    expect on_desk(gus, :due) == [1002, 1007]
-    expect outcome(tab)
-      == "Granted 2 complaints about SAVE20 Minimum spend, for $18.80 in all. 2 still wait."
-    expect tab.is_focused(css(".outcome"))
-    tab.click("2 still wait")
-    expect tab.texts(css("tbody .row-link")) == ["#1001", "#1006"]
-
-    tab.back()
-    tab.click(for_minimum)
-    expect figures(tab) == "There's nothing to grant."
-    expect tab.texts(css("dialog button")) == ["Go back"]
   })
 }
 
@@ -410,139 +541,6 @@ test "a message that's left in one row's confirmation isn't put in another's"
     tab.reload()
     tab.click(for_minimum)
     expect tab.value("Message to the shoppers") == ""
-  })
-}
-
-// ## Doubtful claims
-
-test "a complaint is left if its shopper was refused for that day, but not if they withdrew"
-    with scenarios, test_tabs {
-  is_withdrawn = each(false, true)
-  play(() => {
-    Cast { lee, gus, ann, bo, .. } = cast_with_save20()
-    first = report(ann, 45)
-    if is_withdrawn {
-      ann.send(Server.reports.withdraw(first))
-    } else {
-      decide(lee, first, :refuse, message: "No such order")
-    }
-
-    expect report(ann, 45.01) == 1002 and report(bo, 46) == 1003
-    tab = gus.open_tab("/mismatches")
-    tab.click(for_minimum)
-    if is_withdrawn {
-      expect figures(tab) == "This grants 2 complaints, for $18.20 in all."
-      return
-    }
-
-    expect figures(tab) == "This grants 1 complaint, for $9.20 in all."
-    expect tab.has_text(
-      css("dialog"),
-      "has another report with the same basket date that hasn't been withdrawn, if their account is disabled",
-    )
-    tab.click("Yes, grant $9.20")
-    expect outcome(tab)
-      == "Granted 1 complaint about SAVE20 Minimum spend, for $9.20 in all. 1 still waits."
-    expect on_desk(gus, :due) == [1003]
-    tab.visit("/complaints/1002")
-    tab.click("Grant $9.00")
-    expect on_desk(gus, :due) == [1002, 1003]
-  })
-}
-
-test "a disabled account's complaint is left until it's enabled" with scenarios, test_tabs {
-  play(() => {
-    (Cast { gus, ann, bo, .. }, admin) = (cast_with_save20(), signed_in("admin"))
-    expect report(ann, 45) == 1001 and report(bo, 46) == 1002
-    tab = gus.open_tab("/mismatches")
-    tab.click(for_minimum)
-    set_disabled(admin, "bo", true)
-    wait(1m)
-    tab.click("Yes, grant $18.20")
-    expect on_desk(gus, :due).is_empty() and tab.screen().contains("nothing was granted")
-    expect figures(tab) == "This grants 1 complaint, for $9.00 in all."
-    wait(1s)
-    tab.click("Yes, grant $9.00")
-    expect on_desk(gus, :due) == [1001]
-
-    set_disabled(admin, "bo", false)
-    wait(1m)
-    tab.click(for_minimum)
-    expect figures(tab) == "This grants 1 complaint, for $9.20 in all."
-  })
-}
-
-test "a disabled account's complaint stays owed and ranked, and can be granted alone"
-    with scenarios {
-  play(() => {
-    Cast { gus, bo, .. } = cast_with_save20()
-    number = report(bo, 46)
-    set_disabled(gus, "bo", true)
-    expect covered(gus).is_empty() and waiting(gus) == [number]
-    expect gus.send(Server.mismatches.ranking()).ranked.map(it => it.discounts) == [9.20]
-    decide(gus, number, :grant)
-    expect on_desk(gus, :due) == [number]
-  })
-}
-
-test "a batch that races a disabling or a second report grants all of it or none" with scenarios {
-  is_disabled = each(false, true)
-  play(() => {
-    Cast { lee, gus, ann, bo, .. } = cast_with_save20()
-    expect report(ann, 45) == 1001 and report(bo, 46) == 1002
-    shown = batch_for(gus)
-    wait(1m)
-    simulate(only: [], () => {
-      (reply, _) = tasks.all(
-        () => gus.post_call(Server.bulk_grants.grant(shown, "")),
-        () => if is_disabled { set_disabled(lee, "bo", true) } else { _ = report(bo, 47) },
-      )
-      expect (reply.status(), on_desk(gus, :due), covered(gus))
-        == if reply.status() == 200 { (200, [1001, 1002], []) } else { (400, [], ["1001 9.00"]) }
-    })
-  })
-}
-
-test "one day's reports under several codes are all left" with scenarios, test_tabs {
-  play(() => {
-    Cast { lee, gus, ann, .. } = cast_with_save20()
-    for code in ["HALF1", "HALF2", "HALF3"] {
-      add_promotion(lee, code, advert: save20(percent: 50))
-    }
-
-    reported: [(Str, Total, Str)] = [
-      ("HALF1", 45, "2027-03-01"),
-      ("HALF2", 45, "2027-03-01"),
-      ("HALF3", 45.01, "2027-03-01"),
-      ("HALF1", 45, yesterday),
-    ]
-    for (code, total, date) in reported { _ = report(ann, total, on: date, code: code) }
-
-    tab = gus.open_tab("/mismatches")
-    expect table_rows(tab, within: ".ranked")[0]
-      == "HALF1 Minimum spend | $40.00 | $50.00 | 2 | 2 | $45.00 | Too strict | Grant all"
-    for is_one_granted in [false, true] {
-      if is_one_granted { decide(gus, 1001, :grant) }
-      wait(1m)
-      offers = ["HALF1", "HALF2", "HALF3"].map(code => {
-        tab.click("Grant all for {code} Minimum spend")
-        offer = figures(tab)
-        tab.click("Go back")
-        offer
-      })
-
-      expect offers == [
-        "This grants 1 complaint, for $22.50 in all.",
-        "There's nothing to grant.",
-        "There's nothing to grant.",
-      ]
-    }
-
-    tab.click("Grant all for HALF1 Minimum spend")
-    expect not is_owed(ann, report(ann, 30, on: yesterday))
-    wait(1m)
-    tab.click("Yes, grant $22.50")
-    expect on_desk(gus, :due) == [1001] and figures(tab) == "There's nothing to grant."
   })
 }
 
