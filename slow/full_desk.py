@@ -7,7 +7,8 @@ import csv, re, sys
 from pathlib import Path
 
 sys.path.insert(0, str(Path(__file__).resolve().parents[1] / "test"))
-from built_server import PROJECT, as_new_shoppers, called, logged, running, signed_in
+from built_server import PROJECT, called, logged, running, signed_in
+from fixtures import TERMS, add_promotion, as_new_shoppers, report
 
 SHOPPERS, REPORTS_EACH = 1_600, 20
 COMPLAINTS = SHOPPERS * REPORTS_EACH
@@ -20,15 +21,11 @@ def mailed_numbers(words, count):
 
 def complain(shopper):
     for i in range(REPORTS_EACH):
-        basket = {"date": f"2020-01-{2 + i:02}", "total": 45 + i, "goods": ["toys", "shoes"]}
-        shopper.call("reports/add", new={**basket, "code": "SALE", "comment": "😀" * 1_000})
+        report(shopper, "SALE", 45 + i, day=2 + i, goods=["toys", "shoes"], comment="😀" * 1_000)
 
 
 def check_desk(admin):
-    terms = {"starts": "2020-01-01", "minimum": 40, "excluded": []}
-    advert = {"offer": {"amount_off": 5}, "terms": terms}
-    settings = {**terms, "minimum": 500, "excluded": ["toys", "shoes"]}
-    admin.call("promotions/add", new={"code": "SALE", "title": "Sale", "advert": advert, "settings": settings})
+    add_promotion(admin, "SALE", offer={"amount_off": 5}, minimum=500, excluded=["toys", "shoes"])
     as_new_shoppers(admin, SHOPPERS, "😀" * 100, complain)
 
     admin, shopper = signed_in("admin@example.com"), signed_in("s0@example.com")
@@ -52,7 +49,7 @@ def check_desk(admin):
     admin.call("promotions/try_basket", code="SALE", basket={"date": "2020-01-02", "total": 1, "goods": ["toys"]})
 
     # This, "Grant all" and the payouts are the mutations that save more than a few rows.
-    change = {"was": advert, "now": {**advert, "offer": {"amount_off": 6}}}
+    change = {"was": {"offer": {"amount_off": 5}, "terms": TERMS}, "now": {"offer": {"amount_off": 6}, "terms": TERMS}}
     admin.call("revisions/revise_advert", code="SALE", revision={"correction_of": None}, change=change)
     assert admin.call("queue/list", query={})["totals"]["still_owed"] == 6 * COMPLAINTS
     assert mailed_numbers(r"now owed \$6\.00", COMPLAINTS) == NUMBERS

@@ -1,6 +1,5 @@
 # Starts the built server and calls it, for the scripts here and in slow/.
 import contextlib, http.client, json, os, re, subprocess, tempfile, time, uuid
-from concurrent.futures import ThreadPoolExecutor
 from pathlib import Path
 
 PROJECT, PORT = Path(__file__).resolve().parents[1], int(os.environ.get("PORT", 8099))
@@ -62,19 +61,6 @@ def logged(pattern, count):
         return found if len(found) >= count else None
 
     return eventually(matches)
-
-
-# Invites s0@example.com and so on, and has each of them sign in and act.
-def as_new_shoppers(admin, count, name, act):
-    def join(invitation):
-        email, code = invitation
-        Client().call("reset/set_password", code=code, password=PASSWORD)
-        act(signed_in(email))
-
-    for i in range(count):
-        admin.call("people/invite", name=name, email=f"s{i}@example.com", role="shopper")
-    with ThreadPoolExecutor(4) as pool:
-        list(pool.map(join, dict(logged(r"(s\d+@example\.com).*?/reset#([\w.-]+)", count)).items()))
 
 
 @contextlib.contextmanager

@@ -2,8 +2,9 @@
 # Whatever people have typed, the desk's own words read forwards. This measures where Chromium draws
 # each character, since a screen's text is in the right order even when it's drawn backwards.
 import re
-from built_server import PASSWORD, PROJECT, Client, eventually, logged, running, signed_in
+from built_server import PROJECT, eventually, running
 from chromium import new_tab
+from fixtures import add_promotion, invited, report
 
 # Gives each line of the matching blocks as its visible characters, both in the document's order and
 # as they're drawn from left to right.
@@ -33,31 +34,13 @@ def lines(tab, selector):
     return tab.run(f"({LINES})({selector!r})")
 
 
-def invited(admin, email, name, role):
-    admin.call("people/invite", name=name, email=email, role=role)
-    code = logged(email + r".*?/reset#([\w.-]+)", 1)[0]
-    Client().call("reset/set_password", code=code, password=PASSWORD)
-    return signed_in(email)
-
-
-def add_promotion(lead, code, title):
-    terms = {"starts": "2020-01-01", "minimum": 40, "excluded": []}
-    advert, settings = {"offer": {"percent_off": 20}, "terms": terms}, {**terms, "minimum": 50}
-    lead.call("promotions/add", new={"code": code, "title": title, "advert": advert, "settings": settings})
-
-
-def report(shopper, code, total, comment=""):
-    basket = {"date": "2020-01-02", "total": total, "goods": ["books"]}
-    return shopper.call("reports/add", new={**basket, "code": code, "comment": comment})
-
-
 def grant(lead, number, message=""):
     seen = lead.call("cases/one", number=number)["standing"]
     lead.call("decisions/decide", seen=seen, decision="grant", message=message)
 
 
 def check_second_claim(tab, admin):
-    add_promotion(admin, "SAVE20", "Save 20")
+    add_promotion(admin, "SAVE20")
     names = {"Eve\u202e": "Eve", "Eve\u2067": "Eve", "Eve\u2069\u202e": "Eve", "שרה": "הרש"}
     for i, (name, drawn) in enumerate(names.items()):
         shopper = invited(admin, f"eve{i}@example.com", name, "shopper")
@@ -88,8 +71,8 @@ PLAIN_SCREENS = {"/", "/forgot-password", "/reset"}
 def type_everywhere(admin, i, text):
     lead, shopper = (invited(admin, f"{role}{i}@example.com", text, role) for role in ["lead", "shopper"])
     code = f"{i}00"
-    add_promotion(lead, code, text)
-    first, second = (report(shopper, code, total, text) for total in [45, 46])
+    add_promotion(lead, code, title=text)
+    first, second = (report(shopper, code, total, comment=text) for total in [45, 46])
     grant(lead, first, text)
     lead.call("notes/add", number=first, text=text)
     cancelled = lead.call("payouts/draw_up")
