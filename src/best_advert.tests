@@ -1,6 +1,6 @@
 import test_tabs { css }
 import server/scenarios { checkpoint, kill, start, wait }
-import ./account { joined }
+import ./account { joined, signed_in }
 import ./cases
 import ./fixtures {
   answer, day, is_owed, lead_with_save20, mails_to, report, revise_advert, save20, toys,
@@ -48,6 +48,22 @@ test "an advert that was scheduled takes over at midnight, even if it's correcte
 
     revise_advert(lee, :correction_of(since), save20(minimum: 50), save20(minimum: 55))
     expect answer(bo, number) == "not owed, minimum 55.00"
+  })
+}
+
+test "an advert that was scheduled takes over, even if the promotion has ended meanwhile"
+    with scenarios {
+  play(() => {
+    (lee, _) = (lead_with_save20(), joined("ann"))
+    revise_advert(lee, :change_from(day("2027-03-20")), save20(), save20(percent: 50))
+    var shortened = save20()
+    shortened.terms.ends = day("2027-03-10")
+    revise_advert(lee, :change_from(day("2027-03-01")), save20(), shortened)
+
+    wait(20 * 24h)
+    ann = signed_in("ann")
+    expect [10, 19, 20].map(date => answer(ann, report(ann, 45, on: "2027-03-{date}")))
+      == ["owed 9.00, minimum 40.00", "not owed, minimum 40.00", "owed 22.50, minimum 40.00"]
   })
 }
 

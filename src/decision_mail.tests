@@ -1,6 +1,7 @@
+import test_tabs
 import server/scenarios { PeerResponse, checkpoint, kill, last_as_reply, set_peer, start, wait }
 import ../share/basket { Total }
-import ./account { joined }
+import ./account { joined, signed_in }
 import ./decisions { Decision }
 import ./fixtures { decide, lead_with_save20, mails_to, news_for, report, save20, set_up }
 import ./main { play }
@@ -64,6 +65,24 @@ test "a refusal that the relay held up doesn't arrive after the grant" with scen
     for decision in [Decision.reopen, :grant] { decide(lee, number, decision) }
     wait(1h)
     expect last_as_reply(since.outgoing_calls("MAIL ann@example.com")).contains("We've granted")
+  })
+}
+
+test "a mail outlasts two days without the relay, but not four" with scenarios, test_tabs {
+  (days, is_sent) = each((2, true), (4, false))
+  play(() => {
+    (lee, ann) = (lead_with_save20(), joined("ann"))
+    number = report(ann, 45)
+    set_peer("smtp", :down)
+    decide(lee, number, :grant)
+    wait(days * 24h)
+
+    since = checkpoint()
+    set_peer("smtp", :ok)
+    wait(24h)
+    expect news_for("ann", since)
+      == if is_sent { ["We've granted your SAVE20 discount."] } else { [] }
+    expect signed_in("ann").open_tab("/reports/{number}").is_visible("We granted you $9.00")
   })
 }
 

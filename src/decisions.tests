@@ -5,8 +5,8 @@ import ../share/basket { Total }
 import ./account { joined, signed_in }
 import ./cases
 import ./fixtures {
-  add_promotion, answer, day, decide, lead_with_save20, report, revise_advert, revise_settings,
-  save20, set_up,
+  Cast, add_promotion, answer, cast_with_save20, day, decide, lead_with_save20, report,
+  revise_advert, revise_settings, save20, set_up,
 }
 import ./main { play }
 import ./people { invited }
@@ -239,6 +239,27 @@ test "a decision against the finding is asked about first" with scenarios, test_
       and desk.value("Message to the shopper") == ""
     desk.click("Reopen")
     expect desk.texts(css(".decision .status")) == ["Waiting"]
+  })
+}
+
+test "after a correction, what's owed keeps its offer, and goodwill takes the new one"
+    with scenarios, test_tabs {
+  play(() => {
+    Cast { lee, gus, ann, bo, .. } = cast_with_save20()
+    expect report(ann, 30) == 1001 and report(bo, 45) == 1002
+    revise_advert(lee, :correction_of(none), save20(), save20(percent: 10, minimum: 48))
+    desk = gus.open_tab("/complaints/1002")
+    expect desk.has_text(css(".case .alert"), "The advert has been revised since")
+    expect desk.texts(css(".decision button")) == ["Grant $9.00"]
+
+    desk.visit("/complaints/1001")
+    desk.click("Grant $3.00")
+    expect desk.screen().contains("so this is goodwill")
+    desk.click("Yes, grant")
+    anns = ann.open_tab("/reports/1001")
+    for text in ["Your basket missed 1 condition", "We granted you $3.00", "Payment is to come."] {
+      expect anns.is_visible(text)
+    }
   })
 }
 

@@ -202,3 +202,10 @@ pub fn table_rows(tab: BrowserTab, within: Str = "main") -> List<Text> {
   width = tab.count(css("{within} thead th"))
   tab.texts(css("{within} tbody :is(td, th)")).chunks(width).map(cells => cells.join(" | "))
 }
+
+// What "Try a basket" says of that total, on a promotion's screen where some goods are ticked.
+pub fn try_basket(tab: BrowserTab, total: Str) -> Text {
+  tab.type("Basket total ($)", total)
+  tab.click("Try it")
+  tab.texts(css(".trial .alert")).join("")
+}

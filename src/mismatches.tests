@@ -2,9 +2,11 @@ import test_tabs { css }
 import server/scenarios { TestClient, wait }
 import ../share/basket { Total }
 import ./account { joined, signed_in }
+import ./cases
 import ./complaint { Status }
 import ./fixtures {
-  add_promotion, day, decide, lead_with_save20, report, revise_settings, save20, set_up, table_rows,
+  add_promotion, answer, day, decide, lead_with_save20, report, revise_settings, save20, set_up,
+  table_rows, try_basket,
 }
 import ./main { play }
 import ./reports
@@ -120,6 +122,43 @@ test "many small complaints outrank a large one, and a part fix shows today's se
     ranked = lee.send(Server.mismatches.ranking()).ranked
     expect ranked.map(it => it.condition.id()) == ["minimum", "shoes"]
     expect ranked[0].settings.minimum == 45 and ranked[0].effect is :too_strict
+  })
+}
+
+test "a setting that's lowered too far is too generous, and is still blamed for that day"
+    with scenarios, test_tabs {
+  play(() => {
+    lee = lead_with_save20()
+    revise_settings(lee, :change_from(day("2027-03-01")), set_up(), set_up(minimum: 30))
+    tab = lee.open_tab("/promotions/SAVE20")
+    tab.click("Toys")
+    expect try_basket(tab, "35")
+      == "The checkout gives the discount, though the advert doesn't offer it."
+    expect try_basket(tab, "45") == "The advert and the checkout both accept it."
+
+    ann = joined("ann")
+    expect answer(ann, report(ann, 45)) == "owed 9.00, minimum 40.00"
+    expect lee.send(Server.cases.one(1001)).finding.causes == [:minimum]
+    tab.click("Mismatches")
+    expect table_rows(tab, within: ".ranked")
+      == ["SAVE20 Minimum spend | $40.00 | $30.00 | 1 | 1 | $9.00 | Too generous | Grant all"]
+  })
+}
+
+test "a mismatch expires with its promotion, and its complaints can still be granted"
+    with scenarios, test_tabs {
+  (days, effect, phase) = each((31, "Too strict", "Running"), (32, "Expired", "Ended"))
+  play(() => {
+    _ = lead_with_save20()
+    _ = report(joined("ann"), 45)
+    wait(days * 24h)
+    tab = signed_in("lee").open_tab("/promotions")
+    expect tab.has_text(css("tbody"), phase)
+    tab.click("Mismatches")
+    expect table_rows(tab, within: ".ranked")
+      == ["SAVE20 Minimum spend | $40.00 | $50.00 | 1 | 0 | $9.00 | {effect} | Grant all"]
+    tab.click("Grant all for SAVE20 Minimum spend")
+    expect tab.is_visible("This grants 1 complaint, for $9.00 in all.")
   })
 }
 

@@ -1,6 +1,6 @@
 import test_tabs
 import server/scenarios { TestClient, anonymous, checkpoint }
-import ./account { mailed_code, signed_in }
+import ./account { joined, mailed_code, signed_in }
 import ./fixtures { table_rows }
 import ./main { play }
 import ./people
@@ -76,6 +76,27 @@ test "an agent invites a shopper twice, and an admin then invites them as a lead
     expect admin.send(Server.people.list()).map(it => it.role) == [Role.admin, :agent, :shopper]
     admin.send(Server.people.invite("ann", "ann@example.com", :lead))
     expect admin.send(Server.people.list()).map(it => it.role) == [Role.admin, :agent, :lead]
+  })
+}
+
+test "a withdrawn invitation's link is refused, and its address is free to join"
+    with scenarios, test_tabs {
+  play(() => {
+    (tab, since) = (invited("gus", :agent).0.open_tab("/people"), checkpoint())
+    tab.click("Invite someone")
+    tab.type("Their name", "Di")
+    tab.type("Their email", "di@example.com")
+    tab.click("Invite")
+    code = mailed_code("di", since)
+    expect table_rows(tab).last() == "Di Invited | di@example.com | Shopper | "
+
+    tab.click("Change di@example.com")
+    tab.click("Withdraw invitation")
+    expect table_rows(tab)
+      == ["Admin | admin@example.com | Admin | ", "gus | gus@example.com | Agent | "]
+    expect anonymous().send(Server.reset.set_password(code, "a-password")) fails e
+      and e.kind is :invalid
+    expect joined("di").send(Server.account.me()).role is :shopper
   })
 }
 

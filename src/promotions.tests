@@ -3,7 +3,7 @@ import server/scenarios { anonymous, wait }
 import ./account { joined }
 import ./fixtures {
   add_promotion, day, lead_with_save20, new_promotion, report, revise_advert, revise_settings,
-  save20, set_up, table_rows,
+  save20, set_up, table_rows, try_basket,
 }
 import ./main { play }
 import ./people { invited }
@@ -153,13 +153,7 @@ test "an agent tries a basket without making a complaint" with scenarios, test_t
     _ = lead_with_save20()
     tab = invited("gus", :agent).0.open_tab("/promotions/SAVE20")
     tab.click("Books")
-    outcomes = ["39.99", "49.99", "50"].map(total => {
-      tab.type("Basket total ($)", total)
-      tab.click("Try it")
-      tab.texts(css(".trial .alert")).join("")
-    })
-
-    expect outcomes == [
+    expect ["39.99", "49.99", "50"].map(total => try_basket(tab, total)) == [
       "The advert and the checkout both refuse it.",
       "The advert promises the discount, but the checkout refuses it.",
       "The advert and the checkout both accept it.",

@@ -3,7 +3,8 @@ import server/scenarios { TestClient, becomes_true }
 import ../share/basket { Total }
 import ./account { joined }
 import ./fixtures {
-  add_promotion, day, decide, lead_with_save20, report, revise_advert, save20, set_up, table_rows,
+  Cast, add_promotion, cast_with_save20, day, decide, lead_with_save20, report, revise_advert,
+  save20, set_up, table_rows,
 }
 import ./main { play }
 import ./people { invited }
@@ -96,6 +97,25 @@ test "the desk marks the waiting complaints that only a lead can grant, and list
     expect listed(tab) == ["#1005", "#1004", "#1002"]
     tab.click("Needs a lead")
     expect listed(tab).size == 5
+  })
+}
+
+test "the desk's page lasts through a reload, and another tab begins at its first"
+    with scenarios, test_tabs {
+  play(() => {
+    Cast { gus, ann, bo, .. } = cast_with_save20()
+    for shopper in [ann, bo] {
+      for date in 1..=15 { _ = report(shopper, 45, on: "2027-02-{date.zero_pad(2)}") }
+    }
+
+    tab = gus.open_tab("/complaints")
+    expect listed(tab) == List.filled_by(25, i => "#{1001 + i}")
+    tab.click("Next page")
+    expect listed(tab) == ["#1026", "#1027", "#1028", "#1029", "#1030"]
+    tab.reload()
+    expect listed(tab) == ["#1026", "#1027", "#1028", "#1029", "#1030"]
+    tab.click(css("[role=tab]", text: "All"))
+    expect listed(tab) == List.filled_by(25, i => "#{1030 - i}")
   })
 }
 

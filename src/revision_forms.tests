@@ -92,6 +92,31 @@ test "a change to today's advert doesn't bring a scheduled one forward" with sce
   })
 }
 
+test "each form begins from its own record, whatever was typed in one that was cancelled"
+    with scenarios, test_tabs {
+  play(() => {
+    lee = lead_with_save20()
+    revise_advert(lee, :change_from(day("2027-02-20")), save20(), save20(minimum: 45))
+    tab = lee.open_tab("/promotions/SAVE20")
+    tab.click("Record a new advert")
+    tab.type("Advertised minimum spend", "30")
+    tab.click("Cancel")
+    tab.click("Record new settings")
+    expect tab.value("Set up minimum spend") == "50.00"
+    tab.click("Cancel")
+
+    tab.click("Record a new advert")
+    expect tab.value("Advertised minimum spend") == "45.00"
+    tab.type("In force from", "2027-02-10")
+    expect tab.value("Advertised minimum spend") == "40.00"
+    tab.click("Cancel")
+
+    tab.click("Correct advert: From the beginning")
+    expect tab.value("Advertised minimum spend") == "40.00"
+    expect not tab.is_visible("In force from") and not tab.is_visible("Copy from the advert")
+  })
+}
+
 test "an agent sees both records, and no way to revise them" with scenarios, test_tabs {
   play(() => {
     _ = lead_with_save20()
