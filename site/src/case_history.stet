@@ -5,19 +5,19 @@ import ../../src/notes
 import ./timeline { TimelineEntry }
 import ./wording
 
-data Entry { author: Text, heading: Text, message: Text, at: Moment, is_note: Bool }
+data HistoryItem { author: Text, heading: Text, message: Text, at: Moment, is_note: Bool }
 
 pub view CaseHistory(case: Case) {
   <h2>"History"</h2>
   <ol class="timeline">
     <TimelineEntry by={case.shopper} heading="reported it" at={case.report.at}/>
-    for i, entry in entries(case) key i {
+    for i, item in items_of(case) key i {
       <TimelineEntry
-        by={entry.author}
-        heading={entry.heading}
-        at={entry.at}
-        message={entry.message}
-        class.note={entry.is_note}
+        by={item.author}
+        heading={item.heading}
+        at={item.at}
+        message={item.message}
+        class.note={item.is_note}
       />
     }
   </ol>
@@ -40,8 +40,8 @@ pub view CaseHistory(case: Case) {
   </form>
 }
 
-fn entries(case: Case) -> List<Entry> {
-  events = case.events.map(event => Entry {
+fn items_of(case: Case) -> List<HistoryItem> {
+  events = case.events.map(event => HistoryItem {
     author: event.author,
     heading: heading_for(event.step),
     message: event.owed.map(wording.owed_change) else event.message,
@@ -49,7 +49,7 @@ fn entries(case: Case) -> List<Entry> {
     is_note: false,
   })
 
-  noted = case.notes.map(note => Entry {
+  noted = case.notes.map(note => HistoryItem {
     author: note.author,
     heading: "left a team note",
     message: note.text,
@@ -57,10 +57,10 @@ fn entries(case: Case) -> List<Entry> {
     is_note: true,
   })
 
-  (events + case.payouts.map(payout_entry) + noted).sorted_by(entry => entry.at)
+  (events + case.payouts.map(payout_item) + noted).sorted_by(item => item.at)
 }
 
-fn payout_entry(event: PayoutEvent) -> Entry {
+fn payout_item(event: PayoutEvent) -> HistoryItem {
   (done, message) = match event.result {
     :open => ("put it in", "")
     :paid => ("settled", "It was paid.")
@@ -68,7 +68,7 @@ fn payout_entry(event: PayoutEvent) -> Entry {
     :cancelled => ("cancelled", "It was due again.")
   }
 
-  Entry {
+  HistoryItem {
     author: event.author,
     heading: "{done} payout {event.payout}",
     message,

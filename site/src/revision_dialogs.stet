@@ -4,12 +4,12 @@ import time { Date }
 import widgets/dialog
 import widgets/toasts
 import ../../share/advert { Advert }
+import ../../share/checking
 import ../../share/terms { Terms }
 import ../../src/revisions { Revision }
 import ../../src/versions { ListedVersion }
 import ./entries
-import ./entries { Entry }
-import ./layout { Field }
+import ./entries { Entries }
 import ./terms_fields { OfferFields, TermsFields }
 import ./version_list { since_text }
 
@@ -32,7 +32,7 @@ pub view AdvertDialog(
 ) {
   var revision = opened_as
   var draft = Draft.of(replaced(versions, @revision))
-  var entered = Set<Entry>()
+  var entered = Entries {}
 
   action set_date(day: Date) {
     queue if running
@@ -60,8 +60,8 @@ pub view AdvertDialog(
           " Unless this is recorded ahead, the advert that it replaces counts on that day too. To mend a mistake, use Correct."
         }
       </Heading>
-      <OfferFields offer={edit @draft.offer} on.enter={@entered.add(value)}/>
-      <TermsFields side="Advertised" terms={edit @draft.terms} on.enter={@entered.add(value)}/>
+      <OfferFields offer={edit @draft.offer} on.enter={@entered.offer.add(value)}/>
+      <TermsFields side="Advertised" terms={edit @draft.terms} on.enter={@entered.terms.add(value)}/>
       <footer>
         <button type="button" on.click={on.close()}>"Cancel"</button>
         <button class="primary">"Save advert"</button>
@@ -79,7 +79,7 @@ pub view SettingsDialog(
 ) {
   var revision = opened_as
   var draft = Draft.of(replaced(versions, @revision))
-  var entered = Set<Entry>()
+  var entered = Entries {}
 
   action set_date(day: Date) {
     queue if running
@@ -104,13 +104,13 @@ pub view SettingsDialog(
       <Heading what="settings" revision={@revision} on.date={set_date(value)}>
         "This doesn't change the checkout itself. Earlier complaints keep their findings."
       </Heading>
-      <TermsFields side="Set up" terms={edit @draft} on.enter={@entered.add(value)}/>
+      <TermsFields side="Set up" terms={edit @draft} on.enter={@entered.terms.add(value)}/>
       <footer>
         <button
           type="button"
           on.click={
             @draft.set(advertised)
-            @entered = Set.of(entries.all_terms())
+            @entered.terms = Set.of(checking.all_conditions())
           }
         >
           "Copy from the advert"

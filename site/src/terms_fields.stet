@@ -1,12 +1,13 @@
 // The fields of an advert and of the settings, which several forms share.
 import editing { Draft }
 import ../../share/advert { Offer }
+import ../../share/checking { Condition }
 import ../../share/terms { Goods, Terms }
-import ./entries { Entry }
+import ./entries { OfferField }
 import ./layout { Field }
 
 // `side` begins each field's name for a screen reader, since a form may have two sets of these.
-pub view TermsFields(side: Str, edit terms: Draft<Terms>, on.enter: Entry) {
+pub view TermsFields(side: Str, edit terms: Draft<Terms>, on.enter: Condition) {
   <div class="field-row">
     <Field
       label="First day"
@@ -47,7 +48,7 @@ pub view TermsFields(side: Str, edit terms: Draft<Terms>, on.enter: Entry) {
   </fieldset>
 }
 
-pub view OfferFields(edit offer: Draft<Offer>, on.enter: Entry) {
+pub view OfferFields(edit offer: Draft<Offer>, on.enter: OfferField) {
   <div class="field-row">
     <label>
       "Kind of discount"
