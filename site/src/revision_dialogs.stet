@@ -1,6 +1,6 @@
-// The dialogs in which a lead changes or corrects an advert or the settings.
+// The dialogs in which a lead changes or corrects an advert or the settings. Stet needs each form
+// to declare its own draft, of a known type, so what they do with a date is in RevisionHeading.
 import editing { Draft }
-import time { Date }
 import widgets/dialog
 import widgets/toasts
 import ../../share/advert { Advert }
@@ -10,19 +10,8 @@ import ../../src/revisions { Revision }
 import ../../src/versions { ListedVersion }
 import ./entries
 import ./entries { Entries }
+import ./revision_heading { replaced, RevisionHeading }
 import ./terms_fields { OfferFields, TermsFields }
-import ./version_list { since_text }
-
-// What a revision replaces, and so what its form begins from. In `versions` the one that begins
-// last comes first, and one that takes another's place comes before it.
-fn replaced<T: Owned + Copy>(versions: [ListedVersion<T>], revision: Revision) -> T {
-  found = match revision {
-    :change_from(day) => versions.first_where(version => (version.since else day) <= day)
-    :correction_of(since) => versions.first_where(version => version.since == since)
-  }
-
-  found?.value else panic("the first version covers all earlier dates, and none is ever removed")
-}
 
 pub view AdvertDialog(
   code: Text,
@@ -34,16 +23,6 @@ pub view AdvertDialog(
   var draft = Draft.of(replaced(versions, @revision))
   var entered = Entries {}
 
-  action set_date(day: Date) {
-    queue if running
-
-    var kept = @draft
-    @revision = :change_from(day)
-    await next_draw()  // The form now merges in that date's version, which may undo an entry.
-    entries.fill_advert(edit kept, replaced(versions, @revision), @entered)
-    @draft = kept
-  }
-
   <dialog.AlertDialog class="revision" aria-label="Revise the advert" on.close={on.close()}>
     <form
       edits={edit @draft}
@@ -54,12 +33,19 @@ pub view AdvertDialog(
         await on.close()
       }
     >
-      <Heading what="advert" revision={@revision} on.date={set_date(value)}>
+      <RevisionHeading
+        what="advert"
+        versions={versions}
+        revision={edit @revision}
+        draft={edit @draft}
+        entered={@entered}
+        fill={entries.fill_advert}
+      >
         "Complaints about these dates are checked again. One that becomes owed stays owed, and a waiting shopper is mailed if their amount changes."
         if @revision is :change_from(_) {
           " Unless this is recorded ahead, the advert that it replaces counts on that day too. To mend a mistake, use Correct."
         }
-      </Heading>
+      </RevisionHeading>
       <OfferFields offer={edit @draft.offer} on.enter={@entered.offer.add(value)}/>
       <TermsFields side="Advertised" terms={edit @draft.terms} on.enter={@entered.terms.add(value)}/>
       <footer>
@@ -81,16 +67,6 @@ pub view SettingsDialog(
   var draft = Draft.of(replaced(versions, @revision))
   var entered = Entries {}
 
-  action set_date(day: Date) {
-    queue if running
-
-    var kept = @draft
-    @revision = :change_from(day)
-    await next_draw()  // The form now merges in that date's version, which may undo an entry.
-    entries.fill_terms(edit kept, replaced(versions, @revision), @entered)
-    @draft = kept
-  }
-
   <dialog.AlertDialog class="revision" aria-label="Revise the settings" on.close={on.close()}>
     <form
       edits={edit @draft}
@@ -101,9 +77,16 @@ pub view SettingsDialog(
         await on.close()
       }
     >
-      <Heading what="settings" revision={@revision} on.date={set_date(value)}>
+      <RevisionHeading
+        what="settings"
+        versions={versions}
+        revision={edit @revision}
+        draft={edit @draft}
+        entered={@entered}
+        fill={entries.fill_terms}
+      >
         "This doesn't change the checkout itself. Earlier complaints keep their findings."
-      </Heading>
+      </RevisionHeading>
       <TermsFields side="Set up" terms={edit @draft} on.enter={@entered.terms.add(value)}/>
       <footer>
         <button
@@ -120,25 +103,4 @@ pub view SettingsDialog(
       </footer>
     </form>
   </dialog.AlertDialog>
-}
-
-// A change also asks for its date.
-view Heading(what: Str, revision: Revision, children: view(), on.date: Date) {
-  match revision {
-    :change_from(day) => {
-      <hgroup><h2>"Record a change to the {what}"</h2><p>children()</p></hgroup>
-      <div class="field-row">
-        <label>
-          "In force from"
-          <input type="date" required value={day} on.change={on.date(value)}/>
-        </label>
-      </div>
-    }
-    :correction_of(since) => {
-      <hgroup>
-        <h2>"Correct our record of the {what}"</h2>
-        <p>"{since_text(since)}. " children()</p>
-      </hgroup>
-    }
-  }
 }
