@@ -5,7 +5,7 @@ import ../../src/versions
 import ./basket_trial { BasketTrial }
 import ./comparison { Comparison }
 import ./promotion_menu { PromotionMenu }
-import ./promotion_records { AdvertRecord, SettingsRecord }
+import ./promotion_records { PromotionRecords }
 import ./promotions_screen { PhaseBadge }
 import ./shell { Shell }
 import ./wording
@@ -27,14 +27,11 @@ view PromotionScreen(code: Text) at "/promotions/{code}" in Shell {
     if @me.is_lead { <PromotionMenu promotion={@promotion}/> }
   </header>
   <Comparison advertised={@promotion.advert.terms} settings={@promotion.settings}/>
-  <div class="columns">
-    <AdvertRecord code={@promotion.code} versions={@history} is_lead={@me.is_lead}/>
-    <SettingsRecord
-      code={@promotion.code}
-      versions={@history}
-      advertised={@promotion.advert.terms}
-      is_lead={@me.is_lead}
-    />
-  </div>
+  <PromotionRecords
+    code={@promotion.code}
+    versions={@history}
+    advertised={@promotion.advert.terms}
+    is_lead={@me.is_lead}
+  />
   <BasketTrial code={@promotion.code} today={@history.today}/>
 }
