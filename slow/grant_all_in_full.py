@@ -9,4 +9,4 @@ from grant_all import check_grant_all
 
 with running() as admin:
     check_grant_all(admin, shoppers=1_600, count=30_399, total=273_591)
-print("30,399 complaints are granted in one go, and the two that share a day are left.")
+print("30,399 complaints are granted in one go, and the two same-day reports are left.")

@@ -15,23 +15,25 @@ spec fn amount_for(
   promotion = try db.promotions.row(code)
   wrote_advert = any version in promotion.adverts.versions { version.author_id == row.owner }
   qualifies = mismatches.waits_on(db, code, condition, number)
-    and not is_possible_repeat(db, number)
+    and not is_same_day_report(db, number)
     and accounts.get(row.owner)?.disabled != true
     and row.owner != user_id
     and (is_lead or (saved.discount() <= 100 and not wrote_advert))
   if qualifies { saved.discount() } else { none }
 }
 
-spec fn is_possible_repeat(db: State, number: Int) -> Bool {
-  any other: Int { are_twins(db, number, other) }
+spec fn is_same_day_report(db: State, number: Int) -> Bool {
+  any other: Int { share_shopper_and_date(db, number, other) }
 }
 
-spec fn are_twins(db: State, number: Int, other: Int) -> Bool {
-  other != number and visit_of(db, number) is some(visit) and visit_of(db, other) == visit
+spec fn share_shopper_and_date(db: State, number: Int, other: Int) -> Bool {
+  other != number
+    and shopper_and_date(db, number) is some(pair)
+    and shopper_and_date(db, other) == pair
 }
 
-// The shopper and the date of a complaint that hasn't been withdrawn.
-spec fn visit_of(db: State, number: Int) -> (Text, Date)? {
+// This is none for a complaint that has been withdrawn.
+spec fn shopper_and_date(db: State, number: Int) -> (Text, Date)? {
   (row, saved) = (try db.complaints.row(number), try contents(db.complaints.row(number)))
   if saved.status is :withdrawn { return none }
   (row.owner, saved.report.basket.date)

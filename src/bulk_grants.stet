@@ -93,7 +93,7 @@ export mutation grant(
         and not checking.passes(was.report.basket, settings.terms, shown.condition))
   }
 
-  // Nor does it touch a disabled account's, or one that could be a second try with the same basket.
+  // Nor does it touch a disabled account's, or a same-day report.
   claim every number: Int {
     is_untouched(old db, db, number)
       or ((old db).complaints.row(number) is some(row)
@@ -169,7 +169,8 @@ fn grant_each(edit db: State, team: Team, numbers: [Int], event: Event) -> List<
   notices
 }
 
-// This leaves out the doubtful complaints, and any that they couldn't grant by itself.
+// This leaves out same-day reports, disabled accounts' complaints, and any that this person
+// couldn't grant alone.
 fn grantable(
   db: State,
   accounts: Members,
@@ -184,7 +185,7 @@ fn grantable(
     }
   }
 
-  (promotion, repeats) = (access.promotion(db, team, code), possible_repeats(db, team))
+  (promotion, same_day) = (access.promotion(db, team, code), same_day_reports(db, team))
   waiting = mismatches.waiting_on(db, team, code, condition)
   var amounts = Map<Int, Amount>()
   for done, number in waiting {
@@ -198,7 +199,7 @@ fn grantable(
     }
 
     file = access.case_file(db, team, number)
-    if repeats.has(number) or access.is_disabled(accounts, file.shopper_id) { continue }
+    if same_day.has(number) or access.is_disabled(accounts, file.shopper_id) { continue }
     if access.obstacle(team, file, promotion, :grant) is not none { continue }
     amounts[number] = file.complaint.discount()
   }
@@ -207,42 +208,43 @@ fn grantable(
 }
 
 // The complaints that share a shopper and a date with another, leaving aside any that's withdrawn.
-// They may be one basket reported twice, even under two codes, so a person should look.
-fn possible_repeats(db: State, team: Team) -> Set<Int> {
+// They may be one basket reported twice, even under two codes, so a person should look. This is
+// wider than a repeat, which has the same code and total too, and which reports.add turns away.
+fn same_day_reports(db: State, team: Team) -> Set<Int> {
   claim succeeds
   claim if succeeds {
-    every number: Int { result.has(number) == is_possible_repeat(db, number) }
+    every number: Int { result.has(number) == is_same_day_report(db, number) }
   }
 
   numbers = access.all_numbers(db, team)
-  var firsts = Map<(Text, Date), Int>(), repeats = Set<Int>()
+  var firsts = Map<(Text, Date), Int>(), same_day = Set<Int>()
   for done, number in numbers {
-    invariant every visit, first in firsts {
-      numbers[..done].has(first) and visit_of(db, first) == visit
+    invariant every pair, first in firsts {
+      numbers[..done].has(first) and shopper_and_date(db, first) == pair
     }
 
-    invariant every other in repeats { is_possible_repeat(db, other) }
+    invariant every other in same_day { is_same_day_report(db, other) }
     invariant every other in numbers[..done] {
-      if visit_of(db, other) is some(visit) {
-        firsts.get(visit) is some(first)
-          and (first == other or (repeats.has(first) and repeats.has(other)))
+      if shopper_and_date(db, other) is some(pair) {
+        firsts.get(pair) is some(first)
+          and (first == other or (same_day.has(first) and same_day.has(other)))
       }
     }
 
     prove not numbers[..done].has(number)
     file = access.case_file(db, team, number)
     if file.complaint.status is :withdrawn { continue }
-    visit = (copy file.shopper_id, file.complaint.report.basket.date)
-    prove visit_of(db, number) == visit
-    if firsts.get(visit) is some(first) {
-      prove first != number and visit_of(db, first) == visit
-      prove are_twins(db, number, first) and are_twins(db, first, number)
-      repeats.add(first)
-      repeats.add(number)
+    pair = (copy file.shopper_id, file.complaint.report.basket.date)
+    prove shopper_and_date(db, number) == pair
+    if firsts.get(pair) is some(first) {
+      prove first != number and shopper_and_date(db, first) == pair
+      prove share_shopper_and_date(db, number, first) and share_shopper_and_date(db, first, number)
+      same_day.add(first)
+      same_day.add(number)
     } else {
-      firsts[visit] = number
+      firsts[pair] = number
     }
   }
 
-  repeats
+  same_day
 }

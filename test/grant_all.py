@@ -1,6 +1,6 @@
 #!/usr/bin/env python3
 # Shoppers each report $45 of books on 19 days, and one reports a day again under another code.
-# A lead grants all but that pair in good time. slow/grant_all_in_full.py does this with more.
+# A lead grants all but those same-day reports in good time. slow/grant_all_in_full.py has more.
 from built_server import logged, running, signed_in
 from fixtures import add_promotion, as_new_shoppers, invited, report
 
