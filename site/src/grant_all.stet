@@ -1,11 +1,56 @@
-// The confirmation for "Grant all" on a mismatch.
+// "Grant all" on a mismatch: its button, its confirmation and its outcome.
 import widgets/dialog
+import ../../share/checking { Condition }
 import ../../share/terms { Money }
 import ../../src/bulk_grants { Batch, Granted }
 import ../../src/complaint { Comment }
+import ./desk_filters
 import ./wording
 
-pub view GrantAllDialog(first: Batch, on.granted: Granted, on.close) {
+pub data Outcome { code: Text, condition: Condition, granted: Granted }
+
+// The screen has one of these, since it has to outlast a row's button, which goes once nothing is
+// waiting.
+pub helper grant_all() {
+  pub var confirming: Batch? = none
+  pub var outcome: Outcome? = none
+
+  pub action ask_about(code: Text, condition: Condition) {
+    restart if running
+
+    @confirming = await Server.bulk_grants.batch(code, condition)
+    @outcome = none
+  }
+
+  pub fn finish(done: Outcome) {
+    @outcome = done
+    @confirming = none
+  }
+
+  pub fn go_back() { @confirming = none }
+}
+
+pub view GrantAllButton(granting: grant_all, code: Text, condition: Condition) {
+  <button
+    class="small"
+    aria-label="Grant all for {wording.setting(code, condition)}"
+    on.click={granting.ask_about(code, condition)}
+  >
+    "Grant all"
+  </button>
+}
+
+pub view GrantAllConfirmation(granting: grant_all) {
+  if granting.confirming is some(batch) {
+    <BatchDialog
+      first={batch}
+      on.granted={granting.finish(Outcome { code: batch.code, condition: batch.condition, granted: value })}
+      on.close={granting.go_back()}
+    />
+  }
+}
+
+view BatchDialog(first: Batch, on.granted: Granted, on.close) {
   // This isn't a live query, so that a complaint which arrives meanwhile doesn't join it.
   var batch = first
   var has_changed = false
@@ -58,4 +103,24 @@ pub view GrantAllDialog(first: Batch, on.granted: Granted, on.close) {
       }
     </form>
   </dialog.Dialog>
+}
+
+pub view GrantAllOutcome(granting: grant_all) {
+  Outcome { code, condition, granted } = granting.outcome else return
+  count = granted.complaints.with_noun("complaint", "complaints")
+
+  // The focus brings this into view, since its row may be far down the screen.
+  <p class="alert success outcome" role="status" tabindex="-1" autofocus>
+    <span>
+      "Granted {count} about {wording.setting(code, condition)}, for {wording.money(granted.total)} in all. "
+      if granted.waiting == 0 {
+        "None still wait."
+      } else {
+        <a href="/complaints?tab=waiting&filter={desk_filters.refused_by(code, condition)}">
+          {granted.waiting.with_noun("still waits", "still wait")}
+        </a>
+        "."
+      }
+    </span>
+  </p>
 }
