@@ -64,11 +64,23 @@ pub fn add_promotion(
 }
 
 // `was` is what the lead's form began from.
-pub fn revise_advert(lead: TestClient, revision: Revision, was: Advert, now: Advert, code: Str = "SAVE20") {
+pub fn revise_advert(
+  lead: TestClient,
+  revision: Revision,
+  was: Advert,
+  now: Advert,
+  code: Str = "SAVE20",
+) {
   _ = lead.send(Server.revisions.revise_advert(code, revision, Edit.of(was, now)))
 }
 
-pub fn revise_settings(lead: TestClient, revision: Revision, was: Terms, now: Terms, code: Str = "SAVE20") {
+pub fn revise_settings(
+  lead: TestClient,
+  revision: Revision,
+  was: Terms,
+  now: Terms,
+  code: Str = "SAVE20",
+) {
   _ = lead.send(Server.revisions.revise_settings(code, revision, Edit.of(was, now)))
 }
 

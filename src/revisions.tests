@@ -1,6 +1,5 @@
 import tasks
 import server/scenarios { kill, start }
-import ../share/terms
 import ./account { joined }
 import ./cases
 import ./fixtures {
@@ -11,7 +10,6 @@ import ./mismatches
 import ./people { invited }
 import ./promotions
 import ./reports
-import ./versions
 
 test "fixing the settings leaves an earlier finding alone, even if it's backdated" with scenarios {
   revision = each(Revision.change_from(day("2027-02-11")), Revision.correction_of(none))

@@ -44,7 +44,11 @@ pub view GrantAllConfirmation(granting: grant_all) {
   if granting.confirming is some(batch) {
     <BatchDialog
       first={batch}
-      on.granted={granting.finish(Outcome { code: batch.code, condition: batch.condition, granted: value })}
+      on.granted={granting.finish(Outcome {
+        code: batch.code,
+        condition: batch.condition,
+        granted: value,
+      })}
       on.close={granting.go_back()}
     />
   }

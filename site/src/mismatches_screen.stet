@@ -91,7 +91,11 @@ view RankedTable(mismatches: [Mismatch], granting: grant_all) {
   ]
   live table = data_table.table(mismatches.map(row_for), row => row.id(), @columns)
 
-  <data_table.Table table={@table} label="Ranked mismatches" empty="No setting has caused a complaint.">
+  <data_table.Table
+    table={@table}
+    label="Ranked mismatches"
+    empty="No setting has caused a complaint."
+  >
     view cell(row, field) {
       match field {
         "setting" => <SettingLink row={row}/>
@@ -105,7 +109,9 @@ view RankedTable(mismatches: [Mismatch], granting: grant_all) {
       }
     }
   </data_table.Table>
-  if @table.page_count > 1 { <data_table.Footer table={@table} label="Ranked mismatches"/> }
+  if @table.page_count > 1 {
+    <data_table.Footer table={@table} label="Ranked mismatches"/>
+  }
 }
 
 view UnreportedTable(mismatches: [Mismatch]) {
@@ -121,7 +127,9 @@ view UnreportedTable(mismatches: [Mismatch]) {
       }
     }
   </data_table.Table>
-  if @table.page_count > 1 { <data_table.Footer table={@table} label="Unreported mismatches"/> }
+  if @table.page_count > 1 {
+    <data_table.Footer table={@table} label="Unreported mismatches"/>
+  }
 }
 
 view SettingLink(row: MismatchRow) {

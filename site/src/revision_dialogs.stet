@@ -47,7 +47,11 @@ pub view AdvertDialog(
         }
       </RevisionHeading>
       <OfferFields offer={edit @draft.offer} on.enter={@entered.offer.add(value)}/>
-      <TermsFields side="Advertised" terms={edit @draft.terms} on.enter={@entered.terms.add(value)}/>
+      <TermsFields
+        side="Advertised"
+        terms={edit @draft.terms}
+        on.enter={@entered.terms.add(value)}
+      />
       <footer>
         <button type="button" on.click={on.close()}>"Cancel"</button>
         <button class="primary">"Save advert"</button>

@@ -1,4 +1,5 @@
-// The top of a revision's form. A change also asks for its date, which the rest of the form follows.
+// The top of a revision's form. A change also asks for its date, which the rest of the form
+// follows.
 import time { Date }
 import ../../src/revisions { Revision }
 import ../../src/versions { ListedVersion }
