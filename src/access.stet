@@ -7,7 +7,7 @@ import server/private_rows
 import server/private_rows { Private }
 import ../share/basket { Basket }
 import ../share/history { History }
-import ../share/terms { Terms }
+import ../share/terms { Amount, Terms }
 import ./complaint { Complaint, Status }
 import ./finding
 import ./finding { Finding }
@@ -180,16 +180,18 @@ pub fn payment_status(db: State, team: Team, file: CaseFile) -> PaymentStatus? {
 
 pub type Decision = grant | refuse | reopen
 
+// The most that an agent may grant on one complaint. The claims and the rules state it themselves,
+// so that they'd notice a mistake here.
+const agent_limit: Amount = 100
+const over_the_limit = "Only a lead can grant more than ${agent_limit}."
+
 // Why an agent may not grant a complaint. With `wrote_advert`, they may not refuse it either.
-pub table LeadReason | text: Str {
-  wrote_advert       | "This shopper has written the promotion's advert, so only another lead can grant or refuse this."
-  large_grant        | "Only a lead can grant more than $100.00."
-}
+pub type LeadReason = wrote_advert | large_grant
 
 // `promotion` is the one that the complaint is about.
 pub fn lead_reason(file: CaseFile, promotion: Promotion) -> LeadReason? {
   if promotion.adverts.has_author(file.shopper_id) { return :wrote_advert }
-  if file.complaint.discount() > 100 { :large_grant } else { none }
+  if file.complaint.discount() > agent_limit { :large_grant } else { none }
 }
 
 // Returns why they may not make this decision, or none if they may. The page is told this too, so
@@ -210,36 +212,31 @@ pub fn obstacle(team: Team, file: CaseFile, promotion: Promotion, decision: Deci
       :reopen => status is :refused and team.is_lead
     })
 
-  if file.shopper_id == team.id {
-    return "This is your own complaint, so someone else has to decide it."
-  }
-
-  if file.complaint.status is :waiting
-      and not team.is_lead
-      and lead_reason(file, promotion) is some(reason) {
-    if decision is :grant or (decision is :refuse and reason is :wrote_advert) {
-      return reason.text
-    }
-  }
-
-  obstacles(
-    decision,
-    file.complaint.status,
-    is_owed: file.complaint.is_owed(),
-    is_lead: team.is_lead,
-  )
+  by = decider(team, file, promotion)
+  obstacles(by, decision, file.complaint.status, is_owed: file.complaint.is_owed())
 }
 
-// The first row that matches wins.
-table obstacles(decision: Decision, status: Status, is_owed: Bool, is_lead: Bool) -> Str? {
-  _       | :granted   | _    | _     => "This has been granted, which is final."
-  _       | :withdrawn | _    | _     => "The shopper has withdrawn this."
-  :reopen | :refused   | _    | true  => none
-  :reopen | :refused   | _    | false => "Only a lead can reopen a refusal."
-  :reopen | :waiting   | _    | _     => "This is already waiting for a decision."
-  _       | :refused   | _    | _     => "This has been refused. A lead can reopen it."
-  :refuse | :waiting   | true | false => "Only a lead can refuse a discount that's owed."
-  _       | :waiting   | _    | _     => none
+// Who would be deciding a complaint. Someone on the team may be its shopper too.
+type Decider = its_shopper | agent(LeadReason?) | lead
+
+fn decider(team: Team, file: CaseFile, promotion: Promotion) -> Decider {
+  if file.shopper_id == team.id { return :its_shopper }
+  if team.is_lead { :lead } else { :agent(lead_reason(file, promotion)) }
+}
+
+// Every reason that a decision can't be made. The first row that matches wins.
+table obstacles(by: Decider, decision: Decision, status: Status, is_owed: Bool) -> Str? {
+  :its_shopper                | _       | _          | _    => "This is your own complaint, so someone else has to decide it."
+  _                           | _       | :granted   | _    => "This has been granted, which is final."
+  _                           | _       | :withdrawn | _    => "The shopper has withdrawn this."
+  :lead                       | :reopen | :refused   | _    => none
+  :agent(_)                   | :reopen | :refused   | _    => "Only a lead can reopen a refusal."
+  _                           | :reopen | :waiting   | _    => "This is already waiting for a decision."
+  _                           | _       | :refused   | _    => "This has been refused. A lead can reopen it."
+  :agent(some(:wrote_advert)) | _       | :waiting   | _    => "This shopper has written the promotion's advert, so only another lead can grant or refuse this."
+  :agent(some(:large_grant))  | :grant  | :waiting   | _    => over_the_limit
+  :agent(_)                   | :refuse | :waiting   | true => "Only a lead can refuse a discount that's owed."
+  _                           | _       | :waiting   | _    => none
 }
 
 // ## Payouts

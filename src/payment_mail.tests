@@ -5,8 +5,6 @@ import ./fixtures {
   Cast, cancel, decide, draw_up, mails_to, news_for, report, set_disabled, settle, three_grants,
 }
 import ./main { play }
-import ./payout_records
-import ./payouts
 
 test "each paid line sends one mail, and a failed or cancelled one sends none" with scenarios {
   play(() => {
