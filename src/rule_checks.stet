@@ -30,12 +30,14 @@ fn stays_paired(before: State, after: State, code: Str) -> Bool {
 
 fn State.is_paired(self, code: Str) -> Bool { @promotions.has(code) == @settings.has(code) }
 
-// ## Findings
+// ## Reports
 
 fn keeps_report(old_row: ComplaintRow?, new_row: ComplaintRow?) -> Bool {
   was = old_row else return true
   new_row is some(now) and now.owner == was.owner and opened(now).report == opened(was).report
 }
+
+// ## Findings
 
 fn keeps_copy(before: State, after: State, number: Int) -> Bool {
   after.has_both_rows(number) or not before.has_both_rows(number)
@@ -181,6 +183,8 @@ fn pays_once(old_row: ComplaintRow?, new_row: ComplaintRow?) -> Bool {
   is_new_grant = status_of(old_row) is not :granted and now.status is :granted
   now.amount_granted == if is_new_grant { now.discount() } else { paid_before }
 }
+
+// ## History
 
 // A change adds to the history in the name of whoever made it, and leaves the rest as it was.
 fn is_in_history(old_row: ComplaintRow?, new_row: ComplaintRow?, user_id: Str) -> Bool {

@@ -97,6 +97,8 @@ fn add_promotion(edit db: State, code: Str) {
   db.settings.put(code, for_team(History(set_up(), "lee", Moment.epoch())))
 }
 
+// ## Accounts
+
 test "only the team can set someone else's name" {
   expect broken_rule("ann", :shopper, db => db.names.put("ann", "Ann")) is none
   expect broken_rule("gus", :agent, db => db.names.put("ann", "Ann")) is none
@@ -114,10 +116,23 @@ test "only an admin sets a role" {
     == if role is :admin { none } else { some("only an admin sets a role") }
 }
 
+// ## Promotions
+
 test "only a lead records promotions" {
   expect broken_rule("lee", :lead, db => add_promotion(edit db, "NEW")) is none
   expect broken_rule("gus", :agent, db => add_promotion(edit db, "NEW"))
     == "only a lead records promotions"
+}
+
+test "no version of an advert or of the settings is rewritten" {
+  rule = "no version of an advert or of the settings is rewritten"
+  rewritten = for_team(History(save20().terms, "lee", Moment.epoch()))
+  expect broken_rule("lee", :lead, db => db.settings.put("SAVE20", rewritten)) == rule
+  expect broken_rule("lee", :lead, db => {
+    _ = db.promotions.update("SAVE20", it => it.adverts.versions[0].value.terms.minimum = 41)
+  }) == rule
+
+  expect broken_rule("lee", :lead, db => correct_minimum(edit db, 41)) is none
 }
 
 test "a promotion has both an advert and settings" {
@@ -133,11 +148,7 @@ test "a promotion that has complaints isn't deleted" {
   }) == "a basket that meets any advert of its day is owed"
 }
 
-test "no shopper owns a record of the settings" {
-  anns = Private("ann", History(set_up(), "lee", Moment.epoch()))
-  expect broken_rule("lee", :lead, db => db.settings.put("SAVE20", anns))
-    == "no shopper owns a record of the settings"
-}
+// ## Reports
 
 test "nobody reports in someone else's name" {
   complaint = complaint_about(toys(60))
@@ -145,6 +156,16 @@ test "nobody reports in someone else's name" {
   expect broken_rule("lee", :lead, db => add_complaint(edit db, 3, "cy", complaint))
     == "nobody reports in someone else's name"
 }
+
+test "what a shopper reported is never changed or deleted" {
+  rule = "what a shopper reported is never changed or deleted"
+  expect broken_rule("bo", :admin, db => db.complaints.remove(2)) == rule
+  expect broken_rule("bo", :admin, db => {
+    edit_complaint(edit db, 2, complaint => complaint.report.basket.total = 45)
+  }) == rule
+}
+
+// ## Findings
 
 test "each complaint has its own copy of the settings" {
   expect broken_rule("cy", :shopper, db => {
@@ -163,19 +184,17 @@ test "a new complaint copies the settings that its basket ran into" {
   expect broken_rule("cy", :shopper, db => db.settings_found.put(3, as_advertised)) == rule
 }
 
+test "no shopper owns a record of the settings" {
+  anns = Private("ann", History(set_up(), "lee", Moment.epoch()))
+  expect broken_rule("lee", :lead, db => db.settings.put("SAVE20", anns))
+    == "no shopper owns a record of the settings"
+}
+
 test "no shopper owns a complaint's copy of the settings" {
   expect broken_rule("cy", :shopper, db => {
     add_complaint(edit db, 3, "cy", complaint_about(toys(45)))
     db.settings_found.put(3, Private("cy", SettingsFound { terms: set_up() }))
   }) == "no shopper owns a record of the settings"
-}
-
-test "what a shopper reported is never changed or deleted" {
-  rule = "what a shopper reported is never changed or deleted"
-  expect broken_rule("bo", :admin, db => db.complaints.remove(2)) == rule
-  expect broken_rule("bo", :admin, db => {
-    edit_complaint(edit db, 2, complaint => complaint.report.basket.total = 45)
-  }) == rule
 }
 
 test "fixing the settings never changes an earlier finding" {
@@ -194,6 +213,8 @@ test "a complaint that's owed stays owed" {
     edit_complaint(edit db, 1, complaint => complaint.advert.terms.minimum = 50)
   }) == "a complaint that's owed stays owed"
 }
+
+const only_the_best = "a complaint only copies the best advert of its day"
 
 test "a basket that meets any advert of its day is owed" {
   rule = "a basket that meets any advert of its day is owed"
@@ -226,8 +247,6 @@ test "a complaint doesn't lose the morning's offer to a smaller one" {
     copy_advert(edit db, [1, 2], meaner)
   }) == "an advert for other dates leaves a complaint's copy alone"
 }
-
-const only_the_best = "a complaint only copies the best advert of its day"
 
 test "a new complaint can't have another offer, or be owed when it missed the advert" {
   advert = each(save20(percent: 50), save20(minimum: 0))
@@ -262,6 +281,8 @@ test "a complaint's copy of the advert is up to date" {
     copy_advert(edit db, [3 - left_behind], save20(percent: 50))
   }) == "a complaint's copy of the advert is up to date"
 }
+
+// ## Decisions
 
 const right_person = "only the right person decides, withdraws or reopens"
 
@@ -347,6 +368,8 @@ test "a grant is final, and is for the advertised discount" {
   }) == rule
 }
 
+// ## History and notes
+
 test "a complaint's history says who made each change" {
   rule = "a complaint's history says who made each change"
   expect broken_rule("gus", :agent, db => take_step(edit db, 1, :granted, by: "lee")) == rule
@@ -376,17 +399,6 @@ test "a recheck records what was owed before and after" {
     copy_advert(edit db, [1, 2], save20(percent: 50))
     edit_complaint(edit db, 1, complaint => complaint.events[0].owed = owed)
   }) == "a recheck records what was owed before and after"
-}
-
-test "no version of an advert or of the settings is rewritten" {
-  rule = "no version of an advert or of the settings is rewritten"
-  rewritten = for_team(History(save20().terms, "lee", Moment.epoch()))
-  expect broken_rule("lee", :lead, db => db.settings.put("SAVE20", rewritten)) == rule
-  expect broken_rule("lee", :lead, db => {
-    _ = db.promotions.update("SAVE20", it => it.adverts.versions[0].value.terms.minimum = 41)
-  }) == rule
-
-  expect broken_rule("lee", :lead, db => correct_minimum(edit db, 41)) is none
 }
 
 test "only the team adds notes, and they stay as they are" {
