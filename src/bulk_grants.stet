@@ -11,8 +11,8 @@ import ../share/terms { Amount, Money }
 import ./access
 import ./access { Team }
 import ./complaint { Comment, Event }
-import ./decision_mail
-import ./decision_mail { Notice }
+import ./complaint_mail
+import ./complaint_mail { Notice }
 import ./decisions
 import ./grant { Grant }
 import ./mismatches
@@ -107,10 +107,10 @@ export mutation grant(
         })
   }
 
-  claim never uses decision_mail.announce except [decision_mail.announce_all]
+  claim never uses complaint_mail.announce except [complaint_mail.announce_all]
   claim if succeeds {
-    decision_mail.announce_all.calls.size == 1
-      and every decision_mail.announce_all(_, notices) returned _ {
+    complaint_mail.announce_all.calls.size == 1
+      and every complaint_mail.announce_all(_, notices) returned _ {
         are_notices_of(db, shown.amounts.keys(), notices)
       }
   }
@@ -131,7 +131,7 @@ export mutation grant(
 
   event = Event { step: :granted, author_id: tx.user_id, message, at: tx.now }
   notices = grant_each(edit db, team, amounts.keys(), event)
-  decision_mail.announce_all(edit tx, notices)
+  complaint_mail.announce_all(edit tx, notices)
   Granted {
     complaints: amounts.size,
     total: amounts.values().sum(amount => Money(amount)),

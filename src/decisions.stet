@@ -7,8 +7,8 @@ import ../share/terms { Amount }
 import ./access
 import ./access { CaseFile }
 import ./complaint { Comment, Complaint, Event, Status, Step }
-import ./decision_mail
-import ./decision_mail { Notice }
+import ./complaint_mail
+import ./complaint_mail { Notice }
 import ./grant { Grant }
 import ./state { State }
 
@@ -63,8 +63,8 @@ export mutation decide(
 
   // One mail goes to the complaint's own shopper, and is made from the row that they may read.
   claim if succeeds {
-    decision_mail.announce.calls.size == 1
-      and every decision_mail.announce(_, notice) returned _ { is_notice_of(db, decided, notice) }
+    complaint_mail.announce.calls.size == 1
+      and every complaint_mail.announce(_, notice) returned _ { is_notice_of(db, decided, notice) }
   }
 
   (team, number) = (access.team(user), seen.value.number)
@@ -85,7 +85,7 @@ export mutation decide(
   }
 
   event = Event { step: step_for(decision), author_id: tx.user_id, message, at: tx.now }
-  decision_mail.announce(edit tx, save(edit db, file, event))
+  complaint_mail.announce(edit tx, save(edit db, file, event))
 }
 
 // Saves a decision that access.obstacle allows, and returns the mail to send about it.
@@ -97,7 +97,7 @@ pub fn save(edit db: State, file: CaseFile, event: Event) -> Notice {
     db.grants.insert(file.number, state.for_team(due))
   }
 
-  notice = decision_mail.notice_of(file.shopper_id, file.number, saved)
+  notice = complaint_mail.notice_of_decision(file.shopper_id, file.number, saved)
   db.complaints.put(file.number, Private(file.shopper_id, saved))
   notice
 }
@@ -105,7 +105,7 @@ pub fn save(edit db: State, file: CaseFile, event: Event) -> Notice {
 pub spec fn is_notice_of(db: State, number: Int, notice: Notice) -> Bool {
   row = db.complaints.row(number) else return false
   saved = state.contents(some(row)) else return false
-  notice == decision_mail.notice_of(row.owner, number, saved)
+  notice == complaint_mail.notice_of_decision(row.owner, number, saved)
 }
 
 table step_for(decision: Decision) -> Step {

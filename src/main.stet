@@ -14,7 +14,7 @@ import server/private_rows
 import server/saved_state
 import ./access
 import ./bulk_grants
-import ./decision_mail
+import ./complaint_mail
 import ./decisions
 import ./independence        // so that its claims are proved
 import ./independent_writes  // so that its claims are proved
@@ -36,7 +36,7 @@ claim never uses private_rows.read_as except [
 ]
 
 // Each of these claims who its mail goes to, and what it's made from.
-claim never uses decision_mail.announce except [
+claim never uses complaint_mail.announce except [
   bulk_grants.grant,
   decisions.decide,
   revisions.revise_advert,

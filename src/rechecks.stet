@@ -9,8 +9,8 @@ import ./access
 import ./access { Team }
 import ./best_advert
 import ./complaint { Complaint }
-import ./decision_mail
-import ./decision_mail { Notice }
+import ./complaint_mail
+import ./complaint_mail { Notice }
 import ./state { contents, State }
 
 type Row = Private<Complaint>
@@ -72,7 +72,7 @@ pub fn recheck_all(
     prove is_due_mail(stored, checked)
       == (now.status is :waiting and now.amount_owed() != was.amount_owed())
     if now.status is :waiting and now.amount_owed() != was.amount_owed() {
-      notices.push(decision_mail.notice_of_amount(checked.owner, number, now))
+      notices.push(complaint_mail.notice_of_amount(checked.owner, number, now))
     }
 
     db.complaints.put(number, checked)
@@ -118,7 +118,7 @@ spec fn has_one_for_each(notices: [Notice], before: State, after: State) -> Bool
 // It goes to the complaint's own shopper, and is made from the row that they may read.
 spec fn is_made_from(notice: Notice, row: Row?) -> Bool {
   (some(stored), some(now)) = (row, contents(row)) else return false
-  notice == decision_mail.notice_of_amount(stored.owner, notice.number, now)
+  notice == complaint_mail.notice_of_amount(stored.owner, notice.number, now)
 }
 
 // It's waiting, and has either become owed or is owed another amount.

@@ -1,7 +1,7 @@
 import calls { Seen }
 import tasks
 import test_tabs { css }
-import server/scenarios { checkpoint, kill, set_peer, start, wait }
+import server/scenarios { checkpoint, kill, start, wait }
 import ./account { joined, signed_in }
 import ./cases
 import ./decisions
@@ -152,24 +152,6 @@ test "a basket that becomes owed is mailed, even if its discount rounds to nothi
     since = checkpoint()
     revise_advert(lee, :change_from(day("2027-03-01")), save20(), save20(minimum: 0))
     expect news_for("ann", since) == ["You're now owed $0.00 for your SAVE20 discount."]
-  })
-}
-
-test "a mail about an amount that hasn't gone gives way to a later one" with scenarios {
-  play(() => {
-    (lee, ann, bo) = (lead_with_save20(), joined("ann"), joined("bo"))
-    for shopper in [ann, bo] { _ = report(shopper, 50) }
-    set_peer("smtp", :down)
-    revise_advert(lee, :correction_of(none), save20(), save20(percent: 10))
-    revise_advert(lee, :correction_of(none), save20(percent: 10), save20(percent: 30))
-    decide(lee, 1002, :grant)
-    wait(1m)
-
-    since = checkpoint()
-    set_peer("smtp", :ok)
-    wait(1h)
-    expect news_for("ann", since) == ["You're now owed $15.00 for your SAVE20 discount."]
-    expect news_for("bo", since) == ["We've granted your SAVE20 discount."]
   })
 }
 

@@ -8,7 +8,7 @@ import ../share/history { History, Version }
 import ../share/terms { Terms }
 import ./access
 import ./access { Team }
-import ./decision_mail
+import ./complaint_mail
 import ./rechecks
 import ./state { State }
 import ./today
@@ -83,10 +83,10 @@ export mutation revise_advert(
   }
 
   // What a waiting shopper is owed doesn't change without a mail, and nobody else gets one.
-  claim never uses decision_mail.announce except [decision_mail.announce_all]
+  claim never uses complaint_mail.announce except [complaint_mail.announce_all]
   claim if succeeds {
-    decision_mail.announce_all.calls.size == 1
-      and every decision_mail.announce_all(_, notices) returned _ {
+    complaint_mail.announce_all.calls.size == 1
+      and every complaint_mail.announce_all(_, notices) returned _ {
         rechecks.are_just_those_due(notices, old db, db)
       }
   }
@@ -104,7 +104,7 @@ export mutation revise_advert(
   promotion.adverts.versions.push(version)
   db.promotions.put(code, promotion)
   notices = rechecks.recheck_all(edit db, team, code, promotion.adverts, tx)
-  decision_mail.announce_all(edit tx, notices)
+  complaint_mail.announce_all(edit tx, notices)
   version.value
 }
 

@@ -6,7 +6,7 @@ import ./account
 import ./account_mail
 import ./bulk_grants
 import ./cases
-import ./decision_mail
+import ./complaint_mail
 import ./decisions
 import ./mismatches
 import ./notes
@@ -57,7 +57,7 @@ pub fn add(edit router: backend.Router) {
   backend.add_sign_out(edit router, database)
   router.background(() => account_mail.send_codes(database))
   router.background(() => account_mail.send_links(database))
-  router.background(() => decision_mail.send_notices())
+  router.background(() => complaint_mail.send_notices())
   router.background(() => payment_mail.send_receipts())
 }
 

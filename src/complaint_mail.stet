@@ -15,11 +15,11 @@ Notice is Json { is_saved = true }
 data Notices {}
 
 Notices is jobs.Queue {
-  name = "decision_notices"
+  name = "decision_notices"  // Mail that hasn't gone is saved under this name, so it can't change.
   Value = Notice
 }
 
-pub fn notice_of(shopper_id: Str, number: Int, decided: Complaint) -> Notice {
+pub fn notice_of_decision(shopper_id: Str, number: Int, decided: Complaint) -> Notice {
   claim result.shopper_id == shopper_id and result.number == number
 
   code = decided.report.code

@@ -3,7 +3,9 @@ import server/scenarios { PeerResponse, checkpoint, kill, last_as_reply, set_pee
 import ../share/basket { Total }
 import ./account { joined, signed_in }
 import ./decisions { Decision }
-import ./fixtures { decide, lead_with_save20, mails_to, news_for, report, save20, set_up }
+import ./fixtures {
+  decide, lead_with_save20, mails_to, news_for, report, revise_advert, save20, set_up,
+}
 import ./main { play }
 import ./notes
 
@@ -65,6 +67,24 @@ test "a refusal that the relay held up doesn't arrive after the grant" with scen
     for decision in [Decision.reopen, :grant] { decide(lee, number, decision) }
     wait(1h)
     expect last_as_reply(since.outgoing_calls("MAIL ann@example.com")).contains("We've granted")
+  })
+}
+
+test "a mail about an amount that hasn't gone gives way to a later one" with scenarios {
+  play(() => {
+    (lee, ann, bo) = (lead_with_save20(), joined("ann"), joined("bo"))
+    for shopper in [ann, bo] { _ = report(shopper, 50) }
+    set_peer("smtp", :down)
+    revise_advert(lee, :correction_of(none), save20(), save20(percent: 10))
+    revise_advert(lee, :correction_of(none), save20(percent: 10), save20(percent: 30))
+    decide(lee, 1002, :grant)
+    wait(1m)
+
+    since = checkpoint()
+    set_peer("smtp", :ok)
+    wait(1h)
+    expect news_for("ann", since) == ["You're now owed $15.00 for your SAVE20 discount."]
+    expect news_for("bo", since) == ["We've granted your SAVE20 discount."]
   })
 }
 
