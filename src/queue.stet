@@ -5,6 +5,7 @@ import extra/data_table
 import extra/data_table { Query }
 import server/backend { User }
 import ../share/checking { Condition }
+import ../share/desk_order { default_sort }
 import ../share/terms { Amount, Money }
 import ./access
 import ./access { CaseFile, Team }
@@ -37,7 +38,7 @@ pub data Queue { page: data_table.ServerPage<QueueRow>, totals: Totals, codes: L
 
 // With no `status`, this lists them all.
 export query list(user: User, db: State, status: Status?, query: Query) -> Queue {
-  (team, order) = (access.team(user), query.order(default_sort(status)))
+  (team, order) = (access.team(user), query.order(default_sort(status == :waiting)))
   codes = access.all_codes(db, team)
   promotions = Map.of(codes, code => (copy code, access.promotion(db, team, code)))
   var places = List<Place>()
@@ -60,11 +61,6 @@ export query list(user: User, db: State, status: Status?, query: Query) -> Queue
     totals,
     codes,
   }
-}
-
-// Whoever has waited longest comes first.
-fn default_sort(status: Status?) -> Str {
-  if status == :waiting { "complaint" } else { "-complaint" }
 }
 
 fn row_for(db: State, team: Team, promotions: Map<Text, Promotion>, file: CaseFile) -> QueueRow {

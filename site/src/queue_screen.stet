@@ -3,6 +3,7 @@ import extra/data_table { Column, DataTable, FilterOption, Query }
 import widgets/relative_time { RelativeTime }
 import widgets/tabs
 import ../../share/checking
+import ../../share/desk_order { default_sort }
 import ../../src/complaint { Status }
 import ../../src/finding { Verdict }
 import ../../src/grant { PaymentStatus }
@@ -26,29 +27,17 @@ view QueueScreen(
   edit page: Int = 1,
   edit page_size: Int = 25,
 ) at "/complaints" in Shell {
-  live query = Query {
-    search: @search,
-    filter: @filter,
-    sort: @sort,
-    page: @page,
-    page_size: @page_size,
-  }
-
-  live found = await Server.queue.list(@tab.status, Query {
-    search: @search,
-    filter: @filter,
-    sort: @sort,
-    page: @page,
-    page_size: @page_size,
-  })
-
+  // An awaited query runs before the view is drawn, so it can't use @query, and makes its own.
+  live query = query_of(@search, @filter, @sort, @page, @page_size)
+  live found =
+    await Server.queue.list(@tab.status, query_of(@search, @filter, @sort, @page, @page_size))
   live columns = columns_for(@found.codes)
   live table = data_table.table(
     @found.page.rows,
     row => "{row.number}",
     @columns,
     @query,
-    default_sort: if @tab is :waiting { "complaint" } else { "-complaint" },
+    default_sort: default_sort(@tab is :waiting),
     server_total: @found.page.total,
     is_loading: @found.page.query != @query,
     own_filters: ["needs_lead"],
@@ -83,6 +72,10 @@ view QueueScreen(
       }
     </DataTable>
   </tabs.Panel>
+}
+
+fn query_of(search: Str, filter: Str, sort: Str, page: Int, page_size: Int) -> Query {
+  Query { search, filter, sort, page, page_size }
 }
 
 fn empty_text(tab: Tab) -> Str {
