@@ -71,24 +71,22 @@ fn row_for(mismatch: Mismatch) -> MismatchRow {
 
 fn MismatchRow.id(self) -> Text { "{@code} {@condition.id()}" }
 
-// Both tables begin with these.
-fn setting_columns() -> List<data_table.Column> {
+fn all_columns() -> List<data_table.Column> {
   [
     data_table.column("setting", "Setting", cell_class: "wrap"),
     data_table.column("advertised", "Advertised", sortable: false),
     data_table.column("set_up", "Set up", sortable: false),
-  ]
-}
-
-view RankedTable(mismatches: [Mismatch], granting: grant_all) {
-  live most = mismatches.map(mismatch => mismatch.complaints).max() else 0
-  live columns = setting_columns() + [
     data_table.column("complaints", "Complaints"),
     data_table.column("recent", "Last 7 days"),
     data_table.column("discounts", "Discounts"),
     data_table.column("effect", "Today"),
     data_table.actions_column("Actions", width: 104),
   ]
+}
+
+view RankedTable(mismatches: [Mismatch], granting: grant_all) {
+  live most = mismatches.map(mismatch => mismatch.complaints).max() else 0
+  live columns = all_columns()
   live table = data_table.table(mismatches.map(row_for), row => row.id(), @columns)
 
   <data_table.Table
@@ -115,7 +113,11 @@ view RankedTable(mismatches: [Mismatch], granting: grant_all) {
 }
 
 view UnreportedTable(mismatches: [Mismatch]) {
-  live columns = setting_columns() + [data_table.column("effect", "Today")]
+  live columns = all_columns().map(column => data_table.Column {
+    ..column,
+    hidden: column.field is "complaints" | "recent" | "discounts" | "actions",
+  })
+
   live table = data_table.table(mismatches.map(row_for), row => row.id(), @columns)
 
   <data_table.Table table={@table} label="Unreported mismatches" empty="There are no others.">
