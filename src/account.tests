@@ -33,10 +33,10 @@ pub fn signed_in(name: Str) -> TestClient {
   as_user(name).with_login(anonymous().post_call(signing_in))
 }
 
-pub fn join_by_form(tab: BrowserTab, name: Str) {
+pub fn join_by_form(tab: BrowserTab, name: Str, called: Str? = none) {
   tab.click("Create an account")
   tab.type("Email", "{name}@example.com")
-  tab.type("Name", name)
+  tab.type("Name", called else name)
   tab.type("Password", "a-password")
   since = checkpoint()
   tab.click("Join")
