@@ -51,6 +51,7 @@ src/rules.stet has the same headings, up to Payouts, and checks the saved data a
 20. Nobody's text can reorder the desk's own words. It's saved as it was typed, even with invisible characters, and Hebrew and Arabic read from right to left in their own place in the line.
 
 ## Other rules
+These add to the ones in README.md.
 
 ### People
 - An agent can invite shoppers. Anyone on the team can disable or enable someone of a lower role, or withdraw their invitation.
@@ -59,9 +60,8 @@ src/rules.stet has the same headings, up to Payouts, and checks the saved data a
 - Dates are on the shop's calendar. A promotion's first and last days both count, and so does a total of exactly the minimum. One excluded item spoils the whole basket.
 - Amounts are in US dollars, up to 1,000,000. A percentage is rounded to the nearest cent, with half a cent going to the shopper. A fixed discount stops at the basket's total.
 - Codes ignore capitals, and spaces at either end. Shoppers can't list them, but reporting one shows its advertised terms. Codes aren't secret, and nor are the numbers that a shopper's list shows for their reports.
-- A report is turned away if its code hasn't been recorded, its date hasn't come, or its shopper has made 20 reports in 24 hours. So is a *repeat*, which has the code, date and total of a report of theirs that hasn't been withdrawn. So a shopper who was refused needs a lead to reopen their report.
-- A basket that met both the advert and the settings is still owed, and its cause is shown as unknown.
-- The ranking counts an owed complaint against each setting that refused it, unless it has been withdrawn. A setting keeps its count after it's fixed.
+- A shopper's daily limit is 20 reports in 24 hours. A *repeat* has the code, date and total of a report of theirs that hasn't been withdrawn. So a shopper who was refused can't report that basket again, and needs a lead to reopen it.
+- A setting keeps its count in the ranking after it's fixed.
 
 ### Versions
 - A version of an advert or of the settings is in force from its own date until the next one's. The first covers all earlier dates. An advert can be scheduled, but settings can't.
@@ -82,13 +82,13 @@ src/rules.stet has the same headings, up to Payouts, and checks the saved data a
 
 ### Paying
 - A grant from before payouts began is paid by hand, and the desk says so. A grant of $0.00 needs no payment, and has no mark. Neither one's report says anything of payment. Due, in open payouts, paid and paid by hand add up to the desk's "Granted so far".
-- A payout takes everything that's due, but for the grants of whoever draws it up and of disabled accounts. Those stay due, and the screen says why. If nothing else is due, it's refused. Payouts are numbered from 1, and several may be open.
+- The grants that a new payout leaves out stay due, and the screen says why. Payouts are numbered from 1, and several may be open.
 - A line keeps the name and the address that its shopper had when it was drawn up. If they're disabled afterwards, it can still be paid, and they're mailed.
 - Only an open payout can be downloaded, by any lead, even one who has a line in it. Its CSV has the columns `payout,email,name,amount,reports`, in order of address, with amounts like `1234.50` and report numbers ascending. Cells may be in quotes, and a name loses any spaces at its ends. A name or an address that a spreadsheet would run or change, such as `=SUM(1,2)` or `007`, gets a `'` before it.
-- Settling takes a reference of 1 to 80 characters that isn't blank, and only settling records the ticks. The grants of the lines that are ticked as failed are due again, even if that's all of them. The rest count as paid from that moment.
-- Cancelling takes a reason that isn't blank, after a warning that a file which has been sent could be paid twice. All of its grants are due again.
+- Settling takes a reference of 1 to 80 characters that isn't blank, and only settling records the ticks. Any of the lines may be ticked as failed, or all of them, and the rest count as paid from that moment.
+- Cancelling takes a reason that isn't blank, after a warning that a file which has been sent could be paid twice.
 
 ### Mail
-- A shopper is mailed each time that someone grants, refuses or reopens their complaint. No mail says who acted.
+- No mail says who acted.
 - A mail about a decision or an amount that hasn't gone yet is dropped when there's a later one about the same complaint.
-- Each paid line sends its shopper one mail, with its amount and its report numbers. It replaces no other mail, and none replaces it. Nothing else about a payout sends any.
+- The mail about a paid line replaces no other, and none replaces it. Nothing else about a payout sends any.

@@ -60,7 +60,7 @@ The proofs are about the server, and "a lead" here includes an admin. The rules 
 **On the record, no grant is lost or paid twice.**
 - A grant is for the complaint's own discount, and is final. A new one above $0.00 is always exactly one of due, in one open payout, or paid by one payout. No other grant enters a payout.
 - A new payout takes all that's due, apart from its lead's own grants and those of disabled accounts, and is refused only if that leaves nothing. Each line is exactly the sum of its shopper's grants in it.
-- A payout is settled or cancelled only once, with the reference, failed lines or reason that the lead sent. A line that's settled without failing is paid for good, and any other is due again.
+- A payout is settled or cancelled only once, with the reference, failed lines or reason that the lead sent. A line that's settled without failing is paid for good. The grants of a failed line or a cancelled payout are due again.
 
 **Only the right person acts.**
 - Only the team grants or refuses, and never a complaint from their own account. A lead can't reopen their own either, except by revising the advert so that it's owed.
@@ -78,7 +78,7 @@ The proofs are about the server, and "a lead" here includes an admin. The rules 
 - A complaint's history only grows. Each change to its status or its advert adds an entry in the name of whoever made it, and a new advert's entry has what was owed before and after.
 
 **The right shoppers are mailed.**
-- Each decision asks for one mail, and a revised advert asks for one for each waiting complaint that becomes owed or is owed another amount, and for no other. Each mail is for the complaint's own shopper, and is made from what they may already read.
+- Each grant, refusal or reopening by hand asks for one mail. A revised advert asks for one for each waiting complaint that becomes owed or is owed another amount, and for no other. Each mail is for the complaint's own shopper, and is made from what they may already read.
 - Settling asks for one mail for each paid line, with its amount and its reports, and nothing else sends such a mail.
 
 ## Where the proofs stop

@@ -1,5 +1,6 @@
 // Plays generated histories on the real server and on a plain model, and compares what shoppers and
-// the team are shown. The model is written from NOTES.md, and calls none of the app's own checks.
+// the team are shown. The model is written from NOTES.md and README.md, and calls none of the app's
+// own checks.
 import calls { Edit }
 import time
 import extra/data_table { Query }
